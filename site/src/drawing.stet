@@ -1,0 +1,138 @@
+// What the person has drawn and said about it, and every way in which that can change.
+import json { Json }
+import ./geometry { Point, farthest }
+
+// An extra is any mark that isn't one of the others, such as hair, an ear or a hat.
+pub table Role | label: Str {
+  head         | "Head"
+  eye          | "Eye"
+  pupil        | "Pupil"
+  brow         | "Brow"
+  nose         | "Nose"
+  mouth        | "Mouth"
+  extra        | "Extra"
+}
+
+pub table Ink | label: Str | color: Literal {
+  black       | "Black"    | "#27233a"
+  brown       | "Brown"    | "#86502c"
+  red         | "Red"      | "#cf3a4a"
+  orange      | "Orange"   | "#d97a16"
+  green       | "Green"    | "#1f7d5c"
+  blue        | "Blue"     | "#2c59c4"
+}
+
+pub Role is Json
+pub Ink is Json
+
+pub type Stroke = List<Point> where not it.is_empty() and it.all(is_on_paper)
+
+pub fn is_on_paper(point: Point) -> Bool {
+  -farthest <= point.x <= farthest and -farthest <= point.y <= farthest
+}
+
+// A face is all the marks that have its number. The traveler's has this one.
+pub const traveler = 0
+
+// `correction` is the role that the person gave the mark. Without one, the page guesses.
+pub data Mark is Json {
+  key id: Int,
+  face: Int,
+  stroke: Stroke,
+  ink: Ink = :black,
+  correction: Role? = none,
+}
+
+pub type Edit =
+  | draw(face: Int, stroke: Stroke, ink: Ink)
+  | correct(id: Int, role: Role?)
+  | erase(id: Int)
+  | erase_face(face: Int)
+  | merge(from: Int, into: Int)
+  | set_family(face: Int, is_family: Bool)
+
+// Other files can only change a drawing through `apply`, so its claims cover every change.
+pub type Drawing {
+  pub readonly marks: List<Mark> = [],
+  pub readonly family: List<Int> = [],
+  pub readonly next_id: Int = 1,
+}
+  // No two marks share an id, so a correction is about just one of them.
+  // allow(slow-guard): It only runs on the person's own saved drawing, of a few hundred marks.
+  claim every later in 0..@marks.size {
+    every earlier in 0..later { @marks[earlier].id < @marks[later].id }
+  }
+  claim every mark in @marks { mark.id < @next_id }
+
+pub Drawing is Json
+
+pub fn Drawing.new() -> Drawing { Drawing {} }
+
+pub fn Drawing.marks_of(self, face: Int) -> List<Mark> { @marks.filter(mark => mark.face == face) }
+
+// A number that no face has.
+pub fn Drawing.unused_face(self) -> Int {
+  claim result != traveler and every mark in @marks { mark.face != result }
+
+  var highest = traveler
+  for at, mark in @marks {
+    invariant highest >= traveler and every seen in @marks[..at] { seen.face <= highest }
+
+    highest = max(highest, mark.face)
+  }
+
+  highest + 1
+}
+
+spec fn erases(change: Edit, mark: Mark) -> Bool {
+  change == :erase(mark.id) or change == :erase_face(mark.face)
+}
+
+spec fn correction_after(change: Edit, mark: Mark) -> Role? {
+  match change {
+    :correct(id, role) if id == mark.id => role
+    else => mark.correction
+  }
+}
+
+pub fn Drawing.apply(edit self, change: Edit) {
+  // A mark stays until it's erased, with the points that it was drawn with. Its correction only
+  // changes when that very mark is corrected again.
+  claim every before in old @marks {
+    erases(change, before) or any after in @marks {
+      after.id == before.id
+        and after.stroke == before.stroke
+        and after.correction == correction_after(change, before)
+    }
+  }
+
+  claim if change is :draw(face, stroke, ink) {
+    @marks == old @marks + [Mark { id: old @next_id, face, stroke, ink }]
+  }
+
+  match change {
+    :draw(face, stroke, ink) => {
+      @marks.push(Mark { id: @next_id, face, stroke, ink })
+      @next_id += 1
+    }
+    :correct(id, role) => for edit mark in @marks {
+      if mark.id == id { mark.correction = role }
+    }
+    :erase(id) => @marks.retain(mark => mark.id != id)
+    :erase_face(face) => @marks.retain(mark => mark.face != face)
+    :merge(from, into) => {
+      for edit mark in @marks {
+        if mark.face == from { mark.face = into }
+      }
+
+      if @family.has(from) and not @family.has(into) { @family.push(into) }
+    }
+    :set_family(face, is_family) => {
+      @family.retain(other => other != face)
+      if is_family { @family.push(face) }
+    }
+  }
+
+  // A face's number is used again once it has gone, and the newcomer starts as a stranger.
+  @family = @family.filter(face => @marks.any(mark => mark.face == face))
+}
