@@ -1,0 +1,92 @@
+// What kind of figure a stroke makes, whatever face it's in.
+import math { pi, tau }
+import ./drawing { Mark, Role }
+import ./geometry { Area, Point }
+
+// One mark, or two that meet at both ends, as the lids of an eye or the halves of a head do.
+pub data Shape {
+  mark_ids: List<Int>,
+  area: Area,
+  // How far it goes round its own middle, where 1 is once.
+  turns: F64,
+  is_closed: Bool,
+  correction: Role?,
+}
+
+// The shapes that the marks make, in the order in which they were begun. Each mark is in one.
+pub fn shapes_of(marks: [Mark]) -> List<Shape> {
+  var shapes = List<Shape>(), paired = Set<Int>()
+  for at, mark in marks {
+    if paired.has(mark.id) { continue }
+    var shape = Shape.of(mark.stroke, [mark.id], mark.correction)
+    for other in marks[at + 1..] {
+      if shape.is_closed { break }
+      if paired.has(other.id) { continue }
+      shape = pair(mark, other) else continue
+      paired.add(other.id)
+      break
+    }
+
+    shapes.push(shape)
+  }
+
+  shapes
+}
+
+pub fn Shape.of(points: [Point], mark_ids: [Int] = [], correction: Role? = none) -> Shape {
+  require not points.is_empty()
+
+  area = Area.around(points)
+  turns = turns_of(points, area)
+  gap = distance(points[0], points[points.size - 1])
+  is_closed = turns > 0.9 or (turns > 0.75 and gap < 0.6 * area.span())
+  Shape { mark_ids, area, turns, is_closed, correction }
+}
+
+// Whether it's neither much wider than it's tall, nor much taller than it's wide.
+pub fn Shape.is_stout(self) -> Bool { min(@area.width(), @area.height()) >= 0.4 * @area.span() }
+
+pub fn Shape.is_flat(self) -> Bool { @area.width() > 1.1 * @area.height() }
+
+// Whether the other is a smaller shape that lies in this one, as a pupil does in an eye.
+pub fn Shape.surrounds(self, other: Shape) -> Bool {
+  middle = @area.relative(other.area.center())
+  other.area.span() < 0.8 * @area.span() and middle.x.powi(4) + middle.y.powi(4) < 1.0
+}
+
+// Whether the person has left it free to take this role.
+pub fn Shape.may_be(self, role: Role) -> Bool { @correction is none or @correction == role }
+
+// The closed shape that two marks make together, if they do.
+fn pair(first: Mark, second: Mark) -> Shape? {
+  if first.correction is some(role) and second.correction is some(other) and role != other {
+    return none
+  }
+
+  (one, two) = (first.stroke, second.stroke)
+  (start, end) = (one[0], one[one.size - 1])
+  is_backward = distance(end, two[two.size - 1]) < distance(end, two[0])
+  way_back = if is_backward { two.reversed() } else { two }
+  reach = 0.22 * distance(start, end)
+  if distance(end, way_back[0]) >= reach { return none }
+  if distance(start, way_back[way_back.size - 1]) >= reach { return none }
+
+  correction = if first.correction is none { second.correction } else { first.correction }
+  Shape.of(one + way_back, [first.id, second.id], correction)
+}
+
+fn distance(from: Point, to: Point) -> F64 { from.vector().distance_to(to.vector()) }
+
+fn turns_of(points: [Point], area: Area) -> F64 {
+  angles = points.map(point => {
+    place = area.relative(point.vector())
+    place.y.atan2(place.x)
+  })
+
+  var swept = 0.0
+  for i in 1..angles.size {
+    swept += (angles[i] - angles[i - 1] + pi).floor_mod(tau) - pi
+  }
+
+  swept.abs() / tau
+}
