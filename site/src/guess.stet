@@ -1,0 +1,211 @@
+// Guesses which of a face's shapes is which, from what each looks like and where it is in the head.
+// The person's corrections steer the guesses, so that naming one eye helps to find the other.
+import ./drawing { Role }
+import ./geometry { Area, Vector }
+import ./shape { Shape }
+
+// A loop that's smaller than this isn't taken for a head.
+const smallest_head = 200.0
+
+// The size of the head that's imagined round features that have no outline, at the least.
+const plain_head = 420.0
+
+// A shape, with its place and size as fractions of the head. `place` runs from -1 to 1 each way.
+data Feature { at: Size, shape: Shape, place: Vector, width: F64, height: F64 }
+
+// The role of each shape, in the same order.
+pub fn roles_of(shapes: [Shape]) -> List<Role> {
+  var roles = List.filled(shapes.size, Role.extra)
+  everything = Area.covering(shapes.map(shape => shape.area)) else return roles
+  heads = find_heads(shapes, everything)
+  for at in heads { roles[at] = :head }
+  head = Area.covering(heads.map(at => shapes[at].area)) else imagined_head(everything)
+
+  var free = List<Feature>()
+  for at, shape in shapes {
+    if not heads.has(at) { free.push(Feature.of(at, shape, head)) }
+  }
+
+  // Each role is picked from what the earlier ones have left.
+  eyes = find_eyes(free)
+  assign(eyes, :eye, edit free, edit roles)
+  assign(free.filter(it => is_pupil(it, eyes)), :pupil, edit free, edit roles)
+  assign(free.filter(it => is_part_of_eye(it, eyes)), :eye, edit free, edit roles)
+  assign(eyes.filter_map(eye => find_brow(free, eye)), :brow, edit free, edit roles)
+  mouth = find_mouth(free, eyes)
+  assign(mouth, :mouth, edit free, edit roles)
+  assign(free.filter(it => is_nose(it, eyes, mouth)), :nose, edit free, edit roles)
+  roles
+}
+
+pub fn imagined_head(features: Area) -> Area {
+  size = max(1.6 * features.span(), plain_head)
+  Area.centered(features.center(), size, size)
+}
+
+// Whether a shape would be taken for a head if it stood alone.
+pub fn is_head_like(shape: Shape) -> Bool {
+  shape.is_closed and shape.is_stout() and shape.area.span() >= smallest_head
+}
+
+fn assign(found: [Feature], role: Role, edit free: List<Feature>, edit roles: List<Role>) {
+  for feature in found { roles[feature.at] = role }
+  free.retain(other => not found.any(feature => feature.at == other.at))
+}
+
+fn Feature.of(at: Size, shape: Shape, head: Area) -> Feature {
+  Feature {
+    at,
+    shape,
+    place: head.relative(shape.area.center()),
+    width: shape.area.width() / max(head.width(), 1.0),
+    height: shape.area.height() / max(head.height(), 1.0),
+  }
+}
+
+fn Feature.size(self) -> F64 { max(@width, @height) }
+fn Feature.is_round(self) -> Bool { @shape.is_closed or not @shape.is_flat() }
+
+// Ears and tufts of hair lie on the outline or beyond it.
+fn Feature.is_inside(self) -> Bool { @place.x.abs().powi(3) + @place.y.abs().powi(3) < 0.75 }
+
+fn Feature.is_named(self, role: Role) -> Bool { @shape.correction == role }
+
+// The head is the outline with the most inside it, or the one that was drawn first if that's a tie.
+fn find_heads(shapes: [Shape], everything: Area) -> List<Size> {
+  var named = List<Size>(), best = List<Size>(), most = -1
+  for at, shape in shapes {
+    if shape.correction == :head { named.push(at) }
+    if shape.correction is not none { continue }
+
+    inside = shapes.count(other => shape.surrounds(other) and other.area.span() < smallest_head)
+    is_loop = is_head_like(shape) and (inside >= 2 or shape.area.span() > 0.55 * everything.width())
+    is_jaw = shape.turns > 0.55 and shape.area.span() >= smallest_head and inside >= 3
+    if (is_loop or is_jaw) and inside > most {
+      best = [at]
+      most = inside
+    }
+  }
+
+  if named.is_empty() { best } else { named }
+}
+
+// The likeliest pair of eyes, or one alone if there's no pair. Named eyes always count.
+fn find_eyes(free: [Feature]) -> List<Feature> {
+  named = free.filter(it => it.is_named(:eye))
+  if named.size >= 2 { return named }
+
+  candidates = named + free.filter(it => could_be_eye(it, free))
+  var best = List<Feature>(), best_score = 0.0
+  for i, one in candidates {
+    if i > 0 and not named.is_empty() { break }
+    for other in candidates[i + 1..] {
+      score = pair_score(one, other, free) else continue
+      if best.is_empty() or score > best_score {
+        best = [one, other]
+        best_score = score
+      }
+    }
+  }
+
+  if not best.is_empty() { return best }
+  if not named.is_empty() { return named }
+  lone = candidates.filter(it => it.shape.is_closed and it.place.y < 0.1)
+  if lone.max_by(it => eye_score(it, free)) is some(eye) { [eye] } else { [] }
+}
+
+fn could_be_eye(feature: Feature, free: [Feature]) -> Bool {
+  feature.shape.correction is none
+    and feature.is_inside()
+    and -0.7 < feature.place.y < 0.3
+    and feature.size() < 0.5
+    and not free.any(other => is_socket(other) and other.shape.surrounds(feature.shape))
+}
+
+fn is_socket(feature: Feature) -> Bool {
+  feature.shape.is_closed and feature.shape.may_be(:eye) and feature.size() < 0.5
+}
+
+// Eyes tend to be a little above the middle, to be round, and to have something just over them.
+fn eye_score(eye: Feature, free: [Feature]) -> F64 {
+  roundness = if eye.is_round() { 0.45 } else { 0.0 }
+  brow = if find_brow(free, eye) is some(found) and eye.place.y - found.place.y < 0.4 {
+    0.25
+  } else {
+    0.0
+  }
+
+  roundness + brow - 2.0 * (eye.place.y + 0.18).abs()
+}
+
+// A pair is side by side, level, alike, and even about the middle, in that order of weight.
+fn pair_score(one: Feature, other: Feature, free: [Feature]) -> F64? {
+  apart = (one.place.x - other.place.x).abs()
+  uneven = (one.place.y - other.place.y).abs()
+  if apart < 0.2 or uneven > 0.6 * apart { return none }
+
+  wink = if one.is_round() == other.is_round() { 0.0 } else { 0.25 }
+  unlike = (one.size() - other.size()).abs() + wink
+  off_center = (one.place.x + other.place.x).abs()
+  eye_score(one, free) + eye_score(other, free) - 3.0 * uneven - 2.0 * unlike - 0.6 * off_center
+}
+
+fn is_pupil(feature: Feature, eyes: [Feature]) -> Bool {
+  feature.shape.may_be(:pupil)
+    and eyes.any(eye => eye.shape.is_closed and eye.shape.surrounds(feature.shape))
+}
+
+// Lashes, lids and second tries at the same line all touch the eye, and are no larger than it.
+fn is_part_of_eye(feature: Feature, eyes: [Feature]) -> Bool {
+  feature.shape.may_be(:eye) and eyes.any(eye => {
+    is_lash = feature.size() < 0.6 * eye.size() and eye.shape.area.overlaps(feature.shape.area)
+    is_lash
+      or (feature.size() < 1.3 * eye.size() and eye.shape.area.holds(feature.shape.area.center()))
+  })
+}
+
+// The lowest flat line that's over the eye. One long line may be the brow of both.
+fn find_brow(free: [Feature], eye: Feature) -> Feature? {
+  over = free.filter(it => {
+    it.shape.may_be(:brow)
+      and it.place.y > -0.82
+      and 0.04 < eye.place.y - it.place.y < 0.4 + eye.height
+      and (it.place.x - eye.place.x).abs() < it.width + 0.12
+      and it.width < 0.75
+      and it.height < 0.2
+      and it.shape.is_flat()
+      and not (it.shape.is_closed and it.shape.is_stout())
+  })
+
+  over.max_by(it => it.place.y)
+}
+
+// The widest and lowest shape under the eyes, with any teeth, tongue or dimples that touch it.
+fn find_mouth(free: [Feature], eyes: [Feature]) -> List<Feature> {
+  eye_level = eyes.map(eye => eye.place.y).max() else -1.0
+  named = free.filter(it => it.is_named(:mouth))
+  candidates = free.filter(it => {
+    it.shape.correction is none
+      and it.is_inside()
+      and it.place.y > eye_level + 0.15
+      and it.place.y > (if it.width > 0.25 { 0.1 } else { 0.33 })
+      and it.place.x.abs() < 0.55
+      and it.size() < 0.85
+  })
+
+  likeliest = if named.is_empty() { candidates } else { named }
+  lips = likeliest.max_by(it => 1.5 * it.width + it.place.y - it.place.x.abs()) else return []
+  reach = lips.shape.area.grown(0.06 * lips.shape.area.width())
+  named + candidates.filter(it => reach.holds(it.shape.area.center()))
+}
+
+fn is_nose(feature: Feature, eyes: [Feature], mouth: [Feature]) -> Bool {
+  eye_level = eyes.map(eye => eye.place.y).min() else -0.2
+  mouth_level = mouth.map(part => part.place.y).min() else 0.4
+  middle = if eyes.size == 2 { (eyes[0].place.x + eyes[1].place.x) / 2.0 } else { 0.0 }
+  feature.shape.may_be(:nose)
+    and eye_level - 0.05 < feature.place.y < mouth_level
+    and (feature.place.x - middle).abs() < 0.24
+    and feature.width < 0.3
+    and feature.height < 0.5
+}

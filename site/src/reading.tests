@@ -1,0 +1,117 @@
+import ./figures { Figure, arc, bow, dot, lines, oval }
+import ./geometry { Vector }
+import ./helpers { marks_from }
+
+// The faces here are drawn in and round a head that's 400 wide and 480 tall, with its middle at 0.
+const outline = oval(0.0, 0.0, 400.0, 480.0)
+const dots: List<Figure> = [dot(-75.0, -40.0), dot(75.0, -40.0)]
+const brows: List<Figure> = [bow(-75.0, -105.0, 80.0, -12.0), bow(75.0, -105.0, 80.0, -12.0)]
+const nose = lines([(5.0, -10.0), (-20.0, 55.0), (15.0, 60.0)])
+const smile = bow(0.0, 115.0, 170.0, 35.0)
+
+fn names(face: [ReadMark]) -> Text { face.map(it => it.role.name).join(" ") }
+fn roles(drawn: [Figure]) -> Text { names(read_face(marks_from(drawn))) }
+
+fn plain_face() -> List<Figure> { [outline, dots[0], dots[1], brows[0], brows[1], nose, smile] }
+
+test "a plain face is read" {
+  expect roles(plain_face()) == "head eye eye brow brow nose mouth"
+}
+
+test "the order, the size and the place of a face don't matter" (turn: u8, size: u8, shift: i8) {
+  scale = 0.6 + F64(size) / 128.0
+  moved = plain_face().map(figure => figure.map(at => at * scale + Vector { x: F64(shift) * 20.0 }))
+  expected = ["head", "eye", "eye", "brow", "brow", "nose", "mouth"]
+  cut = turn % 7
+  expect roles(moved[cut..] + moved[..cut]) == (expected[cut..] + expected[..cut]).join(" ")
+}
+
+test "each mark has its role as soon as it's drawn" {
+  expect roles([]) == ""
+  expect roles([outline]) == "head"
+  expect roles([outline, dots[0]]) == "head eye"
+  expect roles([outline, smile]) == "head mouth"
+  expect roles([outline, dots[0], dots[1], nose]) == "head eye eye nose"
+}
+
+test "a dot in a ring is a pupil, and a lash is part of the eye" {
+  rings = [oval(-80.0, -40.0, 110.0, 120.0), oval(80.0, -40.0, 110.0, 120.0)]
+  lash = lines([(125.0, -75.0), (155.0, -100.0)])
+  expect roles([outline, rings[0], rings[1], dots[0], dots[1], lash, smile])
+    == "head eye eye pupil pupil eye mouth"
+}
+
+test "an eye may be two lids" {
+  lids = [-80.0, 80.0].flat_map(x => [bow(x, -40.0, 110.0, -30.0), bow(x, -40.0, 110.0, 25.0)])
+  expect roles([outline] + lids + dots + brows) == "head eye eye eye eye pupil pupil brow brow"
+}
+
+test "of two pairs of lines, the lower is the eyes" {
+  shut = [bow(-75.0, -20.0, 80.0, 14.0), bow(75.0, -20.0, 80.0, 14.0)]
+  expect roles([outline] + brows + shut + [smile]) == "head brow brow eye eye mouth"
+  expect roles([outline] + shut + [smile]) == "head eye eye mouth"
+}
+
+test "a wink, a single eye and a single brow are all read" {
+  expect roles([outline, dots[0], bow(75.0, -40.0, 70.0, -12.0), smile]) == "head eye eye mouth"
+  expect roles([outline, oval(0.0, -60.0, 150.0, 130.0), dot(0.0, -60.0), smile])
+    == "head eye pupil mouth"
+  expect roles([outline] + dots + [bow(0.0, -100.0, 240.0, 10.0)]) == "head eye eye brow"
+}
+
+test "hair, ears, cheeks and a hat are extras" {
+  fringe =
+    lines([(-170.0, -150.0), (-90.0, -270.0), (0.0, -170.0), (90.0, -270.0), (170.0, -150.0)])
+  ear = arc(205.0, 0.0, 70.0, 100.0, -0.25, 0.25)
+  cheeks = [oval(-130.0, 55.0, 50.0, 50.0), oval(130.0, 55.0, 50.0, 50.0)]
+  hat = lines([(-150.0, -230.0), (0.0, -520.0), (150.0, -230.0), (-150.0, -230.0)])
+  expect roles([hat, fringe, ear] + cheeks + plain_face())
+    == "extra extra extra extra extra head eye eye brow brow nose mouth"
+}
+
+test "a cloud of hair round the head isn't the head" {
+  expect roles(plain_face() + [oval(0.0, -60.0, 640.0, 660.0)])
+    == "head eye eye brow brow nose mouth extra"
+}
+
+test "teeth belong to the mouth, and a mustache doesn't" {
+  grin = [bow(0.0, 110.0, 200.0, 0.0), bow(0.0, 110.0, 200.0, 80.0)]
+  tooth = lines([(0.0, 112.0), (0.0, 150.0)])
+  mustache = bow(0.0, 75.0, 190.0, -25.0)
+  expect roles([outline] + dots + grin + [tooth, mustache])
+    == "head eye eye mouth mouth mouth extra"
+}
+
+test "a head may be a box, two halves, only a jaw, or missing" {
+  features = dots + [smile]
+  box = lines([
+    (-200.0, -240.0), (200.0, -240.0), (200.0, 240.0), (-200.0, 240.0), (-200.0, -240.0),
+  ])
+  halves = [arc(0.0, 0.0, 400.0, 480.0, -0.25, 0.25), arc(0.0, 0.0, 400.0, 480.0, 0.26, 0.74)]
+  expect roles([box] + features) == "head eye eye mouth"
+  expect roles(halves + features) == "head head eye eye mouth"
+  expect roles([arc(0.0, 0.0, 400.0, 480.0, -0.12, 0.62)] + features) == "head eye eye mouth"
+  expect roles(features) == "eye eye mouth"
+}
+
+test "a corrected mark gives up its role to the next likeliest" {
+  var marks = marks_from([outline] + dots + [smile, bow(0.0, 75.0, 150.0, -15.0)])
+  expect names(read_face(marks)) == "head eye eye mouth extra"
+  marks[3].correction = :extra
+  expect names(read_face(marks)) == "head eye eye extra mouth"
+}
+
+test "naming one eye finds its partner" {
+  var marks = marks_from([outline] + dots + brows)
+  marks[3].correction = :eye
+  expect names(read_face(marks)) == "head extra extra eye eye"
+}
+
+test "any scribbles at all can be read" (scribbles: List<(i8, i8, List<(i8, i8)>)>) {
+  drawn = scribbles.map(((x, y, rest)) => {
+    lines(([(x, y)] + rest).map(((across, down)) => (F64(across) * 3.0, F64(down) * 3.0)))
+  })
+
+  face = read_face(marks_from(drawn))
+  expect face.size == drawn.size and (head_of(face) is none) == drawn.is_empty()
+}
