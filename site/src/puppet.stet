@@ -1,0 +1,100 @@
+// A face that's ready to be posed. Each point keeps its home, where it was drawn, and a pose only
+// ever adds a share of its bends to that. So nothing builds up, and no pose can spoil a drawing.
+import ./bends { Bend, bends_of }
+import ./drawing { Ink, Mark, Role }
+import ./geometry { Area, Point }
+import ./pose { Pose, full, rest }
+import ./reading { ReadMark, head_of, read_face }
+import ./shape { Shape }
+
+pub data Part {
+  key id: Int,
+  role: Role,
+  ink: Ink,
+  is_closed: Bool,
+  home: List<Point>,
+  bends: List<Bend>,
+} where bends.size == home.size
+
+pub data Puppet { head: Area, parts: List<Part> }
+
+// It's none if there are no marks.
+pub fn Puppet.of(marks: [Mark]) -> Puppet? {
+  claim (result is none) == marks.is_empty()
+  claim if result is some(puppet) {
+    puppet.parts.size == marks.size
+      and every i, part in puppet.parts { is_made_from(part, marks[i]) }
+  }
+
+  face = read_face(marks)
+  head = try head_of(face)
+  Puppet { head, parts: face.map(it => Part.of(it, face, head)) }
+}
+
+spec fn is_made_from(part: Part, mark: Mark) -> Bool {
+  part.id == mark.id
+    and part.home == mark.stroke
+    and part.ink == mark.ink
+    and (mark.correction is none or mark.correction == part.role)
+}
+
+fn Part.of(it: ReadMark, face: [ReadMark], head: Area) -> Part {
+  Part {
+    id: it.mark.id,
+    role: it.role,
+    ink: it.mark.ink,
+    is_closed: Shape.of(it.mark.stroke).is_closed,
+    home: it.mark.stroke,
+    bends: bends_of(it, face, head),
+  }
+}
+
+pub fn Part.is_rigid(self) -> Bool { @role == :head or @role == :extra }
+
+// The part's points in this pose, before the whole head is moved by `head_motion`.
+pub fn Part.posed(self, pose: Pose) -> List<Point> {
+  claim result.size == @home.size
+  claim if pose == rest { result == @home }
+  claim if @role == :head or @role == :extra { result == @home }
+
+  if @is_rigid() { return @home }
+  List.filled_by(@home.size, i => bent(@home[i], @bends[i], pose))
+}
+
+fn bent(home: Point, bend: Bend, pose: Pose) -> Point {
+  claim if pose == rest { result == home }
+
+  // A blink takes over from the rest of the expression, or a narrowed eye would close twice.
+  open = if bend.blink == Point {} { full } else { full - pose.blink }
+  home
+    .plus(share(bend.look_x, pose.look_x))
+    .plus(share(bend.look_y, pose.look_y))
+    .plus(share(bend.blink, pose.blink))
+    .plus(share(bend.search, pose.search * open / full))
+    .plus(share(bend.worry, pose.worry * open / full))
+    .plus(share(bend.delight, pose.delight * open / full))
+}
+
+fn share(move: Point, amount: Int) -> Point {
+  Point { x: move.x * amount / full, y: move.y * amount / full }
+}
+
+// How the head, and every mark with it, is shifted and then turned about the chin.
+pub data HeadMotion { x: Int = 0, y: Int = 0, tenths_of_degrees: Int = 0 }
+
+pub fn head_motion(pose: Pose) -> HeadMotion {
+  claim if pose == rest { result == HeadMotion {} }
+
+  HeadMotion {
+    x: 26 * pose.look_x / full,
+    y: -70 * pose.lift / full,
+    tenths_of_degrees: 90 * pose.tilt / full,
+  }
+}
+
+// The brief's rule, from the marks that were drawn to the points that are shown.
+pub proof fn rest_is_the_drawing(marks: [Mark]) {
+  claim if Puppet.of(marks) is some(puppet) {
+    every i, mark in marks { puppet.parts[i].posed(rest) == mark.stroke }
+  }
+}

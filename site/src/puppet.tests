@@ -1,0 +1,77 @@
+import ./figures { Figure, bow, dot, lines, oval }
+import ./helpers { marks_from }
+
+const outline = oval(0.0, 0.0, 400.0, 480.0)
+const dots: List<Figure> = [dot(-75.0, -40.0), dot(75.0, -40.0)]
+const rings: List<Figure> = [oval(-75.0, -40.0, 120.0, 110.0), oval(75.0, -40.0, 120.0, 110.0)]
+
+fn parts(features: [Figure]) -> List<Part> {
+  (Puppet.of(marks_from([outline] + features)) else panic("It has a head.")).parts
+}
+
+// How much lower the middle of a line is than its ends.
+fn sag(points: [Point]) -> Int {
+  points[points.size / 2].y - (points[0].y + points[points.size - 1].y) / 2
+}
+
+test "any mouth smiles in delight and droops in worry" {
+  drawn_sag = each(-50.0, -15.0, 0.0, 25.0, 70.0)
+  mouth = parts(dots + [bow(0.0, 120.0, 150.0, drawn_sag)])[3]
+  expect sag(mouth.posed(Pose { delight: full })) > max(50, sag(mouth.home) + 15)
+  expect sag(mouth.posed(Pose { worry: full })) < min(-18, sag(mouth.home))
+}
+
+test "a zigzag mouth is still a zigzag when it smiles" {
+  zigzag = lines(List.filled_by(9, i => (F64(i - 4) * 20.0, 120.0 + F64(i % 2) * 25.0)))
+  smile = parts(dots + [zigzag])[3].posed(Pose { delight: full })
+  rises = List.filled_by(smile.size - 1, i => smile[i + 1].y - smile[i].y)
+  corners = List.filled_by(rises.size - 1, i => rises[i] * rises[i + 1]).count(turn => turn < 0)
+  expect corners >= 5
+}
+
+test "a blink shuts any eye, whatever else it's doing" (delight: pose.Amount) {
+  eyes = each(dots, rings, [-75.0, 75.0].map(x => lines([(x, -80.0), (x, 0.0)])))
+  shut = Area.around(parts(eyes)[1].posed(Pose { blink: full, delight }))
+  expect shut.height() <= 14.0 and shut.width() >= 45.0
+}
+
+test "a pupil looks the way it's told, and stays in its eye" (
+  look_x: pose.Swing,
+  look_y: pose.Swing,
+) {
+  face = parts(rings + dots)
+  eye = Area.around(face[1].posed(Pose { look_x, look_y }))
+  pupil = Area.around(face[3].posed(Pose { look_x, look_y }))
+  expect eye.joined(pupil) == eye
+  if look_x.abs() > 200 {
+    expect (pupil.center().x - eye.center().x) * F64(look_x) > 0.0
+  }
+}
+
+test "worry lifts the inner end of each brow" {
+  face = parts(dots + [bow(-75.0, -105.0, 80.0, 0.0), bow(75.0, -105.0, 80.0, 0.0)])
+  (left, right) = (face[3].posed(Pose { worry: full }), face[4].posed(Pose { worry: full }))
+  expect left[left.size - 1].y < left[0].y - 25 and right[0].y < right[right.size - 1].y - 25
+}
+
+test "two eyes that touch blink separately" {
+  face = parts([oval(-55.0, -40.0, 120.0, 120.0), oval(55.0, -40.0, 120.0, 120.0)])
+  expect Area.around(face[1].posed(Pose { blink: full })).center().x.is_near(-55.0, 3.0)
+}
+
+test "no pose throws a mark far from where it was drawn, whatever its role" (
+  scribbles: List<(Role?, i8, i8, List<(i8, i8)>)>,
+  pose: Pose,
+) {
+  drawn = scribbles.map(((_, x, y, more)) => {
+    lines(([(x, y)] + more).map(((across, down)) => (F64(across), F64(down))))
+  })
+
+  var marks = marks_from([outline] + drawn)
+  for i, scribble in scribbles { marks[i + 1].correction = scribble.0 }
+  for part in (Puppet.of(marks) else panic("It has a head.")).parts {
+    for i, point in part.posed(pose) {
+      expect point.vector().distance_to(part.home[i].vector()) < 600.0
+    }
+  }
+}
