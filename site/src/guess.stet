@@ -155,12 +155,16 @@ fn is_pupil(feature: Feature, eyes: [Feature]) -> Bool {
     and eyes.any(eye => eye.shape.is_closed and eye.shape.surrounds(feature.shape))
 }
 
-// Lashes, lids and second tries at the same line all touch the eye, and are no larger than it.
+// Lashes, lids and second tries at the same line all touch the eye. So may the top of a nose, but
+// that's below the eye's middle and on its inner side.
 fn is_part_of_eye(feature: Feature, eyes: [Feature]) -> Bool {
+  middle = feature.shape.area.center()
   feature.shape.may_be(:eye) and eyes.any(eye => {
-    is_lash = feature.size() < 0.6 * eye.size() and eye.shape.area.overlaps(feature.shape.area)
-    is_lash
-      or (feature.size() < 1.3 * eye.size() and eye.shape.area.holds(feature.shape.area.center()))
+    area = eye.shape.area
+    is_lash = feature.size() < 0.6 * eye.size() and area.overlaps(feature.shape.area)
+    is_second_try = feature.size() < 1.3 * eye.size() and area.holds(middle)
+    is_by_nose = middle.y > area.center().y and feature.place.x.abs() < eye.place.x.abs()
+    (is_lash and not is_by_nose) or is_second_try
   })
 }
 

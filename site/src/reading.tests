@@ -41,6 +41,11 @@ test "a dot in a ring is a pupil, and a lash is part of the eye" {
     == "head eye eye pupil pupil eye mouth"
 }
 
+test "a nose that touches an eye isn't a lash" {
+  rings = [oval(-80.0, -40.0, 140.0, 120.0), oval(80.0, -40.0, 140.0, 120.0)]
+  expect roles([outline, rings[0], rings[1], nose, smile]) == "head eye eye nose mouth"
+}
+
 test "an eye may be two lids" {
   lids = [-80.0, 80.0].flat_map(x => [bow(x, -40.0, 110.0, -30.0), bow(x, -40.0, 110.0, 25.0)])
   expect roles([outline] + lids + dots + brows) == "head eye eye eye eye pupil pupil brow brow"
