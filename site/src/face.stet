@@ -1,0 +1,65 @@
+// Draws a face in a pose. Every mark is one line, through exactly the points that `posed` gives.
+import ./geometry { Area, Point }
+import ./pose { Pose, full }
+import ./puppet { Part, Puppet, head_motion }
+
+pub view Face(puppet: Puppet, pose: Pose) {
+  <g class="face" transform={head_transform(puppet.head, pose)}>
+    <Paper puppet={puppet}/>
+    <Cheeks head={puppet.head} pose={pose}/>
+    for part in puppet.parts {
+      <polyline
+        class="mark"
+        data-role={part.role.name}
+        points={points_text(part.posed(pose))}
+        stroke={part.ink.color}
+        fill-opacity={filling(part, pose)}
+      />
+    }
+  </g>
+}
+
+pub fn points_text(points: [Point]) -> Text { points.map(point => "{point.x},{point.y}").join(" ") }
+
+fn head_transform(head: Area, pose: Pose) -> Text {
+  motion = head_motion(pose)
+  chin = "{head.center().x} {head.bottom}"
+  "translate({motion.x} {motion.y}) rotate({F64(motion.tenths_of_degrees) / 10.0} {chin})"
+}
+
+// A smile fills with color as it opens, and a dot stays solid however it's bent.
+fn filling(part: Part, pose: Pose) -> F64 {
+  if part.role == :mouth { F64(pose.delight) / F64(full) } else { 0.0 }
+}
+
+// The head is cut out of paper, so that the hall doesn't show through it.
+view Paper(puppet: Puppet) {
+  live outlines = puppet.parts.filter(part => part.role == :head)
+  live middle = puppet.head.center()
+
+  if @outlines.is_empty() {
+    <ellipse
+      class="paper"
+      cx={@middle.x}
+      cy={@middle.y}
+      rx={puppet.head.width() / 2.0}
+      ry={puppet.head.height() / 2.0}
+    />
+  }
+  for part in @outlines { <polygon class="paper" points={points_text(part.home)}/> }
+}
+
+view Cheeks(head: Area, pose: Pose) {
+  <g class="cheeks" opacity={F64(pose.delight) / F64(full)}>
+    for side in [-1, 1] {
+      <ellipse
+        cx={
+          head.center().x + head.width() * (0.3 * F64(side) + 0.04 * F64(pose.look_x) / F64(full))
+        }
+        cy={head.center().y + 0.12 * head.height()}
+        rx={0.1 * head.width()}
+        ry={0.06 * head.height()}
+      />
+    }
+  </g>
+}

@@ -1,0 +1,53 @@
+// The measurements of the arrivals hall, and who is standing in it.
+import ./drawing { Drawing, traveler }
+import ./geometry { Area, Vector }
+import ./puppet { Puppet }
+
+pub const width = 4000.0
+pub const height = 2600.0
+
+// Faces are drawn above the rail, and the traveler walks below it.
+pub const rail = 1580.0
+
+// The traveler's place is a distance across the hall, from the doors to the far end.
+pub const doors = 340
+pub const far_end = 3680
+pub type Place = Int where doors <= it <= far_end
+
+// The traveler's face is drawn round this spot, and then carried to wherever they are.
+pub const traveler_spot = Vector { x: 2000.0, y: 1000.0 }
+
+// Where a face is put if the person doesn't choose: a front row, and then a row that peers over it.
+pub const spots: List<Vector> = [
+  Vector { x: 1020.0, y: 1060.0 },
+  Vector { x: 1680.0, y: 950.0 },
+  Vector { x: 2340.0, y: 1170.0 },
+  Vector { x: 3000.0, y: 990.0 },
+  Vector { x: 3640.0, y: 1080.0 },
+  Vector { x: 2230.0, y: 630.0 },
+  Vector { x: 3400.0, y: 560.0 },
+  Vector { x: 1240.0, y: 540.0 },
+]
+
+pub data Person { key face: Int, puppet: Puppet, is_family: Bool }
+
+// Everyone behind the barrier, from left to right.
+pub fn crowd_of(drawing: Drawing) -> List<Person> {
+  var crowd = List<Person>()
+  for face in Set.of(drawing.marks.map(mark => mark.face)) {
+    if face == traveler { continue }
+    puppet = Puppet.of(drawing.marks_of(face)) else panic("A face has at least one mark.")
+    crowd.push(Person { face, puppet, is_family: drawing.family.has(face) })
+  }
+
+  crowd.sorted_by(person => person.x())
+}
+
+pub fn Person.x(self) -> Int { @puppet.head.center().rounded().x }
+
+// The first spot with room for another head, if there is one.
+pub fn free_spot(crowd: [Person]) -> Vector? {
+  spots.first_where(spot => {
+    not crowd.any(person => person.puppet.head.overlaps(Area.centered(spot, 380.0, 400.0)))
+  })
+}
