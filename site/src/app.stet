@@ -1,19 +1,47 @@
+import icons { Icon }
 import ./hall
-import ./people { Greeter }
-import ./pose
-import ./sample
-import ./scenery
-
-live crowd = hall.crowd_of(sample.first_drawing())
+import ./motion
+import ./stage { Stage }
+import ./welcome
 
 view Page() {
   <main>
-    <h1>"Faces at Arrivals"</h1>
-    <svg id="hall" viewBox="0 0 {hall.width} {hall.height}" aria-label="The arrivals hall">
-      <scenery.Backdrop/>
-      <scenery.Doors opening={0.0}/>
-      for person in @crowd { <Greeter person={person} pose={pose.rest}/> }
-      <scenery.Barrier/>
-    </svg>
+    <header class="masthead">
+      <h1>"Faces at Arrivals"</h1>
+    </header>
+    <section class="theater" aria-label="The welcome">
+      <div class="frame"><Stage/></div>
+      <Controls/>
+    </section>
   </main>
+}
+
+view Controls() {
+  <div class="controls">
+    if motion.is_out {
+      <button on.click={motion.lead_to(hall.doors)}>
+        <Icon name={icons.rotate_ccw}/>"Back to the doors"
+      </button>
+    } else {
+      <button class="primary" on.click={motion.stroll_past()}>
+        <Icon name={icons.play}/>"Walk them in"
+      </button>
+    }
+    <p role="status">{news()}</p>
+    <label>
+      <input
+        type="checkbox"
+        role="switch"
+        checked={motion.is_still}
+        on.change={motion.set_still(checked)}
+      />
+      "Hold still"
+    </label>
+  </div>
+}
+
+fn news() -> Text {
+  family = welcome.crowd.count(person => person.is_family)
+  if not motion.is_out { return "Drag the traveler out through the doors." }
+  "Spotted by {motion.found_count} of {family} in the family."
 }

@@ -78,7 +78,7 @@ fn Eye.bend(self, place: Vector) -> Bend {
     search: (from_middle * 0.16).rounded(),
     worry: moved(0.0, 0.1 * from_middle.y + 0.012 * @head.height()),
     delight: (
-      @narrowed(place, openness: if @has_pupil { 0.5 } else { 0.12 }, sag: -0.55) - place
+      @narrowed(place, openness: if @has_pupil { 0.68 } else { 0.12 }, sag: -0.55) - place
     ).rounded(),
   }
 }

@@ -1,5 +1,4 @@
 .mark {
-  fill: #e2596b;
   stroke-width: 15;
   stroke-linecap: round;
   stroke-linejoin: round;

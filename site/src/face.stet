@@ -7,15 +7,7 @@ pub view Face(puppet: Puppet, pose: Pose) {
   <g class="face" transform={head_transform(puppet.head, pose)}>
     <Paper puppet={puppet}/>
     <Cheeks head={puppet.head} pose={pose}/>
-    for part in puppet.parts {
-      <polyline
-        class="mark"
-        data-role={part.role.name}
-        points={points_text(part.posed(pose))}
-        stroke={part.ink.color}
-        fill-opacity={filling(part, pose)}
-      />
-    }
+    for part in puppet.parts { <Line part={part} pose={pose}/> }
   </g>
 }
 
@@ -27,9 +19,19 @@ fn head_transform(head: Area, pose: Pose) -> Text {
   "translate({motion.x} {motion.y}) rotate({F64(motion.tenths_of_degrees) / 10.0} {chin})"
 }
 
-// A smile fills with color as it opens, and a dot stays solid however it's bent.
-fn filling(part: Part, pose: Pose) -> F64 {
-  if part.role == :mouth { F64(pose.delight) / F64(full) } else { 0.0 }
+// A dot is a tiny ring that's filled with ink, and a smile fills with color as it opens.
+view Line(part: Part, pose: Pose) {
+  live is_dot = Area.around(part.home).span() <= 24.0
+  live opening = if part.role == :mouth { F64(pose.delight) / F64(full) } else { 0.0 }
+
+  <polyline
+    class="mark"
+    data-role={part.role.name}
+    points={points_text(part.posed(pose))}
+    stroke={part.ink.color}
+    fill={if @is_dot { part.ink.color } else { "#e2596b" }}
+    fill-opacity={if @is_dot { 1.0 } else { @opening }}
+  />
 }
 
 // The head is cut out of paper, so that the hall doesn't show through it.

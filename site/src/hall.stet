@@ -5,6 +5,7 @@ import ./puppet { Puppet }
 
 pub const width = 4000.0
 pub const height = 2600.0
+pub const whole = Area { left: 0.0, top: 0.0, right: width, bottom: height }
 
 // Faces are drawn above the rail, and the traveler walks below it.
 pub const rail = 1580.0
@@ -50,4 +51,14 @@ pub fn free_spot(crowd: [Person]) -> Vector? {
   spots.first_where(spot => {
     not crowd.any(person => person.puppet.head.overlaps(Area.centered(spot, 380.0, 400.0)))
   })
+}
+
+// Where the traveler's feet are. They come forward from the doors, and then walk straight across.
+pub fn footing(place: Place) -> Vector {
+  to_go = (1.0 - F64(place - doors) / 700.0).clamp(0.0, 1.0)
+  Vector { x: F64(place), y: 2520.0 - 630.0 * to_go * to_go }
+}
+
+pub fn traveler_area(place: Place) -> Area {
+  Area.centered(footing(place) - Vector { y: 450.0 }, 520.0, 940.0)
 }

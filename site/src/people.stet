@@ -1,7 +1,9 @@
 // The bodies that the page puts under the faces.
 import ./face { Face }
-import ./hall { Person }
+import ./geometry { Area }
+import ./hall { Person, Place }
 import ./pose { Pose, full }
+import ./puppet { Puppet }
 
 const coats: List<Literal> = [
   "#e8a13a", "#6a7fd1", "#e06a5c", "#f2c14e", "#9b6bb8", "#5aa87a", "#e58fb0",
@@ -14,7 +16,7 @@ pub view Greeter(person: Person, pose: Pose) {
   live coat = coats[person.face.floor_mod(coats.size)]
 
   // The arms go up in delight, and wave with each hop.
-  live raised = F64(pose.delight) / F64(full) * (140.0 + F64(pose.lift) / 50.0)
+  live raised = F64(pose.delight) / F64(full) * (112.0 + F64(pose.lift) / 50.0)
 
   <g class="greeter" data-face={person.face}>
     <g transform="translate({@head.center().x} {min(@head.bottom, hall.rail) - 0.04 * F64(pose.lift)})">
@@ -30,4 +32,49 @@ pub view Greeter(person: Person, pose: Pose) {
     </g>
     <Face puppet={person.puppet} pose={pose}/>
   </g>
+}
+
+const traveler_head = 380.0
+
+// The traveler is drawn with their feet at 0, and their face is scaled to fit the body.
+pub view Traveler(puppet: Puppet?, pose: Pose, place: Place, ...g) {
+  live feet = hall.footing(place)
+  live nearness = 0.4 + 0.6 * @feet.y / 2520.0
+  live step = (F64(place - hall.doors) / 60.0).sin()
+
+  <g class="traveler" transform="translate({@feet.x} {@feet.y}) scale({@nearness})" ...>
+    <ellipse class="shadow" cx="-60" rx="250" ry="34"/>
+    <g transform="rotate({-6.0 - 2.0 * @step} -190 -20)">
+      <path class="handle" d="M -190 -230 V -330 h 70"/>
+      <rect class="case" x="-280" y="-250" width="170" height="220" rx="30"/>
+      <path class="straps" d="M -230 -240 v 200 M -160 -240 v 200"/>
+      <circle class="wheel" cx="-195" cy="-22" r="24"/>
+    </g>
+    for side in [-1, 1] {
+      <path
+        class="leg"
+        d="M 0 0 V 190 h 26"
+        transform="translate({side * 36} -220) rotate({22.0 * @step * F64(side)})"
+      />
+    }
+    <g transform="translate(0 {-10.0 * @step.abs()})">
+      <g transform="translate(70 -420) rotate({-14.0 - 0.11 * F64(pose.delight) + 12.0 * @step})">
+        <circle class="hand" cy="215" r="36"/>
+        <line class="sleeve" y2="165"/>
+      </g>
+      <circle class="hand" cx="-160" cy="-330" r="36"/>
+      <line class="sleeve" x1="-70" y1="-430" x2="-125" y2="-365"/>
+      <rect class="jacket" x="-110" y="-500" width="220" height="320" rx="80"/>
+      if puppet is some(drawn) {
+        <g transform={onto_shoulders(drawn.head)}><Face puppet={drawn} pose={pose}/></g>
+      } else {
+        <circle class="hand" cy={-470.0 - traveler_head / 2.0} r={traveler_head / 2.0}/>
+      }
+    </g>
+  </g>
+}
+
+fn onto_shoulders(head: Area) -> Text {
+  scale = traveler_head / max(head.span(), 200.0)
+  "translate(0 -470) scale({scale}) translate({-head.center().x} {-head.bottom})"
 }

@@ -5,16 +5,9 @@ import ./drawing { Ink, Mark, Role }
 import ./geometry { Area, Point }
 import ./pose { Pose, full, rest }
 import ./reading { ReadMark, head_of, read_face }
-import ./shape { Shape }
 
-pub data Part {
-  key id: Int,
-  role: Role,
-  ink: Ink,
-  is_closed: Bool,
-  home: List<Point>,
-  bends: List<Bend>,
-} where bends.size == home.size
+pub data Part { key id: Int, role: Role, ink: Ink, home: List<Point>, bends: List<Bend> }
+  where bends.size == home.size
 
 pub data Puppet { head: Area, parts: List<Part> }
 
@@ -43,7 +36,6 @@ fn Part.of(it: ReadMark, face: [ReadMark], head: Area) -> Part {
     id: it.mark.id,
     role: it.role,
     ink: it.mark.ink,
-    is_closed: Shape.of(it.mark.stroke).is_closed,
     home: it.mark.stroke,
     bends: bends_of(it, face, head),
   }

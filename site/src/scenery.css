@@ -18,7 +18,10 @@
 .tiles { stroke: #dccdb4; stroke-width: 6 }
 .way { stroke: #ffcf3f; stroke-width: 26; stroke-dasharray: 80 90 }
 .rail { stroke: #e8eef0; stroke-width: 48 }
-.door { fill: #d5ecf0d9; stroke: #a9b7bf; stroke-width: 16 }
+.door { fill: #d5ecf0; stroke: #a9b7bf; stroke-width: 16; transition: transform 0.3s }
+.door.open { transform: scaleX(0.12) }
+.frost { fill: #d5ecf066; stroke: #a9b7bf; stroke-width: 16; cursor: grab }
+.nudge { cursor: grab }
 .sign-words { fill: #27233a; font-size: 88px; font-weight: 700; text-anchor: middle }
 
 .plane {
@@ -28,6 +31,11 @@
 
 @media (prefers-reduced-motion: no-preference) {
   .plane { animation: land 40s -8s linear infinite }
+  .nudge { animation: nudge 0.9s ease-in-out infinite alternate }
+}
+
+@keyframes nudge {
+  to { transform: translateX(50px) }
 }
 
 @keyframes land {

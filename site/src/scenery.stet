@@ -27,19 +27,24 @@ pub view Backdrop() {
   <rect class="wall" width={barrier_start} height="1900"/>
 }
 
-// `opening` runs from 0 for shut to 1 for wide open.
-pub view Doors(opening: F64) {
-  <rect class="sign" x="80" y="700" width="520" height="150" rx="24"/>
-  <text class="sign-words" x={hall.doors} y="804">"Arrivals"</text>
-  <rect class="doorway" x="80" y="920" width="520" height="980"/>
-  <rect class="door" x="80" y="920" width={260.0 - 220.0 * opening} height="980"/>
-  <rect
-    class="door"
-    x={340.0 + 220.0 * opening}
-    y="920"
-    width={260.0 - 220.0 * opening}
-    height="980"
-  />
+pub view Doors(is_open: Bool) {
+  <rect class="sign" x="80" y="680" width="520" height="150" rx="24"/>
+  <text class="sign-words" x={hall.doors} y="784">"Arrivals"</text>
+  <rect class="doorway" x="60" y="880" width="560" height="1020"/>
+  for side in [-1, 1] {
+    <g transform="translate({hall.doors + side * 280} 880) scale({-side} 1)">
+      <rect class="door" class.open={is_open} width="280" height="1020"/>
+    </g>
+  }
+}
+
+// This goes over the traveler while they're still behind the doors.
+pub view FrostedGlass() {
+  <rect class="frost" x="60" y="880" width="560" height="1020"/>
+  <g class="nudge">
+    <rect class="sign" x="110" y="1960" width="560" height="150" rx="75"/>
+    <text class="sign-words" x="390" y="2064">"Drag me →"</text>
+  </g>
 }
 
 pub view Barrier() {

@@ -1,0 +1,77 @@
+// Everything that changes from one frame to the next.
+import ./drawing { traveler }
+import ./hall { Place }
+import ./moods
+import ./pose { Pose, full, rest }
+import ./welcome
+
+// These are in hall units a second.
+const strolling = 520
+const hurrying = 9000
+
+// A change of expression takes about this many milliseconds to get most of the way.
+const settling_time = 150
+
+pub var place: Place = hall.doors
+var goal: Place = hall.doors
+var speed = hurrying
+
+// While this is on, every face is at rest.
+pub var is_still = false
+
+var poses = Map<Int, Pose>()
+var time: Size = 0
+
+pub live is_out = moods.is_out(@place)
+pub live is_strolling = @speed == strolling and @goal != @place
+pub live found_count = welcome.crowd.count(it => moods.has_found(it.x(), it.is_family, @place))
+
+pub fn pose_of(face: Int) -> Pose { @poses.get(face) else rest }
+
+pub fn set_still(is_on: Bool) { @is_still = is_on }
+
+pub fn lead_to(x: Int) {
+  @goal = x.clamp(hall.doors, hall.far_end)
+  @speed = hurrying
+}
+
+pub fn lead_by(distance: Int) {
+  lead_to((if @is_strolling { @place } else { @goal }) + distance)
+}
+
+pub fn stroll_past() {
+  @goal = hall.far_end
+  @speed = strolling
+}
+
+task animate {
+  var last_frame = await Window.next_frame()
+  loop {
+    now = await Window.next_frame()
+
+    // A hidden tab gets no frames, so a long gap counts as a short one.
+    advance((now - last_frame).round().to_int_clamped(1, 100))
+    last_frame = now
+  }
+}
+
+fn advance(milliseconds: Size) {
+  @time += milliseconds
+  stride = max(1, @speed * milliseconds / 1000)
+  @place = @goal.clamp(@place - stride, @place + stride)
+
+  var wanted = Map<Int, Pose>()
+  wanted[traveler] = moods.traveler_pose(welcome.crowd, @place, @time)
+  for person in welcome.crowd {
+    // Each has their own clock, so that they don't all blink and fret together.
+    own_time = @time + person.face.floor_mod(100) * 4730
+    wanted[person.face] = moods.greeter_pose(person.x(), person.is_family, @place, own_time)
+  }
+
+  pace = min(full * milliseconds / settling_time, full)
+  for face, edit target in wanted {
+    target = pose_of(face).toward(if @is_still { rest } else { target }, pace)
+  }
+
+  @poses = wanted
+}

@@ -1,0 +1,57 @@
+// The hall with everyone in it.
+import ./drawing { traveler }
+import ./gesture
+import ./hall
+import ./motion
+import ./people { Greeter, Traveler }
+import ./scenery
+import ./welcome
+
+// How far an arrow key moves the traveler.
+const pace = 200
+
+pub view Stage() {
+  // Whoever is lower is nearer, and is drawn over the others.
+  live back_to_front = welcome.crowd.sorted_by(person => person.puppet.head.center().rounded().y)
+
+  <svg
+    id="hall"
+    viewBox="0 0 {hall.width} {hall.height}"
+    role="group"
+    aria-label="The arrivals hall"
+    on.pointerdown={gesture.press_in_hall(event)}
+    on.pointermove={gesture.move(event, hall.whole)}
+    on.pointerup={gesture.lift(event)}
+    on.pointercancel={gesture.lift(event)}
+  >
+    <scenery.Backdrop/>
+    <scenery.Doors is_open={motion.is_out}/>
+    for person in @back_to_front {
+      <Greeter person={person} pose={motion.pose_of(person.face)}/>
+    }
+    <scenery.Barrier/>
+    <Traveler
+      puppet={welcome.traveler_puppet}
+      pose={motion.pose_of(traveler)}
+      place={motion.place}
+      role="slider"
+      tabindex="0"
+      aria-label="The traveler's walk"
+      aria-valuenow={100 * (motion.place - hall.doors) / (hall.far_end - hall.doors)}
+      on.keydown={walk_by_key(event)}
+    />
+    if not motion.is_out { <scenery.FrostedGlass/> }
+  </svg>
+}
+
+fn walk_by_key(event: KeyEvent) {
+  match event.key {
+    "ArrowRight" | "ArrowUp" => motion.lead_by(pace)
+    "ArrowLeft" | "ArrowDown" => motion.lead_by(-pace)
+    "Home" => motion.lead_to(hall.doors)
+    "End" => motion.lead_to(hall.far_end)
+    else => return
+  }
+
+  event.prevent_default()
+}

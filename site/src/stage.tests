@@ -1,0 +1,81 @@
+import test_tabs { css, role, wait }
+import ./geometry { Area }
+import ./page_helpers { hall_picture, lead_to, line, open_hall, progress, smile_of }
+import ./sample
+
+with test_tabs
+
+// In the first crowd, faces 1 to 4 stand at 1020, 1680, 2340 and 3000, and 2 and 3 are family.
+
+test "dragging the traveler past makes family smile, and nobody else" {
+  tab = open_hall()
+  tab.point_at(hall_picture, 400.0, 1500.0)
+  tab.pointer_down()
+  tab.point_at(hall_picture, 1403.0, 2200.0)
+  wait(2s)
+  expect progress(tab) == "30"
+  expect smile_of(tab, 2) > 45 and smile_of(tab, 1) < 10
+  expect tab.texts(role(:status)).has("Spotted by 1 of 2 in the family.")
+
+  tab.pointer_up()
+  tab.point_at(hall_picture, 3000.0, 2200.0)
+  wait(1s)
+  expect progress(tab) == "30"
+}
+
+test "the faces follow the traveler" {
+  tab = open_hall()
+  nose = "[data-face='4'] [data-role=nose]"
+  drawn = Area.around(line(tab, nose)).center().x
+  lead_to(tab, 2400.0)
+  expect Area.around(line(tab, nose)).center().x < drawn - 20.0
+  lead_to(tab, 3600.0)
+  expect Area.around(line(tab, nose)).center().x > drawn + 20.0
+}
+
+test "holding still shows every mark exactly as it was drawn, even after a smile" {
+  tab = open_hall()
+  lead_to(tab, 2400.0)
+  tab.click("Hold still")
+  wait(2s)
+  for face in 1..=4 {
+    head = "[data-face='{face}'] .face"
+    expect (tab.attribute(css(head), "transform") else "").starts_with("translate(0 0) rotate(0")
+    marks = sample.first_drawing().marks_of(face)
+    expect tab.count(css("{head} polyline")) == marks.size
+    for i, mark in marks {
+      expect line(tab, "{head} polyline:nth-of-type({i + 1})") == mark.stroke
+    }
+  }
+}
+
+test "hair isn't bent, but goes wherever the head does" {
+  tab = open_hall()
+  hair = "[data-face='2'] .face > [data-role=extra]"
+  drawn = line(tab, hair)
+  lead_to(tab, 2400.0)
+  expect line(tab, hair) == drawn
+  moved = tab.attribute(css("[data-face='2'] .face:has(> [data-role=head])"), "transform") else ""
+  expect moved.starts_with("translate(26 ")
+}
+
+test "the traveler can be walked in by a button, and sent back" {
+  tab = open_hall()
+  tab.click("Walk them in")
+  wait(8s)
+  expect progress(tab) == "100"
+  tab.click("Back to the doors")
+  wait(2s)
+  expect progress(tab) == "0"
+  expect smile_of(tab, 2) <= 15  // Its wavy mouth was drawn with that much of a dip.
+}
+
+test "the arrow keys walk the traveler, who can't leave the hall" {
+  tab = open_hall()
+  for key in ["left", "right", "right"] { tab.press_in("The traveler's walk", key) }
+  wait(1s)
+  expect progress(tab) == "11"
+  for key in ["end", "right"] { tab.press(key) }
+  wait(1s)
+  expect progress(tab) == "100"
+}
