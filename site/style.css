@@ -15,6 +15,8 @@ main {
   padding: 14px 20px 20px;
 }
 
+.masthead { display: flex; flex-wrap: wrap; align-items: center; justify-content: space-between; gap: 8px 20px }
+
 .theater { display: grid; gap: 12px; align-content: start }
 
 .frame {

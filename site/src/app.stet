@@ -1,18 +1,42 @@
 import icons { Icon }
+import widgets/shortcuts { Command }
+import widgets/tooltips
+import ./gesture
 import ./hall
 import ./motion
 import ./stage { Stage }
+import ./toolbar { Toolbar }
 import ./welcome
 
+type Shortcut = undo | redo | abandon
+
+const commands = [
+  Command { id: Shortcut.undo, label: "Undo", keys: "mod+z" },
+  Command { id: Shortcut.redo, label: "Redo", keys: "mod+shift+z" },
+  Command { id: Shortcut.abandon, label: "Drop the stroke that's being drawn", keys: "escape" },
+]
+
+var listener = shortcuts.Listener()
+
+fn run(shortcut: Shortcut) {
+  match shortcut {
+    :undo => welcome.undo()
+    :redo => welcome.redo()
+    :abandon => gesture.abandon()
+  }
+}
+
 view Page() {
-  <main>
+  <main on.keydown={if @listener.press(event, commands) is some(shortcut) { run(shortcut) }}>
     <header class="masthead">
       <h1>"Faces at Arrivals"</h1>
+      <Toolbar/>
     </header>
     <section class="theater" aria-label="The welcome">
       <div class="frame"><Stage/></div>
       <Controls/>
     </section>
+    <tooltips.Tooltips/>
   </main>
 }
 

@@ -1,4 +1,5 @@
 // Draws a face in a pose. Every mark is one line, through exactly the points that `posed` gives.
+import ./drawing { Ink }
 import ./geometry { Area, Point }
 import ./pose { Pose, full }
 import ./puppet { Part, Puppet, head_motion }
@@ -9,6 +10,13 @@ pub view Face(puppet: Puppet, pose: Pose) {
     <Cheeks head={puppet.head} pose={pose}/>
     for part in puppet.parts { <Line part={part} pose={pose}/> }
   </g>
+}
+
+// The stroke that's under the pen, which has no role until the pen lifts.
+pub view WetInk(points: [Point], ink: Ink) {
+  if not points.is_empty() {
+    <polyline class="mark wet" points={points_text(points)} stroke={ink.color} fill="none"/>
+  }
 }
 
 pub fn points_text(points: [Point]) -> Text { points.map(point => "{point.x},{point.y}").join(" ") }

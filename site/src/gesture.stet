@@ -2,12 +2,17 @@
 import ./geometry { Area, Vector }
 import ./hall
 import ./motion
+import ./pen { Trail }
+import ./studio
 
 // `grip` is how far from their middle the traveler was taken hold of.
-type Deed = leading(grip: Int)
+type Deed = leading(grip: Int) | drawing(Trail)
 data Gesture { pointer: Int, deed: Deed }
 
 var current: Gesture? = none
+
+// The stroke that's being drawn, so far.
+pub live wet_ink = if @current?.deed is some(:drawing(trail)) { trail.stroke() } else { [] }
 
 // Where an event happened, in a picture that shows this area of the hall.
 fn place_of(event: PointerEvent, shown: Area) -> Vector {
@@ -15,29 +20,57 @@ fn place_of(event: PointerEvent, shown: Area) -> Vector {
   shown.nearest(Vector { x: shown.left + event.x * scale, y: shown.top + event.y * scale })
 }
 
+// A second finger has to wait. A mouse or a pen can't be down twice, so its release was missed.
+fn is_fresh(event: PointerEvent) -> Bool {
+  event.button == 0 and (@current is none or not event.touch)
+}
+
+fn begin(event: PointerEvent, deed: Deed) {
+  @current = Gesture { pointer: event.id, deed }
+  motion.set_pen_down(deed is :drawing(_))
+}
+
+pub fn abandon() {
+  @current = none
+  motion.set_pen_down(false)
+}
+
 pub fn press_in_hall(event: PointerEvent) {
-  if event.button != 0 or @current is not none { return }
+  if not is_fresh(event) { return }
 
   place = place_of(event, hall.whole)
   x = place.rounded().x
   if hall.traveler_area(motion.place).holds(place) {
-    @current = Gesture { pointer: event.id, deed: :leading(x - motion.place) }
+    begin(event, :leading(x - motion.place))
     motion.lead_to(motion.place)
+  } else if hall.behind_barrier.holds(place) {
+    begin(event, :drawing(Trail(place)))
   } else if place.y > hall.rail {
-    @current = Gesture { pointer: event.id, deed: :leading(0) }
+    begin(event, :leading(0))
     motion.lead_to(x)
   }
 }
 
 pub fn move(event: PointerEvent, shown: Area) {
-  gesture = @current else return
+  if edit @current is not some(gesture) { return }
   if gesture.pointer != event.id { return }
 
-  match gesture.deed {
-    :leading(grip) => motion.lead_to(place_of(event, shown).rounded().x - grip)
+  place = place_of(event, shown)
+  match edit gesture.deed {
+    :leading(grip) => motion.lead_to(place.rounded().x - grip)
+    :drawing(trail) => trail.move_to(place)
   }
 }
 
 pub fn lift(event: PointerEvent) {
-  if @current?.pointer == event.id { @current = none }
+  gesture = @current else return
+  if gesture.pointer != event.id { return }
+
+  if gesture.deed is :drawing(trail) { studio.draw_in_hall(trail.stroke()) }
+  abandon()
+}
+
+// The browser has taken the pointer for something else, so what it drew wasn't meant.
+pub fn cancel(event: PointerEvent) {
+  if @current?.pointer == event.id { abandon() }
 }

@@ -9,6 +9,7 @@ pub const whole = Area { left: 0.0, top: 0.0, right: width, bottom: height }
 
 // Faces are drawn above the rail, and the traveler walks below it.
 pub const rail = 1580.0
+pub const behind_barrier = Area { left: 700.0, top: 0.0, right: width, bottom: rail }
 
 // The traveler's place is a distance across the hall, from the doors to the far end.
 pub const doors = 340

@@ -19,6 +19,12 @@ var speed = hurrying
 // While this is on, every face is at rest.
 pub var is_still = false
 
+// The faces also rest for the pen, and for a moment after it lifts, so that marks land where
+// they're aimed.
+const pause_between_strokes = 1200
+var is_pen_down = false
+var resting_until = 0
+
 var poses = Map<Int, Pose>()
 var time: Size = 0
 
@@ -29,6 +35,8 @@ pub live found_count = welcome.crowd.count(it => moods.has_found(it.x(), it.is_f
 pub fn pose_of(face: Int) -> Pose { @poses.get(face) else rest }
 
 pub fn set_still(is_on: Bool) { @is_still = is_on }
+
+pub fn set_pen_down(is_down: Bool) { @is_pen_down = is_down }
 
 pub fn lead_to(x: Int) {
   @goal = x.clamp(hall.doors, hall.far_end)
@@ -68,9 +76,11 @@ fn advance(milliseconds: Size) {
     wanted[person.face] = moods.greeter_pose(person.x(), person.is_family, @place, own_time)
   }
 
+  if @is_pen_down { @resting_until = @time + pause_between_strokes }
+  is_resting = @is_still or @time < @resting_until
   pace = min(full * milliseconds / settling_time, full)
   for face, edit target in wanted {
-    target = pose_of(face).toward(if @is_still { rest } else { target }, pace)
+    target = pose_of(face).toward(if is_resting { rest } else { target }, pace)
   }
 
   @poses = wanted

@@ -1,4 +1,5 @@
 import test_tabs { BrowserTab, css, open_tab, wait }
+import ./figures { Figure, bow, dot, oval }
 import ./geometry { Point }
 
 pub const hall_picture = css("#hall")
@@ -34,4 +35,30 @@ pub fn lead_to(tab: BrowserTab, x: F64) {
   tab.pointer_down()
   tab.pointer_up()
   wait(2s)
+}
+
+// Draws a figure with the pointer. Every third place is enough, and is quicker.
+pub fn scribble(tab: BrowserTab, picture: Str, figure: Figure) {
+  tab.point_at(picture, figure[0].x, figure[0].y)
+  tab.pointer_down()
+  for i in 3..figure.size by 3 { tab.point_at(picture, figure[i].x, figure[i].y) }
+  tab.pointer_up()
+}
+
+// Draws a head, two dots and a flat mouth.
+pub fn scribble_face(tab: BrowserTab, picture: Str, x: F64, y: F64) {
+  scribble(tab, picture, oval(x, y, 440.0, 480.0))
+  scribble(tab, picture, dot(x - 80.0, y - 40.0))
+  scribble(tab, picture, dot(x + 80.0, y - 40.0))
+  scribble(tab, picture, bow(x, y + 120.0, 160.0, 0.0))
+}
+
+// The roles of a face's marks in the hall, in the order in which they were drawn.
+pub fn roles_of(tab: BrowserTab, face: Int) -> Text {
+  marks = "[data-face='{face}'] .mark"
+  List
+    .filled_by(tab.count(css(marks)), i => {
+      tab.attribute(css("{marks}:nth-of-type({i + 1})"), "data-role") else "none"
+    })
+    .join(" ")
 }

@@ -1,11 +1,11 @@
 .sun { fill: #fff3cf }
 .skyline { fill: #efc6ae }
 .ceiling { fill: #e7dccb }
-.wall { fill: #f0e6d6 }
-.floor { fill: #e9dcc7 }
+.wall { fill: #f0e6d6; cursor: default }
+.floor { fill: #e9dcc7; cursor: ew-resize }
 .sign { fill: #ffcf3f }
 .doorway { fill: #56587a }
-.panel { fill: #3f8f93 }
+.panel { fill: #3f8f93; cursor: ew-resize }
 .post { fill: #c9d3d8 }
 
 .cloud, .window-bars, .tiles, .way, .rail {

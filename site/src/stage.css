@@ -1,6 +1,7 @@
 #hall {
   display: block;
   width: 100%;
+  cursor: crosshair;
   touch-action: none;
   user-select: none;
   -webkit-user-select: none;

@@ -1,10 +1,12 @@
 // The hall with everyone in it.
 import ./drawing { traveler }
+import ./face { WetInk }
 import ./gesture
 import ./hall
 import ./motion
 import ./people { Greeter, Traveler }
 import ./scenery
+import ./studio
 import ./welcome
 
 // How far an arrow key moves the traveler.
@@ -22,7 +24,7 @@ pub view Stage() {
     on.pointerdown={gesture.press_in_hall(event)}
     on.pointermove={gesture.move(event, hall.whole)}
     on.pointerup={gesture.lift(event)}
-    on.pointercancel={gesture.lift(event)}
+    on.pointercancel={gesture.cancel(event)}
   >
     <scenery.Backdrop/>
     <scenery.Doors is_open={motion.is_out}/>
@@ -41,6 +43,7 @@ pub view Stage() {
       on.keydown={walk_by_key(event)}
     />
     if not motion.is_out { <scenery.FrostedGlass/> }
+    <WetInk points={gesture.wet_ink} ink={studio.ink}/>
   </svg>
 }
 

@@ -1,0 +1,113 @@
+import json
+import test_tabs { css, wait }
+import ./figures { dot, oval }
+import ./page_helpers { hall_picture, line, open_hall, progress, roles_of, scribble, scribble_face }
+import ./sample
+
+with test_tabs
+
+const greeters = css(".greeter")
+
+test "a face that's scribbled behind the barrier joins the crowd, where it was drawn" {
+  tab = open_hall()
+  scribble_face(tab, hall_picture, 3640.0, 1080.0)
+  expect tab.count(greeters) == 5
+  expect roles_of(tab, 5) == "head eye eye mouth"
+
+  head = Area.around(line(tab, "[data-face='5'] [data-role=head]"))
+  expect head.center().distance_to(Vector { x: 3640.0, y: 1080.0 }) < 10.0
+  expect progress(tab) == "0"
+
+  tab.reload()
+  expect roles_of(tab, 5) == "head eye eye mouth"
+}
+
+test "a stroke shows while it's drawn, in the chosen ink, and the crowd rests meanwhile" {
+  tab = open_hall()
+  tab.click("Red ink")
+  tab.point_at(hall_picture, 3500.0, 900.0)
+  tab.pointer_down()
+  tab.point_at(hall_picture, 3800.0, 900.0)
+  wait(3s)
+  expect Area.around(line(tab, ".wet")).width().is_near(300.0, 6.0)
+  expect tab.count(css(".greeter .face[transform^='translate(0 0) rotate(0']")) == 4
+
+  tab.pointer_up()
+  expect tab.count(css(".wet")) == 0
+  expect tab.attribute(css("[data-face='5'] .mark"), "stroke") == "#cf3a4a"
+  wait(3s)
+  expect tab.count(css(".greeter .face[transform^='translate(0 0) rotate(0']")) < 4
+}
+
+test "undo and redo go a stroke at a time, and can bring back a cleared crowd" {
+  tab = open_hall()
+  expect tab.is_disabled("Undo")
+  scribble_face(tab, hall_picture, 3640.0, 1080.0)
+  tab.press("ctrl+z")
+  expect roles_of(tab, 5) == "head eye eye"
+  tab.click("Redo")
+  tab.click("Clear the crowd")
+  expect tab.count(greeters) == 0 and tab.is_disabled("Clear the crowd")
+  tab.click("Undo")
+  expect tab.count(greeters) == 5 and roles_of(tab, 5) == "head eye eye mouth"
+}
+
+test "a stroke that's interrupted leaves nothing behind" {
+  tab = open_hall()
+  tab.finger_down(hall_picture, 3500.0, 900.0)
+  tab.finger_move(hall_picture, 3800.0, 900.0)
+  tab.cancel_touch()
+  tab.point_at(hall_picture, 3500.0, 900.0)
+  tab.pointer_down()
+  tab.point_at(hall_picture, 3800.0, 900.0)
+  tab.press("escape")
+  tab.pointer_up()
+  expect tab.count(greeters) == 4 and tab.count(css(".wet")) == 0 and tab.is_disabled("Undo")
+}
+
+test "a second finger doesn't disturb the stroke" {
+  tab = open_hall()
+  tab.finger_down(hall_picture, 3500.0, 900.0)
+  tab.finger_down(hall_picture, 2000.0, 2300.0, finger: 2)
+  tab.finger_move(hall_picture, 2500.0, 2300.0, finger: 2)
+  tab.finger_up(finger: 2)
+  tab.finger_move(hall_picture, 3800.0, 900.0)
+  tab.finger_up()
+  wait(500ms)
+  expect Area.around(line(tab, "[data-face='5'] .mark")).span().is_near(300.0, 6.0)
+  expect progress(tab) == "0"
+}
+
+test "a stroke that leaves the picture stops at its edge" {
+  tab = open_hall()
+  tab.point_at(hall_picture, 3700.0, 900.0)
+  tab.pointer_down()
+  tab.point_at(hall_picture, 4050.0, 900.0)
+  tab.pointer_up()
+  expect Area.around(line(tab, "[data-face='5'] .mark")).right == 4000.0
+}
+
+test "two tabs draw in the same hall, and neither can undo the other's work" {
+  first = open_hall()
+  second = open_hall()
+  scribble(first, hall_picture, oval(3640.0, 1080.0, 440.0, 480.0))
+  scribble(second, hall_picture, oval(2230.0, 600.0, 400.0, 400.0))
+  wait(500ms)
+  expect first.count(greeters) == 6 and first.is_disabled("Undo")
+}
+
+test "a tab that missed a change doesn't save over it" {
+  tab = open_hall()
+  var elsewhere = sample.first_drawing()
+  elsewhere.apply(:erase_face(1))
+  tab.store(:local, "drawing", json.encode(elsewhere), is_heard: false)
+  scribble(tab, hall_picture, oval(3640.0, 1080.0, 440.0, 480.0))
+  expect roles_of(tab, 1) == "" and roles_of(tab, 5) == "head"
+}
+
+test "drawing goes on when the browser can't save it" {
+  tab = open_hall()
+  tab.set_storage_full(true)
+  scribble_face(tab, hall_picture, 3640.0, 1080.0)
+  expect roles_of(tab, 5) == "head eye eye mouth"
+}

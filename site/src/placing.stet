@@ -1,0 +1,60 @@
+// Works out whose face a stroke belongs to, when it's drawn straight into the hall.
+import ./drawing { Drawing, Edit, Ink, Stroke }
+import ./geometry { Area }
+import ./guess { is_head_like }
+import ./hall { Person }
+import ./shape { Shape }
+
+// A stroke joins a face if it comes this near to one of its marks. Features that have no outline
+// yet are further apart.
+const reach = 110.0
+const reach_without_outline = 300.0
+
+pub data Placing { face: Int, edits: List<Edit> }
+
+pub fn place_stroke(picture: Drawing, crowd: [Person], stroke: Stroke, ink: Ink) -> Placing {
+  shape = Shape.of(stroke)
+
+  // Eyes that were drawn first may have been taken for two people, until a head goes round both.
+  gathered = crowd.filter(person => is_gathered(person, shape)).map(person => person.face)
+  nearest = crowd
+    .filter(person => is_for(person, shape))
+    .min_by(person => person.puppet.head.relative(shape.area.center()).length())
+  face = gathered.first() else nearest?.face else picture.unused_face()
+
+  var edits: List<Edit> = [:draw(face, stroke, ink)]
+  for other in gathered {
+    if other != face { edits.push(:merge(other, face)) }
+  }
+
+  Placing { face, edits }
+}
+
+fn has_outline(person: Person) -> Bool { person.puppet.parts.any(part => part.role == :head) }
+
+fn is_gathered(person: Person, shape: Shape) -> Bool {
+  head = person.puppet.head
+  is_fragment = not has_outline(person)
+    or (person.puppet.parts.size <= 3 and head.span() < 0.6 * shape.area.span())
+  is_head_like(shape) and is_fragment and shape.area.holds(head.center())
+}
+
+fn is_for(person: Person, shape: Shape) -> Bool {
+  head = person.puppet.head
+  sideways = head.relative(shape.area.center()).x.abs()
+  is_large = shape.area.span() > 0.6 * head.span()
+
+  // A loop that touches the head is a hat, a bun or an ear, unless it's a large one to the side.
+  if is_head_like(shape) {
+    return head.overlaps(shape.area) and (sideways < 0.7 or not is_large)
+  }
+
+  if not has_outline(person) { return is_within(reach_without_outline, person, shape) }
+
+  // A large curve that's well to one side is the start of a neighbor.
+  is_within(reach, person, shape) and (sideways < 1.7 or not is_large)
+}
+
+fn is_within(distance: F64, person: Person, shape: Shape) -> Bool {
+  person.puppet.parts.any(part => Area.around(part.home).grown(distance).overlaps(shape.area))
+}
