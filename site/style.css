@@ -9,13 +9,14 @@
 
 main {
   display: grid;
+  grid-template-columns: minmax(0, 1fr) clamp(310px, 25vw, 420px);
   gap: 12px 20px;
   max-width: 1700px;
   margin: 0 auto;
   padding: 14px 20px 20px;
 }
 
-.masthead { display: flex; flex-wrap: wrap; align-items: center; justify-content: space-between; gap: 8px 20px }
+.masthead { grid-column: 1 / -1; display: flex; flex-wrap: wrap; align-items: center; justify-content: space-between; gap: 8px 20px }
 
 .theater { display: grid; gap: 12px; align-content: start }
 
@@ -27,3 +28,7 @@ main {
 
 .controls { display: flex; flex-wrap: wrap; align-items: center; gap: 8px 16px }
 .controls p { flex: 1; margin: 0 }
+
+@media (max-width: 860px) {
+  main { grid-template-columns: minmax(0, 1fr); padding: 10px 12px 24px }
+}

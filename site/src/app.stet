@@ -1,6 +1,7 @@
 import icons { Icon }
 import widgets/shortcuts { Command }
 import widgets/tooltips
+import ./closeup { Closeup }
 import ./gesture
 import ./hall
 import ./motion
@@ -36,6 +37,7 @@ view Page() {
       <div class="frame"><Stage/></div>
       <Controls/>
     </section>
+    <Closeup/>
     <tooltips.Tooltips/>
   </main>
 }

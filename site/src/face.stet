@@ -1,6 +1,7 @@
 // Draws a face in a pose. Every mark is one line, through exactly the points that `posed` gives.
 import ./drawing { Ink }
 import ./geometry { Area, Point }
+import ./pen
 import ./pose { Pose, full }
 import ./puppet { Part, Puppet, head_motion }
 
@@ -19,6 +20,8 @@ pub view WetInk(points: [Point], ink: Ink) {
   }
 }
 
+pub fn view_box(area: Area) -> Text { "{area.left} {area.top} {area.width()} {area.height()}" }
+
 pub fn points_text(points: [Point]) -> Text { points.map(point => "{point.x},{point.y}").join(" ") }
 
 fn head_transform(head: Area, pose: Pose) -> Text {
@@ -29,7 +32,7 @@ fn head_transform(head: Area, pose: Pose) -> Text {
 
 // A dot is a tiny ring that's filled with ink, and a smile fills with color as it opens.
 view Line(part: Part, pose: Pose) {
-  live is_dot = Area.around(part.home).span() <= 24.0
+  live is_dot = pen.is_dot(part.home)
   live opening = if part.role == :mouth { F64(pose.delight) / F64(full) } else { 0.0 }
 
   <polyline

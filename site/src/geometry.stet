@@ -77,6 +77,8 @@ pub fn Area.grown(self, margin: F64) -> Area {
   Area.centered(@center(), @width() + 2.0 * margin, @height() + 2.0 * margin)
 }
 
+pub fn Area.squared(self) -> Area { Area.centered(@center(), @span(), @span()) }
+
 // The place in the area that's nearest to this one.
 pub fn Area.nearest(self, place: Vector) -> Vector {
   Vector { x: place.x.clamp(@left, @right), y: place.y.clamp(@top, @bottom) }

@@ -1,18 +1,22 @@
 // What the pointer that's down is doing. Only one is followed at a time, so a palm can't take over.
-import ./geometry { Area, Vector }
+import ./geometry { Area, Point, Vector }
 import ./hall
 import ./motion
 import ./pen { Trail }
 import ./studio
 
+pub type Surface = hall | closeup
+
 // `grip` is how far from their middle the traveler was taken hold of.
-type Deed = leading(grip: Int) | drawing(Trail)
+type Deed = leading(grip: Int) | drawing(Surface, Trail)
 data Gesture { pointer: Int, deed: Deed }
 
 var current: Gesture? = none
 
-// The stroke that's being drawn, so far.
-pub live wet_ink = if @current?.deed is some(:drawing(trail)) { trail.stroke() } else { [] }
+// The stroke that's being drawn on a surface, so far.
+pub fn wet_ink_on(surface: Surface) -> List<Point> {
+  if @current?.deed is some(:drawing(on, trail)) and on == surface { trail.stroke() } else { [] }
+}
 
 // Where an event happened, in a picture that shows this area of the hall.
 fn place_of(event: PointerEvent, shown: Area) -> Vector {
@@ -27,7 +31,7 @@ fn is_fresh(event: PointerEvent) -> Bool {
 
 fn begin(event: PointerEvent, deed: Deed) {
   @current = Gesture { pointer: event.id, deed }
-  motion.set_pen_down(deed is :drawing(_))
+  motion.set_pen_down(deed is :drawing(_, _))
 }
 
 pub fn abandon() {
@@ -44,11 +48,18 @@ pub fn press_in_hall(event: PointerEvent) {
     begin(event, :leading(x - motion.place))
     motion.lead_to(motion.place)
   } else if hall.behind_barrier.holds(place) {
-    begin(event, :drawing(Trail(place)))
+    begin(event, :drawing(:hall, Trail(place)))
   } else if place.y > hall.rail {
     begin(event, :leading(0))
     motion.lead_to(x)
   }
+}
+
+pub fn press_in_closeup(event: PointerEvent) {
+  if not is_fresh(event) { return }
+
+  studio.rehearse(:rest)
+  begin(event, :drawing(:closeup, Trail(place_of(event, studio.closeup))))
 }
 
 pub fn move(event: PointerEvent, shown: Area) {
@@ -58,7 +69,7 @@ pub fn move(event: PointerEvent, shown: Area) {
   place = place_of(event, shown)
   match edit gesture.deed {
     :leading(grip) => motion.lead_to(place.rounded().x - grip)
-    :drawing(trail) => trail.move_to(place)
+    :drawing(_, trail) => trail.move_to(place)
   }
 }
 
@@ -66,7 +77,12 @@ pub fn lift(event: PointerEvent) {
   gesture = @current else return
   if gesture.pointer != event.id { return }
 
-  if gesture.deed is :drawing(trail) { studio.draw_in_hall(trail.stroke()) }
+  match gesture.deed {
+    :drawing(:hall, trail) => studio.draw_in_hall(trail.stroke())
+    :drawing(:closeup, trail) => studio.draw_in_closeup(trail.stroke())
+    :leading(_) => {}
+  }
+
   abandon()
 }
 

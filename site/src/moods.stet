@@ -59,6 +59,25 @@ pub fn traveler_pose(crowd: [Person], traveler: Place, time: Size) -> Pose {
   Pose { look_x: wave(time, 2600), look_y: -400, search: full, blink }
 }
 
+// The expressions that can be tried out in the close-up.
+pub table Rehearsal | label: Str {
+  rest              | "As drawn"
+  blink             | "Blink"
+  glance            | "Glance"
+  worry             | "Worry"
+  delight           | "Delight"
+}
+
+pub fn Rehearsal.pose(self, time: Size) -> Pose {
+  match self {
+    :rest => pose.rest
+    :blink => Pose { blink: if time % 1200 < 400 { full } else { 0 } }
+    :glance => Pose { look_x: if time % 2000 < 1000 { -full } else { full }, search: 500 }
+    :worry => Pose { worry: full }
+    :delight => Pose { delight: full }
+  }
+}
+
 // What people do while they wait, each for a beat, over and over.
 const waiting = [
   Pose { look_x: -900, tilt: -200 },                            // They watch the doors,

@@ -3,6 +3,7 @@ import ./drawing { traveler }
 import ./hall { Place }
 import ./moods
 import ./pose { Pose, full, rest }
+import ./studio
 import ./welcome
 
 // These are in hall units a second.
@@ -26,6 +27,7 @@ var is_pen_down = false
 var resting_until = 0
 
 var poses = Map<Int, Pose>()
+pub var rehearsed = rest
 var time: Size = 0
 
 pub live is_out = moods.is_out(@place)
@@ -84,4 +86,5 @@ fn advance(milliseconds: Size) {
   }
 
   @poses = wanted
+  @rehearsed = @rehearsed.toward(studio.rehearsal.pose(@time), pace)
 }

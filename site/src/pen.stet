@@ -42,6 +42,8 @@ pub fn Trail.stroke(self) -> Stroke {
   })
 }
 
+pub fn is_dot(stroke: [Point]) -> Bool { Area.around(stroke).span() <= 2.0 * dot_radius + 2.0 }
+
 // The stroke that a pointer leaves if it passes through these places.
 pub fn stroke_through(places: [Vector]) -> Stroke {
   require not places.is_empty()

@@ -30,11 +30,9 @@ pub fn place_stroke(picture: Drawing, crowd: [Person], stroke: Stroke, ink: Ink)
   Placing { face, edits }
 }
 
-fn has_outline(person: Person) -> Bool { person.puppet.parts.any(part => part.role == :head) }
-
 fn is_gathered(person: Person, shape: Shape) -> Bool {
   head = person.puppet.head
-  is_fragment = not has_outline(person)
+  is_fragment = not person.puppet.has(:head)
     or (person.puppet.parts.size <= 3 and head.span() < 0.6 * shape.area.span())
   is_head_like(shape) and is_fragment and shape.area.holds(head.center())
 }
@@ -49,7 +47,7 @@ fn is_for(person: Person, shape: Shape) -> Bool {
     return head.overlaps(shape.area) and (sideways < 0.7 or not is_large)
   }
 
-  if not has_outline(person) { return is_within(reach_without_outline, person, shape) }
+  if not person.puppet.has(:head) { return is_within(reach_without_outline, person, shape) }
 
   // A large curve that's well to one side is the start of a neighbor.
   is_within(reach, person, shape) and (sideways < 1.7 or not is_large)

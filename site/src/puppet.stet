@@ -24,6 +24,9 @@ pub fn Puppet.of(marks: [Mark]) -> Puppet? {
   Puppet { head, parts: face.map(it => Part.of(it, face, head)) }
 }
 
+pub fn Puppet.has(self, role: Role) -> Bool { @parts.any(part => part.role == role) }
+pub fn Puppet.is_finished(self) -> Bool { @has(:eye) and @has(:mouth) }
+
 spec fn is_made_from(part: Part, mark: Mark) -> Bool {
   part.id == mark.id
     and part.home == mark.stroke

@@ -43,7 +43,7 @@ pub view Stage() {
       on.keydown={walk_by_key(event)}
     />
     if not motion.is_out { <scenery.FrostedGlass/> }
-    <WetInk points={gesture.wet_ink} ink={studio.ink}/>
+    <WetInk points={gesture.wet_ink_on(:hall)} ink={studio.ink}/>
   </svg>
 }
 

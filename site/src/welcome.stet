@@ -17,6 +17,13 @@ pub live traveler_puppet = Puppet.of(@picture.marks_of(traveler))
 pub live can_undo = @history.can_undo()
 pub live can_redo = @history.can_redo()
 
+// What a face is called where it can't be seen. The crowd is counted from the left.
+pub fn name_of(face: Int) -> Text {
+  if face == traveler { return "The traveler" }
+  at = @crowd.find_where(person => person.face == face) else return "New face"
+  "Face {at + 1}"
+}
+
 // Makes the edits, as one step for Undo.
 pub fn change(edits: [Edit]) {
   var changed = newest()

@@ -1,0 +1,46 @@
+.closeup, .workbench { display: grid; gap: 10px; align-content: start; min-width: 0 }
+.workbench { padding: 0 }
+.workbench p { margin: 0 }
+
+.faces { display: flex; align-items: center; gap: 6px; min-width: 0 }
+.faces :global([role="tablist"]) { flex: 1; gap: 2px; min-width: 0; margin: 0; overflow-x: auto }
+.faces :global([role="tab"]) { height: auto; padding: 2px 3px 6px }
+
+.portrait {
+  position: relative;
+  display: block;
+  width: 44px;
+  height: 44px;
+  border-radius: 10px;
+  background: #efe6d6;
+}
+
+.portrait > svg { display: block; width: 100%; height: 100% }
+
+.tag {
+  position: absolute;
+  right: -3px;
+  bottom: -3px;
+  display: grid;
+  padding: 2px;
+  border-radius: 50%;
+  background: #3b4a8c;
+  color: #fff;
+}
+
+.tag :global(svg) { width: 12px; height: 12px }
+
+.pad {
+  position: relative;
+  overflow: hidden;
+  border-radius: 16px;
+  background: radial-gradient(#d9cdb8 1px, transparent 1.4px) 0 0 / 16px 16px #f6efe1;
+  box-shadow: 0 0 0 1px var(--border);
+}
+
+#pad { display: block; width: 100%; cursor: crosshair; touch-action: none; user-select: none }
+
+.rehearsals { display: flex }
+.rehearsals button { flex: 1; padding-inline: 4px; white-space: nowrap }
+
+footer { display: flex; align-items: center; justify-content: space-between; gap: 8px }

@@ -1,0 +1,110 @@
+// The side panel, where one face is drawn large and tried out.
+import icons { Icon }
+import widgets/tabs
+import ./drawing { traveler }
+import ./face { Face, WetInk, view_box }
+import ./gesture
+import ./moods { Rehearsal }
+import ./motion
+import ./pose
+import ./puppet { Puppet }
+import ./studio
+import ./welcome
+
+// The traveler, the crowd from left to right, and the blank that's being started, if there is one.
+live faces = {
+  drawn = [traveler] + welcome.crowd.map(person => person.face)
+  if drawn.has(studio.chosen) { drawn } else { drawn + [studio.chosen] }
+}
+
+pub view Closeup() {
+  <section class="closeup" aria-label="Close-up">
+    <div class="faces">
+      <tabs.Tabs
+        id="faces"
+        aria-label="Faces"
+        items={@faces}
+        selected={studio.chosen}
+        on.select={studio.choose(value)}
+      >
+        view label(face) { <Portrait face={face}/> }
+      </tabs.Tabs>
+      <button
+        class="icon"
+        aria-label="Add a face"
+        data-tip={if studio.free_spot is none { "The row is full" } else { "Add a face" }}
+        disabled={studio.free_spot is none}
+        on.click={studio.begin_face()}
+      >
+        <Icon name={icons.plus}/>
+      </button>
+    </div>
+    <tabs.Panel id="faces" class="workbench">
+      <Pad/>
+      if studio.chosen_puppet is none {
+        <p class="muted">
+          "Draw a head on the paper, and then eyes, brows and a mouth. A tap makes a dot."
+        </p>
+        <button on.click={studio.doodle_chosen()}>
+          <Icon name={icons.dices}/>"Doodle one for me"
+        </button>
+      } else {
+        <Rehearsals/>
+        <footer>
+          <button class="ghost small" on.click={studio.erase_chosen()}>
+            <Icon name={icons.trash_2}/>"Erase this face"
+          </button>
+        </footer>
+      }
+    </tabs.Panel>
+  </section>
+}
+
+view Portrait(face: Int) {
+  live drawn = Puppet.of(welcome.picture.marks_of(face))
+
+  <span class="portrait">
+    if @drawn is some(puppet) {
+      <svg
+        viewBox={view_box(puppet.head.squared().grown(0.16 * puppet.head.span()))}
+        aria-hidden="true"
+      >
+        <Face puppet={puppet} pose={pose.rest}/>
+      </svg>
+    }
+    if face == traveler { <span class="tag"><Icon name={icons.luggage}/></span> }
+    <span class="sr-only">{welcome.name_of(face)}</span>
+  </span>
+}
+
+view Pad() {
+  <div class="pad">
+    <svg
+      id="pad"
+      viewBox={view_box(studio.closeup)}
+      role="img"
+      aria-label="Paper for drawing: {welcome.name_of(studio.chosen)}"
+      on.pointerdown={gesture.press_in_closeup(event)}
+      on.pointermove={gesture.move(event, studio.closeup)}
+      on.pointerup={gesture.lift(event)}
+      on.pointercancel={gesture.cancel(event)}
+    >
+      if studio.chosen_puppet is some(puppet) { <Face puppet={puppet} pose={motion.rehearsed}/> }
+      <WetInk points={gesture.wet_ink_on(:closeup)} ink={studio.ink}/>
+    </svg>
+  </div>
+}
+
+view Rehearsals() {
+  <div class="segmented rehearsals" role="group" aria-label="Try an expression">
+    for rehearsal in Rehearsal.all {
+      <button
+        class="small"
+        aria-pressed={studio.rehearsal == rehearsal}
+        on.click={studio.rehearse(rehearsal)}
+      >
+        {rehearsal.label}
+      </button>
+    }
+  </div>
+}

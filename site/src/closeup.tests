@@ -1,0 +1,79 @@
+import test_tabs { css, role, wait }
+import ./figures { dot }
+import ./geometry { Area }
+import ./page_helpers { hall_picture, line, open_hall, roles_of, scribble, scribble_face }
+import ./sample
+
+with test_tabs
+
+const pad = css("#pad")
+const chosen_tab = css("[role=tab][aria-selected=true]")
+
+test "a face that's drawn in the close-up takes the free place in the row" {
+  tab = open_hall()
+  tab.click("Add a face")
+  expect tab.texts(chosen_tab) == ["New face"]
+  frame = tab.attribute(pad, "viewBox")
+  scribble_face(tab, pad, 3640.0, 1080.0)
+  expect tab.attribute(pad, "viewBox") == frame
+  expect tab.texts(chosen_tab) == ["Face 5"]
+  expect roles_of(tab, 5) == "head eye eye mouth"
+  expect Area.around(line(tab, "[data-face='5'] [data-role=head]")).center().x.is_near(3640.0, 6.0)
+}
+
+test "the page doodles faces until the row is full" {
+  tab = open_hall()
+  tab.click("Clear the crowd")
+  for _ in 0..8 {
+    tab.click("Add a face")
+    tab.click("Doodle one for me")
+  }
+
+  expect tab.count(css(".greeter:has([data-role=eye]):has([data-role=mouth])")) == 8
+  expect tab.is_disabled("Add a face")
+  tab.click("Undo")
+  expect tab.count(css(".greeter")) == 7 and tab.is_enabled("Add a face")
+}
+
+test "a tap on a finished face chooses it, and a second tap draws on it" {
+  tab = open_hall()
+  marks = css("[data-face='1'] .mark")
+  scribble(tab, hall_picture, dot(900.0, 1130.0))
+  expect tab.texts(chosen_tab) == ["Face 1"] and tab.count(marks) == 8
+  scribble(tab, hall_picture, dot(900.0, 1130.0))
+  expect tab.count(marks) == 9
+}
+
+test "the traveler can be drawn again" {
+  tab = open_hall()
+  tab.click(role(:tab, "The traveler"))
+  tab.click("Erase this face")
+  expect tab.count(css(".traveler .mark")) == 0
+  scribble_face(tab, pad, 2000.0, 1000.0)
+  expect tab.count(css(".traveler .mark")) == 4 and tab.count(css(".greeter")) == 4
+}
+
+test "an expression can be tried out, and As drawn puts every point back" {
+  tab = open_hall()
+  mouth = "#pad .mark[data-role=mouth]"
+  drawn = sample.first_drawing().marks_of(2)[8].stroke
+  for expression in ["Worry", "Delight"] {
+    tab.click(expression)
+    wait(1s)
+    expect line(tab, mouth) != drawn
+  }
+
+  tab.click("As drawn")
+  wait(1s)
+  expect line(tab, mouth) == drawn
+}
+
+test "the close-up finds a face that Undo has brought back somewhere else" {
+  tab = open_hall()
+  tab.click("Clear the crowd")
+  scribble(tab, hall_picture, dot(3500.0, 800.0))
+  tab.click("Undo")
+  tab.click("Undo")
+  left = (tab.attribute(pad, "viewBox") else "").cut(' ').0.to_float() else panic("no number")
+  expect tab.texts(chosen_tab) == ["Face 1"] and left.is_near(620.0, 30.0)
+}
