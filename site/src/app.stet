@@ -6,14 +6,16 @@ import ./gesture
 import ./hall
 import ./motion
 import ./stage { Stage }
+import ./studio
 import ./toolbar { Toolbar }
 import ./welcome
 
-type Shortcut = undo | redo | abandon
+type Shortcut = undo | redo | erase | abandon
 
 const commands = [
   Command { id: Shortcut.undo, label: "Undo", keys: "mod+z" },
   Command { id: Shortcut.redo, label: "Redo", keys: "mod+shift+z" },
+  Command { id: Shortcut.erase, label: "Erase the picked mark", keys: "delete" },
   Command { id: Shortcut.abandon, label: "Drop the stroke that's being drawn", keys: "escape" },
 ]
 
@@ -23,6 +25,7 @@ fn run(shortcut: Shortcut) {
   match shortcut {
     :undo => welcome.undo()
     :redo => welcome.redo()
+    :erase => studio.erase_picked()
     :abandon => gesture.abandon()
   }
 }

@@ -40,6 +40,9 @@
 
 #pad { display: block; width: 100%; cursor: crosshair; touch-action: none; user-select: none }
 
+#pad.picking { cursor: pointer }
+.tools { position: absolute; bottom: 6px; left: 6px }
+
 .rehearsals { display: flex }
 .rehearsals button { flex: 1; padding-inline: 4px; white-space: nowrap }
 

@@ -4,6 +4,7 @@ import widgets/tabs
 import ./drawing { traveler }
 import ./face { Face, WetInk, view_box }
 import ./gesture
+import ./marks { Highlights, Marks }
 import ./moods { Rehearsal }
 import ./motion
 import ./pose
@@ -41,20 +42,21 @@ pub view Closeup() {
     </div>
     <tabs.Panel id="faces" class="workbench">
       <Pad/>
-      if studio.chosen_puppet is none {
+      if studio.chosen_puppet is some(puppet) {
+        <Rehearsals/>
+        <Marks puppet={puppet}/>
+        <footer>
+          <button class="ghost small" on.click={studio.erase_chosen()}>
+            <Icon name={icons.trash_2}/>"Erase this face"
+          </button>
+        </footer>
+      } else {
         <p class="muted">
           "Draw a head on the paper, and then eyes, brows and a mouth. A tap makes a dot."
         </p>
         <button on.click={studio.doodle_chosen()}>
           <Icon name={icons.dices}/>"Doodle one for me"
         </button>
-      } else {
-        <Rehearsals/>
-        <footer>
-          <button class="ghost small" on.click={studio.erase_chosen()}>
-            <Icon name={icons.trash_2}/>"Erase this face"
-          </button>
-        </footer>
       }
     </tabs.Panel>
   </section>
@@ -81,6 +83,7 @@ view Pad() {
   <div class="pad">
     <svg
       id="pad"
+      class.picking={studio.is_picking}
       viewBox={view_box(studio.closeup)}
       role="img"
       aria-label="Paper for drawing: {welcome.name_of(studio.chosen)}"
@@ -89,9 +92,37 @@ view Pad() {
       on.pointerup={gesture.lift(event)}
       on.pointercancel={gesture.cancel(event)}
     >
-      if studio.chosen_puppet is some(puppet) { <Face puppet={puppet} pose={motion.rehearsed}/> }
+      if studio.chosen_puppet is some(puppet) {
+        <Face puppet={puppet} pose={motion.rehearsed}>
+          <Highlights puppet={puppet} pose={motion.rehearsed}/>
+        </Face>
+      }
       <WetInk points={gesture.wet_ink_on(:closeup)} ink={studio.ink}/>
     </svg>
+    if studio.chosen_puppet is not none { <Tools/> }
+  </div>
+}
+
+view Tools() {
+  <div class="segmented tools" role="group" aria-label="Tool">
+    <button
+      class="small icon"
+      aria-label="Draw"
+      data-tip="Draw"
+      aria-pressed={not studio.is_picking}
+      on.click={studio.choose_tool(:pen)}
+    >
+      <Icon name={icons.pencil}/>
+    </button>
+    <button
+      class="small icon"
+      aria-label="Pick"
+      data-tip="Pick a mark"
+      aria-pressed={studio.is_picking}
+      on.click={studio.choose_tool(:picker)}
+    >
+      <Icon name={icons.mouse_pointer_2}/>
+    </button>
   </div>
 }
 

@@ -5,10 +5,12 @@ import ./pen
 import ./pose { Pose, full }
 import ./puppet { Part, Puppet, head_motion }
 
-pub view Face(puppet: Puppet, pose: Pose) {
+// Any children go between the paper and the ink.
+pub view Face(puppet: Puppet, pose: Pose, children: view()) {
   <g class="face" transform={head_transform(puppet.head, pose)}>
     <Paper puppet={puppet}/>
     <Cheeks head={puppet.head} pose={pose}/>
+    children()
     for part in puppet.parts { <Line part={part} pose={pose}/> }
   </g>
 }

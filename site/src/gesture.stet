@@ -59,7 +59,12 @@ pub fn press_in_closeup(event: PointerEvent) {
   if not is_fresh(event) { return }
 
   studio.rehearse(:rest)
-  begin(event, :drawing(:closeup, Trail(place_of(event, studio.closeup))))
+  place = place_of(event, studio.closeup)
+  if studio.is_picking {
+    studio.pick_near(place)
+  } else {
+    begin(event, :drawing(:closeup, Trail(place)))
+  }
 }
 
 pub fn move(event: PointerEvent, shown: Area) {

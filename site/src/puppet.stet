@@ -2,12 +2,18 @@
 // ever adds a share of its bends to that. So nothing builds up, and no pose can spoil a drawing.
 import ./bends { Bend, bends_of }
 import ./drawing { Ink, Mark, Role }
-import ./geometry { Area, Point }
+import ./geometry { Area, Point, Vector }
 import ./pose { Pose, full, rest }
 import ./reading { ReadMark, head_of, read_face }
 
-pub data Part { key id: Int, role: Role, ink: Ink, home: List<Point>, bends: List<Bend> }
-  where bends.size == home.size
+pub data Part {
+  key id: Int,
+  role: Role,
+  is_corrected: Bool,
+  ink: Ink,
+  home: List<Point>,
+  bends: List<Bend>,
+} where bends.size == home.size
 
 pub data Puppet { head: Area, parts: List<Part> }
 
@@ -27,6 +33,15 @@ pub fn Puppet.of(marks: [Mark]) -> Puppet? {
 pub fn Puppet.has(self, role: Role) -> Bool { @parts.any(part => part.role == role) }
 pub fn Puppet.is_finished(self) -> Bool { @has(:eye) and @has(:mouth) }
 
+// The part that comes nearest to a place, if any is within reach of it.
+pub fn Puppet.part_near(self, place: Vector, reach: F64) -> Part? {
+  @parts.filter(part => part.distance_to(place) <= reach).min_by(part => part.distance_to(place))
+}
+
+fn Part.distance_to(self, place: Vector) -> F64 {
+  @home.map(point => point.vector().distance_to(place)).min() else F64.infinity()
+}
+
 spec fn is_made_from(part: Part, mark: Mark) -> Bool {
   part.id == mark.id
     and part.home == mark.stroke
@@ -38,6 +53,7 @@ fn Part.of(it: ReadMark, face: [ReadMark], head: Area) -> Part {
   Part {
     id: it.mark.id,
     role: it.role,
+    is_corrected: it.mark.correction is not none,
     ink: it.mark.ink,
     home: it.mark.stroke,
     bends: bends_of(it, face, head),

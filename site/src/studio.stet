@@ -1,6 +1,6 @@
 // The person's tools, the face that they're working on, and what they do to the drawing.
 import ./doodles
-import ./drawing { Edit, Ink, Stroke, traveler }
+import ./drawing { Edit, Ink, Role, Stroke, traveler }
 import ./geometry { Area, Vector }
 import ./hall
 import ./moods { Rehearsal }
@@ -9,6 +9,11 @@ import ./placing { place_stroke }
 import ./puppet { Puppet }
 import ./welcome
 
+// What a press in the close-up does.
+pub type Tool = pen | picker
+
+var tool = Tool.pen
+pub live is_picking = @tool == :picker and @chosen_puppet is not none
 pub var ink = Ink.black
 pub var rehearsal = Rehearsal.rest
 
@@ -16,6 +21,10 @@ pub var rehearsal = Rehearsal.rest
 pub var chosen = welcome.crowd.first_where(person => person.is_family)?.face else traveler
 pub live chosen_puppet = Puppet.of(welcome.picture.marks_of(@chosen))
 pub live free_spot = hall.free_spot(welcome.crowd)
+
+// The mark whose role is open for correction.
+var picked: Int? = none
+pub live picked_part = @chosen_puppet?.parts.first_where(part => part.id == @picked)
 
 // The part of the hall that the close-up shows. It stays put while it's drawn in, unless the face
 // turns out to be somewhere else, as it may after an Undo.
@@ -38,11 +47,17 @@ fn frame_round(head: Area) -> Area {
   Area.centered(head.center() - Vector { y: 0.06 * size }, size, size)
 }
 
-pub fn choose_ink(color: Ink) { @ink = color }
+pub fn choose_ink(color: Ink) {
+  @ink = color
+  @tool = :pen
+}
+
+pub fn choose_tool(wanted: Tool) { @tool = wanted }
 pub fn rehearse(expression: Rehearsal) { @rehearsal = expression }
 
 pub fn choose(face: Int) {
   @chosen = face
+  @picked = none
   @framed = none
   @framed = @closeup
 }
@@ -50,6 +65,7 @@ pub fn choose(face: Int) {
 pub fn begin_face() {
   spot = @free_spot else return
   choose(welcome.picture.unused_face())
+  @tool = :pen
   @framed = frame_round(blank_head(spot))
 }
 
@@ -63,7 +79,29 @@ pub fn draw_in_hall(stroke: Stroke) {
   choose(placing.face)
 }
 
-pub fn draw_in_closeup(stroke: Stroke) { change_chosen([:draw(@chosen, stroke, @ink)]) }
+pub fn draw_in_closeup(stroke: Stroke) {
+  @tool = :pen
+  @picked = none
+  change_chosen([:draw(@chosen, stroke, @ink)])
+}
+
+pub fn toggle_pick(id: Int) {
+  @picked = if @picked == id { none } else { id }
+}
+
+pub fn pick_near(place: Vector) {
+  puppet = @chosen_puppet else return
+  @picked = puppet.part_near(place, 0.07 * @closeup.width())?.id
+}
+
+// With no role, the mark goes back to being guessed.
+pub fn correct_picked(role: Role?) {
+  if @picked_part is some(part) { change_chosen([:correct(part.id, role)]) }
+}
+
+pub fn erase_picked() {
+  if @picked_part is some(part) { change_chosen([:erase(part.id)]) }
+}
 
 pub fn doodle_chosen() {
   seed = Random.below(1_000_000)
