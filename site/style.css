@@ -18,6 +18,9 @@ main {
 
 .masthead { grid-column: 1 / -1; display: flex; flex-wrap: wrap; align-items: center; justify-content: space-between; gap: 8px 20px }
 
+.masthead hgroup { display: flex; flex-wrap: wrap; align-items: baseline; gap: 0 16px; margin: 0 }
+.masthead h1, .masthead p { margin: 0 }
+
 .theater { display: grid; gap: 12px; align-content: start }
 
 .frame {
@@ -26,9 +29,6 @@ main {
   box-shadow: 0 2px 14px #27233a30;
 }
 
-.controls { display: flex; flex-wrap: wrap; align-items: center; gap: 8px 16px }
-.controls p { flex: 1; margin: 0 }
-
 @media (max-width: 860px) {
-  main { grid-template-columns: minmax(0, 1fr); padding: 10px 12px 24px }
+  main { grid-template-columns: minmax(0, 1fr); padding: 10px 12px 72px }
 }

@@ -1,10 +1,8 @@
-import icons { Icon }
 import widgets/shortcuts { Command }
 import widgets/tooltips
 import ./closeup { Closeup }
+import ./controls { Controls }
 import ./gesture
-import ./hall
-import ./motion
 import ./stage { Stage }
 import ./studio
 import ./toolbar { Toolbar }
@@ -33,7 +31,10 @@ fn run(shortcut: Shortcut) {
 view Page() {
   <main on.keydown={if @listener.press(event, commands) is some(shortcut) { run(shortcut) }}>
     <header class="masthead">
-      <h1>"Faces at Arrivals"</h1>
+      <hgroup>
+        <h1>"Faces at Arrivals"</h1>
+        <p>"Doodle any face, and it will wait, search and light up."</p>
+      </hgroup>
       <Toolbar/>
     </header>
     <section class="theater" aria-label="The welcome">
@@ -43,34 +44,4 @@ view Page() {
     <Closeup/>
     <tooltips.Tooltips/>
   </main>
-}
-
-view Controls() {
-  <div class="controls">
-    if motion.is_out {
-      <button on.click={motion.lead_to(hall.doors)}>
-        <Icon name={icons.rotate_ccw}/>"Back to the doors"
-      </button>
-    } else {
-      <button class="primary" on.click={motion.stroll_past()}>
-        <Icon name={icons.play}/>"Walk them in"
-      </button>
-    }
-    <p role="status">{news()}</p>
-    <label>
-      <input
-        type="checkbox"
-        role="switch"
-        checked={motion.is_still}
-        on.change={motion.set_still(checked)}
-      />
-      "Hold still"
-    </label>
-  </div>
-}
-
-fn news() -> Text {
-  family = welcome.crowd.count(person => person.is_family)
-  if not motion.is_out { return "Drag the traveler out through the doors." }
-  "Spotted by {motion.found_count} of {family} in the family."
 }

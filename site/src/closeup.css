@@ -46,4 +46,9 @@
 .rehearsals { display: flex }
 .rehearsals button { flex: 1; padding-inline: 4px; white-space: nowrap }
 
+/* A pad that filled a narrow window would leave nowhere to scroll from. */
+@media (max-width: 860px) {
+  .closeup { width: min(100% - 24px, 440px); margin-inline: auto }
+}
+
 footer { display: flex; align-items: center; justify-content: space-between; gap: 8px }

@@ -46,6 +46,16 @@ pub view Closeup() {
         <Rehearsals/>
         <Marks puppet={puppet}/>
         <footer>
+          if studio.chosen != traveler {
+            <label>
+              <input
+                type="checkbox"
+                checked={welcome.picture.family.has(studio.chosen)}
+                on.change={studio.set_family(studio.chosen, checked)}
+              />
+              "Family"
+            </label>
+          }
           <button class="ghost small" on.click={studio.erase_chosen()}>
             <Icon name={icons.trash_2}/>"Erase this face"
           </button>

@@ -20,15 +20,18 @@ pub type Place = Int where doors <= it <= far_end
 pub const traveler_spot = Vector { x: 2000.0, y: 1000.0 }
 
 // Where a face is put if the person doesn't choose: a front row, and then a row that peers over it.
-pub const spots: List<Vector> = [
+pub const front_row: List<Vector> = [
   Vector { x: 1020.0, y: 1060.0 },
   Vector { x: 1680.0, y: 950.0 },
   Vector { x: 2340.0, y: 1170.0 },
   Vector { x: 3000.0, y: 990.0 },
   Vector { x: 3640.0, y: 1080.0 },
-  Vector { x: 2230.0, y: 630.0 },
-  Vector { x: 3400.0, y: 560.0 },
-  Vector { x: 1240.0, y: 540.0 },
+]
+
+const back_row: List<Vector> = [
+  Vector { x: 2340.0, y: 620.0 },
+  Vector { x: 3360.0, y: 570.0 },
+  Vector { x: 1240.0, y: 570.0 },
 ]
 
 pub data Person { key face: Int, puppet: Puppet, is_family: Bool }
@@ -47,10 +50,13 @@ pub fn crowd_of(drawing: Drawing) -> List<Person> {
 
 pub fn Person.x(self) -> Int { @puppet.head.center().rounded().x }
 
+pub fn free_spot(crowd: [Person]) -> Vector? { first_gap(front_row + back_row, crowd) }
+pub fn gap_in_front(crowd: [Person]) -> Vector? { first_gap(front_row, crowd) }
+
 // The first spot with room for another head, if there is one.
-pub fn free_spot(crowd: [Person]) -> Vector? {
+fn first_gap(spots: [Vector], crowd: [Person]) -> Vector? {
   spots.first_where(spot => {
-    not crowd.any(person => person.puppet.head.overlaps(Area.centered(spot, 380.0, 400.0)))
+    not crowd.any(person => person.puppet.head.overlaps(Area.centered(spot, 300.0, 260.0)))
   })
 }
 

@@ -57,7 +57,7 @@ pub fn first_drawing() -> Drawing {
   var drawing = Drawing()
   add_doodle(edit drawing, traveler, traveler_looks, hall.traveler_spot, seed: 0)
   for i, looks in crowd_looks {
-    add_doodle(edit drawing, i + 1, looks, hall.spots[i], seed: i + 1)
+    add_doodle(edit drawing, i + 1, looks, hall.front_row[i], seed: i + 1)
   }
 
   drawing.apply(:set_family(2, true))

@@ -5,7 +5,9 @@ import ./gesture
 import ./hall
 import ./motion
 import ./people { Greeter, Traveler }
+import ./pose
 import ./scenery
+import ./signs
 import ./studio
 import ./welcome
 
@@ -15,6 +17,9 @@ const pace = 200
 pub view Stage() {
   // Whoever is lower is nearer, and is drawn over the others.
   live back_to_front = welcome.crowd.sorted_by(person => person.puppet.head.center().rounded().y)
+
+  // A gap in the front row asks to be filled, until the traveler comes out.
+  live invited = if motion.is_out { none } else { hall.gap_in_front(welcome.crowd) }
 
   <svg
     id="hall"
@@ -27,11 +32,17 @@ pub view Stage() {
     on.pointercancel={gesture.cancel(event)}
   >
     <scenery.Backdrop/>
+    <signs.Board/>
+    if @invited is some(spot) { <signs.Invitation spot={spot}/> }
     <scenery.Doors is_open={motion.is_out}/>
     for person in @back_to_front {
       <Greeter person={person} pose={motion.pose_of(person.face)}/>
     }
     <scenery.Barrier/>
+    for person in welcome.crowd {
+      <signs.FamilyHeart person={person}/>
+      if motion.pose_of(person.face).delight > pose.full / 2 { <signs.Joy person={person}/> }
+    }
     <Traveler
       puppet={welcome.traveler_puppet}
       pose={motion.pose_of(traveler)}

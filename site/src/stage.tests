@@ -1,4 +1,4 @@
-import test_tabs { css, role, wait }
+import test_tabs { css, wait }
 import ./geometry { Area }
 import ./page_helpers { hall_picture, lead_to, line, open_hall, progress, smile_of }
 import ./sample
@@ -15,7 +15,7 @@ test "dragging the traveler past makes family smile, and nobody else" {
   wait(2s)
   expect progress(tab) == "30"
   expect smile_of(tab, 2) > 45 and smile_of(tab, 1) < 10
-  expect tab.texts(role(:status)).has("Spotted by 1 of 2 in the family.")
+  expect tab.texts(css("#news")) == ["Spotted by 1 of 2 in the family."]
 
   tab.pointer_up()
   tab.point_at(hall_picture, 3000.0, 2200.0)

@@ -111,6 +111,8 @@ pub fn doodle_chosen() {
   choose(@chosen)
 }
 
+pub fn set_family(face: Int, is_family: Bool) { welcome.change([:set_family(face, is_family)]) }
+
 pub fn erase_chosen() { change_chosen([:erase_face(@chosen)]) }
 
 fn change_chosen(edits: [Edit]) {

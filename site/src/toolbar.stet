@@ -35,8 +35,13 @@ pub view Toolbar() {
     >
       <Icon name={icons.redo_2}/>
     </button>
-    <button class="ghost" disabled={welcome.crowd.is_empty()} on.click={studio.clear_hall()}>
-      <Icon name={icons.brush_cleaning}/>"Clear the crowd"
+    <button
+      class="ghost"
+      aria-label="Clear the crowd"
+      disabled={welcome.crowd.is_empty()}
+      on.click={studio.clear_hall()}
+    >
+      <Icon name={icons.brush_cleaning}/><span class="wide-only">"Clear the crowd"</span>
     </button>
   </div>
 }

@@ -11,6 +11,12 @@ var history = undo.History<Drawing>.new(max_steps: 200)
 // Undo would erase whatever another tab has drawn, so that tab's change ends the history.
 live saved = storage.slot("drawing", sample.first_drawing(), on.outside_change: @history.clear())
 
+live saved_name = storage.slot("name", "")
+
+// This many letters fit on the board.
+pub const longest_name = 30
+
+pub live name = @saved_name.value
 pub live picture = @saved.value
 pub live crowd = hall.crowd_of(@picture)
 pub live traveler_puppet = Puppet.of(@picture.marks_of(traveler))
@@ -23,6 +29,8 @@ pub fn name_of(face: Int) -> Text {
   at = @crowd.find_where(person => person.face == face) else return "New face"
   "Face {at + 1}"
 }
+
+pub fn rename(new_name: Str) { @saved_name.set(new_name) }
 
 // Makes the edits, as one step for Undo.
 pub fn change(edits: [Edit]) {

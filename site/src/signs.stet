@@ -1,0 +1,64 @@
+// The things in the hall that say something: the board, the hearts and the invitation to draw.
+import ./geometry { Vector }
+import ./hall { Person }
+import ./motion
+import ./studio
+import ./welcome
+
+const heart = "M 0 62 C -120 -16 -52 -104 0 -38 C 52 -104 120 -16 0 62 Z"
+
+pub view Board() {
+  live name = if welcome.name.is_blank() { "SOMEONE DEAR" } else { welcome.name.trim() }
+  live is_home = motion.found_count > 0
+  live status = if @is_home { "HOME" } else if motion.is_out { "ARRIVING" } else { "LANDED" }
+
+  <g class="board" class.home={@is_home}>
+    <rect class="case" x="1050" y="40" width="2600" height="240" rx="30"/>
+    <text class="heading" x="1120" y="116">
+      {if @is_home { "WELCOME HOME" } else { "WAITING FOR" }}
+    </text>
+    <text class="name" x="1120" y="236" font-size={min(120, 2800 / max(@name.char_count(), 1))}>
+      {@name}
+    </text>
+    <text class="status" x="3580" y="200">{@status}</text>
+  </g>
+}
+
+// The heart on the barrier under someone, which says whether they're family.
+pub view FamilyHeart(person: Person) {
+  <g
+    class="badge-heart"
+    transform="translate({person.x().clamp(830, 3870)} 1750)"
+    role="checkbox"
+    tabindex="0"
+    aria-label="{welcome.name_of(person.face)} is family"
+    aria-checked={person.is_family}
+    on.pointerdown={event.stop_propagation()}
+    on.click={studio.set_family(person.face, not person.is_family)}
+    on.keydown.space.prevent={studio.set_family(person.face, not person.is_family)}
+  >
+    <circle r="135"/>
+    <path d={heart} transform="scale(1.2)"/>
+  </g>
+}
+
+// Hearts drift up from someone who has found the traveler.
+pub view Joy(person: Person) {
+  live head = person.puppet.head
+
+  <g class="joy" transform="translate({@head.center().x} {@head.top})">
+    for side in [-1, 0, 1] {
+      <g transform="translate({0.42 * F64(side) * @head.width()} {side.abs() * 60 - 130}) scale(0.6)">
+        <path d={heart}/>
+      </g>
+    }
+  </g>
+}
+
+pub view Invitation(spot: Vector) {
+  <g class="invitation" transform="translate({spot.x} {spot.y})">
+    <ellipse rx="225" ry="255"/>
+    <text y="-20">"Draw a"</text>
+    <text y="80">"face here"</text>
+  </g>
+}
