@@ -16,6 +16,9 @@ main {
   padding: 14px 20px 20px;
 }
 
+/* A gift has no side panel, and is as large as the window's height allows. */
+main.watching { grid-template-columns: minmax(0, 1fr); max-width: max(700px, (100dvh - 130px) * 1.54) }
+
 .masthead { grid-column: 1 / -1; display: flex; flex-wrap: wrap; align-items: center; justify-content: space-between; gap: 8px 20px }
 
 .masthead hgroup { display: flex; flex-wrap: wrap; align-items: baseline; gap: 0 16px; margin: 0 }

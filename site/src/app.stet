@@ -1,8 +1,11 @@
+import widgets/dialog
 import widgets/shortcuts { Command }
+import widgets/toasts
 import widgets/tooltips
 import ./closeup { Closeup }
-import ./controls { Controls }
+import ./controls { Controls, Sending }
 import ./gesture
+import ./sharing { GiftButtons }
 import ./stage { Stage }
 import ./studio
 import ./toolbar { Toolbar }
@@ -29,19 +32,36 @@ fn run(shortcut: Shortcut) {
 }
 
 view Page() {
-  <main on.keydown={if @listener.press(event, commands) is some(shortcut) { run(shortcut) }}>
+  <main
+    class.watching={welcome.is_gift}
+    on.keydown={if @listener.press(event, commands) is some(shortcut) { run(shortcut) }}
+  >
     <header class="masthead">
       <hgroup>
         <h1>"Faces at Arrivals"</h1>
-        <p>"Doodle any face, and it will wait, search and light up."</p>
+        <p>
+          if welcome.is_gift {
+            "Someone drew this welcome by hand."
+          } else {
+            "Doodle any face, and it will wait, search and light up."
+          }
+        </p>
       </hgroup>
-      <Toolbar/>
+      if welcome.is_gift { <GiftButtons/> } else { <Toolbar/> }
     </header>
     <section class="theater" aria-label="The welcome">
+      if welcome.is_link_broken {
+        <p class="alert warning" role="alert">
+          "That link couldn't be read. It may have been cut short. This is your own drawing."
+        </p>
+      }
       <div class="frame"><Stage/></div>
       <Controls/>
+      if not welcome.is_gift { <Sending/> }
     </section>
-    <Closeup/>
-    <tooltips.Tooltips/>
+    if not welcome.is_gift { <Closeup/> }
   </main>
+  <tooltips.Tooltips/>
+  <toasts.ToastList/>
+  <dialog.ConfirmDialog/>
 }

@@ -2,6 +2,7 @@
 import icons { Icon }
 import ./hall
 import ./motion
+import ./sharing { ShareButton }
 import ./welcome
 
 pub view Controls() {
@@ -27,6 +28,9 @@ pub view Controls() {
       "Hold still"
     </label>
   </div>
+}
+
+pub view Sending() {
   <div class="controls">
     <label class="who">
       "Who's coming home?"
@@ -38,11 +42,13 @@ pub view Controls() {
         on.input={welcome.rename(value)}
       />
     </label>
+    <ShareButton/>
   </div>
 }
 
 fn news() -> Text {
   family = welcome.crowd.count(person => person.is_family)
+  if welcome.is_gift and family == 0 { return "Drag the traveler past." }
   if welcome.crowd.is_empty() { return "Nobody's here yet. Draw a head behind the barrier." }
   if motion.is_still { return "Every face is just as it was drawn." }
   if family == 0 {

@@ -4,6 +4,7 @@ import ./hall
 import ./motion
 import ./pen { Trail }
 import ./studio
+import ./welcome
 
 pub type Surface = hall | closeup
 
@@ -47,7 +48,7 @@ pub fn press_in_hall(event: PointerEvent) {
   if hall.traveler_area(motion.place).holds(place) {
     begin(event, :leading(x - motion.place))
     motion.lead_to(motion.place)
-  } else if hall.behind_barrier.holds(place) {
+  } else if hall.behind_barrier.holds(place) and not welcome.is_gift {
     begin(event, :drawing(:hall, Trail(place)))
   } else if place.y > hall.rail {
     begin(event, :leading(0))

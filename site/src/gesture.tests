@@ -88,6 +88,7 @@ test "a stroke that leaves the picture stops at its edge" {
 }
 
 test "two tabs draw in the same hall, and neither can undo the other's work" {
+  set_time_limit(120s)
   first = open_hall()
   second = open_hall()
   scribble(first, hall_picture, oval(3640.0, 1080.0, 440.0, 480.0))

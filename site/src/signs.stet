@@ -32,6 +32,7 @@ pub view FamilyHeart(person: Person) {
     role="checkbox"
     tabindex="0"
     aria-label="{welcome.name_of(person.face)} is family"
+    aria-disabled={welcome.is_gift}
     aria-checked={person.is_family}
     on.pointerdown={event.stop_propagation()}
     on.click={studio.set_family(person.face, not person.is_family)}

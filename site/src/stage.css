@@ -6,3 +6,5 @@
   user-select: none;
   -webkit-user-select: none;
 }
+
+#hall.gift { cursor: default }

@@ -19,10 +19,15 @@ pub view Stage() {
   live back_to_front = welcome.crowd.sorted_by(person => person.puppet.head.center().rounded().y)
 
   // A gap in the front row asks to be filled, until the traveler comes out.
-  live invited = if motion.is_out { none } else { hall.gap_in_front(welcome.crowd) }
+  live invited = if motion.is_out or welcome.is_gift {
+    none
+  } else {
+    hall.gap_in_front(welcome.crowd)
+  }
 
   <svg
     id="hall"
+    class.gift={welcome.is_gift}
     viewBox="0 0 {hall.width} {hall.height}"
     role="group"
     aria-label="The arrivals hall"

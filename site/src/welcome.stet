@@ -1,8 +1,11 @@
-// The welcome that's on show, which is saved in the browser, and its history.
+// The welcome that's on show. That's the person's own, which is saved in the browser and has a
+// history, unless the address holds one that was sent to them. A gift can only be watched.
+import router
 import storage
 import extra/undo
 import ./drawing { Drawing, Edit, traveler }
 import ./hall
+import ./link
 import ./puppet { Puppet }
 import ./sample
 
@@ -16,8 +19,13 @@ live saved_name = storage.slot("name", "")
 // This many letters fit on the board.
 pub const longest_name = 30
 
-pub live name = @saved_name.value
-pub live picture = @saved.value
+live gift = link.read(router.fragment())
+pub live is_gift = @gift is not none
+pub live is_link_broken = not @is_gift and not router.fragment().is_empty()
+pub live has_own = @saved.found is not none or not @saved_name.value.is_empty()
+
+pub live name = @gift?.name else @saved_name.value
+pub live picture = @gift?.picture else @saved.value
 pub live crowd = hall.crowd_of(@picture)
 pub live traveler_puppet = Puppet.of(@picture.marks_of(traveler))
 pub live can_undo = @history.can_undo()
@@ -34,25 +42,35 @@ pub fn rename(new_name: Str) { @saved_name.set(new_name) }
 
 // Makes the edits, as one step for Undo.
 pub fn change(edits: [Edit]) {
+  if @is_gift { return }
   var changed = newest()
   @history.change(edit changed, it => for each_edit in edits { it.apply(each_edit) })
   keep(changed)
 }
 
 pub fn undo() {
+  if @is_gift { return }
   var earlier = newest()
   if @history.undo(edit earlier) { keep(earlier) }
 }
 
 pub fn redo() {
+  if @is_gift { return }
   var later = newest()
   if @history.redo(edit later) { keep(later) }
+}
+
+pub fn keep_gift() {
+  sent = @gift else return
+  @history.record(newest())
+  keep(sent.picture)
+  rename(sent.name)
 }
 
 // A tab that was asleep may have missed another's changes, and mustn't save over them.
 fn newest() -> Drawing {
   @saved.read_again()
-  @picture
+  @saved.value
 }
 
 fn keep(changed: Drawing) { @saved.set(changed) }

@@ -1,0 +1,74 @@
+// Packs a whole welcome into text that fits in a link, so that it can be sent with no server.
+import bytes { Bytes }
+import codec
+import leb128
+import ./drawing { Drawing, Ink, Role, Stroke }
+import ./geometry { Point }
+
+pub data Gift { name: Text, picture: Drawing }
+
+// Links come from anyone, and reading a face takes time that grows with the square of its marks.
+pub const most_marks = 1000
+
+type FaceNumber = Int where 0 <= it <= 1_000_000
+
+// Each point is a step from the one before, since small numbers take one byte.
+data PackedMark is Bytes { face: FaceNumber, ink: Text, correction: Text, steps: List<u8> }
+data Packed is Bytes { name: Text, marks: List<PackedMark>, family: List<FaceNumber> }
+
+// It's none if the drawing is too large for a link.
+pub fn write(gift: Gift) -> Text? {
+  if gift.picture.marks.size > most_marks { return none }
+
+  var packed = Packed { name: gift.name, marks: [], family: [] }
+  for face in gift.picture.family { packed.family.push(try FaceNumber.of(face)) }
+  for mark in gift.picture.marks {
+    packed.marks.push(PackedMark {
+      face: try FaceNumber.of(mark.face),
+      ink: mark.ink.name,
+      correction: mark.correction?.name else "",
+      steps: steps_of(mark.stroke),
+    })
+  }
+
+  codec.base64_url(bytes.encode(packed))
+}
+
+// It's none if the text isn't a whole link. The drawing is made again by ordinary edits.
+pub fn read(text: Str) -> Gift? {
+  packed = try bytes.try_decode<Packed>(try codec.from_base64(text))
+  if packed.marks.size > most_marks or packed.family.size > most_marks { return none }
+
+  var picture = Drawing()
+  for mark in packed.marks {
+    id = picture.next_id
+    picture.apply(:draw(mark.face, try stroke_of(mark.steps), try Ink.from_name(mark.ink)))
+    if Role.from_name(mark.correction) is some(role) { picture.apply(:correct(id, role)) }
+  }
+
+  for face in packed.family { picture.apply(:set_family(face, true)) }
+  Gift { name: packed.name, picture }
+}
+
+fn steps_of(points: [Point]) -> List<u8> {
+  var steps = List<u8>(), last = Point {}
+  for point in points {
+    leb128.put_signed(edit steps, point.x - last.x)
+    leb128.put_signed(edit steps, point.y - last.y)
+    last = point
+  }
+
+  steps
+}
+
+fn stroke_of(steps: [u8]) -> Stroke? {
+  var points = List<Point>(), last = Point {}, at = 0
+  while at < steps.size {
+    x = try i32.of(try leb128.read_signed(steps, edit at))
+    y = try i32.of(try leb128.read_signed(steps, edit at))
+    last = last.plus(Point { x, y })
+    points.push(last)
+  }
+
+  Stroke.of(points)
+}
