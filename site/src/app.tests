@@ -1,4 +1,4 @@
-import test_tabs { css, open_tab }
+import test_tabs { css, open_blank_tab, open_tab }
 
 with test_tabs
 
@@ -7,4 +7,25 @@ test "the page opens on a crowd of four, each with a head and a mouth" {
   expect tab.count(css(".greeter")) == 4
   expect tab.count(css(".greeter [data-role=head]")) == 4
   expect tab.count(css(".greeter:has([data-role=mouth])")) == 4
+}
+
+test "the page fits a phone" {
+  tab = open_tab("/")
+  tab.resize(340, 700)
+  tab.click("Mark 9: Mouth")
+  expect not tab.overflows_horizontally(css("html, .toolbar, .corrector"))
+}
+
+test "saved text that can't be read gives the first crowd" {
+  tab = open_blank_tab()
+  tab.store(:local, "drawing", `{"marks":[{"id":1,"face":1,"stroke":[]}],"next_id":2}`)
+  tab.visit("/")
+  expect tab.count(css(".greeter")) == 4
+}
+
+test "no clicks and keys make the page panic" {
+  set_time_limit(180s)
+  tab = open_tab("/")
+  tab.set_frame_rate(4)
+  tab.run_random_steps(60)
 }

@@ -3,14 +3,14 @@
 .workbench p { margin: 0 }
 
 .faces { display: flex; align-items: center; gap: 6px; min-width: 0 }
-.faces :global([role="tablist"]) { flex: 1; gap: 2px; min-width: 0; margin: 0; overflow-x: auto }
-.faces :global([role="tab"]) { height: auto; padding: 2px 3px 6px }
+.faces :global([role="tablist"]) { flex: 1; flex-wrap: wrap; gap: 0; min-width: 0; margin: 0 }
+.faces :global([role="tab"]) { height: auto; padding: 2px 2px 6px }
 
 .portrait {
   position: relative;
   display: block;
-  width: 44px;
-  height: 44px;
+  width: 41px;
+  height: 41px;
   border-radius: 10px;
   background: #efe6d6;
 }

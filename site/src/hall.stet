@@ -29,7 +29,7 @@ pub const front_row: List<Vector> = [
 ]
 
 const back_row: List<Vector> = [
-  Vector { x: 2340.0, y: 620.0 },
+  Vector { x: 2600.0, y: 620.0 },
   Vector { x: 3360.0, y: 570.0 },
   Vector { x: 1240.0, y: 570.0 },
 ]
@@ -58,6 +58,20 @@ fn first_gap(spots: [Vector], crowd: [Person]) -> Vector? {
   spots.first_where(spot => {
     not crowd.any(person => person.puppet.head.overlaps(Area.centered(spot, 300.0, 260.0)))
   })
+}
+
+// Where each person's heart goes on the barrier. It's under them, unless another is in the way.
+pub fn heart_places(crowd: [Person]) -> List<Int> {
+  (first, last) = (830, 3870)
+  spacing = min(240, (last - first) / max(crowd.size, 1))
+  var places = List<Int>(), least = first
+  for i, person in crowd {
+    place = min(max(person.x(), least), last - spacing * (crowd.size - 1 - i))
+    places.push(place)
+    least = place + spacing
+  }
+
+  places
 }
 
 // Where the traveler's feet are. They come forward from the doors, and then walk straight across.

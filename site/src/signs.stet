@@ -25,10 +25,10 @@ pub view Board() {
 }
 
 // The heart on the barrier under someone, which says whether they're family.
-pub view FamilyHeart(person: Person) {
+pub view FamilyHeart(person: Person, x: Int) {
   <g
     class="badge-heart"
-    transform="translate({person.x().clamp(830, 3870)} 1750)"
+    transform="translate({x} 1750)"
     role="checkbox"
     tabindex="0"
     aria-label="{welcome.name_of(person.face)} is family"
@@ -38,7 +38,7 @@ pub view FamilyHeart(person: Person) {
     on.click={studio.set_family(person.face, not person.is_family)}
     on.keydown.space.prevent={studio.set_family(person.face, not person.is_family)}
   >
-    <circle r="135"/>
+    <circle r="120"/>
     <path d={heart} transform="scale(1.2)"/>
   </g>
 }

@@ -17,6 +17,7 @@ const pace = 200
 pub view Stage() {
   // Whoever is lower is nearer, and is drawn over the others.
   live back_to_front = welcome.crowd.sorted_by(person => person.puppet.head.center().rounded().y)
+  live heart_places = hall.heart_places(welcome.crowd)
 
   // A gap in the front row asks to be filled, until the traveler comes out.
   live invited = if motion.is_out or welcome.is_gift {
@@ -44,8 +45,8 @@ pub view Stage() {
       <Greeter person={person} pose={motion.pose_of(person.face)}/>
     }
     <scenery.Barrier/>
-    for person in welcome.crowd {
-      <signs.FamilyHeart person={person}/>
+    for i, person in welcome.crowd {
+      <signs.FamilyHeart person={person} x={@heart_places[i]}/>
       if motion.pose_of(person.face).delight > pose.full / 2 { <signs.Joy person={person}/> }
     }
     <Traveler
