@@ -149,11 +149,15 @@ fn Mouth.bend(self, place: Vector) -> Bend {
   smile_width = max(width, min(max(1.25 * width, 0.42 * head_width), 0.7 * head_width))
   smile = max(@sag + 0.045 * @head.height(), 0.125 * @head.height())
   frown = min(@sag - 0.01 * @head.height(), -0.05 * @head.height())
+
+  // A smile that would hang past the chin rises instead.
+  room = max(0.0, @head.bottom - 0.07 * @head.height() - @area.bottom)
+  rise = max(0.0, (smile - @sag) * hang_at(0.0) - room)
   Bend {
     ..turning(@head, 0.8),
     search: @reshaped(place, 0.75 * width, 0.5 * @sag),
     worry: @reshaped(place, 0.9 * width, frown),
-    delight: @reshaped(place, smile_width, smile),
+    delight: @reshaped(place, smile_width, smile).plus(moved(0.0, -rise)),
   }
 }
 

@@ -4,7 +4,7 @@ import ./drawing { Role }
 import ./geometry { Area, Vector }
 import ./shape { Shape }
 
-// A loop that's smaller than this isn't taken for a head.
+// A loop that's smaller than this isn't taken for a head until it has a face in it.
 const smallest_head = 200.0
 
 // The size of the head that's imagined round features that have no outline, at the least.
@@ -64,7 +64,9 @@ fn Feature.of(at: Size, shape: Shape, head: Area) -> Feature {
 }
 
 fn Feature.size(self) -> F64 { max(@width, @height) }
-fn Feature.is_round(self) -> Bool { @shape.is_closed or not @shape.is_flat() }
+fn Feature.is_round(self) -> Bool {
+  @shape.is_closed or (not @shape.is_flat() and @height < 0.2)
+}
 
 // Ears and tufts of hair lie on the outline or beyond it.
 fn Feature.is_inside(self) -> Bool { @place.x.abs().powi(3) + @place.y.abs().powi(3) < 0.75 }
@@ -79,9 +81,12 @@ fn find_heads(shapes: [Shape], everything: Area) -> List<Size> {
     if shape.correction is not none { continue }
 
     inside = shapes.count(other => shape.surrounds(other) and other.area.span() < smallest_head)
-    is_loop = is_head_like(shape) and (inside >= 2 or shape.area.span() > 0.55 * everything.width())
-    is_jaw = shape.turns > 0.55 and shape.area.span() >= smallest_head and inside >= 3
-    if (is_loop or is_jaw) and inside > most {
+    is_widest = shape.area.span() > 0.55 * everything.width()
+    is_loop = is_head_like(shape) and (inside >= 2 or is_widest)
+
+    // With a whole face inside, a small loop or an open jaw will do.
+    is_rough = inside >= 3 and shape.turns > 0.55 and (is_widest or shape.area.span() >= smallest_head)
+    if (is_loop or is_rough) and inside > most {
       best = [at]
       most = inside
     }
@@ -117,7 +122,7 @@ fn find_eyes(free: [Feature]) -> List<Feature> {
 fn could_be_eye(feature: Feature, free: [Feature]) -> Bool {
   feature.shape.correction is none
     and feature.is_inside()
-    and -0.7 < feature.place.y < 0.3
+    and -0.7 < feature.place.y < 0.4
     and feature.size() < 0.5
     and not free.any(other => is_socket(other) and other.shape.surrounds(feature.shape))
 }
@@ -135,10 +140,10 @@ fn eye_score(eye: Feature, free: [Feature]) -> F64 {
     0.0
   }
 
-  roundness + brow - 2.0 * (eye.place.y + 0.18).abs()
+  roundness + brow - 1.5 * (eye.place.y + 0.18).abs()
 }
 
-// A pair is side by side, level, alike, and even about the middle, in that order of weight.
+// A pair is side by side, level, alike, and even about the middle.
 fn pair_score(one: Feature, other: Feature, free: [Feature]) -> F64? {
   apart = (one.place.x - other.place.x).abs()
   uneven = (one.place.y - other.place.y).abs()
@@ -147,7 +152,11 @@ fn pair_score(one: Feature, other: Feature, free: [Feature]) -> F64? {
   wink = if one.is_round() == other.is_round() { 0.0 } else { 0.25 }
   unlike = (one.size() - other.size()).abs() + wink
   off_center = (one.place.x + other.place.x).abs()
-  eye_score(one, free) + eye_score(other, free) - 3.0 * uneven - 2.0 * unlike - 0.6 * off_center
+
+  // Cheeks and locks of hair come in pairs too, but further out.
+  too_wide = max(0.0, apart - 1.0)
+  flaws = 3.0 * uneven + 2.0 * (unlike + too_wide) + 0.6 * off_center
+  eye_score(one, free) + eye_score(other, free) - flaws
 }
 
 fn is_pupil(feature: Feature, eyes: [Feature]) -> Bool {

@@ -18,8 +18,9 @@ pub fn place_stroke(picture: Drawing, crowd: [Person], stroke: Stroke, ink: Ink)
   // Eyes that were drawn first may have been taken for two people, until a head goes round both.
   gathered = crowd.filter(person => is_gathered(person, shape)).map(person => person.face)
   near = crowd.filter(person => is_for(person, shape))
-  nearest = near.min_by(person => person.puppet.head.relative(shape.area.center()).length())
-  face = gathered.first() else nearest?.face else picture.unused_face()
+  distances = near.map(it => (it.face, it.puppet.head.relative(shape.area.center()).length()))
+  nearest = distances.min_by(((_, distance)) => distance).map(it => it.0)
+  face = gathered.first() else nearest else picture.unused_face()
 
   var edits: List<Edit> = [:draw(face, stroke, ink)]
   for other in gathered {

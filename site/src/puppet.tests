@@ -21,6 +21,11 @@ test "any mouth smiles in delight and droops in worry" {
   expect sag(mouth.posed(Pose { worry: full })) < min(-18, sag(mouth.home))
 }
 
+test "a smile doesn't hang past the chin" {
+  mouth = parts(dots + [bow(0.0, 200.0, 150.0, -20.0)])[3]
+  expect mouth.role == :mouth and Area.around(mouth.posed(Pose { delight: full })).bottom < 225.0
+}
+
 test "a zigzag mouth is still a zigzag when it smiles" {
   zigzag = lines(List.filled_by(9, i => (F64(i - 4) * 20.0, 120.0 + F64(i % 2) * 25.0)))
   smile = parts(dots + [zigzag])[3].posed(Pose { delight: full })

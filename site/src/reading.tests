@@ -74,6 +74,25 @@ test "hair, ears, cheeks and a hat are extras" {
     == "extra extra extra extra extra head eye eye brow brow nose mouth"
 }
 
+test "low eyes under a fringe are found" {
+  fringe = [-135.0, -45.0, 45.0, 135.0].map(x => lines([(x, -170.0), (0.9 * x, -60.0)]))
+  expect roles([outline, dot(-60.0, 70.0), dot(60.0, 70.0), bow(0.0, 140.0, 60.0, 15.0)] + fringe)
+    == "head eye eye mouth extra extra extra extra"
+}
+
+test "round cheeks aren't taken for eyes when the eyes are shut" {
+  shut = [bow(-75.0, -40.0, 80.0, 14.0), bow(75.0, -40.0, 80.0, 14.0)]
+  cheeks = [oval(-125.0, 55.0, 50.0, 50.0), oval(125.0, 55.0, 50.0, 50.0)]
+  expect roles([outline] + shut + cheeks + [smile]) == "head eye eye extra extra mouth"
+}
+
+test "a tiny face is a face, and not an eye" {
+  tiny = [
+    oval(0.0, 0.0, 170.0, 180.0), dot(-30.0, -20.0), dot(30.0, -20.0), bow(0.0, 35.0, 70.0, 12.0),
+  ]
+  expect roles(tiny) == "head eye eye mouth"
+}
+
 test "a cloud of hair round the head isn't the head" {
   expect roles(plain_face() + [oval(0.0, -60.0, 640.0, 660.0)])
     == "head eye eye brow brow nose mouth extra"
