@@ -11,7 +11,8 @@ main {
   display: grid;
   grid-template-columns: minmax(0, 1fr) clamp(310px, 25vw, 420px);
   gap: 12px 20px;
-  max-width: 1700px;
+  /* The hall is 1.54 times as wide as it's tall, and should fit the window with its controls. */
+  max-width: max(1000px, (100dvh - 190px) * 1.54 + 420px);
   margin: 0 auto;
   padding: 14px 20px 20px;
 }

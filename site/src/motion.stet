@@ -81,7 +81,9 @@ fn advance(milliseconds: Size) {
   if @is_pen_down { @resting_until = @time + pause_between_strokes }
   is_resting = @is_still or @time < @resting_until
   pace = min(full * milliseconds / settling_time, full)
+  is_calm = Window.matches_media("(prefers-reduced-motion: reduce)")
   for face, edit target in wanted {
+    if is_calm { target = Pose { ..target, lift: 0, tilt: 0 } }
     target = pose_of(face).toward(if is_resting { rest } else { target }, pace)
   }
 

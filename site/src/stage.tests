@@ -70,6 +70,16 @@ test "the traveler can be walked in by a button, and sent back" {
   expect smile_of(tab, 2) <= 15  // Its wavy mouth was drawn with that much of a dip.
 }
 
+test "with reduced motion, family smile without bouncing" {
+  tab = open_hall()
+  tab.set_reduced_motion(true)
+  lead_to(tab, 2400.0)
+  expect smile_of(tab, 2) > 45
+  expect (tab.attribute(css("[data-face='2'] .face"), "transform") else "").starts_with(
+    "translate(26 0) rotate(0 "
+  )
+}
+
 test "the arrow keys walk the traveler, who can't leave the hall" {
   tab = open_hall()
   for key in ["left", "right", "right"] { tab.press_in("The traveler's walk", key) }
