@@ -9,6 +9,7 @@ import ./moods { Rehearsal }
 import ./motion
 import ./pose
 import ./puppet { Puppet }
+import ./signs { Invitation }
 import ./studio
 import ./welcome
 
@@ -106,6 +107,8 @@ view Pad() {
         <Face puppet={puppet} pose={motion.rehearsed}>
           <Highlights puppet={puppet} pose={motion.rehearsed}/>
         </Face>
+      } else {
+        <Invitation spot={studio.closeup_spot}/>
       }
       <WetInk points={gesture.wet_ink_on(:closeup)} ink={studio.ink}/>
     </svg>

@@ -12,7 +12,7 @@ const chosen_tab = css("[role=tab][aria-selected=true]")
 test "a face that's drawn in the close-up takes the free place in the row" {
   tab = open_hall()
   tab.click("Add a face")
-  expect tab.texts(chosen_tab) == ["New face"]
+  expect tab.texts(chosen_tab) == ["New face"] and tab.count(css("#pad .invitation")) == 1
   frame = tab.attribute(pad, "viewBox")
   scribble_face(tab, pad, 3640.0, 1080.0)
   expect tab.attribute(pad, "viewBox") == frame

@@ -6,7 +6,7 @@
 .board.home .status { fill: #7be5a4 }
 
 .badge-heart { cursor: pointer; outline: none }
-.badge-heart[aria-disabled="true"] { pointer-events: none }
+.badge-heart[aria-disabled="true"] { opacity: 1; pointer-events: none }
 .badge-heart circle { fill: transparent }
 .badge-heart:hover circle { fill: #ffffff26 }
 .badge-heart:focus-visible circle { stroke: #fff; stroke-width: 14 }

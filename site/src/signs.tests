@@ -42,7 +42,7 @@ test "the board names the traveler, and follows their way home" {
 
 test "the invitation to draw stands in the first gap, and goes when the row is full" {
   tab = open_hall()
-  invitation = css(".invitation")
+  invitation = css("#hall .invitation")
   expect tab.attribute(invitation, "transform") == "translate(3640 1080)"
   scribble(tab, hall_picture, oval(3640.0, 1080.0, 440.0, 480.0))
   expect tab.count(invitation) == 0

@@ -9,6 +9,9 @@ import ./placing { place_stroke }
 import ./puppet { Puppet }
 import ./welcome
 
+// The close-up shows this much more above a head than below it, for hair and hats.
+const headroom = 0.06
+
 // What a press in the close-up does.
 pub type Tool = pen | picker
 
@@ -39,12 +42,14 @@ pub live closeup = {
   }
 }
 
+// Where a head belongs in the close-up.
+pub live closeup_spot = @closeup.center() + Vector { y: headroom * @closeup.height() }
+
 fn blank_head(center: Vector) -> Area { Area.centered(center, 500.0, 500.0) }
 
-// There's more room above than below, for hair and hats.
 fn frame_round(head: Area) -> Area {
   size = max(1.6 * head.span(), 600.0)
-  Area.centered(head.center() - Vector { y: 0.06 * size }, size, size)
+  Area.centered(head.center() - Vector { y: headroom * size }, size, size)
 }
 
 pub fn choose_ink(color: Ink) {
@@ -105,8 +110,7 @@ pub fn erase_picked() {
 
 pub fn doodle_chosen() {
   seed = Random.below(1_000_000)
-  center = @closeup.center() + Vector { y: 0.06 * @closeup.height() }
-  lines = doodles.doodle(doodles.random_looks(seed), center, seed)
+  lines = doodles.doodle(doodles.random_looks(seed), @closeup_spot, seed)
   change_chosen(lines.map(line => Edit.draw(@chosen, line.stroke, line.ink)))
   choose(@chosen)
 }
