@@ -64,9 +64,7 @@ fn Feature.of(at: Size, shape: Shape, head: Area) -> Feature {
 }
 
 fn Feature.size(self) -> F64 { max(@width, @height) }
-fn Feature.is_round(self) -> Bool {
-  @shape.is_closed or (not @shape.is_flat() and @height < 0.2)
-}
+fn Feature.is_round(self) -> Bool { @shape.is_closed or (not @shape.is_flat() and @height < 0.2) }
 
 // Ears and tufts of hair lie on the outline or beyond it.
 fn Feature.is_inside(self) -> Bool { @place.x.abs().powi(3) + @place.y.abs().powi(3) < 0.75 }
@@ -85,7 +83,8 @@ fn find_heads(shapes: [Shape], everything: Area) -> List<Size> {
     is_loop = is_head_like(shape) and (inside >= 2 or is_widest)
 
     // With a whole face inside, a small loop or an open jaw will do.
-    is_rough = inside >= 3 and shape.turns > 0.55 and (is_widest or shape.area.span() >= smallest_head)
+    is_rough =
+      inside >= 3 and shape.turns > 0.55 and (is_widest or shape.area.span() >= smallest_head)
     if (is_loop or is_rough) and inside > most {
       best = [at]
       most = inside

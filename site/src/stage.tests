@@ -1,4 +1,4 @@
-import test_tabs { css, wait }
+import test_tabs { becomes_true, css, wait }
 import ./geometry { Area }
 import ./page_helpers { hall_picture, lead_to, line, open_hall, progress, smile_of }
 import ./sample
@@ -21,6 +21,22 @@ test "dragging the traveler past makes family smile, and nobody else" {
   tab.point_at(hall_picture, 3000.0, 2200.0)
   wait(1s)
   expect progress(tab) == "30"
+}
+
+test "the traveler smiles only once family have spotted them" {
+  tab = open_hall()
+  mouth = css(".traveler [data-role=mouth]")
+  lead_to(tab, 1020.0)
+  expect tab.attribute(mouth, "fill-opacity") == "0"
+  lead_to(tab, 1680.0)
+  expect tab.attribute(mouth, "fill-opacity") == "1"
+}
+
+test "the crowd blinks while it waits" {
+  tab = open_hall()
+  eye = "[data-face='2'] .mark:nth-of-type(2)"
+  expect Area.around(line(tab, eye)).height() > 100.0
+  expect becomes_true(5s, () => Area.around(line(tab, eye)).height() < 20.0)
 }
 
 test "the faces follow the traveler" {
