@@ -77,3 +77,12 @@ test "the close-up finds a face that Undo has brought back somewhere else" {
   left = (tab.attribute(pad, "viewBox") else "").cut(' ').0.to_float() else panic("no number")
   expect tab.texts(chosen_tab) == ["Face 1"] and left.is_near(620.0, 30.0)
 }
+
+test "drawing in the close-up uses the chosen ink, and puts the face back at rest" {
+  tab = open_hall()
+  tab.click("Delight")
+  tab.click("Green ink")
+  scribble(tab, pad, dot(1540.0, 1020.0))
+  expect tab.texts(css(".rehearsals [aria-pressed=true]")) == ["As drawn"]
+  expect tab.attribute(css("[data-face='2'] .mark:last-of-type"), "stroke") == "#1f7d5c"
+}
