@@ -1,0 +1,129 @@
+// Faces that are drawn close together, as the page shows them.
+import test_tabs { BrowserTab, css, wait }
+import ./figures { Figure, dot }
+import ./geometry { Point }
+import ./helpers { circle, plain_face }
+import ./page_helpers { hall_picture, lead_to, line, open_hall, roles_of, scribble, smile_of }
+
+with test_tabs
+
+const parent = plain_face(2000.0, 800.0, 240.0)
+const child = plain_face(2390.0, 800.0, 90.0)
+const plain = "head eye eye mouth"
+
+fn draw(tab: BrowserTab, drawn: [Figure]) {
+  for figure in drawn { scribble(tab, hall_picture, figure) }
+}
+
+fn hall_with(drawn: [Figure]) -> BrowserTab {
+  tab = open_hall()
+  tab.click("Clear the crowd")
+  draw(tab, drawn)
+  tab
+}
+
+// Everyone's roles, in the order in which they became people.
+fn people(tab: BrowserTab) -> List<Text> {
+  List.filled_by(tab.count(css(".greeter")), i => roles_of(tab, i + 1))
+}
+
+fn mark(face: Int, number: Int) -> Text { "[data-face='{face}'] .mark:nth-of-type({number})" }
+
+fn lines_of(tab: BrowserTab, face: Int) -> List<List<Point>> {
+  List.filled_by(tab.count(css("[data-face='{face}'] .mark")), i => line(tab, mark(face, i + 1)))
+}
+
+test "a child beside a parent is a person, with a heart of their own" {
+  set_time_limit(120s)
+  tab = hall_with(parent + child)
+  expect people(tab) == [plain, plain]
+  expect tab.count(css(".badge-heart")) == 2
+}
+
+test "a baby at the shoulder starts as a stranger, and the parent is still family" {
+  set_time_limit(120s)
+  tab = hall_with(parent)
+  tab.click("Face 1 is family")
+  draw(tab, plain_face(2300.0, 1100.0, 120.0))
+  expect people(tab) == [plain, plain]
+
+  // Their smiles were drawn 48 and 24 deep.
+  lead_to(tab, 3680.0)
+  expect smile_of(tab, 1) > 70 and smile_of(tab, 2) <= 26
+  tab.click("Face 2 is family")
+  wait(2s)
+  expect smile_of(tab, 1) > 70 and smile_of(tab, 2) > 35
+}
+
+test "a child in front is a person, whichever face is begun first" {
+  set_time_limit(120s)
+  front = plain_face(2000.0, 1200.0, 180.0)
+  circles_first = [parent[0], front[0]] + parent[1..] + front[1..]
+  tab = hall_with(each(parent + front, front + parent, circles_first))
+  expect people(tab) == [plain, plain]
+}
+
+test "one Undo takes back the stroke that made a person, and Redo, a reload and a link keep them" {
+  set_time_limit(120s)
+  tab = hall_with(parent + child[..3])
+  tab.click("Hold still")
+  wait(2s)
+  (before, drawn) = (people(tab), lines_of(tab, 1))
+  expect drawn.size == 7
+
+  draw(tab, child[3..])
+  after = lines_of(tab, 1) + lines_of(tab, 2)
+  expect after.size == 8 and after[..7] == drawn
+  tab.click("Undo")
+  expect people(tab) == before and lines_of(tab, 1) == drawn
+  tab.click("Redo")
+  expect people(tab) == [plain, plain]
+  tab.reload()
+  expect people(tab) == [plain, plain]
+
+  tab.click("Copy a link to send")
+  gift = open_hall("/#{(tab.copied() else "").cut('#').1 else ""}")
+  gift.click("Hold still")
+  wait(2s)
+  expect gift.is_visible("Go to my own") and people(gift) == [plain, plain]
+  expect lines_of(gift, 1) + lines_of(gift, 2) == after
+}
+
+test "marks that go to a child keep their ink and the roles that they were given" {
+  set_time_limit(120s)
+  tab = hall_with(parent)
+  tab.click("Red ink")
+  draw(tab, child[..3])
+  tab.click(css(".chip:nth-of-type(6)"))
+  tab.click(css(".role", text: "Eye"))
+  draw(tab, child[3..])
+  expect people(tab) == [plain, plain]
+  expect tab.count(css("[data-face='2'] .mark[stroke='#cf3a4a']")) == 4
+  expect tab.is_visible("Mark 2: Eye, set by you") and tab.is_visible("Mark 3: Eye")
+}
+
+test "a loop that's been set to Extra stays, even with a face in it" {
+  set_time_limit(120s)
+  bun = plain_face(2000.0, 470.0, 110.0)
+  tab = hall_with(parent + bun[..1])
+  tab.click("Mark 5: Extra")
+  tab.click(css(".role", text: "Extra"))
+  draw(tab, bun[1..])
+  expect people(tab) == [plain + " extra".repeat(4)]
+}
+
+test "a bun and ears stay with their head, with the marks in them" {
+  set_time_limit(120s)
+  bun = [circle(2000.0, 470.0, 110.0)]
+    + [440.0, 490.0].map(y => [1900.0, 1970.0, 2030.0, 2100.0].flat_map(x => dot(x, y)))
+  ears = [1720.0, 2280.0].flat_map(x => [circle(x, 800.0, 55.0), dot(x, 800.0)])
+  expect people(hall_with(parent + bun + ears)) == [plain + " extra".repeat(7)]
+}
+
+test "a face that's drawn in the close-up stays there, whatever is then drawn in the hall" {
+  set_time_limit(120s)
+  tab = hall_with(parent)
+  for figure in plain_face(2290.0, 1050.0, 80.0) { scribble(tab, css("#pad"), figure) }
+  draw(tab, [dot(2290.0, 1055.0), circle(1720.0, 800.0, 55.0)])
+  expect people(tab) == [plain + " extra".repeat(6)]
+}
