@@ -1,14 +1,21 @@
+import math { tau }
+import random
 import ./figures { Figure, arc, bow, dot, lines, oval }
+import ./geometry { Vector }
+import ./helpers { plain_face }
 import ./pen
 
-// Draws the figures into an empty hall, and gives the face that each one ends up in.
-fn faces(drawn: [Figure]) -> List<Int> {
-  var picture = Drawing()
+fn draw(edit picture: Drawing, drawn: [Figure]) {
   for figure in drawn {
     placing = place_stroke(picture, hall.crowd_of(picture), pen.stroke_through(figure), :black)
     for change in placing.edits { picture.apply(change) }
   }
+}
 
+// Draws the figures into an empty hall, and gives the face that each one ends up in.
+fn faces(drawn: [Figure]) -> List<Int> {
+  var picture = Drawing()
+  draw(edit picture, drawn)
   picture.marks.map(mark => mark.face)
 }
 
@@ -57,4 +64,67 @@ test "a loop round two finished faces doesn't make them one" {
   })
 
   expect faces(couple + [oval(1300.0, 1000.0, 1400.0, 900.0)])[..8] == [1, 1, 1, 1, 2, 2, 2, 2]
+}
+
+data Spot { center: Vector, radius: F64 }
+
+// Two to four heads of any size, each on any side of an earlier one. They may overlap or stand
+// clear, but no head's middle is in another.
+fn huddle(edit rng: random.Rng) -> List<Spot> {
+  var spots = [Spot { center: Vector { x: 2000.0, y: 800.0 }, radius: 240.0 }].list()
+  size = rng.between(2, 4)
+  while spots.size < size {
+    by = spots[rng.below(spots.size)]
+    (radius, angle) = (60.0 + 240.0 * rng.float(), tau * rng.float())
+    distance = (by.radius + radius) * (0.6 + 0.8 * rng.float())
+    center = by.center + Vector { x: angle.cos(), y: angle.sin() } * distance
+    if spots.all(it => it.center.distance_to(center) > 1.15 * max(it.radius, radius)) {
+      spots.push(Spot { center, radius })
+    }
+  }
+
+  spots
+}
+
+// Each person's marks, as their ids and roles.
+fn people_in(picture: Drawing) -> List<List<(Int, Text)>> {
+  hall.crowd_of(picture).map(it => it.puppet.parts.map(part => (part.id, "{part.role.name}")))
+}
+
+test "faces in a huddle are one person each, in whatever order their strokes come" (seed: u32) {
+  var rng = random.new(seed), strokes = List<(Int, Text, Figure)>()
+  spots = huddle(edit rng)
+  for who, spot in spots {
+    for i, figure in plain_face(spot.center.x, spot.center.y, spot.radius) {
+      strokes.push((who, ["head", "eye", "eye", "mouth"][i], figure))
+    }
+  }
+
+  rng.shuffle(edit strokes)
+  var picture = Drawing(), meant = List.filled(spots.size, List<(Int, Text)>())
+  for (who, role, figure) in strokes {
+    meant[who].push((picture.next_id, role))
+    draw(edit picture, [figure])
+  }
+
+  expect people_in(picture).sorted() == meant.sorted()
+}
+
+test "faces that are added to a huddle one by one come to life at once, as strangers" (seed: u32) {
+  var rng = random.new(seed), picture = Drawing()
+  var spots = huddle(edit rng), family = List<Int>()
+  rng.shuffle(edit spots)
+  for count, spot in spots {
+    before = people_in(picture)
+    first = picture.next_id
+    draw(edit picture, plain_face(spot.center.x, spot.center.y, spot.radius))
+    added = List.filled_by(4, i => (first + i, "{["head", "eye", "eye", "mouth"][i]}"))
+    expect people_in(picture).sorted() == (before + [added]).sorted()
+    expect picture.marks.filter(it => picture.family.has(it.face)).map(it => it.id) == family
+
+    if rng.chance(0.5) {
+      picture.apply(:set_family(picture.marks[4 * count].face, true))
+      family += added.map(it => it.0)
+    }
+  }
 }
