@@ -49,6 +49,7 @@ pub type Edit =
   | erase(id: Int)
   | erase_face(face: Int)
   | merge(from: Int, into: Int)
+  | hand_over(id: Int, to: Int)
   | set_family(face: Int, is_family: Bool)
 
 // Other files can only change a drawing through `apply`, so its claims cover every change.
@@ -96,18 +97,32 @@ spec fn correction_after(change: Edit, mark: Mark) -> Role? {
 }
 
 pub fn Drawing.apply(edit self, change: Edit) {
-  // A mark stays until it's erased, with the points that it was drawn with. Its correction only
-  // changes when that very mark is corrected again.
+  // A mark stays until it's erased, with the points and the ink that it was drawn with, whoever it
+  // goes to. Its correction only changes when that very mark is corrected again.
   claim every before in old @marks {
     erases(change, before) or any after in @marks {
       after.id == before.id
         and after.stroke == before.stroke
+        and after.ink == before.ink
         and after.correction == correction_after(change, before)
     }
   }
 
   claim if change is :draw(face, stroke, ink) {
     @marks == old @marks + [Mark { id: old @next_id, face, stroke, ink }]
+  }
+
+  // Only that mark changes hands, and no heart goes with it.
+  claim if change is :hand_over(id, to) {
+    @marks.size == old @marks.size and every i, before in old @marks {
+      @marks[i].face == if before.id == id { to } else { before.face }
+    }
+  }
+
+  claim if change is :hand_over(_, _) {
+    every face: Int {
+      @family.has(face) == ((old @family).has(face) and any mark in @marks { mark.face == face })
+    }
   }
 
   match change {
@@ -126,6 +141,9 @@ pub fn Drawing.apply(edit self, change: Edit) {
       }
 
       if @family.has(from) and not @family.has(into) { @family.push(into) }
+    }
+    :hand_over(id, to) => for edit mark in @marks {
+      if mark.id == id { mark.face = to }
     }
     :set_family(face, is_family) => {
       @family.retain(other => other != face)

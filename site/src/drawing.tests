@@ -35,6 +35,17 @@ test "a face that's merged into another is still family" {
   expect drawing.family == [2]
 }
 
+test "a mark that's handed over takes its ink and its correction, but not the heart" {
+  var drawing = two_faces()
+  drawing.apply(:draw(1, dot(9), :red))
+  drawing.apply(:correct(4, :eye))
+  drawing.apply(:set_family(1, true))
+  drawing.apply(:hand_over(4, 3))
+  expect drawing.marks_of(3)
+    == [Mark { id: 4, face: 3, stroke: dot(9), ink: :red, correction: :eye }]
+  expect drawing.marks_of(1).size == 2 and drawing.family == [1]
+}
+
 test "a drawing reads back as it was saved" {
   var drawing = two_faces()
   drawing.apply(:correct(3, :eye))
