@@ -3,6 +3,7 @@ import ./drawing { Drawing, Edit, Ink, Stroke }
 import ./geometry { Area }
 import ./guess { is_head_like }
 import ./hall { Person }
+import ./outlines { Outline }
 import ./shape { Shape }
 
 // A stroke joins a face if it comes this near to one of its marks. Features that have no outline
@@ -20,7 +21,8 @@ pub fn place_stroke(picture: Drawing, crowd: [Person], stroke: Stroke, ink: Ink)
   near = crowd.filter(person => is_for(person, shape))
   distances = near.map(it => (it.face, it.puppet.head.relative(shape.area.center()).length()))
   nearest = distances.min_by(((_, distance)) => distance).map(it => it.0)
-  face = gathered.first() else nearest else picture.unused_face()
+  face =
+    gathered.first() else holder_of(crowd, stroke, shape) else nearest else picture.unused_face()
 
   var edits: List<Edit> = [:draw(face, stroke, ink)]
   for other in gathered {
@@ -29,6 +31,28 @@ pub fn place_stroke(picture: Drawing, crowd: [Person], stroke: Stroke, ink: Ink)
 
   Placing { face, edits }
 }
+
+// The face that a stroke is drawn in. A loop beside a head counts too, since a face may be under
+// way there, unless it goes round someone.
+fn holder_of(crowd: [Person], stroke: Stroke, shape: Shape) -> Int? {
+  drawn = Outline.of([stroke])
+  heads = crowd.filter_map(person => person.puppet.outline().map(head => (person.face, head)))
+  var holders = heads.filter(((_, head)) => head.encloses(drawn))
+  for person in crowd {
+    for part in person.puppet.parts {
+      ring = Outline.of([part.home])
+      if part.is_corrected or not ring.encloses(drawn) { continue }
+      is_apart = heads.all(((_, head)) => ring.is_apart_from(head))
+      if is_apart and Shape.of(part.home).is_closed { holders.push((person.face, ring)) }
+    }
+  }
+
+  // A large loop is more likely a neighbor's head than a feature.
+  holders.retain(((_, ring)) => not (is_head_like(shape) and is_large(shape, ring.area)))
+  (try holders.min_by(((_, ring)) => ring.remoteness(drawn))).0
+}
+
+fn is_large(shape: Shape, head: Area) -> Bool { shape.area.span() > 0.6 * head.span() }
 
 fn is_gathered(person: Person, shape: Shape) -> Bool {
   head = person.puppet.head
@@ -40,17 +64,16 @@ fn is_gathered(person: Person, shape: Shape) -> Bool {
 fn is_for(person: Person, shape: Shape) -> Bool {
   head = person.puppet.head
   sideways = head.relative(shape.area.center()).x.abs()
-  is_large = shape.area.span() > 0.6 * head.span()
 
   // A loop that touches the head is a hat, a bun or an ear, unless it's a large one to the side.
   if is_head_like(shape) {
-    return head.overlaps(shape.area) and (sideways < 0.7 or not is_large)
+    return head.overlaps(shape.area) and (sideways < 0.7 or not is_large(shape, head))
   }
 
   if not person.puppet.has(:head) { return is_within(reach_without_outline, person, shape) }
 
   // A large curve that's well to one side is the start of a neighbor.
-  is_within(reach, person, shape) and (sideways < 1.7 or not is_large)
+  is_within(reach, person, shape) and (sideways < 1.7 or not is_large(shape, head))
 }
 
 fn is_within(distance: F64, person: Person, shape: Shape) -> Bool {

@@ -2,7 +2,7 @@ import math { tau }
 import random
 import ./figures { Figure, arc, bow, dot, lines, oval }
 import ./geometry { Vector }
-import ./helpers { plain_face }
+import ./helpers { circle, plain_face }
 import ./pen
 
 fn draw(edit picture: Drawing, drawn: [Figure]) {
@@ -64,6 +64,22 @@ test "a loop round two finished faces doesn't make them one" {
   })
 
   expect faces(couple + [oval(1300.0, 1000.0, 1400.0, 900.0)])[..8] == [1, 1, 1, 1, 2, 2, 2, 2]
+}
+
+test "a mark in the corner of a square head is that head's, though a neighbor's middle is nearer" {
+  box = lines([(800.0, 800.0), (1200.0, 800.0), (1200.0, 1200.0), (800.0, 1200.0), (800.0, 800.0)])
+  expect faces([box, circle(1480.0, 1180.0, 270.0), dot(1180.0, 1180.0)]) == [1, 2, 1]
+}
+
+test "marks in a loop between two people stay with the loop" {
+  couple = [circle(1000.0, 1000.0, 240.0), circle(1700.0, 1000.0, 240.0)]
+  expect faces(couple + plain_face(1340.0, 1000.0, 90.0)[..3]) == [1, 2, 1, 1, 1]
+}
+
+test "a loop round two people doesn't claim what's then drawn on them" {
+  couple = plain_face(1000.0, 1000.0, 240.0) + plain_face(1600.0, 1000.0, 240.0)
+  hair = lines([(1600.0, 750.0), (1620.0, 680.0)])
+  expect faces(couple + [oval(1150.0, 1000.0, 1500.0, 900.0), hair])[8..] == [1, 2]
 }
 
 data Spot { center: Vector, radius: F64 }

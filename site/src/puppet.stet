@@ -3,6 +3,7 @@
 import ./bends { Bend, bends_of }
 import ./drawing { Ink, Mark, Role }
 import ./geometry { Area, Point, Vector }
+import ./outlines { Outline }
 import ./pose { Pose, full, rest }
 import ./reading { ReadMark, head_of, read_face }
 
@@ -32,6 +33,12 @@ pub fn Puppet.of(marks: [Mark]) -> Puppet? {
 
 pub fn Puppet.has(self, role: Role) -> Bool { @parts.any(part => part.role == role) }
 pub fn Puppet.is_finished(self) -> Bool { @has(:eye) and @has(:mouth) }
+
+// It's none if the head is only imagined.
+pub fn Puppet.outline(self) -> Outline? {
+  strokes = @parts.filter(part => part.role == :head).map(part => part.home)
+  if strokes.is_empty() { none } else { Outline.of(strokes) }
+}
 
 // The part that comes nearest to a place, if any is within reach of it.
 pub fn Puppet.part_near(self, place: Vector, reach: F64) -> Part? {
