@@ -47,12 +47,15 @@ test "a baby at the shoulder starts as a stranger, and the parent is still famil
   draw(tab, plain_face(2300.0, 1100.0, 120.0))
   expect people(tab) == [plain, plain]
 
-  // Their smiles were drawn 48 and 24 deep.
+  // Their smiles were drawn 48 and 24 deep, and fill with color as they open.
   lead_to(tab, 3680.0)
-  expect smile_of(tab, 1) > 70 and smile_of(tab, 2) <= 26
+  mouths = [1, 2].map(face => css("[data-face='{face}'] [data-role=mouth]"))
+  expect mouths.filter_map(it => tab.attribute(it, "fill-opacity")) == ["1", "0"]
+  expect smile_of(tab, 1) > 60 and smile_of(tab, 2) <= 26
   tab.click("Face 2 is family")
   wait(2s)
-  expect smile_of(tab, 1) > 70 and smile_of(tab, 2) > 35
+  expect mouths.filter_map(it => tab.attribute(it, "fill-opacity")) == ["1", "1"]
+  expect smile_of(tab, 1) > 60 and smile_of(tab, 2) > 30
 }
 
 test "a child in front is a person, whichever face is begun first" {

@@ -26,6 +26,22 @@ pub fn roles_of(shapes: [Shape]) -> List<Role> {
     if not heads.has(at) { free.push(Feature.of(at, shape, head)) }
   }
 
+  _ = assign_features(free, edit roles)
+  roles
+}
+
+pub type Progress = bare | two_eyes | whole
+
+// How much of a face these shapes would make in this head. A whole one has two eyes and a mouth.
+pub fn progress_in(head: Area, inside: [Shape]) -> Progress {
+  var roles = List.filled(inside.size, Role.extra)
+  features = List.filled_by(inside.size, at => Feature.of(at, inside[at], head))
+  if assign_features(features, edit roles) < 2 { return :bare }
+  if roles.has(:mouth) { :whole } else { :two_eyes }
+}
+
+// Returns the number of eyes, each of which may be several shapes.
+fn assign_features(take free: List<Feature>, edit roles: List<Role>) -> Size {
   // Each role is picked from what the earlier ones have left.
   eyes = find_eyes(free)
   assign(eyes, :eye, edit free, edit roles)
@@ -35,7 +51,7 @@ pub fn roles_of(shapes: [Shape]) -> List<Role> {
   mouth = find_mouth(free, eyes)
   assign(mouth, :mouth, edit free, edit roles)
   assign(free.filter(it => is_nose(it, eyes, mouth)), :nose, edit free, edit roles)
-  roles
+  eyes.size
 }
 
 pub fn imagined_head(features: Area) -> Area {
@@ -84,7 +100,7 @@ fn find_heads(shapes: [Shape], everything: Area) -> List<Size> {
 
     // With a whole face inside, a small loop or an open jaw will do.
     is_rough =
-      inside >= 3 and shape.turns > 0.55 and (is_widest or shape.area.span() >= smallest_head)
+      inside >= 3 and shape.is_curled() and (is_widest or shape.area.span() >= smallest_head)
     if (is_loop or is_rough) and inside > most {
       best = [at]
       most = inside

@@ -1,9 +1,10 @@
 // Works out whose face a stroke belongs to, when it's drawn straight into the hall.
-import ./drawing { Drawing, Edit, Ink, Stroke }
+import ./drawing { Drawing, Edit, Ink, Stroke, traveler }
 import ./geometry { Area }
 import ./guess { is_head_like }
 import ./hall { Person }
 import ./outlines { Outline }
+import ./parting { has_face_in_loop, parting_after }
 import ./shape { Shape }
 
 // A stroke joins a face if it comes this near to one of its marks. Features that have no outline
@@ -17,19 +18,32 @@ pub fn place_stroke(picture: Drawing, crowd: [Person], stroke: Stroke, ink: Ink)
   shape = Shape.of(stroke)
 
   // Eyes that were drawn first may have been taken for two people, until a head goes round both.
-  gathered = crowd.filter(person => is_gathered(person, shape)).map(person => person.face)
+  gathered = crowd
+    .filter(person => is_gathered(person, shape))
+    .map(person => person.face)
+    .filter(face => not has_face_in_loop(picture.marks_of(face)))
   near = crowd.filter(person => is_for(person, shape))
   distances = near.map(it => (it.face, it.puppet.head.relative(shape.area.center()).length()))
   nearest = distances.min_by(((_, distance)) => distance).map(it => it.0)
   face =
     gathered.first() else holder_of(crowd, stroke, shape) else nearest else picture.unused_face()
 
-  var edits: List<Edit> = [:draw(face, stroke, ink)]
-  for other in gathered {
-    if other != face { edits.push(:merge(other, face)) }
-  }
+  merges = gathered.filter(other => other != face).map(other => Edit.merge(other, face))
+  edits = merges + [Edit.draw(face, stroke, ink)]
 
-  Placing { face, edits }
+  var after = copy picture
+  for change in edits { after.apply(change) }
+  parting = parting_after(after.marks.filter(mark => mark.face != traveler), crowd)
+    else return Placing { face, edits }
+
+  newcomer = after.unused_face()
+  moves = parting.kept.map(id => (id, parting.face)) + parting.leaving.map(id => (id, newcomer))
+
+  // The stroke is drawn straight into its face, as another tab may have taken the id it has here.
+  owner = moves.first_where(((id, _)) => id == picture.next_id).map(it => it.1) else face
+  earlier = moves.filter(((id, _)) => id != picture.next_id)
+  handovers = earlier.map(((id, to)) => Edit.hand_over(id, to))
+  Placing { face: owner, edits: merges + [Edit.draw(owner, stroke, ink)] + handovers }
 }
 
 // The face that a stroke is drawn in. A loop beside a head counts too, since a face may be under

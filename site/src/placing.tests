@@ -107,7 +107,7 @@ fn people_in(picture: Drawing) -> List<List<(Int, Text)>> {
   hall.crowd_of(picture).map(it => it.puppet.parts.map(part => (part.id, "{part.role.name}")))
 }
 
-test "faces in a huddle are one person each, in whatever order their strokes come" (seed: u32) {
+fn expect_one_person_each(seed: u32) {
   var rng = random.new(seed), strokes = List<(Int, Text, Figure)>()
   spots = huddle(edit rng)
   for who, spot in spots {
@@ -124,6 +124,20 @@ test "faces in a huddle are one person each, in whatever order their strokes com
   }
 
   expect people_in(picture).sorted() == meant.sorted()
+}
+
+test "faces in a huddle are one person each, in whatever order their strokes come" (seed: u32) {
+  expect_one_person_each(seed)
+}
+
+// A long search found these. Each has a face that waits, unread, among someone else's marks.
+test "a face keeps its marks while a neighbor is finished over it" {
+  expect_one_person_each(each(1947, 3395, 6228, 10271, 11028, 16176, 16783, 38358, 95250, 146221))
+}
+
+test "a baby's smile that ends where a neighbor's outline does is still the baby's" {
+  drawn = plain_face(1828.0, 1043.0, 76.0) + plain_face(1808.0, 1300.0, 223.0)
+  expect faces(drawn) == [1, 1, 1, 1, 2, 2, 2, 2]
 }
 
 test "faces that are added to a huddle one by one come to life at once, as strangers" (seed: u32) {

@@ -34,9 +34,10 @@ pub fn Puppet.of(marks: [Mark]) -> Puppet? {
 pub fn Puppet.has(self, role: Role) -> Bool { @parts.any(part => part.role == role) }
 pub fn Puppet.is_finished(self) -> Bool { @has(:eye) and @has(:mouth) }
 
-// It's none if the head is only imagined.
-pub fn Puppet.outline(self) -> Outline? {
-  strokes = @parts.filter(part => part.role == :head).map(part => part.home)
+// The head's outline, leaving out the marks with these ids. It's none if that leaves nothing.
+pub fn Puppet.outline(self, without: [Int] = []) -> Outline? {
+  strokes =
+    @parts.filter(part => part.role == :head and not without.has(part.id)).map(part => part.home)
   if strokes.is_empty() { none } else { Outline.of(strokes) }
 }
 

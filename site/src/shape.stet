@@ -46,6 +46,9 @@ pub fn Shape.of(points: [Point], mark_ids: [Int] = [], correction: Role? = none)
 // Whether it's neither much wider than it's tall, nor much taller than it's wide.
 pub fn Shape.is_stout(self) -> Bool { min(@area.width(), @area.height()) >= 0.4 * @area.span() }
 
+// Whether it goes far enough round to be a head, if only as an open jaw.
+pub fn Shape.is_curled(self) -> Bool { @turns > 0.55 }
+
 pub fn Shape.is_flat(self) -> Bool { @area.width() > 1.1 * @area.height() }
 
 // Whether the other is a smaller shape that lies in this one, as a pupil does in an eye.

@@ -1,0 +1,147 @@
+// Parts a face from the head that it's drawn next to. A loop by a head may be a bun, an ear or a
+// child, so it stays with that head until a stroke completes a face in it.
+import ./drawing { Mark }
+import ./geometry { Area }
+import ./guess { Progress }
+import ./hall { Person }
+import ./outlines { Outline }
+import ./shape { Shape, shapes_of }
+
+// The marks that are a face's from now on, and those that are someone new's.
+pub data Parting { face: Int, kept: List<Int> = [], leaving: List<Int> = [] }
+
+// A shape in the hall. It's known by its first mark, and ids rise in the order of drawing.
+data Piece { id: Int, face: Int, shape: Shape, outline: Outline }
+
+// Another head by the ring that's being tried.
+data Rival { head: Piece, is_whole: Bool }
+
+// It's none unless the last of the marks completes a face. `marks` are all those behind the
+// barrier, and `crowd` is who stood there before it was drawn.
+pub fn parting_after(marks: [Mark], crowd: [Person]) -> Parting? {
+  drawn = try marks.last()
+  pieces = pieces_of(marks)
+  newest =
+    pieces.first_where(it => it.shape.mark_ids.has(drawn.id)) else panic("Each mark is in a shape.")
+
+  rings = pieces.filter(it => {
+    it.may_be_face() and (it.id == newest.id or it.outline.encloses(newest.outline))
+  })
+
+  for ring in rings.sorted_by(it => it.shape.area.span().to_int_clamped()) {
+    if parting_at(ring, newest, pieces, crowd) is some(parting) { return parting }
+  }
+
+  none
+}
+
+// Whether a loop among these marks has a whole face in it, even one too small to be read as the
+// head.
+pub fn has_face_in_loop(marks: [Mark]) -> Bool {
+  pieces = pieces_of(marks)
+  pieces.any(it => it.may_be_face() and progress(it, held_by(it, pieces, [])) == :whole)
+}
+
+fn Piece.may_be_face(self) -> Bool { @shape.is_closed and @shape.may_be(:head) }
+
+fn parting_at(ring: Piece, newest: Piece, pieces: [Piece], crowd: [Person]) -> Parting? {
+  heads = crowd.filter_map(it => it.puppet.outline(without: ring.shape.mark_ids))
+  if heads.any(head => head.holds(ring.outline.middle())) { return none }
+
+  // A face may be waiting among someone's extras, so rivals keep their marks as heads do.
+  near = pieces.filter(it => it.face == ring.face or it.shape.area.overlaps(ring.shape.area))
+  all_rivals = near.filter_map(it => as_rival(it, ring, pieces))
+  inside = held_by(ring, near, heads + all_rivals.map(it => it.head.outline))
+  if progress(ring, inside) != :whole { return none }
+
+  // A face that was whole already was drawn in the close-up, or saved that way, and stays.
+  was_inside = inside.filter(it => it.face == ring.face and it.id != newest.id)
+  if newest.id != ring.id and progress(ring, was_inside) == :whole { return none }
+
+  own = near.filter(it => it.face == ring.face)
+  rivals = all_rivals.filter(it => it.head.face == ring.face)
+  ids = ids_of([ring] + inside)
+  if rivals.any(it => it.was_there_before(ring)) or has_face_without_outline(own, ring) {
+    return Parting { face: ring.face, leaving: ids }
+  }
+
+  // The ring is this person's own head, so a later one that would be read in its place has to go.
+  for at, role in guess.roles_of(own.map(it => it.shape)) {
+    head = own[at]
+    if role == :head and rivals.any(it => it.head.id == head.id) {
+      leaving = ids_of([head] + held_by(head, own, [ring.outline]))
+      return Parting { face: ring.face, kept: ids, leaving }
+    }
+  }
+
+  Parting { face: ring.face, kept: ids }
+}
+
+// A bun, a hat or an ear is no rival, as it's smaller than the ring and has no pair of eyes.
+fn as_rival(head: Piece, ring: Piece, pieces: [Piece]) -> Rival? {
+  if head.id == ring.id or head.outline.holds(ring.outline.middle()) { return none }
+  if not head.shape.may_be(:head) or not head.shape.is_curled() { return none }
+
+  found = progress(head, held_by(head, pieces, [ring.outline]))
+  is_rival = if ring.outline.holds(head.outline.middle()) {
+    // It's a large eye, unless it was someone before the ring went round it.
+    found == :whole and head.id < ring.id
+  } else {
+    found != :bare
+      or head.shape.correction == :head
+      or (head.shape.is_closed and is_as_large(head, ring))
+  }
+
+  if is_rival { Rival { head, is_whole: found == :whole } } else { none }
+}
+
+// A ring that was drawn earlier but is smaller has only been a bun or an ear of a whole face.
+fn Rival.was_there_before(self, ring: Piece) -> Bool {
+  @head.id < ring.id or (@is_whole and not is_as_large(ring, @head))
+}
+
+// Whether the person had a face with no outline, to one side, before the ring was drawn.
+fn has_face_without_outline(own: [Piece], ring: Piece) -> Bool {
+  earlier = own.filter(it => it.id < ring.id and not ring.outline.encloses(it.outline))
+  features = Area.covering(earlier.map(it => it.shape.area)) else return false
+  head = guess.imagined_head(features)
+  head.relative(ring.outline.middle()).length() > 1.0
+    and guess.progress_in(head, earlier.map(it => it.shape)) == :whole
+}
+
+// The pieces in a ring, apart from those that are further into another head.
+fn held_by(ring: Piece, pieces: [Piece], heads: [Outline]) -> List<Piece> {
+  pieces.filter(it => {
+    ring.outline.encloses(it.outline) and not heads.any(head => {
+      head.holds(it.outline.middle())
+        and head.remoteness(it.outline) < ring.outline.remoteness(it.outline)
+    })
+  })
+}
+
+fn progress(ring: Piece, inside: [Piece]) -> Progress {
+  guess.progress_in(ring.shape.area, inside.map(it => it.shape))
+}
+
+// Two heads that are meant to be the same size never quite are.
+fn is_as_large(piece: Piece, other: Piece) -> Bool {
+  (one, two) = (piece.shape.area, other.shape.area)
+  one.width() > 0.9 * two.width() and one.height() > 0.9 * two.height()
+}
+
+// A loop is never paired, or a neighbor's smile that ends where it does would become part of it.
+fn pieces_of(marks: [Mark]) -> List<Piece> {
+  by_id = Map.of(marks, mark => (mark.id, mark))
+  alone = marks.map(mark => Shape.of(mark.stroke, [mark.id], mark.correction))
+  open = Set.of(alone.filter(it => not it.is_closed).flat_map(it => it.mark_ids))
+  shapes = alone.filter(it => it.is_closed) + shapes_of(marks.filter(mark => open.has(mark.id)))
+  pieces = shapes.map(shape => {
+    made_of = shape.mark_ids.map(id => by_id.get(id) else panic("A shape is made of these marks."))
+    outline = Outline.of(made_of.map(mark => mark.stroke))
+    Piece { id: made_of[0].id, face: made_of[0].face, shape, outline }
+  })
+
+  pieces.sorted_by(it => it.id)
+}
+
+fn ids_of(pieces: [Piece]) -> List<Int> { pieces.flat_map(it => it.shape.mark_ids) }
