@@ -1,6 +1,8 @@
-import ./drawing { Mark }
+import ./drawing { Drawing, Mark, Stroke }
 import ./figures { Figure, bow, dot, oval }
+import ./hall
 import ./pen
+import ./placing { place_stroke }
 
 // The marks of one face, with ids that count from 0.
 pub fn marks_from(drawn: [Figure]) -> List<Mark> {
@@ -17,4 +19,21 @@ pub fn plain_face(x: F64, y: F64, radius: F64) -> List<Figure> {
     dot(x + 0.35 * radius, y - 0.2 * radius),
     bow(x, y + 0.4 * radius, 0.8 * radius, 0.2 * radius),
   ]
+}
+
+pub fn place(edit picture: Drawing, stroke: Stroke) {
+  placing = place_stroke(picture, hall.crowd_of(picture), stroke, :black)
+  for change in placing.edits { picture.apply(change) }
+}
+
+// Draws the figures straight into the hall.
+pub fn draw(edit picture: Drawing, drawn: [Figure]) {
+  for figure in drawn { place(edit picture, pen.stroke_through(figure)) }
+}
+
+// Draws the figures into an empty hall, and gives the face that each one ends up in.
+pub fn faces(drawn: [Figure]) -> List<Int> {
+  var picture = Drawing()
+  draw(edit picture, drawn)
+  picture.marks.map(mark => mark.face)
 }

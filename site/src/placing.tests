@@ -2,22 +2,7 @@ import math { tau }
 import random
 import ./figures { Figure, arc, bow, dot, lines, oval }
 import ./geometry { Vector }
-import ./helpers { circle, plain_face }
-import ./pen
-
-fn draw(edit picture: Drawing, drawn: [Figure]) {
-  for figure in drawn {
-    placing = place_stroke(picture, hall.crowd_of(picture), pen.stroke_through(figure), :black)
-    for change in placing.edits { picture.apply(change) }
-  }
-}
-
-// Draws the figures into an empty hall, and gives the face that each one ends up in.
-fn faces(drawn: [Figure]) -> List<Int> {
-  var picture = Drawing()
-  draw(edit picture, drawn)
-  picture.marks.map(mark => mark.face)
-}
+import ./helpers { circle, draw, faces, plain_face }
 
 const head = oval(1000.0, 1000.0, 440.0, 500.0)
 

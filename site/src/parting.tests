@@ -1,0 +1,162 @@
+import random
+import ./doodles { Looks, doodle }
+import ./drawing { Drawing, Role, traveler }
+import ./figures { Figure, arc, bow, dot, lines, oval }
+import ./geometry { Vector }
+import ./helpers { circle, draw, faces, place, plain_face }
+import ./pen
+
+const parent = plain_face(2000.0, 800.0, 240.0)
+const beside = plain_face(2390.0, 800.0, 90.0)
+const in_front = plain_face(2000.0, 1200.0, 180.0)
+const plain = "head eye eye mouth"
+
+fn roles(picture: Drawing, face: Int) -> Text {
+  person = hall.crowd_of(picture).first_where(it => it.face == face) else return ""
+  person.puppet.parts.map(part => part.role.name).join(" ")
+}
+
+// Draws `first`, makes face 1 family, draws `then`, and gives the ids of the family's marks.
+fn family_after(first: [Figure], then: [Figure]) -> List<Int> {
+  var picture = Drawing()
+  draw(edit picture, first)
+  picture.apply(:set_family(1, true))
+  draw(edit picture, then)
+  expect [1, 2].all(face => roles(picture, face) == plain)
+  picture.marks.filter(mark => picture.family.has(mark.face)).map(mark => mark.id)
+}
+
+test "the heart stays with whoever was there first" {
+  expect family_after(in_front, parent) == [1, 2, 3, 4]
+  expect family_after(in_front[..3], parent + in_front[3..]) == [1, 2, 3, 8]
+  expect family_after(parent[..1], in_front + parent[1..]) == [1, 6, 7, 8]
+
+  // Until its face is drawn, the child's circle is only an extra of the parent who has the heart.
+  expect family_after(in_front[..1] + parent, in_front[1..]) == [2, 3, 4, 5]
+}
+
+test "a small child who was begun first comes to life under a parent's bare circle" {
+  baby = plain_face(2000.0, 1130.0, 80.0)
+  var picture = Drawing()
+  draw(edit picture, baby[..1] + parent[..1] + baby[1..])
+  expect roles(picture, 1) == plain and roles(picture, 2) == "head"
+}
+
+test "marks that are drawn in either face later go to that face" {
+  later = [dot(2390.0, 805.0), bow(2084.0, 700.0, 70.0, -10.0), bow(2358.0, 760.0, 30.0, -5.0)]
+  expect faces(parent + beside + later)[8..] == [2, 1, 2]
+}
+
+test "a loop needs both eyes and a mouth, and an eye with a lash is one eye" {
+  expect faces(parent + in_front[..3]).all(face => face == 1)
+
+  eye = [circle(2000.0, 1160.0, 45.0), lines([(2025.0, 1125.0), (2045.0, 1095.0)])]
+  one_eyed = in_front[..1] + eye + in_front[3..]
+  var alone = Drawing()
+  draw(edit alone, one_eyed)
+  expect roles(alone, 1) == plain
+  expect faces(parent + one_eyed).all(face => face == 1)
+}
+
+test "it's the outline that a loop's middle must be outside, and not the box round it" {
+  expect faces(parent + plain_face(2200.0, 1000.0, 90.0))[4..] == [2, 2, 2, 2]
+  expect faces(parent + plain_face(2150.0, 950.0, 90.0))[4..] == [1, 1, 1, 1]
+}
+
+test "a child who overlaps the parent's mouth doesn't take it" {
+  expect faces(parent + plain_face(2000.0, 1060.0, 180.0)) == [1, 1, 1, 1, 2, 2, 2, 2]
+}
+
+test "either head may be two halves, and the parent's may be only a jaw or missing" {
+  halves = [
+    arc(2000.0, 1200.0, 360.0, 360.0, -0.25, 0.25),
+    arc(2000.0, 1200.0, 360.0, 360.0, 0.26, 0.74),
+  ]
+  expect faces(parent + halves + in_front[1..]) == [1, 1, 1, 1, 2, 2, 2, 2, 2]
+  expect faces(halves + in_front[1..] + parent) == [1, 1, 1, 1, 1, 2, 2, 2, 2]
+
+  jaw = arc(2000.0, 800.0, 480.0, 480.0, -0.12, 0.62)
+  expect faces([jaw] + parent[1..] + in_front) == [1, 1, 1, 1, 2, 2, 2, 2]
+  expect faces(parent[1..] + beside) == [1, 1, 1, 2, 2, 2, 2]
+}
+
+test "a loop that's been set to Head becomes a person, and gives the parent their roles back" {
+  var picture = Drawing()
+  draw(edit picture, parent + beside[..1])
+  picture.apply(:correct(5, :head))
+  draw(edit picture, beside[1..])
+  expect roles(picture, 1) == plain and roles(picture, 2) == plain
+  expect picture.marks_of(2)[0].correction == Role.head
+}
+
+test "a bun, a hat, ears and large eyes stay, even if they're drawn before the face" (seed: u16) {
+  trimmings = each(
+    [
+      circle(2000.0, 470.0, 110.0), bow(2000.0, 440.0, 200.0, 0.0), bow(2000.0, 490.0, 200.0, 0.0),
+    ].list(),
+    [oval(2000.0, 480.0, 600.0, 300.0), dot(1900.0, 450.0), dot(2100.0, 450.0)].list(),
+    [1720.0, 2280.0].flat_map(x => [circle(x, 800.0, 55.0), dot(x, 800.0)]),
+    [1890.0, 2110.0].flat_map(x => plain_face(x, 750.0, 100.0)),
+  )
+
+  var rng = random.new(seed), rest = parent[1..] + trimmings[1..]
+  rng.shuffle(edit rest)
+  expect faces([parent[0], trimmings[0]] + rest).all(face => face == 1)
+}
+
+test "a bun that's drawn before its head stays too" {
+  expect faces([circle(2000.0, 470.0, 110.0)] + parent) == [1, 1, 1, 1, 1]
+}
+
+test "a child takes none of the marks of a parent with any looks" (looks: Looks, seed: u16) {
+  var picture = Drawing()
+  for line in doodle(looks, Vector { x: 2000.0, y: 800.0 }, seed) {
+    picture.apply(:draw(1, line.stroke, line.ink))
+  }
+
+  (marks, before) = (picture.marks_of(1), roles(picture, 1))
+  draw(edit picture, each(beside, in_front, plain_face(1720.0, 1080.0, 120.0)))
+  expect picture.marks_of(1) == marks and roles(picture, 1) == before and roles(picture, 2) == plain
+}
+
+test "the traveler's marks are left alone, though they're kept at the same place" {
+  var picture = Drawing()
+  drawn = plain_face(2000.0, 1000.0, 240.0)
+  for figure in drawn {
+    picture.apply(:draw(traveler, pen.stroke_through(figure), :black))
+  }
+
+  draw(edit picture, drawn)
+  expect picture.marks.map(mark => mark.face) == [0, 0, 0, 0, 1, 1, 1, 1]
+}
+
+test "a child who was saved as extras stays so, until their face is completed again" {
+  var picture = Drawing()
+  for figure in parent + beside { picture.apply(:draw(1, pen.stroke_through(figure), :black)) }
+  picture.apply(:set_family(1, true))
+  picture.apply(:erase(4))
+  draw(edit picture, [parent[3], dot(2390.0, 805.0)])
+  expect picture.marks.all(mark => mark.face == 1)
+
+  picture.apply(:erase(8))
+  draw(edit picture, beside[3..])
+  expect picture.marks_of(2).map(mark => mark.id) == [5, 6, 7, 10, 11] and picture.family == [1]
+}
+
+// Each is a place, a radius and how much of a face to draw there. The hall is read again after
+// every stroke, so a long list would be slow.
+type Scribbles = List<(i8, i8, u8, u8)> where it.size <= 12
+
+test "no scribbles lose, repeat or change a stroke" (scribbles: Scribbles) {
+  var picture = Drawing(), strokes = List<drawing.Stroke>()
+  for (x, y, radius, count) in scribbles {
+    for figure in plain_face(F64(x) * 3.0, F64(y) * 3.0, F64(radius))[..1 + count % 4] {
+      strokes.push(pen.stroke_through(figure))
+      place(edit picture, pen.stroke_through(figure))
+    }
+  }
+
+  shown = hall.crowd_of(picture).flat_map(person => person.puppet.parts).sorted_by(part => part.id)
+  expect shown.size == strokes.size
+  for i, part in shown { expect part.home == strokes[i] }
+}
