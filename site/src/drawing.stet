@@ -96,6 +96,22 @@ spec fn correction_after(change: Edit, mark: Mark) -> Role? {
   }
 }
 
+spec fn face_after(change: Edit, mark: Mark) -> Int {
+  match change {
+    :merge(from, into) if from == mark.face => into
+    :hand_over(id, to) if id == mark.id => to
+    else => mark.face
+  }
+}
+
+spec fn has_heart_after(change: Edit, face: Int, family: [Int]) -> Bool {
+  match change {
+    :set_family(tapped, is_family) if tapped == face => is_family
+    :merge(from, into) if into == face => family.has(from) or family.has(into)
+    else => family.has(face)
+  }
+}
+
 pub fn Drawing.apply(edit self, change: Edit) {
   // A mark stays until it's erased, with the points and the ink that it was drawn with, whoever it
   // goes to. Its correction only changes when that very mark is corrected again.
@@ -112,17 +128,29 @@ pub fn Drawing.apply(edit self, change: Edit) {
     @marks == old @marks + [Mark { id: old @next_id, face, stroke, ink }]
   }
 
-  // Only that mark changes hands, and no heart goes with it.
-  claim if change is :hand_over(id, to) {
+  // What's erased goes, and nothing else appears. The rest keep their order.
+  claim if change is :erase(_) | :erase_face(_) {
+    @marks == (old @marks).filter(mark => not erases(change, mark))
+  }
+
+  // No other edit adds or removes a mark, and only a merge or a hand-over changes whose one is.
+  claim if change is :correct(_, _) | :merge(_, _) | :hand_over(_, _) | :set_family(_, _) {
     @marks.size == old @marks.size and every i, before in old @marks {
-      @marks[i].face == if before.id == id { to } else { before.face }
+      @marks[i] == Mark {
+        ..before,
+        face: face_after(change, before),
+        correction: correction_after(change, before),
+      }
     }
   }
 
-  claim if change is :hand_over(_, _) {
-    every face: Int {
-      @family.has(face) == ((old @family).has(face) and any mark in @marks { mark.face == face })
-    }
+  // An id is never used again, so a correction can't land on a later mark.
+  claim @next_id == old @next_id + if change is :draw(_, _, _) { 1 } else { 0 }
+
+  // A heart is only given by a tap or a merge, and only lost by a tap or with a face's last mark.
+  claim every face: Int {
+    @family.has(face)
+      == (has_heart_after(change, face, old @family) and any mark in @marks { mark.face == face })
   }
 
   match change {

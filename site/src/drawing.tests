@@ -20,6 +20,15 @@ test "a correction outlasts changes to everything round it" {
   expect drawing.marks.map(mark => mark.correction) == [some(Role.brow), none, some(Role.mouth)]
 }
 
+test "erasing takes just that mark, or just that face and its heart" {
+  var drawing = two_faces()
+  for face in [1, 2] { drawing.apply(:set_family(face, true)) }
+  drawing.apply(:erase(1))
+  expect drawing.marks.map(mark => mark.id) == [2, 3] and drawing.family == [1, 2]
+  drawing.apply(:erase_face(2))
+  expect drawing.marks.map(mark => mark.id) == [2] and drawing.family == [1]
+}
+
 test "a new face doesn't inherit the family mark of one that was erased" {
   var drawing = two_faces()
   drawing.apply(:set_family(2, true))
