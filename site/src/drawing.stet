@@ -69,7 +69,16 @@ pub Drawing is Json
 
 pub fn Drawing.new() -> Drawing { Drawing {} }
 
-pub fn Drawing.marks_of(self, face: Int) -> List<Mark> { @marks.filter(mark => mark.face == face) }
+pub fn Drawing.marks_of(self, face: Int) -> List<Mark> {
+  // It has all of that face's marks and no others, once each, in the order of drawing.
+  claim every mark in @marks { result.has(mark) == (mark.face == face) }
+  claim every mark in result { @marks.has(mark) }
+  claim every later in 0..result.size {
+    every earlier in 0..later { result[earlier].id < result[later].id }
+  }
+
+  @marks.filter(mark => mark.face == face)
+}
 
 // A number that no face has.
 pub fn Drawing.unused_face(self) -> Int {

@@ -1,7 +1,7 @@
 // The measurements of the arrivals hall, and who is standing in it.
-import ./drawing { Drawing, traveler }
+import ./drawing { Drawing, Mark, traveler }
 import ./geometry { Area, Vector }
-import ./puppet { Puppet }
+import ./puppet { Puppet, is_made_from }
 
 pub const width = 4000.0
 pub const height = 2600.0
@@ -38,14 +38,73 @@ pub data Person { key face: Int, puppet: Puppet, is_family: Bool }
 
 // Everyone behind the barrier, from left to right.
 pub fn crowd_of(drawing: Drawing) -> List<Person> {
+  // Each face that has a mark is there once, apart from the traveler's.
+  claim every mark in drawing.marks {
+    mark.face == traveler or any person in result { person.face == mark.face }
+  }
+
+  claim every later in 0..result.size {
+    every earlier in 0..later { result[earlier].face != result[later].face }
+  }
+
+  // Everyone is made of their own marks, and has their own heart.
+  claim every person in result {
+    person.face != traveler
+      and person.puppet.is_made_of(drawing.marks_of(person.face))
+      and person.is_family == drawing.family.has(person.face)
+  }
+
   var crowd = List<Person>()
-  for face in Set.of(drawing.marks.map(mark => mark.face)) {
+  faces = Set.of(drawing.marks.map(mark => mark.face))
+  for face in faces {
+    invariant every person in crowd { not _rest.has(person.face) }
+    invariant every later in 0..crowd.size {
+      every earlier in 0..later { crowd[earlier].face != crowd[later].face }
+    }
+
     if face == traveler { continue }
     puppet = Puppet.of(drawing.marks_of(face)) else panic("A face has at least one mark.")
     crowd.push(Person { face, puppet, is_family: drawing.family.has(face) })
   }
 
   crowd.sorted_by(person => person.x())
+}
+
+// The traveler's face. It's none if they haven't been given one.
+pub fn traveler_of(drawing: Drawing) -> Puppet? {
+  claim (result is none) == every mark in drawing.marks { mark.face != traveler }
+  claim if result is some(puppet) { puppet.is_made_of(drawing.marks_of(traveler)) }
+
+  Puppet.of(drawing.marks_of(traveler))
+}
+
+// The rule from end to end: a mark is one part of its own face, and is in nobody else's.
+pub proof fn each_mark_is_shown_once(drawing: Drawing, mark: Mark) {
+  require drawing.marks.has(mark)
+
+  claim if traveler_of(drawing) returns some(puppet) {
+    if mark.face == traveler { shows_once(puppet, mark) } else { leaves_out(puppet, mark) }
+  }
+
+  claim if crowd_of(drawing) returns crowd {
+    every person in crowd {
+      if mark.face == person.face {
+        shows_once(person.puppet, mark)
+      } else {
+        leaves_out(person.puppet, mark)
+      }
+    }
+  }
+}
+
+spec fn shows_once(puppet: Puppet, mark: Mark) -> Bool {
+  any at, part in puppet.parts {
+    is_made_from(part, mark) and every i, other in puppet.parts { i == at or other.id != mark.id }
+  }
+}
+
+spec fn leaves_out(puppet: Puppet, mark: Mark) -> Bool {
+  every part in puppet.parts { part.id != mark.id }
 }
 
 pub fn Person.x(self) -> Int { @puppet.head.center().rounded().x }

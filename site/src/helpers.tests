@@ -1,5 +1,6 @@
 import ./drawing { Drawing, Mark, Stroke }
 import ./figures { Figure, bow, dot, oval }
+import ./geometry { Point }
 import ./hall
 import ./pen
 import ./placing { place_stroke }
@@ -19,6 +20,11 @@ pub fn plain_face(x: F64, y: F64, radius: F64) -> List<Figure> {
     dot(x + 0.35 * radius, y - 0.2 * radius),
     bow(x, y + 0.4 * radius, 0.8 * radius, 0.2 * radius),
   ]
+}
+
+// A scribble of hair with this many points, which goes to and fro over a head at `x`.
+pub fn long_scribble(x: Int, size: Size) -> Stroke {
+  List.filled_by(size, i => Point { x: x - 200 + i * 37 % 400, y: 600 + i * 11 % 150 })
 }
 
 pub fn place(edit picture: Drawing, stroke: Stroke) {

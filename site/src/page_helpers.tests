@@ -1,4 +1,6 @@
-import test_tabs { BrowserTab, css, open_tab, wait }
+import json
+import test_tabs { BrowserTab, css, open_blank_tab, open_tab, wait }
+import ./drawing { Drawing, Mark }
 import ./figures { Figure, bow, dot, oval }
 import ./geometry { Point }
 
@@ -11,6 +13,15 @@ pub fn open_hall(address: Str = "/") -> BrowserTab {
   tab
 }
 
+// Opens the page in a browser that has this drawing saved.
+pub fn open_saved(picture: Drawing) -> BrowserTab {
+  tab = open_blank_tab()
+  tab.store(:local, "drawing", json.encode(picture))
+  tab.visit("/")
+  tab.set_frame_rate(10)
+  tab
+}
+
 // The points of the one line that a selector finds, as the page shows them now.
 pub fn line(tab: BrowserTab, selector: Str) -> List<Point> {
   text = tab.attribute(css(selector), "points") else panic("A line has points.")
@@ -18,6 +29,21 @@ pub fn line(tab: BrowserTab, selector: Str) -> List<Point> {
     (x, y) = pair.cut(',')
     Point { x: x.to_int() else panic("bad x"), y: y?.to_int() else panic("bad y") }
   })
+}
+
+// Expects the face that a selector finds to be just these marks, at rest and in their own inks.
+pub fn expect_as_drawn(tab: BrowserTab, holder: Str, marks: [Mark]) {
+  expect tab.count(css("{holder} .mark")) == marks.size
+  if marks.is_empty() { return }
+
+  expect tab.count(css("{holder} .face[transform^='translate(0 0) rotate(0 ']")) == 1
+  expect tab.attribute(css("{holder} .cheeks"), "opacity") == "0"
+  for i, mark in marks {
+    shown = "{holder} .face > :nth-child({i + 1} of .mark)"
+    expect line(tab, shown) == mark.stroke
+    expect tab.attribute(css(shown), "stroke") == "{mark.ink.color}"
+    if mark.correction is some(role) { expect tab.attribute(css(shown), "data-role") == role.name }
+  }
 }
 
 // How much lower the middle of a face's mouth is than its corners.

@@ -21,10 +21,7 @@ pub data Puppet { head: Area, parts: List<Part> }
 // It's none if there are no marks.
 pub fn Puppet.of(marks: [Mark]) -> Puppet? {
   claim (result is none) == marks.is_empty()
-  claim if result is some(puppet) {
-    puppet.parts.size == marks.size
-      and every i, part in puppet.parts { is_made_from(part, marks[i]) }
-  }
+  claim if result is some(puppet) { puppet.is_made_of(marks) }
 
   face = read_face(marks)
   head = try head_of(face)
@@ -50,10 +47,15 @@ fn Part.distance_to(self, place: Vector) -> F64 {
   @home.map(point => point.vector().distance_to(place)).min() else F64.infinity()
 }
 
-spec fn is_made_from(part: Part, mark: Mark) -> Bool {
+pub spec fn Puppet.is_made_of(self, marks: [Mark]) -> Bool {
+  @parts.size == marks.size and every i, part in @parts { is_made_from(part, marks[i]) }
+}
+
+pub spec fn is_made_from(part: Part, mark: Mark) -> Bool {
   part.id == mark.id
     and part.home == mark.stroke
     and part.ink == mark.ink
+    and part.is_corrected == (mark.correction is not none)
     and (mark.correction is none or mark.correction == part.role)
 }
 

@@ -6,7 +6,6 @@ import extra/undo
 import ./drawing { Drawing, Edit, traveler }
 import ./hall
 import ./link
-import ./puppet { Puppet }
 import ./sample
 
 var history = undo.History<Drawing>.new(max_steps: 200)
@@ -27,7 +26,7 @@ pub live has_own = @saved.found is not none or not @saved_name.value.is_empty()
 pub live name = @gift?.name else @saved_name.value
 pub live picture = @gift?.picture else @saved.value
 pub live crowd = hall.crowd_of(@picture)
-pub live traveler_puppet = Puppet.of(@picture.marks_of(traveler))
+pub live traveler_puppet = hall.traveler_of(@picture)
 pub live can_undo = @history.can_undo()
 pub live can_redo = @history.can_redo()
 
