@@ -191,3 +191,39 @@ pub fn Drawing.apply(edit self, change: Edit) {
   // A face's number is used again once it has gone, and the newcomer starts as a stranger.
   @family = @family.filter(face => @marks.any(mark => mark.face == face))
 }
+
+// A merge or a hand-over, which says whose marks are and does nothing else to them.
+pub spec fn is_move(change: Edit) -> Bool { change is :merge(_, _) | :hand_over(_, _) }
+
+// Makes the edits in order.
+pub fn Drawing.apply_all(edit self, edits: [Edit]) {
+  claim if only_draws_and_moves(edits) { has_grown(old self, self, edits) }
+
+  for at, change in edits {
+    invariant if only_draws_and_moves(edits) { has_grown(old self, self, edits[..at]) }
+
+    @apply(change)
+  }
+}
+
+pub spec fn only_draws_and_moves(edits: [Edit]) -> Bool {
+  every change in edits { change is :draw(_, _, _) or is_move(change) }
+}
+
+// The earlier marks are as they were, whoever has them now, and each draw has added one.
+pub spec fn has_grown(before: Drawing, after: Drawing, edits: [Edit]) -> Bool {
+  after.marks.size == before.marks.size + edits.count(change => not is_move(change))
+    and (every i, mark in before.marks {
+      after.marks[i] == Mark { ..mark, face: after.marks[i].face }
+    })
+    and every i in before.marks.size..after.marks.size {
+      any change in edits { is_drawn_by(after.marks[i], change) }
+    }
+}
+
+pub spec fn is_drawn_by(mark: Mark, change: Edit) -> Bool {
+  change is :draw(_, stroke, ink)
+    and mark.stroke == stroke
+    and mark.ink == ink
+    and mark.correction is none
+}

@@ -112,3 +112,17 @@ test "drawing goes on when the browser can't save it" {
   scribble_face(tab, hall_picture, 3640.0, 1080.0)
   expect roles_of(tab, 5) == "head eye eye mouth"
 }
+
+test "a long scribble of hair is kept whole, just as it looked under the pen" {
+  tab = open_hall()
+  tab.point_at(hall_picture, 1450.0, 620.0)
+  tab.pointer_down()
+  for i in 1..=30 {
+    tab.point_at(hall_picture, 1450.0 + F64(i % 2) * 460.0, 620.0 + F64(3 * i))
+  }
+
+  wet = line(tab, ".wet")
+  tab.pointer_up()
+  expect wet.size > 500 and line(tab, "[data-face='2'] .mark:last-of-type") == wet
+  expect roles_of(tab, 2) == "head eye pupil eye pupil brow brow nose mouth extra extra"
+}

@@ -29,7 +29,7 @@ pub fn long_scribble(x: Int, size: Size) -> Stroke {
 
 pub fn place(edit picture: Drawing, stroke: Stroke) {
   placing = place_stroke(picture, hall.crowd_of(picture), stroke, :black)
-  for change in placing.edits { picture.apply(change) }
+  picture.apply_all(placing.edits)
 }
 
 // Draws the figures straight into the hall.

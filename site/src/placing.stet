@@ -1,5 +1,5 @@
 // Works out whose face a stroke belongs to, when it's drawn straight into the hall.
-import ./drawing { Drawing, Edit, Ink, Stroke, traveler }
+import ./drawing { Drawing, Edit, Ink, Mark, Stroke, is_move, traveler }
 import ./geometry { Area }
 import ./guess { is_head_like }
 import ./hall { Person }
@@ -15,6 +15,12 @@ const reach_without_outline = 300.0
 pub data Placing { face: Int, edits: List<Edit> }
 
 pub fn place_stroke(picture: Drawing, crowd: [Person], stroke: Stroke, ink: Ink) -> Placing {
+  // It draws the stroke once, just as it is, and erases and corrects nothing.
+  claim result.edits.count(change => not is_move(change)) == 1
+  claim every change in result.edits {
+    is_move(change) or change == :draw(result.face, stroke, ink)
+  }
+
   shape = Shape.of(stroke)
 
   // Eyes that were drawn first may have been taken for two people, until a head goes round both.
@@ -29,10 +35,11 @@ pub fn place_stroke(picture: Drawing, crowd: [Person], stroke: Stroke, ink: Ink)
     gathered.first() else holder_of(crowd, stroke, shape) else nearest else picture.unused_face()
 
   merges = gathered.filter(other => other != face).map(other => Edit.merge(other, face))
+  prove merges.count(change => not is_move(change)) == 0
   edits = merges + [Edit.draw(face, stroke, ink)]
 
   var after = copy picture
-  for change in edits { after.apply(change) }
+  after.apply_all(edits)
   parting = parting_after(after.marks.filter(mark => mark.face != traveler), crowd)
     else return Placing { face, edits }
 
@@ -43,7 +50,32 @@ pub fn place_stroke(picture: Drawing, crowd: [Person], stroke: Stroke, ink: Ink)
   owner = moves.first_where(((id, _)) => id == picture.next_id).map(it => it.1) else face
   earlier = moves.filter(((id, _)) => id != picture.next_id)
   handovers = earlier.map(((id, to)) => Edit.hand_over(id, to))
+  prove handovers.count(change => not is_move(change)) == 0
   Placing { face: owner, edits: merges + [Edit.draw(owner, stroke, ink)] + handovers }
+}
+
+// What that means for the person: after a stroke in the hall, they have every mark that they had,
+// with its points, ink and correction, and the one that they drew.
+pub fn placing_adds_one_mark(
+  picture: Drawing,
+  crowd: [Person],
+  stroke: Stroke,
+  ink: Ink,
+) -> ProofOnly<Bool> {
+  claim result
+
+  var after = copy picture
+  after.apply_all(place_stroke(picture, crowd, stroke, ink).edits)
+  count = picture.marks.size
+  proof_only(
+    after.marks.size == count + 1
+      and (every i, mark in picture.marks {
+        after.marks[i] == Mark { ..mark, face: after.marks[i].face }
+      })
+      and after.marks[count].stroke == stroke
+      and after.marks[count].ink == ink
+      and after.marks[count].correction is none
+  )
 }
 
 // The face that a stroke is drawn in. A loop beside a head counts too, since a face may be under

@@ -43,7 +43,7 @@ pub fn rename(new_name: Str) { @saved_name.set(new_name) }
 pub fn change(edits: [Edit]) {
   if @is_gift { return }
   var changed = newest()
-  @history.change(edit changed, it => for each_edit in edits { it.apply(each_edit) })
+  @history.change(edit changed, it => it.apply_all(edits))
   keep(changed)
 }
 
