@@ -199,11 +199,23 @@ pub spec fn is_move(change: Edit) -> Bool { change is :merge(_, _) | :hand_over(
 pub fn Drawing.apply_all(edit self, edits: [Edit]) {
   claim if only_draws_and_moves(edits) { has_grown(old self, self, edits) }
 
+  // A mark that no edit moves stays with its face.
+  claim if only_draws_and_moves(edits) {
+    every i, mark in old @marks { is_moved(mark, edits) or @marks[i] == mark }
+  }
+
   for at, change in edits {
     invariant if only_draws_and_moves(edits) { has_grown(old self, self, edits[..at]) }
+    invariant if only_draws_and_moves(edits) {
+      every i, mark in old @marks { is_moved(mark, edits) or @marks[i] == mark }
+    }
 
     @apply(change)
   }
+}
+
+pub spec fn is_moved(mark: Mark, edits: [Edit]) -> Bool {
+  any change in edits { face_after(change, mark) != mark.face }
 }
 
 pub spec fn only_draws_and_moves(edits: [Edit]) -> Bool {

@@ -19,6 +19,8 @@ data Rival { head: Piece, is_whole: Bool }
 // It's none unless the last of the marks completes a face. `marks` are all those behind the
 // barrier, and `crowd` is who stood there before it was drawn.
 pub fn parting_after(marks: [Mark], crowd: [Person]) -> Parting? {
+  claim if result is some(parting) { is_among(parting, marks) }
+
   drawn = try marks.last()
   pieces = pieces_of(marks)
   newest =
@@ -35,6 +37,17 @@ pub fn parting_after(marks: [Mark], crowd: [Person]) -> Parting? {
   none
 }
 
+// Whether it names only these marks, and the face of one of them.
+pub spec fn is_among(parting: Parting, marks: [Mark]) -> Bool {
+  (any mark in marks { mark.face == parting.face })
+    and (every id in parting.kept {
+      any mark in marks { mark.id == id }
+    })
+    and every id in parting.leaving {
+      any mark in marks { mark.id == id }
+    }
+}
+
 // Whether a loop among these marks has a whole face in it, even one too small to be read as the
 // head.
 pub fn has_face_in_loop(marks: [Mark]) -> Bool {
@@ -45,6 +58,13 @@ pub fn has_face_in_loop(marks: [Mark]) -> Bool {
 fn Piece.may_be_face(self) -> Bool { @shape.is_closed and @shape.may_be(:head) }
 
 fn parting_at(ring: Piece, newest: Piece, pieces: [Piece], crowd: [Person]) -> Parting? {
+  proved require every id in ring.shape.mark_ids { has_id(pieces, id) }
+  claim if result is some(parting) {
+    parting.face == ring.face
+      and (every id in parting.kept { has_id(pieces, id) })
+      and every id in parting.leaving { has_id(pieces, id) }
+  }
+
   heads = crowd.filter_map(it => it.puppet.outline(without: ring.shape.mark_ids))
   if heads.any(head => head.holds(ring.outline.middle())) { return none }
 
@@ -60,7 +80,16 @@ fn parting_at(ring: Piece, newest: Piece, pieces: [Piece], crowd: [Person]) -> P
 
   own = near.filter(it => it.face == ring.face)
   rivals = all_rivals.filter(it => it.head.face == ring.face)
+  prove every piece in inside {
+    every id in piece.shape.mark_ids { has_id(pieces, id) }
+  }
+
+  prove every piece in own {
+    every id in piece.shape.mark_ids { has_id(pieces, id) }
+  }
+
   ids = ids_of([ring] + inside)
+  prove every id in ids { has_id(pieces, id) }
   if rivals.any(it => it.was_there_before(ring)) or has_face_without_outline(own, ring) {
     return Parting { face: ring.face, leaving: ids }
   }
@@ -70,6 +99,7 @@ fn parting_at(ring: Piece, newest: Piece, pieces: [Piece], crowd: [Person]) -> P
     head = own[at]
     if role == :head and rivals.any(it => it.head.id == head.id) {
       leaving = ids_of([head] + held_by(head, own, [ring.outline]))
+      prove every id in leaving { has_id(own, id) }
       return Parting { face: ring.face, kept: ids, leaving }
     }
   }
@@ -131,6 +161,12 @@ fn is_as_large(piece: Piece, other: Piece) -> Bool {
 
 // A loop is never paired, or a neighbor's smile that ends where it does would become part of it.
 fn pieces_of(marks: [Mark]) -> List<Piece> {
+  claim every piece in result {
+    (any mark in marks { mark.face == piece.face }) and every id in piece.shape.mark_ids {
+      any mark in marks { mark.id == id }
+    }
+  }
+
   by_id = Map.of(marks, mark => (mark.id, mark))
   alone = marks.map(mark => Shape.of(mark.stroke, [mark.id], mark.correction))
   open = Set.of(alone.filter(it => not it.is_closed).flat_map(it => it.mark_ids))
@@ -144,4 +180,12 @@ fn pieces_of(marks: [Mark]) -> List<Piece> {
   pieces.sorted_by(it => it.id)
 }
 
-fn ids_of(pieces: [Piece]) -> List<Int> { pieces.flat_map(it => it.shape.mark_ids) }
+fn ids_of(pieces: [Piece]) -> List<Int> {
+  claim every id in result { has_id(pieces, id) }
+
+  pieces.flat_map(it => it.shape.mark_ids)
+}
+
+spec fn has_id(pieces: [Piece], id: Int) -> Bool {
+  any piece in pieces { piece.shape.mark_ids.has(id) }
+}

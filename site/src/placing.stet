@@ -21,6 +21,11 @@ pub fn place_stroke(picture: Drawing, crowd: [Person], stroke: Stroke, ink: Ink)
     is_move(change) or change == :draw(result.face, stroke, ink)
   }
 
+  // The traveler's face is kept at a place in the hall, but a stroke there never reaches it.
+  claim if has_no_traveler(crowd) {
+    every change in result.edits { spares_traveler(change, picture) }
+  }
+
   shape = Shape.of(stroke)
 
   // Eyes that were drawn first may have been taken for two people, until a head goes round both.
@@ -34,6 +39,12 @@ pub fn place_stroke(picture: Drawing, crowd: [Person], stroke: Stroke, ink: Ink)
   face =
     gathered.first() else holder_of(crowd, stroke, shape) else nearest else picture.unused_face()
 
+  prove if has_no_traveler(crowd) {
+    every other in gathered { other != traveler }
+  }
+
+  prove if has_no_traveler(crowd) { nearest != traveler }
+  prove if has_no_traveler(crowd) { face != traveler }
   merges = gathered.filter(other => other != face).map(other => Edit.merge(other, face))
   prove merges.count(change => not is_move(change)) == 0
   edits = merges + [Edit.draw(face, stroke, ink)]
@@ -43,8 +54,19 @@ pub fn place_stroke(picture: Drawing, crowd: [Person], stroke: Stroke, ink: Ink)
   parting = parting_after(after.marks.filter(mark => mark.face != traveler), crowd)
     else return Placing { face, edits }
 
+  prove if has_no_traveler(crowd) {
+    every i, mark in picture.marks { mark.face != traveler or after.marks[i] == mark }
+  }
+
+  prove if has_no_traveler(crowd) {
+    every mark in after.marks { mark.face == traveler or is_not_travelers(mark.id, picture) }
+  }
+
   newcomer = after.unused_face()
   moves = parting.kept.map(id => (id, parting.face)) + parting.leaving.map(id => (id, newcomer))
+  prove if has_no_traveler(crowd) {
+    every move in moves { is_not_travelers(move.0, picture) }
+  }
 
   // The stroke is drawn straight into its face, as another tab may have taken the id it has here.
   owner = moves.first_where(((id, _)) => id == picture.next_id).map(it => it.1) else face
@@ -54,38 +76,62 @@ pub fn place_stroke(picture: Drawing, crowd: [Person], stroke: Stroke, ink: Ink)
   Placing { face: owner, edits: merges + [Edit.draw(owner, stroke, ink)] + handovers }
 }
 
+spec fn has_no_traveler(crowd: [Person]) -> Bool {
+  every person in crowd { person.face != traveler }
+}
+
+spec fn spares_traveler(change: Edit, picture: Drawing) -> Bool {
+  match change {
+    :draw(face, _, _) => face != traveler
+    :merge(from, into) => from != traveler and into != traveler
+    :hand_over(id, to) => to != traveler and is_not_travelers(id, picture)
+    else => false
+  }
+}
+
+spec fn is_not_travelers(id: Int, picture: Drawing) -> Bool {
+  every mark in picture.marks { mark.id != id or mark.face != traveler }
+}
+
 // What that means for the person: after a stroke in the hall, they have every mark that they had,
-// with its points, ink and correction, and the one that they drew.
-pub fn placing_adds_one_mark(
-  picture: Drawing,
-  crowd: [Person],
-  stroke: Stroke,
-  ink: Ink,
-) -> ProofOnly<Bool> {
+// with its points, ink and correction, and the one that they drew. The traveler keeps theirs.
+pub fn placing_adds_one_mark(picture: Drawing, stroke: Stroke, ink: Ink) -> ProofOnly<Bool> {
   claim result
 
   var after = copy picture
-  after.apply_all(place_stroke(picture, crowd, stroke, ink).edits)
+  after.apply_all(place_stroke(picture, hall.crowd_of(picture), stroke, ink).edits)
   count = picture.marks.size
   proof_only(
     after.marks.size == count + 1
-      and (every i, mark in picture.marks {
-        after.marks[i] == Mark { ..mark, face: after.marks[i].face }
-      })
       and after.marks[count].stroke == stroke
       and after.marks[count].ink == ink
       and after.marks[count].correction is none
+      and every i,
+    mark in picture.marks {
+      after.marks[i] == Mark { ..mark, face: after.marks[i].face }
+        and (mark.face != traveler or after.marks[i].face == traveler)
+    },
   )
 }
 
 // The face that a stroke is drawn in. A loop beside a head counts too, since a face may be under
 // way there, unless it goes round someone.
 fn holder_of(crowd: [Person], stroke: Stroke, shape: Shape) -> Int? {
+  claim if has_no_traveler(crowd) { result != traveler }
+
   drawn = Outline.of([stroke])
   heads = crowd.filter_map(person => person.puppet.outline().map(head => (person.face, head)))
   var holders = heads.filter(((_, head)) => head.encloses(drawn))
   for person in crowd {
+    invariant if has_no_traveler(crowd) {
+      every holder in holders { holder.0 != traveler }
+    }
+
     for part in person.puppet.parts {
+      invariant if has_no_traveler(crowd) {
+        every holder in holders { holder.0 != traveler }
+      }
+
       ring = Outline.of([part.home])
       if part.is_corrected or not ring.encloses(drawn) { continue }
       is_apart = heads.all(((_, head)) => ring.is_apart_from(head))
