@@ -153,7 +153,7 @@ pub fn Drawing.apply(edit self, change: Edit) {
     }
   }
 
-  // An id is never used again, so a correction can't land on a later mark.
+  // No edit frees an id, so a correction can't land on a later mark.
   claim @next_id == old @next_id + if change is :draw(_, _, _) { 1 } else { 0 }
 
   // A heart is only given by a tap or a merge, and only lost by a tap or with a face's last mark.

@@ -1,6 +1,7 @@
 import json
 import test_tabs { css, wait }
 import ./figures { dot, oval }
+import ./helpers { draw, plain_face }
 import ./page_helpers { hall_picture, line, open_hall, progress, roles_of, scribble, scribble_face }
 import ./sample
 
@@ -104,6 +105,35 @@ test "a tab that missed a change doesn't save over it" {
   tab.store(:local, "drawing", json.encode(elsewhere), is_heard: false)
   scribble(tab, hall_picture, oval(3640.0, 1080.0, 440.0, 480.0))
   expect roles_of(tab, 1) == "" and roles_of(tab, 5) == "head"
+}
+
+test "a tab that missed a new face doesn't draw its own newcomer into that one" {
+  tab = open_hall()
+  var elsewhere = sample.first_drawing()
+  draw(edit elsewhere, plain_face(2600.0, 500.0, 160.0))
+  tab.store(:local, "drawing", json.encode(elsewhere), is_heard: false)
+  scribble(tab, hall_picture, oval(3640.0, 1080.0, 440.0, 480.0))
+  expect roles_of(tab, 5) == "head eye eye mouth" and roles_of(tab, 6) == "head"
+}
+
+test "a tab that missed a change can't undo it" {
+  tab = open_hall()
+  tab.click("Face 1 is family")
+  var elsewhere = sample.first_drawing()
+  elsewhere.apply(:correct(elsewhere.marks_of(2)[8].id, :extra))
+  tab.store(:local, "drawing", json.encode(elsewhere), is_heard: false)
+  tab.click("Undo")
+  expect tab.is_visible("Mark 9: Extra, set by you") and tab.is_disabled("Undo")
+}
+
+test "a tab that missed a new face doesn't put one from the close-up into that one" {
+  tab = open_hall()
+  var elsewhere = sample.first_drawing()
+  draw(edit elsewhere, plain_face(2600.0, 500.0, 160.0))
+  tab.store(:local, "drawing", json.encode(elsewhere), is_heard: false)
+  tab.click("Add a face")
+  tab.click("Doodle one for me")
+  expect roles_of(tab, 5) == "head eye eye mouth" and tab.count(greeters) == 6
 }
 
 test "drawing goes on when the browser can't save it" {

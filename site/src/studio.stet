@@ -68,6 +68,7 @@ pub fn choose(face: Int) {
 }
 
 pub fn begin_face() {
+  welcome.catch_up()
   spot = @free_spot else return
   choose(welcome.picture.unused_face())
   @tool = :pen
@@ -75,6 +76,7 @@ pub fn begin_face() {
 }
 
 pub fn draw_in_hall(stroke: Stroke) {
+  welcome.catch_up()
   placing = place_stroke(welcome.picture, welcome.crowd, stroke, @ink)
 
   // People tap a finished face to look at it, and wouldn't want to have given it a spot.

@@ -66,9 +66,12 @@ pub fn keep_gift() {
   rename(sent.name)
 }
 
-// A tab that was asleep may have missed another's changes, and mustn't save over them.
+// A tab that was asleep may have missed another's changes. It mustn't save over them, or give
+// someone new the number of a face that it hasn't seen.
+pub fn catch_up() { @saved.read_again() }
+
 fn newest() -> Drawing {
-  @saved.read_again()
+  catch_up()
   @saved.value
 }
 
