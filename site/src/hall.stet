@@ -43,14 +43,11 @@ pub fn crowd_of(drawing: Drawing) -> List<Person> {
     mark.face == traveler or any person in result { person.face == mark.face }
   }
 
-  claim every later in 0..result.size {
-    every earlier in 0..later { result[earlier].face != result[later].face }
-  }
+  claim are_distinct(result)
 
   // Everyone is made of their own marks, and has their own heart.
   claim every person in result {
-    person.face != traveler
-      and person.puppet.is_made_of(drawing.marks_of(person.face))
+    person.puppet.is_made_of(drawing.marks_of(person.face))
       and person.is_family == drawing.family.has(person.face)
   }
 
@@ -58,9 +55,7 @@ pub fn crowd_of(drawing: Drawing) -> List<Person> {
   faces = Set.of(drawing.marks.map(mark => mark.face))
   for face in faces {
     invariant every person in crowd { not _rest.has(person.face) }
-    invariant every later in 0..crowd.size {
-      every earlier in 0..later { crowd[earlier].face != crowd[later].face }
-    }
+    invariant are_distinct(crowd)
 
     if face == traveler { continue }
     puppet = Puppet.of(drawing.marks_of(face)) else panic("A face has at least one mark.")
@@ -68,6 +63,13 @@ pub fn crowd_of(drawing: Drawing) -> List<Person> {
   }
 
   crowd.sorted_by(person => person.x())
+}
+
+// Whether no two have the same face, and none has the traveler's.
+pub spec fn are_distinct(crowd: [Person]) -> Bool {
+  every later, person in crowd {
+    person.face != traveler and every earlier in 0..later { crowd[earlier].face != person.face }
+  }
 }
 
 // The traveler's face. It's none if they haven't been given one.

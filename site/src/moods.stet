@@ -25,6 +25,9 @@ pub fn greeter_pose(x: Int, is_family: Bool, traveler: Place, time: Size) -> Pos
     result.delight == full and result.worry == 0
   }
 
+  // Those who are counted as having found the traveler are the ones who beam.
+  claim (result.delight == full) == has_found(x, is_family, traveler)
+
   // Once the traveler is out, everyone looks their way.
   claim if traveler > hall.doors and traveler < x { result.look_x < 0 }
   claim if traveler > hall.doors and traveler > x { result.look_x > 0 }
@@ -49,6 +52,12 @@ pub fn greeter_pose(x: Int, is_family: Bool, traveler: Place, time: Size) -> Pos
 
 // The traveler looks about until somebody has found them.
 pub fn traveler_pose(crowd: [Person], traveler: Place, time: Size) -> Pose {
+  claim if any person in crowd { has_found(person.x(), person.is_family, traveler) } {
+    result.delight == full and result.worry == 0
+  } else {
+    result.delight == 0
+  }
+
   blink = blink_at(time)
   found = crowd.filter(person => has_found(person.x(), person.is_family, traveler))
   if found.min_by(person => (person.x() - traveler).abs()) is some(nearest) {

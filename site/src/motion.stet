@@ -1,5 +1,5 @@
 // Everything that changes from one frame to the next.
-import ./drawing { traveler }
+import ./cast
 import ./hall { Place }
 import ./moods
 import ./pose { Pose, full, rest }
@@ -34,7 +34,7 @@ pub live is_out = moods.is_out(@place)
 pub live is_strolling = @speed == strolling and @goal != @place
 pub live found_count = welcome.crowd.count(it => moods.has_found(it.x(), it.is_family, @place))
 
-pub fn pose_of(face: Int) -> Pose { @poses.get(face) else rest }
+pub fn pose_of(face: Int) -> Pose { cast.pose_in(@poses, face) }
 
 pub fn set_still(is_on: Bool) { @is_still = is_on }
 
@@ -70,23 +70,15 @@ fn advance(milliseconds: Size) {
   stride = max(1, @speed * milliseconds / 1000)
   @place = @goal.clamp(@place - stride, @place + stride)
 
-  var wanted = Map<Int, Pose>()
-  wanted[traveler] = moods.traveler_pose(welcome.crowd, @place, @time)
-  for person in welcome.crowd {
-    // Each has their own clock, so that they don't all blink and fret together.
-    own_time = @time + person.face.floor_mod(100) * 4730
-    wanted[person.face] = moods.greeter_pose(person.x(), person.is_family, @place, own_time)
-  }
-
   if @is_pen_down { @resting_until = @time + pause_between_strokes }
-  is_resting = @is_still or @time < @resting_until
-  pace = min(full * milliseconds / settling_time, full)
-  is_calm = Window.matches_media("(prefers-reduced-motion: reduce)")
-  for face, edit target in wanted {
-    if is_calm { target = Pose { ..target, lift: 0, tilt: 0 } }
-    target = pose_of(face).toward(if is_resting { rest } else { target }, pace)
+  frame = cast.Frame {
+    place: @place,
+    time: @time,
+    pace: min(full * milliseconds / settling_time, full),
+    is_resting: @is_still or @time < @resting_until,
+    is_calm: Window.matches_media("(prefers-reduced-motion: reduce)"),
   }
 
-  @poses = wanted
-  @rehearsed = @rehearsed.toward(studio.rehearsal.pose(@time), pace)
+  @poses = cast.next_poses(@poses, welcome.crowd, frame)
+  @rehearsed = @rehearsed.toward(studio.rehearsal.pose(@time), frame.pace)
 }

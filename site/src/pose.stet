@@ -23,7 +23,7 @@ pub const rest = Pose {}
 // The pose that's a step nearer to the target. A `pace` of `full` gets all the way there.
 pub fn Pose.toward(self, target: Pose, pace: Amount) -> Pose {
   // Every step gets nearer, so a face really comes to rest, and doesn't just get close to it.
-  claim result == target or distance(result, target) < distance(self, target)
+  claim is_nearer(result, self, target)
   claim if @delight == 0 and target.delight == 0 { result.delight == 0 }
 
   // Eyes dart, and everything else follows.
@@ -38,6 +38,10 @@ pub fn Pose.toward(self, target: Pose, pace: Amount) -> Pose {
     tilt: approach(@tilt, target.tilt, pace),
     lift: approach(@lift, target.lift, quick),
   }
+}
+
+pub spec fn is_nearer(after: Pose, before: Pose, target: Pose) -> Bool {
+  after == target or distance(after, target) < distance(before, target)
 }
 
 spec fn distance(from: Pose, to: Pose) -> Int {
