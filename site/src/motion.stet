@@ -36,7 +36,10 @@ pub live found_count = welcome.crowd.count(it => moods.has_found(it.x(), it.is_f
 
 pub fn pose_of(face: Int) -> Pose { cast.pose_in(@poses, face) }
 
-pub fn set_still(is_on: Bool) { @is_still = is_on }
+pub fn set_still(is_on: Bool) {
+  @is_still = is_on
+  if is_on { studio.rehearse(:rest) }
+}
 
 pub fn set_pen_down(is_down: Bool) { @is_pen_down = is_down }
 

@@ -99,3 +99,18 @@ test "a traveler who reaches the far end with no family to meet them is worried"
   mouth = line(tab, traveler_mouth)
   expect mouth[mouth.size / 2].y < (mouth[0].y + mouth[mouth.size - 1].y) / 2 - 15
 }
+
+test "holding still ends an expression that's being tried in the close-up" {
+  tab = open_hall()
+  tab.click("Delight")
+  wait(1s)
+  tab.click("Hold still")
+  wait(1s)
+  expect_as_drawn(tab, "#pad", sample.first_drawing().marks.filter(mark => mark.face == 2))
+
+  // One can still be asked for, and the hall stays at rest.
+  tab.click("Delight")
+  wait(1s)
+  expect tab.attribute(css("#pad .cheeks"), "opacity") == "1"
+  expect_everyone_as_drawn(tab)
+}
