@@ -78,8 +78,26 @@ pub fn Part.posed(self, pose: Pose) -> List<Point> {
   claim if pose == rest { result == @home }
   claim if @role == :head or @role == :extra { result == @home }
 
+  // In each expression, every point of a feature makes the move that its bend has for that one.
+  claim if @role != :head and @role != :extra {
+    every i, bend in @bends {
+      if move_for(pose, bend) is some(move) { result[i] == @home[i].plus(move) }
+    }
+  }
+
   if @is_rigid() { return @home }
   List.filled_by(@home.size, i => bent(@home[i], @bends[i], pose))
+}
+
+// It's none for a pose that's part of the way to an expression, or a mix of them.
+spec fn move_for(pose: Pose, bend: Bend) -> Point? {
+  if pose == Pose { look_x: full } { return bend.look_x }
+  if pose == Pose { look_y: full } { return bend.look_y }
+  if pose == Pose { blink: full } { return bend.blink }
+  if pose == Pose { search: full } { return bend.search }
+  if pose == Pose { worry: full } { return bend.worry }
+  if pose == Pose { delight: full } { return bend.delight }
+  none
 }
 
 fn bent(home: Point, bend: Bend, pose: Pose) -> Point {
