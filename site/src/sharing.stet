@@ -27,6 +27,7 @@ action copy_link() {
 action keep_gift() {
   skip if running
 
+  welcome.catch_up()
   if welcome.has_own {
     detail = "This browser keeps one welcome, so this one would take the place of yours."
     if not await dialog.confirm(

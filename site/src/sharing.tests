@@ -1,5 +1,7 @@
+import json
 import test_tabs { BrowserTab, css, open_tab, role }
-import ./page_helpers { open_hall, roles_of }
+import ./figures { oval }
+import ./page_helpers { hall_picture, open_hall, roles_of, scribble }
 
 with test_tabs
 
@@ -57,4 +59,52 @@ test "a gift only replaces one's own drawing after a yes, and Undo brings that b
 test "a link that was cut short says so" {
   tab = open_tab(sent_link()[..500], browser: "phone")
   expect tab.has_text(css(".alert"), "That link couldn't be read.") and tab.count(greeters) == 4
+}
+
+test "nothing that's done to a gift changes one's own drawing, or its history" {
+  set_time_limit(120s)
+  address = sent_link()
+  tab = open_tab("/", browser: "phone")
+  for face in [1, 4] { tab.click("Face {face} is family") }
+  tab.click("Undo")
+  tab.click("Mark 9: Mouth")
+  saved = tab.stored(:local, "drawing")
+
+  // Only the fragment changes, so the page stays open, with a step to undo and one to redo.
+  tab.visit(address)
+  expect tab.is_visible("Go to my own")
+  for keys in ["ctrl+z", "ctrl+shift+z", "delete"] {
+    tab.press_in("The traveler's walk", keys)
+    expect tab.stored(:local, "drawing") == saved
+  }
+
+  scribble(tab, hall_picture, oval(3640.0, 1080.0, 440.0, 480.0))
+  expect tab.stored(:local, "drawing") == saved and tab.count(greeters) == 3
+
+  tab.click("Go to my own")
+  tab.press_in("The traveler's walk", "ctrl+shift+z")
+  expect tab.is_checked("Face 1 is family") and tab.is_checked("Face 4 is family")
+}
+
+test "a gift asks before it replaces a name, and doesn't ask someone who has nothing to lose" {
+  address = sent_link()
+  named = open_tab("/", browser: "phone")
+  named.type("Who's coming home?", "AL")
+  named.visit(address)
+  named.click("Draw on this one")
+  named.click("Cancel")
+  named.click("Go to my own")
+  expect named.value("Who's coming home?") == "AL" and named.count(greeters) == 4
+
+  fresh = open_tab(address, browser: "tablet")
+  fresh.click("Draw on this one")
+  expect fresh.value("Who's coming home?") == "JO" and fresh.count(greeters) == 3
+}
+
+test "a gift asks before it replaces a drawing or a name that this tab has missed" {
+  (key, text) = each(("drawing", json.encode(drawing.Drawing())), ("name", json.encode("AL")))
+  tab = open_tab(sent_link(), browser: "phone")
+  tab.store(:local, key, text, is_heard: false)
+  tab.click("Draw on this one")
+  expect tab.is_visible("Replace your own drawing?") and tab.stored(:local, key) == text
 }

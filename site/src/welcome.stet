@@ -68,7 +68,10 @@ pub fn keep_gift() {
 
 // A tab that was asleep may have missed another's changes. It mustn't save over them, or give
 // someone new the number of a face that it hasn't seen.
-pub fn catch_up() { @saved.read_again() }
+pub fn catch_up() {
+  @saved.read_again()
+  @saved_name.read_again()
+}
 
 fn newest() -> Drawing {
   catch_up()
