@@ -20,6 +20,10 @@ pub type Trail { pub readonly points: List<Point> }
 pub fn Trail.new(start: Vector) -> Trail { Trail { points: [start.rounded()] } }
 
 pub fn Trail.move_to(edit self, place: Vector) {
+  // What's under the pen already stays where it is.
+  claim @points.size >= old @points.size
+  claim every i, point in old @points { @points[i] == point }
+
   from = @points[@points.size - 1].vector()
   to = place.rounded().vector()
   distance = from.distance_to(to)
@@ -33,6 +37,9 @@ pub fn Trail.move_to(edit self, place: Vector) {
 
 // A tap leaves a tiny ring, which looks like a dot but has enough points to blink with.
 pub fn Trail.stroke(self) -> Stroke {
+  // Anything larger than a tap is kept point for point, however long it is.
+  claim if Area.around(@points).span() > widest_tap { result == @points }
+
   area = Area.around(@points)
   if area.span() > widest_tap { return @points }
 
@@ -56,6 +63,20 @@ pub fn stroke_through(places: [Vector]) -> Stroke {
 test "a quick straight stroke gets points along its length" {
   stroke = stroke_through([Vector { x: 0.0, y: 5.0 }, Vector { x: 60.0, y: 5.0 }])
   expect stroke == [0, 20, 40, 60].map(x => Point { x, y: 5 })
+}
+
+test "a stroke passes through each place that's more than a jitter from the last" (
+  moves: List<(i8, i8)>,
+) {
+  var places = [Vector {}, Vector { x: 13.0 }].list()
+  for (x, y) in moves {
+    move = Vector { x: F64(x), y: F64(y) }
+    if move.length() >= 10.0 { places.push(places[places.size - 1] + move) }
+  }
+
+  stroke = stroke_through(places)
+  expect places.all(place => stroke.has(place.rounded()))
+  expect stroke.last() == places[places.size - 1].rounded()
 }
 
 test "a tap leaves a dot, even if the hand shakes" {
