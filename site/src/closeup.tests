@@ -86,3 +86,17 @@ test "drawing in the close-up uses the chosen ink, and puts the face back at res
   expect tab.texts(css(".rehearsals [aria-pressed=true]")) == ["As drawn"]
   expect tab.attribute(css("[data-face='2'] .mark:last-of-type"), "stroke") == "#1f7d5c"
 }
+
+test "a long scribble in the close-up is kept whole, just as it looked under the pen" {
+  set_time_limit(120s)
+  tab = open_hall()
+  tab.point_at(pad, 1450.0, 620.0)
+  tab.pointer_down()
+  for i in 1..=30 {
+    tab.point_at(pad, 1450.0 + F64(i % 2) * 460.0, 620.0 + F64(3 * i))
+  }
+
+  wet = line(tab, ".wet")
+  tab.pointer_up()
+  expect wet.size > 500 and line(tab, "#pad .mark:last-of-type") == wet
+}

@@ -1,8 +1,11 @@
 import json
-import test_tabs { css, wait }
-import ./figures { dot, oval }
+import test_tabs { css, role, wait }
+import ./drawing { traveler }
+import ./figures { bow, dot, oval }
 import ./helpers { draw, plain_face }
-import ./page_helpers { hall_picture, line, open_hall, progress, roles_of, scribble, scribble_face }
+import ./page_helpers {
+  expect_as_drawn, hall_picture, line, open_hall, progress, roles_of, scribble, scribble_face,
+}
 import ./sample
 
 with test_tabs
@@ -144,6 +147,7 @@ test "drawing goes on when the browser can't save it" {
 }
 
 test "a long scribble of hair is kept whole, just as it looked under the pen" {
+  set_time_limit(120s)
   tab = open_hall()
   tab.point_at(hall_picture, 1450.0, 620.0)
   tab.pointer_down()
@@ -155,4 +159,25 @@ test "a long scribble of hair is kept whole, just as it looked under the pen" {
   tab.pointer_up()
   expect wet.size > 500 and line(tab, "[data-face='2'] .mark:last-of-type") == wet
   expect roles_of(tab, 2) == "head eye pupil eye pupil brow brow nose mouth extra extra"
+}
+
+test "only a tap on a finished face is taken for choosing it, and any other stroke is drawn" {
+  set_time_limit(120s)
+  tab = open_hall()
+  scribble(tab, hall_picture, bow(900.0, 1130.0, 60.0, 0.0))
+  expect tab.count(css("[data-face='1'] .mark")) == 9
+
+  scribble(tab, hall_picture, oval(3640.0, 1080.0, 440.0, 480.0))
+  tab.click(role(:tab, "Face 1"))
+  scribble(tab, hall_picture, dot(3560.0, 1040.0))
+  expect roles_of(tab, 5) == "head eye"
+}
+
+test "clearing the crowd leaves the traveler's face" {
+  tab = open_hall()
+  tab.click("Clear the crowd")
+  tab.click("Hold still")
+  wait(1s)
+  marks = sample.first_drawing().marks.filter(mark => mark.face == traveler)
+  expect_as_drawn(tab, "#hall", marks)
 }

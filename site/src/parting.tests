@@ -89,6 +89,19 @@ test "a loop that's been set to Head becomes a person, and gives the parent thei
   expect picture.marks_of(2)[0].correction == Role.head
 }
 
+test "a loop that's been set to any role but Head stays, even with a face in it" {
+  var picture = Drawing()
+  draw(edit picture, parent + beside[..1])
+  picture.apply(:correct(5, each(Role.eye, :pupil, :brow, :nose, :mouth, :extra)))
+  draw(edit picture, beside[1..])
+  expect picture.marks.all(mark => mark.face == 1)
+}
+
+test "a face whose middle is inside a head stays, though that head has a bun as large" {
+  bun = circle(2000.0, 470.0, 110.0)
+  expect faces(parent + [bun] + plain_face(2150.0, 950.0, 90.0)).all(face => face == 1)
+}
+
 test "a bun, a hat, ears and large eyes stay, even if they're drawn before the face" (seed: u16) {
   trimmings = each(
     [
