@@ -1,8 +1,9 @@
 // No claim says what a view draws, so these read the drawing back from the page.
-import test_tabs { BrowserTab, css, wait }
+import test_tabs { BrowserTab, becomes_true, css, wait }
 import ./drawing { Drawing, Role, traveler }
 import ./helpers { long_scribble }
-import ./page_helpers { expect_as_drawn, open_saved }
+import ./page_helpers { expect_as_drawn, line, open_hall, open_saved }
+import ./pose { rest }
 import ./sample
 
 with test_tabs
@@ -62,4 +63,50 @@ test "the close-up, its list of marks and the portrait each show every mark of a
   expect_as_drawn(tab, "#pad", marks)
   expect_as_drawn(tab, "[role=tab][aria-selected=true]", marks)
   expect tab.count(css(".chip")) == marks.size
+}
+
+test "the traveler's face is scaled as a whole, and isn't stretched" {
+  var picture = Drawing()
+  picture.apply(:draw(traveler, [Point { x: 1800, y: 500 }, Point { x: 2200, y: 1260 }], :black))
+  picture.apply(:correct(1, :head))
+  expect open_saved(picture).attribute(css(".traveler g:has(> .face)"), "transform")
+    == "translate(0 -470) scale(0.5) translate(-2000 -1260)"
+}
+
+test "a dot is filled with its ink, and no other mark is filled at rest" {
+  tab = open_hall()
+  expect tab.count(css("#pad .mark[data-role=pupil][fill='#27233a'][fill-opacity='1']")) == 2
+  expect tab.count(css("#pad .mark[fill-opacity='0']")) == 8
+}
+
+test "the page shows every mark in each expression that's tried, with its stripe under it" {
+  (label, wanted) = each(
+    ("Blink", Pose { blink: full }),
+    ("Blink", rest),
+    ("Glance", Pose { look_x: -full, search: 500 }),
+    ("Glance", Pose { look_x: full, search: 500 }),
+    ("Worry", Pose { worry: full }),
+    ("Delight", Pose { delight: full }),
+  )
+
+  face = Puppet.of(sample.first_drawing().marks_of(2)) else panic("It has marks.")
+  posed = face.parts.map(part => part.posed(wanted))
+  tab = open_hall()
+  tab.click(label)
+  wait(1s)
+  expect becomes_true(3s, () => lines_in_pad(tab, "mark") == posed)
+  expect lines_in_pad(tab, "highlight") == posed
+}
+
+fn lines_in_pad(tab: BrowserTab, kind: Str) -> List<List<Point>> {
+  List.filled_by(
+    tab.count(css("#pad .{kind}")),
+    i => line(tab, "#pad :nth-child({i + 1} of .{kind})"),
+  )
+}
+
+test "a head is shifted and then turned about its chin" {
+  head = Area { left: 100.0, top: 0.0, right: 300.0, bottom: 250.0 }
+  expect head_transform(head, Pose { look_x: -full, lift: 500, tilt: 500 })
+    == "translate(-26 -35) rotate(4.5 200 250)"
 }

@@ -36,7 +36,9 @@ pub fn expect_as_drawn(tab: BrowserTab, holder: Str, marks: [Mark]) {
   expect tab.count(css("{holder} .mark")) == marks.size
   if marks.is_empty() { return }
 
-  expect tab.count(css("{holder} .face[transform^='translate(0 0) rotate(0 ']")) == 1
+  // The head is turned by nothing about its chin, and nothing else is done to it.
+  (motion, chin) = (tab.attribute(css("{holder} .face"), "transform") else "").cut_text(" rotate(0 ")
+  expect motion == "translate(0 0)" and not (chin else "(").has('(')
   expect tab.attribute(css("{holder} .cheeks"), "opacity") == "0"
   for i, mark in marks {
     shown = "{holder} .face > :nth-child({i + 1} of .mark)"
