@@ -122,6 +122,11 @@ test "while they wait, people blink, glance both ways, search, worry and rest" {
   expect poses.any(it => it.search == full) and poses.any(it => it.worry == full)
 }
 
+test "a stranger's face falls once the traveler is well past" {
+  poses = [1500, 2450, 2950, 3450].map(traveler => greeter_pose(2000, false, traveler, 0))
+  expect poses.map(it => it.worry) == [0, 0, 375, 750]
+}
+
 test "family search as the traveler nears, and the smile grows" {
   poses = [1000, 1325, 1550].map(traveler => greeter_pose(2000, true, traveler, 0))
   expect poses.map(it => (it.search, it.delight)) == [(1000, 0), (500, 500), (0, 1000)]

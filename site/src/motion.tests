@@ -92,6 +92,14 @@ test "each face looks from its own place, and smiles by its own heart" {
     == smiles
 }
 
+test "the traveler looks to the nearest of the family who have found them" {
+  tab = open_hall()
+  (presses, side) = each((5, 1.0), (8, -1.0), (9, 1.0), (12, -1.0))
+  drawn = Area.around(sample.first_drawing().marks_of(traveler)[5].stroke).left
+  walk(tab, presses)
+  expect side * (Area.around(line(tab, ".traveler [data-role=nose]")).left - drawn) > 10.0
+}
+
 test "a traveler who reaches the far end with no family to meet them is worried" {
   tab = open_hall()
   for face in [2, 3] { tab.click("Face {face} is family") }

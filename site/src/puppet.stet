@@ -23,6 +23,11 @@ pub fn Puppet.of(marks: [Mark]) -> Puppet? {
   claim (result is none) == marks.is_empty()
   claim if result is some(puppet) { puppet.is_made_of(marks) }
 
+  // Each part acts the role that its mark was read as.
+  claim if result is some(puppet) {
+    every i, it in read_face(marks) { puppet.parts[i].role == it.role }
+  }
+
   face = read_face(marks)
   head = try head_of(face)
   Puppet { head, parts: face.map(it => Part.of(it, face, head)) }
