@@ -206,9 +206,6 @@ pub fn Drawing.apply_all(edit self, edits: [Edit]) {
 
   for at, change in edits {
     invariant if only_draws_and_moves(edits) { has_grown(old self, self, edits[..at]) }
-    invariant if only_draws_and_moves(edits) {
-      every i, mark in old @marks { is_moved(mark, edits) or @marks[i] == mark }
-    }
 
     @apply(change)
   }

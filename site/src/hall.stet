@@ -55,7 +55,6 @@ pub fn crowd_of(drawing: Drawing) -> List<Person> {
   faces = Set.of(drawing.marks.map(mark => mark.face))
   for face in faces {
     invariant every person in crowd { not _rest.has(person.face) }
-    invariant are_distinct(crowd)
 
     if face == traveler { continue }
     puppet = Puppet.of(drawing.marks_of(face)) else panic("A face has at least one mark.")

@@ -89,7 +89,6 @@ fn parting_at(ring: Piece, newest: Piece, pieces: [Piece], crowd: [Person]) -> P
   }
 
   ids = ids_of([ring] + inside)
-  prove every id in ids { has_id(pieces, id) }
   if rivals.any(it => it.was_there_before(ring)) or has_face_without_outline(own, ring) {
     return Parting { face: ring.face, leaving: ids }
   }

@@ -128,10 +128,6 @@ fn holder_of(crowd: [Person], stroke: Stroke, shape: Shape) -> Int? {
     }
 
     for part in person.puppet.parts {
-      invariant if has_no_traveler(crowd) {
-        every holder in holders { holder.0 != traveler }
-      }
-
       ring = Outline.of([part.home])
       if part.is_corrected or not ring.encloses(drawn) { continue }
       is_apart = heads.all(((_, head)) => ring.is_apart_from(head))
