@@ -37,7 +37,8 @@ pub fn expect_as_drawn(tab: BrowserTab, holder: Str, marks: [Mark]) {
   if marks.is_empty() { return }
 
   // The head is turned by nothing about its chin, and nothing else is done to it.
-  (motion, chin) = (tab.attribute(css("{holder} .face"), "transform") else "").cut_text(" rotate(0 ")
+  (motion, chin) =
+    (tab.attribute(css("{holder} .face"), "transform") else "").cut_text(" rotate(0 ")
   expect motion == "translate(0 0)" and not (chin else "(").has('(')
   expect tab.attribute(css("{holder} .cheeks"), "opacity") == "0"
   for i, mark in marks {
