@@ -5,6 +5,7 @@ import ./figures { Figure, arc, bow, dot, lines, oval }
 import ./geometry { Vector }
 import ./helpers { circle, draw, faces, place, plain_face }
 import ./pen
+import ./sample
 
 const parent = plain_face(2000.0, 800.0, 240.0)
 const beside = plain_face(2390.0, 800.0, 90.0)
@@ -130,6 +131,13 @@ test "a child takes none of the marks of a parent with any looks" (looks: Looks,
   (marks, before) = (picture.marks_of(1), roles(picture, 1))
   draw(edit picture, each(beside, in_front, plain_face(1720.0, 1080.0, 120.0)))
   expect picture.marks_of(1) == marks and roles(picture, 1) == before and roles(picture, 2) == plain
+}
+
+test "a loop round two of the first crowd leaves them their faces" {
+  var picture = sample.first_drawing()
+  before = picture.marks
+  draw(edit picture, [oval(2010.0, 950.0, 1700.0, 1200.0)])
+  expect picture.marks[..before.size].map(mark => mark.face) == before.map(mark => mark.face)
 }
 
 test "the traveler's marks are left alone, though they're kept at the same place" {
