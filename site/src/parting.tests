@@ -140,6 +140,20 @@ test "a loop round two of the first crowd leaves them their faces" {
   expect picture.marks[..before.size].map(mark => mark.face) == before.map(mark => mark.face)
 }
 
+test "no loop, wherever it's drawn, takes a mark from a row of finished people" (seed: u32) {
+  var rng = random.new(seed), picture = Drawing()
+  for i, spot in hall.front_row[..3] {
+    sample.add_doodle(edit picture, i + 1, doodles.random_looks(Int(seed) + i), spot, seed)
+  }
+
+  for _ in 0..5 {
+    (x, y) = (900.0 + 1600.0 * rng.float(), 500.0 + 900.0 * rng.float())
+    var after = copy picture
+    draw(edit after, [oval(x, y, 100.0 + 2400.0 * rng.float(), 100.0 + 1500.0 * rng.float())])
+    expect picture.marks.filter(mark => not after.marks.has(mark)).map(mark => mark.id) == []
+  }
+}
+
 test "the traveler's marks are left alone, though they're kept at the same place" {
   var picture = Drawing()
   drawn = plain_face(2000.0, 1000.0, 240.0)
