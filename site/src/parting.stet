@@ -71,6 +71,10 @@ fn parting_at(ring: Piece, newest: Piece, pieces: [Piece], crowd: [Person]) -> P
   // A face may be waiting among someone's extras, so rivals keep their marks as heads do.
   near = pieces.filter(it => it.face == ring.face or it.shape.area.overlaps(ring.shape.area))
   all_rivals = near.filter_map(it => as_rival(it, ring, pieces))
+
+  // A loop round a couple is a frame or a heart, whatever their hair may look like from there.
+  if all_rivals.count(it => ring.outline.holds(it.head.outline.middle())) >= 2 { return none }
+
   inside = held_by(ring, near, heads + all_rivals.map(it => it.head.outline))
   if progress(ring, inside) != :whole { return none }
 
@@ -138,14 +142,19 @@ fn has_face_without_outline(own: [Piece], ring: Piece) -> Bool {
     and guess.progress_in(head, earlier.map(it => it.shape)) == :whole
 }
 
-// The pieces in a ring, apart from those that are further into another head.
+// The pieces in a ring, apart from those that another head has more right to.
 fn held_by(ring: Piece, pieces: [Piece], heads: [Outline]) -> List<Piece> {
   pieces.filter(it => {
-    ring.outline.encloses(it.outline) and not heads.any(head => {
-      head.holds(it.outline.middle())
-        and head.remoteness(it.outline) < ring.outline.remoteness(it.outline)
-    })
+    ring.outline.encloses(it.outline) and not heads.any(head => keeps(head, it, from: ring.outline))
   })
+}
+
+// A head that a loop goes round keeps all that's in it. Where the two only overlap, a piece belongs
+// to the one that it's further into.
+fn keeps(head: Outline, piece: Piece, from: Outline) -> Bool {
+  if not head.holds(piece.outline.middle()) { return false }
+  if not head.is_apart_from(from) { return from.holds(head.middle()) }
+  head.remoteness(piece.outline) < from.remoteness(piece.outline)
 }
 
 fn progress(ring: Piece, inside: [Piece]) -> Progress {

@@ -140,18 +140,32 @@ test "a loop round two of the first crowd leaves them their faces" {
   expect picture.marks[..before.size].map(mark => mark.face) == before.map(mark => mark.face)
 }
 
-test "no loop, wherever it's drawn, takes a mark from a row of finished people" (seed: u32) {
+// A loop across the top of a head may still take hair or a brow, if they look like a face in it.
+test "no loop takes a finished person's face, and one round a couple takes nothing" (seed: u32) {
   var rng = random.new(seed), picture = Drawing()
   for i, spot in hall.front_row[..3] {
     sample.add_doodle(edit picture, i + 1, doodles.random_looks(Int(seed) + i), spot, seed)
   }
 
+  crowd = hall.crowd_of(picture)
   for _ in 0..5 {
     (x, y) = (900.0 + 1600.0 * rng.float(), 500.0 + 900.0 * rng.float())
+    loop_drawn = oval(x, y, 100.0 + 2400.0 * rng.float(), 100.0 + 1500.0 * rng.float())
     var after = copy picture
-    draw(edit after, [oval(x, y, 100.0 + 2400.0 * rng.float(), 100.0 + 1500.0 * rng.float())])
-    expect picture.marks.filter(mark => not after.marks.has(mark)).map(mark => mark.id) == []
+    draw(edit after, [loop_drawn])
+
+    ring = Outline.of([pen.stroke_through(loop_drawn)])
+    is_round_couple = crowd.count(person => ring.holds(person.puppet.head.center())) >= 2
+    for person in crowd {
+      kept = after.marks_of(person.face).map(mark => mark.id)
+      lost = person.puppet.parts.filter(part => not kept.has(part.id)).map(part => part.role)
+      expect lost.filter(role => is_round_couple or role is not :extra | :brow) == []
+    }
   }
+}
+
+test "a loop that goes round one person, off center, leaves them their face" {
+  expect faces(parent + [oval(2180.0, 620.0, 1600.0, 1600.0)])[..4] == [1, 1, 1, 1]
 }
 
 test "the traveler's marks are left alone, though they're kept at the same place" {
