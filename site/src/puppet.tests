@@ -64,6 +64,23 @@ test "two eyes that touch blink separately" {
   expect Area.around(face[1].posed(Pose { blink: full })).center().x.is_near(-55.0, 3.0)
 }
 
+test "the pupils of two eyes that touch each stay in their own" {
+  touching = [-60.0, 60.0].map(x => oval(x, -40.0, 124.0, 140.0))
+  face = parts(touching + [dot(-40.0, -40.0), dot(40.0, -40.0)])
+  pose = Pose { look_x: each(-full, full) }
+  for side in [1, 2] {
+    eye = Area.around(face[side].posed(pose))
+    expect eye.joined(Area.around(face[side + 2].posed(pose))) == eye
+  }
+}
+
+test "a blink shuts an eye whose lids don't quite meet" {
+  face =
+    parts([-80.0, 80.0].flat_map(x => [bow(x, -44.0, 110.0, -40.0), bow(x, -36.0, 110.0, 35.0)]))
+  expect face[1].role == :eye and face[2].role == :eye
+  expect Area.around(face[1..3].flat_map(lid => lid.posed(Pose { blink: full }))).height() <= 14.0
+}
+
 test "no pose throws a mark far from where it was drawn, whatever its role" (
   scribbles: List<(Role?, i8, i8, List<(i8, i8)>)>,
   pose: Pose,
