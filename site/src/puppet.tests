@@ -1,3 +1,5 @@
+import random
+import ./drawing { Mark, Role }
 import ./figures { Figure, bow, dot, lines, oval }
 import ./helpers { marks_from }
 
@@ -79,6 +81,53 @@ test "a blink shuts an eye whose lids don't quite meet" {
     parts([-80.0, 80.0].flat_map(x => [bow(x, -44.0, 110.0, -40.0), bow(x, -36.0, 110.0, 35.0)]))
   expect face[1].role == :eye and face[2].role == :eye
   expect Area.around(face[1..3].flat_map(lid => lid.posed(Pose { blink: full }))).height() <= 14.0
+}
+
+// A ring or two lids, which may not quite meet, with a pupil and up to two lashes on the outer
+// side.
+fn any_eye(edit rng: random.Rng, x: F64, width: F64) -> List<(Role, Figure)> {
+  (height, gap) = (70.0 + 60.0 * rng.float(), 8.0 * rng.float())
+  rim: List<Figure> = if rng.chance(0.5) {
+    [oval(x, 0.0, width, height)]
+  } else {
+    [bow(x, -gap, width, -height / 2.0), bow(x, gap, width, height / 2.0)]
+  }
+
+  lashes = List.filled_by(rng.below(3), i => {
+    root = x + x.sign() * width * (0.25 + 0.2 * F64(i))
+    lines([(root, -0.3 * height), (root + x.sign() * 30.0, -0.3 * height - 30.0)])
+  })
+
+  pupil = dot(x + 0.5 * width * (rng.float() - 0.5), 0.5 * height * (rng.float() - 0.5))
+  (rim + lashes).map(figure => (Role.eye, figure)) + [(Role.pupil, pupil)]
+}
+
+fn parts_but_head(marks: [Mark]) -> List<Part> {
+  face = Puppet.of(marks) else panic("It has a head.")
+  face.parts.filter(part => part.role != :head).sorted_by(part => part.id)
+}
+
+test "an eye shuts as one, and acts the same whatever is beside it and in whatever order" (
+  seed: u32,
+) {
+  var rng = random.new(seed)
+  width = 100.0 + 40.0 * rng.float()
+  x = width * (0.45 + 0.3 * rng.float())
+  (left, right) = (any_eye(edit rng, -x, width), any_eye(edit rng, x, width))
+  drawn = [(Role.head, outline)] + left + right
+  var marks = marks_from(drawn.map(it => it.1))
+  for i, it in drawn { marks[i].correction = it.0 }
+
+  alone = [marks[1..=left.size].list(), marks[left.size + 1..].list()].map(eye => {
+    parts_but_head([marks[0]] + eye)
+  })
+
+  for eye in alone {
+    expect Area.around(eye.flat_map(part => part.posed(Pose { blink: full }))).height() <= 14.0
+  }
+
+  rng.shuffle(edit marks)
+  expect parts_but_head(marks) == alone[0] + alone[1]
 }
 
 test "no pose throws a mark far from where it was drawn, whatever its role" (
