@@ -2,6 +2,7 @@
 // the mark's own size and curve, which is what keeps a smile in the style of its drawing.
 import ./geometry { Area, Point, Vector }
 import ./reading { ReadMark, area_of }
+import ./shape { shapes_of }
 
 // The moves that a point makes when each part of a pose is at its full amount.
 pub data Bend {
@@ -13,27 +14,35 @@ pub data Bend {
   delight: Point = Point {},
 }
 
-// The bend of each of a mark's points, in a face whose head is known.
-pub fn bends_of(part: ReadMark, face: [ReadMark], head: Area) -> List<Bend> {
+// The features that several marks may make together, and so have to bend as one.
+pub type Anatomy { head: Area, eyes: List<Eye>, mouth: Mouth? }
+
+pub fn Anatomy.of(face: [ReadMark], head: Area) -> Anatomy {
+  mouth = area_of(face, :mouth).map(area => Mouth.of(face, area, head))
+  Anatomy { head, eyes: eyes_of(face, head), mouth }
+}
+
+// The bend of each point of one of the face's marks.
+pub fn Anatomy.bends_of(self, part: ReadMark) -> List<Bend> {
   claim result.size == part.mark.stroke.size
 
   places = part.mark.stroke.map(point => point.vector())
   own = Area.around(part.mark.stroke)
   match part.role {
     :eye | :pupil => {
-      eye = Eye.around(own, face, head)
+      eye = @eyes.first_where(it => it.mark_ids.has(part.mark.id)) else panic("It's in an eye.")
       places.map(place => if part.role == :eye {
         eye.bend(place)
       } else {
         eye.bend_pupil(place, own)
       })
     }
-    :brow => places.map(place => bend_brow(place, own, head))
+    :brow => places.map(place => bend_brow(place, own, @head))
     :mouth => {
-      mouth = Mouth.of(face, area_of(face, :mouth) else own, head)
+      mouth = @mouth else panic("It's part of the mouth.")
       places.map(place => mouth.bend(place))
     }
-    :nose => places.map(_ => turning(head, 1.2))
+    :nose => places.map(_ => turning(@head, 1.2))
     :head | :extra => places.map(_ => Bend {})
   }
 }
@@ -48,20 +57,42 @@ fn turning(head: Area, depth: F64) -> Bend {
   }
 }
 
-data Eye { area: Area, head: Area, has_pupil: Bool }
+data Eye { mark_ids: List<Int>, area: Area, head: Area, has_pupil: Bool = false }
 
-// The eye that a mark is part of. A pupil that has no eye round it is its own.
-fn Eye.around(mark: Area, face: [ReadMark], head: Area) -> Eye {
-  var area = mark
-  for other in face {
-    outline = Area.around(other.mark.stroke)
-    if other.role == :eye and outline.overlaps(area) and not is_other_eye(outline, mark) {
-      area = area.joined(outline)
+// Each lid, lash and pupil is in one eye. A pupil that has no eye round it is its own.
+fn eyes_of(face: [ReadMark], head: Area) -> List<Eye> {
+  var eyes = List<Eye>()
+  shapes = shapes_of(face.filter(it => it.role == :eye).map(it => it.mark))
+  for shape in shapes.sorted_by(it => -it.area.span().to_int_clamped()) {
+    if nearest_touching(eyes, shape.area) is some(at)
+        and not is_other_eye(eyes[at].area, shape.area) {
+      eyes[at].mark_ids += shape.mark_ids
+      eyes[at].area = eyes[at].area.joined(shape.area)
+    } else {
+      eyes.push(Eye { mark_ids: shape.mark_ids, area: shape.area, head })
     }
   }
 
-  has_pupil = face.any(it => it.role == :pupil and area.holds(Area.around(it.mark.stroke).center()))
-  Eye { area, head, has_pupil }
+  var lone_pupils = List<Eye>()
+  for pupil in face.filter(it => it.role == :pupil) {
+    area = Area.around(pupil.mark.stroke)
+    if nearest_touching(eyes, area) is some(at) {
+      eyes[at].mark_ids.push(pupil.mark.id)
+      eyes[at].area = eyes[at].area.joined(area)
+      eyes[at].has_pupil = true
+    } else {
+      lone_pupils.push(Eye { mark_ids: [pupil.mark.id], area, head, has_pupil: true })
+    }
+  }
+
+  eyes + lone_pupils
+}
+
+fn nearest_touching(eyes: [Eye], mark: Area) -> Int? {
+  List
+    .filled_by(eyes.size, at => at)
+    .filter(at => eyes[at].area.overlaps(mark))
+    .min_by(at => eyes[at].area.relative(mark.center()).length())
 }
 
 // Two large eyes may touch, but they're side by side and alike.

@@ -1,6 +1,6 @@
 // A face that's ready to be posed. Each point keeps its home, where it was drawn, and a pose only
 // ever adds a share of its bends to that. So nothing builds up, and no pose can spoil a drawing.
-import ./bends { Bend, bends_of }
+import ./bends { Anatomy, Bend }
 import ./drawing { Ink, Mark, Role }
 import ./geometry { Area, Point, Vector }
 import ./outlines { Outline }
@@ -30,7 +30,8 @@ pub fn Puppet.of(marks: [Mark]) -> Puppet? {
 
   face = read_face(marks)
   head = try head_of(face)
-  Puppet { head, parts: face.map(it => Part.of(it, face, head)) }
+  anatomy = Anatomy.of(face, head)
+  Puppet { head, parts: face.map(it => Part.of(it, anatomy)) }
 }
 
 pub fn Puppet.has(self, role: Role) -> Bool { @parts.any(part => part.role == role) }
@@ -64,14 +65,14 @@ pub spec fn is_made_from(part: Part, mark: Mark) -> Bool {
     and (mark.correction is none or mark.correction == part.role)
 }
 
-fn Part.of(it: ReadMark, face: [ReadMark], head: Area) -> Part {
+fn Part.of(it: ReadMark, anatomy: Anatomy) -> Part {
   Part {
     id: it.mark.id,
     role: it.role,
     is_corrected: it.mark.correction is not none,
     ink: it.mark.ink,
     home: it.mark.stroke,
-    bends: bends_of(it, face, head),
+    bends: anatomy.bends_of(it),
   }
 }
 
