@@ -131,6 +131,12 @@ test "naming one eye finds its partner" {
   expect names(read_face(marks)) == "head extra extra eye eye"
 }
 
+// Work that grows with the cube of the marks would run past the limit on a test.
+test "a face with thousands of freckles is read in good time" {
+  freckles = List.filled_by(4000, i => dot(F64(i * 37 % 240 - 120), F64(i * 11 % 199 - 130)))
+  expect read_face(marks_from(plain_face() + freckles))[0].role == :head
+}
+
 test "any scribbles at all can be read" (scribbles: List<(i8, i8, List<(i8, i8)>)>) {
   drawn = scribbles.map(((x, y, rest)) => {
     lines(([(x, y)] + rest).map(((across, down)) => (F64(across) * 3.0, F64(down) * 3.0)))
