@@ -3,6 +3,7 @@ import random
 import ./figures { Figure, arc, bow, dot, lines, oval }
 import ./geometry { Vector }
 import ./helpers { circle, draw, faces, plain_face }
+import ./pen
 
 const head = oval(1000.0, 1000.0, 440.0, 500.0)
 
@@ -65,6 +66,20 @@ test "a loop round two people doesn't claim what's then drawn on them" {
   couple = plain_face(1000.0, 1000.0, 240.0) + plain_face(1600.0, 1000.0, 240.0)
   hair = lines([(1600.0, 750.0), (1620.0, 680.0)])
   expect faces(couple + [oval(1150.0, 1000.0, 1500.0, 900.0), hair])[8..] == [1, 2]
+}
+
+// Work that grows with the cube of the marks would run past the limit on a test.
+test "a stroke is placed in good time on a face that's covered in small marks of any kind" {
+  small = each(dot(0.0, 0.0), bow(0.0, 0.0, 40.0, 5.0), circle(0.0, 0.0, 20.0))
+  var picture = Drawing()
+  draw(edit picture, plain_face(2000.0, 800.0, 500.0))
+  for i in 0..2500 {
+    spot = Vector { x: F64(1700 + i * 37 % 601), y: F64(500 + i * 11 % 599) }
+    picture.apply(:draw(1, pen.stroke_through(small.map(place => place + spot)), :black))
+  }
+
+  draw(edit picture, [dot(2000.0, 800.0)])
+  expect picture.marks_of(1).size == 2505
 }
 
 data Spot { center: Vector, radius: F64 }
