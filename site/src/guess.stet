@@ -116,13 +116,15 @@ fn find_eyes(free: [Feature]) -> List<Feature> {
   if named.size >= 2 { return named }
 
   candidates = named + free.filter(it => could_be_eye(it, free))
+  scores = candidates.map(it => eye_score(it, free))
   var best = List<Feature>(), best_score = 0.0
   for i, one in candidates {
     if i > 0 and not named.is_empty() { break }
-    for other in candidates[i + 1..] {
-      score = pair_score(one, other, free) else continue
+    for j in i + 1..candidates.size {
+      flaws = flaws_as_pair(one, candidates[j]) else continue
+      score = scores[i] + scores[j] - flaws
       if best.is_empty() or score > best_score {
-        best = [one, other]
+        best = [one, candidates[j]]
         best_score = score
       }
     }
@@ -158,8 +160,8 @@ fn eye_score(eye: Feature, free: [Feature]) -> F64 {
   roundness + brow - 1.5 * (eye.place.y + 0.18).abs()
 }
 
-// A pair is side by side, level, alike, and even about the middle.
-fn pair_score(one: Feature, other: Feature, free: [Feature]) -> F64? {
+// A pair is side by side, level, alike, and even about the middle. It's none if they can't be one.
+fn flaws_as_pair(one: Feature, other: Feature) -> F64? {
   apart = (one.place.x - other.place.x).abs()
   uneven = (one.place.y - other.place.y).abs()
   if apart < 0.2 or uneven > 0.6 * apart { return none }
@@ -170,8 +172,7 @@ fn pair_score(one: Feature, other: Feature, free: [Feature]) -> F64? {
 
   // Cheeks and locks of hair come in pairs too, but further out.
   too_wide = max(0.0, apart - 1.0)
-  flaws = 3.0 * uneven + 2.0 * (unlike + too_wide) + 0.6 * off_center
-  eye_score(one, free) + eye_score(other, free) - flaws
+  3.0 * uneven + 2.0 * (unlike + too_wide) + 0.6 * off_center
 }
 
 fn is_pupil(feature: Feature, eyes: [Feature]) -> Bool {
