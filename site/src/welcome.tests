@@ -1,9 +1,9 @@
 // What happens when the drawing changes in a tab that this one doesn't hear from.
 import json
-import test_tabs { css }
+import test_tabs { BrowserTab, css }
 import ./figures { dot }
 import ./helpers { draw, plain_face }
-import ./page_helpers { open_hall, open_saved, roles_of }
+import ./page_helpers { open_hall, open_saved, roles_of, scribble }
 import ./pen
 
 with test_tabs
@@ -32,4 +32,61 @@ test "a blank that was begun before another tab's new face doesn't become part o
   tab.store(:local, "drawing", json.encode(elsewhere), is_heard: false)
   tab.click("Doodle one for me")
   expect roles_of(tab, 5) == "head eye eye mouth" and tab.count(css(".greeter")) == 6
+}
+
+type Deed =
+  | erase_mark
+  | correct_mark
+  | erase_face
+  | clear_crowd
+  | tick_family
+  | tap_heart
+  | draw_in_closeup
+
+// Each is done to face 2, or to its spot.
+fn perform(tab: BrowserTab, deed: Deed) {
+  match deed {
+    :erase_mark => tab.click("Erase mark")
+    :correct_mark => tab.click(css(".role", text: "Nose"))
+    :erase_face => tab.click("Erase this face")
+    :clear_crowd => tab.click("Clear the crowd")
+    :tick_family => tab.click("Family")
+    :tap_heart => tab.click("Face 2 is family")
+    :draw_in_closeup => scribble(tab, css("#pad"), dot(1820.0, 1020.0))
+  }
+}
+
+fn saved_after(deed: Deed, missed: Drawing) -> Drawing {
+  tab = open_saved(with_spot(2, 1540.0))
+  tab.click("Mark 11: Extra")
+  tab.store(:local, "drawing", json.encode(missed), is_heard: false)
+  perform(tab, deed)
+  json.try_decode<Drawing>(tab.stored(:local, "drawing") else "") else panic("It was saved.")
+}
+
+test "nothing that's done in a tab reaches someone whom it has never shown" {
+  set_time_limit(120s)
+
+  // The newcomer has face 2's number, and a mark with the spot's id.
+  var missed = sample.first_drawing()
+  missed.apply(:erase_face(2))
+  for figure in plain_face(2600.0, 500.0, 160.0) {
+    missed.apply(:draw(2, pen.stroke_through(figure), :black))
+  }
+
+  missed.apply(:set_family(2, true))
+  deed = each(Deed.all)
+  after = saved_after(deed, missed)
+  expect after.marks_of(2) == missed.marks_of(2) and after.family.has(2)
+  if deed == :draw_in_closeup { expect after.marks.size == missed.marks.size + 1 }
+}
+
+test "a missed change that has nothing to do with it stops no edit" {
+  set_time_limit(120s)
+  var missed = with_spot(2, 1540.0)
+  missed.apply(:erase_face(4))
+  deed = each(Deed.all)
+  var expected = saved_after(deed, with_spot(2, 1540.0))
+  expected.apply(:erase_face(4))
+  expect expected != missed and saved_after(deed, missed) == expected
 }
