@@ -192,6 +192,40 @@ pub fn Drawing.apply(edit self, change: Edit) {
   @family = @family.filter(face => @marks.any(mark => mark.face == face))
 }
 
+// Undo and a kept gift give ids and face numbers new meanings. So an edit that was chosen while
+// `seen` was on show may only be made if it's still about the same marks or the same person.
+pub fn Drawing.is_safe_to_apply(self, change: Edit, seen: Drawing) -> Bool {
+  claim if self == seen { result }
+
+  // A mark that hasn't been seen is never erased, corrected or moved.
+  claim if result {
+    every mark in @marks {
+      seen.shows(mark)
+        or (not erases(change, mark)
+          and correction_after(change, mark) == mark.correction
+          and face_after(change, mark) == mark.face)
+    }
+  }
+
+  match change {
+    :correct(id, _) | :erase(id) | :hand_over(id, _) =>
+      @marks.all(mark => mark.id != id or seen.shows(mark))
+    :erase_face(face) | :merge(face, _) => @marks.all(mark => mark.face != face or seen.shows(mark))
+    :draw(face, _, _) | :set_family(face, _) => not @is_someone_else(face, seen)
+  }
+}
+
+// Whether the face's number has gone to someone who has none of the marks that were seen.
+pub fn Drawing.is_someone_else(self, face: Int, seen: Drawing) -> Bool {
+  face != traveler
+    and @marks.any(mark => mark.face == face)
+    and not @marks.any(mark => mark.face == face and seen.shows(mark))
+}
+
+fn Drawing.shows(self, mark: Mark) -> Bool {
+  @marks.any(it => it.id == mark.id and it.face == mark.face and it.stroke == mark.stroke)
+}
+
 // A merge or a hand-over, which says whose marks are and does nothing else to them.
 pub spec fn is_move(change: Edit) -> Bool { change is :merge(_, _) | :hand_over(_, _) }
 

@@ -1,5 +1,5 @@
 // The person's tools, the face that they're working on, and what they do to the drawing.
-import ./doodles
+import ./doodles { Line }
 import ./drawing { Edit, Ink, Role, Stroke, traveler }
 import ./geometry { Area, Vector }
 import ./hall
@@ -89,7 +89,7 @@ pub fn draw_in_hall(stroke: Stroke) {
 pub fn draw_in_closeup(stroke: Stroke) {
   @tool = :pen
   @picked = none
-  change_chosen([:draw(@chosen, stroke, @ink)])
+  draw_on_chosen([Line { stroke, ink: @ink }])
 }
 
 pub fn toggle_pick(id: Int) {
@@ -112,9 +112,17 @@ pub fn erase_picked() {
 
 pub fn doodle_chosen() {
   seed = Random.below(1_000_000)
-  lines = doodles.doodle(doodles.random_looks(seed), @closeup_spot, seed)
-  change_chosen(lines.map(line => Edit.draw(@chosen, line.stroke, line.ink)))
+  draw_on_chosen(doodles.doodle(doodles.random_looks(seed), @closeup_spot, seed))
   choose(@chosen)
+}
+
+// If another tab has given the face's number to someone else, the lines begin a face of their own.
+fn draw_on_chosen(lines: [Line]) {
+  @framed = @closeup
+  seen = welcome.picture
+  welcome.catch_up()
+  if welcome.picture.is_someone_else(@chosen, seen) { @chosen = welcome.picture.unused_face() }
+  welcome.change(lines.map(line => Edit.draw(@chosen, line.stroke, line.ink)))
 }
 
 pub fn set_family(face: Int, is_family: Bool) { welcome.change([:set_family(face, is_family)]) }

@@ -3,6 +3,7 @@
 import router
 import storage
 import extra/undo
+import widgets/toasts
 import ./drawing { Drawing, Edit, traveler }
 import ./hall
 import ./link
@@ -42,7 +43,13 @@ pub fn rename(new_name: Str) { @saved_name.set(new_name) }
 // Makes the edits, as one step for Undo.
 pub fn change(edits: [Edit]) {
   if @is_gift { return }
+  seen = @saved.value
   var changed = newest()
+  if not edits.all(it => changed.is_safe_to_apply(it, seen)) {
+    toasts.show("Another tab has changed this, so nothing was done.")
+    return
+  }
+
   @history.change(edit changed, it => it.apply_all(edits))
   keep(changed)
 }

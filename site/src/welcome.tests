@@ -22,6 +22,7 @@ test "a tab that missed an Undo and the next stroke doesn't erase that stroke" {
   tab.store(:local, "drawing", elsewhere, is_heard: false)
   tab.click("Erase mark")
   expect tab.stored(:local, "drawing") == elsewhere
+  expect tab.is_visible("Another tab has changed this, so nothing was done.")
 }
 
 test "a blank that was begun before another tab's new face doesn't become part of it" {
