@@ -56,6 +56,17 @@ test "a gift only replaces one's own drawing after a yes, and Undo brings that b
   expect tab.count(greeters) == 0
 }
 
+test "Undo brings back the name that a gift replaced" {
+  address = sent_link()
+  tab = open_tab("/", browser: "phone")
+  tab.type("Who's coming home?", "AL")
+  tab.visit(address)
+  tab.click("Draw on this one")
+  tab.click("Replace")
+  tab.click("Undo")
+  expect tab.value("Who's coming home?") == "AL" and tab.count(greeters) == 4
+}
+
 test "a link that was cut short says so" {
   tab = open_tab(sent_link()[..500], browser: "phone")
   expect tab.has_text(css(".alert"), "That link couldn't be read.") and tab.count(greeters) == 4
