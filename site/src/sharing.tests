@@ -2,6 +2,7 @@ import json
 import test_tabs { BrowserTab, css, open_tab, role }
 import ./figures { oval }
 import ./page_helpers { hall_picture, open_hall, roles_of, scribble }
+import ./sample
 
 with test_tabs
 
@@ -118,4 +119,48 @@ test "a gift asks before it replaces a drawing or a name that this tab has misse
   tab.store(:local, key, text, is_heard: false)
   tab.click("Draw on this one")
   expect tab.is_visible("Replace your own drawing?") and tab.stored(:local, key) == text
+}
+
+type Step = rename(u8) | tap_heart | take_gift | undo | redo
+type Steps = List<Step> where it.size <= 8
+
+// The model has a name for each welcome, and a list of steps that each say whose welcome it was.
+test "each welcome keeps the name that it was last given, through any Undo and Redo" (
+  steps: Steps,
+) {
+  set_time_limit(120s)
+  address = "/#{link.write(Gift { name: "JO", picture: sample.first_drawing() }) else ""}"
+  tab = open_hall()
+  var names: List<Text> = [""], owners: List<Int> = [0], at = 0
+  for step in [Step.rename(0), :take_gift] + steps + [:undo, :undo, :redo] {
+    match step {
+      :rename(number) => {
+        names[owners[at]] = "AL {number}"
+        tab.type("Who's coming home?", names[owners[at]])
+      }
+      :tap_heart | :take_gift => {
+        owners.truncate(at + 1)
+        owners.push(if step == :tap_heart { owners[at] } else { names.size })
+        at += 1
+        if step == :tap_heart {
+          tab.click("Face 1 is family")
+        } else {
+          names.push("JO")
+          tab.visit(address)
+          tab.click("Draw on this one")
+          tab.click("Replace")
+        }
+      }
+      :undo => {
+        at = max(at - 1, 0)
+        tab.press_in("The traveler's walk", "ctrl+z")
+      }
+      :redo => {
+        at = min(at + 1, owners.size - 1)
+        tab.press_in("The traveler's walk", "ctrl+shift+z")
+      }
+    }
+
+    expect tab.value("Who's coming home?") == names[owners[at]]
+  }
 }
