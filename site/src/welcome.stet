@@ -9,7 +9,12 @@ import ./hall
 import ./link
 import ./sample
 
-var history = undo.History<Drawing>.new(max_steps: 200)
+// Typing a name is no step for Undo, so a name only comes back with a welcome that a gift replaced.
+// `gifts_kept` tells one welcome from the next.
+data Version { gifts_kept: Int, name: Text, picture: Drawing }
+
+var gifts_kept = 0
+var history = undo.History<Version>.new(max_steps: 200)
 
 // Undo would erase whatever another tab has drawn, so that tab's change ends the history.
 live saved = storage.slot("drawing", sample.first_drawing(), on.outside_change: @history.clear())
@@ -45,12 +50,12 @@ pub fn change(edits: [Edit]) {
   if @is_gift { return }
   seen = @saved.value
   var changed = newest()
-  if not edits.all(it => changed.is_safe_to_apply(it, seen)) {
+  if not edits.all(it => changed.picture.is_safe_to_apply(it, seen)) {
     toasts.show("Another tab has changed this, so nothing was done.")
     return
   }
 
-  @history.change(edit changed, it => it.apply_all(edits))
+  @history.change(edit changed, it => it.picture.apply_all(edits))
   keep(changed)
 }
 
@@ -69,8 +74,7 @@ pub fn redo() {
 pub fn keep_gift() {
   sent = @gift else return
   @history.record(newest())
-  keep(sent.picture)
-  rename(sent.name)
+  keep(Version { gifts_kept: @gifts_kept + 1, name: sent.name, picture: sent.picture })
 }
 
 // A tab that was asleep may have missed another's changes. It mustn't save over them, or give
@@ -80,9 +84,13 @@ pub fn catch_up() {
   @saved_name.read_again()
 }
 
-fn newest() -> Drawing {
+fn newest() -> Version {
   catch_up()
-  @saved.value
+  Version { gifts_kept: @gifts_kept, name: @saved_name.value, picture: @saved.value }
 }
 
-fn keep(changed: Drawing) { @saved.set(changed) }
+fn keep(version: Version) {
+  @saved.set(version.picture)
+  if version.gifts_kept != @gifts_kept { rename(version.name) }
+  @gifts_kept = version.gifts_kept
+}
