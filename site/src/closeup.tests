@@ -1,6 +1,9 @@
 import test_tabs { css, role, wait }
+import ./drawing { Drawing }
 import ./figures { dot }
 import ./geometry { Area }
+import ./helpers { draw, plain_face }
+import ./link { Gift }
 import ./page_helpers { hall_picture, line, open_hall, roles_of, scribble, scribble_face }
 import ./sample
 
@@ -99,4 +102,19 @@ test "a long scribble in the close-up is kept whole, just as it looked under the
   wet = line(tab, ".wet")
   tab.pointer_up()
   expect wet.size > 500 and line(tab, "#pad .mark:last-of-type") == wet
+}
+
+// A gift whose only person is family, and has this number.
+fn gift_of(face: Int) -> Text {
+  var picture = Drawing()
+  draw(edit picture, plain_face(2000.0, 800.0, 240.0))
+  picture.apply(:merge(1, face))
+  picture.apply(:set_family(face, true))
+  "/#{link.write(Gift { name: "", picture }) else panic("It's small.")}"
+}
+
+test "after a gift, the close-up opens on one's own family" {
+  tab = open_hall(gift_of(each(1, 9)))
+  tab.click("Go to my own")
+  expect tab.texts(chosen_tab) == ["Face 2"]
 }
