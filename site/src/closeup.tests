@@ -1,3 +1,4 @@
+import json
 import test_tabs { css, role, wait }
 import ./drawing { Drawing }
 import ./figures { dot }
@@ -117,4 +118,34 @@ test "after a gift, the close-up opens on one's own family" {
   tab = open_hall(gift_of(each(1, 9)))
   tab.click("Go to my own")
   expect tab.texts(chosen_tab) == ["Face 2"]
+}
+
+type WayToBlank =
+  | add_a_face
+  | erase_it
+  | undo_it
+  | erase_it_elsewhere
+  | erase_it_elsewhere_after_choosing
+
+test "however the close-up comes to be blank, the next face there lands on nobody" {
+  tab = open_hall()
+  way = each(WayToBlank.all)
+  if way == :erase_it_elsewhere_after_choosing { tab.click(role(:tab, "Face 1")) }
+  match way {
+    :add_a_face => tab.click("Add a face")
+    :erase_it => tab.click("Erase this face")
+    :undo_it => for label in ["Add a face", "Doodle one for me", "Undo"] { tab.click(label) }
+    :erase_it_elsewhere | :erase_it_elsewhere_after_choosing => {
+      var elsewhere = sample.first_drawing()
+      elsewhere.apply(:erase_face(if way == :erase_it_elsewhere { 2 } else { 1 }))
+      tab.store(:local, "drawing", json.encode(elsewhere))
+    }
+  }
+
+  tab.click("Doodle one for me")
+  heads = List.filled_by(tab.count(css(".greeter")), i => {
+    Area.around(line(tab, "[data-face='{i + 1}'] [data-role=head]"))
+  })
+
+  expect heads.size >= 4 and heads.all(head => heads.count(other => other.overlaps(head)) == 1)
 }
