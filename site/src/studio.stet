@@ -20,8 +20,11 @@ pub live is_picking = @tool == :picker and @chosen_puppet is not none
 pub var ink = Ink.black
 pub var rehearsal = Rehearsal.rest
 
+// The close-up opens on one of the person's own family, even if they came by way of a gift.
+live first_family = hall.crowd_of(welcome.own_picture).first_where(person => person.is_family)
+
 // The face in the close-up. It may have no marks yet, or none any more.
-pub var chosen = welcome.crowd.first_where(person => person.is_family)?.face else traveler
+pub var chosen = @first_family?.face else traveler
 pub live chosen_puppet = Puppet.of(welcome.picture.marks_of(@chosen))
 pub live free_spot = hall.free_spot(welcome.crowd)
 
@@ -31,7 +34,7 @@ pub live picked_part = @chosen_puppet?.parts.first_where(part => part.id == @pic
 
 // The part of the hall that the close-up shows. It stays put while it's drawn in, unless the face
 // turns out to be somewhere else, as it may after an Undo.
-var framed: Area? = none
+var framed = @first_family.map(person => frame_round(person.puppet.head))
 
 pub live closeup = {
   head = @chosen_puppet?.head

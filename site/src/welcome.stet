@@ -30,7 +30,8 @@ pub live is_link_broken = not @is_gift and not router.fragment().is_empty()
 pub live has_own = @saved.found is not none or not @saved_name.value.is_empty()
 
 pub live name = @gift?.name else @saved_name.value
-pub live picture = @gift?.picture else @saved.value
+pub live own_picture = @saved.value
+pub live picture = @gift?.picture else @own_picture
 pub live crowd = hall.crowd_of(@picture)
 pub live traveler_puppet = hall.traveler_of(@picture)
 pub live can_undo = @history.can_undo()
