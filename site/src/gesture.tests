@@ -173,6 +173,16 @@ test "only a tap on a finished face is taken for choosing it, and any other stro
   expect roles_of(tab, 5) == "head eye"
 }
 
+test "on a phone, a tap that slips by two pixels still only chooses a face" {
+  tab = open_hall()
+  tab.resize(390, 800)
+  tab.finger_down(hall_picture, 900.0, 1130.0)
+  tab.finger_move(hall_picture, 922.0, 1130.0)
+  tab.finger_up()
+  expect tab.count(css("[data-face='1'] .mark")) == 8
+  expect tab.texts(css("[role=tab][aria-selected=true]")) == ["Face 1"]
+}
+
 test "clearing the crowd leaves the traveler's face" {
   tab = open_hall()
   tab.click("Clear the crowd")
