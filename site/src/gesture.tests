@@ -183,6 +183,24 @@ test "on a phone, a tap that slips by two pixels still only chooses a face" {
   expect tab.texts(css("[role=tab][aria-selected=true]")) == ["Face 1"]
 }
 
+test "at any size, a slip of two pixels each way is a dot, and a move of twenty is a line" {
+  set_time_limit(120s)
+  tab = open_hall()
+  tab.resize(each(340, 700, 1600), 1200)
+  tab.click("Add a face")
+  paper = each(hall_picture, css("#pad"))
+  shown = (tab.attribute(paper, "viewBox") else "").words().list()[2].to_float() else panic("bad")
+  pixel = shown / tab.bounding_box(paper).width
+  for (y, across, down) in [(1000.0, 2.0, 2.0), (1150.0, 20.0, 0.0)] {
+    tab.finger_down(paper, 3640.0, y)
+    tab.finger_move(paper, 3640.0 + across * pixel, y + down * pixel)
+    tab.finger_up()
+  }
+
+  fills = [1, 2].map(it => css("[data-face='5'] .mark:nth-of-type({it})"))
+  expect fills.filter_map(it => tab.attribute(it, "fill-opacity")) == ["1", "0"]
+}
+
 test "clearing the crowd leaves the traveler's face" {
   tab = open_hall()
   tab.click("Clear the crowd")
