@@ -19,9 +19,11 @@ pub fn wet_ink_on(surface: Surface) -> List<Point> {
   if @current?.deed is some(:drawing(on, trail)) and on == surface { trail.stroke() } else { [] }
 }
 
+fn pixel_in(event: PointerEvent, shown: Area) -> F64 { shown.width() / max(event.width, 1.0) }
+
 // Where an event happened, in a picture that shows this area of the hall.
 fn place_of(event: PointerEvent, shown: Area) -> Vector {
-  scale = shown.width() / max(event.width, 1.0)
+  scale = pixel_in(event, shown)
   shown.nearest(Vector { x: shown.left + event.x * scale, y: shown.top + event.y * scale })
 }
 
@@ -49,7 +51,7 @@ pub fn press_in_hall(event: PointerEvent) {
     begin(event, :leading(x - motion.place))
     motion.lead_to(motion.place)
   } else if hall.behind_barrier.holds(place) and not welcome.is_gift {
-    begin(event, :drawing(:hall, Trail(place)))
+    begin(event, :drawing(:hall, Trail(place, pixel: pixel_in(event, hall.whole))))
   } else if place.y > hall.rail {
     begin(event, :leading(0))
     motion.lead_to(x)
@@ -64,7 +66,7 @@ pub fn press_in_closeup(event: PointerEvent) {
   if studio.is_picking {
     studio.pick_near(place)
   } else {
-    begin(event, :drawing(:closeup, Trail(place)))
+    begin(event, :drawing(:closeup, Trail(place, pixel: pixel_in(event, studio.closeup))))
   }
 }
 

@@ -11,13 +11,20 @@ const longest_step = 24.0
 
 // A trail that stays this small is a tap.
 const widest_tap = 12.0
+
+// A tap may slip by this many of the screen's pixels too, which on a phone is much further.
+const longest_slip = 3.5
+
 const dot_radius = 9.0
 const dot_points = 8
 
-pub type Trail { pub readonly points: List<Point> }
+// `pixel` is the width of one of the screen's pixels, in the hall's units.
+pub type Trail { pub readonly points: List<Point>, pixel: F64 }
   claim not @points.is_empty()
 
-pub fn Trail.new(start: Vector) -> Trail { Trail { points: [start.rounded()] } }
+pub fn Trail.new(start: Vector, pixel: F64 = 1.0) -> Trail {
+  Trail { points: [start.rounded()], pixel }
+}
 
 pub fn Trail.move_to(edit self, place: Vector) {
   // What's under the pen already stays where it is.
@@ -27,7 +34,8 @@ pub fn Trail.move_to(edit self, place: Vector) {
   from = @points[@points.size - 1].vector()
   to = place.rounded().vector()
   distance = from.distance_to(to)
-  if distance < least_step { return }
+  is_slip = @points.size == 1 and distance < longest_slip * @pixel
+  if is_slip or distance < least_step { return }
 
   steps = (distance / longest_step).ceil().to_int_clamped(low: 1)
   for step in 1..=steps {
