@@ -1,6 +1,8 @@
 import test_tabs { becomes_true, css, wait }
+import ./drawing { Drawing }
 import ./geometry { Area }
-import ./page_helpers { hall_picture, lead_to, line, open_hall, progress, smile_of }
+import ./helpers { draw, plain_face }
+import ./page_helpers { hall_picture, lead_to, line, open_hall, open_saved, progress, smile_of }
 import ./sample
 
 with test_tabs
@@ -104,4 +106,17 @@ test "the arrow keys walk the traveler, who can't leave the hall" {
   for key in ["end", "right"] { tab.press(key) }
   wait(1s)
   expect progress(tab) == "100"
+}
+
+test "a child's raised arm doesn't hide the parent's smile" {
+  var picture = Drawing()
+  draw(edit picture, plain_face(2000.0, 800.0, 240.0) + plain_face(2390.0, 800.0, 90.0))
+  picture.apply(:set_family(2, true))
+  tab = open_saved(picture)
+  lead_to(tab, 3600.0)
+
+  // What comes later in an SVG is painted on top.
+  mouth = tab.bounding_box(css("[data-face='1'] [data-role=mouth]"))
+  expect tab.bounding_boxes(css(".arm")).any(arm => arm.overlaps(mouth))
+  expect not tab.bounding_boxes(css("[data-face='1'] ~ * .arm")).any(arm => arm.overlaps(mouth))
 }
