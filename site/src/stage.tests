@@ -120,3 +120,11 @@ test "a child's raised arm doesn't hide the parent's smile" {
   expect tab.bounding_boxes(css(".arm")).any(arm => arm.overlaps(mouth))
   expect not tab.bounding_boxes(css("[data-face='1'] ~ * .arm")).any(arm => arm.overlaps(mouth))
 }
+
+test "wherever people stand, no coat, arm or hand is painted over a face in the crowd" {
+  var picture = sample.first_drawing()
+  draw(edit picture, plain_face(2000.0, each(500.0, 950.0, 1400.0), 90.0))
+  tab = open_saved(picture)
+  expect tab.count(css(".greeter")) == 5 and tab.count(css(".arm")) == 10
+  expect tab.count(css(".greeter ~ :not(.traveler) :is(.collar, .arm, .hand)")) == 0
+}
