@@ -4,7 +4,7 @@ import ./face { WetInk }
 import ./gesture
 import ./hall
 import ./motion
-import ./people { Greeter, Traveler }
+import ./people { Body, Greeter, Traveler }
 import ./pose
 import ./scenery
 import ./signs
@@ -41,6 +41,10 @@ pub view Stage() {
     <signs.Board/>
     if @invited is some(spot) { <signs.Invitation spot={spot}/> }
     <scenery.Doors is_open={motion.is_out}/>
+    // The bodies all go first, so that nobody's arm hides a neighbor's smile.
+    for person in @back_to_front {
+      <Body person={person} pose={motion.pose_of(person.face)}/>
+    }
     for person in @back_to_front {
       <Greeter person={person} pose={motion.pose_of(person.face)}/>
     }

@@ -118,7 +118,8 @@ test "a child's raised arm doesn't hide the parent's smile" {
   // What comes later in an SVG is painted on top.
   mouth = tab.bounding_box(css("[data-face='1'] [data-role=mouth]"))
   expect tab.bounding_boxes(css(".arm")).any(arm => arm.overlaps(mouth))
-  expect not tab.bounding_boxes(css("[data-face='1'] ~ * .arm")).any(arm => arm.overlaps(mouth))
+  on_top = css("[data-face='1'] ~ * .arm")
+  expect tab.count(on_top) == 0 or not tab.bounding_boxes(on_top).any(arm => arm.overlaps(mouth))
 }
 
 test "wherever people stand, no coat, arm or hand is painted over a face in the crowd" {
