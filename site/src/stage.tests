@@ -1,5 +1,6 @@
 import test_tabs { becomes_true, css, wait }
 import ./drawing { Drawing }
+import ./figures { oval }
 import ./geometry { Area }
 import ./helpers { draw, plain_face }
 import ./page_helpers { hall_picture, lead_to, line, open_hall, open_saved, progress, smile_of }
@@ -128,4 +129,13 @@ test "wherever people stand, no coat, arm or hand is painted over a face in the 
   tab = open_saved(picture)
   expect tab.count(css(".greeter")) == 5 and tab.count(css(".arm")) == 10
   expect tab.count(css(".greeter ~ :not(.traveler) :is(.collar, .arm, .hand)")) == 0
+}
+
+test "a loop round a couple doesn't hide them behind its paper" {
+  var picture = Drawing()
+  draw(edit picture, plain_face(1700.0, 800.0, 240.0) + plain_face(2300.0, 800.0, 240.0))
+  draw(edit picture, [oval(2000.0, 850.0, 1900.0, 1400.0)])
+  tab = open_saved(picture)
+  expect tab.count(css("[data-face='3'] polygon.paper")) == 1
+  expect tab.count(css("[data-face='3'] ~ .greeter")) == 2
 }
