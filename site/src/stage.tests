@@ -2,8 +2,9 @@ import test_tabs { becomes_true, css, wait }
 import ./drawing { Drawing }
 import ./figures { oval }
 import ./geometry { Area }
-import ./helpers { draw, plain_face }
+import ./helpers { circle, draw, plain_face }
 import ./page_helpers { hall_picture, lead_to, line, open_hall, open_saved, progress, smile_of }
+import ./pen
 import ./sample
 
 with test_tabs
@@ -138,4 +139,23 @@ test "a loop round a couple doesn't hide them behind its paper" {
   tab = open_saved(picture)
   expect tab.count(css("[data-face='3'] polygon.paper")) == 1
   expect tab.count(css("[data-face='3'] ~ .greeter")) == 2
+}
+
+type Heads = List<(i8, i8, u8)> where it.size <= 5
+
+test "no head is wholly behind another" (heads: Heads) {
+  var picture = Drawing()
+  for (x, y, size) in [(i8(0), i8(0), u8(0))] + heads {
+    ring = circle(2000.0 + 2.0 * F64(x), 800.0 + 2.0 * F64(y), 110.0 + 2.0 * F64(size))
+    picture.apply(:draw(picture.unused_face(), pen.stroke_through(ring), :black))
+  }
+
+  tab = open_saved(picture)
+  for under in picture.marks {
+    for over in picture.marks {
+      if tab.count(css("[data-face='{under.face}'] ~ [data-face='{over.face}']")) == 0 { continue }
+      (small, large) = (Area.around(under.stroke), Area.around(over.stroke))
+      expect large == small or large.joined(small) != large
+    }
+  }
 }
