@@ -110,6 +110,19 @@ spec fn leaves_out(puppet: Puppet, mark: Mark) -> Bool {
 
 pub fn Person.x(self) -> Int { @puppet.head.center().rounded().x }
 
+// Whoever is lower is nearer. But a loop that goes round people is behind them, or it would hide
+// them.
+pub fn back_to_front(crowd: [Person]) -> List<Person> {
+  crowd.sorted_by(person => {
+    head = person.puppet.head
+    (-crowd.count(other => goes_round(head, other.puppet.head)), head.center().rounded().y)
+  })
+}
+
+fn goes_round(head: Area, other: Area) -> Bool {
+  head.holds(other.center()) and head.width() * head.height() > other.width() * other.height()
+}
+
 pub fn free_spot(crowd: [Person]) -> Vector? { first_gap(front_row + back_row, crowd) }
 pub fn gap_in_front(crowd: [Person]) -> Vector? { first_gap(front_row, crowd) }
 

@@ -15,8 +15,7 @@ import ./welcome
 const pace = 200
 
 pub view Stage() {
-  // Whoever is lower is nearer, and is drawn over the others.
-  live back_to_front = welcome.crowd.sorted_by(person => person.puppet.head.center().rounded().y)
+  live back_to_front = hall.back_to_front(welcome.crowd)
   live heart_places = hall.heart_places(welcome.crowd)
 
   // A gap in the front row asks to be filled, until the traveler comes out.
