@@ -39,6 +39,20 @@ test "the page doodles faces until the row is full" {
   expect tab.count(css(".greeter")) == 7 and tab.is_enabled("Add a face")
 }
 
+test "the keyboard can find out that the row is full" {
+  tab = open_hall()
+  for _ in 0..4 {
+    tab.click("Add a face")
+    tab.click("Doodle one for me")
+  }
+
+  tab.press_in(chosen_tab, "tab")
+  wait(1s)
+  expect tab.is_focused("Add a face") and tab.is_visible("The row is full")
+  tab.press("enter")
+  expect tab.count(role(:tab)) == 9
+}
+
 test "a tap on a finished face chooses it, and a second tap draws on it" {
   tab = open_hall()
   marks = css("[data-face='1'] .mark")
