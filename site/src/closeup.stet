@@ -35,7 +35,7 @@ pub view Closeup() {
         class="icon"
         aria-label="Add a face"
         data-tip={if studio.free_spot is none { "The row is full" } else { "Add a face" }}
-        disabled={studio.free_spot is none}
+        aria-disabled={studio.free_spot is none}
         on.click={studio.begin_face()}
       >
         <Icon name={icons.plus}/>
