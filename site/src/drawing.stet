@@ -52,7 +52,8 @@ pub type Edit =
   | hand_over(id: Int, to: Int)
   | set_family(face: Int, is_family: Bool)
 
-// Other files can only change a drawing through `apply`, so its claims cover every change.
+// Other files can only change a drawing through `apply` and `apply_all`, so their claims cover
+// every change.
 pub type Drawing {
   pub readonly marks: List<Mark> = [],
   pub readonly family: List<Int> = [],
@@ -199,12 +200,7 @@ pub fn Drawing.is_safe_to_apply(self, change: Edit, seen: Drawing) -> Bool {
 
   // A mark that hasn't been seen is never erased, corrected or moved.
   claim if result {
-    every mark in @marks {
-      seen.shows(mark)
-        or (not erases(change, mark)
-          and correction_after(change, mark) == mark.correction
-          and face_after(change, mark) == mark.face)
-    }
+    every mark in @marks { seen.shows(mark) or not touches(change, mark) }
   }
 
   match change {
@@ -233,6 +229,11 @@ pub spec fn is_move(change: Edit) -> Bool { change is :merge(_, _) | :hand_over(
 pub fn Drawing.apply_all(edit self, edits: [Edit]) {
   claim if only_draws_and_moves(edits) { has_grown(old self, self, edits) }
 
+  // Whatever the edits are, a mark that none of them is about stays just as it is, and nobody gets
+  // a heart but by a tap or a merge.
+  claim every mark in old @marks { is_touched(mark, edits) or @marks.has(mark) }
+  claim every face in @family { (old @family).has(face) or may_give_heart(face, edits) }
+
   // A mark that no edit moves stays with its face.
   claim if only_draws_and_moves(edits) {
     every i, mark in old @marks { is_moved(mark, edits) or @marks[i] == mark }
@@ -242,6 +243,22 @@ pub fn Drawing.apply_all(edit self, edits: [Edit]) {
     invariant if only_draws_and_moves(edits) { has_grown(old self, self, edits[..at]) }
 
     @apply(change)
+  }
+}
+
+spec fn touches(change: Edit, mark: Mark) -> Bool {
+  erases(change, mark)
+    or correction_after(change, mark) != mark.correction
+    or face_after(change, mark) != mark.face
+}
+
+spec fn is_touched(mark: Mark, edits: [Edit]) -> Bool {
+  any change in edits { touches(change, mark) }
+}
+
+spec fn may_give_heart(face: Int, edits: [Edit]) -> Bool {
+  any change in edits {
+    change == :set_family(face, true) or (change is :merge(_, into) and into == face)
   }
 }
 
