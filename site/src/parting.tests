@@ -141,7 +141,7 @@ test "a loop round two of the first crowd leaves them their faces" {
 }
 
 // A loop across the top of a head may still take hair or a brow, if they look like a face in it.
-test "no loop takes a finished person's face, and one round a couple takes nothing" (seed: u32) {
+fn expect_loops_to_spare_faces(seed: u32) {
   var rng = random.new(seed), picture = Drawing()
   for i, spot in hall.front_row[..3] {
     sample.add_doodle(edit picture, i + 1, doodles.random_looks(Int(seed) + i), spot, seed)
@@ -162,6 +162,15 @@ test "no loop takes a finished person's face, and one round a couple takes nothi
       expect lost.filter(role => is_round_couple or role is not :extra | :brow) == []
     }
   }
+}
+
+test "no loop takes a finished person's face, and one round a couple takes nothing" (seed: u32) {
+  expect_loops_to_spare_faces(seed)
+}
+
+// A long search found these.
+test "a long thin loop across a row of faces takes no eye or mouth" {
+  expect_loops_to_spare_faces(each(1195025619, 7839, 11417, 49018))
 }
 
 test "a loop that goes round one person, off center, leaves them their face" {
