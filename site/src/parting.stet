@@ -145,16 +145,17 @@ fn has_face_without_outline(own: [Piece], ring: Piece) -> Bool {
 // The pieces in a ring, apart from those that another head has more right to.
 fn held_by(ring: Piece, pieces: [Piece], heads: [Outline]) -> List<Piece> {
   pieces.filter(it => {
-    ring.outline.encloses(it.outline) and not heads.any(head => keeps(head, it, from: ring.outline))
+    ring.outline.encloses(it.outline) and not heads.any(head => keeps(head, it, ring))
   })
 }
 
-// A head that a loop goes round keeps all that's in it. Where the two only overlap, a piece belongs
-// to the one that it's further into.
-fn keeps(head: Outline, piece: Piece, from: Outline) -> Bool {
+// A head keeps all that's in it from a ring that goes round it, or that's too thin to be a head.
+// Where two heads only overlap, a piece belongs to the one that it's further into.
+fn keeps(head: Outline, piece: Piece, ring: Piece) -> Bool {
   if not head.holds(piece.outline.middle()) { return false }
-  if not head.is_apart_from(from) { return from.holds(head.middle()) }
-  head.remoteness(piece.outline) < from.remoteness(piece.outline)
+  if ring.outline.holds(head.middle()) or not ring.shape.is_stout() { return true }
+  if head.holds(ring.outline.middle()) { return false }
+  head.remoteness(piece.outline) < ring.outline.remoteness(piece.outline)
 }
 
 fn progress(ring: Piece, inside: [Piece]) -> Progress {
