@@ -144,6 +144,10 @@ fn has_face_without_outline(own: [Piece], ring: Piece) -> Bool {
 
 // The pieces in a ring, apart from those that another head has more right to.
 fn held_by(ring: Piece, pieces: [Piece], heads: [Outline]) -> List<Piece> {
+  claim every piece in result {
+    every id in piece.shape.mark_ids { has_id(pieces, id) }
+  }
+
   pieces.filter(it => {
     ring.outline.encloses(it.outline) and not heads.any(head => keeps(head, it, ring))
   })
