@@ -1,9 +1,11 @@
 // Faces that are drawn close together, as the page shows them.
 import test_tabs { BrowserTab, css, wait }
-import ./figures { Figure, dot }
+import ./figures { dot }
 import ./geometry { Point }
 import ./helpers { circle, plain_face }
-import ./page_helpers { hall_picture, lead_to, line, open_hall, roles_of, scribble, smile_of }
+import ./page_helpers {
+  draw_in_hall, hall_with, lead_to, line, mark_at, open_hall, people, scribble, smile_of,
+}
 
 with test_tabs
 
@@ -11,26 +13,8 @@ const parent = plain_face(2000.0, 800.0, 240.0)
 const child = plain_face(2390.0, 800.0, 90.0)
 const plain = "head eye eye mouth"
 
-fn draw(tab: BrowserTab, drawn: [Figure]) {
-  for figure in drawn { scribble(tab, hall_picture, figure) }
-}
-
-fn hall_with(drawn: [Figure]) -> BrowserTab {
-  tab = open_hall()
-  tab.click("Clear the crowd")
-  draw(tab, drawn)
-  tab
-}
-
-// Everyone's roles, in the order in which they became people.
-fn people(tab: BrowserTab) -> List<Text> {
-  List.filled_by(tab.count(css(".greeter")), i => roles_of(tab, i + 1))
-}
-
-fn mark(face: Int, number: Int) -> Text { "[data-face='{face}'] .mark:nth-of-type({number})" }
-
 fn lines_of(tab: BrowserTab, face: Int) -> List<List<Point>> {
-  List.filled_by(tab.count(css("[data-face='{face}'] .mark")), i => line(tab, mark(face, i + 1)))
+  List.filled_by(tab.count(css("[data-face='{face}'] .mark")), i => line(tab, mark_at(face, i + 1)))
 }
 
 test "a child beside a parent is a person, with a heart of their own" {
@@ -44,7 +28,7 @@ test "a baby at the shoulder starts as a stranger, and the parent is still famil
   set_time_limit(120s)
   tab = hall_with(parent)
   tab.click("Face 1 is family")
-  draw(tab, plain_face(2300.0, 1100.0, 120.0))
+  draw_in_hall(tab, plain_face(2300.0, 1100.0, 120.0))
   expect people(tab) == [plain, plain]
 
   // Their smiles were drawn 48 and 24 deep, and fill with color as they open.
@@ -74,7 +58,7 @@ test "one Undo takes back the stroke that made a person, and Redo, a reload and 
   (before, drawn) = (people(tab), lines_of(tab, 1))
   expect drawn.size == 7
 
-  draw(tab, child[3..])
+  draw_in_hall(tab, child[3..])
   after = lines_of(tab, 1) + lines_of(tab, 2)
   expect after.size == 8 and after[..7] == drawn
   tab.click("Undo")
@@ -96,10 +80,10 @@ test "marks that go to a child keep their ink and the roles that they were given
   set_time_limit(120s)
   tab = hall_with(parent)
   tab.click("Red ink")
-  draw(tab, child[..3])
+  draw_in_hall(tab, child[..3])
   tab.click(css(".chip:nth-of-type(6)"))
   tab.click(css(".role", text: "Eye"))
-  draw(tab, child[3..])
+  draw_in_hall(tab, child[3..])
   expect people(tab) == [plain, plain]
   expect tab.count(css("[data-face='2'] .mark[stroke='#cf3a4a']")) == 4
   expect tab.is_visible("Mark 2: Eye, set by you") and tab.is_visible("Mark 3: Eye")
@@ -111,7 +95,7 @@ test "a loop that's been set to Extra stays, even with a face in it" {
   tab = hall_with(parent + bun[..1])
   tab.click("Mark 5: Extra")
   tab.click(css(".role", text: "Extra"))
-  draw(tab, bun[1..])
+  draw_in_hall(tab, bun[1..])
   expect people(tab) == [plain + " extra".repeat(4)]
 }
 
@@ -127,6 +111,6 @@ test "a face that's drawn in the close-up stays there, whatever is then drawn in
   set_time_limit(120s)
   tab = hall_with(parent)
   for figure in plain_face(2290.0, 1050.0, 80.0) { scribble(tab, css("#pad"), figure) }
-  draw(tab, [dot(2290.0, 1055.0), circle(1720.0, 800.0, 55.0)])
+  draw_in_hall(tab, [dot(2290.0, 1055.0), circle(1720.0, 800.0, 55.0)])
   expect people(tab) == [plain + " extra".repeat(6)]
 }

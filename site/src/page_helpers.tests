@@ -66,12 +66,27 @@ pub fn lead_to(tab: BrowserTab, x: F64) {
   wait(2s)
 }
 
-// Draws a figure with the pointer. Every third place is enough, and is quicker.
+// Draws a figure with the pointer. Every third place of a curve is enough, and is quicker.
 pub fn scribble(tab: BrowserTab, picture: Str, figure: Figure) {
   tab.point_at(picture, figure[0].x, figure[0].y)
   tab.pointer_down()
-  for i in 3..figure.size by 3 { tab.point_at(picture, figure[i].x, figure[i].y) }
+  for i in 1..figure.size {
+    if figure.size < 10 or i % 3 == 0 { tab.point_at(picture, figure[i].x, figure[i].y) }
+  }
+
   tab.pointer_up()
+}
+
+pub fn draw_in_hall(tab: BrowserTab, drawn: [Figure]) {
+  for figure in drawn { scribble(tab, hall_picture, figure) }
+}
+
+// Opens the page, clears the crowd and draws these figures.
+pub fn hall_with(drawn: [Figure]) -> BrowserTab {
+  tab = open_hall()
+  tab.click("Clear the crowd")
+  draw_in_hall(tab, drawn)
+  tab
 }
 
 // Draws a head, two dots and a flat mouth.
@@ -91,3 +106,11 @@ pub fn roles_of(tab: BrowserTab, face: Int) -> Text {
     })
     .join(" ")
 }
+
+// Everyone's roles, in the order in which they became people.
+pub fn people(tab: BrowserTab) -> List<Text> {
+  List.filled_by(tab.count(css(".greeter")), i => roles_of(tab, i + 1))
+}
+
+// A selector for one of a face's marks in the hall, counting from 1.
+pub fn mark_at(face: Int, number: Int) -> Text { "[data-face='{face}'] .mark:nth-of-type({number})" }
