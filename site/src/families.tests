@@ -4,7 +4,7 @@ import ./figures { dot }
 import ./geometry { Point }
 import ./helpers { circle, plain_face }
 import ./page_helpers {
-  draw_in_hall, hall_with, lead_to, line, mark_at, open_hall, people, scribble, smile_of,
+  draw_in_hall, hall_with, lead_to, line, mark_at, open_link_from, people, scribble, smile_of,
 }
 
 with test_tabs
@@ -68,8 +68,7 @@ test "one Undo takes back the stroke that made a person, and Redo, a reload and 
   tab.reload()
   expect people(tab) == [plain, plain]
 
-  tab.click("Copy a link to send")
-  gift = open_hall("/#{(tab.copied() else "").cut('#').1 else ""}")
+  gift = open_link_from(tab)
   gift.click("Hold still")
   wait(2s)
   expect gift.is_visible("Go to my own") and people(gift) == [plain, plain]

@@ -22,6 +22,12 @@ pub fn open_saved(picture: Drawing) -> BrowserTab {
   tab
 }
 
+// Copies the tab's link, and opens it in another.
+pub fn open_link_from(tab: BrowserTab) -> BrowserTab {
+  tab.click("Copy a link to send")
+  open_hall("/#{(tab.copied() else "").cut('#').1 else ""}")
+}
+
 // The points of the one line that a selector finds, as the page shows them now.
 pub fn line(tab: BrowserTab, selector: Str) -> List<Point> {
   text = tab.attribute(css(selector), "points") else panic("A line has points.")
@@ -114,3 +120,9 @@ pub fn people(tab: BrowserTab) -> List<Text> {
 
 // A selector for one of a face's marks in the hall, counting from 1.
 pub fn mark_at(face: Int, number: Int) -> Text { "[data-face='{face}'] .mark:nth-of-type({number})" }
+
+// Gives a role to one of the marks in the close-up, counting from 1.
+pub fn set_role(tab: BrowserTab, number: Int, label: Str) {
+  tab.click(css(".chip:nth-of-type({number})"))
+  tab.click(css(".role", text: label))
+}

@@ -98,6 +98,23 @@ test "a loop that's been set to any role but Head stays, even with a face in it"
   expect picture.marks.all(mark => mark.face == 1)
 }
 
+// Draws the parent and all of the child but their smile, corrects one mark, and draws the smile.
+fn faces_after_correcting(marks: [Figure], id: Int, role: Role) -> List<Int> {
+  var picture = Drawing()
+  draw(edit picture, parent + beside[..3] + marks)
+  picture.apply(:correct(id, role))
+  draw(edit picture, beside[3..])
+  picture.marks[4..].map(mark => mark.face)
+}
+
+test "a third eye that's been set to Eye doesn't keep a child from becoming a person" {
+  expect faces_after_correcting([dot(2390.0, 740.0)], 8, :eye) == [2, 2, 2, 2, 2]
+}
+
+test "a dot that's been set to Mouth isn't one of a loop's two eyes" {
+  expect faces_after_correcting([], 6, :mouth) == [1, 1, 1, 1]
+}
+
 test "a face whose middle is inside a head stays, though that head has a bun as large" {
   bun = circle(2000.0, 470.0, 110.0)
   expect faces(parent + [bun] + plain_face(2150.0, 950.0, 90.0)).all(face => face == 1)
