@@ -119,7 +119,9 @@ pub fn people(tab: BrowserTab) -> List<Text> {
 }
 
 // A selector for one of a face's marks in the hall, counting from 1.
-pub fn mark_at(face: Int, number: Int) -> Text { "[data-face='{face}'] .mark:nth-of-type({number})" }
+pub fn mark_at(face: Int, number: Int) -> Text {
+  "[data-face='{face}'] .mark:nth-of-type({number})"
+}
 
 // Gives a role to one of the marks in the close-up, counting from 1.
 pub fn set_role(tab: BrowserTab, number: Int, label: Str) {

@@ -2,11 +2,13 @@
 import math { pi, tau }
 import ./drawing { Mark, Role }
 import ./geometry { Area, Point }
+import ./outlines { Outline }
 
 // One mark, or two that meet at both ends, as the lids of an eye or the halves of a head do.
 pub data Shape {
   mark_ids: List<Int>,
   area: Area,
+  outline: Outline,
   // How far it goes round its own middle, where 1 is once.
   turns: F64,
   is_closed: Bool,
@@ -36,11 +38,12 @@ pub fn shapes_of(marks: [Mark]) -> List<Shape> {
 pub fn Shape.of(points: [Point], mark_ids: [Int] = [], correction: Role? = none) -> Shape {
   require not points.is_empty()
 
-  area = Area.around(points)
+  outline = Outline.of([points])
+  area = outline.area
   turns = turns_of(points, area)
   gap = distance(points[0], points[points.size - 1])
   is_closed = turns > 0.9 or (turns > 0.75 and gap < 0.6 * area.span())
-  Shape { mark_ids, area, turns, is_closed, correction }
+  Shape { mark_ids, area, outline, turns, is_closed, correction }
 }
 
 // Whether it's neither much wider than it's tall, nor much taller than it's wide.
