@@ -30,6 +30,9 @@ pub fn roles_of(shapes: [Shape]) -> List<Role> {
   roles
 }
 
+// A mark that's set to Eye or Mouth may be a part that was missed, so it adds to the guess.
+pub fn only_adds(correction: Role?) -> Bool { correction is some(:eye | :mouth) }
+
 pub type Progress = bare | two_eyes | whole
 
 // How much of a face these shapes would make in this head. A whole one has two eyes and a mouth.

@@ -2,6 +2,7 @@
 import ./drawing { Mark, Role }
 import ./geometry { Area }
 import ./guess
+import ./outlines { Outline }
 import ./shape { shapes_of }
 
 pub data ReadMark { mark: Mark, role: Role }
@@ -16,6 +17,49 @@ pub fn read_face(marks: [Mark]) -> List<ReadMark> {
 
   guesses = guesses_by_id(marks)
   marks.map(mark => ReadMark { mark, role: mark.correction else guesses.get(mark.id) else :extra })
+}
+
+// Setting marks to Eye or Mouth takes no role from the others, except that a rim may cease to be
+// an eye.
+pub proof fn eye_and_mouth_only_add(marks: [Mark]) {
+  claim if read_face(marks) returns face and read_face(unsteered(marks)) returns plain {
+    every i, mark in marks {
+      is_rim = plain[i].role == :eye and rims_in(marks).has(mark.id)
+      mark.correction is not none
+        or plain[i].role == :extra
+        or is_rim
+        or face[i].role == plain[i].role
+    }
+  }
+}
+
+// The marks as they'd be if none were set to Eye or Mouth.
+fn unsteered(marks: [Mark]) -> List<Mark> {
+  claim result.size == marks.size
+  claim every i, mark in marks {
+    result[i]
+      == if mark.correction == :eye or mark.correction == :mouth {
+        Mark { ..mark, correction: none }
+      } else {
+        mark
+      }
+  }
+
+  marks.map(mark => if guess.only_adds(mark.correction) {
+    Mark { ..mark, correction: none }
+  } else {
+    mark
+  })
+}
+
+// The ids of the loops that go round a mark that's set to Eye, as the rims of glasses do.
+fn rims_in(marks: [Mark]) -> Set<Int> {
+  eyes = marks.filter(mark => mark.correction == :eye).map(mark => Outline.of([mark.stroke]))
+  rims = shapes_of(unsteered(marks)).filter(shape => {
+    shape.is_closed and eyes.any(eye => shape.outline.encloses(eye))
+  })
+
+  Set.of(rims.flat_map(shape => shape.mark_ids))
 }
 
 fn guesses_by_id(marks: [Mark]) -> Map<Int, Role> {

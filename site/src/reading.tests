@@ -1,3 +1,4 @@
+import ./doodles { Looks, doodle }
 import ./figures { Figure, arc, bow, dot, lines, oval }
 import ./geometry { Vector }
 import ./helpers { marks_from }
@@ -129,6 +130,50 @@ test "naming one eye finds its partner" {
   var marks = marks_from([outline] + dots + brows)
   marks[3].correction = :eye
   expect names(read_face(marks)) == "head extra extra eye eye"
+}
+
+// Each is a kind of mark, its place and its size.
+type Additions = List<(u8, i8, i8, u8)> where it.size <= 6
+
+fn addition(kind: u8, x: F64, y: F64, size: F64) -> Figure {
+  match kind % 4 {
+    0 => dot(x, y)
+    1 => oval(x, y, size, size)
+    2 => bow(x, y, size, 0.3 * size)
+    else => lines([(x, y), (x + 0.3 * size, y - 0.4 * size)])
+  }
+}
+
+// Whether an eye's marks may make a loop round this one. Two lids do so between them.
+fn may_go_round(eye: Mark, mark: Mark) -> Bool {
+  Area.around(eye.stroke).squared().holds(Area.around(mark.stroke).center())
+}
+
+test "no marks that are set to Eye or Mouth take a role from another, in any face" (
+  looks: Looks,
+  additions: Additions,
+  corrections: List<(u8, Bool)>,
+) {
+  var marks = marks_from(
+    doodle(looks, Vector {}, 1).map(line => line.stroke.map(point => point.vector()))
+      + additions.map(((kind, x, y, size)) => addition(kind, 2.0 * F64(x), 2.0 * F64(y), F64(size)))
+  )
+
+  before = read_face(marks)
+  for (at, is_eye) in corrections {
+    marks[(marks.size - 1 - Int(at)).floor_mod(marks.size)].correction = if is_eye {
+      :eye
+    } else {
+      :mouth
+    }
+  }
+
+  for i, it in read_face(marks) {
+    if it.mark.correction is not none or before[i].role == :extra { continue }
+    is_rim = before[i].role == :eye
+      and marks.any(mark => mark.correction == :eye and may_go_round(it.mark, mark))
+    expect it.role == before[i].role or is_rim
+  }
 }
 
 // Work that grows with the cube of the marks would run past the limit on a test.
