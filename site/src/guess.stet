@@ -37,14 +37,26 @@ pub type Progress = bare | two_eyes | whole
 
 // How much of a face these shapes would make in this head. A whole one has two eyes and a mouth.
 pub fn progress_in(head: Area, inside: [Shape]) -> Progress {
-  var roles = List.filled(inside.size, Role.extra)
-  features = List.filled_by(inside.size, at => Feature.of(at, inside[at], head))
-  if assign_features(features, edit roles) < 2 { return :bare }
-  if roles.has(:mouth) { :whole } else { :two_eyes }
+  var has_eyes = false, has_mouth = false
+  for shapes in with_and_without_steering(inside) {
+    var roles = List.filled(shapes.size, Role.extra)
+    features = List.filled_by(shapes.size, at => Feature.of(at, shapes[at], head))
+    (eyes, mouth) = assign_features(features, edit roles)
+    if eyes.count(it => inside[it.at].may_be(:eye)) >= 2 { has_eyes = true }
+    if mouth.any(it => inside[it.at].may_be(:mouth)) { has_mouth = true }
+  }
+
+  if not has_eyes { :bare } else if has_mouth { :whole } else { :two_eyes }
 }
 
-// Returns the number of eyes, each of which may be several shapes.
-fn assign_features(take free: List<Feature>, edit roles: List<Role>) -> Size {
+// The shapes as they are, and as they'd be if none were set to Eye or Mouth, if that's different.
+fn with_and_without_steering(shapes: [Shape]) -> List<List<Shape>> {
+  if not shapes.any(it => only_adds(it.correction)) { return [shapes] }
+  [shapes, shapes.map(it => if only_adds(it.correction) { Shape { ..it, correction: none } } else { it })]
+}
+
+// Returns one shape for each eye, and all those of the mouth.
+fn assign_features(take free: List<Feature>, edit roles: List<Role>) -> (List<Feature>, List<Feature>) {
   // Each role is picked from what the earlier ones have left.
   eyes = find_eyes(free)
   assign(eyes, :eye, edit free, edit roles)
@@ -54,7 +66,7 @@ fn assign_features(take free: List<Feature>, edit roles: List<Role>) -> Size {
   mouth = find_mouth(free, eyes)
   assign(mouth, :mouth, edit free, edit roles)
   assign(free.filter(it => is_nose(it, eyes, mouth)), :nose, edit free, edit roles)
-  eyes.size
+  (eyes, mouth)
 }
 
 pub fn imagined_head(features: Area) -> Area {

@@ -15,8 +15,17 @@ pub fn read_face(marks: [Mark]) -> List<ReadMark> {
     if marks[i].correction is some(role) { result[i].role == role }
   }
 
-  guesses = guesses_by_id(marks)
-  marks.map(mark => ReadMark { mark, role: mark.correction else guesses.get(mark.id) else :extra })
+  // A mark that's set to Eye or Mouth only steers the guess for the extras, and for its rim.
+  plain = guesses_by_id(unsteered(marks))
+  is_steered = marks.any(mark => guess.only_adds(mark.correction))
+  steered = if is_steered { guesses_by_id(marks) } else { Map<Int, Role>() }
+  rims = rims_in(marks)
+  marks.map(mark => {
+    first = plain.get(mark.id) else :extra
+    is_open = first == :extra or (first == :eye and rims.has(mark.id))
+    guessed = if is_open { steered.get(mark.id) else :extra } else { first }
+    ReadMark { mark, role: mark.correction else guessed }
+  })
 }
 
 // Setting marks to Eye or Mouth takes no role from the others, except that a rim may cease to be
@@ -55,6 +64,8 @@ fn unsteered(marks: [Mark]) -> List<Mark> {
 // The ids of the loops that go round a mark that's set to Eye, as the rims of glasses do.
 fn rims_in(marks: [Mark]) -> Set<Int> {
   eyes = marks.filter(mark => mark.correction == :eye).map(mark => Outline.of([mark.stroke]))
+  if eyes.is_empty() { return Set() }
+
   rims = shapes_of(unsteered(marks)).filter(shape => {
     shape.is_closed and eyes.any(eye => shape.outline.encloses(eye))
   })

@@ -126,10 +126,38 @@ test "a corrected mark gives up its role to the next likeliest" {
   expect names(read_face(marks)) == "head eye eye extra mouth"
 }
 
-test "naming one eye finds its partner" {
+test "naming one eye finds its partner, if that was an extra" {
+  shut = [bow(-75.0, 60.0, 60.0, 10.0), bow(75.0, 60.0, 60.0, 10.0)]
+  var marks = marks_from([outline] + dots + shut + [smile])
+  expect names(read_face(marks)) == "head eye eye extra extra mouth"
+  marks[3].correction = :eye
+  expect names(read_face(marks)) == "head eye eye eye eye mouth"
+}
+
+test "a brow that's set to Eye leaves the eyes and the other brow as they were" {
   var marks = marks_from([outline] + dots + brows)
   marks[3].correction = :eye
-  expect names(read_face(marks)) == "head extra extra eye eye"
+  expect names(read_face(marks)) == "head eye eye eye brow"
+}
+
+test "a rim may be drawn in two halves, and each is mended by itself" {
+  rims = [-75.0, 75.0].flat_map(x => {
+    [arc(x, -40.0, 120.0, 120.0, 0.0, 0.5), arc(x, -40.0, 120.0, 120.0, 0.5, 1.0)]
+  })
+
+  var marks = marks_from([outline] + dots + rims + [smile])
+  marks[1].correction = :eye
+  expect names(read_face(marks)) == "head eye pupil extra extra eye eye mouth"
+  marks[2].correction = :eye
+  expect names(read_face(marks)) == "head eye eye extra extra extra extra mouth"
+}
+
+test "a ring is no rim to a lash that's only in the box round it" {
+  rings = [oval(-85.0, -40.0, 160.0, 160.0), oval(85.0, -40.0, 160.0, 160.0)]
+  lashes = [-1.0, 1.0].map(side => lines([(side * 142.0, -97.0), (side * 156.0, -111.0)]))
+  var marks = marks_from([outline] + rings + lashes + [smile])
+  for at in [3, 4] { marks[at].correction = :eye }
+  expect names(read_face(marks)) == "head eye eye eye eye mouth"
 }
 
 // Each is a kind of mark, its place and its size.
