@@ -1,0 +1,56 @@
+// Which loop is the head, as the page shows it.
+import test_tabs { css }
+import ./figures { bow, dot, lines }
+import ./helpers { circle, plain_face }
+import ./page_helpers { hall_with, lead_to, line, mark_at, open_hall, people, smile_of }
+
+with test_tabs
+
+const child = plain_face(2000.0, 800.0, 90.0)
+const brim = lines([(1800.0, 710.0), (2200.0, 710.0)])
+
+test "a child with a wide brim smiles, and their head's outline doesn't bend" {
+  set_time_limit(120s)
+  tab = hall_with(child + [brim])
+  expect people(tab) == ["head eye eye mouth extra"]
+
+  // The smile was drawn 18 deep.
+  outline = line(tab, mark_at(1, 1))
+  tab.click("Face 1 is family")
+  lead_to(tab, 2000.0)
+  expect tab.attribute(css(mark_at(1, 4)), "fill-opacity") == "1" and smile_of(tab, 1) > 22
+  expect line(tab, mark_at(1, 1)) == outline
+}
+
+test "the brim may be drawn first" {
+  set_time_limit(120s)
+  expect people(hall_with([brim] + child)) == ["extra head eye eye mouth"]
+}
+
+test "a child's closed hat isn't their head" {
+  set_time_limit(120s)
+  hat = lines([(1800.0, 710.0), (1900.0, 480.0), (2100.0, 480.0), (2200.0, 710.0), (1800.0, 710.0)])
+  expect people(hall_with(child + [hat])) == ["head eye eye mouth extra"]
+}
+
+// The same child and hat, as family, from when the hat was read as the head.
+const old_link = "g98wNFZf4UJKT0EBpQRGL1U-t2YBnUVibGFja0ABWFTQD8YFDgEPBA0FDAgLCgkLBw0GDQIPAQ5-D3wO"
+  + "eg13DHYKdAlzBnIFcgJyAHF9cnt0eXR3dnZ4dHpyfHJ_cgFxA3IGcwdzCnULdwx4DnsOfQ5_DwJFYmxhY2tAAVS5D44G"
+  + "fQZ6A3p9fXoDegZ9BgMDBkVibGFja0ABVPkPjgZ9BnoDen19egN6Bn0GAwMGRWJsYWNrQAFQrA_EBgwKDAYMAgx-DHoM"
+  + "dkVibGFja0ABWGSIDsYFCWsJawlrCWsJawpsCWsJawlrCWsJaxYAFgAXABYAFgAWABcAFgAWAAkVCRUJFQkVCRUKFAkV"
+  + "CRUJFQkVCRVoAGkAaABpAGgAaQBoAGkAaABpAGgAaQBoAGkAaABpAGgA"
+
+test "a link that was sent with the hat as the head opens with the face's own" {
+  tab = open_hall("/#{old_link}")
+  expect people(tab) == ["head eye eye mouth extra"] and tab.is_checked("Face 1 is family")
+}
+
+test "a large eye with glints is still an eye" {
+  set_time_limit(120s)
+  eyes = [1895.0, 2105.0].flat_map(x => {
+    [circle(x, 750.0, 85.0), dot(x - 30.0, 730.0), dot(x + 30.0, 730.0), bow(x, 790.0, 60.0, 10.0)]
+  })
+
+  tab = hall_with([circle(2000.0, 800.0, 240.0)] + eyes + [bow(2000.0, 930.0, 190.0, 40.0)])
+  expect people(tab) == ["head" + " eye pupil pupil pupil".repeat(2) + " mouth"]
+}
