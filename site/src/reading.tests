@@ -99,6 +99,82 @@ test "a cloud of hair round the head isn't the head" {
     == "head eye eye brow brow nose mouth extra"
 }
 
+type Headwear = brim | hat | cone | long_hair | wig | bunches | spikes
+
+// It's for a head that fits in a circle of radius 1, and it reaches `reach` to either side.
+fn headwear(kind: Headwear, reach: F64) -> List<List<(F64, F64)>> {
+  (left, right) = (-reach, reach)
+  match kind {
+    :brim => [[(left, -1.0), (right, -1.0)]]
+    :hat => [
+      [
+        (left, -1.0),
+        (left / 2.0, -1.0 - reach),
+        (right / 2.0, -1.0 - reach),
+        (right, -1.0),
+        (left, -1.0),
+      ],
+    ]
+    :cone => [[(left, -1.0), (0.0, -4.0), (right, -1.0)], [(left, -1.0), (right, -1.0)]]
+    :long_hair => [[(left, 2.0), (left, -1.0), (0.0, -1.5), (right, -1.0), (right, 2.0)]]
+    :wig => [
+      [
+        (left, 1.5),
+        (left, -2.0),
+        (right, -2.0),
+        (right, 1.5),
+        (1.1, 1.0),
+        (1.1, -1.1),
+        (-1.1, -1.1),
+        (-1.1, 1.0),
+        (left, 1.5),
+      ],
+    ]
+    :bunches => [-1.0, 1.0].map(
+      side => [(side, 0.0), (side * reach, -reach), (side * reach, reach), (side, 0.0)].list()
+    )
+    :spikes =>
+      [-1.0, -0.5, 0.0, 0.5, 1.0].map(lean => [(0.5 * lean, -1.0), (lean * reach, -2.0)].list())
+  }
+}
+
+test "no hair or hat changes how a face of any size is read" (
+  looks: Looks,
+  size: u8,
+  width: u8,
+  is_first: Bool,
+) {
+  scale = 0.25 + F64(size) / 100.0
+  face = doodle(Looks { ..looks, hair_ink: :red }, Vector {}, 1)
+    .filter(line => line.ink != :red)
+    .map(line => line.stroke.map(point => point.vector() * scale))
+  worn = headwear(each(Headwear.all), 1.2 + F64(width) / 40.0)
+    .map(corners => { lines(corners).map(place => place * 265.0 * scale) })
+
+  expected = [roles(face), " extra".repeat(worn.size).trim()]
+  expect expected[0].starts_with("head eye")
+  if is_first {
+    expect roles(worn + face) == expected.reversed().join(" ")
+  } else {
+    expect roles(face + worn) == expected.join(" ")
+  }
+}
+
+// A ring with two dots and a curve in it, which would pass for a face.
+fn glinting_eye(x: F64) -> List<Figure> { helpers.plain_face(x, -40.0, 80.0) }
+
+test "a large eye with glints is an eye, wherever the head's outline has a gap" (
+  turn: u8,
+  gap: u8,
+) {
+  from = F64(turn) / 256.0
+  head = arc(0.0, 0.0, 480.0, 480.0, from, from + 1.0 - 0.3 * F64(gap) / 255.0)
+  eye = " eye pupil pupil pupil"
+  expect roles([head] + glinting_eye(-95.0) + glinting_eye(95.0)[..1]) == "head{eye} eye"
+  expect roles([head] + glinting_eye(-95.0) + glinting_eye(95.0) + [smile])
+    == "head{eye}{eye} mouth"
+}
+
 test "teeth belong to the mouth, and a mustache doesn't" {
   grin = [bow(0.0, 110.0, 200.0, 0.0), bow(0.0, 110.0, 200.0, 80.0)]
   tooth = lines([(0.0, 112.0), (0.0, 150.0)])
