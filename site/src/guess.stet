@@ -52,11 +52,17 @@ pub fn progress_in(head: Area, inside: [Shape]) -> Progress {
 // The shapes as they are, and as they'd be if none were set to Eye or Mouth, if that's different.
 fn with_and_without_steering(shapes: [Shape]) -> List<List<Shape>> {
   if not shapes.any(it => only_adds(it.correction)) { return [shapes] }
-  [shapes, shapes.map(it => if only_adds(it.correction) { Shape { ..it, correction: none } } else { it })]
+  [
+    shapes,
+    shapes.map(it => if only_adds(it.correction) { Shape { ..it, correction: none } } else { it }),
+  ]
 }
 
 // Returns one shape for each eye, and all those of the mouth.
-fn assign_features(take free: List<Feature>, edit roles: List<Role>) -> (List<Feature>, List<Feature>) {
+fn assign_features(
+  take free: List<Feature>,
+  edit roles: List<Role>,
+) -> (List<Feature>, List<Feature>) {
   // Each role is picked from what the earlier ones have left.
   eyes = find_eyes(free)
   assign(eyes, :eye, edit free, edit roles)
@@ -102,14 +108,66 @@ fn Feature.is_inside(self) -> Bool { @place.x.abs().powi(3) + @place.y.abs().pow
 
 fn Feature.is_named(self, role: Role) -> Bool { @shape.correction == role }
 
-// The head is the outline with the most inside it, or the one that was drawn first if that's a tie.
+// A loop with a face in it is the head, however small, unless the one that's found by size has a
+// face too.
 fn find_heads(shapes: [Shape], everything: Area) -> List<Size> {
+  by_size = heads_by_size(shapes)
+  if shapes.any(it => it.correction == :head) { return by_size }
+
+  others = List.filled_by(shapes.size, at => at).filter(at => not by_size.has(at))
+  loops = others.filter(at => may_hold_face(shapes[at], shapes))
+  if loops.is_empty() { return by_size }
+  if by_size.any(at => not shapes[at].is_arch() and holds_face(shapes[at], shapes)) {
+    return by_size
+  }
+
+  // Two such loops over a mouth are the large eyes of a face that has no outline.
+  faces = loops.filter(at => holds_face(shapes[at], shapes))
+  if faces.size >= 2 and progress_in(imagined_head(everything), shapes) == :whole { return by_size }
+  if faces.min_by(at => -count_inside(shapes[at], shapes)) is some(at) { [at] } else { by_size }
+}
+
+// Whether it's a loop with at least three other shapes in its box, and no outline round it.
+fn may_hold_face(ring: Shape, shapes: [Shape]) -> Bool {
+  ring.is_closed
+    and not ring.is_arch()
+    and ring.correction is none
+    and not shapes.any(other => goes_round(other, ring, shapes))
+    and shapes.count(other => ring.area.holds(other.area.center())) > 3
+}
+
+// An arch over a loop is its hair, unless the loop is one of a pair, as eyes are.
+fn goes_round(head: Shape, ring: Shape, shapes: [Shape]) -> Bool {
+  if not head.outline.encloses(ring.outline) or not head.may_be(:head) { return false }
+  not head.is_arch() or shapes.any(it => are_twins(ring, it) and head.outline.encloses(it.outline))
+}
+
+fn are_twins(one: Shape, other: Shape) -> Bool {
+  (first, second) = (one.area.span(), other.area.span())
+  is_alike = other.is_closed and min(first, second) > 0.7 * max(first, second)
+  is_alike and one.outline.is_apart_from(other.outline)
+}
+
+// A face that was found isn't lost when one of its marks is set to Eye or Mouth.
+fn holds_face(ring: Shape, shapes: [Shape]) -> Bool {
+  inside = shapes.filter(it => ring.outline.encloses(it.outline))
+  with_and_without_steering(inside).any(it => progress_in(ring.area, it) == :whole)
+}
+
+fn count_inside(ring: Shape, shapes: [Shape]) -> Size {
+  shapes.count(other => ring.surrounds(other) and other.area.span() < smallest_head)
+}
+
+// The shapes that are set to Head. Without any, it's the large outline with the most inside it, or
+// the one that was drawn first if that's a tie.
+pub fn heads_by_size(shapes: [Shape]) -> List<Size> {
+  everything = Area.covering(shapes.map(shape => shape.area)) else return []
   var named = List<Size>(), best = List<Size>(), most = -1
   for at, shape in shapes {
     if shape.correction == :head { named.push(at) }
     if shape.correction is not none { continue }
 
-    inside = shapes.count(other => shape.surrounds(other) and other.area.span() < smallest_head)
+    inside = count_inside(shape, shapes)
     is_widest = shape.area.span() > 0.55 * everything.width()
     is_loop = is_head_like(shape) and (inside >= 2 or is_widest)
 

@@ -43,6 +43,9 @@ pub fn Outline.holds(self, place: Vector) -> Bool {
 
 pub fn Outline.middle(self) -> Vector { @area.center() }
 
+// The area between its two ends.
+pub fn Outline.gap(self) -> Area { Area.around([@points[0], @points[@points.size - 1]]) }
+
 // They may overlap, so long as neither holds the other's middle.
 pub fn Outline.is_apart_from(self, other: Outline) -> Bool {
   not @holds(other.middle()) and not other.holds(@middle())

@@ -48,8 +48,7 @@ pub spec fn is_among(parting: Parting, marks: [Mark]) -> Bool {
     }
 }
 
-// Whether a loop among these marks has a whole face in it, even one too small to be read as the
-// head.
+// Whether a loop among these marks has a whole face in it, even one that isn't read as the head.
 pub fn has_face_in_loop(marks: [Mark]) -> Bool {
   pieces = pieces_of(marks)
   pieces.any(it => it.may_be_face() and progress(it, held_by(it, pieces, [])) == :whole)
@@ -97,10 +96,10 @@ fn parting_at(ring: Piece, newest: Piece, pieces: [Piece], crowd: [Person]) -> P
     return Parting { face: ring.face, leaving: ids }
   }
 
-  // The ring is this person's own head, so a later one that would be read in its place has to go.
-  for at, role in guess.roles_of(own.map(it => it.shape)) {
+  // The ring is this person's own head, so a later one that outdoes it in size has to go.
+  for at in guess.heads_by_size(own.map(it => it.shape)) {
     head = own[at]
-    if role == :head and rivals.any(it => it.head.id == head.id) {
+    if rivals.any(it => it.head.id == head.id) {
       leaving = ids_of([head] + held_by(head, own, [ring.outline]))
       prove every id in leaving { has_id(own, id) }
       return Parting { face: ring.face, kept: ids, leaving }

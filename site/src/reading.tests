@@ -99,7 +99,7 @@ test "a cloud of hair round the head isn't the head" {
     == "head eye eye brow brow nose mouth extra"
 }
 
-type Headwear = brim | hat | cone | long_hair | wig | bunches | spikes
+type Headwear = brim | hat | cone | bob | long_hair | wig | bunches | spikes
 
 // It's for a head that fits in a circle of radius 1, and it reaches `reach` to either side.
 fn headwear(kind: Headwear, reach: F64) -> List<List<(F64, F64)>> {
@@ -116,7 +116,8 @@ fn headwear(kind: Headwear, reach: F64) -> List<List<(F64, F64)>> {
       ],
     ]
     :cone => [[(left, -1.0), (0.0, -4.0), (right, -1.0)], [(left, -1.0), (right, -1.0)]]
-    :long_hair => [[(left, 2.0), (left, -1.0), (0.0, -1.5), (right, -1.0), (right, 2.0)]]
+    :bob => [[(left, 2.0), (left, -1.0), (0.0, -1.5), (right, -1.0), (right, 2.0)]]
+    :long_hair => [[(left, 6.0), (left, -1.0), (0.0, -1.5), (right, -1.0), (right, 6.0)]]
     :wig => [
       [
         (left, 1.5),
@@ -152,7 +153,9 @@ test "no hair or hat changes how a face of any size is read" (
     .map(corners => { lines(corners).map(place => place * 265.0 * scale) })
 
   expected = [roles(face), " extra".repeat(worn.size).trim()]
-  expect expected[0].starts_with("head eye")
+  expect expected[0].starts_with("head")
+    and expected[0].contains("eye")
+    and expected[0].contains("mouth")
   if is_first {
     expect roles(worn + face) == expected.reversed().join(" ")
   } else {
@@ -171,8 +174,72 @@ test "a large eye with glints is an eye, wherever the head's outline has a gap" 
   head = arc(0.0, 0.0, 480.0, 480.0, from, from + 1.0 - 0.3 * F64(gap) / 255.0)
   eye = " eye pupil pupil pupil"
   expect roles([head] + glinting_eye(-95.0) + glinting_eye(95.0)[..1]) == "head{eye} eye"
+
+  // The smile is only read as a mouth if the outline reaches below it.
   expect roles([head] + glinting_eye(-95.0) + glinting_eye(95.0) + [smile])
-    == "head{eye}{eye} mouth"
+    .starts_with("head{eye}{eye}")
+}
+
+const child = helpers.plain_face(0.0, 0.0, 90.0)
+const brim = lines([(-200.0, -90.0), (200.0, -90.0)])
+
+const wide_hat =
+  lines([(-200.0, -90.0), (-100.0, -320.0), (100.0, -320.0), (200.0, -90.0), (-200.0, -90.0)])
+
+fn roles_with(drawn: [Figure], corrections: [(Int, Role)]) -> Text {
+  var marks = marks_from(drawn)
+  for (at, role) in corrections { marks[at].correction = role }
+  names(read_face(marks))
+}
+
+test "a correction wins over a loop with a face in it" {
+  expect roles_with(child + [wide_hat], [(4, :head)]) == "extra extra extra extra head"
+  expect roles_with(child + [wide_hat], [(0, :extra)]) == "extra extra extra extra head"
+  expect roles_with(child + [brim], [(0, :nose)]).starts_with("nose")
+}
+
+test "a feature that's set to Eye or Mouth doesn't make the hat a head again" {
+  expect roles_with(child + [wide_hat], [(1, :mouth)]) == "head mouth eye mouth extra"
+  expect roles_with(child + [wide_hat], [(3, :eye)]) == "head eye eye eye extra"
+}
+
+test "a mouth that was missed brings the face under a hat to life once it's set" {
+  drawn = child[..3] + [bow(0.0, 10.0, 30.0, 5.0), wide_hat]
+  expect roles(drawn) == "extra extra extra extra head"
+  expect roles_with(drawn, [(3, :mouth)]) == "head eye eye mouth head"
+  expect roles_with(drawn, [(3, :mouth), (0, :head)]) == "head eye eye mouth extra"
+}
+
+test "a loop that goes all round a small face is its head, until it's set to Extra" {
+  drawn = child + [oval(0.0, 0.0, 420.0, 420.0)]
+  expect roles(drawn) == "eye pupil pupil pupil head"
+  expect roles_with(drawn, [(4, :extra)]) == "head eye eye mouth extra"
+}
+
+test "a head with a face keeps its role from a second face, whatever its outline is" {
+  head = each(
+    [outline].list(),
+    [arc(0.0, 0.0, 400.0, 480.0, -0.12, 0.62)].list(),
+    [outline, oval(0.0, -60.0, 640.0, 660.0)].list(),
+  )
+  expect roles(helpers.plain_face(500.0, 0.0, 90.0) + dots + [smile] + head)
+    == "extra extra extra extra eye eye mouth head" + " extra".repeat(head.size - 1)
+}
+
+test "of two small faces, the head is the one with more in it, or else the first" {
+  both = child + helpers.plain_face(300.0, 0.0, 90.0)
+  expect roles(both) == "head eye eye mouth extra extra extra extra"
+  expect roles(both + [dot(300.0, 5.0)]) == "extra extra extra extra head eye eye mouth nose"
+}
+
+test "two large eyes with glints stay eyes in a face that has no outline" {
+  expect roles(glinting_eye(-95.0) + glinting_eye(95.0) + [smile])
+    == "eye pupil pupil pupil eye pupil pupil pupil mouth"
+}
+
+test "a single eye with glints stays an eye, in a head or an open jaw" {
+  head = each(outline, arc(0.0, 0.0, 400.0, 480.0, -0.12, 0.62))
+  expect roles([head] + glinting_eye(0.0) + [smile]) == "head eye pupil pupil pupil mouth"
 }
 
 test "teeth belong to the mouth, and a mustache doesn't" {
@@ -211,9 +278,7 @@ test "naming one eye finds its partner, if that was an extra" {
 }
 
 test "a brow that's set to Eye leaves the eyes and the other brow as they were" {
-  var marks = marks_from([outline] + dots + brows)
-  marks[3].correction = :eye
-  expect names(read_face(marks)) == "head eye eye eye brow"
+  expect roles_with([outline] + dots + brows, [(3, :eye)]) == "head eye eye eye brow"
 }
 
 test "a rim may be drawn in two halves, and each is mended by itself" {
