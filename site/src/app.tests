@@ -1,4 +1,7 @@
 import test_tabs { css, open_blank_tab, open_tab }
+import ./figures { dot }
+import ./helpers { plain_face }
+import ./page_helpers { draw_in_hall, hall_with }
 
 with test_tabs
 
@@ -22,6 +25,23 @@ test "saved text that can't be read gives the first crowd" {
   tab.visit("/")
   expect tab.count(css(".greeter")) == 4
 }
+
+const alerts = css(".alert[role=alert]")
+const unread_notice = "Your saved drawing couldn't be read. This is the page's own crowd."
+
+test "a saved drawing that was cut short says so until the next stroke, and is kept" {
+  set_time_limit(120s)
+  tab = hall_with(plain_face(2000.0, 800.0, 240.0))
+  cut = (tab.stored(:local, "drawing") else panic("It was saved."))[..500]
+  tab.store(:local, "drawing", cut, is_heard: false)
+  tab.reload()
+  expect tab.count(css(".greeter")) == 4 and tab.texts(alerts) == [unread_notice]
+
+  draw_in_hall(tab, [dot(3600.0, 500.0)])
+  expect tab.count(alerts) == 0 and tab.stored(:local, "drawing.unread") == cut
+}
+
+test "a first visit has no notice" { expect open_tab("/").count(alerts) == 0 }
 
 test "no clicks and keys make the page panic" {
   set_time_limit(180s)
