@@ -52,7 +52,13 @@ view Page() {
     <section class="theater" aria-label="The welcome">
       if welcome.is_link_broken {
         <p class="alert warning" role="alert">
-          "That link couldn't be read. It may have been cut short. This is your own drawing."
+          "That link couldn't be read. It may have been cut short."
+          if not welcome.is_own_unreadable { " This is your own drawing." }
+        </p>
+      }
+      if welcome.is_own_unreadable {
+        <p class="alert warning" role="alert">
+          "Your saved drawing couldn't be read. This is the page's own crowd."
         </p>
       }
       <div class="frame"><Stage/></div>

@@ -29,6 +29,9 @@ pub live is_gift = @gift is not none
 pub live is_link_broken = not @is_gift and not router.fragment().is_empty()
 pub live has_own = @saved.found is not none or not @saved_name.value.is_empty()
 
+// After an edit that couldn't be saved, the text is still unreadable, but the slot has a drawing.
+pub live is_own_unreadable = not @is_gift and @saved.is_unreadable and @saved.found is none
+
 pub live name = @gift?.name else @saved_name.value
 pub live own_picture = @saved.value
 pub live picture = @gift?.picture else @own_picture
