@@ -184,8 +184,8 @@ fn pieces_of(marks: [Mark]) -> List<Piece> {
   open = Set.of(alone.filter(it => not it.is_closed).flat_map(it => it.mark_ids))
   shapes = alone.filter(it => it.is_closed) + shapes_of(marks.filter(mark => open.has(mark.id)))
   pieces = shapes.map(shape => {
-    first = by_id.get(shape.mark_ids[0]) else panic("A shape is made of these marks.")
-    Piece { id: first.id, face: first.face, shape, outline: shape.outline }
+    made_of = shape.mark_ids.map(id => by_id.get(id) else panic("A shape is made of these marks."))
+    Piece { id: made_of[0].id, face: made_of[0].face, shape, outline: shape.outline }
   })
 
   pieces.sorted_by(it => it.id)
