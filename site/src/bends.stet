@@ -43,7 +43,7 @@ pub fn Anatomy.bends_of(self, part: ReadMark) -> List<Bend> {
       places.map(place => mouth.bend(place))
     }
     :nose => places.map(_ => turning(@head, 1.2))
-    :head | :extra => places.map(_ => Bend {})
+    :head | :extra | :held => places.map(_ => Bend {})
   }
 }
 

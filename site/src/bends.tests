@@ -34,6 +34,7 @@ type Deed =
 
 table deed_of(role: Role, expression: Expression) -> Deed {
   :head or :extra | _                   => :stays
+  :held           | _                   => :stays
   _               | :left               => :goes_left
   _               | :right              => :goes_right
   _               | :up                 => :rises

@@ -2,7 +2,8 @@
 import json { Json }
 import ./geometry { Point, farthest }
 
-// An extra is any mark that isn't one of the others, such as hair, an ear or a hat.
+// An extra is any mark that isn't one of the others, such as hair, an ear or a hat. A held one
+// is no part of the face, and is never guessed.
 pub table Role | label: Str {
   head         | "Head"
   eye          | "Eye"
@@ -11,6 +12,7 @@ pub table Role | label: Str {
   nose         | "Nose"
   mouth        | "Mouth"
   extra        | "Extra"
+  held         | "Held"
 }
 
 pub table Ink | label: Str | color: Literal {
@@ -42,6 +44,8 @@ pub data Mark is Json {
   ink: Ink = :black,
   correction: Role? = none,
 }
+
+pub fn Mark.is_held(self) -> Bool { @correction == :held }
 
 pub type Edit =
   | draw(face: Int, stroke: Stroke, ink: Ink)
@@ -79,6 +83,20 @@ pub fn Drawing.marks_of(self, face: Int) -> List<Mark> {
   }
 
   @marks.filter(mark => mark.face == face)
+}
+
+// The marks that the face itself is made of.
+pub fn Drawing.features_of(self, face: Int) -> List<Mark> {
+  @marks_of(face).filter(mark => not mark.is_held())
+}
+
+pub fn Drawing.held_by(self, face: Int) -> List<Mark> {
+  @marks_of(face).filter(mark => mark.is_held())
+}
+
+// Someone who has only Held marks is a banner.
+pub fn Drawing.is_person(self, face: Int) -> Bool {
+  @marks.any(mark => mark.face == face and not mark.is_held())
 }
 
 // A number that no face has.
@@ -157,10 +175,12 @@ pub fn Drawing.apply(edit self, change: Edit) {
   // No edit frees an id, so a correction can't land on a later mark.
   claim @next_id == old @next_id + if change is :draw(_, _, _) { 1 } else { 0 }
 
-  // A heart is only given by a tap or a merge, and only lost by a tap or with a face's last mark.
+  // A heart is only given by a tap or a merge, and only lost by a tap or with the last of a face's
+  // marks that isn't Held.
   claim every face: Int {
     @family.has(face)
-      == (has_heart_after(change, face, old @family) and any mark in @marks { mark.face == face })
+      == (has_heart_after(change, face, old @family)
+        and any mark in @marks { mark.face == face and mark.correction != :held })
   }
 
   match change {
@@ -190,7 +210,7 @@ pub fn Drawing.apply(edit self, change: Edit) {
   }
 
   // A face's number is used again once it has gone, and the newcomer starts as a stranger.
-  @family = @family.filter(face => @marks.any(mark => mark.face == face))
+  @family = @family.filter(face => @is_person(face))
 }
 
 // Undo and a kept gift give ids and face numbers new meanings. So an edit that was chosen while

@@ -1,6 +1,7 @@
 // Draws a face in a pose. Every mark is one line, through exactly the points that `posed` gives.
 import ./drawing { Ink }
 import ./geometry { Area, Point }
+import ./holding { Load }
 import ./pen
 import ./pose { Pose, full }
 import ./puppet { Part, Puppet, head_motion }
@@ -12,6 +13,26 @@ pub view Face(puppet: Puppet, pose: Pose, children: view()) {
     <Cheeks head={puppet.head} pose={pose}/>
     children()
     for part in puppet.parts { <Line part={part} pose={pose}/> }
+  </g>
+}
+
+// Held marks are drawn straight from their strokes, so no pose can bend them. Any children go
+// between the paper and the ink.
+pub view Held(load: Load, children: view(), ...g) {
+  <g class="held" ...>
+    for i, paper in load.papers key i {
+      <polygon class="paper" points={points_text(paper.points)}/>
+    }
+    children()
+    for mark in load.marks {
+      <polyline
+        class="mark"
+        data-role="held"
+        points={points_text(mark.stroke)}
+        stroke={mark.ink.color}
+        fill={if pen.is_dot(mark.stroke) { mark.ink.color } else { "none" }}
+      />
+    }
   </g>
 }
 

@@ -2,7 +2,7 @@
 import test_tabs { BrowserTab, becomes_true, css, wait }
 import ./drawing { Drawing, Role, traveler }
 import ./helpers { long_scribble }
-import ./page_helpers { expect_as_drawn, line, open_hall, open_saved }
+import ./page_helpers { expect_as_drawn, held_lines, line, open_hall, open_saved }
 import ./pose { rest }
 import ./sample
 
@@ -14,8 +14,14 @@ fn expect_each_mark_once(picture: Drawing) {
   wait(1s)
   expect tab.count(css("#hall .mark")) == picture.marks.size
   for face in Set.of(picture.marks.map(mark => mark.face)) {
-    holder = if face == traveler { ".traveler" } else { "[data-face='{face}']" }
-    expect_as_drawn(tab, holder, picture.marks.filter(mark => mark.face == face))
+    own = picture.marks.filter(mark => mark.face == face)
+    if face == traveler {
+      expect_as_drawn(tab, ".traveler", own)
+      continue
+    }
+
+    expect_as_drawn(tab, "[data-face='{face}']", own.filter(mark => mark.correction != :held))
+    expect held_lines(tab, face) == own.filter(it => it.correction == :held).map(it => it.stroke)
   }
 }
 

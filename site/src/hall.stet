@@ -36,28 +36,28 @@ const back_row: List<Vector> = [
 
 pub data Person { key face: Int, puppet: Puppet, is_family: Bool }
 
-// Everyone behind the barrier, from left to right.
+// Everyone behind the barrier, from left to right. What they hold is no part of them.
 pub fn crowd_of(drawing: Drawing) -> List<Person> {
-  // Each face that has a mark is there once, apart from the traveler's.
+  // Each face that has a mark is there once, apart from the traveler's and the banners.
   claim every mark in drawing.marks {
-    mark.face == traveler or any person in result { person.face == mark.face }
+    mark.face == traveler or mark.is_held() or any person in result { person.face == mark.face }
   }
 
   claim are_distinct(result)
 
   // Everyone is made of their own marks, and has their own heart.
   claim every person in result {
-    person.puppet.is_made_of(drawing.marks_of(person.face))
+    person.puppet.is_made_of(drawing.features_of(person.face))
       and person.is_family == drawing.family.has(person.face)
   }
 
   var crowd = List<Person>()
-  faces = Set.of(drawing.marks.map(mark => mark.face))
+  faces = Set.of(drawing.marks.filter(mark => not mark.is_held()).map(mark => mark.face))
   for face in faces {
     invariant every person in crowd { not _rest.has(person.face) }
 
     if face == traveler { continue }
-    puppet = Puppet.of(drawing.marks_of(face)) else panic("A face has at least one mark.")
+    puppet = Puppet.of(drawing.features_of(face)) else panic("A face has at least one mark.")
     crowd.push(Person { face, puppet, is_family: drawing.family.has(face) })
   }
 
@@ -89,7 +89,7 @@ pub proof fn each_mark_is_shown_once(drawing: Drawing, mark: Mark) {
 
   claim if crowd_of(drawing) returns crowd {
     every person in crowd {
-      if mark.face == person.face {
+      if mark.face == person.face and not mark.is_held() {
         shows_once(person.puppet, mark)
       } else {
         leaves_out(person.puppet, mark)
@@ -119,7 +119,7 @@ pub fn back_to_front(crowd: [Person]) -> List<Person> {
   })
 }
 
-fn goes_round(head: Area, other: Area) -> Bool {
+pub fn goes_round(head: Area, other: Area) -> Bool {
   head.holds(other.center()) and head.width() * head.height() > other.width() * other.height()
 }
 

@@ -1,5 +1,5 @@
 import ./drawing { Drawing, Mark, Stroke }
-import ./figures { Figure, bow, dot, oval }
+import ./figures { Figure, bow, dot, lines, oval }
 import ./geometry { Point }
 import ./hall
 import ./pen
@@ -42,4 +42,27 @@ pub fn faces(drawn: [Figure]) -> List<Int> {
   var picture = Drawing()
   draw(edit picture, drawn)
   picture.marks.map(mark => mark.face)
+}
+
+// Two smileys, "the left" and "the right", which are faces 1 and 2.
+pub fn couple() -> Drawing {
+  var picture = Drawing()
+  draw(edit picture, plain_face(1500.0, 900.0, 200.0) + plain_face(3000.0, 900.0, 200.0))
+  picture
+}
+
+// A box that says HI, between the couple.
+pub const placard: List<Figure> = [
+  lines([(1800.0, 500.0), (2400.0, 500.0), (2400.0, 900.0), (1800.0, 900.0), (1800.0, 500.0)]),
+  lines([(1920.0, 600.0), (1920.0, 800.0)]),
+  lines([(2060.0, 600.0), (2060.0, 800.0)]),
+  lines([(2240.0, 600.0), (2240.0, 800.0)]),
+  lines([(1920.0, 700.0), (2060.0, 700.0)]),
+]
+
+pub fn hold(edit picture: Drawing, face: Int, drawn: [Figure]) {
+  for figure in drawn {
+    picture.apply(:draw(face, pen.stroke_through(figure), :black))
+    picture.apply(:correct(picture.next_id - 1, :held))
+  }
 }

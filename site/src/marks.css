@@ -5,6 +5,7 @@
 [data-role="nose"] { --role: #ff9a52 }
 [data-role="mouth"] { --role: #ff77a0 }
 [data-role="extra"] { --role: #b3aea6 }
+[data-role="held"] { --role: #3fd0c9 }
 
 p { margin: 0; font-size: 0.8125rem }
 

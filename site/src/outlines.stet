@@ -1,7 +1,7 @@
 // What's inside a loop, going by the line that was drawn and not by the box round it.
 import ./geometry { Area, Point, Vector }
 
-pub type Outline { points: List<Point>, pub readonly area: Area }
+pub type Outline { pub readonly points: List<Point>, pub readonly area: Area }
 
 // Joins the strokes end to end, and closes any gap with a straight line.
 pub fn Outline.of(strokes: [List<Point>]) -> Outline {

@@ -128,3 +128,9 @@ pub fn set_role(tab: BrowserTab, number: Int, label: Str) {
   tab.click(css(".chip:nth-of-type({number})"))
   tab.click(css(".role", text: label))
 }
+
+// The lines of what someone holds in the hall, in the order in which they were drawn.
+pub fn held_lines(tab: BrowserTab, face: Int) -> List<List<Point>> {
+  marks = "#hall [data-holder='{face}'] .mark[data-role=held]"
+  List.filled_by(tab.count(css(marks)), i => line(tab, "{marks}:nth-of-type({i + 1})"))
+}

@@ -32,7 +32,7 @@ pub fn place_stroke(picture: Drawing, crowd: [Person], stroke: Stroke, ink: Ink)
   gathered = crowd
     .filter(person => is_gathered(person, shape))
     .map(person => person.face)
-    .filter(face => not has_face_in_loop(picture.marks_of(face)))
+    .filter(face => not has_face_in_loop(picture.features_of(face)))
   near = crowd.filter(person => is_for(person, shape))
   distances = near.map(it => (it.face, it.puppet.head.relative(shape.area.center()).length()))
   nearest = distances.min_by(((_, distance)) => distance).map(it => it.0)
@@ -51,8 +51,8 @@ pub fn place_stroke(picture: Drawing, crowd: [Person], stroke: Stroke, ink: Ink)
 
   var after = copy picture
   after.apply_all(edits)
-  parting = parting_after(after.marks.filter(mark => mark.face != traveler), crowd)
-    else return Placing { face, edits }
+  features = after.marks.filter(mark => mark.face != traveler and not mark.is_held())
+  parting = parting_after(features, crowd) else return Placing { face, edits }
 
   prove if has_no_traveler(crowd) {
     every i, mark in picture.marks { mark.face != traveler or after.marks[i] == mark }

@@ -76,16 +76,16 @@ fn Part.of(it: ReadMark, anatomy: Anatomy) -> Part {
   }
 }
 
-pub fn Part.is_rigid(self) -> Bool { @role == :head or @role == :extra }
+pub fn Part.is_rigid(self) -> Bool { @role is :head | :extra | :held }
 
 // The part's points in this pose, before the whole head is moved by `head_motion`.
 pub fn Part.posed(self, pose: Pose) -> List<Point> {
   claim result.size == @home.size
   claim if pose == rest { result == @home }
-  claim if @role == :head or @role == :extra { result == @home }
+  claim if @role == :head or @role == :extra or @role == :held { result == @home }
 
   // In each expression, every point of a feature makes the move that its bend has for that one.
-  claim if @role != :head and @role != :extra {
+  claim if @role != :head and @role != :extra and @role != :held {
     every i, bend in @bends {
       if move_for(pose, bend) is some(move) { result[i] == @home[i].plus(move) }
     }

@@ -16,10 +16,11 @@ pub fn read_face(marks: [Mark]) -> List<ReadMark> {
   }
 
   // A mark that's set to Eye or Mouth only steers the guess for the extras, and for its rim.
-  plain = guesses_by_id(unsteered(marks))
-  is_steered = marks.any(mark => guess.only_adds(mark.correction))
-  steered = if is_steered { guesses_by_id(marks) } else { Map<Int, Role>() }
-  rims = rims_in(marks)
+  features = unheld(marks)
+  plain = guesses_by_id(unsteered(features))
+  is_steered = features.any(mark => guess.only_adds(mark.correction))
+  steered = if is_steered { guesses_by_id(features) } else { Map<Int, Role>() }
+  rims = rims_in(features)
   marks.map(mark => {
     first = plain.get(mark.id) else :extra
     is_open = first == :extra or (first == :eye and rims.has(mark.id))
@@ -33,7 +34,7 @@ pub fn read_face(marks: [Mark]) -> List<ReadMark> {
 pub proof fn eye_and_mouth_only_add(marks: [Mark]) {
   claim if read_face(marks) returns face and read_face(unsteered(marks)) returns plain {
     every i, mark in marks {
-      is_rim = plain[i].role == :eye and rims_in(marks).has(mark.id)
+      is_rim = plain[i].role == :eye and rims_in(unheld(marks)).has(mark.id)
       mark.correction is not none
         or plain[i].role == :extra
         or is_rim
@@ -41,6 +42,8 @@ pub proof fn eye_and_mouth_only_add(marks: [Mark]) {
     }
   }
 }
+
+fn unheld(marks: [Mark]) -> List<Mark> { marks.filter(mark => not mark.is_held()) }
 
 // The marks as they'd be if none were set to Eye or Mouth.
 fn unsteered(marks: [Mark]) -> List<Mark> {
@@ -88,8 +91,11 @@ pub fn area_of(face: [ReadMark], role: Role) -> Area? {
   Area.covering(face.filter(it => it.role == role).map(it => Area.around(it.mark.stroke)))
 }
 
-// Where the head is, whether or not it has an outline. It's none if nothing has been drawn.
+// Where the head is, whether or not it has an outline. A banner has none, so the whole of it stands
+// in. It's none if nothing has been drawn.
 pub fn head_of(face: [ReadMark]) -> Area? {
-  everything = try Area.covering(face.map(it => Area.around(it.mark.stroke)))
+  features = face.filter(it => it.role != :held)
+  everything =
+    Area.covering(features.map(it => Area.around(it.mark.stroke))) else return area_of(face, :held)
   area_of(face, :head) else guess.imagined_head(everything)
 }

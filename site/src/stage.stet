@@ -1,6 +1,6 @@
 // The hall with everyone in it.
 import ./drawing { traveler }
-import ./face { WetInk }
+import ./face { Held, WetInk }
 import ./gesture
 import ./hall
 import ./motion
@@ -44,6 +44,7 @@ pub view Stage() {
     for person in @back_to_front {
       <Body person={person} pose={motion.pose_of(person.face)}/>
     }
+    for load in welcome.loads { <Held load={load} data-holder={load.face}/> }
     for person in @back_to_front {
       <Greeter person={person} pose={motion.pose_of(person.face)}/>
     }

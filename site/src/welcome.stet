@@ -6,6 +6,7 @@ import extra/undo
 import widgets/toasts
 import ./drawing { Drawing, Edit, traveler }
 import ./hall
+import ./holding
 import ./link
 import ./sample
 
@@ -36,6 +37,7 @@ pub live name = @gift?.name else @saved_name.value
 pub live own_picture = @saved.value
 pub live picture = @gift?.picture else @own_picture
 pub live crowd = hall.crowd_of(@picture)
+pub live loads = holding.loads_of(@picture, @crowd)
 pub live traveler_puppet = hall.traveler_of(@picture)
 pub live can_undo = @history.can_undo()
 pub live can_redo = @history.can_redo()

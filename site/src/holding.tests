@@ -1,0 +1,97 @@
+import ./figures { Figure, arc, bow, dot, lines, oval }
+import ./helpers { circle, couple, draw, hold, placard, plain_face }
+
+fn loads(picture: Drawing) -> List<Load> { loads_of(picture, hall.crowd_of(picture)) }
+
+fn papers(held: [Figure]) -> Size {
+  var picture = couple()
+  hold(edit picture, 1, held)
+  loads(picture)[0].papers.size
+}
+
+test "a loop is paper, even one of two strokes, and lines and dots aren't" {
+  expect papers(placard) == 1
+  expect papers([0.0, 0.5].map(from => arc(2200.0, 500.0, 400.0, 300.0, from, from + 0.5))) == 1
+  expect papers([dot(2000.0, 500.0), bow(2200.0, 500.0, 300.0, 40.0)]) == 0
+}
+
+test "a loop that goes round a head isn't paper, but one that's on it or beside it is" {
+  expect papers([circle(each(1500.0, 3000.0), 900.0, 300.0)]) == 0
+  expect papers([circle(1500.0, 900.0, 100.0)]) == 1
+
+  // The head is in this one's box, but not in its line.
+  corners = [(1300.0, 200.0), (2400.0, 200.0), (2400.0, 1300.0), (1300.0, 200.0)]
+  expect papers([lines(corners)]) == 1
+}
+
+test "a large load is behind a small one" {
+  var picture = couple()
+  hold(edit picture, 1, [circle(2100.0, 700.0, 50.0)])
+  hold(edit picture, 2, placard)
+  expect loads(picture).map(it => it.face) == [2, 1]
+}
+
+test "someone whose marks are all Held is a banner, and has lost their heart for good" {
+  var picture = couple()
+  picture.apply(:set_family(1, true))
+  for id in 1..=4 { picture.apply(:correct(id, :held)) }
+  picture.apply(:set_family(1, true))
+  expect hall.crowd_of(picture).map(it => it.face) == [2] and loads(picture)[0].marks.size == 4
+  picture.apply(:correct(1, none))
+  expect hall.crowd_of(picture).map(it => (it.face, it.is_family)) == [(1, false), (2, false)]
+}
+
+// Each person's head, heart, and strokes with their roles. Ids and face numbers are left out, as a
+// Held mark uses some up.
+fn looks_of(picture: Drawing) -> List<(Area, Bool, List<(Text, List<geometry.Point>)>)> {
+  hall.crowd_of(picture).map(it => {
+    (it.puppet.head, it.is_family, it.puppet.parts.map(part => ("{part.role.name}", part.home)))
+  })
+}
+
+type Doodle = face | ring | eyes | smile | streak
+
+// They're drawn close together, so that they often join, gather and part.
+fn figures_of(doodle: Doodle, across: i8, down: i8, size: u8) -> List<Figure> {
+  (x, y, radius) = (2000.0 + 4.0 * F64(across), 800.0 + 2.0 * F64(down), 70.0 + 1.5 * F64(size))
+  face = plain_face(x, y, radius)
+  match doodle {
+    :face => face
+    :ring => face[..1]
+    :eyes => face[1..3]
+    :smile => face[3..]
+    :streak => [bow(x, y, radius, 0.0)]
+  }
+}
+
+type Doodles = List<(Doodle, i8, i8, u8, u8?)> where it.size <= 10
+
+test "the crowd comes out the same with and without what anyone holds" (doodles: Doodles) {
+  var full = Drawing(), bare = Drawing()
+  for (doodle, x, y, size, holder) in doodles {
+    drawn = figures_of(doodle, x, y, size)
+    if holder is some(number) {
+      hold(edit full, 1 + Int(number) % 4, drawn)
+    } else {
+      draw(edit full, drawn)
+      draw(edit bare, drawn)
+    }
+
+    expect looks_of(full) == looks_of(bare)
+  }
+}
+
+test "a held smiley doesn't keep a pair of eyes from being gathered, and goes with them" {
+  var picture = Drawing()
+  draw(edit picture, [oval(1800.0, 900.0, 240.0, 240.0), oval(2200.0, 900.0, 240.0, 240.0)])
+  hold(edit picture, 2, plain_face(3000.0, 500.0, 130.0))
+  draw(edit picture, [oval(2000.0, 1000.0, 900.0, 900.0)])
+  expect picture.marks.all(mark => mark.face == 1)
+}
+
+test "a face that's completed round a Held mark doesn't take it" {
+  var picture = couple()
+  hold(edit picture, 2, [bow(1830.0, 810.0, 60.0, 0.0)])
+  draw(edit picture, plain_face(1830.0, 900.0, 120.0))
+  expect picture.marks[8..].map(mark => mark.face) == [2, 3, 3, 3, 3]
+}
