@@ -2,20 +2,19 @@
 import icons { Icon }
 import widgets/tabs
 import ./drawing { traveler }
-import ./face { Face, WetInk, view_box }
+import ./face { Face, Held, WetInk, view_box }
 import ./gesture
 import ./marks { Highlights, Marks }
 import ./moods { Rehearsal }
 import ./motion
 import ./pose
-import ./puppet { Puppet }
 import ./signs { Invitation }
 import ./studio
 import ./welcome
 
-// The traveler, the crowd from left to right, and the blank that's being started, if there is one.
+// The traveler, the crowd from left to right, the banners, and any blank that's being started.
 live faces = {
-  drawn = [traveler] + welcome.crowd.map(person => person.face)
+  drawn = [traveler] + welcome.crowd.map(person => person.face) + welcome.banners
   if drawn.has(studio.chosen) { drawn } else { drawn + [studio.chosen] }
 }
 
@@ -47,7 +46,7 @@ pub view Closeup() {
         <Rehearsals/>
         <Marks puppet={puppet}/>
         <footer>
-          if studio.chosen != traveler {
+          if studio.chosen != traveler and welcome.picture.is_person(studio.chosen) {
             <label>
               <input
                 type="checkbox"
@@ -74,15 +73,15 @@ pub view Closeup() {
 }
 
 view Portrait(face: Int) {
-  live drawn = Puppet.of(welcome.picture.marks_of(face))
+  live drawn = welcome.puppet_of(face)
+  live held = welcome.load_of(face)
+  live subject = if @drawn is some(puppet) { some(puppet.head) } else { @held?.area }
 
   <span class="portrait">
-    if @drawn is some(puppet) {
-      <svg
-        viewBox={view_box(puppet.head.squared().grown(0.16 * puppet.head.span()))}
-        aria-hidden="true"
-      >
-        <Face puppet={puppet} pose={pose.rest}/>
+    if @subject is some(area) {
+      <svg viewBox={view_box(area.squared().grown(0.16 * area.span()))} aria-hidden="true">
+        if @held is some(load) { <Held load={load}/> }
+        if @drawn is some(puppet) { <Face puppet={puppet} pose={pose.rest}/> }
       </svg>
     }
     if face == traveler { <span class="tag"><Icon name={icons.luggage}/></span> }
@@ -104,9 +103,16 @@ view Pad() {
       on.pointercancel={gesture.cancel(event)}
     >
       if studio.chosen_puppet is some(puppet) {
-        <Face puppet={puppet} pose={motion.rehearsed}>
-          <Highlights puppet={puppet} pose={motion.rehearsed}/>
-        </Face>
+        if welcome.load_of(studio.chosen) is some(load) {
+          <Held load={load}>
+            <Highlights parts={puppet.parts.filter(part => part.role == :held)} pose={pose.rest}/>
+          </Held>
+        }
+        if welcome.puppet_of(studio.chosen) is some(face) {
+          <Face puppet={face} pose={motion.rehearsed}>
+            <Highlights parts={face.parts} pose={motion.rehearsed}/>
+          </Face>
+        }
       } else {
         <Invitation spot={studio.closeup_spot}/>
       }

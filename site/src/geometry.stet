@@ -60,6 +60,8 @@ pub fn Area.holds(self, place: Vector) -> Bool {
   @left <= place.x <= @right and @top <= place.y <= @bottom
 }
 
+pub fn Area.covers(self, other: Area) -> Bool { @joined(other) == self }
+
 pub fn Area.overlaps(self, other: Area) -> Bool {
   @left <= other.right and other.left <= @right and @top <= other.bottom and other.top <= @bottom
 }

@@ -1,6 +1,6 @@
 // Shows what the page took each mark for, and lets the person say otherwise.
 import icons { Icon }
-import ./drawing { Role }
+import ./drawing { Role, traveler }
 import ./face { points_text, view_box }
 import ./geometry { Area }
 import ./pose { Pose }
@@ -45,6 +45,7 @@ view Corrector(part: Part) {
           class="plain role"
           data-role={role.name}
           aria-pressed={part.role == role}
+          disabled={role == :held and studio.chosen == traveler}
           on.click={studio.correct_picked(role)}
         >
           {role.label}
@@ -60,6 +61,7 @@ view Corrector(part: Part) {
         }
       }
       if part.role == :extra { " An extra just moves with the head." }
+      if part.role == :held { " What's held is never bent." }
     </p>
     <div class="row">
       <button class="small" disabled={not part.is_corrected} on.click={studio.correct_picked(none)}>
@@ -73,8 +75,8 @@ view Corrector(part: Part) {
 }
 
 // A highlighter's stripe for each mark, in the color of its role, to go under the ink.
-pub view Highlights(puppet: Puppet, pose: Pose) {
-  for part in puppet.parts {
+pub view Highlights(parts: [Part], pose: Pose) {
+  for part in parts {
     <polyline
       class="highlight"
       class.picked={studio.picked_part?.id == part.id}

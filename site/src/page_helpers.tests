@@ -2,7 +2,7 @@ import json
 import test_tabs { BrowserTab, css, open_blank_tab, open_tab, wait }
 import ./drawing { Drawing, Mark }
 import ./figures { Figure, bow, dot, oval }
-import ./geometry { Point }
+import ./geometry { Area, Point }
 
 pub const hall_picture = css("#hall")
 
@@ -133,4 +133,13 @@ pub fn set_role(tab: BrowserTab, number: Int, label: Str) {
 pub fn held_lines(tab: BrowserTab, face: Int) -> List<List<Point>> {
   marks = "#hall [data-holder='{face}'] .mark[data-role=held]"
   List.filled_by(tab.count(css(marks)), i => line(tab, "{marks}:nth-of-type({i + 1})"))
+}
+
+// The roles of the marks in the close-up, in the order in which they were drawn.
+pub fn chips(tab: BrowserTab) -> Text { tab.texts(css(".chip")).join(" ") }
+
+// The part of the hall that the close-up shows.
+pub fn shown_in_pad(tab: BrowserTab) -> Area {
+  box = (tab.attribute(css("#pad"), "viewBox") else "").words().list().filter_map(it => it.to_float())
+  Area { left: box[0], top: box[1], right: box[0] + box[2], bottom: box[1] + box[3] }
 }

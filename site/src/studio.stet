@@ -32,17 +32,38 @@ pub live free_spot = hall.free_spot(welcome.crowd)
 var picked: Int? = none
 pub live picked_part = @chosen_puppet?.parts.first_where(part => part.id == @picked)
 
-// The part of the hall that the close-up shows. It stays put while it's drawn in, unless the face
+// The part of the hall that's round the head. It stays put while it's drawn in, unless the face
 // turns out to be somewhere else, as it may after an Undo.
 var framed = @first_family.map(person => frame_round(person.puppet.head))
 
-pub live closeup = {
+live frame = {
   head = @chosen_puppet?.head
   if @framed is some(area) and (head is none or area.holds((head else area).center())) {
     area
   } else {
     frame_round(head else blank_head(hall.traveler_spot))
   }
+}
+
+// The close-up shows that and whatever is held, and stays put in the same way.
+var widened: Area? = none
+
+pub live closeup = if welcome.load_of(@chosen) is some(load) {
+  needed = @frame.joined(load.area)
+
+  // A dot at the paper's edge reaches a little past it.
+  if @widened is some(area) and area.grown(20.0).covers(needed) {
+    area
+  } else {
+    @frame.joined(load.area.grown(0.08 * needed.span())).squared()
+  }
+} else {
+  @frame
+}
+
+fn keep_frame() {
+  @widened = @closeup
+  @framed = @frame
 }
 
 // Where a head belongs in the close-up.
@@ -67,7 +88,8 @@ pub fn choose(face: Int) {
   @chosen = face
   @picked = none
   @framed = none
-  @framed = @closeup
+  @widened = none
+  keep_frame()
 }
 
 pub fn begin_face() {
@@ -121,7 +143,7 @@ pub fn doodle_chosen() {
 
 // If another tab has given the face's number to someone else, the lines begin a face of their own.
 fn draw_on_chosen(lines: [Line]) {
-  @framed = @closeup
+  keep_frame()
   seen = welcome.picture
   welcome.catch_up()
   if welcome.picture.is_someone_else(@chosen, seen) { @chosen = welcome.picture.unused_face() }
@@ -133,11 +155,12 @@ pub fn set_family(face: Int, is_family: Bool) { welcome.change([:set_family(face
 pub fn erase_chosen() { change_chosen([:erase_face(@chosen)]) }
 
 fn change_chosen(edits: [Edit]) {
-  @framed = @closeup
+  keep_frame()
   welcome.change(edits)
 }
 
 pub fn clear_hall() {
-  welcome.change(welcome.crowd.map(person => Edit.erase_face(person.face)))
+  faces = welcome.crowd.map(person => person.face) + welcome.banners
+  welcome.change(faces.map(face => Edit.erase_face(face)))
   begin_face()
 }

@@ -38,7 +38,7 @@ pub view Toolbar() {
     <button
       class="ghost"
       aria-label="Clear the crowd"
-      disabled={welcome.crowd.is_empty()}
+      disabled={welcome.crowd.is_empty() and welcome.banners.is_empty()}
       on.click={studio.clear_hall()}
     >
       <Icon name={icons.brush_cleaning}/><span class="wide-only">"Clear the crowd"</span>

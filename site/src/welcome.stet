@@ -6,8 +6,9 @@ import extra/undo
 import widgets/toasts
 import ./drawing { Drawing, Edit, traveler }
 import ./hall
-import ./holding
+import ./holding { Load }
 import ./link
+import ./puppet { Puppet }
 import ./sample
 
 // Typing a name is no step for Undo, so a name only comes back with a welcome that a gift replaced.
@@ -38,13 +39,23 @@ pub live own_picture = @saved.value
 pub live picture = @gift?.picture else @own_picture
 pub live crowd = hall.crowd_of(@picture)
 pub live loads = holding.loads_of(@picture, @crowd)
+pub live banners = @loads.map(load => load.face).filter(face => not @picture.is_person(face))
 pub live traveler_puppet = hall.traveler_of(@picture)
 pub live can_undo = @history.can_undo()
 pub live can_redo = @history.can_redo()
 
+// The face alone, without what it holds. It's none for a banner.
+pub fn puppet_of(face: Int) -> Puppet? {
+  if face == traveler { return @traveler_puppet }
+  @crowd.first_where(person => person.face == face)?.puppet
+}
+
+pub fn load_of(face: Int) -> Load? { @loads.first_where(load => load.face == face) }
+
 // What a face is called where it can't be seen. The crowd is counted from the left.
 pub fn name_of(face: Int) -> Text {
   if face == traveler { return "The traveler" }
+  if @banners.find(face) is some(at) { return "Banner {at + 1}" }
   at = @crowd.find_where(person => person.face == face) else return "New face"
   "Face {at + 1}"
 }
