@@ -43,6 +43,18 @@
 #pad.picking { cursor: pointer }
 .tools { position: absolute; bottom: 6px; left: 6px }
 
+.holding {
+  display: flex;
+  flex-wrap: wrap;
+  align-items: center;
+  justify-content: space-between;
+  gap: 0 8px;
+  padding: 5px 8px;
+  border-radius: 10px;
+}
+
+.holding.on { background: color-mix(in srgb, #ffcf3f 40%, var(--background)) }
+
 .rehearsals { display: flex }
 .rehearsals button { flex: 1; padding-inline: 4px; white-space: nowrap }
 

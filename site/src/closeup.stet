@@ -43,6 +43,7 @@ pub view Closeup() {
     <tabs.Panel id="faces" class="workbench">
       <Pad/>
       if studio.chosen_puppet is some(puppet) {
+        <HoldingSwitch/>
         <Rehearsals/>
         <Marks puppet={puppet}/>
         <footer>
@@ -142,6 +143,22 @@ view Tools() {
     >
       <Icon name={icons.mouse_pointer_2}/>
     </button>
+  </div>
+}
+
+view HoldingSwitch() {
+  <div class="holding" class.on={studio.is_holding}>
+    <label>
+      <input
+        type="checkbox"
+        role="switch"
+        checked={studio.is_holding}
+        disabled={studio.chosen == traveler}
+        on.change={studio.set_holding(checked)}
+      />
+      "Draw something to hold"
+    </label>
+    if studio.is_holding { <strong>"for {welcome.name_of(studio.chosen)}"</strong> }
   </div>
 }
 

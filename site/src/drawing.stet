@@ -49,6 +49,7 @@ pub fn Mark.is_held(self) -> Bool { @correction == :held }
 
 pub type Edit =
   | draw(face: Int, stroke: Stroke, ink: Ink)
+  | draw_held(face: Int, stroke: Stroke, ink: Ink)
   | correct(id: Int, role: Role?)
   | erase(id: Int)
   | erase_face(face: Int)
@@ -156,6 +157,10 @@ pub fn Drawing.apply(edit self, change: Edit) {
     @marks == old @marks + [Mark { id: old @next_id, face, stroke, ink }]
   }
 
+  claim if change is :draw_held(face, stroke, ink) {
+    @marks == old @marks + [Mark { id: old @next_id, face, stroke, ink, correction: :held }]
+  }
+
   // What's erased goes, and nothing else appears. The rest keep their order.
   claim if change is :erase(_) | :erase_face(_) {
     @marks == (old @marks).filter(mark => not erases(change, mark))
@@ -173,7 +178,7 @@ pub fn Drawing.apply(edit self, change: Edit) {
   }
 
   // No edit frees an id, so a correction can't land on a later mark.
-  claim @next_id == old @next_id + if change is :draw(_, _, _) { 1 } else { 0 }
+  claim @next_id == old @next_id + if change is :draw(_, _, _) | :draw_held(_, _, _) { 1 } else { 0 }
 
   // A heart is only given by a tap or a merge, and only lost by a tap or with the last of a face's
   // marks that isn't Held.
@@ -186,6 +191,10 @@ pub fn Drawing.apply(edit self, change: Edit) {
   match change {
     :draw(face, stroke, ink) => {
       @marks.push(Mark { id: @next_id, face, stroke, ink })
+      @next_id += 1
+    }
+    :draw_held(face, stroke, ink) => {
+      @marks.push(Mark { id: @next_id, face, stroke, ink, correction: :held })
       @next_id += 1
     }
     :correct(id, role) => for edit mark in @marks {
@@ -227,7 +236,7 @@ pub fn Drawing.is_safe_to_apply(self, change: Edit, seen: Drawing) -> Bool {
     :correct(id, _) | :erase(id) | :hand_over(id, _) =>
       @marks.all(mark => mark.id != id or seen.shows(mark))
     :erase_face(face) | :merge(face, _) => @marks.all(mark => mark.face != face or seen.shows(mark))
-    :draw(face, _, _) | :set_family(face, _) => not @is_someone_else(face, seen)
+    :draw(face, _, _) | :draw_held(face, _, _) | :set_family(face, _) => not @is_someone_else(face, seen)
   }
 }
 

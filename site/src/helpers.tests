@@ -61,8 +61,5 @@ pub const placard: List<Figure> = [
 ]
 
 pub fn hold(edit picture: Drawing, face: Int, drawn: [Figure]) {
-  for figure in drawn {
-    picture.apply(:draw(face, pen.stroke_through(figure), :black))
-    picture.apply(:correct(picture.next_id - 1, :held))
-  }
+  for figure in drawn { picture.apply(:draw_held(face, pen.stroke_through(figure), :black)) }
 }

@@ -15,6 +15,11 @@
 
 .joy path { fill: #ff6f8b }
 
+.holding { pointer-events: none }
+.holding .ring { fill: none; stroke: #b86e00; stroke-width: 16; stroke-dasharray: 44 30 }
+.holding .strip { fill: #ffcf3f; stroke: #b86e00; stroke-width: 16 }
+.holding text { fill: #27233a; font-size: 92px; font-weight: 700; text-anchor: middle }
+
 .invitation ellipse {
   fill: #ffffff80;
   stroke: #8b7f86;

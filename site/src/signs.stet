@@ -1,5 +1,5 @@
-// The things in the hall that say something: the board, the hearts and the invitation to draw.
-import ./geometry { Vector }
+// The things in the hall that say something: the board, the hearts and the notes on drawing.
+import ./geometry { Area, Vector }
 import ./hall { Person }
 import ./motion
 import ./studio
@@ -61,5 +61,23 @@ pub view Invitation(spot: Vector) {
     <ellipse rx="225" ry="255"/>
     <text y="-20">"Draw a"</text>
     <text y="80">"face here"</text>
+  </g>
+}
+
+// While the switch is on, this rings whoever the strokes are for, and names them.
+pub view HoldingNotice(subject: Area) {
+  live ring = subject.grown(50.0)
+  live name = welcome.name_of(studio.chosen)
+
+  <g class="holding">
+    <rect class="ring" x={@ring.left} y={@ring.top} width={@ring.width()} height={@ring.height()} rx="110"/>
+    <rect class="strip" x="1250" y="1960" width="2200" height="170" rx="85"/>
+    <text x="2350" y="2078">
+      if welcome.banners.has(studio.chosen) {
+        "Adding to {@name}"
+      } else {
+        "Drawing something for {@name} to hold"
+      }
+    </text>
   </g>
 }

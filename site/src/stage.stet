@@ -18,8 +18,8 @@ pub view Stage() {
   live back_to_front = hall.back_to_front(welcome.crowd)
   live heart_places = hall.heart_places(welcome.crowd)
 
-  // A gap in the front row asks to be filled, until the traveler comes out.
-  live invited = if motion.is_out or welcome.is_gift {
+  // A gap in the front row asks to be filled, until the traveler comes out or the switch is on.
+  live invited = if motion.is_out or welcome.is_gift or studio.is_holding {
     none
   } else {
     hall.gap_in_front(welcome.crowd)
@@ -64,6 +64,9 @@ pub view Stage() {
       on.keydown={walk_by_key(event)}
     />
     if not motion.is_out { <scenery.FrostedGlass/> }
+    if studio.is_holding and studio.chosen_puppet is some(puppet) {
+      <signs.HoldingNotice subject={puppet.head}/>
+    }
     <WetInk points={gesture.wet_ink_on(:hall)} ink={studio.ink}/>
   </svg>
 }

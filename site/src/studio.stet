@@ -1,6 +1,6 @@
 // The person's tools, the face that they're working on, and what they do to the drawing.
 import ./doodles { Line }
-import ./drawing { Edit, Ink, Role, Stroke, traveler }
+import ./drawing { Drawing, Edit, Ink, Role, Stroke, traveler }
 import ./geometry { Area, Vector }
 import ./hall
 import ./moods { Rehearsal }
@@ -27,6 +27,20 @@ live first_family = hall.crowd_of(welcome.own_picture).first_where(person => per
 pub var chosen = @first_family?.face else traveler
 pub live chosen_puppet = Puppet.of(welcome.picture.marks_of(@chosen))
 pub live free_spot = hall.free_spot(welcome.crowd)
+
+// While this is on, whatever is drawn is for the chosen face to hold.
+pub var is_holding = false
+var seen_holding = Drawing()
+
+// They can also leave the close-up by an erasure, an Undo, a gift or another tab's change.
+task end_holding {
+  run while @is_holding
+  restart on welcome.picture, welcome.is_gift
+
+  is_replaced = welcome.picture.is_someone_else(@chosen, @seen_holding)
+  if @chosen_puppet is none or is_replaced or welcome.is_gift { @is_holding = false }
+  @seen_holding = welcome.picture
+}
 
 // The mark whose role is open for correction.
 var picked: Int? = none
@@ -84,7 +98,14 @@ pub fn choose_ink(color: Ink) {
 pub fn choose_tool(wanted: Tool) { @tool = wanted }
 pub fn rehearse(expression: Rehearsal) { @rehearsal = expression }
 
+pub fn set_holding(is_on: Bool) {
+  @is_holding = is_on
+  @seen_holding = welcome.picture
+  if is_on { @tool = :pen }
+}
+
 pub fn choose(face: Int) {
+  if face != @chosen { @is_holding = false }
   @chosen = face
   @picked = none
   @framed = none
@@ -101,6 +122,12 @@ pub fn begin_face() {
 }
 
 pub fn draw_in_hall(stroke: Stroke) {
+  if @is_holding {
+    @picked = none
+    draw_on_chosen([Line { stroke, ink: @ink }])
+    return
+  }
+
   welcome.catch_up()
   placing = place_stroke(welcome.picture, welcome.crowd, stroke, @ink)
 
@@ -147,7 +174,11 @@ fn draw_on_chosen(lines: [Line]) {
   seen = welcome.picture
   welcome.catch_up()
   if welcome.picture.is_someone_else(@chosen, seen) { @chosen = welcome.picture.unused_face() }
-  welcome.change(lines.map(line => Edit.draw(@chosen, line.stroke, line.ink)))
+  welcome.change(lines.map(line => if @is_holding {
+    Edit.draw_held(@chosen, line.stroke, line.ink)
+  } else {
+    Edit.draw(@chosen, line.stroke, line.ink)
+  }))
 }
 
 pub fn set_family(face: Int, is_family: Bool) { welcome.change([:set_family(face, is_family)]) }

@@ -1,0 +1,147 @@
+// Drawing something to hold.
+import json
+import test_tabs { BrowserTab, css, role, wait }
+import ./drawing { Drawing }
+import ./figures { dot, lines }
+import ./helpers { couple, draw, hold, placard, plain_face }
+import ./link { Gift }
+import ./page_helpers {
+  chips, draw_in_hall, held_lines, line, open_link_from, open_saved, people, scribble, shown_in_pad,
+}
+import ./sample
+
+with test_tabs
+
+const switch = "Draw something to hold"
+const notice = css("#hall .holding text")
+const plain = "head eye eye mouth"
+const holder = "Head Eye Eye Mouth Held Held Held Held Held"
+
+fn heart_places(tab: BrowserTab) -> List<Text?> {
+  List.filled_by(tab.count(css(".badge-heart")), i => {
+    tab.attribute("Face {i + 1} is family", "transform")
+  })
+}
+
+// The left is in the close-up, and the switch is on.
+fn switched_on() -> BrowserTab {
+  tab = open_saved(couple())
+  tab.click(role(:tab, "Face 1"))
+  tab.click(switch)
+  tab
+}
+
+test "a placard that's drawn with the switch on is held, through a reload, a link and an Undo" {
+  set_time_limit(120s)
+  tab = switched_on()
+  hearts = heart_places(tab)
+  expect tab.texts(notice) == ["Drawing something for Face 1 to hold"]
+  draw_in_hall(tab, placard)
+  expect people(tab) == [plain, plain] and heart_places(tab) == hearts and chips(tab) == holder
+
+  drawn = held_lines(tab, 1)
+  for expression in ["Blink", "Glance", "Worry", "Delight"] {
+    tab.click(expression)
+    wait(300ms)
+    expect List.filled_by(5, i => line(tab, "#pad .held :nth-child({i + 1} of .mark)")) == drawn
+    expect tab.count(css("#pad .face [data-role=held]")) == 0
+  }
+
+  tab.reload()
+  tab.click(role(:tab, "Face 1"))
+  expect not tab.is_checked(switch) and tab.count(notice) == 0
+  expect people(tab) == [plain, plain] and heart_places(tab) == hearts and chips(tab) == holder
+
+  tab.click("Erase this face")
+  expect tab.count(css(":is(.greeter, #hall .held) .mark")) == 4
+  tab.click("Undo")
+  expect chips(tab) == holder
+
+  gift = open_link_from(tab)
+  expect people(gift) == [plain, plain] and heart_places(gift) == hearts
+  expect held_lines(gift, 1) == drawn
+}
+
+test "with the switch on, strokes and taps on another face, and in the close-up, are held too" {
+  set_time_limit(120s)
+  tab = switched_on()
+  draw_in_hall(tab, [dot(3000.0, 930.0), lines([(2900.0, 780.0), (3100.0, 780.0)])])
+  shown = shown_in_pad(tab)
+  scribble(tab, css("#pad"), dot(shown.right - 2.0, 900.0))
+  expect chips(tab) == "Head Eye Eye Mouth Held Held Held" and people(tab) == [plain, plain]
+  expect shown_in_pad(tab) == shown and tab.is_checked(switch)
+  tab.click("Undo")
+  expect chips(tab) == "Head Eye Eye Mouth Held Held" and tab.is_checked(switch)
+}
+
+test "a face that's drawn over a placard is a third person, in front of it" {
+  set_time_limit(120s)
+  tab = switched_on()
+  draw_in_hall(tab, placard)
+  tab.click(switch)
+  draw_in_hall(tab, plain_face(2100.0, 700.0, 130.0))
+  expect people(tab) == [plain, plain, plain] and held_lines(tab, 1).size == 5
+  expect tab.count(css("[data-holder='1'] ~ [data-face='3']")) == 1
+}
+
+test "a banner can be added to" {
+  var picture = couple()
+  hold(edit picture, 3, placard[..1])
+  tab = open_saved(picture)
+  tab.click(role(:tab, "Banner 1"))
+  tab.click("Pick")
+  tab.click(switch)
+  expect tab.texts(notice) == ["Adding to Banner 1"]
+  scribble(tab, css("#pad"), placard[1])
+  expect held_lines(tab, 3).size == 2 and people(tab) == [plain, plain]
+}
+
+type WayOut =
+  | choose_another
+  | add_a_face
+  | erase_them
+  | clear_the_crowd
+  | open_a_gift
+  | replace_them_elsewhere
+
+fn with_someone_else() -> Drawing {
+  var picture = couple()
+  picture.apply(:erase_face(1))
+  draw(edit picture, plain_face(1100.0, 600.0, 200.0))
+  picture.apply(:merge(3, 1))
+  picture
+}
+
+test "the switch goes off when its person leaves the close-up, and stays off when they're back" {
+  tab = switched_on()
+  match each(WayOut.all) {
+    :choose_another => tab.click(role(:tab, "Face 2"))
+    :add_a_face => tab.click("Add a face")
+    :erase_them => for label in ["Erase this face", "Undo"] { tab.click(label) }
+    :clear_the_crowd => for label in ["Clear the crowd", "Undo"] { tab.click(label) }
+    :open_a_gift => {
+      tab.visit("/#{link.write(Gift { name: "", picture: couple() }) else ""}")
+      expect tab.count(notice) == 0
+      tab.click("Go to my own")
+    }
+    :replace_them_elsewhere => tab.store(:local, "drawing", json.encode(with_someone_else()))
+  }
+
+  expect tab.count(notice) == 0
+  tab.click(role(:tab, "Face 1"))
+  expect not tab.is_checked(switch)
+}
+
+test "a stroke for someone whom another tab has replaced is kept, as a banner" {
+  tab = switched_on()
+  tab.store(:local, "drawing", json.encode(with_someone_else()), is_heard: false)
+  draw_in_hall(tab, placard[..1])
+  expect people(tab) == [plain, plain] and held_lines(tab, 3).size == 1
+  expect not tab.is_checked(switch)
+}
+
+test "the traveler has no switch to turn on" {
+  tab = open_saved(sample.first_drawing())
+  tab.click(role(:tab, "The traveler"))
+  expect tab.is_disabled(switch)
+}
