@@ -37,15 +37,27 @@ pub fn is_on_paper(point: Point) -> Bool {
 pub const traveler = 0
 
 // `correction` is the role that the person gave the mark. Without one, the page guesses.
+// `is_given` is whether they have said whose it is.
 pub data Mark is Json {
   key id: Int,
   face: Int,
   stroke: Stroke,
   ink: Ink = :black,
   correction: Role? = none,
+  is_given: Bool = false,
 }
 
 pub fn Mark.is_held(self) -> Bool { @correction == :held }
+
+// What's given, and the role that it gets.
+pub type Lot = mark(id: Int) | all_of(face: Int)
+
+pub table Way | label: Str | role: Role {
+  wear        | "to wear"  | :extra
+  hold        | "to hold"  | :held
+}
+
+fn Lot.has(self, mark: Mark) -> Bool { self == :mark(mark.id) or self == :all_of(mark.face) }
 
 pub type Edit =
   | draw(face: Int, stroke: Stroke, ink: Ink)
@@ -55,6 +67,7 @@ pub type Edit =
   | erase_face(face: Int)
   | merge(from: Int, into: Int)
   | hand_over(id: Int, to: Int)
+  | give(lot: Lot, to: Int, way: Way)
   | set_family(face: Int, is_family: Bool)
 
 // Other files can only change a drawing through `apply` and `apply_all`, so their claims cover
@@ -118,9 +131,19 @@ spec fn erases(change: Edit, mark: Mark) -> Bool {
   change == :erase(mark.id) or change == :erase_face(mark.face)
 }
 
+spec fn gives(change: Edit, mark: Mark) -> Bool {
+  match change {
+    :give(:mark(id), _, _) => id == mark.id
+    :give(:all_of(face), _, _) => face == mark.face
+    else => false
+  }
+}
+
 spec fn correction_after(change: Edit, mark: Mark) -> Role? {
   match change {
     :correct(id, role) if id == mark.id => role
+    :give(_, _, :wear) if gives(change, mark) => Role.extra
+    :give(_, _, :hold) if gives(change, mark) => Role.held
     else => mark.correction
   }
 }
@@ -128,7 +151,8 @@ spec fn correction_after(change: Edit, mark: Mark) -> Role? {
 spec fn face_after(change: Edit, mark: Mark) -> Int {
   match change {
     :merge(from, into) if from == mark.face => into
-    :hand_over(id, to) if id == mark.id => to
+    :hand_over(id, to) if id == mark.id and not mark.is_given => to
+    :give(_, to, _) if gives(change, mark) => to
     else => mark.face
   }
 }
@@ -143,7 +167,7 @@ spec fn has_heart_after(change: Edit, face: Int, family: [Int]) -> Bool {
 
 pub fn Drawing.apply(edit self, change: Edit) {
   // A mark stays until it's erased, with the points and the ink that it was drawn with, whoever it
-  // goes to. Its correction only changes when that very mark is corrected again.
+  // goes to. Its correction only changes when that very mark is corrected again, or given.
   claim every before in old @marks {
     erases(change, before) or any after in @marks {
       after.id == before.id
@@ -166,19 +190,26 @@ pub fn Drawing.apply(edit self, change: Edit) {
     @marks == (old @marks).filter(mark => not erases(change, mark))
   }
 
-  // No other edit adds or removes a mark, and only a merge or a hand-over changes whose one is.
-  claim if change is :correct(_, _) | :merge(_, _) | :hand_over(_, _) | :set_family(_, _) {
+  // No other edit adds or removes a mark, and only a merge, a hand-over or giving changes whose
+  // one is. A hand-over is the page's guess, so it takes nothing that has been given.
+  claim if change is :correct(_, _)
+      | :merge(_, _)
+      | :hand_over(_, _)
+      | :give(_, _, _)
+      | :set_family(_, _) {
     @marks.size == old @marks.size and every i, before in old @marks {
       @marks[i] == Mark {
         ..before,
         face: face_after(change, before),
         correction: correction_after(change, before),
+        is_given: before.is_given or gives(change, before),
       }
     }
   }
 
   // No edit frees an id, so a correction can't land on a later mark.
-  claim @next_id == old @next_id + if change is :draw(_, _, _) | :draw_held(_, _, _) { 1 } else { 0 }
+  claim @next_id
+    == old @next_id + if change is :draw(_, _, _) | :draw_held(_, _, _) { 1 } else { 0 }
 
   // A heart is only given by a tap or a merge, and only lost by a tap or with the last of a face's
   // marks that isn't Held.
@@ -210,7 +241,12 @@ pub fn Drawing.apply(edit self, change: Edit) {
       if @family.has(from) and not @family.has(into) { @family.push(into) }
     }
     :hand_over(id, to) => for edit mark in @marks {
-      if mark.id == id { mark.face = to }
+      if mark.id == id and not mark.is_given { mark.face = to }
+    }
+    :give(lot, to, way) => for edit mark in @marks {
+      if lot.has(mark) {
+        mark = Mark { ..mark, face: to, correction: way.role, is_given: true }
+      }
     }
     :set_family(face, is_family) => {
       @family.retain(other => other != face)
@@ -220,6 +256,17 @@ pub fn Drawing.apply(edit self, change: Edit) {
 
   // A face's number is used again once it has gone, and the newcomer starts as a stranger.
   @family = @family.filter(face => @is_person(face))
+}
+
+// The traveler can't hold, give or be given anything, and a banner can't be given anything.
+pub fn Drawing.allows(self, change: Edit) -> Bool {
+  match change {
+    :draw_held(face, _, _) => face != traveler
+    :correct(id, some(:held)) => @marks.all(mark => mark.id != id or mark.face != traveler)
+    :give(lot, to, _) =>
+      to != traveler and @is_person(to) and @marks.all(it => not lot.has(it) or it.face != traveler)
+    else => true
+  }
 }
 
 // Undo and a kept gift give ids and face numbers new meanings. So an edit that was chosen while
@@ -236,7 +283,10 @@ pub fn Drawing.is_safe_to_apply(self, change: Edit, seen: Drawing) -> Bool {
     :correct(id, _) | :erase(id) | :hand_over(id, _) =>
       @marks.all(mark => mark.id != id or seen.shows(mark))
     :erase_face(face) | :merge(face, _) => @marks.all(mark => mark.face != face or seen.shows(mark))
-    :draw(face, _, _) | :draw_held(face, _, _) | :set_family(face, _) => not @is_someone_else(face, seen)
+    :draw(face, _, _) | :draw_held(face, _, _) | :set_family(face, _) =>
+      not @is_someone_else(face, seen)
+    :give(lot, to, _) =>
+      @marks.all(mark => not lot.has(mark) or seen.shows(mark)) and not @is_someone_else(to, seen)
   }
 }
 
@@ -277,6 +327,7 @@ pub fn Drawing.apply_all(edit self, edits: [Edit]) {
 
 spec fn touches(change: Edit, mark: Mark) -> Bool {
   erases(change, mark)
+    or gives(change, mark)
     or correction_after(change, mark) != mark.correction
     or face_after(change, mark) != mark.face
 }

@@ -63,3 +63,20 @@ pub const placard: List<Figure> = [
 pub fn hold(edit picture: Drawing, face: Int, drawn: [Figure]) {
   for figure in drawn { picture.apply(:draw_held(face, pen.stroke_through(figure), :black)) }
 }
+
+pub type Subject = face | ring | eyes | smile | streak
+pub data Sketch { subject: Subject, across: i8, down: i8, size: u8 }
+
+// They're drawn close together, so that they often join, gather and part.
+pub fn figures_of(sketch: Sketch) -> List<Figure> {
+  (x, y) = (2000.0 + 4.0 * F64(sketch.across), 800.0 + 2.0 * F64(sketch.down))
+  radius = 70.0 + 1.5 * F64(sketch.size)
+  face = plain_face(x, y, radius)
+  match sketch.subject {
+    :face => face
+    :ring => face[..1]
+    :eyes => face[1..3]
+    :smile => face[3..]
+    :streak => [bow(x, y, radius, 0.0)]
+  }
+}

@@ -1,5 +1,5 @@
 import ./figures { Figure, arc, bow, dot, lines, oval }
-import ./helpers { circle, couple, draw, hold, placard, plain_face }
+import ./helpers { Sketch, circle, couple, draw, figures_of, hold, placard, plain_face }
 
 fn loads(picture: Drawing) -> List<Load> { loads_of(picture, hall.crowd_of(picture)) }
 
@@ -49,27 +49,12 @@ fn looks_of(picture: Drawing) -> List<(Area, Bool, List<(Text, List<geometry.Poi
   })
 }
 
-type Doodle = face | ring | eyes | smile | streak
+type Sketches = List<(Sketch, u8?)> where it.size <= 10
 
-// They're drawn close together, so that they often join, gather and part.
-fn figures_of(doodle: Doodle, across: i8, down: i8, size: u8) -> List<Figure> {
-  (x, y, radius) = (2000.0 + 4.0 * F64(across), 800.0 + 2.0 * F64(down), 70.0 + 1.5 * F64(size))
-  face = plain_face(x, y, radius)
-  match doodle {
-    :face => face
-    :ring => face[..1]
-    :eyes => face[1..3]
-    :smile => face[3..]
-    :streak => [bow(x, y, radius, 0.0)]
-  }
-}
-
-type Doodles = List<(Doodle, i8, i8, u8, u8?)> where it.size <= 10
-
-test "the crowd comes out the same with and without what anyone holds" (doodles: Doodles) {
+test "the crowd comes out the same with and without what anyone holds" (sketches: Sketches) {
   var full = Drawing(), bare = Drawing()
-  for (doodle, x, y, size, holder) in doodles {
-    drawn = figures_of(doodle, x, y, size)
+  for (sketch, holder) in sketches {
+    drawn = figures_of(sketch)
     if holder is some(number) {
       hold(edit full, 1 + Int(number) % 4, drawn)
     } else {

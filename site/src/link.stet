@@ -13,7 +13,14 @@ pub const most_marks = 1000
 type FaceNumber = Int where 0 <= it <= 1_000_000
 
 // Each point is a step from the one before, since small numbers take one byte.
-data PackedMark is Bytes { face: FaceNumber, ink: Text, correction: Text, steps: List<u8> }
+data PackedMark is Bytes {
+  face: FaceNumber,
+  ink: Text,
+  correction: Text,
+  steps: List<u8>,
+  is_given: Bool = false,
+}
+
 data Packed is Bytes { name: Text, marks: List<PackedMark>, family: List<FaceNumber> }
 
 // It's none if the drawing is too large for a link.
@@ -28,6 +35,7 @@ pub fn write(gift: Gift) -> Text? {
       ink: mark.ink.name,
       correction: mark.correction?.name else "",
       steps: steps_of(mark.stroke),
+      is_given: mark.is_given,
     })
   }
 
@@ -43,7 +51,9 @@ pub fn read(text: Str) -> Gift? {
   for mark in packed.marks {
     id = picture.next_id
     picture.apply(:draw(mark.face, try stroke_of(mark.steps), try Ink.from_name(mark.ink)))
-    if Role.from_name(mark.correction) is some(role) { picture.apply(:correct(id, role)) }
+    role = Role.from_name(mark.correction)
+    if mark.is_given { picture.apply(:give(:mark(id), mark.face, :wear)) }
+    if mark.is_given or role is not none { picture.apply(:correct(id, role)) }
   }
 
   for face in packed.family { picture.apply(:set_family(face, true)) }

@@ -10,8 +10,9 @@ import ./shape { Shape, shapes_of }
 // The marks that are a face's from now on, and those that are someone new's.
 pub data Parting { face: Int, kept: List<Int> = [], leaving: List<Int> = [] }
 
-// A shape in the hall. It's known by its first mark, and ids rise in the order of drawing.
-data Piece { id: Int, face: Int, shape: Shape, outline: Outline }
+// A shape in the hall. It's known by its first mark, and ids rise in the order of drawing. One
+// that has been given goes nowhere, though it may be a rival.
+data Piece { id: Int, face: Int, shape: Shape, outline: Outline, is_given: Bool }
 
 // Another head by the ring that's being tried.
 data Rival { head: Piece, is_whole: Bool }
@@ -27,7 +28,9 @@ pub fn parting_after(marks: [Mark], crowd: [Person]) -> Parting? {
     pieces.first_where(it => it.shape.mark_ids.has(drawn.id)) else panic("Each mark is in a shape.")
 
   rings = pieces.filter(it => {
-    it.may_be_face() and (it.id == newest.id or it.outline.encloses(newest.outline))
+    it.may_be_face()
+      and not it.is_given
+      and (it.id == newest.id or it.outline.encloses(newest.outline))
   })
 
   for ring in rings.sorted_by(it => it.shape.area.span().to_int_clamped()) {
@@ -74,7 +77,8 @@ fn parting_at(ring: Piece, newest: Piece, pieces: [Piece], crowd: [Person]) -> P
   // A loop round a couple is a frame or a heart, whatever their hair may look like from there.
   if all_rivals.count(it => ring.outline.holds(it.head.outline.middle())) >= 2 { return none }
 
-  inside = held_by(ring, near, heads + all_rivals.map(it => it.head.outline))
+  inside =
+    held_by(ring, near, heads + all_rivals.map(it => it.head.outline)).filter(it => not it.is_given)
   if progress(ring, inside) != :whole { return none }
 
   // A face that was whole already was drawn in the close-up, or saved that way, and stays.
@@ -99,7 +103,7 @@ fn parting_at(ring: Piece, newest: Piece, pieces: [Piece], crowd: [Person]) -> P
   // The ring is this person's own head, so a later one that outdoes it in size has to go.
   for at in guess.heads_by_size(own.map(it => it.shape)) {
     head = own[at]
-    if rivals.any(it => it.head.id == head.id) {
+    if not head.is_given and rivals.any(it => it.head.id == head.id) {
       leaving = ids_of([head] + held_by(head, own, [ring.outline]))
       prove every id in leaving { has_id(own, id) }
       return Parting { face: ring.face, kept: ids, leaving }
@@ -172,6 +176,7 @@ fn is_as_large(piece: Piece, other: Piece) -> Bool {
 }
 
 // A loop is never paired, or a neighbor's smile that ends where it does would become part of it.
+// Nor is a mark that has been given paired with one that hasn't.
 fn pieces_of(marks: [Mark]) -> List<Piece> {
   claim every piece in result {
     (any mark in marks { mark.face == piece.face }) and every id in piece.shape.mark_ids {
@@ -182,10 +187,20 @@ fn pieces_of(marks: [Mark]) -> List<Piece> {
   by_id = Map.of(marks, mark => (mark.id, mark))
   alone = marks.map(mark => Shape.of(mark.stroke, [mark.id], mark.correction))
   open = Set.of(alone.filter(it => not it.is_closed).flat_map(it => it.mark_ids))
-  shapes = alone.filter(it => it.is_closed) + shapes_of(marks.filter(mark => open.has(mark.id)))
+  shapes = alone.filter(it => it.is_closed) + [false, true].flat_map(is_given => {
+    shapes_of(marks.filter(mark => open.has(mark.id) and mark.is_given == is_given))
+  })
+
   pieces = shapes.map(shape => {
     made_of = shape.mark_ids.map(id => by_id.get(id) else panic("A shape is made of these marks."))
-    Piece { id: made_of[0].id, face: made_of[0].face, shape, outline: shape.outline }
+    first = made_of[0]
+    Piece {
+      id: first.id,
+      face: first.face,
+      shape,
+      outline: shape.outline,
+      is_given: first.is_given,
+    }
   })
 
   pieces.sorted_by(it => it.id)

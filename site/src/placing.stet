@@ -29,15 +29,21 @@ pub fn place_stroke(picture: Drawing, crowd: [Person], stroke: Stroke, ink: Ink)
   shape = Shape.of(stroke)
 
   // Eyes that were drawn first may have been taken for two people, until a head goes round both.
-  gathered = crowd
+  // Someone who wears a gift may gather the others, but is never made part of another.
+  fragments = crowd
     .filter(person => is_gathered(person, shape))
     .map(person => person.face)
     .filter(face => not has_face_in_loop(picture.features_of(face)))
+  wearer = fragments.first_where(face => wears_gift(picture, face))
+  gathered = fragments.filter(face => not wears_gift(picture, face))
   near = crowd.filter(person => is_for(person, shape))
   distances = near.map(it => (it.face, it.puppet.head.relative(shape.area.center()).length()))
   nearest = distances.min_by(((_, distance)) => distance).map(it => it.0)
-  face =
-    gathered.first() else holder_of(crowd, stroke, shape) else nearest else picture.unused_face()
+  face = wearer
+    else gathered.first()
+    else holder_of(crowd, stroke, shape)
+    else nearest
+    else picture.unused_face()
 
   prove if has_no_traveler(crowd) {
     every other in gathered { other != traveler }
@@ -74,6 +80,10 @@ pub fn place_stroke(picture: Drawing, crowd: [Person], stroke: Stroke, ink: Ink)
   handovers = earlier.map(((id, to)) => Edit.hand_over(id, to))
   prove handovers.count(change => not is_move(change)) == 0
   Placing { face: owner, edits: merges + [Edit.draw(owner, stroke, ink)] + handovers }
+}
+
+fn wears_gift(picture: Drawing, face: Int) -> Bool {
+  picture.marks.any(mark => mark.face == face and mark.is_given and not mark.is_held())
 }
 
 spec fn has_no_traveler(crowd: [Person]) -> Bool {

@@ -67,7 +67,9 @@ pub fn change(edits: [Edit]) {
   if @is_gift { return }
   seen = @saved.value
   var changed = newest()
-  if not edits.all(it => changed.picture.is_safe_to_apply(it, seen)) {
+
+  // The page only offers what's allowed, but a receiver may since have gone or become a banner.
+  if not edits.all(it => changed.picture.is_safe_to_apply(it, seen) and changed.picture.allows(it)) {
     toasts.show("Another tab has changed this, so nothing was done.")
     return
   }
