@@ -6,30 +6,6 @@
 .faces :global([role="tablist"]) { flex: 1; flex-wrap: wrap; gap: 0; min-width: 0; margin: 0 }
 .faces :global([role="tab"]) { height: auto; padding: 2px 2px 6px }
 
-.portrait {
-  position: relative;
-  display: block;
-  width: 41px;
-  height: 41px;
-  border-radius: 10px;
-  background: #efe6d6;
-}
-
-.portrait > svg { display: block; width: 100%; height: 100% }
-
-.tag {
-  position: absolute;
-  right: -3px;
-  bottom: -3px;
-  display: grid;
-  padding: 2px;
-  border-radius: 50%;
-  background: #3b4a8c;
-  color: #fff;
-}
-
-.tag :global(svg) { width: 12px; height: 12px }
-
 .pad {
   position: relative;
   overflow: hidden;
@@ -63,4 +39,4 @@
   .closeup { width: min(100% - 24px, 440px); margin-inline: auto }
 }
 
-footer { display: flex; align-items: center; justify-content: space-between; gap: 8px }
+footer { display: flex; flex-wrap: wrap; align-items: center; justify-content: space-between; gap: 8px }

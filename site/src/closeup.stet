@@ -4,10 +4,12 @@ import widgets/tabs
 import ./drawing { traveler }
 import ./face { Face, Held, WetInk, view_box }
 import ./gesture
+import ./giving { GiveTo }
 import ./marks { Highlights, Marks }
 import ./moods { Rehearsal }
 import ./motion
 import ./pose
+import ./portrait { Portrait }
 import ./signs { Invitation }
 import ./studio
 import ./welcome
@@ -57,6 +59,7 @@ pub view Closeup() {
               "Family"
             </label>
           }
+          <GiveTo/>
           <button class="ghost small" on.click={studio.erase_chosen()}>
             <Icon name={icons.trash_2}/>"Erase this face"
           </button>
@@ -71,23 +74,6 @@ pub view Closeup() {
       }
     </tabs.Panel>
   </section>
-}
-
-view Portrait(face: Int) {
-  live drawn = welcome.puppet_of(face)
-  live held = welcome.load_of(face)
-  live subject = if @drawn is some(puppet) { some(puppet.head) } else { @held?.area }
-
-  <span class="portrait">
-    if @subject is some(area) {
-      <svg viewBox={view_box(area.squared().grown(0.16 * area.span()))} aria-hidden="true">
-        if @held is some(load) { <Held load={load}/> }
-        if @drawn is some(puppet) { <Face puppet={puppet} pose={pose.rest}/> }
-      </svg>
-    }
-    if face == traveler { <span class="tag"><Icon name={icons.luggage}/></span> }
-    <span class="sr-only">{welcome.name_of(face)}</span>
-  </span>
 }
 
 view Pad() {

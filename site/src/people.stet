@@ -9,11 +9,13 @@ const coats: List<Literal> = [
   "#e8a13a", "#6a7fd1", "#e06a5c", "#f2c14e", "#9b6bb8", "#5aa87a", "#e58fb0",
 ]
 
+pub fn coat_of(face: Int) -> Literal { coats[face.floor_mod(coats.size)] }
+
 pub view Body(person: Person, pose: Pose) {
   live head = person.puppet.head
   live half = (0.42 * @head.width()).clamp(120.0, 260.0)
   live length = max(hall.rail - @head.bottom, 0.0) + 200.0
-  live coat = coats[person.face.floor_mod(coats.size)]
+  live coat = coat_of(person.face)
 
   // The arms go up in delight, and wave with each hop.
   live raised = F64(pose.delight) / F64(full) * (112.0 + F64(pose.lift) / 50.0)

@@ -1,6 +1,6 @@
 // The person's tools, the face that they're working on, and what they do to the drawing.
 import ./doodles { Line }
-import ./drawing { Drawing, Edit, Ink, Role, Stroke, traveler }
+import ./drawing { Drawing, Edit, Ink, Lot, Role, Stroke, Way, traveler }
 import ./geometry { Area, Vector }
 import ./hall
 import ./moods { Rehearsal }
@@ -160,6 +160,13 @@ pub fn correct_picked(role: Role?) {
 
 pub fn erase_picked() {
   if @picked_part is some(part) { change_chosen([:erase(part.id)]) }
+}
+
+// Gives the picked mark, or else all that the chosen face has.
+pub fn give(to: Int, way: Way) {
+  lot = if @picked_part is some(part) { Lot.mark(part.id) } else { Lot.all_of(@chosen) }
+  change_chosen([:give(lot, to, way)])
+  if @chosen_puppet is none { choose(to) }
 }
 
 pub fn doodle_chosen() {
