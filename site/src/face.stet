@@ -4,7 +4,7 @@ import ./geometry { Area, Point }
 import ./holding { Load }
 import ./pen
 import ./pose { Pose, full }
-import ./puppet { Part, Puppet, head_motion }
+import ./puppet { Part, Puppet, head_motion, stature }
 
 // Any children go between the paper and the ink.
 pub view Face(puppet: Puppet, pose: Pose, children: view()) {
@@ -48,7 +48,7 @@ pub fn view_box(area: Area) -> Text { "{area.left} {area.top} {area.width()} {ar
 pub fn points_text(points: [Point]) -> Text { points.map(point => "{point.x},{point.y}").join(" ") }
 
 fn head_transform(head: Area, pose: Pose) -> Text {
-  motion = head_motion(pose)
+  motion = head_motion(pose, stature(head))
   chin = "{head.center().x} {head.bottom}"
   "translate({motion.x} {motion.y}) rotate({F64(motion.tenths_of_degrees) / 10.0} {chin})"
 }

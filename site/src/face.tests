@@ -1,6 +1,7 @@
 // No claim says what a view draws, so these read the drawing back from the page.
 import test_tabs { BrowserTab, becomes_true, css, wait }
 import ./drawing { Drawing, Role, traveler }
+import ./geometry { Vector }
 import ./helpers { long_scribble }
 import ./page_helpers { expect_as_drawn, held_lines, line, open_hall, open_saved }
 import ./pose { rest }
@@ -111,8 +112,9 @@ fn lines_in_pad(tab: BrowserTab, kind: Str) -> List<List<Point>> {
   )
 }
 
-test "a head is shifted and then turned about its chin" {
-  head = Area { left: 100.0, top: 0.0, right: 300.0, bottom: 250.0 }
+test "a head is shifted and then turned about its chin, and a child's is shifted less" {
+  (width, shift) = each((600.0, "-26 -35"), (400.0, "-26 -35"), (200.0, "-13 -17"))
+  head = Area.centered(Vector { x: 200.0, y: 125.0 }, width, 250.0)
   expect head_transform(head, Pose { look_x: -full, lift: 500, tilt: 500 })
-    == "translate(-26 -35) rotate(4.5 200 250)"
+    == "translate({shift}) rotate(4.5 200 250)"
 }

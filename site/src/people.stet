@@ -1,8 +1,9 @@
 // The bodies that the page puts under the faces.
+import ./build { Arm, Build, hand_radius }
 import ./face { Face }
 import ./geometry { Area }
 import ./hall { Person, Place }
-import ./pose { Pose, full }
+import ./pose { Pose }
 import ./puppet { Puppet }
 
 const coats: List<Literal> = [
@@ -12,24 +13,30 @@ const coats: List<Literal> = [
 pub fn coat_of(face: Int) -> Literal { coats[face.floor_mod(coats.size)] }
 
 pub view Body(person: Person, pose: Pose) {
-  live head = person.puppet.head
-  live half = (0.42 * @head.width()).clamp(120.0, 260.0)
-  live length = max(hall.rail - @head.bottom, 0.0) + 200.0
+  live build = Build.of(person.puppet.head, pose)
+  live half = @build.half / @build.scale
+  live length = (hall.rail + 200.0 - @build.neck.y) / @build.scale
   live coat = coat_of(person.face)
 
-  // The arms go up in delight, and wave with each hop.
-  live raised = F64(pose.delight) / F64(full) * (112.0 + F64(pose.lift) / 50.0)
+  <g class="body" data-wearer={person.face}>
+    <g transform="translate({@build.neck.x} {@build.neck.y}) scale({@build.scale})">
+      <rect class="hand neck" x="-45" y="-70" width="90" height="120"/>
+      <rect x={-@half} y="10" width={2.0 * @half} height={@length} rx="120" fill={@coat}/>
+      <path class="collar" d="M -70 20 l 70 80 l 70 -80"/>
+    </g>
+    for side in [-1, 1] { <Limb arm={@build.free_arm(side, pose)} scale={@build.scale} coat={@coat}/> }
+  </g>
+}
 
-  <g transform="translate({@head.center().x} {min(@head.bottom, hall.rail) - 0.04 * F64(pose.lift)})">
-    for side in [-1, 1] {
-      <g transform="scale({side} 1) translate({@half - 50.0} 100) rotate({-12.0 - @raised})">
-        <circle class="hand" cy="345" r="50"/>
-        <line class="arm" y2="280" stroke={@coat}/>
-      </g>
-    }
-    <rect class="hand" x="-45" y="-70" width="90" height="120"/>
-    <rect x={-@half} y="10" width={2.0 * @half} height={@length} rx="120" fill={@coat}/>
-    <path class="collar" d="M -70 20 l 70 80 l 70 -80"/>
+view Limb(arm: Arm, scale: F64, coat: Literal) {
+  live reach = (arm.hand - arm.shoulder) / scale
+
+  // The sleeve stops short of the hand, so as to leave most of it bare.
+  live cuff = @reach * (1.0 - 65.0 / max(@reach.length(), 65.0))
+
+  <g transform="translate({arm.shoulder.x} {arm.shoulder.y}) scale({scale})">
+    <circle class="hand" cx={@reach.x} cy={@reach.y} r={hand_radius}/>
+    <line class="arm" x2={@cuff.x} y2={@cuff.y} stroke={coat}/>
   </g>
 }
 

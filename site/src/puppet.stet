@@ -4,7 +4,7 @@ import ./bends { Anatomy, Bend }
 import ./drawing { Ink, Mark, Role }
 import ./geometry { Area, Point, Vector }
 import ./outlines { Outline }
-import ./pose { Pose, full, rest }
+import ./pose { Amount, Pose, full, rest }
 import ./reading { ReadMark, head_of, read_face }
 
 pub data Part {
@@ -124,15 +124,23 @@ fn share(move: Point, amount: Int) -> Point {
   Point { x: move.x * amount / full, y: move.y * amount / full }
 }
 
+// A head that's this wide is a grown-up's.
+const grown_up = 400.0
+
+// How large the body under a head is, and how far the head moves on it. A grown-up's is `full`.
+pub fn stature(head: Area) -> Amount {
+  (F64(full) * head.width() / grown_up).round().to_int_clamped(full / 5, full)
+}
+
 // How the head, and every mark with it, is shifted and then turned about the chin.
 pub data HeadMotion { x: Int = 0, y: Int = 0, tenths_of_degrees: Int = 0 }
 
-pub fn head_motion(pose: Pose) -> HeadMotion {
+pub fn head_motion(pose: Pose, size: Amount) -> HeadMotion {
   claim if pose == rest { result == HeadMotion {} }
 
   HeadMotion {
-    x: 26 * pose.look_x / full,
-    y: -70 * pose.lift / full,
+    x: 26 * pose.look_x * size / (full * full),
+    y: -70 * pose.lift * size / (full * full),
     tenths_of_degrees: 90 * pose.tilt / full,
   }
 }

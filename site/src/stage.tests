@@ -2,7 +2,7 @@ import test_tabs { becomes_true, css, wait }
 import ./drawing { Drawing }
 import ./figures { oval }
 import ./geometry { Area }
-import ./helpers { circle, draw, plain_face }
+import ./helpers { circle, couple, draw, plain_face }
 import ./page_helpers { hall_picture, lead_to, line, open_hall, open_saved, progress, smile_of }
 import ./pen
 import ./sample
@@ -112,7 +112,7 @@ test "the arrow keys walk the traveler, who can't leave the hall" {
 
 test "a child's raised arm doesn't hide the parent's smile" {
   var picture = Drawing()
-  draw(edit picture, plain_face(2000.0, 800.0, 240.0) + plain_face(2390.0, 800.0, 90.0))
+  draw(edit picture, plain_face(2000.0, 800.0, 240.0) + plain_face(2250.0, 860.0, 90.0))
   picture.apply(:set_family(2, true))
   tab = open_saved(picture)
   lead_to(tab, 3600.0)
@@ -158,4 +158,37 @@ test "no head is wholly behind another" (heads: Heads) {
       expect large == small or large.joined(small) != large
     }
   }
+}
+
+// The couple, a small child, a child in front of the left, and someone at the far end.
+fn five_in_the_family() -> Drawing {
+  var picture = couple()
+  for (x, y, radius) in [(2300.0, 1100.0, 90.0), (1600.0, 1300.0, 110.0), (3720.0, 900.0, 220.0)] {
+    draw(edit picture, plain_face(x, y, radius))
+  }
+
+  for face in 1..=5 { picture.apply(:set_family(face, true)) }
+  picture
+}
+
+test "a child has small hands and keeps their head on their neck, and no hand leaves the hall" {
+  set_time_limit(120s)
+  tab = open_saved(five_in_the_family())
+  whole = tab.bounding_box(hall_picture)
+  tab.click("Walk them in")
+  for _ in 0..16 {
+    wait(500ms)
+    [grown, small, last] = [1, 3, 5].map(
+      it => tab.bounding_boxes(css("[data-wearer='{it}'] circle"))
+    ) else panic("There are three.")
+    expect small[0].width < 0.5 * grown[0].width
+    expect last.size == 2 and last.all(hand => hand.x + hand.width <= whole.x + whole.width)
+
+    neck = tab.bounding_box(css("[data-wearer='3'] .neck"))
+    head = tab.bounding_box(css("[data-face='3'] .paper"))
+    expect neck.overlaps(head)
+    expect (neck.x + neck.width / 2.0 - head.x - head.width / 2.0).abs() < 0.15 * head.width
+  }
+
+  expect progress(tab) == "100"
 }

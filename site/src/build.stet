@@ -1,0 +1,46 @@
+// The measurements of the body under a head, and where its hands are.
+import math { tau }
+import ./geometry { Area, Vector }
+import ./hall
+import ./pose { Pose, full }
+import ./puppet { stature }
+
+// These are a grown-up's. An arm is measured from the shoulder to the middle of the hand.
+const arm_length = 345.0
+pub const hand_radius = 50.0
+
+// `neck` is the place under the chin, `scale` is 1 for a grown-up, and `half` is half of the coat's
+// width.
+pub data Build { neck: Vector, scale: F64, half: F64 }
+
+pub data Arm { shoulder: Vector, hand: Vector }
+
+pub fn Build.of(head: Area, pose: Pose) -> Build {
+  scale = F64(stature(head)) / F64(full)
+  hop = 0.04 * scale * F64(pose.lift)
+  Build {
+    neck: Vector { x: head.center().x, y: min(head.bottom, hall.rail) - hop },
+    scale,
+    half: (0.42 * head.width()).clamp(120.0 * scale, 260.0),
+  }
+}
+
+// `side` is -1 for the one on the left, and 1 for the other.
+fn Build.shoulder(self, side: Int) -> Vector {
+  @neck + Vector { x: F64(side) * (@half - 50.0 * @scale), y: 100.0 * @scale }
+}
+
+// Where the middle of a hand may be, if all of it is to be seen.
+fn Build.room(self) -> Area { hall.whole.grown(-1.3 * hand_radius * @scale) }
+
+// The arms go up in delight, and wave with each hop.
+pub fn Build.free_arm(self, side: Int, pose: Pose) -> Arm {
+  degrees = 12.0 + F64(pose.delight) / F64(full) * (112.0 + F64(pose.lift) / 50.0)
+  angle = tau * degrees / 360.0
+  shoulder = @shoulder(side)
+  reach = Vector { x: F64(side) * angle.sin(), y: angle.cos() } * (arm_length * @scale)
+
+  // At the hall's edge it's drawn in along its length, or the hand would go behind the head.
+  across = @room().nearest(shoulder + reach).x - shoulder.x
+  Arm { shoulder, hand: @room().nearest(shoulder + reach * (across / reach.x).clamp(0.25, 1.0)) }
+}
