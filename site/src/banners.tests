@@ -26,11 +26,10 @@ test "an oval round both heads that's set to Held is a banner, unfilled and stil
   expect tab.count(bodies) == 2 and tab.count(hearts) == 2
   expect tab.count(css("#hall .held .paper")) == 0 and not tab.is_visible("Family")
 
-  still = tab.attribute(css("[data-holder='3']"), "transform")
   for _ in 0..4 {
     for _ in 0..4 { tab.press_in("The traveler's walk", "right") }
     wait(1s)
-    expect tab.attribute(css("[data-holder='3']"), "transform") == still
+    expect tab.attribute(css("[data-holder='3']"), "transform") == "translate(0 0) rotate(0 0 0)"
     expect held_lines(tab, 3) == [with_oval().marks[8].stroke]
   }
 

@@ -44,3 +44,12 @@ pub fn Build.free_arm(self, side: Int, pose: Pose) -> Arm {
   across = @room().nearest(shoulder + reach).x - shoulder.x
   Arm { shoulder, hand: @room().nearest(shoulder + reach * (across / reach.x).clamp(0.25, 1.0)) }
 }
+
+pub fn Build.arm_to(self, side: Int, place: Vector) -> Arm {
+  Arm { shoulder: @shoulder(side), hand: @room().nearest(place) }
+}
+
+// How far away a place is, in lengths of that arm.
+pub fn Build.stretch_to(self, side: Int, place: Vector) -> F64 {
+  @shoulder(side).distance_to(place) / (arm_length * @scale)
+}

@@ -22,6 +22,8 @@ fn expect_each_mark_once(picture: Drawing) {
     }
 
     expect_as_drawn(tab, "[data-face='{face}']", own.filter(mark => mark.correction != :held))
+    expect tab.count(css("[data-holder='{face}']:not([transform='translate(0 0) rotate(0 0 0)'])"))
+      == 0
     expect held_lines(tab, face) == own.filter(it => it.correction == :held).map(it => it.stroke)
   }
 }

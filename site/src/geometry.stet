@@ -56,6 +56,10 @@ pub fn Area.height(self) -> F64 { @bottom - @top }
 pub fn Area.span(self) -> F64 { max(@width(), @height()) }
 pub fn Area.center(self) -> Vector { Vector { x: @left + @right, y: @top + @bottom } / 2.0 }
 
+pub fn Area.corners(self) -> List<Vector> {
+  [@top, @bottom].flat_map(y => [@left, @right].map(x => Vector { x, y }))
+}
+
 pub fn Area.holds(self, place: Vector) -> Bool {
   @left <= place.x <= @right and @top <= place.y <= @bottom
 }

@@ -1,13 +1,27 @@
 // What people hold. It's kept apart from the crowd, so that nothing about them depends on it.
+import ./carrying { Carry, Grip, carry_of, grip_on }
 import ./drawing { Drawing, Mark, traveler }
 import ./geometry { Area }
 import ./hall { Person }
 import ./outlines { Outline }
 import ./pen
+import ./pose { Pose }
 import ./shape { Shape, shapes_of }
 
 // All of one owner's Held marks, which are one stiff piece. `papers` are the loops that are filled.
-pub data Load { key face: Int, marks: List<Mark>, area: Area, papers: List<Outline> }
+// A banner has no `bearer`, which is the head of whoever holds it.
+pub data Load {
+  key face: Int,
+  marks: List<Mark>,
+  area: Area,
+  papers: List<Outline>,
+  bearer: Area?,
+  grip: Grip?,
+}
+
+pub fn Load.carry(self, pose: Pose) -> Carry {
+  if @bearer is some(head) { carry_of(@area, @grip, head, pose) } else { Carry {} }
+}
 
 // Every load, with the largest first, so that it can't hide a smaller one.
 pub fn loads_of(drawing: Drawing, crowd: [Person]) -> List<Load> {
@@ -17,7 +31,10 @@ pub fn loads_of(drawing: Drawing, crowd: [Person]) -> List<Load> {
     if face == traveler { continue }
     marks = drawing.held_by(face)
     area = Area.covering(marks.map(mark => Area.around(mark.stroke))) else continue
-    loads.push(Load { face, marks, area, papers: papers_among(marks, crowd) })
+    papers = papers_among(marks, crowd)
+    bearer = crowd.first_where(person => person.face == face)?.puppet.head
+    grip = if bearer is some(head) { grip_on(marks, papers, head) } else { none }
+    loads.push(Load { face, marks, area, papers, bearer, grip })
   }
 
   loads.sorted_by(load => -(load.area.width() * load.area.height()).to_int_clamped())

@@ -1,8 +1,10 @@
 // The bodies that the page puts under the faces.
 import ./build { Arm, Build, hand_radius }
-import ./face { Face }
+import ./carrying { Carry, arms_of }
+import ./face { Face, Held }
 import ./geometry { Area }
 import ./hall { Person, Place }
+import ./holding { Load }
 import ./pose { Pose }
 import ./puppet { Puppet }
 
@@ -12,11 +14,12 @@ const coats: List<Literal> = [
 
 pub fn coat_of(face: Int) -> Literal { coats[face.floor_mod(coats.size)] }
 
-pub view Body(person: Person, pose: Pose) {
+pub view Body(person: Person, load: Load?, pose: Pose) {
   live build = Build.of(person.puppet.head, pose)
   live half = @build.half / @build.scale
   live length = (hall.rail + 200.0 - @build.neck.y) / @build.scale
   live coat = coat_of(person.face)
+  live arms = arms_of(@build, load?.grip, load?.carry(pose) else Carry {}, pose)
 
   <g class="body" data-wearer={person.face}>
     <g transform="translate({@build.neck.x} {@build.neck.y}) scale({@build.scale})">
@@ -24,7 +27,7 @@ pub view Body(person: Person, pose: Pose) {
       <rect x={-@half} y="10" width={2.0 * @half} height={@length} rx="120" fill={@coat}/>
       <path class="collar" d="M -70 20 l 70 80 l 70 -80"/>
     </g>
-    for side in [-1, 1] { <Limb arm={@build.free_arm(side, pose)} scale={@build.scale} coat={@coat}/> }
+    for i, arm in @arms key i { <Limb arm={arm} scale={@build.scale} coat={@coat}/> }
   </g>
 }
 
@@ -38,6 +41,13 @@ view Limb(arm: Arm, scale: F64, coat: Literal) {
     <circle class="hand" cx={@reach.x} cy={@reach.y} r={hand_radius}/>
     <line class="arm" x2={@cuff.x} y2={@cuff.y} stroke={coat}/>
   </g>
+}
+
+pub view Carried(load: Load, pose: Pose) {
+  live carry = load.carry(pose)
+  live turn = "rotate({@carry.degrees()} {@carry.pivot.x} {@carry.pivot.y})"
+
+  <Held load={load} data-holder={load.face} transform="translate({@carry.shift.x} {@carry.shift.y}) {@turn}"/>
 }
 
 pub view Greeter(person: Person, pose: Pose) {

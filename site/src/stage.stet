@@ -1,10 +1,10 @@
 // The hall with everyone in it.
 import ./drawing { traveler }
-import ./face { Held, WetInk }
+import ./face { WetInk }
 import ./gesture
 import ./hall
 import ./motion
-import ./people { Body, Greeter, Traveler }
+import ./people { Body, Carried, Greeter, Traveler }
 import ./pose
 import ./scenery
 import ./signs
@@ -42,9 +42,9 @@ pub view Stage() {
     <scenery.Doors is_open={motion.is_out}/>
     // The bodies all go first, so that nobody's arm hides a neighbor's smile.
     for person in @back_to_front {
-      <Body person={person} pose={motion.pose_of(person.face)}/>
+      <Body person={person} load={welcome.load_of(person.face)} pose={motion.pose_of(person.face)}/>
     }
-    for load in welcome.loads { <Held load={load} data-holder={load.face}/> }
+    for load in welcome.loads { <Carried load={load} pose={motion.pose_of(load.face)}/> }
     for person in @back_to_front {
       <Greeter person={person} pose={motion.pose_of(person.face)}/>
     }
