@@ -1,8 +1,8 @@
 // The measurements of the body under a head, and where its hands are.
 import math { tau }
 import ./geometry { Area, Vector }
-import ./hall
-import ./pose { Pose, full }
+import ./hall { Person }
+import ./pose { Pose, full, rest }
 import ./puppet { stature }
 
 // These are a grown-up's. An arm is measured from the shoulder to the middle of the hand.
@@ -52,4 +52,24 @@ pub fn Build.arm_to(self, side: Int, place: Vector) -> Arm {
 // How far away a place is, in lengths of that arm.
 pub fn Build.stretch_to(self, side: Int, place: Vector) -> F64 {
   @shoulder(side).distance_to(place) / (arm_length * @scale)
+}
+
+// For each of the crowd, the side of their coat that a ribbon from their heart goes to: -1, 0 or 1,
+// away from those whom they overlap. It's none if the heart is under them and nobody else.
+pub fn ribbon_sides(crowd: [Person], heart_places: [Int]) -> List<Int?> {
+  bodies = crowd.map(person => Build.of(person.puppet.head, rest))
+  List.filled_by(crowd.size, i => {
+    body = bodies[i]
+    before = bodies[..i].any(other => other.overlaps(body))
+    after = bodies[i + 1..].any(other => other.overlaps(body))
+    is_aside = (F64(heart_places[i]) - body.neck.x).abs() > body.half / 2.0
+    if before != after { some(if before { 1 } else { -1 }) } else if before or is_aside { some(0) } else { none }
+  })
+}
+
+fn Build.overlaps(self, other: Build) -> Bool { (@neck.x - other.neck.x).abs() < @half + other.half }
+
+// Where a ribbon is pinned. It's above the rail even if the coat isn't.
+pub fn Build.lapel(self, side: Int) -> Vector {
+  Vector { x: @neck.x + 0.66 * F64(side) * @half, y: min(@neck.y + 135.0 * @scale, hall.rail - 50.0) }
 }

@@ -7,11 +7,16 @@
 
 .badge-heart { cursor: pointer; outline: none }
 .badge-heart[aria-disabled="true"] { opacity: 1; pointer-events: none }
-.badge-heart circle { fill: transparent }
-.badge-heart:hover circle { fill: #ffffff26 }
-.badge-heart:focus-visible circle { stroke: #fff; stroke-width: 14 }
-.badge-heart path { fill: transparent; stroke: #d6eeee; stroke-width: 11; stroke-linejoin: round }
-.badge-heart[aria-checked="true"] path { fill: #ff6f8b; stroke: #fff }
+.badge-heart .target { fill: transparent }
+.badge-heart:hover .target { fill: #ffffff26 }
+.badge-heart:focus-visible .target { stroke: #ffcf3f; stroke-width: 36 }
+.badge-heart .heart { fill: transparent; stroke: #d6eeee; stroke-width: 11; stroke-linejoin: round }
+.badge-heart[aria-checked="true"] .heart { fill: #ff6f8b; stroke: #fff }
+
+.cord { fill: none; stroke-width: 20; stroke-linecap: round; stroke-linejoin: round }
+.cord.edge { stroke: #fff; stroke-width: 34 }
+.pin { fill: #fff; stroke: #27233a; stroke-width: 14; stroke-linejoin: round }
+.pin.family { fill: #ff6f8b }
 
 .joy path { fill: #ff6f8b }
 

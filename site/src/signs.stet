@@ -1,11 +1,14 @@
 // The things in the hall that say something: the board, the hearts and the notes on drawing.
+import ./build { Build }
 import ./geometry { Area, Vector }
 import ./hall { Person }
 import ./motion
+import ./people { coat_of }
 import ./studio
 import ./welcome
 
 const heart = "M 0 62 C -120 -16 -52 -104 0 -38 C 52 -104 120 -16 0 62 Z"
+const heart_ring = "M 0 -100 A 100 100 0 0 0 0 100 A 100 100 0 0 0 0 -100"
 
 pub view Board() {
   live name = if welcome.name.is_blank() { "SOMEONE DEAR" } else { welcome.name.trim() }
@@ -24,8 +27,9 @@ pub view Board() {
   </g>
 }
 
-// The heart on the barrier under someone, which says whether they're family.
-pub view FamilyHeart(person: Person, x: Int) {
+// The heart on the barrier under someone, which says whether they're family. Its ring matches their
+// coat.
+pub view FamilyHeart(person: Person, x: Int, has_ribbon: Bool) {
   <g
     class="badge-heart"
     transform="translate({x} 1750)"
@@ -38,9 +42,28 @@ pub view FamilyHeart(person: Person, x: Int) {
     on.click={studio.set_family(person.face, not person.is_family)}
     on.keydown.space.prevent={studio.set_family(person.face, not person.is_family)}
   >
-    <circle r="120"/>
-    <path d={heart} transform="scale(1.2)"/>
+    <circle class="target" r="120"/>
+    <Cord d="{heart_ring}{if has_ribbon { " V -170" } else { "" }}" coat={coat_of(person.face)}/>
+    <path class="heart" d={heart} transform="translate(0 8) scale(1.05)"/>
   </g>
+}
+
+// Runs from a coat to the rail, where the one from its heart meets it.
+pub view Ribbon(person: Person, side: Int, x: Int) {
+  live body = Build.of(person.puppet.head, motion.pose_of(person.face))
+  live pin = @body.lapel(side)
+
+  <g class="ribbon" data-wearer={person.face}>
+    <Cord d="M {@pin.x} {@pin.y} L {x} {hall.rail}" coat={coat_of(person.face)}/>
+    <g transform="translate({@pin.x} {@pin.y}) scale({0.25 + 0.2 * @body.scale})">
+      <path class="pin" class.family={person.is_family} d={heart}/>
+    </g>
+  </g>
+}
+
+view Cord(d: Str, coat: Literal) {
+  <path class="cord edge" d={d}/>
+  <path class="cord" d={d} stroke={coat}/>
 }
 
 // Hearts drift up from someone who has found the traveler.
@@ -70,7 +93,14 @@ pub view HoldingNotice(subject: Area) {
   live name = welcome.name_of(studio.chosen)
 
   <g class="holding">
-    <rect class="ring" x={@ring.left} y={@ring.top} width={@ring.width()} height={@ring.height()} rx="110"/>
+    <rect
+      class="ring"
+      x={@ring.left}
+      y={@ring.top}
+      width={@ring.width()}
+      height={@ring.height()}
+      rx="110"
+    />
     <rect class="strip" x="1250" y="1960" width="2200" height="170" rx="85"/>
     <text x="2350" y="2078">
       if welcome.banners.has(studio.chosen) {

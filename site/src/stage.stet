@@ -1,4 +1,5 @@
 // The hall with everyone in it.
+import ./build
 import ./drawing { traveler }
 import ./face { WetInk }
 import ./gesture
@@ -17,6 +18,7 @@ const pace = 200
 pub view Stage() {
   live back_to_front = hall.back_to_front(welcome.crowd)
   live heart_places = hall.heart_places(welcome.crowd)
+  live ribbon_sides = build.ribbon_sides(welcome.crowd, @heart_places)
 
   // A gap in the front row asks to be filled, until the traveler comes out or the switch is on.
   live invited = if motion.is_out or welcome.is_gift or studio.is_holding {
@@ -44,13 +46,22 @@ pub view Stage() {
     for person in @back_to_front {
       <Body person={person} load={welcome.load_of(person.face)} pose={motion.pose_of(person.face)}/>
     }
+    for i, person in welcome.crowd {
+      if @ribbon_sides[i] is some(side) {
+        <signs.Ribbon person={person} side={side} x={@heart_places[i]}/>
+      }
+    }
     for load in welcome.loads { <Carried load={load} pose={motion.pose_of(load.face)}/> }
     for person in @back_to_front {
       <Greeter person={person} pose={motion.pose_of(person.face)}/>
     }
     <scenery.Barrier/>
     for i, person in welcome.crowd {
-      <signs.FamilyHeart person={person} x={@heart_places[i]}/>
+      <signs.FamilyHeart
+        person={person}
+        x={@heart_places[i]}
+        has_ribbon={@ribbon_sides[i] is not none}
+      />
       if motion.pose_of(person.face).delight > pose.full / 2 { <signs.Joy person={person}/> }
     }
     <Traveler

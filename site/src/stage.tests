@@ -192,3 +192,24 @@ test "a child has small hands and keeps their head on their neck, and no hand le
 
   expect progress(tab) == "100"
 }
+
+test "each heart's ring matches its coat, and a ribbon joins them where people overlap" {
+  tab = open_saved(five_in_the_family())
+  tab.click("Hold still")
+  wait(1s)
+  coats = [1, 4, 3, 2, 5].map(face => tab.attribute(css("[data-wearer='{face}'] [rx]"), "fill"))
+  rings = [1, 2, 3, 4, 5].map(number => {
+    tab.attribute(css("[aria-label='Face {number} is family'] .cord[stroke]"), "stroke")
+  })
+
+  expect rings == coats and Set.of(coats).size == 5
+
+  // The child is 110 either side of 1600, and their heart has had to step aside.
+  ribbons = [1, 4].map(face => {
+    text = tab.attribute(css(".ribbon[data-wearer='{face}'] .edge"), "d") else ""
+    text.words().list().filter_map(word => word.to_float()?.round())
+  })
+
+  expect ribbons == [[1389.0, 1235.0, 1500.0, 1580.0], [1661.0, 1484.0, 1740.0, 1580.0]]
+  expect tab.count(css(".ribbon")) == 2
+}
