@@ -79,6 +79,7 @@ test "the close-up takes in what someone holds, so that it can be picked" {
   scribble(tab, css("#pad"), dot(2240.0, 700.0))
   expect tab.attribute("Mark 8: Held, set by you", "aria-pressed") == "true"
   expect tab.count(css("#pad .held .highlight.picked")) == 1
+  expect tab.count(css("#pad .paper ~ .face ~ .mark[data-role=held]")) == 5
 }
 
 test "a face that takes the place of someone who held something stands where they did" {

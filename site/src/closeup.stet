@@ -91,14 +91,13 @@ view Pad() {
     >
       if studio.chosen_puppet is some(puppet) {
         if welcome.load_of(studio.chosen) is some(load) {
+          // Here the face mustn't hide a Held mark, so only their paper goes behind it.
           <Held load={load}>
+            <Rehearser/>
             <Highlights parts={puppet.parts.filter(part => part.role == :held)} pose={pose.rest}/>
           </Held>
-        }
-        if welcome.puppet_of(studio.chosen) is some(face) {
-          <Face puppet={face} pose={motion.rehearsed}>
-            <Highlights parts={face.parts} pose={motion.rehearsed}/>
-          </Face>
+        } else {
+          <Rehearser/>
         }
       } else {
         <Invitation spot={studio.closeup_spot}/>
@@ -107,6 +106,14 @@ view Pad() {
     </svg>
     if studio.chosen_puppet is not none { <Tools/> }
   </div>
+}
+
+view Rehearser() {
+  if welcome.puppet_of(studio.chosen) is some(puppet) {
+    <Face puppet={puppet} pose={motion.rehearsed}>
+      <Highlights parts={puppet.parts} pose={motion.rehearsed}/>
+    </Face>
+  }
 }
 
 view Tools() {

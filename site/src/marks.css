@@ -59,7 +59,7 @@ polyline { fill: none; stroke-linecap: round; stroke-linejoin: round }
   background: var(--card);
 }
 
-.roles { display: flex; gap: 3px }
+.roles { display: flex; flex-wrap: wrap; gap: 3px }
 .role { flex: auto; padding: 8px 2px; font-size: 0.75rem }
 
 .highlight { stroke: var(--role); stroke-width: 42; opacity: 0.55 }

@@ -9,6 +9,9 @@
 
 .portrait > svg { display: block; width: 100%; height: 100% }
 
+/* A banner may be as wide as the hall, and its lines would be too fine to see. */
+.portrait :global(.held .mark) { stroke-width: 1.25px; vector-effect: non-scaling-stroke }
+
 .tag {
   position: absolute;
   right: -3px;

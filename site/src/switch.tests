@@ -43,7 +43,7 @@ test "a placard that's drawn with the switch on is held, through a reload, a lin
   for expression in ["Blink", "Glance", "Worry", "Delight"] {
     tab.click(expression)
     wait(300ms)
-    expect List.filled_by(5, i => line(tab, "#pad .held :nth-child({i + 1} of .mark)")) == drawn
+    expect List.filled_by(5, i => line(tab, "#pad .held > :nth-child({i + 1} of .mark)")) == drawn
     expect tab.count(css("#pad .face [data-role=held]")) == 0
   }
 
