@@ -63,13 +63,24 @@ pub fn ribbon_sides(crowd: [Person], heart_places: [Int]) -> List<Int?> {
     before = bodies[..i].any(other => other.overlaps(body))
     after = bodies[i + 1..].any(other => other.overlaps(body))
     is_aside = (F64(heart_places[i]) - body.neck.x).abs() > body.half / 2.0
-    if before != after { some(if before { 1 } else { -1 }) } else if before or is_aside { some(0) } else { none }
+    if before != after {
+      some(if before { 1 } else { -1 })
+    } else if before or is_aside {
+      some(0)
+    } else {
+      none
+    }
   })
 }
 
-fn Build.overlaps(self, other: Build) -> Bool { (@neck.x - other.neck.x).abs() < @half + other.half }
+fn Build.overlaps(self, other: Build) -> Bool {
+  (@neck.x - other.neck.x).abs() < @half + other.half
+}
 
 // Where a ribbon is pinned. It's above the rail even if the coat isn't.
 pub fn Build.lapel(self, side: Int) -> Vector {
-  Vector { x: @neck.x + 0.66 * F64(side) * @half, y: min(@neck.y + 135.0 * @scale, hall.rail - 50.0) }
+  Vector {
+    x: @neck.x + 0.66 * F64(side) * @half,
+    y: min(@neck.y + 135.0 * @scale, hall.rail - 50.0),
+  }
 }

@@ -57,9 +57,6 @@ pub fn Carry.moved(self, place: Vector) -> Vector {
 
 // How a load that was drawn in `area` is carried by the person with this head and pose.
 pub fn carry_of(area: Area, grip: Grip?, head: Area, pose: Pose) -> Carry {
-  // Only delight moves it, so it's where it was drawn at rest, and in a stranger's hands.
-  claim if pose.delight == 0 { identical(result, Carry {}) }
-
   if pose.delight == 0 { return Carry {} }
 
   joy = F64(pose.delight) / F64(full)

@@ -101,10 +101,28 @@ pub fn Drawing.marks_of(self, face: Int) -> List<Mark> {
 
 // The marks that the face itself is made of.
 pub fn Drawing.features_of(self, face: Int) -> List<Mark> {
+  claim every mark in @marks {
+    result.has(mark) == (mark.face == face and mark.correction != :held)
+  }
+
+  claim every mark in result { @marks.has(mark) }
+  claim every later in 0..result.size {
+    every earlier in 0..later { result[earlier].id < result[later].id }
+  }
+
   @marks_of(face).filter(mark => not mark.is_held())
 }
 
 pub fn Drawing.held_by(self, face: Int) -> List<Mark> {
+  claim every mark in @marks {
+    result.has(mark) == (mark.face == face and mark.correction == :held)
+  }
+
+  claim every mark in result { @marks.has(mark) }
+  claim every later in 0..result.size {
+    every earlier in 0..later { result[earlier].id < result[later].id }
+  }
+
   @marks_of(face).filter(mark => mark.is_held())
 }
 
@@ -263,10 +281,27 @@ pub fn Drawing.allows(self, change: Edit) -> Bool {
   match change {
     :draw_held(face, _, _) => face != traveler
     :correct(id, some(:held)) => @marks.all(mark => mark.id != id or mark.face != traveler)
-    :give(lot, to, _) =>
-      to != traveler and @is_person(to) and @marks.all(it => not lot.has(it) or it.face != traveler)
+    :give(lot, to, _) => to != traveler
+      and @is_person(to)
+      and @marks.all(it => not lot.has(it) or (it.face != traveler and it.face != to))
     else => true
   }
+}
+
+// What giving can never do, if it's allowed: change the traveler's marks, change the receiver's
+// heart, or add to a banner.
+pub fn giving_does_no_harm(before: Drawing, lot: Lot, to: Int, way: Way) -> ProofOnly<Bool> {
+  require before.allows(:give(lot, to, way))
+  claim result
+
+  var after = copy before
+  after.apply(:give(lot, to, way))
+  spec spares_traveler = every i, mark in before.marks {
+    (mark.face != traveler and after.marks[i].face != traveler) or after.marks[i] == mark
+  }
+
+  spec goes_to_a_person = any mark in before.marks { mark.face == to and mark.correction != :held }
+  proof_only(spares_traveler and goes_to_a_person and after.family.has(to) == before.family.has(to))
 }
 
 // Undo and a kept gift give ids and face numbers new meanings. So an edit that was chosen while

@@ -46,6 +46,8 @@ pub fn Area.around(points: [Point]) -> Area {
 
 // The smallest area that holds all the others, or none if there aren't any.
 pub fn Area.covering(areas: [Area]) -> Area? {
+  claim (result is none) == areas.is_empty()
+
   var whole = try areas.first()
   for area in areas { whole = whole.joined(area) }
   whole

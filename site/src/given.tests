@@ -38,6 +38,7 @@ test "the traveler can't hold, give or be given anything, and a banner can't be 
     :give(:all_of(1), traveler, :wear),
     :give(:all_of(1), 5, :hold),
     :give(:all_of(1), 6, :wear),
+    :give(:all_of(1), 1, :hold),
   ]
 
   allowed: List<Edit> = [

@@ -15,10 +15,17 @@ data Feature { at: Size, shape: Shape, place: Vector, width: F64, height: F64 }
 
 // The role of each shape, in the same order.
 pub fn roles_of(shapes: [Shape]) -> List<Role> {
+  claim not result.has(:held)
+
   var roles = List.filled(shapes.size, Role.extra)
   everything = Area.covering(shapes.map(shape => shape.area)) else return roles
   heads = find_heads(shapes, everything)
-  for at in heads { roles[at] = :head }
+  for at in heads {
+    invariant not roles.has(:held)
+
+    roles[at] = :head
+  }
+
   head = Area.covering(heads.map(at => shapes[at].area)) else imagined_head(everything)
 
   var free = List<Feature>()
@@ -63,6 +70,8 @@ fn assign_features(
   take free: List<Feature>,
   edit roles: List<Role>,
 ) -> (List<Feature>, List<Feature>) {
+  claim if roles.has(:held) { (old roles).has(:held) }
+
   // Each role is picked from what the earlier ones have left.
   eyes = find_eyes(free)
   assign(eyes, :eye, edit free, edit roles)
@@ -86,6 +95,8 @@ pub fn is_head_like(shape: Shape) -> Bool {
 }
 
 fn assign(found: [Feature], role: Role, edit free: List<Feature>, edit roles: List<Role>) {
+  claim every it in roles { it == role or (old roles).has(it) }
+
   for feature in found { roles[feature.at] = role }
   free.retain(other => not found.any(feature => feature.at == other.at))
 }

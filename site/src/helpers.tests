@@ -61,7 +61,9 @@ pub const placard: List<Figure> = [
 ]
 
 pub fn hold(edit picture: Drawing, face: Int, drawn: [Figure]) {
-  for figure in drawn { picture.apply(:draw_held(face, pen.stroke_through(figure), :black)) }
+  for figure in drawn {
+    picture.apply(:draw_held(face, pen.stroke_through(figure), :black))
+  }
 }
 
 pub type Subject = face | ring | eyes | smile | streak

@@ -20,14 +20,42 @@ pub data Load {
 }
 
 pub fn Load.carry(self, pose: Pose) -> Carry {
+  // Only its bearer's delight moves it, so it's where it was drawn at rest and with a stranger.
+  claim if pose.delight == 0 or @bearer is none { identical(result, Carry {}) }
+
   if @bearer is some(head) { carry_of(@area, @grip, head, pose) } else { Carry {} }
 }
 
 // Every load, with the largest first, so that it can't hide a smaller one.
 pub fn loads_of(drawing: Drawing, crowd: [Person]) -> List<Load> {
+  // Each Held mark is in its owner's load, just as it was drawn, and nothing else is in one.
+  claim every mark in drawing.marks {
+    mark.face == traveler
+      or mark.correction != :held
+      or any load in result { load.face == mark.face }
+  }
+
+  claim every load in result { load.marks == drawing.held_by(load.face) }
+  claim every later, load in result {
+    every earlier in 0..later { result[earlier].face != load.face }
+  }
+
+  // A banner has nobody to move it.
+  claim every load in result {
+    (load.bearer is none) == every person in crowd { person.face != load.face }
+  }
+
   var loads = List<Load>()
   faces = Set.of(drawing.marks.map(mark => mark.face))
   for face in faces {
+    invariant every load in loads { not _rest.has(load.face) }
+    invariant every mark in drawing.marks {
+      mark.face == traveler
+        or mark.correction != :held
+        or _rest.has(mark.face)
+        or any load in loads { load.face == mark.face }
+    }
+
     if face == traveler { continue }
     marks = drawing.held_by(face)
     area = Area.covering(marks.map(mark => Area.around(mark.stroke))) else continue

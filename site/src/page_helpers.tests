@@ -140,6 +140,8 @@ pub fn chips(tab: BrowserTab) -> Text { tab.texts(css(".chip")).join(" ") }
 
 // The part of the hall that the close-up shows.
 pub fn shown_in_pad(tab: BrowserTab) -> Area {
-  box = (tab.attribute(css("#pad"), "viewBox") else "").words().list().filter_map(it => it.to_float())
+  box = (tab.attribute(css("#pad"), "viewBox") else "").words()
+    .list()
+    .filter_map(it => it.to_float())
   Area { left: box[0], top: box[1], right: box[0] + box[2], bottom: box[1] + box[3] }
 }

@@ -47,7 +47,11 @@ pub view Carried(load: Load, pose: Pose) {
   live carry = load.carry(pose)
   live turn = "rotate({@carry.degrees()} {@carry.pivot.x} {@carry.pivot.y})"
 
-  <Held load={load} data-holder={load.face} transform="translate({@carry.shift.x} {@carry.shift.y}) {@turn}"/>
+  <Held
+    load={load}
+    data-holder={load.face}
+    transform="translate({@carry.shift.x} {@carry.shift.y}) {@turn}"
+  />
 }
 
 pub view Greeter(person: Person, pose: Pose) {

@@ -26,6 +26,15 @@ pub fn place_stroke(picture: Drawing, crowd: [Person], stroke: Stroke, ink: Ink)
     every change in result.edits { spares_traveler(change, picture) }
   }
 
+  // It makes nobody who wears a gift part of someone else.
+  claim every change in result.edits {
+    if change is :merge(from, _) {
+      every mark in picture.marks {
+        mark.face != from or not mark.is_given or mark.correction == :held
+      }
+    }
+  }
+
   shape = Shape.of(stroke)
 
   // Eyes that were drawn first may have been taken for two people, until a head goes round both.
@@ -122,6 +131,22 @@ pub fn placing_adds_one_mark(picture: Drawing, stroke: Stroke, ink: Ink) -> Proo
         and (mark.face != traveler or after.marks[i].face == traveler)
     },
   )
+}
+
+// A stroke in the hall takes no given mark away. One that's Held only goes with all of its owner,
+// when they become part of someone else.
+pub fn placing_takes_no_gift(picture: Drawing, stroke: Stroke, ink: Ink) -> ProofOnly<Bool> {
+  claim result
+
+  edits = place_stroke(picture, hall.crowd_of(picture), stroke, ink).edits
+  var after = copy picture
+  after.apply_all(edits)
+  spec is_kept = every i, mark in picture.marks {
+    is_merged = any change in edits { change is :merge(from, _) and from == mark.face }
+    not mark.is_given or after.marks[i] == mark or (mark.correction == :held and is_merged)
+  }
+
+  proof_only(is_kept)
 }
 
 // The face that a stroke is drawn in. A loop beside a head counts too, since a face may be under

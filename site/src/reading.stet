@@ -15,6 +15,9 @@ pub fn read_face(marks: [Mark]) -> List<ReadMark> {
     if marks[i].correction is some(role) { result[i].role == role }
   }
 
+  // Held is never guessed.
+  claim every i in 0..marks.size { (result[i].role == :held) == (marks[i].correction == :held) }
+
   // A mark that's set to Eye or Mouth only steers the guess for the extras, and for its rim.
   features = unheld(marks)
   plain = guesses_by_id(unsteered(features))
@@ -41,6 +44,27 @@ pub proof fn eye_and_mouth_only_add(marks: [Mark]) {
         or face[i].role == plain[i].role
     }
   }
+
+  in_either_order(marks)
+  prove unsteered(unheld(unsteered(marks))) == unsteered(unheld(marks))
+}
+
+proof fn in_either_order(marks: [Mark]) {
+  claim unheld(unsteered(marks)) == unsteered(unheld(marks))
+
+  if not marks.is_empty() { in_either_order(marks[..marks.size - 1]) }
+}
+
+// Every other mark has the role that it would have if the Held ones weren't there.
+pub proof fn held_marks_change_no_role(marks: [Mark]) {
+  claim if read_face(marks) returns face
+      and read_face(marks.filter(mark => mark.correction != :held)) returns alone {
+    every one in face {
+      every other in alone { one.mark != other.mark or one.role == other.role }
+    }
+  }
+
+  prove unheld(marks.filter(mark => mark.correction != :held)) == unheld(marks)
 }
 
 fn unheld(marks: [Mark]) -> List<Mark> { marks.filter(mark => not mark.is_held()) }
@@ -77,6 +101,8 @@ fn rims_in(marks: [Mark]) -> Set<Int> {
 }
 
 fn guesses_by_id(marks: [Mark]) -> Map<Int, Role> {
+  claim every _, role in result { role != :held }
+
   shapes = shapes_of(marks)
   var guesses = Map<Int, Role>()
   for at, role in guess.roles_of(shapes) {

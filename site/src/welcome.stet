@@ -69,7 +69,9 @@ pub fn change(edits: [Edit]) {
   var changed = newest()
 
   // The page only offers what's allowed, but a receiver may since have gone or become a banner.
-  if not edits.all(it => changed.picture.is_safe_to_apply(it, seen) and changed.picture.allows(it)) {
+  if not edits.all(
+    it => changed.picture.is_safe_to_apply(it, seen) and changed.picture.allows(it)
+  ) {
     toasts.show("Another tab has changed this, so nothing was done.")
     return
   }
