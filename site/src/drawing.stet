@@ -353,11 +353,7 @@ pub fn Drawing.apply_all(edit self, edits: [Edit]) {
     every i, mark in old @marks { is_moved(mark, edits) or @marks[i] == mark }
   }
 
-  for at, change in edits {
-    invariant if only_draws_and_moves(edits) { has_grown(old self, self, edits[..at]) }
-
-    @apply(change)
-  }
+  for change in edits { @apply(change) }
 }
 
 spec fn touches(change: Edit, mark: Mark) -> Bool {

@@ -53,8 +53,12 @@ pub fn crowd_of(drawing: Drawing) -> List<Person> {
 
   var crowd = List<Person>()
   faces = Set.of(drawing.marks.filter(mark => not mark.is_held()).map(mark => mark.face))
+  prove every mark in drawing.marks { mark.is_held() or faces.has(mark.face) }
   for face in faces {
     invariant every person in crowd { not _rest.has(person.face) }
+    invariant every other in faces {
+      other == traveler or _rest.has(other) or any person in crowd { person.face == other }
+    }
 
     if face == traveler { continue }
     puppet = Puppet.of(drawing.features_of(face)) else panic("A face has at least one mark.")
@@ -79,7 +83,8 @@ pub fn traveler_of(drawing: Drawing) -> Puppet? {
   Puppet.of(drawing.marks_of(traveler))
 }
 
-// The rule from end to end: a mark is one part of its own face, and is in nobody else's.
+// The rule from end to end: a mark is one part of its own face, and is in nobody else's. A Held one
+// is in no face of the crowd, but in its owner's load (holding.stet).
 pub proof fn each_mark_is_shown_once(drawing: Drawing, mark: Mark) {
   require drawing.marks.has(mark)
 
