@@ -6,6 +6,7 @@ import ./geometry { Area, Vector }
 import ./hall
 import ./outlines { Outline }
 import ./pose { Pose, full, rest }
+import ./puppet { head_motion, stature }
 
 // These are a grown-up's, in the hall's units.
 const rise = 110.0
@@ -72,14 +73,24 @@ pub fn carry_of(area: Area, grip: Grip?, head: Area, pose: Pose) -> Carry {
   taken = Area.covering(area.corners().map(it => Area.centered(turned.moved(it), 0.0, 0.0)))
     else panic("It has four.")
 
-  wanted = Vector { x: wave * sway, y: -joy * (rise + hop * F64(pose.lift) / F64(full)) }
-    * Build.of(head, pose).scale
+  scale = Build.of(head, pose).scale
+  height = min(scale * (rise + hop * F64(pose.lift) / F64(full)), headroom(area, head, pose))
+  wanted = Vector { x: wave * sway * scale, y: -joy * height }
   shift = Vector {
     x: min(max(wanted.x, room.left - taken.left), room.right - taken.right),
     y: max(min(wanted.y, room.bottom - taken.bottom), room.top - taken.top),
   }
 
   Carry { ..turned, shift }
+}
+
+// How far a load can rise. A sign on the chest stops just past the chin, or the face would hide it.
+fn headroom(area: Area, head: Area, pose: Pose) -> F64 {
+  is_under = area.top > head.center().y and area.left < head.right and head.left < area.right
+  if not is_under { return F64.infinity() }
+
+  chin = head.bottom + F64(head_motion(pose, stature(head)).y)
+  max(area.top, head.bottom) - chin + 0.1 * head.height()
 }
 
 // The left arm and the right, one of which may have a grip on something.

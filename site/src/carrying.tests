@@ -56,6 +56,12 @@ test "a balloon that's against the ceiling and the far wall is still waved" {
   expect tops[1].x - tops[0].x > 30.0
 }
 
+test "a sign on the chest is raised, but not behind the face" {
+  (top, lift, raised) = each((1120.0, 0, 60.0), (1120.0, full, 130.0), (1300.0, full, 150.0))
+  area = Area { left: 1300.0, top, right: 1700.0, bottom: 1500.0 }
+  expect carry_of(area, none, left, Pose { delight: full, lift }).shift.y.is_near(-raised, 0.01)
+}
+
 // The shift to the right, the shift down, and the turn in degrees.
 fn motion_of(tab: BrowserTab, face: Int) -> List<F64> {
   text = tab.attribute(css("[data-holder='{face}']"), "transform") else ""
