@@ -44,6 +44,7 @@ pub fn crowd_of(drawing: Drawing) -> List<Person> {
   }
 
   claim are_distinct(result)
+  claim every person in result { drawing.is_person(person.face) }
 
   // Everyone is made of their own marks, and has their own heart.
   claim every person in result {
