@@ -168,7 +168,7 @@ spec fn correction_after(change: Edit, mark: Mark) -> Role? {
 
 spec fn face_after(change: Edit, mark: Mark) -> Int {
   match change {
-    :merge(from, into) if from == mark.face => into
+    :merge(from, into) if from == mark.face and not mark.is_given => into
     :hand_over(id, to) if id == mark.id and not mark.is_given => to
     :give(_, to, _) if gives(change, mark) => to
     else => mark.face
@@ -209,7 +209,7 @@ pub fn Drawing.apply(edit self, change: Edit) {
   }
 
   // No other edit adds or removes a mark, and only a merge, a hand-over or giving changes whose
-  // one is. A hand-over is the page's guess, so it takes nothing that has been given.
+  // one is. The first two are the page's guesses, so they take nothing that has been given.
   claim if change is :correct(_, _)
       | :merge(_, _)
       | :hand_over(_, _)
@@ -253,7 +253,7 @@ pub fn Drawing.apply(edit self, change: Edit) {
     :erase_face(face) => @marks.retain(mark => mark.face != face)
     :merge(from, into) => {
       for edit mark in @marks {
-        if mark.face == from { mark.face = into }
+        if mark.face == from and not mark.is_given { mark.face = into }
       }
 
       if @family.has(from) and not @family.has(into) { @family.push(into) }

@@ -96,10 +96,21 @@ fn eyes_with_gifts(receivers: [Int], way: Way) -> Drawing {
   picture
 }
 
-test "a head round two eyes goes to the one who wears a gift, and doesn't join two who do" {
-  expect owners(eyes_with_gifts([2], :wear)) == [2, 2, 2, 2]
+test "a head round two eyes goes to the one who has a gift, and moves no other's" {
+  expect owners(eyes_with_gifts([2], each(Way.all))) == [2, 2, 2, 2]
   expect owners(eyes_with_gifts([1, 2], :wear)) == [1, 2, 1, 2, 1]
-  expect owners(eyes_with_gifts([1, 2], :hold)) == [1, 1, 1, 1, 1]
+  expect owners(eyes_with_gifts([1, 2], :hold)) == [1, 1, 1, 2, 1]
+}
+
+// A long search found this. The ring was merged into the left, and parted again without its gift.
+test "a gift doesn't end up with someone whom its receiver was part of for a while" {
+  var picture = couple()
+  draw(edit picture, [circle(2000.0, 800.0, 70.0)])
+  picture.apply_all([
+    :give(:mark(6), 1, :wear), :give(:mark(3), 1, :hold), :give(:mark(2), 3, :hold),
+  ])
+  draw(edit picture, plain_face(2008.0, 800.0, 112.0))
+  expect picture.marks[1].face == 3
 }
 
 type Step = sketch(Sketch) | give(mark: u8, to: u8, way: Way) | guess(mark: u8)
@@ -122,13 +133,7 @@ test "whatever is drawn, a gift stays with its receiver, and is saved and sent a
       }
     }
 
-    for mark in picture.marks {
-      face = receivers.get(mark.id) else continue
-
-      // What's held goes with someone who has become part of another.
-      if mark.is_held() and picture.marks_of(face).is_empty() { receivers[mark.id] = mark.face }
-      expect receivers.get(mark.id) == mark.face
-    }
+    expect receivers.all((id, face) => picture.marks[id - 1].face == face)
   }
 
   gift = Gift { name: "", picture }

@@ -56,7 +56,9 @@ test "the crowd comes out the same with and without what anyone holds" (sketches
   for (sketch, holder) in sketches {
     drawn = figures_of(sketch)
     if holder is some(number) {
-      hold(edit full, 1 + Int(number) % 4, drawn)
+      face = 1 + Int(number) % 4
+      hold(edit full, face, drawn)
+      if number / 4 % 2 == 1 { full.apply(:give(:mark(full.next_id - 1), face, :hold)) }
     } else {
       draw(edit full, drawn)
       draw(edit bare, drawn)

@@ -38,17 +38,18 @@ pub fn place_stroke(picture: Drawing, crowd: [Person], stroke: Stroke, ink: Ink)
   shape = Shape.of(stroke)
 
   // Eyes that were drawn first may have been taken for two people, until a head goes round both.
-  // Someone who wears a gift may gather the others, but is never made part of another.
+  // Gifts don't move, so whoever has one gathers the others. What's only held can't stop a merge.
   fragments = crowd
     .filter(person => is_gathered(person, shape))
     .map(person => person.face)
     .filter(face => not has_face_in_loop(picture.features_of(face)))
-  wearer = fragments.first_where(face => wears_gift(picture, face))
+  receivers = fragments.filter(face => picture.marks_of(face).any(mark => mark.is_given))
   gathered = fragments.filter(face => not wears_gift(picture, face))
   near = crowd.filter(person => is_for(person, shape))
   distances = near.map(it => (it.face, it.puppet.head.relative(shape.area.center()).length()))
   nearest = distances.min_by(((_, distance)) => distance).map(it => it.0)
-  face = wearer
+  face = receivers.first_where(other => wears_gift(picture, other))
+    else receivers.first()
     else gathered.first()
     else holder_of(crowd, stroke, shape)
     else nearest
@@ -133,19 +134,13 @@ pub fn placing_adds_one_mark(picture: Drawing, stroke: Stroke, ink: Ink) -> Proo
   )
 }
 
-// A stroke in the hall takes no given mark away. One that's Held only goes with all of its owner,
-// when they become part of someone else.
+// A stroke in the hall leaves every given mark just as it is, with whoever it was given to.
 pub fn placing_takes_no_gift(picture: Drawing, stroke: Stroke, ink: Ink) -> ProofOnly<Bool> {
   claim result
 
-  edits = place_stroke(picture, hall.crowd_of(picture), stroke, ink).edits
   var after = copy picture
-  after.apply_all(edits)
-  spec is_kept = every i, mark in picture.marks {
-    is_merged = any change in edits { change is :merge(from, _) and from == mark.face }
-    not mark.is_given or after.marks[i] == mark or (mark.correction == :held and is_merged)
-  }
-
+  after.apply_all(place_stroke(picture, hall.crowd_of(picture), stroke, ink).edits)
+  spec is_kept = every i, mark in picture.marks { not mark.is_given or after.marks[i] == mark }
   proof_only(is_kept)
 }
 
