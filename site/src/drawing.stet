@@ -1,6 +1,7 @@
 // What the person has drawn and said about it, and every way in which that can change.
 import json { Json }
 import ./geometry { Point, farthest }
+import ./moving
 
 // An extra is any mark that isn't one of the others, such as hair, an ear or a hat. A held one
 // is no part of the face, and is never guessed.
@@ -33,6 +34,14 @@ pub fn is_on_paper(point: Point) -> Bool {
   -farthest <= point.x <= farthest and -farthest <= point.y <= farthest
 }
 
+// Like the pen, it stops at the paper's edge.
+pub fn shifted(stroke: Stroke, offset: Point) -> Stroke {
+  stroke.map(point => Point {
+    x: (point.x + offset.x).clamp(-farthest, farthest),
+    y: (point.y + offset.y).clamp(-farthest, farthest),
+  })
+}
+
 // A face is all the marks that have its number. The traveler's has this one.
 pub const traveler = 0
 
@@ -48,6 +57,10 @@ pub data Mark is Json {
 }
 
 pub fn Mark.is_held(self) -> Bool { @correction == :held }
+
+pub fn Mark.shifted(self, offset: Point) -> Mark {
+  Mark { ..self, stroke: shifted(@stroke, offset) }
+}
 
 // What's given, and the role that it gets.
 pub type Lot = mark(id: Int) | all_of(face: Int)
@@ -69,6 +82,7 @@ pub type Edit =
   | hand_over(id: Int, to: Int)
   | give(lot: Lot, to: Int, way: Way)
   | set_family(face: Int, is_family: Bool)
+  | shift(face: Int, wanted: Point)
 
 // Other files can only change a drawing through `apply` and `apply_all`, so their claims cover
 // every change.
@@ -157,6 +171,8 @@ spec fn gives(change: Edit, mark: Mark) -> Bool {
   }
 }
 
+spec fn shifts(change: Edit, mark: Mark) -> Bool { change is :shift(face, _) and face == mark.face }
+
 spec fn correction_after(change: Edit, mark: Mark) -> Role? {
   match change {
     :correct(id, role) if id == mark.id => role
@@ -185,11 +201,12 @@ spec fn has_heart_after(change: Edit, face: Int, family: [Int]) -> Bool {
 
 pub fn Drawing.apply(edit self, change: Edit) {
   // A mark stays until it's erased, with the points and the ink that it was drawn with, whoever it
-  // goes to. Its correction only changes when that very mark is corrected again, or given.
+  // goes to, and where it is until its face is shifted. Its correction only changes when that very
+  // mark is corrected again, or given.
   claim every before in old @marks {
     erases(change, before) or any after in @marks {
       after.id == before.id
-        and after.stroke == before.stroke
+        and (shifts(change, before) or after.stroke == before.stroke)
         and after.ink == before.ink
         and after.correction == correction_after(change, before)
     }
@@ -206,6 +223,13 @@ pub fn Drawing.apply(edit self, change: Edit) {
   // What's erased goes, and nothing else appears. The rest keep their order.
   claim if change is :erase(_) | :erase_face(_) {
     @marks == (old @marks).filter(mark => not erases(change, mark))
+  }
+
+  // A shift takes all of one face's marks the same way, as far as there's room, and does nothing
+  // else.
+  claim if change is :shift(face, wanted) {
+    offset = moving.within_room((old self).marks_of(face), wanted)
+    @marks == (old @marks).map(mark => if mark.face == face { mark.shifted(offset) } else { mark })
   }
 
   // No other edit adds or removes a mark, and only a merge, a hand-over or giving changes whose
@@ -270,16 +294,23 @@ pub fn Drawing.apply(edit self, change: Edit) {
       @family.retain(other => other != face)
       if is_family { @family.push(face) }
     }
+    :shift(face, wanted) => {
+      offset = moving.within_room(@marks_of(face), wanted)
+      for edit mark in @marks {
+        if mark.face == face { mark = mark.shifted(offset) }
+      }
+    }
   }
 
   // A face's number is used again once it has gone, and the newcomer starts as a stranger.
   @family = @family.filter(face => @is_person(face))
 }
 
-// The traveler can't hold, give or be given anything, and a banner can't be given anything.
+// The traveler can't be shifted, or hold, give or be given anything. A banner can't be given
+// anything.
 pub fn Drawing.allows(self, change: Edit) -> Bool {
   match change {
-    :draw_held(face, _, _) => face != traveler
+    :draw_held(face, _, _) | :shift(face, _) => face != traveler
     :correct(id, some(:held)) => @marks.all(mark => mark.id != id or mark.face != traveler)
     :give(lot, to, _) => to != traveler
       and @is_person(to)
@@ -317,7 +348,8 @@ pub fn Drawing.is_safe_to_apply(self, change: Edit, seen: Drawing) -> Bool {
   match change {
     :correct(id, _) | :erase(id) | :hand_over(id, _) =>
       @marks.all(mark => mark.id != id or seen.shows(mark))
-    :erase_face(face) | :merge(face, _) => @marks.all(mark => mark.face != face or seen.shows(mark))
+    :erase_face(face) | :merge(face, _) | :shift(face, _) =>
+      @marks.all(mark => mark.face != face or seen.shows(mark))
     :draw(face, _, _) | :draw_held(face, _, _) | :set_family(face, _) =>
       not @is_someone_else(face, seen)
     :give(lot, to, _) =>
@@ -359,6 +391,7 @@ pub fn Drawing.apply_all(edit self, edits: [Edit]) {
 spec fn touches(change: Edit, mark: Mark) -> Bool {
   erases(change, mark)
     or gives(change, mark)
+    or shifts(change, mark)
     or correction_after(change, mark) != mark.correction
     or face_after(change, mark) != mark.face
 }

@@ -9,6 +9,7 @@ pub data Vector { x: F64 = 0.0, y: F64 = 0.0 }
 pub Vector is vector
 
 pub fn Point.plus(self, move: Point) -> Point { Point { x: @x + move.x, y: @y + move.y } }
+pub fn Point.minus(self, move: Point) -> Point { Point { x: @x - move.x, y: @y - move.y } }
 pub fn Point.vector(self) -> Vector { Vector { x: F64(@x), y: F64(@y) } }
 
 pub fn Vector.length(self) -> F64 { @x.hypot(@y) }

@@ -8,8 +8,16 @@ pub const height = 2600.0
 pub const whole = Area { left: 0.0, top: 0.0, right: width, bottom: height }
 
 // Faces are drawn above the rail, and the traveler walks below it.
-pub const rail = 1580.0
-pub const behind_barrier = Area { left: 700.0, top: 0.0, right: width, bottom: rail }
+pub const barrier_start = 700
+pub const barrier_end = 4000
+pub const barrier_top = 1580
+pub const rail = F64(barrier_top)
+pub const behind_barrier = Area {
+  left: F64(barrier_start),
+  top: 0.0,
+  right: F64(barrier_end),
+  bottom: rail,
+}
 
 // The traveler's place is a distance across the hall, from the doors to the far end.
 pub const doors = 340

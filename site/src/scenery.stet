@@ -1,7 +1,5 @@
 // The parts of the hall that nobody draws. Their colors are in scenery.css.
-import ./hall
-
-const barrier_start = 700
+import ./hall { barrier_start }
 
 pub view Backdrop() {
   <defs>

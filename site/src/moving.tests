@@ -1,0 +1,66 @@
+import ./drawing { Drawing, traveler }
+import ./figures { lines }
+import ./helpers { couple, hold, placard }
+import ./sample
+
+fn offset_of(picture: Drawing, x: Int, y: Int) -> (Int, Int) {
+  var after = copy picture
+  after.apply(:shift(1, Point { x, y }))
+  offset = after.marks[0].stroke[0].minus(picture.marks[0].stroke[0])
+  (offset.x, offset.y)
+}
+
+test "a move stops at each edge, and still slides along it" {
+  expect offset_of(couple(), 500, -200) == (500, -200)
+  expect offset_of(couple(), -5000, 30) == (-600, 30)
+  expect offset_of(couple(), 5000, 5000) == (2300, 480)
+  expect offset_of(couple(), -30, Int.min_value()) == (-30, -700)
+}
+
+test "what someone holds stops them too" {
+  var picture = couple()
+  hold(edit picture, 1, placard)
+  expect offset_of(picture, 5000, -5000) == (1600, -500)
+}
+
+test "someone who's partly outside can come in, but goes no further out" {
+  var picture = couple()
+  hold(edit picture, 1, [lines([(1700.0, 900.0), (1700.0, 1800.0)])])
+  expect offset_of(picture, 50, 50) == (50, 0) and offset_of(picture, 0, -50) == (0, -50)
+  hold(edit picture, 1, [lines([(300.0, 600.0), (4100.0, 600.0)])])
+  expect offset_of(picture, each(-50, 50), -50) == (0, -50)
+}
+
+test "a move takes one face's points all the same way, and none further out" (
+  drawn: List<(Bool, i16, i16)>,
+  x: i16,
+  y: i16,
+) {
+  var before = couple()
+  before.apply(:set_family(1, true))
+  for (is_own, across, down) in drawn {
+    point = Point { x: 2000 + across / 12, y: 800 + down / 30 }
+    before.apply(:draw(if is_own { 1 } else { 2 }, [point], :red))
+  }
+
+  var after = copy before
+  after.apply(:shift(1, Point { x, y }))
+  expect after.marks_of(2) == before.marks_of(2) and after.family == [1]
+
+  offset = after.marks[0].stroke[0].minus(before.marks[0].stroke[0])
+  for i, mark in before.marks_of(1) {
+    expect after.marks_of(1)[i].stroke == mark.stroke.map(point => point.plus(offset))
+    for from in mark.stroke {
+      to = from.plus(offset)
+      expect min(from.x, 700) <= to.x <= max(from.x, 4000)
+      expect min(from.y, 0) <= to.y <= max(from.y, 1580)
+    }
+  }
+}
+
+test "the traveler can't be moved, and a banner can" {
+  var picture = sample.first_drawing()
+  hold(edit picture, 5, placard)
+  expect [traveler, 1, 5].map(face => picture.allows(:shift(face, Point { x: 50 })))
+    == [false, true, true]
+}
