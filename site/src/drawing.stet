@@ -34,6 +34,9 @@ pub fn is_on_paper(point: Point) -> Bool {
   -farthest <= point.x <= farthest and -farthest <= point.y <= farthest
 }
 
+// No two places on the paper are further apart.
+pub type Offset = Point where max(it.x, it.y) <= 2 * farthest and min(it.x, it.y) >= -2 * farthest
+
 // Like the pen, it stops at the paper's edge.
 pub fn shifted(stroke: Stroke, offset: Point) -> Stroke {
   stroke.map(point => Point {
@@ -46,7 +49,8 @@ pub fn shifted(stroke: Stroke, offset: Point) -> Stroke {
 pub const traveler = 0
 
 // `correction` is the role that the person gave the mark. Without one, the page guesses.
-// `is_given` is whether they have said whose it is.
+// `is_given` is whether they have said whose it is. `offset` is how far the stroke is from where it
+// was drawn.
 pub data Mark is Json {
   key id: Int,
   face: Int,
@@ -54,13 +58,16 @@ pub data Mark is Json {
   ink: Ink = :black,
   correction: Role? = none,
   is_given: Bool = false,
+  offset: Offset = Point {},
 }
 
 pub fn Mark.is_held(self) -> Bool { @correction == :held }
 
 pub fn Mark.shifted(self, offset: Point) -> Mark {
-  Mark { ..self, stroke: shifted(@stroke, offset) }
+  Mark { ..self, stroke: shifted(@stroke, offset), offset: @offset.plus(offset) }
 }
+
+pub fn Mark.as_drawn(self) -> Stroke { shifted(@stroke, Point {}.minus(@offset)) }
 
 // What's given, and the role that it gets.
 pub type Lot = mark(id: Int) | all_of(face: Int)

@@ -12,13 +12,19 @@ pub const most_marks = 1000
 
 type FaceNumber = Int where 0 <= it <= 1_000_000
 
-// Each point is a step from the one before, since small numbers take one byte.
+// Each mark is shifted while it's alone in this face, which no link can name.
+const unclaimed = -1
+
+// Each point is a step from the one before, since small numbers take one byte. They're where the
+// mark was drawn, and it has since been moved `across` and `down`.
 data PackedMark is Bytes {
   face: FaceNumber,
   ink: Text,
   correction: Text,
   steps: List<u8>,
   is_given: Bool = false,
+  across: Int = 0,
+  down: Int = 0,
 }
 
 data Packed is Bytes { name: Text, marks: List<PackedMark>, family: List<FaceNumber> }
@@ -34,8 +40,10 @@ pub fn write(gift: Gift) -> Text? {
       face: try FaceNumber.of(mark.face),
       ink: mark.ink.name,
       correction: mark.correction?.name else "",
-      steps: steps_of(mark.stroke),
+      steps: steps_of(mark.as_drawn()),
       is_given: mark.is_given,
+      across: mark.offset.x,
+      down: mark.offset.y,
     })
   }
 
@@ -50,7 +58,9 @@ pub fn read(text: Str) -> Gift? {
   var picture = Drawing()
   for mark in packed.marks {
     id = picture.next_id
-    picture.apply(:draw(mark.face, try stroke_of(mark.steps), try Ink.from_name(mark.ink)))
+    picture.apply(:draw(unclaimed, try stroke_of(mark.steps), try Ink.from_name(mark.ink)))
+    picture.apply(:shift(unclaimed, Point { x: mark.across, y: mark.down }))
+    picture.apply(:hand_over(id, mark.face))
     role = Role.from_name(mark.correction)
     if mark.is_given { picture.apply(:give(:mark(id), mark.face, :wear)) }
     if mark.is_given or role is not none { picture.apply(:correct(id, role)) }

@@ -1,6 +1,10 @@
+import json
 import ./drawing { Drawing, traveler }
-import ./figures { lines }
-import ./helpers { couple, hold, placard }
+import ./figures { dot, lines }
+import ./helpers { Sketch, circle, couple, draw, figures_of, hold, placard }
+import ./link { Gift }
+import ./pen
+import ./reading { read_face }
 import ./sample
 
 fn offset_of(picture: Drawing, x: Int, y: Int) -> (Int, Int) {
@@ -63,4 +67,53 @@ test "the traveler can't be moved, and a banner can" {
   hold(edit picture, 5, placard)
   expect [traveler, 1, 5].map(face => picture.allows(:shift(face, Point { x: 50 })))
     == [false, true, true]
+}
+
+fn roles(picture: Drawing, face: Int) -> Text {
+  read_face(picture.marks_of(face)).map(it => it.role.name).join(" ")
+}
+
+// A search found this face, whose upper dots are on the very line between a pair of eyes and one.
+fn close_call(x: F64, y: F64) -> Drawing {
+  var picture = Drawing()
+  for (across, down) in [(1350.0, 750.0), (1500.0, 840.0), (1560.0, 1000.0)] {
+    picture.apply(:draw(1, pen.stroke_through(dot(x + across, y + down)), :black))
+  }
+
+  picture
+}
+
+test "a face that would be read otherwise in its new place keeps its roles, in a link too" {
+  (x, y) = (-550, 150)
+  var picture = close_call(0.0, 0.0)
+  expect roles(picture, 1) == "extra eye mouth"
+  expect roles(close_call(F64(x), F64(y)), 1) == "eye eye mouth"
+  picture.apply(:shift(1, Point { x, y }))
+  expect roles(picture, 1) == "extra eye mouth"
+  expect roles(link.read(link.write(Gift { name: "", picture }) else "")?.picture else Drawing(), 1)
+    == "extra eye mouth"
+}
+
+type Step = sketch(Sketch) | shift(face: u8, x: i16, y: i16) | give(mark: u8, to: u8)
+type Steps = List<Step> where it.size <= 10
+
+test "among strokes and gifts, moves change no role, and are saved and sent" (steps: Steps) {
+  var picture = couple()
+  hold(edit picture, 1, [circle(600.0, 1600.0, 100.0)])
+  for step in steps {
+    match step {
+      :sketch(sketch) => draw(edit picture, figures_of(sketch))
+      :give(mark, to) => picture.apply(:give(:mark(1 + mark % 12), 1 + to % 3, :wear))
+      :shift(number, x, y) => {
+        face = 1 + Int(number) % 3
+        before = roles(picture, face)
+        picture.apply(:shift(face, Point { x, y }))
+        expect roles(picture, face) == before
+      }
+    }
+  }
+
+  gift = Gift { name: "", picture }
+  expect link.read(link.write(gift) else "") == gift
+  expect json.try_decode<Drawing>(json.encode(picture)) == picture
 }

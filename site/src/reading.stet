@@ -1,6 +1,6 @@
 // Gives every mark of a face its one role. The guesses are only proposals, and a correction wins.
-import ./drawing { Mark, Role }
-import ./geometry { Area }
+import ./drawing { Mark, Role, shifted }
+import ./geometry { Area, Point }
 import ./guess
 import ./outlines { Outline }
 import ./shape { shapes_of }
@@ -19,7 +19,7 @@ pub fn read_face(marks: [Mark]) -> List<ReadMark> {
   claim every i in 0..marks.size { (result[i].role == :held) == (marks[i].correction == :held) }
 
   // A mark that's set to Eye or Mouth only steers the guess for the extras, and for its rim.
-  features = unheld(marks)
+  features = unshifted(unheld(marks))
   plain = guesses_by_id(unsteered(features))
   is_steered = features.any(mark => guess.only_adds(mark.correction))
   steered = if is_steered { guesses_by_id(features) } else { Map<Int, Role>() }
@@ -37,7 +37,7 @@ pub fn read_face(marks: [Mark]) -> List<ReadMark> {
 pub proof fn eye_and_mouth_only_add(marks: [Mark]) {
   claim if read_face(marks) returns face and read_face(unsteered(marks)) returns plain {
     every i, mark in marks {
-      is_rim = plain[i].role == :eye and rims_in(unheld(marks)).has(mark.id)
+      is_rim = plain[i].role == :eye and rims_in(unshifted(unheld(marks))).has(mark.id)
       mark.correction is not none
         or plain[i].role == :extra
         or is_rim
@@ -68,6 +68,13 @@ pub proof fn held_marks_change_no_role(marks: [Mark]) {
 }
 
 fn unheld(marks: [Mark]) -> List<Mark> { marks.filter(mark => not mark.is_held()) }
+
+// Fractions round differently from place to place, which can tip a close guess. So a face is always
+// read where its first mark was drawn.
+fn unshifted(marks: [Mark]) -> List<Mark> {
+  back = Point {}.minus(marks.first()?.offset else Point {})
+  marks.map(mark => Mark { ..mark, stroke: shifted(mark.stroke, back), offset: Point {} })
+}
 
 // The marks as they'd be if none were set to Eye or Mouth.
 fn unsteered(marks: [Mark]) -> List<Mark> {
