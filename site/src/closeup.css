@@ -19,7 +19,7 @@
 #pad.picking { cursor: pointer }
 .tools { position: absolute; bottom: 6px; left: 6px }
 
-.holding {
+.toggle {
   display: flex;
   flex-wrap: wrap;
   align-items: center;
@@ -29,7 +29,7 @@
   border-radius: 10px;
 }
 
-.holding.on { background: color-mix(in srgb, #ffcf3f 40%, var(--background)) }
+.toggle.on { background: color-mix(in srgb, #ffcf3f 40%, var(--background)) }
 
 .rehearsals { display: flex }
 .rehearsals button { flex: 1; padding-inline: 4px; white-space: nowrap }

@@ -3,6 +3,7 @@ import icons { Icon }
 import widgets/tabs
 import ./drawing { traveler }
 import ./face { Face, Held, WetInk, view_box }
+import ./geometry { Point }
 import ./gesture
 import ./giving { GiveTo }
 import ./marks { Highlights, Marks }
@@ -11,8 +12,11 @@ import ./motion
 import ./pose
 import ./portrait { Portrait }
 import ./signs { Invitation }
-import ./studio
+import ./studio { Switch }
 import ./welcome
+
+// How far an arrow key moves someone.
+const nudge = 50
 
 // The traveler, the crowd from left to right, the banners, and any blank that's being started.
 live faces = {
@@ -45,7 +49,10 @@ pub view Closeup() {
     <tabs.Panel id="faces" class="workbench">
       <Pad/>
       if studio.chosen_puppet is some(puppet) {
-        <HoldingSwitch/>
+        <div>
+          <Toggle switch={:holding}/>
+          <Toggle switch={:moving} on.keydown={move_by_key(event)}/>
+        </div>
         <Rehearsals/>
         <Marks puppet={puppet}/>
         <footer>
@@ -139,20 +146,37 @@ view Tools() {
   </div>
 }
 
-view HoldingSwitch() {
-  <div class="holding" class.on={studio.is_holding}>
+view Toggle(switch: Switch, ...input) {
+  live is_on = studio.switched_on == switch
+
+  <div class="toggle" class.on={@is_on}>
     <label>
       <input
         type="checkbox"
         role="switch"
-        checked={studio.is_holding}
+        checked={@is_on}
         disabled={studio.chosen == traveler}
-        on.change={studio.set_holding(checked)}
+        on.change={studio.set_switch(if checked { switch } else { none })}
+        ...
       />
-      "Draw something to hold"
+      {switch.label}
     </label>
-    if studio.is_holding { <strong>"for {welcome.name_of(studio.chosen)}"</strong> }
+    if @is_on { <strong>"for {welcome.name_of(studio.chosen)}"</strong> }
   </div>
+}
+
+fn move_by_key(event: KeyEvent) {
+  if not studio.is_moving { return }
+
+  studio.move_chosen(match event.key {
+    "ArrowLeft" => Point { x: -nudge }
+    "ArrowRight" => Point { x: nudge }
+    "ArrowUp" => Point { y: -nudge }
+    "ArrowDown" => Point { y: nudge }
+    else => return
+  })
+
+  event.prevent_default()
 }
 
 view Rehearsals() {

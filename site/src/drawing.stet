@@ -368,7 +368,25 @@ pub fn Drawing.is_safe_to_apply(self, change: Edit, seen: Drawing) -> Bool {
 pub fn Drawing.is_someone_else(self, face: Int, seen: Drawing) -> Bool {
   face != traveler
     and @marks.any(mark => mark.face == face)
-    and not @marks.any(mark => mark.face == face and seen.shows(mark))
+    and not @marks.any(mark => mark.face == face and seen.version_of(mark) is not none)
+}
+
+// How far a face has been shifted since it was seen. That's nowhere if it wasn't.
+pub fn Drawing.shift_since(self, face: Int, seen: Drawing) -> Point {
+  for mark in @marks {
+    if mark.face == face and seen.version_of(mark) is some(earlier) {
+      return mark.offset.minus(earlier.offset)
+    }
+  }
+
+  Point {}
+}
+
+// The same mark of the same face, wherever a shift has taken it.
+fn Drawing.version_of(self, mark: Mark) -> read Mark? {
+  @marks.first_where(it => {
+    it.id == mark.id and it.face == mark.face and it.as_drawn() == mark.as_drawn()
+  })
 }
 
 fn Drawing.shows(self, mark: Mark) -> Bool {

@@ -86,6 +86,11 @@ pub fn Area.grown(self, margin: F64) -> Area {
   Area.centered(@center(), @width() + 2.0 * margin, @height() + 2.0 * margin)
 }
 
+pub fn Area.shifted(self, offset: Point) -> Area {
+  (x, y) = (F64(offset.x), F64(offset.y))
+  Area { left: @left + x, top: @top + y, right: @right + x, bottom: @bottom + y }
+}
+
 pub fn Area.squared(self) -> Area { Area.centered(@center(), @span(), @span()) }
 
 // The place in the area that's nearest to this one.

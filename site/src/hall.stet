@@ -12,6 +12,7 @@ pub const barrier_start = 700
 pub const barrier_end = 4000
 pub const barrier_top = 1580
 pub const rail = F64(barrier_top)
+
 pub const behind_barrier = Area {
   left: F64(barrier_start),
   top: 0.0,

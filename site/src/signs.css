@@ -20,10 +20,12 @@
 
 .joy path { fill: #ff6f8b }
 
-.holding { pointer-events: none }
-.holding .ring { fill: none; stroke: #b86e00; stroke-width: 16; stroke-dasharray: 44 30 }
-.holding .strip { fill: #ffcf3f; stroke: #b86e00; stroke-width: 16 }
-.holding text { fill: #27233a; font-size: 92px; font-weight: 700; text-anchor: middle }
+.notice { pointer-events: none }
+.notice .ring { fill: none; stroke: #b86e00; stroke-width: 16; stroke-dasharray: 44 30 }
+.notice .strip { fill: #ffcf3f; stroke: #b86e00; stroke-width: 16 }
+.notice.moving .ring { stroke: #2c59c4 }
+.notice.moving .strip { fill: #bfe0f2; stroke: #2c59c4 }
+.notice text { fill: #27233a; font-size: 92px; font-weight: 700; text-anchor: middle }
 
 .invitation ellipse {
   fill: #ffffff80;

@@ -4,7 +4,7 @@ import ./geometry { Area, Vector }
 import ./hall { Person }
 import ./motion
 import ./people { coat_of }
-import ./studio
+import ./studio { Switch }
 import ./welcome
 
 const heart = "M 0 62 C -120 -16 -52 -104 0 -38 C 52 -104 120 -16 0 62 Z"
@@ -87,12 +87,12 @@ pub view Invitation(spot: Vector) {
   </g>
 }
 
-// While the switch is on, this rings whoever the strokes are for, and names them.
-pub view HoldingNotice(subject: Area) {
+// While a switch is on, this rings whoever it's for, and names them.
+pub view SwitchNotice(switch: Switch, subject: Area) {
   live ring = subject.grown(50.0)
   live name = welcome.name_of(studio.chosen)
 
-  <g class="holding">
+  <g class="notice {switch.name}">
     <rect
       class="ring"
       x={@ring.left}
@@ -103,7 +103,9 @@ pub view HoldingNotice(subject: Area) {
     />
     <rect class="strip" x="1250" y="1960" width="2200" height="170" rx="85"/>
     <text x="2350" y="2078">
-      if welcome.banners.has(studio.chosen) {
+      if switch == :moving {
+        "Drag to move {@name}"
+      } else if welcome.banners.has(studio.chosen) {
         "Adding to {@name}"
       } else {
         "Drawing something for {@name} to hold"

@@ -20,8 +20,8 @@ pub view Stage() {
   live heart_places = hall.heart_places(welcome.crowd)
   live ribbon_sides = build.ribbon_sides(welcome.crowd, @heart_places)
 
-  // A gap in the front row asks to be filled, until the traveler comes out or the switch is on.
-  live invited = if motion.is_out or welcome.is_gift or studio.is_holding {
+  // A gap in the front row asks to be filled, until the traveler comes out or a switch is on.
+  live invited = if motion.is_out or welcome.is_gift or studio.switched_on is not none {
     none
   } else {
     hall.gap_in_front(welcome.crowd)
@@ -75,8 +75,8 @@ pub view Stage() {
       on.keydown={walk_by_key(event)}
     />
     if not motion.is_out { <scenery.FrostedGlass/> }
-    if studio.is_holding and studio.chosen_puppet is some(puppet) {
-      <signs.HoldingNotice subject={puppet.head}/>
+    if studio.switched_on is some(switch) and studio.chosen_puppet is some(puppet) {
+      <signs.SwitchNotice switch={switch} subject={puppet.head}/>
     }
     <WetInk points={gesture.wet_ink_on(:hall)} ink={studio.ink}/>
   </svg>

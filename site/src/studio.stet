@@ -1,9 +1,10 @@
 // The person's tools, the face that they're working on, and what they do to the drawing.
 import ./doodles { Line }
-import ./drawing { Drawing, Edit, Ink, Lot, Role, Stroke, Way, traveler }
-import ./geometry { Area, Vector }
+import ./drawing { Drawing, Edit, Ink, Lot, Role, Stroke, Way, shifted, traveler }
+import ./geometry { Area, Point, Vector }
 import ./hall
 import ./moods { Rehearsal }
+import ./moving
 import ./pen
 import ./placing { place_stroke }
 import ./puppet { Puppet }
@@ -28,18 +29,26 @@ pub var chosen = @first_family?.face else traveler
 pub live chosen_puppet = Puppet.of(welcome.picture.marks_of(@chosen))
 pub live free_spot = hall.free_spot(welcome.crowd)
 
-// While this is on, whatever is drawn is for the chosen face to hold.
-pub var is_holding = false
-var seen_holding = Drawing()
+// While one of these is on, whatever is drawn is for the chosen face to hold, or a drag in the hall
+// moves them.
+pub table Switch | label: Str {
+  holding        | "Draw something to hold"
+  moving         | "Move"
+}
+
+pub var switched_on: Switch? = none
+var last_seen = Drawing()
+live is_holding = @switched_on == :holding
+pub live is_moving = @switched_on == :moving
 
 // They can also leave the close-up by an erasure, an Undo, a gift or another tab's change.
-task end_holding {
-  run while @is_holding
+task switch_off {
+  run while @switched_on is not none
   restart on welcome.picture, welcome.is_gift
 
-  is_replaced = welcome.picture.is_someone_else(@chosen, @seen_holding)
-  if @chosen_puppet is none or is_replaced or welcome.is_gift { @is_holding = false }
-  @seen_holding = welcome.picture
+  is_replaced = welcome.picture.is_someone_else(@chosen, @last_seen)
+  if @chosen_puppet is none or is_replaced or welcome.is_gift { set_switch(none) }
+  @last_seen = welcome.picture
 }
 
 // The mark whose role is open for correction.
@@ -50,9 +59,14 @@ pub live picked_part = @chosen_puppet?.parts.first_where(part => part.id == @pic
 // turns out to be somewhere else, as it may after an Undo.
 var framed = @first_family.map(person => frame_round(person.puppet.head))
 
+// It goes along with a move, and with the Undo of one.
+var framed_in = welcome.own_picture
+live drift = welcome.picture.shift_since(@chosen, @framed_in)
+
 live frame = {
   head = @chosen_puppet?.head
-  if @framed is some(area) and (head is none or area.holds((head else area).center())) {
+  if @framed?.shifted(@drift) is some(area)
+      and (head is none or area.holds((head else area).center())) {
     area
   } else {
     frame_round(head else blank_head(hall.traveler_spot))
@@ -66,7 +80,7 @@ pub live closeup = if welcome.load_of(@chosen) is some(load) {
   needed = @frame.joined(load.area)
 
   // A dot at the paper's edge reaches a little past it.
-  if @widened is some(area) and area.grown(20.0).covers(needed) {
+  if @widened?.shifted(@drift) is some(area) and area.grown(20.0).covers(needed) {
     area
   } else {
     @frame.joined(load.area.grown(0.08 * needed.span())).squared()
@@ -76,8 +90,10 @@ pub live closeup = if welcome.load_of(@chosen) is some(load) {
 }
 
 fn keep_frame() {
-  @widened = @closeup
-  @framed = @frame
+  (whole, round_head) = (@closeup, @frame)
+  @widened = whole
+  @framed = round_head
+  @framed_in = welcome.picture
 }
 
 // Where a head belongs in the close-up.
@@ -98,14 +114,14 @@ pub fn choose_ink(color: Ink) {
 pub fn choose_tool(wanted: Tool) { @tool = wanted }
 pub fn rehearse(expression: Rehearsal) { @rehearsal = expression }
 
-pub fn set_holding(is_on: Bool) {
-  @is_holding = is_on
-  @seen_holding = welcome.picture
-  if is_on { @tool = :pen }
+pub fn set_switch(switch: Switch?) {
+  @switched_on = switch
+  @last_seen = welcome.picture
+  if @is_holding { @tool = :pen }
 }
 
 pub fn choose(face: Int) {
-  if face != @chosen { @is_holding = false }
+  if face != @chosen { set_switch(none) }
   @chosen = face
   @picked = none
   @framed = none
@@ -176,16 +192,23 @@ pub fn doodle_chosen() {
 }
 
 // If another tab has given the face's number to someone else, the lines begin a face of their own.
+// If it has only moved them, the lines go along.
 fn draw_on_chosen(lines: [Line]) {
   keep_frame()
   seen = welcome.picture
   welcome.catch_up()
   if welcome.picture.is_someone_else(@chosen, seen) { @chosen = welcome.picture.unused_face() }
+  missed = welcome.picture.shift_since(@chosen, seen)
   welcome.change(lines.map(line => if @is_holding {
-    Edit.draw_held(@chosen, line.stroke, line.ink)
+    Edit.draw_held(@chosen, shifted(line.stroke, missed), line.ink)
   } else {
-    Edit.draw(@chosen, line.stroke, line.ink)
+    Edit.draw(@chosen, shifted(line.stroke, missed), line.ink)
   }))
+}
+
+pub fn move_chosen(wanted: Point) {
+  offset = moving.within_room(welcome.picture.marks_of(@chosen), wanted)
+  if offset != Point {} { change_chosen([:shift(@chosen, offset)]) }
 }
 
 pub fn set_family(face: Int, is_family: Bool) { welcome.change([:set_family(face, is_family)]) }

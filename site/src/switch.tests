@@ -1,4 +1,4 @@
-// Drawing something to hold.
+// Drawing something to hold, and what that switch shares with "Move".
 import json
 import test_tabs { BrowserTab, css, role, wait }
 import ./drawing { Drawing }
@@ -13,7 +13,7 @@ import ./sample
 with test_tabs
 
 const switch = "Draw something to hold"
-const notice = css("#hall .holding text")
+const notice = css("#hall .notice text")
 const plain = "head eye eye mouth"
 const holder = "Head Eye Eye Mouth Held Held Held Held Held"
 
@@ -24,10 +24,10 @@ fn heart_places(tab: BrowserTab) -> List<Text?> {
 }
 
 // The left is in the close-up, and the switch is on.
-fn switched_on() -> BrowserTab {
+fn switched_on(label: Str = switch) -> BrowserTab {
   tab = open_saved(couple())
   tab.click(role(:tab, "Face 1"))
-  tab.click(switch)
+  tab.click(label)
   tab
 }
 
@@ -112,8 +112,10 @@ fn with_someone_else() -> Drawing {
   picture
 }
 
-test "the switch goes off when its person leaves the close-up, and stays off when they're back" {
-  tab = switched_on()
+test "a switch goes off when its person leaves the close-up, and stays off when they're back" {
+  either = each(switch, "Move")
+  tab = switched_on(either)
+  expect tab.count(notice) == 1
   match each(WayOut.all) {
     :choose_another => tab.click(role(:tab, "Face 2"))
     :add_a_face => tab.click("Add a face")
@@ -129,7 +131,25 @@ test "the switch goes off when its person leaves the close-up, and stays off whe
 
   expect tab.count(notice) == 0
   tab.click(role(:tab, "Face 1"))
-  expect not tab.is_checked(switch)
+  expect not tab.is_checked(either)
+}
+
+test "turning either switch on turns the other off" {
+  tab = switched_on()
+  tab.click("Move")
+  expect tab.is_checked("Move") and not tab.is_checked(switch)
+  expect tab.texts(notice) == ["Drag to move Face 1"] and tab.is_visible("for Face 1")
+  tab.click(switch)
+  expect tab.is_checked(switch) and not tab.is_checked("Move")
+  expect tab.texts(notice) == ["Drawing something for Face 1 to hold"]
+}
+
+test "a switch stays on through the Undo of a move" {
+  tab = switched_on("Move")
+  tab.press_in("Move", "right")
+  tab.click(switch)
+  tab.click("Undo")
+  expect tab.is_checked(switch)
 }
 
 test "a stroke for someone whom another tab has replaced is kept, as a banner" {
@@ -143,5 +163,5 @@ test "a stroke for someone whom another tab has replaced is kept, as a banner" {
 test "the traveler has no switch to turn on" {
   tab = open_saved(sample.first_drawing())
   tab.click(role(:tab, "The traveler"))
-  expect tab.is_disabled(switch)
+  expect tab.is_disabled(switch) and tab.is_disabled("Move")
 }
