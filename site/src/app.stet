@@ -17,7 +17,7 @@ const commands = [
   Command { id: Shortcut.undo, label: "Undo", keys: "mod+z" },
   Command { id: Shortcut.redo, label: "Redo", keys: "mod+shift+z" },
   Command { id: Shortcut.erase, label: "Erase the picked mark", keys: "delete" },
-  Command { id: Shortcut.abandon, label: "Drop the stroke that's being drawn", keys: "escape" },
+  Command { id: Shortcut.abandon, label: "Drop the stroke or the move", keys: "escape" },
 ]
 
 var listener = shortcuts.Listener()

@@ -9,7 +9,7 @@ import ./welcome
 pub type Surface = hall | closeup
 
 // `grip` is how far from their middle the traveler was taken hold of.
-type Deed = leading(grip: Int) | drawing(Surface, Trail)
+type Deed = leading(grip: Int) | drawing(Surface, Trail) | moving(from: Vector)
 data Gesture { pointer: Int, deed: Deed }
 
 var current: Gesture? = none
@@ -22,9 +22,12 @@ pub fn wet_ink_on(surface: Surface) -> List<Point> {
 fn pixel_in(event: PointerEvent, shown: Area) -> F64 { shown.width() / max(event.width, 1.0) }
 
 // Where an event happened, in a picture that shows this area of the hall.
-fn place_of(event: PointerEvent, shown: Area) -> Vector {
+fn place_of(event: PointerEvent, shown: Area) -> Vector { shown.nearest(reach_of(event, shown)) }
+
+// The same, even beyond the picture's edges.
+fn reach_of(event: PointerEvent, shown: Area) -> Vector {
   scale = pixel_in(event, shown)
-  shown.nearest(Vector { x: shown.left + event.x * scale, y: shown.top + event.y * scale })
+  Vector { x: shown.left + event.x * scale, y: shown.top + event.y * scale }
 }
 
 // A second finger has to wait. A mouse or a pen can't be down twice, so its release was missed.
@@ -35,11 +38,13 @@ fn is_fresh(event: PointerEvent) -> Bool {
 fn begin(event: PointerEvent, deed: Deed) {
   @current = Gesture { pointer: event.id, deed }
   motion.set_pen_down(deed is :drawing(_, _))
+  studio.set_dragging(deed is :moving(_))
 }
 
 pub fn abandon() {
   @current = none
   motion.set_pen_down(false)
+  studio.set_dragging(false)
 }
 
 pub fn press_in_hall(event: PointerEvent) {
@@ -50,6 +55,8 @@ pub fn press_in_hall(event: PointerEvent) {
   if hall.traveler_area(motion.place).holds(place) {
     begin(event, :leading(x - motion.place))
     motion.lead_to(motion.place)
+  } else if hall.behind_barrier.holds(place) and studio.is_moving {
+    begin(event, :moving(place))
   } else if hall.behind_barrier.holds(place) and not welcome.is_gift {
     begin(event, :drawing(:hall, Trail(place, pixel: pixel_in(event, hall.whole))))
   } else if place.y > hall.rail {
@@ -78,6 +85,7 @@ pub fn move(event: PointerEvent, shown: Area) {
   match edit gesture.deed {
     :leading(grip) => motion.lead_to(place.rounded().x - grip)
     :drawing(_, trail) => trail.move_to(place)
+    :moving(from) => studio.drag_by((reach_of(event, shown) - from).rounded())
   }
 }
 
@@ -88,6 +96,7 @@ pub fn lift(event: PointerEvent) {
   match gesture.deed {
     :drawing(:hall, trail) => studio.draw_in_hall(trail.stroke())
     :drawing(:closeup, trail) => studio.draw_in_closeup(trail.stroke())
+    :moving(_) => studio.move_chosen(studio.dragged_by)
     :leading(_) => {}
   }
 

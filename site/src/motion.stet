@@ -82,6 +82,6 @@ fn advance(milliseconds: Size) {
     is_calm: Window.matches_media("(prefers-reduced-motion: reduce)"),
   }
 
-  @poses = cast.next_poses(@poses, welcome.crowd, frame)
+  @poses = cast.next_poses(@poses, studio.shown_crowd, frame)
   @rehearsed = @rehearsed.toward(studio.rehearsal.pose(@time), frame.pace)
 }

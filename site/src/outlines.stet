@@ -21,6 +21,10 @@ pub fn Outline.of(strokes: [List<Point>]) -> Outline {
   Outline { area: Area.around(points), points }
 }
 
+pub fn Outline.shifted(self, offset: Point) -> Outline {
+  Outline { points: @points.map(point => point.plus(offset)), area: @area.shifted(offset) }
+}
+
 // Crossings are counted with their direction, since a pen may go round more than once.
 pub fn Outline.holds(self, place: Vector) -> Bool {
   if not @area.holds(place) { return false }

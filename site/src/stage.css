@@ -8,3 +8,4 @@
 }
 
 #hall.gift { cursor: default }
+#hall.moving { cursor: move }

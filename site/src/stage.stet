@@ -16,9 +16,9 @@ import ./welcome
 const pace = 200
 
 pub view Stage() {
-  live back_to_front = hall.back_to_front(welcome.crowd)
-  live heart_places = hall.heart_places(welcome.crowd)
-  live ribbon_sides = build.ribbon_sides(welcome.crowd, @heart_places)
+  live back_to_front = hall.back_to_front(studio.shown_crowd)
+  live heart_places = hall.heart_places(studio.shown_crowd)
+  live ribbon_sides = build.ribbon_sides(studio.shown_crowd, @heart_places)
 
   // A gap in the front row asks to be filled, until the traveler comes out or a switch is on.
   live invited = if motion.is_out or welcome.is_gift or studio.switched_on is not none {
@@ -30,6 +30,7 @@ pub view Stage() {
   <svg
     id="hall"
     class.gift={welcome.is_gift}
+    class.moving={studio.is_moving}
     viewBox="0 0 {hall.width} {hall.height}"
     role="group"
     aria-label="The arrivals hall"
@@ -44,19 +45,23 @@ pub view Stage() {
     <scenery.Doors is_open={motion.is_out}/>
     // The bodies all go first, so that nobody's arm hides a neighbor's smile.
     for person in @back_to_front {
-      <Body person={person} load={welcome.load_of(person.face)} pose={motion.pose_of(person.face)}/>
+      <Body
+        person={person}
+        load={studio.shown_loads.first_where(load => load.face == person.face)}
+        pose={motion.pose_of(person.face)}
+      />
     }
-    for i, person in welcome.crowd {
+    for i, person in studio.shown_crowd {
       if @ribbon_sides[i] is some(side) {
         <signs.Ribbon person={person} side={side} x={@heart_places[i]}/>
       }
     }
-    for load in welcome.loads { <Carried load={load} pose={motion.pose_of(load.face)}/> }
+    for load in studio.shown_loads { <Carried load={load} pose={motion.pose_of(load.face)}/> }
     for person in @back_to_front {
       <Greeter person={person} pose={motion.pose_of(person.face)}/>
     }
     <scenery.Barrier/>
-    for i, person in welcome.crowd {
+    for i, person in studio.shown_crowd {
       <signs.FamilyHeart
         person={person}
         x={@heart_places[i]}
@@ -76,7 +81,7 @@ pub view Stage() {
     />
     if not motion.is_out { <scenery.FrostedGlass/> }
     if studio.switched_on is some(switch) and studio.chosen_puppet is some(puppet) {
-      <signs.SwitchNotice switch={switch} subject={puppet.head}/>
+      <signs.SwitchNotice switch={switch} subject={puppet.head.shifted(studio.dragged_by)}/>
     }
     <WetInk points={gesture.wet_ink_on(:hall)} ink={studio.ink}/>
   </svg>

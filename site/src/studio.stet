@@ -41,6 +41,13 @@ var last_seen = Drawing()
 live is_holding = @switched_on == :holding
 pub live is_moving = @switched_on == :moving
 
+// How far the pointer has gone, while it drags the chosen face. Only the hall shows that until it's
+// let go, since the close-up would look no different.
+var drag: Point? = none
+pub live dragged_by = @drag.map(wanted => room_for(wanted)) else Point {}
+pub live shown_crowd = moving.shifted_crowd(welcome.crowd, @chosen, @dragged_by)
+pub live shown_loads = moving.shifted_loads(welcome.loads, @chosen, @dragged_by)
+
 // They can also leave the close-up by an erasure, an Undo, a gift or another tab's change.
 task switch_off {
   run while @switched_on is not none
@@ -116,6 +123,7 @@ pub fn rehearse(expression: Rehearsal) { @rehearsal = expression }
 
 pub fn set_switch(switch: Switch?) {
   @switched_on = switch
+  @drag = none
   @last_seen = welcome.picture
   if @is_holding { @tool = :pen }
 }
@@ -138,6 +146,8 @@ pub fn begin_face() {
 }
 
 pub fn draw_in_hall(stroke: Stroke) {
+  // "Move" may have been turned on while the pen was down.
+  if @is_moving { return }
   if @is_holding {
     @picked = none
     draw_on_chosen([Line { stroke, ink: @ink }])
@@ -206,9 +216,17 @@ fn draw_on_chosen(lines: [Line]) {
   }))
 }
 
+fn room_for(wanted: Point) -> Point { moving.within_room(welcome.picture.marks_of(@chosen), wanted) }
+
 pub fn move_chosen(wanted: Point) {
-  offset = moving.within_room(welcome.picture.marks_of(@chosen), wanted)
+  offset = room_for(wanted)
   if offset != Point {} { change_chosen([:shift(@chosen, offset)]) }
+}
+
+pub fn set_dragging(is_on: Bool) { @drag = if is_on { Point {} } else { none } }
+
+pub fn drag_by(wanted: Point) {
+  if @drag is not none { @drag = wanted }
 }
 
 pub fn set_family(face: Int, is_family: Bool) { welcome.change([:set_family(face, is_family)]) }
