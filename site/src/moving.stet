@@ -37,7 +37,9 @@ pub fn shifted_crowd(take crowd: List<Person>, face: Int, offset: Point) -> List
 }
 
 pub fn shifted_loads(loads: [Load], face: Int, offset: Point) -> List<Load> {
-  loads.map(load => if load.face != face { load } else {
+  loads.map(load => if load.face != face {
+    load
+  } else {
     Load {
       face,
       marks: load.marks.map(mark => mark.shifted(offset)),

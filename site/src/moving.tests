@@ -1,7 +1,10 @@
 import json
+import random
+import ./doodles
 import ./drawing { Drawing, traveler }
-import ./figures { dot, lines }
-import ./helpers { Sketch, circle, couple, draw, figures_of, hold, placard }
+import ./figures { bow, dot, lines }
+import ./geometry { Vector }
+import ./helpers { Sketch, circle, couple, draw, figures_of, hold, placard, plain_face }
 import ./link { Gift }
 import ./pen
 import ./reading { read_face }
@@ -116,4 +119,45 @@ test "among strokes and gifts, moves change no role, and are saved and sent" (st
   gift = Gift { name: "", picture }
   expect link.read(link.write(gift) else "") == gift
   expect json.try_decode<Drawing>(json.encode(picture)) == picture
+}
+
+type Kind = smiley | doodle | no_outline | bare_loop
+
+fn add(edit picture: Drawing, kind: Kind, x: F64, seed: Int) {
+  face = plain_face(x, 800.0, F64(110 + seed % 150))
+  match kind {
+    :smiley => draw(edit picture, face)
+    :no_outline => draw(edit picture, face[1..])
+    :bare_loop => draw(edit picture, face[..1])
+    :doodle => {
+      (number, looks) = (picture.unused_face(), doodles.random_looks(seed))
+      sample.add_doodle(edit picture, number, looks, Vector { x, y: 800.0 }, seed)
+    }
+  }
+}
+
+test "once one person is over another, a stroke on them takes nothing from either" {
+  set_time_limit(120s)
+  kinds = (each(Kind.all), each(Kind.all))
+  var rng = random.new(1)
+  for _ in 0..60 {
+    var picture = Drawing()
+    add(edit picture, kinds.0, 1500.0, rng.below(10_000))
+    add(edit picture, kinds.1, 3000.0, rng.below(10_000))
+    (x, y) = (rng.below(500) - 250, rng.below(500) - 250)
+    picture.apply(:shift(1, Point { x: 1500 + x, y }))
+    before = copy picture.marks
+    draw(edit picture, [bow(F64(3000 + x / 2), F64(800 + y / 2 + rng.below(100)), 100.0, 20.0)])
+    expect picture.marks[..before.size] == before
+  }
+}
+
+test "a child who's begun beside a parent is still parted from them after a move" {
+  child = plain_face(1790.0, 900.0, 90.0)
+  var picture = couple()
+  draw(edit picture, child[..3])
+  expect picture.marks_of(1).size == 7
+  picture.apply(:shift(1, Point { x: 300 }))
+  draw(edit picture, plain_face(2090.0, 900.0, 90.0)[3..])
+  expect [1, 2, 3].all(face => roles(picture, face) == "head eye eye mouth")
 }

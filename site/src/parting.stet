@@ -1,7 +1,7 @@
 // Parts a face from the head that it's drawn next to. A loop by a head may be a bun, an ear or a
 // child, so it stays with that head until a stroke completes a face in it.
 import ./drawing { Mark }
-import ./geometry { Area }
+import ./geometry { Area, Point }
 import ./guess { Progress }
 import ./hall { Person }
 import ./outlines { Outline }
@@ -12,7 +12,7 @@ pub data Parting { face: Int, kept: List<Int> = [], leaving: List<Int> = [] }
 
 // A shape in the hall. It's known by its first mark, and ids rise in the order of drawing. One
 // that has been given goes nowhere, though it may be a rival.
-data Piece { id: Int, face: Int, shape: Shape, outline: Outline, is_given: Bool }
+data Piece { id: Int, face: Int, shape: Shape, outline: Outline, is_given: Bool, offset: Point }
 
 // Another head by the ring that's being tried.
 data Rival { head: Piece, is_whole: Bool }
@@ -77,8 +77,10 @@ fn parting_at(ring: Piece, newest: Piece, pieces: [Piece], crowd: [Person]) -> P
   // A loop round a couple is a frame or a heart, whatever their hair may look like from there.
   if all_rivals.count(it => ring.outline.holds(it.head.outline.middle())) >= 2 { return none }
 
-  inside =
-    held_by(ring, near, heads + all_rivals.map(it => it.head.outline)).filter(it => not it.is_given)
+  inside = held_by(ring, near, heads + all_rivals.map(it => it.head.outline)).filter(it => {
+    not it.is_given and (it.id == newest.id or not are_moved_together(it, ring))
+  })
+
   if progress(ring, inside) != :whole { return none }
 
   // A face that was whole already was drawn in the close-up, or saved that way, and stays.
@@ -111,6 +113,11 @@ fn parting_at(ring: Piece, newest: Piece, pieces: [Piece], crowd: [Person]) -> P
   }
 
   Parting { face: ring.face, kept: ids }
+}
+
+// Two people stay two if one is moved over the other, though the marks then look like one face.
+fn are_moved_together(one: Piece, other: Piece) -> Bool {
+  one.face != other.face and one.offset != other.offset
 }
 
 // A bun, a hat or an ear is no rival, as it's smaller than the ring and has no pair of eyes.
@@ -200,6 +207,7 @@ fn pieces_of(marks: [Mark]) -> List<Piece> {
       shape,
       outline: shape.outline,
       is_given: first.is_given,
+      offset: first.offset,
     }
   })
 
