@@ -30,7 +30,10 @@ pub fn grip_on(marks: [Mark], papers: [Outline], head: Area) -> Grip? {
   var grips = List<(Bool, Int, Grip)>()
   for mark in marks {
     line = Outline.of([mark.stroke])
-    is_lettering = papers.any(paper => paper.encloses(line))
+
+    // One side of a paper may count as being inside it.
+    is_lettering =
+      papers.any(paper => paper.encloses(line) and not paper.points.has(line.points[0]))
     for point in mark.stroke {
       place = point.vector()
       side = if place.x < body.neck.x { -1 } else { 1 }

@@ -24,6 +24,12 @@ test "a sign on the chest is gripped by its edge, and not behind its lettering" 
   expect place.distance_to(Vector { x: 1500.0, y: 1350.0 }).is_near(215.0, 2.0)
 }
 
+test "a sign of four strokes is gripped by its edge too" {
+  corners = [(1800.0, 1000.0), (2400.0, 1000.0), (2400.0, 1500.0), (1800.0, 1500.0)]
+  sides = List.filled_by(4, i => lines([corners[i], corners[(i + 1) % 4]]))
+  expect grip_for(sides + [lines([(1890.0, 1100.0), (1890.0, 1400.0)])])?.place.x == 1800.0
+}
+
 test "a load of any size stays in view, in one piece and in hand, however it's waved" (
   corners: [(u8, u8); 2],
   pose: Pose,

@@ -3,6 +3,7 @@ import ./carrying { Carry, Grip, carry_of, grip_on }
 import ./drawing { Drawing, Mark, traveler }
 import ./geometry { Area }
 import ./hall { Person }
+import ./loops { loops_among }
 import ./outlines { Outline }
 import ./pen
 import ./pose { Pose }
@@ -69,8 +70,17 @@ pub fn loads_of(drawing: Drawing, crowd: [Person]) -> List<Load> {
 }
 
 fn papers_among(marks: [Mark], crowd: [Person]) -> List<Outline> {
-  loops = shapes_of(marks.filter(mark => not pen.is_dot(mark.stroke))).filter(is_loop)
-  loops.map(it => it.outline).filter(ring => not crowd.any(it => goes_round(ring, it.puppet.head)))
+  lines = marks.filter(mark => not pen.is_dot(mark.stroke))
+  shapes = shapes_of(lines)
+  var rings = Map.of(shapes.filter(is_loop), it => (it.mark_ids, it.outline))
+
+  // A stroke that goes all the way round is no side of anything, or two round a head would be filled.
+  round = Set.of(shapes.filter(it => it.mark_ids.size == 1 and it.turns > 0.9).map(it => it.mark_ids[0]))
+  for it in loops_among(lines.filter(mark => not round.has(mark.id))) {
+    if not rings.has(it.mark_ids) { rings[it.mark_ids] = it.outline }
+  }
+
+  rings.values().filter(ring => not crowd.any(it => goes_round(ring, it.puppet.head)))
 }
 
 // A pennant or a crescent doesn't go round its own middle, but its ends meet.
