@@ -69,6 +69,22 @@ pub fn Mark.shifted(self, offset: Point) -> Mark {
 
 pub fn Mark.as_drawn(self) -> Stroke { shifted(@stroke, Point {}.minus(@offset)) }
 
+// Whether every point has gone just this far, and nothing else about the mark has changed.
+pub spec fn is_shifted(before: Mark, after: Mark, offset: Point) -> Bool {
+  after == Mark { ..before, stroke: after.stroke, offset: after.offset }
+    and is_moved_by(before.offset, after.offset, offset)
+    and after.stroke.size == before.stroke.size
+    and every i, point in before.stroke { is_moved_by(point, after.stroke[i], offset) }
+}
+
+spec fn is_moved_by(from: Point, to: Point, offset: Point) -> Bool {
+  to.x == from.x + offset.x and to.y == from.y + offset.y
+}
+
+pub spec fn are_shifted(before: [Mark], after: [Mark], offset: Point) -> Bool {
+  after.size == before.size and every i, mark in before { is_shifted(mark, after[i], offset) }
+}
+
 // What's given, and the role that it gets.
 pub type Lot = mark(id: Int) | all_of(face: Int)
 

@@ -74,8 +74,10 @@ fn papers_among(marks: [Mark], crowd: [Person]) -> List<Outline> {
   shapes = shapes_of(lines)
   var rings = Map.of(shapes.filter(is_loop), it => (it.mark_ids, it.outline))
 
-  // A stroke that goes all the way round is no side of anything, or two round a head would be filled.
-  round = Set.of(shapes.filter(it => it.mark_ids.size == 1 and it.turns > 0.9).map(it => it.mark_ids[0]))
+  // A stroke that goes all the way round is no side of anything, or two round a head would be
+  // filled.
+  round =
+    Set.of(shapes.filter(it => it.mark_ids.size == 1 and it.turns > 0.9).map(it => it.mark_ids[0]))
   for it in loops_among(lines.filter(mark => not round.has(mark.id))) {
     if not rings.has(it.mark_ids) { rings[it.mark_ids] = it.outline }
   }

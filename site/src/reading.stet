@@ -1,5 +1,5 @@
 // Gives every mark of a face its one role. The guesses are only proposals, and a correction wins.
-import ./drawing { Mark, Role, shifted }
+import ./drawing { Mark, Role, are_shifted, shifted }
 import ./geometry { Area, Point }
 import ./guess
 import ./outlines { Outline }
@@ -46,7 +46,8 @@ pub proof fn eye_and_mouth_only_add(marks: [Mark]) {
   }
 
   in_either_order(marks)
-  prove unsteered(unheld(unsteered(marks))) == unsteered(unheld(marks))
+  prove unshifted(unsteered(unheld(marks))) == unsteered(unshifted(unheld(marks)))
+  prove unsteered(unshifted(unheld(unsteered(marks)))) == unsteered(unshifted(unheld(marks)))
 }
 
 proof fn in_either_order(marks: [Mark]) {
@@ -65,6 +66,27 @@ pub proof fn held_marks_change_no_role(marks: [Mark]) {
   }
 
   prove unheld(marks.filter(mark => mark.correction != :held)) == unheld(marks)
+}
+
+// Every mark has the role that it had before its face was shifted.
+pub proof fn shifts_change_no_role(before: [Mark], after: [Mark], offset: Point) {
+  require are_shifted(before, after, offset)
+
+  claim if read_face(before) returns was and read_face(after) returns face {
+    every i, one in face { one.role == was[i].role }
+  }
+
+  unheld_are_shifted(before, after, offset)
+  prove unshifted(unheld(before)) == unshifted(unheld(after))
+}
+
+proof fn unheld_are_shifted(before: [Mark], after: [Mark], offset: Point) {
+  require are_shifted(before, after, offset)
+  claim are_shifted(unheld(before), unheld(after), offset)
+
+  if not before.is_empty() {
+    unheld_are_shifted(before[..before.size - 1], after[..after.size - 1], offset)
+  }
 }
 
 fn unheld(marks: [Mark]) -> List<Mark> { marks.filter(mark => not mark.is_held()) }

@@ -216,14 +216,18 @@ fn draw_on_chosen(lines: [Line]) {
   }))
 }
 
-fn room_for(wanted: Point) -> Point { moving.within_room(welcome.picture.marks_of(@chosen), wanted) }
+fn room_for(wanted: Point) -> Point {
+  moving.within_room(welcome.picture.marks_of(@chosen), wanted)
+}
 
 pub fn move_chosen(wanted: Point) {
   offset = room_for(wanted)
   if offset != Point {} { change_chosen([:shift(@chosen, offset)]) }
 }
 
-pub fn set_dragging(is_on: Bool) { @drag = if is_on { Point {} } else { none } }
+pub fn set_dragging(is_on: Bool) {
+  @drag = if is_on { Point {} } else { none }
+}
 
 pub fn drag_by(wanted: Point) {
   if @drag is not none { @drag = wanted }
