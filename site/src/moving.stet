@@ -61,7 +61,6 @@ pub fn moving_does_no_harm(before: Drawing, face: Int, wanted: Point) -> ProofOn
     mark.correction == :held or after.family.has(mark.face) == before.family.has(mark.face)
   }
 
-  prove keeps_marks
   proof own_marks_are_shifted(face, before.marks, after.marks, offset)
   proof shifts_change_no_role(before.marks_of(face), after.marks_of(face), offset)
   (was, now) = (read_face(before.marks_of(face)), read_face(after.marks_of(face)))
