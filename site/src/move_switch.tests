@@ -50,6 +50,15 @@ test "by the keyboard alone, each arrow moves them 50, as one step" {
   expect place(tab, 1) == (1550, 950) and place(tab, 2) == (3000, 900)
 }
 
+test "the switch keeps the focus as they pass a neighbor" {
+  var picture = family()
+  picture.apply(:shift(1, Point { x: 1480 }))
+  tab = moving(picture)
+  tab.focus("Move")
+  for _ in 0..3 { tab.press("right") }
+  expect place(tab, 1) == (3130, 900) and tab.is_visible("for Face 2")
+}
+
 test "a key press is cut short at the edge, and is then no step for Undo" {
   var picture = family()
   picture.apply(:shift(1, Point { x: -580 }))
@@ -276,7 +285,7 @@ test "the traveler can't be moved, and a banner can" {
   draw_in_hall(tab, [circle(2250.0, 600.0, 150.0)])
   set_role(tab, 1, "Held")
   tab.click("Move")
-  expect tab.texts(css("#hall .notice text")) == ["Drag to move Banner 1"]
+  expect tab.texts(css("#hall .notice text")) == ["Moving Banner 1: drag behind the barrier"]
   drag(tab, (2250.0, 600.0), (2250.0, 800.0))
   box = held_box(tab, 3)
   expect is_about(box.0, (2100, 650)) and is_about(box.1, (2400, 950))

@@ -104,7 +104,7 @@ pub view SwitchNotice(switch: Switch, subject: Area) {
     <rect class="strip" x="1250" y="1960" width="2200" height="170" rx="85"/>
     <text x="2350" y="2078">
       if switch == :moving {
-        "Drag to move {@name}"
+        "Moving {@name}: drag behind the barrier"
       } else if welcome.banners.has(studio.chosen) {
         "Adding to {@name}"
       } else {

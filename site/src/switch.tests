@@ -138,7 +138,8 @@ test "turning either switch on turns the other off" {
   tab = switched_on()
   tab.click("Move")
   expect tab.is_checked("Move") and not tab.is_checked(switch)
-  expect tab.texts(notice) == ["Drag to move Face 1"] and tab.is_visible("for Face 1")
+  expect tab.texts(notice) == ["Moving Face 1: drag behind the barrier"]
+    and tab.is_visible("for Face 1")
   tab.click(switch)
   expect tab.is_checked(switch) and not tab.is_checked("Move")
   expect tab.texts(notice) == ["Drawing something for Face 1 to hold"]
