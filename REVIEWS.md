@@ -80,3 +80,94 @@ Each of these was seen, and may be as intended.
   becomes the second one's Head, so that their smile is read as a Nose.
 - **Should the arrow keys work after a drag?** A drag takes the focus off the switch, so they do nothing
   until it's focused again, though it's still on.
+
+## 2027-01-09, of a18bd36 (a second look, at drawing more than at moving)
+
+**Tried, on the built page in Chromium:** faces drawn in other orders and in ten other styles, long hair,
+strokes inside a ring round a couple, crowds of 14 to 30, redrawing the traveler, a release outside the
+hall, the traveler by finger, a phone either way up, odd names through a link, odd text after the #,
+shortcuts in the name field, blocked storage, and heavy coloring in (5 seconds an edit at 140,000 points,
+and 3 at worst for 54,000). **In tests that aren't committed:** 2,400 of the page's doodles at six sizes
+in four orders, and 1,200 drawn beside a neighbor. No proved rule failed, nothing panicked, and no stroke
+was dropped from the drawing. The code is as it was, so bugs 1 to 3 weren't tried again.
+
+"A smiley" is as above. Each case starts with the crowd cleared, and is drawn in the hall with both
+switches off.
+
+### Bugs, worst first
+
+**4. Once there's a heart round a couple, strokes on their faces go to the heart, and vanish.**
+
+- Input: draw smileys of radius 200 at (1700, 900) and (2400, 900), and an oval 1,400 by 800 at
+  (2050, 900). Give them brows: level lines 70 long at y = 800, with their middles at x = 1630, 1770,
+  2330 and 2470.
+- Right: each gets two Brows, as they do without the oval. README.md: "A loop that's drawn round two or
+  more people, such as a heart round a couple, takes nothing from them." A test in placing.tests is
+  named "a loop round two people doesn't claim what's then drawn on them".
+- Seen: each gets the outer brow. The inner two become the oval's Eyes, and vanish from the hall behind
+  the faces as the pen lifts. With a heart round smileys 500 apart, all four went to the heart.
+- A first tap on the cheek at (1830, 930) should only choose that face. It chooses the oval, and gives
+  it a hidden dot.
+
+**5. Hair that curves in under the chin is taken for the head, and the face can become its mouth.**
+
+- Input: draw hair as an arc of radius 280 round (2000, 900), from (1835, 1127) over the top to
+  (2165, 1127). Draw a smiley of radius 200 at (2000, 900), make them family, and walk the traveler past.
+- Right: Extra, Head, Eye, Eye, Mouth, as it is if the hair's ends are 408 apart and not 330. README.md:
+  "A line that's open at the bottom is hair, and doesn't count as going round a loop." It only lets off
+  hair that "closes all round".
+- Seen: Head, Mouth, Eye, Eye, Mouth. As they smile, the face's outline bends and the whole face fills
+  with red.
+- Hair whose ends are 300 apart also becomes the Head when it's drawn last, on a smiley with ears. The
+  circle is then an Extra.
+
+**6. A face with large eyes stays two or three people if its head is drawn last.**
+
+- Input: draw circles of radius 110 at (1870, 800) and (2130, 800), and tap in the middle of each. Draw a
+  nose from (2000, 900) to (2000, 970), and a smile from (1850, 1050) through (2000, 1130) to
+  (2150, 1050). Then draw a circle of radius 400 at (2000, 900).
+- Right: one person, as they are without the nose. README.md: "A head that's drawn round several
+  unfinished faces still makes one person of them", and a loop with two eyes and a mouth gets "the
+  marks in it".
+- Seen: two people, with a body and a heart each. The left eye is one's Head, with the nose and smile as
+  its Extras. The other is Eye, Pupil, Head, and has no mouth to smile with.
+- Eyes of radius 105 with a pupil and two lashes each, and then a head and a smile, make three people.
+
+**7. A face that's drawn beside someone, with its head last, can leave its features with them.**
+
+- Input: draw the strokes of `doodle(random_looks(1132), (2000, 900), 1132)`, from doodles.stet. Then
+  draw those of `doodle(random_looks(132), (2560, 900), 132)`, but with its first, the head, last. Both
+  have curls, and their heads don't touch.
+- Right: two whole faces, as when the head comes first. README.md: a loop that holds two eyes and a
+  mouth is a person of its own, and "the loop and the marks in it go to that person".
+- Seen: the newcomer is just Extra, Head. Their eyes, brows, nose and mouth are ten Extras of the
+  neighbor, so they can't blink or smile, and they move with the wrong head.
+- That happened to 10 of 600 such pairs, 480 or 560 apart. The newcomer had curls in all ten.
+
+**8. In a crowd of 26 or more, tapping a heart changes the next person's.**
+
+- Input: open a saved drawing of 26 smileys of radius 110, in rows of ten that are 320 apart, starting
+  at (900, 500), (1000, 900) and (1100, 1300). Click the middle of Face 25's heart.
+- Right: Face 25 becomes family. README.md: "Tap a heart on the barrier to say who's family." It sets no
+  limit on the crowd.
+- Seen: Face 26 does. The wrong person got it for 23 of the 26 hearts, and for 29 of 30. With 22 people,
+  every heart was right.
+
+### For the owner to decide
+
+Each of these was seen, and may be as intended.
+
+- **Should an edit in another tab end Undo, when it's all that holds a replaced drawing?** Leave your
+  own drawing open, open a link in a second tab, and choose Replace. One tap on a heart in the first
+  tab then disables Undo in the second, and your drawing is gone for good. README.md says only that
+  Undo brings it back.
+- **Should black ink show on the board?** They're the same color, so lettering that's drawn there, at the
+  top of the hall, can't be seen in the hall at all.
+- **Should the close-up show where the hall ends?** With a wide sign, its paper reaches about 1,000 above
+  the ceiling and 700 below the rail. A balloon that's drawn there is kept, but isn't seen in the hall.
+- **Should a phone on its side have somewhere to scroll from?** At 844 by 390 the hall can fill the
+  screen but for 12 pixels at each side. A swipe to get back to Undo then draws a stroke.
+- **Should large ears be people?** Two circles of radius 130 at (1800, 660) and (2200, 660), on a
+  smiley of radius 200 at (2000, 900), each become a person. At radius 115 they're Extras.
+- **Should a link always start at the doors?** One that's opened in a tab whose traveler has been walked
+  in starts at "Welcome home!".
