@@ -1,6 +1,7 @@
+import math { tau }
 import ./drawing { Drawing, Mark, Stroke }
-import ./figures { Figure, bow, dot, lines, oval }
-import ./geometry { Point }
+import ./figures { Figure, bow, dot, lines, oval, traced }
+import ./geometry { Point, Vector }
 import ./hall
 import ./pen
 import ./placing { place_stroke }
@@ -11,6 +12,15 @@ pub fn marks_from(drawn: [Figure]) -> List<Mark> {
 }
 
 pub fn circle(x: F64, y: F64, radius: F64) -> Figure { oval(x, y, 2.0 * radius, 2.0 * radius) }
+
+// It's one stroke, from the notch round to the notch.
+pub fn heart(x: F64, y: F64, width: F64, height: F64) -> Figure {
+  traced(90, along => {
+    wave = [1.0, 2.0, 3.0, 4.0].map(times => (times * tau * along).cos())
+    up = 13.0 * wave[0] - 5.0 * wave[1] - 2.0 * wave[2] - wave[3] + 2.5
+    Vector { x: x + width / 2.0 * (tau * along).sin().powi(3), y: y - height * up / 29.0 }
+  })
+}
 
 // A circle, two taps and a smile, in that order.
 pub fn plain_face(x: F64, y: F64, radius: F64) -> List<Figure> {
