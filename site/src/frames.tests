@@ -1,0 +1,113 @@
+// That a loop round people makes no difference to them, on generated crowds.
+import math { tau }
+import random
+import ./doodles
+import ./drawing { Drawing }
+import ./figures { Figure, bow, dot, lines, oval }
+import ./geometry { Area, Vector }
+import ./hall
+import ./helpers { circle, draw, heart, plain_face }
+import ./outlines { Outline }
+import ./pen
+import ./sample
+
+type Kind = smiley | doodle | no_outline
+
+fn between(edit rng: random.Rng, low: F64, high: F64) -> F64 { low + (high - low) * rng.float() }
+
+// A row of finished faces, which are numbered from 1. Gives the area that their heads cover.
+fn add_row(edit picture: Drawing, kinds: [Kind], edit rng: random.Rng) -> Area {
+  var x = 1200.0
+  for i, kind in kinds {
+    center = Vector { x, y: between(edit rng, 750.0, 950.0) }
+    if kind == :doodle {
+      seed = rng.below(10_000)
+      sample.add_doodle(edit picture, i + 1, doodles.random_looks(seed), center, seed)
+    } else {
+      face = plain_face(center.x, center.y, between(edit rng, 90.0, 230.0))
+      for figure in face[if kind == :smiley { 0 } else { 1 }..] {
+        picture.apply(:draw(i + 1, pen.stroke_through(figure), :black))
+      }
+    }
+
+    x += between(edit rng, 520.0, 800.0)
+  }
+
+  Area.covering(hall.crowd_of(picture).map(it => it.puppet.head)) else panic("Someone is there.")
+}
+
+// An oval, a heart or a box, of any size and to any side, that goes round everyone's head.
+fn loop_round(picture: Drawing, heads: Area, edit rng: random.Rng) -> Figure {
+  loop {
+    x = heads.center().x + between(edit rng, -450.0, 450.0)
+    y = heads.center().y + between(edit rng, -200.0, 200.0)
+    width = heads.width() + between(edit rng, 50.0, 1200.0)
+    height = heads.height() + between(edit rng, 50.0, 1000.0)
+    corners = Area.centered(Vector { x, y }, width, height).corners()
+    figures = [
+      oval(x, y, width, height),
+      heart(x, y, width, height),
+      [0, 1, 3, 2, 0].map(i => corners[i]),
+    ]
+    figure = figures[rng.below(3)]
+    ring = Outline.of([pen.stroke_through(figure)])
+    is_round_all = hall.crowd_of(picture).all(it => {
+      head = it.puppet.head
+      ring.holds(head.center()) and head.corners().count(corner => ring.holds(corner)) >= 3
+    })
+
+    if is_round_all { return figure }
+  }
+}
+
+// A tap, a line or a ring on a head, or else a tuft or an ear at its edge.
+fn stroke_on(head: Area, edit rng: random.Rng) -> Figure {
+  (angle, out) = (tau * rng.float(), 0.35 * rng.float())
+  x = head.center().x + out * head.width() * angle.cos()
+  y = head.center().y + out * head.height() * angle.sin()
+  size = head.width() * between(edit rng, 0.1, 0.25)
+  match rng.below(5) {
+    0 => dot(x, y)
+    1 => bow(x, y, size, 0.2 * size)
+    2 => circle(x, y, size / 2.0)
+    3 => lines([(x, head.top + 40.0), (x + 20.0, head.top - 70.0)])
+    else => circle(if angle < 3.0 { head.left } else { head.right }, head.center().y, size / 2.0)
+  }
+}
+
+// Each person's marks, as their ids and roles, leaving out one mark.
+fn people_without(id: Int, picture: Drawing) -> List<List<(Int, Text)>> {
+  hall.crowd_of(picture)
+    .map(it => it.puppet.parts.filter(part => part.id != id))
+    .filter(parts => not parts.is_empty())
+    .map(parts => parts.map(part => (part.id, "{part.role.name}")))
+    .sorted()
+}
+
+// Draws on the people in a drawing whose last mark is a loop, and on those in `bare`, which has had
+// it erased.
+fn expect_the_same(take framed: Drawing, take bare: Drawing, edit rng: random.Rng) {
+  id = framed.next_id - 1
+  heads = hall.crowd_of(bare).map(it => it.puppet.head)
+  for _ in 0..5 {
+    figure = stroke_on(heads[rng.below(heads.size)], edit rng)
+    draw(edit framed, [figure])
+    draw(edit bare, [figure])
+    expect people_without(id, framed) == people_without(id, bare)
+  }
+}
+
+type Row = List<Kind> where 1 <= it.size <= 3
+
+test "strokes on a face do what they would without another person's loop round it" (
+  row: Row,
+  seed: u32,
+) {
+  var rng = random.new(seed), framed = Drawing()
+  heads = add_row(edit framed, row, edit rng)
+  frame = loop_round(framed, heads, edit rng)
+  framed.apply(:draw(framed.unused_face(), pen.stroke_through(frame), :black))
+  var bare = copy framed
+  bare.apply(:erase(framed.next_id - 1))
+  expect_the_same(framed, bare, edit rng)
+}
