@@ -4,9 +4,9 @@ import random
 import ./doodles
 import ./drawing { Drawing }
 import ./figures { Figure, bow, dot, lines, oval }
-import ./geometry { Area, Vector }
+import ./geometry { Area, Point, Vector }
 import ./hall
-import ./helpers { circle, draw, heart, plain_face }
+import ./helpers { circle, draw, faces, heart, plain_face }
 import ./outlines { Outline }
 import ./pen
 import ./sample
@@ -75,6 +75,12 @@ fn stroke_on(head: Area, edit rng: random.Rng) -> Figure {
   }
 }
 
+// A ring may become the head of a face that had no outline, and leave less of a face to draw on.
+fn is_on_someone(figure: Figure, picture: Drawing) -> Bool {
+  area = Area.around(pen.stroke_through(figure))
+  hall.crowd_of(picture).any(it => it.puppet.head.overlaps(area))
+}
+
 // Each person's marks, as their ids and roles, leaving out one mark.
 fn people_without(id: Int, picture: Drawing) -> List<List<(Int, Text)>> {
   hall.crowd_of(picture)
@@ -91,6 +97,7 @@ fn expect_the_same(take framed: Drawing, take bare: Drawing, edit rng: random.Rn
   heads = hall.crowd_of(bare).map(it => it.puppet.head)
   for _ in 0..5 {
     figure = stroke_on(heads[rng.below(heads.size)], edit rng)
+    if not is_on_someone(figure, bare) { continue }
     draw(edit framed, [figure])
     draw(edit bare, [figure])
     expect people_without(id, framed) == people_without(id, bare)
@@ -110,4 +117,24 @@ test "strokes on a face do what they would without another person's loop round i
   var bare = copy framed
   bare.apply(:erase(framed.next_id - 1))
   expect_the_same(framed, bare, edit rng)
+}
+
+const pair = plain_face(1700.0, 900.0, 200.0) + plain_face(2400.0, 900.0, 200.0)
+
+test "what's drawn in a frame and clear of the faces is the frame's, as is a second line round it" {
+  later = [dot(2050.0, 560.0), oval(2050.0, 900.0, 1500.0, 900.0)]
+  expect faces(pair + [oval(2050.0, 900.0, 1400.0, 800.0)] + later)[8..] == [3, 3, 3]
+}
+
+test "a baby who's drawn at the shoulder, inside a frame, is a person" {
+  baby = plain_face(2050.0, 1100.0, each(90.0, 120.0))
+  expect faces(pair + [oval(2050.0, 900.0, 1500.0, 1000.0)] + baby)[8..] == [3, 4, 4, 4, 4]
+}
+
+test "a child who's moved onto a parent's face gets what's drawn on them, and nothing beside" {
+  var picture = Drawing()
+  draw(edit picture, plain_face(1500.0, 900.0, 400.0) + plain_face(3000.0, 900.0, 110.0))
+  picture.apply(:shift(2, Point { x: -1300 }))
+  draw(edit picture, [dot(1620.0, 920.0), dot(1540.0, 920.0)])
+  expect picture.marks[8..].map(mark => mark.face) == [2, 1]
 }

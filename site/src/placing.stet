@@ -1,5 +1,6 @@
 // Works out whose face a stroke belongs to, when it's drawn straight into the hall.
 import ./drawing { Drawing, Edit, Ink, Mark, Stroke, is_move, traveler }
+import ./frames
 import ./geometry { Area }
 import ./guess { is_head_like }
 import ./hall { Person }
@@ -37,21 +38,25 @@ pub fn place_stroke(picture: Drawing, crowd: [Person], stroke: Stroke, ink: Ink)
 
   shape = Shape.of(stroke)
 
+  // A stroke on someone's face goes where it would if nobody else's loop were round them.
+  overlooked = frames.overlooked_by(shape, picture, crowd)
+  people = frames.without(overlooked, crowd)
+
   // Eyes that were drawn first may have been taken for two people, until a head goes round both.
   // Gifts don't move, so whoever has one gathers the others. What's only held can't stop a merge.
-  fragments = crowd
+  fragments = people
     .filter(person => is_gathered(person, shape))
     .map(person => person.face)
     .filter(face => not has_face_in_loop(picture.features_of(face)))
   receivers = fragments.filter(face => picture.marks_of(face).any(mark => mark.is_given))
   gathered = fragments.filter(face => not wears_gift(picture, face))
-  near = crowd.filter(person => is_for(person, shape))
+  near = people.filter(person => is_for(person, shape))
   distances = near.map(it => (it.face, it.puppet.head.relative(shape.area.center()).length()))
   nearest = distances.min_by(((_, distance)) => distance).map(it => it.0)
   face = receivers.first_where(other => wears_gift(picture, other))
     else receivers.first()
     else gathered.first()
-    else holder_of(crowd, stroke, shape)
+    else holder_of(people, stroke, shape)
     else nearest
     else picture.unused_face()
 
@@ -67,8 +72,11 @@ pub fn place_stroke(picture: Drawing, crowd: [Person], stroke: Stroke, ink: Ink)
 
   var after = copy picture
   after.apply_all(edits)
-  features = after.marks.filter(mark => mark.face != traveler and not mark.is_held())
-  parting = parting_after(features, crowd) else return Placing { face, edits }
+  features = after.marks.filter(mark => {
+    mark.face != traveler and not mark.is_held() and not overlooked.has(mark.id)
+  })
+
+  parting = parting_after(features, people) else return Placing { face, edits }
 
   prove if has_no_traveler(crowd) {
     every i, mark in picture.marks { mark.face != traveler or after.marks[i] == mark }
@@ -170,7 +178,7 @@ fn holder_of(crowd: [Person], stroke: Stroke, shape: Shape) -> Int? {
   (try holders.min_by(((_, ring)) => ring.remoteness(drawn))).0
 }
 
-fn is_large(shape: Shape, head: Area) -> Bool { shape.area.span() > 0.6 * head.span() }
+pub fn is_large(shape: Shape, head: Area) -> Bool { shape.area.span() > 0.6 * head.span() }
 
 fn is_gathered(person: Person, shape: Shape) -> Bool {
   head = person.puppet.head
@@ -188,12 +196,13 @@ fn is_for(person: Person, shape: Shape) -> Bool {
     return head.overlaps(shape.area) and (sideways < 0.7 or not is_large(shape, head))
   }
 
-  if not person.puppet.has(:head) { return is_within(reach_without_outline, person, shape) }
+  if not person.puppet.has(:head) { return is_within_reach(person, shape) }
 
   // A large curve that's well to one side is the start of a neighbor.
-  is_within(reach, person, shape) and (sideways < 1.7 or not is_large(shape, head))
+  is_within_reach(person, shape) and (sideways < 1.7 or not is_large(shape, head))
 }
 
-fn is_within(distance: F64, person: Person, shape: Shape) -> Bool {
+pub fn is_within_reach(person: Person, shape: Shape) -> Bool {
+  distance = if person.puppet.has(:head) { reach } else { reach_without_outline }
   person.puppet.parts.any(part => Area.around(part.home).grown(distance).overlaps(shape.area))
 }

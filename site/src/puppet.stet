@@ -2,6 +2,7 @@
 // ever adds a share of its bends to that. So nothing builds up, and no pose can spoil a drawing.
 import ./bends { Anatomy, Bend }
 import ./drawing { Ink, Mark, Role }
+import ./figures { oval }
 import ./geometry { Area, Point, Vector }
 import ./outlines { Outline }
 import ./pose { Amount, Pose, full, rest }
@@ -16,7 +17,8 @@ pub data Part {
   bends: List<Bend>,
 } where bends.size == home.size
 
-pub data Puppet { head: Area, parts: List<Part> }
+// `is_whole` is whether it has two eyes and a mouth.
+pub data Puppet { head: Area, parts: List<Part>, is_whole: Bool }
 
 // It's none if there are no marks.
 pub fn Puppet.of(marks: [Mark]) -> Puppet? {
@@ -31,7 +33,7 @@ pub fn Puppet.of(marks: [Mark]) -> Puppet? {
   face = read_face(marks)
   head = try head_of(face)
   anatomy = Anatomy.of(face, head)
-  Puppet { head, parts: face.map(it => Part.of(it, anatomy)) }
+  Puppet { head, parts: face.map(it => Part.of(it, anatomy)), is_whole: anatomy.is_whole() }
 }
 
 pub fn Puppet.has(self, role: Role) -> Bool { @parts.any(part => part.role == role) }
@@ -42,6 +44,14 @@ pub fn Puppet.outline(self, without: [Int] = []) -> Outline? {
   strokes =
     @parts.filter(part => part.role == :head and not without.has(part.id)).map(part => part.home)
   if strokes.is_empty() { none } else { Outline.of(strokes) }
+}
+
+// The edge of the face as it's painted, which is an oval if the head has no outline.
+pub fn Puppet.paper(self) -> Outline {
+  @outline() else {
+    edge = oval(@head.center().x, @head.center().y, @head.width(), @head.height())
+    Outline.of([edge.map(place => place.rounded())])
+  }
 }
 
 // The part that comes nearest to a place, if any is within reach of it.

@@ -1,0 +1,89 @@
+// A frame is a loop of one person's that goes round another, as a heart does round a couple.
+import ./drawing { Drawing }
+import ./geometry { Area }
+import ./hall { Person }
+import ./outlines { Outline }
+import ./placing { is_large, is_within_reach }
+import ./puppet { Puppet }
+import ./shape { Shape, shapes_of }
+
+// A smaller loop round features that have no outline may be their head, in the making.
+const smallest_frame = 700.0
+
+// Whether it goes round two or more people who each have two eyes and a mouth.
+pub fn is_round_couple(ring: Outline, crowd: [Person]) -> Bool {
+  crowd.count(it => it.puppet.is_whole and holds(ring, it.puppet)) >= 2
+}
+
+// Hair may draw the middle of a head that has no outline well away from its features.
+fn holds(ring: Outline, face: Puppet) -> Bool {
+  if ring.holds(face.head.center()) { return true }
+  if face.has(:head) { return false }
+  features = face.parts.filter(part => part.role != :extra)
+  2 * features.count(part => ring.holds(Area.around(part.home).center())) > features.size
+}
+
+// The ids of the marks that a stroke is placed without. They're the frames round whoever it's drawn
+// on, and all that goes with a frame that stands as a person.
+pub fn overlooked_by(stroke: Shape, picture: Drawing, crowd: [Person]) -> Set<Int> {
+  near = crowd.filter(it => is_within_reach(it, stroke) or is_on(it.puppet, stroke))
+  Set.of(crowd.flat_map(owner => {
+    parts = owner.puppet.parts
+    extent = Area.covering(parts.map(part => Area.around(part.home))) else owner.puppet.head
+    inside = near.filter(it => it.face != owner.face and extent.overlaps(it.puppet.head))
+    if inside.is_empty() { return [] }
+
+    others = crowd.filter(it => it.face != owner.face)
+    var frames = List<Int>()
+    for (ids, ring) in loops_of(owner, picture) {
+      is_couple = is_round_couple(ring, others)
+      is_frame = inside.any(it => if is_couple {
+        holds(ring, it.puppet) and is_by(it.puppet, stroke, ring)
+      } else if not owner.puppet.has(:eye) {
+        goes_round(ring, it.puppet) and is_by(it.puppet, stroke, ring)
+      } else {
+        // It may be a face that's behind theirs, which keeps what's drawn on the rest of it.
+        ring.encloses(it.puppet.paper()) and is_on(it.puppet, stroke)
+      })
+
+      if is_frame { frames += ids }
+    }
+
+    is_only_frame = not frames.is_empty() and owner.puppet.outline(without: frames) is none
+    if is_only_frame { parts.map(part => part.id) } else { frames }
+  }))
+}
+
+fn is_on(face: Puppet, stroke: Shape) -> Bool { face.paper().encloses(stroke.outline) }
+
+// Hair and ears are only within reach of a face. So is a second line round the frame, which is far
+// larger.
+fn is_by(face: Puppet, stroke: Shape, frame: Outline) -> Bool {
+  is_on(face, stroke) or not is_large(stroke, frame.area)
+}
+
+fn goes_round(ring: Outline, face: Puppet) -> Bool {
+  if face.outline() is some(head) { return ring.encloses(head) }
+  if ring.area.span() >= smallest_frame { return holds(ring, face) }
+  face.is_whole and ring.encloses(face.paper())
+}
+
+// Each of someone's loops, with the ids of its marks. Their head counts, even if it's open.
+fn loops_of(person: Person, picture: Drawing) -> List<(List<Int>, Outline)> {
+  closed = shapes_of(picture.features_of(person.face)).filter(it => it.is_closed)
+  var loops = closed.map(it => (it.mark_ids, it.outline))
+  if person.puppet.outline() is some(head) {
+    loops.push((person.puppet.parts.filter(part => part.role == :head).map(part => part.id), head))
+  }
+
+  loops
+}
+
+pub fn without(ids: Set<Int>, take crowd: List<Person>) -> List<Person> {
+  claim every person in result {
+    any other in crowd { other.face == person.face }
+  }
+
+  for edit person in crowd { person.puppet.parts.retain(part => not ids.has(part.id)) }
+  crowd.filter(person => not person.puppet.parts.is_empty())
+}
