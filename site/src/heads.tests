@@ -1,7 +1,7 @@
 // Which loop is the head, as the page shows it.
 import test_tabs { css }
-import ./figures { bow, dot, lines }
-import ./helpers { circle, plain_face }
+import ./figures { Figure, arc, bow, dot, lines }
+import ./helpers { circle, hood, plain_face, wide_eyed }
 import ./page_helpers { hall_with, lead_to, line, mark_at, open_hall, people, smile_of }
 
 with test_tabs
@@ -53,4 +53,35 @@ test "a large eye with glints is still an eye" {
 
   tab = hall_with([circle(2000.0, 800.0, 240.0)] + eyes + [bow(2000.0, 930.0, 190.0, 40.0)])
   expect people(tab) == ["head" + " eye pupil pupil pupil".repeat(2) + " mouth"]
+}
+
+const smiley = plain_face(2000.0, 900.0, 200.0)
+
+// `scribble` leaves out a curve's last place, which would widen the gap.
+fn to_its_end(curve: Figure) -> Figure { curve + List.filled(2, curve[curve.size - 1]) }
+
+test "under hair that curves in below the chin, a smile neither bends nor fills the outline" {
+  set_time_limit(120s)
+  tab = hall_with([to_its_end(hood(2000.0, 900.0, 280.0, each(330.0, 220.0)))] + smiley)
+  expect people(tab) == ["extra head eye eye mouth"]
+
+  outline = line(tab, mark_at(1, 2))
+  tab.click("Face 1 is family")
+  lead_to(tab, 2400.0)
+  expect [2, 5].filter_map(it => tab.attribute(css(mark_at(1, it)), "fill-opacity")) == ["0", "1"]
+  expect line(tab, mark_at(1, 2)) == outline
+}
+
+test "such hair may be drawn last, over ears" {
+  set_time_limit(120s)
+  ears = [arc(1800.0, 900.0, 90.0, 110.0, 0.25, 0.75), arc(2200.0, 900.0, 90.0, 110.0, -0.25, 0.25)]
+  expect people(hall_with(smiley + ears + [to_its_end(hood(2000.0, 900.0, 280.0, 330.0))]))
+    == ["head eye eye mouth extra extra extra"]
+}
+
+test "a head that's open at the chin is still the head of two large eyes" {
+  set_time_limit(120s)
+  head = to_its_end(hood(2000.0, 900.0, 400.0, 330.0))
+  expect people(hall_with([head] + wide_eyed[..4] + wide_eyed[5..]))
+    == ["head eye eye pupil pupil mouth"]
 }

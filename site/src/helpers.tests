@@ -1,6 +1,6 @@
 import math { tau }
 import ./drawing { Drawing, Mark, Stroke }
-import ./figures { Figure, bow, dot, lines, oval, traced }
+import ./figures { Figure, arc, bow, dot, lines, oval, traced }
 import ./geometry { Point, Vector }
 import ./hall
 import ./pen
@@ -31,6 +31,22 @@ pub fn plain_face(x: F64, y: F64, radius: F64) -> List<Figure> {
     bow(x, y + 0.4 * radius, 0.8 * radius, 0.2 * radius),
   ]
 }
+
+// Part of a circle that goes over the top, and whose ends are `gap` apart at the bottom.
+pub fn hood(x: F64, y: F64, radius: F64, gap: F64) -> Figure {
+  half = (gap / (2.0 * radius)).asin() / tau
+  arc(x, y, 2.0 * radius, 2.0 * radius, 0.25 + half, 1.25 - half)
+}
+
+// Two large rings, a tap in each, a nose and a smile, for a head of radius 400 at (2000, 900).
+pub const wide_eyed: List<Figure> = [
+  circle(1870.0, 800.0, 110.0),
+  circle(2130.0, 800.0, 110.0),
+  dot(1870.0, 800.0),
+  dot(2130.0, 800.0),
+  lines([(2000.0, 900.0), (2000.0, 970.0)]),
+  bow(2000.0, 1050.0, 300.0, 80.0),
+]
 
 // A scribble of hair with this many points, which goes to and fro over a head at `x`.
 pub fn long_scribble(x: Int, size: Size) -> Stroke {
