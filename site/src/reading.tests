@@ -1,7 +1,7 @@
 import ./doodles { Looks, doodle }
 import ./figures { Figure, arc, bow, dot, lines, oval }
 import ./geometry { Vector }
-import ./helpers { marks_from }
+import ./helpers { circle, hood, marks_from }
 
 // The faces here are drawn in and round a head that's 400 wide and 480 tall, with its middle at 0.
 const outline = oval(0.0, 0.0, 400.0, 480.0)
@@ -139,6 +139,13 @@ fn headwear(kind: Headwear, reach: F64) -> List<List<(F64, F64)>> {
   }
 }
 
+// One of the page's doodles with no hair, which fits in a circle of radius 265 times `scale`.
+fn bald(looks: Looks, scale: F64) -> List<Figure> {
+  doodle(Looks { ..looks, hair_ink: :red }, Vector {}, 1)
+    .filter(line => line.ink != :red)
+    .map(line => line.stroke.map(point => point.vector() * scale))
+}
+
 test "no hair or hat changes how a face of any size is read" (
   looks: Looks,
   size: u8,
@@ -146,9 +153,7 @@ test "no hair or hat changes how a face of any size is read" (
   is_first: Bool,
 ) {
   scale = 0.25 + F64(size) / 100.0
-  face = doodle(Looks { ..looks, hair_ink: :red }, Vector {}, 1)
-    .filter(line => line.ink != :red)
-    .map(line => line.stroke.map(point => point.vector() * scale))
+  face = bald(looks, scale)
   worn = headwear(each(Headwear.all), 1.2 + F64(width) / 40.0)
     .map(corners => { lines(corners).map(place => place * 265.0 * scale) })
 
@@ -160,6 +165,58 @@ test "no hair or hat changes how a face of any size is read" (
     expect roles(worn + face) == expected.reversed().join(" ")
   } else {
     expect roles(face + worn) == expected.join(" ")
+  }
+}
+
+// Its ends are `opening` of its width apart, and it hangs lower the longer it is.
+fn curved_hair(scale: F64, fullness: F64, length: u8, opening: F64) -> Figure {
+  (radius, stretch) = (300.0 * scale * fullness, 1.0 + F64(length) / 400.0)
+  hood(0.0, 0.0, radius, 2.0 * radius * opening)
+    .map(place => Vector { x: place.x, y: (place.y + radius) * stretch - radius })
+}
+
+type Locks = List<(u8, u8, u8)> where 1 <= it.size <= 3
+
+test "lines whose ends are a third of their width apart at the bottom are hair round any face" (
+  looks: Looks,
+  size: u8,
+  locks: Locks,
+  is_first: Bool,
+) {
+  scale = 0.3 + F64(size) / 150.0
+  face = bald(looks, scale)
+  hair = locks.map(((fullness, length, opening)) => {
+    curved_hair(scale, 1.1 + F64(fullness) / 300.0, length, 0.34 + F64(opening) / 600.0)
+  })
+
+  extras = " extra".repeat(hair.size).trim()
+  if is_first {
+    expect roles(hair + face) == "{extras} {roles(face)}"
+  } else {
+    expect roles(face + hair) == "{roles(face)} {extras}"
+  }
+}
+
+test "however closed the hair is, a loop round both guessed eyes isn't guessed to be a mouth" (
+  looks: Looks,
+  fullness: u8,
+  rise: u8,
+  opening: u8,
+  corrections: List<(u8, Bool)>,
+) {
+  hair = curved_hair(1.0, 1.05 + F64(fullness) / 400.0, 0, F64(opening) / 500.0)
+    .map(place => place - Vector { y: F64(rise) / 4.0 })
+  earrings = [circle(-250.0, -80.0, 14.0), circle(250.0, -80.0, 14.0)]
+  var marks = marks_from([hair] + bald(looks, 1.0) + earrings)
+  for (at, is_eye) in corrections[..min(corrections.size, 3)] {
+    marks[(-1 - Int(at)).floor_mod(marks.size)].correction = if is_eye { :eye } else { :mouth }
+  }
+
+  guessed = read_face(marks).filter(it => it.mark.correction is none)
+  eyes = guessed.filter(it => it.role == :eye).map(it => Area.around(it.mark.stroke).center())
+  for mouth in guessed.filter(it => it.role == :mouth) {
+    inside = eyes.filter(eye => Outline.of([mouth.mark.stroke]).holds(eye))
+    expect not (inside.any(eye => eye.x < 0.0) and inside.any(eye => eye.x > 0.0))
   }
 }
 
