@@ -74,11 +74,16 @@ fn assign_features(
 
   // Each role is picked from what the earlier ones have left.
   eyes = find_eyes(free)
+  is_steered = free.any(it => it.is_named(:eye))
+  guessed_eyes = if is_steered { find_eyes(free.filter(it => not it.is_named(:eye))) } else { eyes }
   assign(eyes, :eye, edit free, edit roles)
   assign(free.filter(it => is_pupil(it, eyes)), :pupil, edit free, edit roles)
   assign(free.filter(it => is_part_of_eye(it, eyes)), :eye, edit free, edit roles)
   assign(eyes.filter_map(eye => find_brow(free, eye)), :brow, edit free, edit roles)
-  mouth = find_mouth(free, eyes)
+
+  // When hair is taken for the head, the face's own outline is left over, and mustn't smile.
+  inner = free.filter(it => not (is_round_both(it, eyes) or is_round_both(it, guessed_eyes)))
+  mouth = find_mouth(inner, eyes)
   assign(mouth, :mouth, edit free, edit roles)
   assign(free.filter(it => is_nose(it, eyes, mouth)), :nose, edit free, edit roles)
   (eyes, mouth)
@@ -128,14 +133,21 @@ fn find_heads(shapes: [Shape], everything: Area) -> List<Size> {
   others = List.filled_by(shapes.size, at => at).filter(at => not by_size.has(at))
   loops = others.filter(at => may_hold_face(shapes[at], shapes))
   if loops.is_empty() { return by_size }
-  if by_size.any(at => not shapes[at].is_arch() and holds_face(shapes[at], shapes)) {
-    return by_size
-  }
+
+  // Hair has a face in it too, if it's round such a loop.
+  filled = loops.filter(at => holds_face(shapes[at], shapes))
+  rings = filled.map(at => shapes[at])
+  outlines = by_size.filter(at => not shapes[at].is_arch() and not is_hair(shapes[at], rings))
+  if outlines.any(at => holds_face(shapes[at], shapes)) { return by_size }
 
   // Two such loops over a mouth are the large eyes of a face that has no outline.
-  faces = loops.filter(at => holds_face(shapes[at], shapes))
+  faces = filled.filter(at => not is_hair(shapes[at], rings))
   if faces.size >= 2 and progress_in(imagined_head(everything), shapes) == :whole { return by_size }
   if faces.min_by(at => -count_inside(shapes[at], shapes)) is some(at) { [at] } else { by_size }
+}
+
+fn is_hair(line: Shape, faces: [Shape]) -> Bool {
+  line.may_be_hair() and faces.any(face => line.outline.encloses(face.outline))
 }
 
 // Whether it's a loop with at least three other shapes in its box, and no outline round it.
@@ -147,10 +159,11 @@ fn may_hold_face(ring: Shape, shapes: [Shape]) -> Bool {
     and shapes.count(other => ring.area.holds(other.area.center())) > 3
 }
 
-// An arch over a loop is its hair, unless the loop is one of a pair, as eyes are.
+// A line that's open under a loop is its hair, unless the loop is one of a pair, as eyes are.
 fn goes_round(head: Shape, ring: Shape, shapes: [Shape]) -> Bool {
   if not head.outline.encloses(ring.outline) or not head.may_be(:head) { return false }
-  not head.is_arch() or shapes.any(it => are_twins(ring, it) and head.outline.encloses(it.outline))
+  not head.may_be_hair()
+    or shapes.any(it => are_twins(ring, it) and head.outline.encloses(it.outline))
 }
 
 fn are_twins(one: Shape, other: Shape) -> Bool {
@@ -291,6 +304,12 @@ fn find_brow(free: [Feature], eye: Feature) -> Feature? {
   })
 
   over.max_by(it => it.place.y)
+}
+
+fn is_round_both(feature: Feature, eyes: [Feature]) -> Bool {
+  feature.shape.is_closed
+    and feature.shape.correction is none
+    and eyes.count(eye => feature.shape.outline.holds(eye.shape.area.center())) >= 2
 }
 
 // The widest and lowest shape under the eyes, with any teeth, tongue or dimples that touch it.

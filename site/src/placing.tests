@@ -2,7 +2,7 @@ import math { tau }
 import random
 import ./figures { Figure, arc, bow, dot, lines, oval }
 import ./geometry { Vector }
-import ./helpers { circle, draw, faces, plain_face }
+import ./helpers { circle, draw, faces, hood, plain_face }
 import ./pen
 
 const head = oval(1000.0, 1000.0, 440.0, 500.0)
@@ -157,4 +157,15 @@ test "faces that are added to a huddle one by one come to life at once, as stran
       family += added.map(it => it.0)
     }
   }
+}
+
+test "hair that curves under the chin stays hair, in whatever order the strokes come" (seed: u32) {
+  var rng = random.new(seed), picture = Drawing()
+  hair = hood(2000.0, 900.0, 280.0, 190.0 + 300.0 * rng.float())
+  figures = [hair] + plain_face(2000.0, 900.0, 200.0)
+  var order = List.filled_by(figures.size, i => i)
+  rng.shuffle(edit order)
+  draw(edit picture, order.map(i => figures[i]))
+  expect people_in(picture).map(marks => marks.map(it => it.1))
+    == [order.map(i => "{["extra", "head", "eye", "eye", "mouth"][i]}")]
 }

@@ -59,6 +59,13 @@ pub fn Shape.is_arch(self) -> Bool {
   gap.center().y > @area.center().y and (not @is_closed or gap.width() > 0.6 * @area.width())
 }
 
+// Round a loop with a face in it, a smaller opening will do. A line that overshoots has none.
+pub fn Shape.may_be_hair(self) -> Bool {
+  gap = @outline.gap()
+  is_open = @turns < 1.0 and 3.0 * gap.width().hypot(gap.height()) >= @area.width()
+  @is_arch() or (is_open and gap.top > @area.center().y)
+}
+
 pub fn Shape.is_flat(self) -> Bool { @area.width() > 1.1 * @area.height() }
 
 // Whether the other is a smaller shape that lies in this one, as a pupil does in an eye.
