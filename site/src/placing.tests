@@ -2,7 +2,7 @@ import math { tau }
 import random
 import ./figures { Figure, arc, bow, dot, lines, oval }
 import ./geometry { Vector }
-import ./helpers { circle, draw, faces, hood, plain_face }
+import ./helpers { circle, draw, faces, hood, plain_face, wide_eyed }
 import ./pen
 
 const head = oval(1000.0, 1000.0, 440.0, 500.0)
@@ -168,4 +168,43 @@ test "hair that curves under the chin stays hair, in whatever order the strokes 
   draw(edit picture, order.map(i => figures[i]))
   expect people_in(picture).map(marks => marks.map(it => it.1))
     == [order.map(i => "{["extra", "head", "eye", "eye", "mouth"][i]}")]
+}
+
+// Two large rings, each with any of a pupil and three lashes, and perhaps a nose and a smile.
+fn wide_eyed_features(edit rng: random.Rng) -> List<Figure> {
+  radius = 101.0 + 40.0 * rng.float()
+  var rings = List<Figure>(), rest = wide_eyed[4..].list()
+  for side in [-1.0, 1.0] {
+    x = 2000.0 + side * (radius + 10.0 + 50.0 * rng.float())
+    rings.push(circle(x, 790.0, radius))
+    rest.push(dot(x, 790.0))
+    for lean in [-30.0, 0.0, 30.0] {
+      rest.push(lines([(x + lean, 795.0 - radius), (x + 1.5 * lean, 750.0 - radius)]))
+    }
+  }
+
+  rng.shuffle(edit rest)
+  rings + rest[..rng.below(rest.size + 1)]
+}
+
+test "a head round several unfinished people makes one, who has their hearts" (seed: u32) {
+  var rng = random.new(seed), picture = Drawing()
+  draw(
+    edit picture,
+    if rng.chance(0.5) {
+      wide_eyed_features(edit rng)
+    } else {
+      // These are whole heads with anything but a mouth.
+      [1780.0, 2220.0].flat_map(x => {
+        extras = [dot(x, 905.0), bow(x - 60.0, 810.0, 60.0, 0.0), bow(x + 60.0, 810.0, 60.0, 0.0)]
+        (plain_face(x, 900.0, 150.0 + 50.0 * rng.float())[..3] + extras)[..rng.between(1, 6)].list()
+      })
+    },
+  )
+
+  crowd = hall.crowd_of(picture)
+  if crowd.any(it => it.puppet.is_whole) { return }
+  picture.apply(:set_family(crowd[rng.below(crowd.size)].face, true))
+  draw(edit picture, [circle(2000.0, 900.0, 450.0 + 200.0 * rng.float())])
+  expect hall.crowd_of(picture).map(it => it.is_family) == [true]
 }
