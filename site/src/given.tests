@@ -3,7 +3,7 @@ import json
 import ./drawing { Drawing, Edit, Mark, Way, traveler }
 import ./figures { bow, dot, oval }
 import ./hall
-import ./helpers { Sketch, circle, couple, draw, figures_of, hold, placard, plain_face }
+import ./helpers { Sketch, circle, couple, draw, figures_of, hold, placard, plain_face, wide_eyed }
 import ./link { Gift }
 import ./sample
 
@@ -100,6 +100,15 @@ test "a head round two eyes goes to the one who has a gift, and moves no other's
   expect owners(eyes_with_gifts([2], each(Way.all))) == [2, 2, 2, 2]
   expect owners(eyes_with_gifts([1, 2], :wear)) == [1, 2, 1, 2, 1]
   expect owners(eyes_with_gifts([1, 2], :hold)) == [1, 1, 1, 2, 1]
+}
+
+test "a head round large eyes with a nose and a smile doesn't join two who wear gifts" {
+  var picture = Drawing()
+  draw(edit picture, wide_eyed)
+  picture.apply_all([:give(:mark(5), 2, :wear), :give(:mark(4), 1, :wear)])
+  before = owners(picture)
+  draw(edit picture, [circle(2000.0, 900.0, 400.0)])
+  expect owners(picture)[..6] == before
 }
 
 // A long search found this. The ring was merged into the left, and parted again without its gift.

@@ -4,7 +4,7 @@ import ./doodles
 import ./drawing { Drawing, traveler }
 import ./figures { bow, dot, lines }
 import ./geometry { Vector }
-import ./helpers { Sketch, circle, couple, draw, figures_of, hold, placard, plain_face }
+import ./helpers { Sketch, circle, couple, draw, figures_of, hold, placard, plain_face, wide_eyed }
 import ./link { Gift }
 import ./pen
 import ./reading { read_face }
@@ -160,4 +160,15 @@ test "a child who's begun beside a parent is still parted from them after a move
   picture.apply(:shift(1, Point { x: 300 }))
   draw(edit picture, plain_face(2090.0, 900.0, 90.0)[3..])
   expect [1, 2, 3].all(face => roles(picture, face) == "head eye eye mouth")
+}
+
+test "a head only joins unfinished faces that have been moved the same way" {
+  (moved, count) = each(([1].list(), 2), ([2].list(), 2), ([1, 2].list(), 1))
+  var picture = Drawing()
+  draw(edit picture, wide_eyed[..each(2, 6)])
+  for face in moved { picture.apply(:shift(face, Point { y: -20 })) }
+  before = copy picture.marks
+  draw(edit picture, [circle(2000.0, 900.0, 400.0)])
+  expect hall.crowd_of(picture).size == count
+  expect count == 1 or picture.marks[..before.size] == before
 }

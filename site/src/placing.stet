@@ -1,7 +1,7 @@
 // Works out whose face a stroke belongs to, when it's drawn straight into the hall.
 import ./drawing { Drawing, Edit, Ink, Mark, Stroke, is_move, traveler }
 import ./frames
-import ./geometry { Area }
+import ./geometry { Area, Point }
 import ./guess { is_head_like }
 import ./hall { Person }
 import ./outlines { Outline }
@@ -44,8 +44,7 @@ pub fn place_stroke(picture: Drawing, crowd: [Person], stroke: Stroke, ink: Ink)
 
   // Eyes that were drawn first may have been taken for two people, until a head goes round both.
   // Gifts don't move, so whoever has one gathers the others. What's only held can't stop a merge.
-  fragments = people
-    .filter(person => is_gathered(person, shape))
+  fragments = gathered_by(shape, people)
     .map(person => person.face)
     .filter(face => not has_face_in_loop(picture.features_of(face)))
   receivers = fragments.filter(face => picture.marks_of(face).any(mark => mark.is_given))
@@ -55,6 +54,7 @@ pub fn place_stroke(picture: Drawing, crowd: [Person], stroke: Stroke, ink: Ink)
   nearest = distances.min_by(((_, distance)) => distance).map(it => it.0)
   face = receivers.first_where(other => wears_gift(picture, other))
     else receivers.first()
+    else gathered.first_where(other => offset_of(picture, other) == Point {})
     else gathered.first()
     else holder_of(people, stroke, shape)
     else nearest
@@ -66,7 +66,11 @@ pub fn place_stroke(picture: Drawing, crowd: [Person], stroke: Stroke, ink: Ink)
 
   prove if has_no_traveler(crowd) { nearest != traveler }
   prove if has_no_traveler(crowd) { face != traveler }
-  merges = gathered.filter(other => other != face).map(other => Edit.merge(other, face))
+
+  // Two people stay two if one has been moved and the other hasn't gone the same way.
+  merges = gathered
+    .filter(other => other != face and offset_of(picture, other) == offset_of(picture, face))
+    .map(other => Edit.merge(other, face))
   prove merges.count(change => not is_move(change)) == 0
   edits = merges + [Edit.draw(face, stroke, ink)]
 
@@ -102,6 +106,10 @@ pub fn place_stroke(picture: Drawing, crowd: [Person], stroke: Stroke, ink: Ink)
 
 fn wears_gift(picture: Drawing, face: Int) -> Bool {
   picture.marks.any(mark => mark.face == face and mark.is_given and not mark.is_held())
+}
+
+fn offset_of(picture: Drawing, face: Int) -> Point? {
+  picture.marks.first_where(mark => mark.face == face and not mark.is_held())?.offset
 }
 
 spec fn has_no_traveler(crowd: [Person]) -> Bool {
@@ -180,11 +188,21 @@ fn holder_of(crowd: [Person], stroke: Stroke, shape: Shape) -> Int? {
 
 pub fn is_large(shape: Shape, head: Area) -> Bool { shape.area.span() > 0.6 * head.span() }
 
-fn is_gathered(person: Person, shape: Shape) -> Bool {
+// Those whom a head takes in. That's everyone inside it, if there are several and none is finished.
+fn gathered_by(shape: Shape, crowd: [Person]) -> List<Person> {
+  claim every person in result { crowd.has(person) }
+
+  if not is_head_like(shape) { return [] }
+  inside = crowd.filter(it => is_fragment(it, shape) or shape.outline.encloses(it.puppet.paper()))
+  if inside.size >= 2 and not inside.any(it => it.puppet.is_whole) { return inside }
+  inside.filter(it => is_fragment(it, shape))
+}
+
+// Whether they're in the loop's box, and have no outline or only the makings of an eye.
+fn is_fragment(person: Person, shape: Shape) -> Bool {
   head = person.puppet.head
-  is_fragment = not person.puppet.has(:head)
-    or (person.puppet.parts.size <= 3 and head.span() < 0.6 * shape.area.span())
-  is_head_like(shape) and is_fragment and shape.area.holds(head.center())
+  is_small = person.puppet.parts.size <= 3 and head.span() < 0.6 * shape.area.span()
+  (is_small or not person.puppet.has(:head)) and shape.area.holds(head.center())
 }
 
 fn is_for(person: Person, shape: Shape) -> Bool {
