@@ -1,6 +1,6 @@
 // A loop round a couple, as the page shows it.
 import test_tabs { css }
-import ./figures { bow, dot, oval }
+import ./figures { bow, dot, lines, oval }
 import ./helpers { heart, plain_face }
 import ./page_helpers { chips, draw_in_hall, hall_with, people }
 
@@ -27,4 +27,23 @@ test "a first tap on one of a couple in an oval only chooses them" {
   draw_in_hall(tab, [dot(1830.0, 930.0)])
   expect tab.texts(css("[role=tab][aria-selected=true]")) == ["Face 1"]
   expect chips(tab) == "Head Eye Eye Mouth" and people(tab) == [plain, plain, "head"]
+}
+
+test "an oval round two faces with no outlines leaves them two, and they can still be drawn on" {
+  set_time_limit(120s)
+  tab = hall_with(left[1..] + right[1..])
+  tab.click("Face 2 is family")
+  draw_in_hall(tab, [ring])
+  expect people(tab) == ["eye eye mouth", "eye eye mouth", "head"]
+
+  // The oval stands between them.
+  expect [1, 2, 3].map(it => tab.is_checked("Face {it} is family")) == [false, false, true]
+  draw_in_hall(tab, [1700.0, 2400.0].map(x => lines([(x, 890.0), (x, 940.0)])))
+  expect people(tab) == ["eye eye mouth nose", "eye eye mouth nose", "head"]
+}
+
+test "an oval round a couple isn't the head of the one who has no outline" {
+  set_time_limit(120s)
+  tab = hall_with(left + right[1..] + [oval(2050.0, 900.0, 1600.0, 1000.0)])
+  expect people(tab) == [plain, "eye eye mouth", "head"]
 }
