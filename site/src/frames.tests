@@ -119,6 +119,28 @@ test "strokes on a face do what they would without another person's loop round i
   expect_the_same(framed, bare, edit rng)
 }
 
+type Couple = List<Kind> where 2 <= it.size <= 3
+
+test "a loop round finished faces changes no mark, role or heart of theirs, then or later" (
+  row: Couple,
+  seed: u32,
+) {
+  var rng = random.new(seed), framed = Drawing()
+  heads = add_row(edit framed, row, edit rng)
+  framed.apply(:set_family(1 + rng.below(row.size), true))
+  frame = loop_round(framed, heads, edit rng)
+
+  // It's drawn and erased, so that later marks have the same ids in both.
+  var bare = copy framed
+  id = bare.next_id
+  bare.apply_all([:draw(1, pen.stroke_through(frame), :black), :erase(id)])
+
+  draw(edit framed, [frame])
+  expect framed.marks[..bare.marks.size] == bare.marks and framed.family == bare.family
+  expect people_without(id, framed) == people_without(id, bare)
+  expect_the_same(framed, bare, edit rng)
+}
+
 const pair = plain_face(1700.0, 900.0, 200.0) + plain_face(2400.0, 900.0, 200.0)
 
 test "what's drawn in a frame and clear of the faces is the frame's, as is a second line round it" {
