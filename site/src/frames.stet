@@ -10,13 +10,16 @@ import ./shape { Shape, shapes_of }
 // A smaller loop round features that have no outline may be their head, in the making.
 const smallest_frame = 700.0
 
-// Whether it goes round two or more people who each have two eyes and a mouth.
-pub fn is_round_couple(ring: Outline, crowd: [Person]) -> Bool {
-  crowd.count(it => it.puppet.is_whole and holds(ring, it.puppet)) >= 2
+// Whether a loop goes round two or more finished faces, other than one whose head it is. `ids` are
+// those of its marks.
+pub fn is_round_couple(ring: Outline, ids: [Int], crowd: [Person]) -> Bool {
+  crowd.count(
+    it => it.puppet.is_whole and holds(ring, it.puppet) and not it.puppet.has_as(:head, ids)
+  ) >= 2
 }
 
 // Hair may draw the middle of a head that has no outline well away from its features.
-fn holds(ring: Outline, face: Puppet) -> Bool {
+pub fn holds(ring: Outline, face: Puppet) -> Bool {
   if ring.holds(face.head.center()) { return true }
   if face.has(:head) { return false }
   features = face.parts.filter(part => part.role != :extra)
@@ -33,10 +36,9 @@ pub fn overlooked_by(stroke: Shape, picture: Drawing, crowd: [Person]) -> Set<In
     inside = near.filter(it => it.face != owner.face and extent.overlaps(it.puppet.head))
     if inside.is_empty() { return [] }
 
-    others = crowd.filter(it => it.face != owner.face)
     var frames = List<Int>()
     for (ids, ring) in loops_of(owner, picture) {
-      is_couple = is_round_couple(ring, others)
+      is_couple = is_round_couple(ring, ids, crowd)
       is_frame = inside.any(it => if is_couple {
         holds(ring, it.puppet) and is_by(it.puppet, stroke, ring)
       } else if not owner.puppet.has(:eye) {

@@ -3,7 +3,7 @@ import math { tau }
 import random
 import ./doodles
 import ./drawing { Drawing }
-import ./figures { Figure, bow, dot, lines, oval }
+import ./figures { Figure, arc, bow, dot, lines, oval }
 import ./geometry { Area, Point, Vector }
 import ./hall
 import ./helpers { circle, draw, faces, heart, plain_face }
@@ -127,6 +127,10 @@ test "a loop round finished faces changes no mark, role or heart of theirs, then
 ) {
   var rng = random.new(seed), framed = Drawing()
   heads = add_row(edit framed, row, edit rng)
+
+  // A small face with no outline is read as having a nose and no mouth, and the rule isn't for
+  // those.
+  if hall.crowd_of(framed).count(it => it.puppet.is_whole) < row.size { return }
   framed.apply(:set_family(1 + rng.below(row.size), true))
   frame = loop_round(framed, heads, edit rng)
 
@@ -159,4 +163,29 @@ test "a child who's moved onto a parent's face gets what's drawn on them, and no
   picture.apply(:shift(2, Point { x: -1300 }))
   draw(edit picture, [dot(1620.0, 920.0), dot(1540.0, 920.0)])
   expect picture.marks[8..].map(mark => mark.face) == [2, 1]
+}
+
+test "a loop that's an Extra of one of a couple is someone new once it would be their head" {
+  var picture = Drawing()
+  draw(edit picture, pair + [oval(1800.0, 900.0, 1900.0, 900.0)])
+  picture.apply(:set_family(1, true))
+  expect picture.marks[8].face == 1
+
+  // With a tuft, there's more in the loop than in the head.
+  draw(edit picture, [lines([(1700.0, 690.0), (1720.0, 620.0)])])
+  expect picture.marks[8..].map(mark => mark.face) == [3, 1] and picture.family == [1]
+}
+
+test "a loop in two halves takes nothing from a couple, and leaves them their roles" {
+  var picture = Drawing()
+  draw(edit picture, each(pair, pair[1..4] + pair[5..], pair[..4] + pair[5..]))
+  before = people_without(0, picture)
+  turn = each(0.0, 0.25, 0.5, 0.75)
+  for from in [turn, turn + 0.5] {
+    draw(edit picture, [arc(2050.0, 900.0, 1500.0, 900.0, from, from + 0.5)])
+  }
+
+  after =
+    people_without(0, picture).map(marks => marks.filter(((id, _)) => id < picture.next_id - 2))
+  expect after.filter(marks => not marks.is_empty()) == before
 }

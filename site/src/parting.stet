@@ -1,10 +1,13 @@
 // Parts a face from the head that it's drawn next to. A loop by a head may be a bun, an ear or a
 // child, so it stays with that head until a stroke completes a face in it.
 import ./drawing { Mark }
+import ./frames
 import ./geometry { Area, Point }
 import ./guess { Progress }
 import ./hall { Person }
 import ./outlines { Outline }
+import ./puppet { Puppet }
+import ./reading { read_face }
 import ./shape { Shape, shapes_of }
 
 // The marks that are a face's from now on, and those that are someone new's.
@@ -17,9 +20,10 @@ data Piece { id: Int, face: Int, shape: Shape, outline: Outline, is_given: Bool,
 // Another head by the ring that's being tried.
 data Rival { head: Piece, is_whole: Bool }
 
-// It's none unless the last of the marks completes a face. `marks` are all those behind the
-// barrier, and `crowd` is who stood there before it was drawn.
-pub fn parting_after(marks: [Mark], crowd: [Person]) -> Parting? {
+// It's none unless the last of the marks completes a face, or has a frame take one over. `marks`
+// are all those behind the barrier, and `crowd` is who stood there before it was drawn. A face is
+// completed as if the `overlooked` marks weren't there.
+pub fn parting_after(marks: [Mark], crowd: [Person], overlooked: Set<Int>) -> Parting? {
   claim if result is some(parting) { is_among(parting, marks) }
 
   drawn = try marks.last()
@@ -27,17 +31,63 @@ pub fn parting_after(marks: [Mark], crowd: [Person]) -> Parting? {
   newest =
     pieces.first_where(it => it.shape.mark_ids.has(drawn.id)) else panic("Each mark is in a shape.")
 
-  rings = pieces.filter(it => {
+  seen = pieces.filter(it => it.id == newest.id or not overlooked.has(it.id))
+  people = frames.without(overlooked, crowd)
+  rings = seen.filter(it => {
     it.may_be_face()
       and not it.is_given
       and (it.id == newest.id or it.outline.encloses(newest.outline))
   })
 
   for ring in rings.sorted_by(it => it.shape.area.span().to_int_clamped()) {
-    if parting_at(ring, newest, pieces, crowd) is some(parting) { return parting }
+    if parting_at(ring, newest, seen, people) is some(parting) { return parting }
   }
 
-  none
+  leaving = frames_leaving(newest, pieces, marks, crowd)
+  if leaving.is_empty() { none } else { Parting { face: drawn.face, leaving } }
+}
+
+// A loop round a couple may be an Extra of one of them. Once it would be more than that, or change
+// another mark's role, it becomes someone new. These are the ids of its marks.
+fn frames_leaving(newest: Piece, pieces: [Piece], marks: [Mark], crowd: [Person]) -> List<Int> {
+  claim every id in result { has_id(pieces, id) }
+
+  owners = Set.of(marks.filter(mark => newest.shape.mark_ids.has(mark.id)).map(mark => mark.face))
+  rings = pieces.filter(it => {
+    owners.has(it.face)
+      and it.may_be_frame(crowd)
+      and (it.id == newest.id or crowd.any(person => person.puppet.has_as(:extra, [it.id])))
+  })
+
+  if rings.is_empty() { return [] }
+
+  // The first half of a loop may have spoiled a face already, so they're read again without it.
+  ids = Set.of(ids_of(rings))
+  var unframed = crowd.filter(it => not owners.has(it.face)), is_spoiled = false
+  for face in owners {
+    own = marks.filter(mark => mark.face == face)
+    puppet = Puppet.of(own.filter(mark => not ids.has(mark.id))) else continue
+    unframed.push(Person { face, puppet, is_family: false })
+    roles = Map.of(puppet.parts, part => (part.id, part.role))
+    is_changed = read_face(own).any(it => it.role != (roles.get(it.mark.id) else :extra))
+    if puppet.is_whole and is_changed { is_spoiled = true }
+  }
+
+  if not is_spoiled { return [] }
+
+  // A new loop round fewer finished faces may be a head. One that was an Extra has never been.
+  ids_of(rings.filter(ring => if ring.id == newest.id {
+    frames.is_round_couple(ring.outline, [], unframed)
+  } else {
+    unframed.count(it => frames.holds(ring.outline, it.puppet)) >= 2
+  }))
+}
+
+fn Piece.may_be_frame(self, crowd: [Person]) -> Bool {
+  @shape.is_closed
+    and @shape.correction is none
+    and not @is_given
+    and crowd.any(it => it.face != @face and frames.holds(@outline, it.puppet))
 }
 
 // Whether it names only these marks, and the face of one of them.
@@ -69,6 +119,7 @@ fn parting_at(ring: Piece, newest: Piece, pieces: [Piece], crowd: [Person]) -> P
 
   heads = crowd.filter_map(it => it.puppet.outline(without: ring.shape.mark_ids))
   if heads.any(head => head.holds(ring.outline.middle())) { return none }
+  if frames.is_round_couple(ring.outline, ring.shape.mark_ids, crowd) { return none }
 
   // A face may be waiting among someone's extras, so rivals keep their marks as heads do.
   near = pieces.filter(it => it.face == ring.face or it.shape.area.overlaps(ring.shape.area))

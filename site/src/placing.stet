@@ -76,11 +76,8 @@ pub fn place_stroke(picture: Drawing, crowd: [Person], stroke: Stroke, ink: Ink)
 
   var after = copy picture
   after.apply_all(edits)
-  features = after.marks.filter(mark => {
-    mark.face != traveler and not mark.is_held() and not overlooked.has(mark.id)
-  })
-
-  parting = parting_after(features, people) else return Placing { face, edits }
+  features = after.marks.filter(mark => mark.face != traveler and not mark.is_held())
+  parting = parting_after(features, crowd, overlooked) else return Placing { face, edits }
 
   prove if has_no_traveler(crowd) {
     every i, mark in picture.marks { mark.face != traveler or after.marks[i] == mark }
@@ -189,13 +186,18 @@ fn holder_of(crowd: [Person], stroke: Stroke, shape: Shape) -> Int? {
 pub fn is_large(shape: Shape, head: Area) -> Bool { shape.area.span() > 0.6 * head.span() }
 
 // Those whom a head takes in. That's everyone inside it, if there are several and none is finished.
+// A loop round two who are finished is no head of theirs.
 fn gathered_by(shape: Shape, crowd: [Person]) -> List<Person> {
   claim every person in result { crowd.has(person) }
 
   if not is_head_like(shape) { return [] }
   inside = crowd.filter(it => is_fragment(it, shape) or shape.outline.encloses(it.puppet.paper()))
-  if inside.size >= 2 and not inside.any(it => it.puppet.is_whole) { return inside }
-  inside.filter(it => is_fragment(it, shape))
+  finished = crowd.count(it => {
+    it.puppet.is_whole and (is_fragment(it, shape) or frames.holds(shape.outline, it.puppet))
+  })
+
+  if inside.size >= 2 and finished == 0 { return inside }
+  inside.filter(it => is_fragment(it, shape) and (finished < 2 or not it.puppet.is_whole))
 }
 
 // Whether they're in the loop's box, and have no outline or only the makings of an eye.

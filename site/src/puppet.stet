@@ -39,6 +39,11 @@ pub fn Puppet.of(marks: [Mark]) -> Puppet? {
 pub fn Puppet.has(self, role: Role) -> Bool { @parts.any(part => part.role == role) }
 pub fn Puppet.is_finished(self) -> Bool { @has(:eye) and @has(:mouth) }
 
+// Whether any of the marks with these ids has this role.
+pub fn Puppet.has_as(self, role: Role, ids: [Int]) -> Bool {
+  @parts.any(part => part.role == role and ids.has(part.id))
+}
+
 // The head's outline, leaving out the marks with these ids. It's none if that leaves nothing.
 pub fn Puppet.outline(self, without: [Int] = []) -> Outline? {
   strokes =
