@@ -6,7 +6,7 @@ import ./guess { is_head_like }
 import ./hall { Person }
 import ./outlines { Outline }
 import ./parting { has_face_in_loop, parting_after }
-import ./shape { Shape }
+import ./shape { Shape, loop_closed_by }
 
 // A stroke joins a face if it comes this near to one of its marks. Features that have no outline
 // yet are further apart.
@@ -44,7 +44,9 @@ pub fn place_stroke(picture: Drawing, crowd: [Person], stroke: Stroke, ink: Ink)
 
   // Eyes that were drawn first may have been taken for two people, until a head goes round both.
   // Gifts don't move, so whoever has one gathers the others. What's only held can't stop a merge.
-  fragments = gathered_by(shape, people)
+  halves = picture.marks.filter(mark => mark.face != traveler and mark.correction is none)
+  closed = if shape.is_closed { none } else { loop_closed_by(stroke, halves) }
+  fragments = gathered_by(closed else shape, people)
     .map(person => person.face)
     .filter(face => not has_face_in_loop(picture.features_of(face)))
   receivers = fragments.filter(face => picture.marks_of(face).any(mark => mark.is_given))
@@ -191,12 +193,20 @@ fn gathered_by(shape: Shape, crowd: [Person]) -> List<Person> {
   claim every person in result { crowd.has(person) }
 
   if not is_head_like(shape) { return [] }
-  inside = crowd.filter(it => is_fragment(it, shape) or shape.outline.encloses(it.puppet.paper()))
+  inside = crowd.filter(it => {
+    is_fragment(it, shape)
+      or shape.outline.encloses(it.puppet.paper())
+      or it.puppet.has_as(:head, shape.mark_ids)
+  })
+
   finished = crowd.count(it => {
     it.puppet.is_whole and (is_fragment(it, shape) or frames.holds(shape.outline, it.puppet))
   })
 
   if inside.size >= 2 and finished == 0 { return inside }
+
+  // If it's in two halves, the first may have made someone look unfinished.
+  if shape.mark_ids.size == 2 { return [] }
   inside.filter(it => is_fragment(it, shape) and (finished < 2 or not it.puppet.is_whole))
 }
 

@@ -202,9 +202,14 @@ test "a head round several unfinished people makes one, who has their hearts" (s
     },
   )
 
+  (width, turn) = (900.0 + 400.0 * rng.float(), rng.float())
+  halves = [turn, turn + 0.5].map(from => arc(2000.0, 900.0, width, width, from, from + 0.5))
+  is_in_halves = rng.chance(0.5)
+  if is_in_halves { draw(edit picture, halves[..1]) }
+
   crowd = hall.crowd_of(picture)
   if crowd.any(it => it.puppet.is_whole) { return }
   picture.apply(:set_family(crowd[rng.below(crowd.size)].face, true))
-  draw(edit picture, [circle(2000.0, 900.0, 450.0 + 200.0 * rng.float())])
+  draw(edit picture, [if is_in_halves { halves[1] } else { oval(2000.0, 900.0, width, width) }])
   expect hall.crowd_of(picture).map(it => it.is_family) == [true]
 }

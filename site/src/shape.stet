@@ -1,6 +1,6 @@
 // What kind of figure a stroke makes, whatever face it's in.
 import math { pi, tau }
-import ./drawing { Mark, Role }
+import ./drawing { Mark, Role, Stroke }
 import ./geometry { Area, Point }
 import ./outlines { Outline }
 
@@ -76,6 +76,17 @@ pub fn Shape.surrounds(self, other: Shape) -> Bool {
 
 // Whether the person has left it free to take this role.
 pub fn Shape.may_be(self, role: Role) -> Bool { @correction is none or @correction == role }
+
+// The loop that a stroke would close with one of these marks, if any.
+pub fn loop_closed_by(stroke: Stroke, marks: [Mark]) -> Shape? {
+  last = Mark { id: -1, face: -1, stroke }
+  marks
+    .filter_map(mark => {
+      whole = try pair(mark, last)
+      if Shape.of(mark.stroke).is_closed { none } else { whole }
+    })
+    .first()
+}
 
 // The closed shape that two marks make together, if they do.
 fn pair(first: Mark, second: Mark) -> Shape? {
