@@ -1,6 +1,8 @@
-import test_tabs { css, role, wait }
+import test_tabs { BrowserTab, css, role, wait }
+import ./drawing { Drawing }
 import ./figures { oval }
-import ./page_helpers { hall_picture, lead_to, open_hall, progress, scribble, smile_of }
+import ./helpers { draw, plain_face }
+import ./page_helpers { hall_picture, lead_to, open_hall, open_saved, progress, scribble, smile_of }
 
 with test_tabs
 
@@ -18,6 +20,69 @@ test "a heart on the barrier makes someone family, and then they smile too" {
   expect tab.texts(news) == ["Spotted by 1 of 2 in the family."] and tab.count(css(".joy")) == 1
   lead_to(tab, 3000.0)
   expect tab.texts(news) == ["All the family have spotted them. Welcome home!"]
+}
+
+// Smileys in rows of ten, which start at these places.
+fn open_crowd(size: Size, rows: [(F64, F64)]) -> BrowserTab {
+  var picture = Drawing()
+  for i in 0..size {
+    (x, y) = rows[i / 10]
+    draw(edit picture, plain_face(x + 320.0 * F64(i % 10), y, 110.0))
+  }
+
+  tab = open_saved(picture)
+  tab.click("Hold still")
+  expect tab.count(css(".badge-heart")) == size
+  tab
+}
+
+const three_rows = [(900.0, 500.0), (1000.0, 900.0), (1100.0, 1300.0)]
+const four_rows = [(900.0, 420.0), (980.0, 740.0), (1060.0, 1060.0), (940.0, 1380.0)]
+
+// Presses on one face's heart, this far to the right of its middle, in the hall's units.
+fn press_heart(tab: BrowserTab, number: Int, right: F64 = 0.0) {
+  whole = tab.bounding_box(hall_picture)
+  heart = tab.bounding_box(css("[aria-label='Face {number} is family'] .heart"))
+  scale = 4000.0 / whole.width
+  x = (heart.x + heart.width / 2.0 - whole.x) * scale
+  y = (heart.y + heart.height / 2.0 - whole.y) * scale
+  tab.point_at(hall_picture, x + right, y)
+  tab.pointer_down()
+  tab.pointer_up()
+}
+
+// Expects that the family is just the first `count` faces.
+fn expect_family(tab: BrowserTab, count: Int) {
+  expect tab.is_checked("Face {count} is family")
+  expect tab.count(css(".badge-heart[aria-checked=true]")) == count
+}
+
+test "in a large crowd, a click on the middle of a heart makes that person family, and nobody else" {
+  set_time_limit(240s)
+  size = each(26, 30, 40)
+  tab = open_crowd(size, if size > 30 { four_rows[..] } else { three_rows[..] })
+  for number in 1..=size {
+    press_heart(tab, number)
+    expect_family(tab, number)
+  }
+}
+
+test "so does Space, on the heart that has the focus" {
+  set_time_limit(120s)
+  tab = open_crowd(40, four_rows)
+  for number in 1..=40 {
+    tab.press_in("Face {number} is family", "space")
+    expect_family(tab, number)
+  }
+}
+
+test "no heart covers another" {
+  set_time_limit(120s)
+  tab = open_crowd(each(13, 26, 30), three_rows)
+  rings = tab.bounding_boxes(css(".badge-heart .cord.edge"))
+  for i in 1..rings.size {
+    expect rings[i - 1].x + rings[i - 1].width < rings[i].x + 0.01
+  }
 }
 
 test "with no family, the page says how to choose some" {
