@@ -148,10 +148,23 @@ fn first_gap(spots: [Vector], crowd: [Person]) -> Vector? {
   })
 }
 
+// How much of the barrier a heart takes up, with its ring and all that can be tapped.
+pub const heart_width = 240
+
 // Where each person's heart goes on the barrier. It's under them, unless another is in the way.
 pub fn heart_places(crowd: [Person]) -> List<Int> {
+  // Everyone has one, all of it is on the barrier, and none covers another.
+  claim result.size == crowd.size
+  claim every place in result {
+    barrier_start <= place - heart_width / 2 and place + heart_width / 2 <= barrier_end
+  }
+
+  claim every later in 0..result.size {
+    every earlier in 0..later { result[later] - result[earlier] >= heart_width }
+  }
+
   (first, last) = (830, 3870)
-  spacing = min(240, (last - first) / max(crowd.size, 1))
+  spacing = min(heart_width, (last - first) / max(crowd.size, 1))
   var places = List<Int>(), least = first
   for i, person in crowd {
     place = min(max(person.x(), least), last - spacing * (crowd.size - 1 - i))

@@ -42,7 +42,7 @@ pub view FamilyHeart(person: Person, x: Int, has_ribbon: Bool) {
     on.click={studio.set_family(person.face, not person.is_family)}
     on.keydown.space.prevent={studio.set_family(person.face, not person.is_family)}
   >
-    <circle class="target" r="120"/>
+    <circle class="target" r={hall.heart_width / 2}/>
     <Cord d="{heart_ring}{if has_ribbon { " V -170" } else { "" }}" coat={coat_of(person.face)}/>
     <path class="heart" d={heart} transform="translate(0 8) scale(1.05)"/>
   </g>

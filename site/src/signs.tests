@@ -79,9 +79,11 @@ test "so does Space, on the heart that has the focus" {
 test "no heart covers another" {
   set_time_limit(120s)
   tab = open_crowd(each(13, 26, 30), three_rows)
-  rings = tab.bounding_boxes(css(".badge-heart .cord.edge"))
-  for i in 1..rings.size {
-    expect rings[i - 1].x + rings[i - 1].width < rings[i].x + 0.01
+  for part in [".target", ".cord.edge", ".heart"] {
+    boxes = tab.bounding_boxes(css(".badge-heart {part}"))
+    for i in 1..boxes.size {
+      expect boxes[i - 1].x + boxes[i - 1].width < boxes[i].x + 0.01
+    }
   }
 }
 
