@@ -148,26 +148,37 @@ fn first_gap(spots: [Vector], crowd: [Person]) -> Vector? {
   })
 }
 
-// How much of the barrier a heart takes up, with its ring and all that can be tapped.
-pub const heart_width = 240
+pub const widest_heart = 240
+const first_heart = 830
+const last_heart = 3870
+
+// How much of the barrier each heart takes up, with its ring and all that can be tapped. They
+// shrink when there's no longer room for them all.
+pub fn heart_width(count: Size) -> Int {
+  claim result * count <= last_heart - first_heart
+  claim if count <= 12 { result == 240 }
+  claim if count <= 30 { result >= 100 }
+  claim if count <= 3000 { result >= 1 }
+
+  min(widest_heart, (last_heart - first_heart) / max(count, 1))
+}
 
 // Where each person's heart goes on the barrier. It's under them, unless another is in the way.
 pub fn heart_places(crowd: [Person]) -> List<Int> {
   // Everyone has one, all of it is on the barrier, and none covers another.
   claim result.size == crowd.size
   claim every place in result {
-    barrier_start <= place - heart_width / 2 and place + heart_width / 2 <= barrier_end
+    barrier_start <= place - widest_heart / 2 and place + widest_heart / 2 <= barrier_end
   }
 
   claim every later in 0..result.size {
-    every earlier in 0..later { result[later] - result[earlier] >= heart_width }
+    every earlier in 0..later { result[later] - result[earlier] >= heart_width(crowd.size) }
   }
 
-  (first, last) = (830, 3870)
-  spacing = min(heart_width, (last - first) / max(crowd.size, 1))
-  var places = List<Int>(), least = first
+  spacing = heart_width(crowd.size)
+  var places = List<Int>(), least = first_heart
   for i, person in crowd {
-    place = min(max(person.x(), least), last - spacing * (crowd.size - 1 - i))
+    place = min(max(person.x(), least), last_heart - spacing * (crowd.size - 1 - i))
     places.push(place)
     least = place + spacing
   }

@@ -7,7 +7,7 @@
 
 .badge-heart { cursor: pointer; outline: none }
 .badge-heart[aria-disabled="true"] { opacity: 1; pointer-events: none }
-.badge-heart .target { fill: transparent }
+.badge-heart :is(.target, .reach) { fill: transparent }
 .badge-heart:hover .target { fill: #ffffff26 }
 .badge-heart:focus-visible .target { stroke: #ffcf3f; stroke-width: 36 }
 .badge-heart .heart { fill: transparent; stroke: #d6eeee; stroke-width: 11; stroke-linejoin: round }

@@ -29,7 +29,10 @@ pub view Board() {
 
 // The heart on the barrier under someone, which says whether they're family. Its ring matches their
 // coat.
-pub view FamilyHeart(person: Person, x: Int, has_ribbon: Bool) {
+pub view FamilyHeart(person: Person, x: Int, width: Int, has_ribbon: Bool) {
+  live scale = F64(width) / F64(hall.widest_heart)
+  live to_rail = if has_ribbon { " V {-170.0 / @scale}" } else { "" }
+
   <g
     class="badge-heart"
     transform="translate({x} 1750)"
@@ -42,9 +45,15 @@ pub view FamilyHeart(person: Person, x: Int, has_ribbon: Bool) {
     on.click={studio.set_family(person.face, not person.is_family)}
     on.keydown.space.prevent={studio.set_family(person.face, not person.is_family)}
   >
-    <circle class="target" r={hall.heart_width / 2}/>
-    <Cord d="{heart_ring}{if has_ribbon { " V -170" } else { "" }}" coat={coat_of(person.face)}/>
-    <path class="heart" d={heart} transform="translate(0 8) scale(1.05)"/>
+    // A small heart still takes a tap that's a little high or low.
+    if @scale < 1.0 {
+      <rect class="reach" x={-F64(width) / 2.0} y="-120" width={width} height="240"/>
+    }
+    <g transform="scale({@scale})">
+      <circle class="target" r={hall.widest_heart / 2}/>
+      <Cord d="{heart_ring}{@to_rail}" coat={coat_of(person.face)}/>
+      <path class="heart" d={heart} transform="translate(0 8) scale(1.05)"/>
+    </g>
   </g>
 }
 

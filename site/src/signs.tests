@@ -39,14 +39,14 @@ fn open_crowd(size: Size, rows: [(F64, F64)]) -> BrowserTab {
 const three_rows = [(900.0, 500.0), (1000.0, 900.0), (1100.0, 1300.0)]
 const four_rows = [(900.0, 420.0), (980.0, 740.0), (1060.0, 1060.0), (940.0, 1380.0)]
 
-// Presses on one face's heart, this far to the right of its middle, in the hall's units.
-fn press_heart(tab: BrowserTab, number: Int, right: F64 = 0.0) {
+// Presses on one face's heart, this far from its middle, in the hall's units.
+fn press_heart(tab: BrowserTab, number: Int, right: F64 = 0.0, down: F64 = 0.0) {
   whole = tab.bounding_box(hall_picture)
   heart = tab.bounding_box(css("[aria-label='Face {number} is family'] .heart"))
   scale = 4000.0 / whole.width
   x = (heart.x + heart.width / 2.0 - whole.x) * scale
   y = (heart.y + heart.height / 2.0 - whole.y) * scale
-  tab.point_at(hall_picture, x + right, y)
+  tab.point_at(hall_picture, x + right, y + down)
   tab.pointer_down()
   tab.pointer_up()
 }
@@ -67,7 +67,18 @@ test "in a large crowd, a click on the middle of a heart makes that person famil
   }
 }
 
-test "so does Space, on the heart that has the focus" {
+test "among small hearts, a tap goes to the one whose middle is nearest" {
+  set_time_limit(120s)
+  tab = open_crowd(40, four_rows)
+
+  // They're 76 apart.
+  press_heart(tab, 1, right: 32.0, down: 90.0)
+  expect_family(tab, 1)
+  press_heart(tab, 1, right: 44.0, down: -90.0)
+  expect_family(tab, 2)
+}
+
+test "in a large crowd, Space changes just the heart that has the focus" {
   set_time_limit(120s)
   tab = open_crowd(40, four_rows)
   for number in 1..=40 {

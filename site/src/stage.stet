@@ -65,6 +65,7 @@ pub view Stage() {
       <signs.FamilyHeart
         person={person}
         x={@heart_places[i]}
+        width={hall.heart_width(studio.shown_crowd.size)}
         has_ribbon={@ribbon_sides[i] is not none}
       />
       if motion.pose_of(person.face).delight > pose.full / 2 { <signs.Joy person={person}/> }
