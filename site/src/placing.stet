@@ -41,14 +41,11 @@ pub fn place_stroke(picture: Drawing, crowd: [Person], stroke: Stroke, ink: Ink)
   // A stroke on someone's face goes where it would if nobody else's loop were round them.
   overlooked = frames.overlooked_by(shape, picture, crowd)
   people = frames.without(overlooked, crowd)
+  prove if has_no_traveler(crowd) { has_no_traveler(people) }
 
   // Eyes that were drawn first may have been taken for two people, until a head goes round both.
   // Gifts don't move, so whoever has one gathers the others. What's only held can't stop a merge.
-  halves = picture.marks.filter(mark => mark.face != traveler and mark.correction is none)
-  closed = if shape.is_closed { none } else { loop_closed_by(stroke, halves) }
-  fragments = gathered_by(closed else shape, people)
-    .map(person => person.face)
-    .filter(face => not has_face_in_loop(picture.features_of(face)))
+  fragments = fragments_in(picture, people, stroke, shape)
   receivers = fragments.filter(face => picture.marks_of(face).any(mark => mark.is_given))
   gathered = fragments.filter(face => not wears_gift(picture, face))
   near = people.filter(person => is_for(person, shape))
@@ -187,27 +184,42 @@ fn holder_of(crowd: [Person], stroke: Stroke, shape: Shape) -> Int? {
 
 pub fn is_large(shape: Shape, head: Area) -> Bool { shape.area.span() > 0.6 * head.span() }
 
-// Those whom a head takes in. That's everyone inside it, if there are several and none is finished.
-// A loop round two who are finished is no head of theirs.
-fn gathered_by(shape: Shape, crowd: [Person]) -> List<Person> {
-  claim every person in result { crowd.has(person) }
+// The faces that a stroke takes in, if it's a head or closes one.
+fn fragments_in(picture: Drawing, crowd: [Person], stroke: Stroke, shape: Shape) -> List<Int> {
+  claim if has_no_traveler(crowd) {
+    every face in result { face != traveler }
+  }
 
-  if not is_head_like(shape) { return [] }
+  halves = picture.marks.filter(mark => mark.face != traveler and mark.correction is none)
+  closed = if shape.is_closed { none } else { loop_closed_by(stroke, halves) }
+  gathered = gathered_by(closed else shape, crowd)
+  crowd
+    .map(person => person.face)
+    .filter(face => gathered.has(face) and not has_face_in_loop(picture.features_of(face)))
+}
+
+// That's everyone in the head, if there are several and none is finished. A loop round two who are
+// finished is no head of theirs.
+fn gathered_by(head: Shape, crowd: [Person]) -> Set<Int> {
+  if not is_head_like(head) { return Set() }
+
   inside = crowd.filter(it => {
-    is_fragment(it, shape)
-      or shape.outline.encloses(it.puppet.paper())
-      or it.puppet.has_as(:head, shape.mark_ids)
+    is_fragment(it, head)
+      or head.outline.encloses(it.puppet.paper())
+      or it.puppet.has_as(:head, head.mark_ids)
   })
 
   finished = crowd.count(it => {
-    it.puppet.is_whole and (is_fragment(it, shape) or frames.holds(shape.outline, it.puppet))
+    it.puppet.is_whole and (is_fragment(it, head) or frames.holds(head.outline, it.puppet))
   })
 
-  if inside.size >= 2 and finished == 0 { return inside }
+  if inside.size >= 2 and finished == 0 { return Set.of(inside.map(it => it.face)) }
 
   // If it's in two halves, the first may have made someone look unfinished.
-  if shape.mark_ids.size == 2 { return [] }
-  inside.filter(it => is_fragment(it, shape) and (finished < 2 or not it.puppet.is_whole))
+  if head.mark_ids.size == 2 { return Set() }
+  fragments =
+    inside.filter(it => is_fragment(it, head) and (finished < 2 or not it.puppet.is_whole))
+  Set.of(fragments.map(it => it.face))
 }
 
 // Whether they're in the loop's box, and have no outline or only the makings of an eye.
