@@ -33,13 +33,14 @@ pub fn overlooked_by(stroke: Shape, picture: Drawing, crowd: [Person]) -> Set<In
   Set.of(crowd.flat_map(owner => {
     parts = owner.puppet.parts
     extent = Area.covering(parts.map(part => Area.around(part.home))) else owner.puppet.head
-    inside = near.filter(it => it.face != owner.face and extent.overlaps(it.puppet.head))
-    if inside.is_empty() { return [] }
+    if not near.any(it => it.face != owner.face and extent.overlaps(it.puppet.head)) { return [] }
 
     var frames = List<Int>()
     for (ids, ring) in loops_of(owner, picture) {
       is_couple = is_round_couple(ring, ids, crowd)
-      is_frame = inside.any(it => if is_couple {
+      is_frame = near.any(it => if it.face == owner.face or not ring.area.overlaps(it.puppet.head) {
+        false
+      } else if is_couple {
         holds(ring, it.puppet) and is_by(it.puppet, stroke, ring)
       } else if not owner.puppet.has(:eye) {
         goes_round(ring, it.puppet) and is_by(it.puppet, stroke, ring)
