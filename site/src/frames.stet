@@ -11,11 +11,17 @@ import ./shape { Shape, shapes_of }
 const smallest_frame = 700.0
 
 // Whether a loop goes round two or more finished faces, other than one whose head it is. `ids` are
-// those of its marks.
-pub fn is_round_couple(ring: Outline, ids: [Int], crowd: [Person]) -> Bool {
-  crowd.count(
-    it => it.puppet.is_whole and holds(ring, it.puppet) and not it.puppet.has_as(:head, ids)
-  ) >= 2
+// those of its marks. Hair can leave a face with no outline unfinished again, so a large loop
+// that's been drawn already counts any face.
+pub fn is_round_couple(ring: Outline, ids: [Int], crowd: [Person], is_new: Bool = false) -> Bool {
+  counts_any = not is_new and ring.area.span() >= smallest_frame
+  inside = crowd.count(it => {
+    (counts_any or it.puppet.is_whole)
+      and holds(ring, it.puppet)
+      and not it.puppet.has_as(:head, ids)
+  })
+
+  inside >= 2
 }
 
 // Hair may draw the middle of a head that has no outline well away from its features.

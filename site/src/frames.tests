@@ -92,7 +92,7 @@ fn people_without(id: Int, picture: Drawing) -> List<List<(Int, Text)>> {
 
 // Draws on the people in a drawing whose last mark is a loop, and on those in `bare`, which has had
 // it erased.
-fn expect_the_same(take framed: Drawing, take bare: Drawing, edit rng: random.Rng) {
+fn expect_the_same(edit framed: Drawing, edit bare: Drawing, edit rng: random.Rng) {
   id = framed.next_id - 1
   heads = hall.crowd_of(bare).map(it => it.puppet.head)
   for _ in 0..5 {
@@ -116,15 +116,12 @@ test "strokes on a face do what they would without another person's loop round i
   framed.apply(:draw(framed.unused_face(), pen.stroke_through(frame), :black))
   var bare = copy framed
   bare.apply(:erase(framed.next_id - 1))
-  expect_the_same(framed, bare, edit rng)
+  expect_the_same(edit framed, edit bare, edit rng)
 }
 
 type Couple = List<Kind> where 2 <= it.size <= 3
 
-test "a loop round finished faces changes no mark, role or heart of theirs, then or later" (
-  row: Couple,
-  seed: u32,
-) {
+fn expect_loop_to_change_nothing(row: [Kind], seed: u32) {
   var rng = random.new(seed), framed = Drawing()
   heads = add_row(edit framed, row, edit rng)
 
@@ -142,7 +139,29 @@ test "a loop round finished faces changes no mark, role or heart of theirs, then
   draw(edit framed, [frame])
   expect framed.marks[..bare.marks.size] == bare.marks and framed.family == bare.family
   expect people_without(id, framed) == people_without(id, bare)
-  expect_the_same(framed, bare, edit rng)
+  expect_the_same(edit framed, edit bare, edit rng)
+
+  // By now they may not be read as finished. Taps all over the loop still take nothing from them.
+  theirs = framed.marks.filter(mark => mark.id < id)
+  area = Area.around(pen.stroke_through(frame))
+  for _ in 0..4 {
+    x = between(edit rng, area.left, area.right)
+    draw(edit framed, [dot(x, between(edit rng, area.top, area.bottom))])
+  }
+
+  expect framed.marks[..theirs.size] == theirs
+}
+
+test "a loop round finished faces changes no mark, role or heart of theirs, then or later" (
+  row: Couple,
+  seed: u32,
+) {
+  expect_loop_to_change_nothing(row, seed)
+}
+
+// A search found this. A tap in the loop made one face of all their marks.
+test "a loop takes nothing from a couple whom later strokes have left unfinished" {
+  expect_loop_to_change_nothing([:no_outline, :no_outline], 1218962380)
 }
 
 const pair = plain_face(1700.0, 900.0, 200.0) + plain_face(2400.0, 900.0, 200.0)

@@ -70,17 +70,11 @@ fn frames_leaving(newest: Piece, pieces: [Piece], marks: [Mark], crowd: [Person]
     unframed.push(Person { face, puppet, is_family: false })
     roles = Map.of(puppet.parts, part => (part.id, part.role))
     is_changed = read_face(own).any(it => it.role != (roles.get(it.mark.id) else :extra))
-    if puppet.is_whole and is_changed { is_spoiled = true }
+    if puppet.has(:eye) and is_changed { is_spoiled = true }
   }
 
   if not is_spoiled { return [] }
-
-  // A new loop round fewer finished faces may be a head. One that was an Extra has never been.
-  ids_of(rings.filter(ring => if ring.id == newest.id {
-    frames.is_round_couple(ring.outline, [], unframed)
-  } else {
-    unframed.count(it => frames.holds(ring.outline, it.puppet)) >= 2
-  }))
+  ids_of(rings.filter(it => frames.is_round_couple(it.outline, [], unframed, is_new: it.id == newest.id)))
 }
 
 fn Piece.may_be_frame(self, crowd: [Person]) -> Bool {
@@ -119,7 +113,8 @@ fn parting_at(ring: Piece, newest: Piece, pieces: [Piece], crowd: [Person]) -> P
 
   heads = crowd.filter_map(it => it.puppet.outline(without: ring.shape.mark_ids))
   if heads.any(head => head.holds(ring.outline.middle())) { return none }
-  if frames.is_round_couple(ring.outline, ring.shape.mark_ids, crowd) { return none }
+  is_new = ring.id == newest.id
+  if frames.is_round_couple(ring.outline, ring.shape.mark_ids, crowd, is_new: is_new) { return none }
 
   // A face may be waiting among someone's extras, so rivals keep their marks as heads do.
   near = pieces.filter(it => it.face == ring.face or it.shape.area.overlaps(ring.shape.area))
@@ -136,7 +131,7 @@ fn parting_at(ring: Piece, newest: Piece, pieces: [Piece], crowd: [Person]) -> P
 
   // A face that was whole already was drawn in the close-up, or saved that way, and stays.
   was_inside = inside.filter(it => it.face == ring.face and it.id != newest.id)
-  if newest.id != ring.id and progress(ring, was_inside) == :whole { return none }
+  if not is_new and progress(ring, was_inside) == :whole { return none }
 
   own = near.filter(it => it.face == ring.face)
   rivals = all_rivals.filter(it => it.head.face == ring.face)
