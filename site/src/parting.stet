@@ -74,7 +74,9 @@ fn frames_leaving(newest: Piece, pieces: [Piece], marks: [Mark], crowd: [Person]
   }
 
   if not is_spoiled { return [] }
-  ids_of(rings.filter(it => frames.is_round_couple(it.outline, [], unframed, is_new: it.id == newest.id)))
+  ids_of(
+    rings.filter(it => frames.is_round_couple(it.outline, [], unframed, is_new: it.id == newest.id))
+  )
 }
 
 fn Piece.may_be_frame(self, crowd: [Person]) -> Bool {
@@ -114,7 +116,9 @@ fn parting_at(ring: Piece, newest: Piece, pieces: [Piece], crowd: [Person]) -> P
   heads = crowd.filter_map(it => it.puppet.outline(without: ring.shape.mark_ids))
   if heads.any(head => head.holds(ring.outline.middle())) { return none }
   is_new = ring.id == newest.id
-  if frames.is_round_couple(ring.outline, ring.shape.mark_ids, crowd, is_new: is_new) { return none }
+  if frames.is_round_couple(ring.outline, ring.shape.mark_ids, crowd, is_new: is_new) {
+    return none
+  }
 
   // A face may be waiting among someone's extras, so rivals keep their marks as heads do.
   near = pieces.filter(it => it.face == ring.face or it.shape.area.overlaps(ring.shape.area))
