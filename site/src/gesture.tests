@@ -2,9 +2,10 @@ import json
 import test_tabs { css, role, wait }
 import ./drawing { traveler }
 import ./figures { bow, dot, oval }
-import ./helpers { draw, plain_face }
+import ./helpers { cyclops, draw, plain_face }
 import ./page_helpers {
-  expect_as_drawn, hall_picture, line, open_hall, progress, roles_of, scribble, scribble_face,
+  expect_as_drawn, hall_picture, hall_with, line, open_hall, people, progress, roles_of, scribble,
+  scribble_face,
 }
 import ./sample
 
@@ -171,6 +172,15 @@ test "only a tap on a finished face is taken for choosing it, and any other stro
   tab.click(role(:tab, "Face 1"))
   scribble(tab, hall_picture, dot(3560.0, 1040.0))
   expect roles_of(tab, 5) == "head eye"
+}
+
+test "one eye and a mouth are enough for a first tap to only choose a face" {
+  set_time_limit(120s)
+  tab = hall_with(cyclops(1700.0) + cyclops(2400.0))
+  expect people(tab) == ["head eye mouth", "head eye mouth"]
+  scribble(tab, hall_picture, dot(1830.0, 930.0))
+  expect tab.texts(css("[role=tab][aria-selected=true]")) == ["Face 1"]
+  expect people(tab) == ["head eye mouth", "head eye mouth"]
 }
 
 test "on a phone, a tap that slips by two pixels still only chooses a face" {

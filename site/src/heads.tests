@@ -2,7 +2,7 @@
 import test_tabs { css }
 import ./figures { Figure, arc, bow, dot, lines }
 import ./helpers { circle, hood, plain_face, wide_eyed }
-import ./page_helpers { hall_with, lead_to, line, mark_at, open_hall, people, smile_of }
+import ./page_helpers { hall_with, lead_to, line, mark_at, open_hall, people, set_role, smile_of }
 
 with test_tabs
 
@@ -72,7 +72,15 @@ test "under hair that curves in below the chin, a smile neither bends nor fills 
   expect line(tab, mark_at(1, 2)) == outline
 }
 
-test "such hair may be drawn last, over ears" {
+test "hair that's nearly closed is taken for the head, until it's set to Extra" {
+  set_time_limit(120s)
+  tab = hall_with([to_its_end(hood(2000.0, 900.0, 280.0, 100.0))] + smiley)
+  expect people(tab) == ["head extra eye eye mouth"]
+  set_role(tab, 1, "Extra")
+  expect people(tab) == ["extra head eye eye mouth"]
+}
+
+test "hair that curves in may be drawn last, over ears" {
   set_time_limit(120s)
   ears = [arc(1800.0, 900.0, 90.0, 110.0, 0.25, 0.75), arc(2200.0, 900.0, 90.0, 110.0, -0.25, 0.25)]
   expect people(hall_with(smiley + ears + [to_its_end(hood(2000.0, 900.0, 280.0, 330.0))]))

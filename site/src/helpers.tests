@@ -32,6 +32,11 @@ pub fn plain_face(x: F64, y: F64, radius: F64) -> List<Figure> {
   ]
 }
 
+// A circle, one large eye and a smile.
+pub fn cyclops(x: F64) -> List<Figure> {
+  [circle(x, 900.0, 200.0), circle(x, 850.0, 50.0), plain_face(x, 900.0, 200.0)[3]]
+}
+
 // Part of a circle that goes over the top, and whose ends are `gap` apart at the bottom.
 pub fn hood(x: F64, y: F64, radius: F64, gap: F64) -> Figure {
   half = (gap / (2.0 * radius)).asin() / tau

@@ -2,12 +2,12 @@
 import json
 import test_tabs { BrowserTab, css, role, wait }
 import ./drawing { Drawing, traveler }
-import ./figures { dot, lines }
+import ./figures { bow, dot, lines }
 import ./geometry { Area, Point }
 import ./helpers { circle, couple, draw, hold, placard, plain_face }
 import ./page_helpers {
-  chips, draw_in_hall, hall_picture, held_lines, lead_to, line, mark_at, open_link_from, open_saved,
-  people, progress, scribble, set_role, shown_in_pad,
+  chips, draw_in_hall, hall_picture, hall_with, held_lines, lead_to, line, mark_at, open_link_from,
+  open_saved, people, progress, scribble, set_role, shown_in_pad,
 }
 import ./pen
 
@@ -236,6 +236,36 @@ test "someone who's put over another stays themselves, and leaves with just thei
     expect people(tab) == [plain, plain, plain]
     expect is_about(place(tab, 3), to) and place(tab, 2) == (3000, 900)
   }
+}
+
+test "a smile under two dots that were moved into a circle goes to one of them, and joins nobody" {
+  set_time_limit(120s)
+  (radius, roles) = each((300.0, "head mouth, eye eye"), (400.0, "head, eye eye mouth"))
+  tab = hall_with([circle(1500.0, 900.0, radius), dot(2430.0, 860.0), dot(2570.0, 860.0)])
+  tab.click("Move")
+  for _ in 0..20 { tab.press_in("Move", "left") }
+  tab.click("Move")
+  draw_in_hall(tab, [bow(1500.0, 980.0, 160.0, 40.0)])
+  expect people(tab).join(", ") == roles
+}
+
+test "Undo keeps 200 steps, and none after a reload" {
+  set_time_limit(240s)
+  var picture = Drawing()
+  draw(edit picture, plain_face(1500.0, 900.0, 200.0))
+  tab = open_saved(picture)
+  tab.click(role(:tab, "Face 1"))
+  tab.click("Move")
+  for i in 0..201 {
+    tab.press_in("Move", if i % 2 == 0 { "right" } else { "left" })
+  }
+
+  for _ in 0..199 { tab.press("ctrl+z") }
+  tab.click("Undo")
+  expect place(tab, 1) == (1550, 900) and tab.is_disabled("Undo")
+  tab.click("Redo")
+  tab.reload()
+  expect place(tab, 1) == (1500, 900) and tab.is_disabled("Undo")
 }
 
 test "they take later strokes from their new place, and their old one is free" {
