@@ -1,6 +1,6 @@
 // Which loop is the head, as the page shows it.
 import test_tabs { css }
-import ./figures { Figure, arc, bow, dot, lines }
+import ./figures { arc, bow, dot, lines }
 import ./helpers { circle, hood, plain_face, wide_eyed }
 import ./page_helpers { hall_with, lead_to, line, mark_at, open_hall, people, set_role, smile_of }
 
@@ -57,12 +57,9 @@ test "a large eye with glints is still an eye" {
 
 const smiley = plain_face(2000.0, 900.0, 200.0)
 
-// `scribble` leaves out a curve's last place, which would widen the gap.
-fn to_its_end(curve: Figure) -> Figure { curve + List.filled(2, curve[curve.size - 1]) }
-
 test "under hair that curves in below the chin, a smile neither bends nor fills the outline" {
   set_time_limit(120s)
-  tab = hall_with([to_its_end(hood(2000.0, 900.0, 280.0, each(330.0, 220.0)))] + smiley)
+  tab = hall_with([hood(2000.0, 900.0, 280.0, each(330.0, 220.0))] + smiley)
   expect people(tab) == ["extra head eye eye mouth"]
 
   outline = line(tab, mark_at(1, 2))
@@ -74,7 +71,7 @@ test "under hair that curves in below the chin, a smile neither bends nor fills 
 
 test "hair that's nearly closed is taken for the head, until it's set to Extra" {
   set_time_limit(120s)
-  tab = hall_with([to_its_end(hood(2000.0, 900.0, 280.0, 100.0))] + smiley)
+  tab = hall_with([hood(2000.0, 900.0, 280.0, 100.0)] + smiley)
   expect people(tab) == ["head extra eye eye mouth"]
   set_role(tab, 1, "Extra")
   expect people(tab) == ["extra head eye eye mouth"]
@@ -83,13 +80,13 @@ test "hair that's nearly closed is taken for the head, until it's set to Extra" 
 test "hair that curves in may be drawn last, over ears" {
   set_time_limit(120s)
   ears = [arc(1800.0, 900.0, 90.0, 110.0, 0.25, 0.75), arc(2200.0, 900.0, 90.0, 110.0, -0.25, 0.25)]
-  expect people(hall_with(smiley + ears + [to_its_end(hood(2000.0, 900.0, 280.0, 330.0))]))
+  expect people(hall_with(smiley + ears + [hood(2000.0, 900.0, 280.0, 330.0)]))
     == ["head eye eye mouth extra extra extra"]
 }
 
 test "a head that's open at the chin is still the head of two large eyes" {
   set_time_limit(120s)
-  head = to_its_end(hood(2000.0, 900.0, 400.0, 330.0))
+  head = hood(2000.0, 900.0, 400.0, 330.0)
   expect people(hall_with([head] + wide_eyed[..4] + wide_eyed[5..]))
     == ["head eye eye pupil pupil mouth"]
 }

@@ -72,12 +72,14 @@ pub fn lead_to(tab: BrowserTab, x: F64) {
   wait(2s)
 }
 
-// Draws a figure with the pointer. Every third place of a curve is enough, and is quicker.
+// Draws a figure with the pointer. A curve's ends and every third place between are enough, and
+// are quicker.
 pub fn scribble(tab: BrowserTab, picture: Str, figure: Figure) {
   tab.point_at(picture, figure[0].x, figure[0].y)
   tab.pointer_down()
   for i in 1..figure.size {
-    if figure.size < 10 or i % 3 == 0 { tab.point_at(picture, figure[i].x, figure[i].y) }
+    is_needed = figure.size < 10 or i % 3 == 0 or i == figure.size - 1
+    if is_needed { tab.point_at(picture, figure[i].x, figure[i].y) }
   }
 
   tab.pointer_up()
