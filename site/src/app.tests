@@ -2,16 +2,16 @@ import json
 import test_tabs { BrowserTab, css, open_blank_tab, open_tab }
 import ./drawing { Drawing }
 import ./figures { dot }
-import ./helpers { plain_face }
+import ./helpers { smiley }
 import ./link { Gift }
-import ./page_helpers { draw_in_hall, hall_with, open_saved }
+import ./page_helpers { draw_in_hall, greeters, hall_with, open_saved }
 import ./sample
 
 with test_tabs
 
 test "the page opens on a crowd of four, each with a head and a mouth" {
   tab = open_tab("/")
-  expect tab.count(css(".greeter")) == 4
+  expect tab.count(greeters) == 4
   expect tab.count(css(".greeter [data-role=head]")) == 4
   expect tab.count(css(".greeter:has([data-role=mouth])")) == 4
 }
@@ -27,7 +27,7 @@ test "saved text that can't be read gives the first crowd" {
   tab = open_blank_tab()
   tab.store(:local, "drawing", `{"marks":[{"id":1,"face":1,"stroke":[]}],"next_id":2}`)
   tab.visit("/")
-  expect tab.count(css(".greeter")) == 4
+  expect tab.count(greeters) == 4
 }
 
 const alerts = css(".alert[role=alert]")
@@ -35,11 +35,11 @@ const unread_notice = "Your saved drawing couldn't be read. This is the page's o
 
 test "a saved drawing that was cut short says so until the next stroke, and is kept" {
   set_time_limit(120s)
-  tab = hall_with(plain_face(2000.0, 800.0, 240.0))
+  tab = hall_with(smiley(2000.0, 800.0, 240.0))
   cut = (tab.stored(:local, "drawing") else panic("It was saved."))[..500]
   tab.store(:local, "drawing", cut, is_heard: false)
   tab.reload()
-  expect tab.count(css(".greeter")) == 4 and tab.texts(alerts) == [unread_notice]
+  expect tab.count(greeters) == 4 and tab.texts(alerts) == [unread_notice]
 
   draw_in_hall(tab, [dot(3600.0, 500.0)])
   expect tab.count(alerts) == 0 and tab.stored(:local, "drawing.unread") == cut
@@ -93,7 +93,7 @@ test "an edit ends the notice even if it can't be saved" {
   tab.set_storage_full(true)
   expect tab.texts(alerts) == [unread_notice]
   tab.click("Erase this face")
-  expect tab.count(css(".greeter")) == 3 and not tab.is_visible(unread_notice)
+  expect tab.count(greeters) == 3 and not tab.is_visible(unread_notice)
   expect tab.stored(:local, "drawing") == "[1]"
 }
 

@@ -3,7 +3,9 @@ import test_tabs { css, role, wait }
 import ./drawing
 import ./figures { dot, oval }
 import ./helpers { couple, draw, hold, placard }
-import ./page_helpers { chips, held_lines, open_saved, roles_of, scribble, set_role, shown_in_pad }
+import ./page_helpers {
+  chips, held_lines, open_saved, pad, roles_of, scribble, set_role, shown_in_pad,
+}
 import ./sample
 
 with test_tabs
@@ -76,7 +78,7 @@ test "the close-up takes in what someone holds, so that it can be picked" {
   expect with_placard().marks_of(1).all(it => it.stroke.all(point => shown.holds(point.vector())))
 
   tab.click("Pick")
-  scribble(tab, css("#pad"), dot(2240.0, 700.0))
+  scribble(tab, pad, dot(2240.0, 700.0))
   expect tab.attribute("Mark 8: Held, set by you", "aria-pressed") == "true"
   expect tab.count(css("#pad .held .highlight.picked")) == 1
   expect tab.count(css("#pad .paper ~ .face ~ .mark[data-role=held]")) == 5

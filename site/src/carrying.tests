@@ -1,6 +1,6 @@
 import test_tabs { BrowserTab, css, role, wait }
 import ./figures { Figure, lines }
-import ./helpers { circle, couple, hold, marks_from, placard, plain_face }
+import ./helpers { circle, couple, hold, marks_from, placard, smiley }
 import ./holding
 import ./page_helpers { chips, draw_in_hall, held_lines, open_saved, people }
 
@@ -75,7 +75,7 @@ fn motion_of(tab: BrowserTab, face: Int) -> List<F64> {
   numbers[..3]
 }
 
-const balloon = plain_face(3550.0, 550.0, 130.0) + [lines([(3550.0, 680.0), (3300.0, 1300.0)])]
+const balloon = smiley(3550.0, 550.0, 130.0) + [lines([(3550.0, 680.0), (3300.0, 1300.0)])]
 
 test "family raise and wave a placard, and a stranger's balloon stays as it was drawn"
     with test_tabs {

@@ -1,17 +1,15 @@
-import json
 import test_tabs { css, role, wait }
 import ./drawing { Drawing }
 import ./figures { dot }
 import ./geometry { Area }
-import ./helpers { draw, plain_face }
+import ./helpers { draw, smiley }
 import ./link { Gift }
-import ./page_helpers { hall_picture, line, open_hall, roles_of, scribble, scribble_face }
+import ./page_helpers {
+  chosen_tab, greeters, hall_picture, hear, line, open_hall, pad, roles_of, scribble, scribble_face,
+}
 import ./sample
 
 with test_tabs
-
-const pad = css("#pad")
-const chosen_tab = css("[role=tab][aria-selected=true]")
 
 test "a face that's drawn in the close-up takes the free place in the row" {
   tab = open_hall()
@@ -36,7 +34,7 @@ test "the page doodles faces until the row is full" {
   expect tab.count(css(".greeter:has([data-role=eye]):has([data-role=mouth])")) == 8
   expect tab.is_disabled("Add a face")
   tab.click("Undo")
-  expect tab.count(css(".greeter")) == 7 and tab.is_enabled("Add a face")
+  expect tab.count(greeters) == 7 and tab.is_enabled("Add a face")
 }
 
 test "the keyboard can find out that the row is full" {
@@ -68,7 +66,7 @@ test "the traveler can be drawn again" {
   tab.click("Erase this face")
   expect tab.count(css(".traveler .mark")) == 0
   scribble_face(tab, pad, 2000.0, 1000.0)
-  expect tab.count(css(".traveler .mark")) == 4 and tab.count(css(".greeter")) == 4
+  expect tab.count(css(".traveler .mark")) == 4 and tab.count(greeters) == 4
 }
 
 test "an expression can be tried out, and As drawn puts every point back" {
@@ -122,7 +120,7 @@ test "a long scribble in the close-up is kept whole, just as it looked under the
 // A gift whose only person is family, and has this number.
 fn gift_of(face: Int) -> Text {
   var picture = Drawing()
-  draw(edit picture, plain_face(2000.0, 800.0, 240.0))
+  draw(edit picture, smiley(2000.0, 800.0, 240.0))
   picture.apply(:merge(1, face))
   picture.apply(:set_family(face, true))
   "/#{link.write(Gift { name: "", picture }) else panic("It's small.")}"
@@ -152,12 +150,12 @@ test "however the close-up comes to be blank, the next face there lands on nobod
     :erase_it_elsewhere | :erase_it_elsewhere_after_choosing => {
       var elsewhere = sample.first_drawing()
       elsewhere.apply(:erase_face(if way == :erase_it_elsewhere { 2 } else { 1 }))
-      tab.store(:local, "drawing", json.encode(elsewhere))
+      hear(tab, elsewhere)
     }
   }
 
   tab.click("Doodle one for me")
-  heads = List.filled_by(tab.count(css(".greeter")), i => {
+  heads = List.filled_by(tab.count(greeters), i => {
     Area.around(line(tab, "[data-face='{i + 1}'] [data-role=head]"))
   })
 

@@ -1,32 +1,31 @@
 // A loop round a couple, as the page shows it.
-import test_tabs { css }
+import test_tabs
 import ./figures { bow, dot, lines, oval }
-import ./helpers { heart, plain_face }
-import ./page_helpers { chips, draw_in_hall, hall_with, people }
+import ./helpers { heart, smiley, smiley_roles }
+import ./page_helpers { chips, chosen_tab, draw_in_hall, hall_with, people }
 
 with test_tabs
 
-const left = plain_face(1700.0, 900.0, 200.0)
-const right = plain_face(2400.0, 900.0, 200.0)
+const left = smiley(1700.0, 900.0, 200.0)
+const right = smiley(2400.0, 900.0, 200.0)
 const ring = oval(2050.0, 900.0, 1400.0, 800.0)
-const plain = "head eye eye mouth"
 
 test "brows that are drawn on a couple in an oval or a heart are theirs" {
   set_time_limit(120s)
   (places, frame) =
     each(([1700.0, 2400.0], ring), ([1800.0, 2300.0], heart(2050.0, 950.0, 1400.0, 1100.0)))
-  faces = places.flat_map(x => plain_face(x, 900.0, 200.0))
+  faces = places.flat_map(x => smiley(x, 900.0, 200.0))
   brows = places.flat_map(x => [x - 70.0, x + 70.0].map(middle => bow(middle, 800.0, 70.0, 0.0)))
   expect people(hall_with(faces + [frame] + brows))
-    == [plain + " brow brow", plain + " brow brow", "head"]
+    == [smiley_roles + " brow brow", smiley_roles + " brow brow", "head"]
 }
 
 test "a first tap on one of a couple in an oval only chooses them" {
   set_time_limit(120s)
   tab = hall_with(left + right + [ring])
   draw_in_hall(tab, [dot(1830.0, 930.0)])
-  expect tab.texts(css("[role=tab][aria-selected=true]")) == ["Face 1"]
-  expect chips(tab) == "Head Eye Eye Mouth" and people(tab) == [plain, plain, "head"]
+  expect tab.texts(chosen_tab) == ["Face 1"]
+  expect chips(tab) == "Head Eye Eye Mouth" and people(tab) == [smiley_roles, smiley_roles, "head"]
 }
 
 test "an oval round two faces with no outlines leaves them two, and they can still be drawn on" {
@@ -45,5 +44,5 @@ test "an oval round two faces with no outlines leaves them two, and they can sti
 test "an oval round a couple isn't the head of the one who has no outline" {
   set_time_limit(120s)
   tab = hall_with(left + right[1..] + [oval(2050.0, 900.0, 1600.0, 1000.0)])
-  expect people(tab) == [plain, "eye eye mouth", "head"]
+  expect people(tab) == [smiley_roles, "eye eye mouth", "head"]
 }

@@ -6,7 +6,7 @@ import ./drawing { Drawing }
 import ./figures { Figure, arc, bow, dot, lines, oval }
 import ./geometry { Area, Point, Vector }
 import ./hall
-import ./helpers { circle, draw, faces, heart, plain_face }
+import ./helpers { circle, draw, faces, heart, smiley }
 import ./outlines { Outline }
 import ./pen
 import ./sample
@@ -24,7 +24,7 @@ fn add_row(edit picture: Drawing, kinds: [Kind], edit rng: random.Rng) -> Area {
       seed = rng.below(10_000)
       sample.add_doodle(edit picture, i + 1, doodles.random_looks(seed), center, seed)
     } else {
-      face = plain_face(center.x, center.y, between(edit rng, 90.0, 230.0))
+      face = smiley(center.x, center.y, between(edit rng, 90.0, 230.0))
       for figure in face[if kind == :smiley { 0 } else { 1 }..] {
         picture.apply(:draw(i + 1, pen.stroke_through(figure), :black))
       }
@@ -164,7 +164,7 @@ test "a loop takes nothing from a couple whom later strokes have left unfinished
   expect_loop_to_change_nothing([:no_outline, :no_outline], 1218962380)
 }
 
-const pair = plain_face(1700.0, 900.0, 200.0) + plain_face(2400.0, 900.0, 200.0)
+const pair = smiley(1700.0, 900.0, 200.0) + smiley(2400.0, 900.0, 200.0)
 
 test "what's drawn in a frame and clear of the faces is the frame's, as is a second line round it" {
   later = [dot(2050.0, 560.0), oval(2050.0, 900.0, 1500.0, 900.0)]
@@ -172,13 +172,13 @@ test "what's drawn in a frame and clear of the faces is the frame's, as is a sec
 }
 
 test "a baby who's drawn at the shoulder, inside a frame, is a person" {
-  baby = plain_face(2050.0, 1100.0, each(90.0, 120.0))
+  baby = smiley(2050.0, 1100.0, each(90.0, 120.0))
   expect faces(pair + [oval(2050.0, 900.0, 1500.0, 1000.0)] + baby)[8..] == [3, 4, 4, 4, 4]
 }
 
 test "a child who's moved onto a parent's face gets what's drawn on them, and nothing beside" {
   var picture = Drawing()
-  draw(edit picture, plain_face(1500.0, 900.0, 400.0) + plain_face(3000.0, 900.0, 110.0))
+  draw(edit picture, smiley(1500.0, 900.0, 400.0) + smiley(3000.0, 900.0, 110.0))
   picture.apply(:shift(2, Point { x: -1300 }))
   draw(edit picture, [dot(1620.0, 920.0), dot(1540.0, 920.0)])
   expect picture.marks[8..].map(mark => mark.face) == [2, 1]

@@ -1,30 +1,27 @@
-import json
 import test_tabs { css, role, wait }
 import ./drawing { traveler }
 import ./figures { bow, dot, oval }
-import ./helpers { cyclops, draw, plain_face }
+import ./helpers { cyclops, draw, smiley, smiley_roles }
 import ./page_helpers {
-  expect_as_drawn, hall_picture, hall_with, line, open_hall, people, progress, roles_of, scribble,
-  scribble_face,
+  chosen_tab, expect_as_drawn, greeters, hall_picture, hall_with, line, miss, open_hall, pad,
+  people, progress, roles_of, scribble, scribble_face,
 }
 import ./sample
 
 with test_tabs
 
-const greeters = css(".greeter")
-
 test "a face that's scribbled behind the barrier joins the crowd, where it was drawn" {
   tab = open_hall()
   scribble_face(tab, hall_picture, 3640.0, 1080.0)
   expect tab.count(greeters) == 5
-  expect roles_of(tab, 5) == "head eye eye mouth"
+  expect roles_of(tab, 5) == smiley_roles
 
   head = Area.around(line(tab, "[data-face='5'] [data-role=head]"))
   expect head.center().distance_to(Vector { x: 3640.0, y: 1080.0 }) < 10.0
   expect progress(tab) == "0"
 
   tab.reload()
-  expect roles_of(tab, 5) == "head eye eye mouth"
+  expect roles_of(tab, 5) == smiley_roles
 }
 
 test "a stroke shows while it's drawn, in the chosen ink, and the crowd rests meanwhile" {
@@ -54,7 +51,7 @@ test "undo and redo go a stroke at a time, and can bring back a cleared crowd" {
   tab.click("Clear the crowd")
   expect tab.count(greeters) == 0 and tab.is_disabled("Clear the crowd")
   tab.click("Undo")
-  expect tab.count(greeters) == 5 and roles_of(tab, 5) == "head eye eye mouth"
+  expect tab.count(greeters) == 5 and roles_of(tab, 5) == smiley_roles
 }
 
 test "a stroke that's interrupted leaves nothing behind" {
@@ -106,7 +103,7 @@ test "a tab that missed a change doesn't save over it" {
   tab = open_hall()
   var elsewhere = sample.first_drawing()
   elsewhere.apply(:erase_face(1))
-  tab.store(:local, "drawing", json.encode(elsewhere), is_heard: false)
+  miss(tab, elsewhere)
   scribble(tab, hall_picture, oval(3640.0, 1080.0, 440.0, 480.0))
   expect roles_of(tab, 1) == "" and roles_of(tab, 5) == "head"
 }
@@ -114,10 +111,10 @@ test "a tab that missed a change doesn't save over it" {
 test "a tab that missed a new face doesn't draw its own newcomer into that one" {
   tab = open_hall()
   var elsewhere = sample.first_drawing()
-  draw(edit elsewhere, plain_face(2600.0, 500.0, 160.0))
-  tab.store(:local, "drawing", json.encode(elsewhere), is_heard: false)
+  draw(edit elsewhere, smiley(2600.0, 500.0, 160.0))
+  miss(tab, elsewhere)
   scribble(tab, hall_picture, oval(3640.0, 1080.0, 440.0, 480.0))
-  expect roles_of(tab, 5) == "head eye eye mouth" and roles_of(tab, 6) == "head"
+  expect roles_of(tab, 5) == smiley_roles and roles_of(tab, 6) == "head"
 }
 
 test "a tab that missed a change can't undo it" {
@@ -125,7 +122,7 @@ test "a tab that missed a change can't undo it" {
   tab.click("Face 1 is family")
   var elsewhere = sample.first_drawing()
   elsewhere.apply(:correct(elsewhere.marks_of(2)[8].id, :extra))
-  tab.store(:local, "drawing", json.encode(elsewhere), is_heard: false)
+  miss(tab, elsewhere)
   tab.click("Undo")
   expect tab.is_visible("Mark 9: Extra, set by you") and tab.is_disabled("Undo")
 }
@@ -133,18 +130,18 @@ test "a tab that missed a change can't undo it" {
 test "a tab that missed a new face doesn't put one from the close-up into that one" {
   tab = open_hall()
   var elsewhere = sample.first_drawing()
-  draw(edit elsewhere, plain_face(2600.0, 500.0, 160.0))
-  tab.store(:local, "drawing", json.encode(elsewhere), is_heard: false)
+  draw(edit elsewhere, smiley(2600.0, 500.0, 160.0))
+  miss(tab, elsewhere)
   tab.click("Add a face")
   tab.click("Doodle one for me")
-  expect roles_of(tab, 5) == "head eye eye mouth" and tab.count(greeters) == 6
+  expect roles_of(tab, 5) == smiley_roles and tab.count(greeters) == 6
 }
 
 test "drawing goes on when the browser can't save it" {
   tab = open_hall()
   tab.set_storage_full(true)
   scribble_face(tab, hall_picture, 3640.0, 1080.0)
-  expect roles_of(tab, 5) == "head eye eye mouth"
+  expect roles_of(tab, 5) == smiley_roles
 }
 
 test "a long scribble of hair is kept whole, just as it looked under the pen" {
@@ -179,7 +176,7 @@ test "one eye and a mouth are enough for a first tap to only choose a face" {
   tab = hall_with(cyclops(1700.0) + cyclops(2400.0))
   expect people(tab) == ["head eye mouth", "head eye mouth"]
   scribble(tab, hall_picture, dot(1830.0, 930.0))
-  expect tab.texts(css("[role=tab][aria-selected=true]")) == ["Face 1"]
+  expect tab.texts(chosen_tab) == ["Face 1"]
   expect people(tab) == ["head eye mouth", "head eye mouth"]
 }
 
@@ -190,7 +187,7 @@ test "on a phone, a tap that slips by two pixels still only chooses a face" {
   tab.finger_move(hall_picture, 922.0, 1130.0)
   tab.finger_up()
   expect tab.count(css("[data-face='1'] .mark")) == 8
-  expect tab.texts(css("[role=tab][aria-selected=true]")) == ["Face 1"]
+  expect tab.texts(chosen_tab) == ["Face 1"]
 }
 
 test "at any size, a slip of two pixels each way is a dot, and a move of twenty is a line" {
@@ -198,7 +195,7 @@ test "at any size, a slip of two pixels each way is a dot, and a move of twenty 
   tab = open_hall()
   tab.resize(each(340, 700, 1600), 1200)
   tab.click("Add a face")
-  paper = each(hall_picture, css("#pad"))
+  paper = each(hall_picture, pad)
   shown = (tab.attribute(paper, "viewBox") else "").words().list()[2].to_float() else panic("bad")
   pixel = shown / tab.bounding_box(paper).width
   for (y, across, down) in [(1000.0, 2.0, 2.0), (1150.0, 20.0, 0.0)] {

@@ -3,7 +3,7 @@ import json
 import ./drawing { Drawing, Edit, Mark, Way, traveler }
 import ./figures { bow, dot, oval }
 import ./hall
-import ./helpers { Sketch, circle, couple, draw, figures_of, hold, placard, plain_face, wide_eyed }
+import ./helpers { Sketch, circle, couple, draw, figures_of, hold, placard, smiley, wide_eyed }
 import ./link { Gift }
 import ./sample
 
@@ -58,7 +58,7 @@ test "a face that's completed round a given mark doesn't take it, whatever its r
   draw(edit picture, [streak])
   picture.apply(:give(:mark(9), 2, :wear))
   picture.apply(:correct(9, each(none, some(drawing.Role.extra), :brow, :eye, :head)))
-  draw(edit picture, plain_face(1830.0, 900.0, each(120.0, 98.0)))
+  draw(edit picture, smiley(1830.0, 900.0, each(120.0, 98.0)))
   expect owners(picture)[8..] == [2, 3, 3, 3, 3]
 }
 
@@ -66,12 +66,12 @@ test "a child is parted from the very person who was given a mark in its loop, w
   var picture = couple()
   draw(edit picture, [bow(3260.0, 840.0, 30.0, 0.0)])
   picture.apply(:give(:mark(9), 2, :wear))
-  draw(edit picture, plain_face(3260.0, 900.0, 90.0))
+  draw(edit picture, smiley(3260.0, 900.0, 90.0))
   expect owners(picture)[8..] == [2, 3, 3, 3, 3]
 }
 
 test "given marks make no face of a loop, and a given loop keeps the face that's drawn in it" {
-  child = plain_face(3290.0, 900.0, 90.0)
+  child = smiley(3290.0, 900.0, 90.0)
   var picture = couple()
   draw(edit picture, child[..3])
   for id in each([9].list(), [10, 11].list()) {
@@ -118,7 +118,7 @@ test "a gift doesn't end up with someone whom its receiver was part of for a whi
   picture.apply_all([
     :give(:mark(6), 1, :wear), :give(:mark(3), 1, :hold), :give(:mark(2), 3, :hold),
   ])
-  draw(edit picture, plain_face(2008.0, 800.0, 112.0))
+  draw(edit picture, smiley(2008.0, 800.0, 112.0))
   expect picture.marks[1].face == 3
 }
 

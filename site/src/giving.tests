@@ -1,17 +1,15 @@
-import json
 import test_tabs { BrowserTab, css, role }
 import ./drawing { Drawing }
 import ./figures { Figure, lines, oval }
-import ./helpers { couple, draw, hold, placard, plain_face }
+import ./helpers { couple, draw, hold, placard, smiley, smiley_roles }
 import ./page_helpers {
-  chips, draw_in_hall, held_lines, open_link_from, open_saved, people, roles_of, set_role,
+  chips, chosen_tab, draw_in_hall, has_saved, held_lines, miss, open_link_from, open_saved, people,
+  roles_of, set_role,
 }
 import ./sample
 
 with test_tabs
 
-const plain = "head eye eye mouth"
-const chosen_tab = css("[role=tab][aria-selected=true]")
 const family = css(".badge-heart[aria-checked=true]")
 
 fn couple_with(drawn: [Figure]) -> Drawing {
@@ -34,7 +32,7 @@ test "a placard that was taken for a person is given to hold, and one Undo takes
   tab.click(role(:tab, "Face 2"))
   give(tab, "Face 1, to hold")
   for _ in 0..2 {
-    expect people(tab) == [plain, plain] and tab.count(family) == 0
+    expect people(tab) == [smiley_roles, smiley_roles] and tab.count(family) == 0
     expect tab.count(css(".badge-heart")) == 2 and tab.texts(chosen_tab) == ["Face 1"]
     expect chips(tab) == "Head Eye Eye Mouth Held Held Held Held Held"
     expect held_lines(tab, 1) == couple_with(placard).marks[8..].map(it => it.stroke)
@@ -66,7 +64,7 @@ test "a hat is given to wear by the keyboard alone, and is then picked and given
 
   reach(tab, "Give to")
   reach(tab, "Give to Face 1, to wear")
-  expect people(tab) == [plain + " extra", plain] and tab.is_focused("Give to")
+  expect people(tab) == [smiley_roles + " extra", smiley_roles] and tab.is_focused("Give to")
   expect tab.count(css("[data-face='1'] .face > [data-role=extra]")) == 1
 
   reach(tab, "Mark 5: Extra, set by you")
@@ -77,7 +75,7 @@ test "a hat is given to wear by the keyboard alone, and is then picked and given
   tab.click(role(:tab, "Face 2"))
   expect chips(tab) == "Head Eye Eye Mouth Held"
   set_role(tab, 5, "Extra")
-  expect people(tab) == [plain, plain + " extra"]
+  expect people(tab) == [smiley_roles, smiley_roles + " extra"]
 }
 
 const streak = lines([(1800.0, 810.0), (1860.0, 810.0)])
@@ -85,7 +83,7 @@ const streak = lines([(1800.0, 810.0), (1860.0, 810.0)])
 test "a streak that's been given stays through a reload or a link, and a face round it" {
   set_time_limit(120s)
   var tab = open_saved(couple_with([streak]))
-  expect roles_of(tab, 1) == plain + " extra"
+  expect roles_of(tab, 1) == smiley_roles + " extra"
   tab.click(role(:tab, "Face 1"))
   tab.click("Mark 5: Extra")
   give(tab, "Face 2, to wear")
@@ -96,12 +94,12 @@ test "a streak that's been given stays through a reload or a link, and a face ro
   }
 
   tab.reload()
-  draw_in_hall(tab, plain_face(1830.0, 900.0, 120.0))
-  expect people(tab) == [plain, plain + " extra", plain]
+  draw_in_hall(tab, smiley(1830.0, 900.0, 120.0))
+  expect people(tab) == [smiley_roles, smiley_roles + " extra", smiley_roles]
 }
 
 test "a streak that hasn't been given goes to the face that's drawn round it" {
-  picture = couple_with([streak] + plain_face(1830.0, 900.0, 120.0))
+  picture = couple_with([streak] + smiley(1830.0, 900.0, 120.0))
   expect picture.marks[8..].all(mark => mark.face == 3)
 }
 
@@ -139,14 +137,14 @@ test "nothing is given if another tab has changed who gives or who gets" {
     :receiver_erased => elsewhere.apply(:erase_face(2))
     :receiver_replaced => {
       elsewhere.apply(:erase_face(2))
-      draw(edit elsewhere, plain_face(2500.0, 600.0, 150.0))
+      draw(edit elsewhere, smiley(2500.0, 600.0, 150.0))
     }
     :receiver_made_a_banner => for id in 5..=8 { elsewhere.apply(:correct(id, :held)) }
     :giver_added_to => draw(edit elsewhere, [streak])
   }
 
-  tab.store(:local, "drawing", json.encode(elsewhere), is_heard: false)
+  miss(tab, elsewhere)
   give(tab, "Face 2, to wear")
-  expect tab.stored(:local, "drawing") == json.encode(elsewhere)
+  expect has_saved(tab, elsewhere)
   expect tab.is_visible("Another tab has changed this, so nothing was done.")
 }

@@ -1,12 +1,12 @@
 // Which loop is the head, as the page shows it.
 import test_tabs { css }
 import ./figures { arc, bow, dot, lines }
-import ./helpers { circle, hood, plain_face, wide_eyed }
+import ./helpers { circle, hood, smiley, wide_eyed }
 import ./page_helpers { hall_with, lead_to, line, mark_at, open_hall, people, set_role, smile_of }
 
 with test_tabs
 
-const child = plain_face(2000.0, 800.0, 90.0)
+const child = smiley(2000.0, 800.0, 90.0)
 const brim = lines([(1800.0, 710.0), (2200.0, 710.0)])
 
 test "a child with a wide brim smiles, and their head's outline doesn't bend" {
@@ -55,11 +55,11 @@ test "a large eye with glints is still an eye" {
   expect people(tab) == ["head" + " eye pupil pupil pupil".repeat(2) + " mouth"]
 }
 
-const smiley = plain_face(2000.0, 900.0, 200.0)
+const grown_up = smiley(2000.0, 900.0, 200.0)
 
 test "under hair that curves in below the chin, a smile neither bends nor fills the outline" {
   set_time_limit(120s)
-  tab = hall_with([hood(2000.0, 900.0, 280.0, each(330.0, 220.0))] + smiley)
+  tab = hall_with([hood(2000.0, 900.0, 280.0, each(330.0, 220.0))] + grown_up)
   expect people(tab) == ["extra head eye eye mouth"]
 
   outline = line(tab, mark_at(1, 2))
@@ -71,7 +71,7 @@ test "under hair that curves in below the chin, a smile neither bends nor fills 
 
 test "hair that's nearly closed is taken for the head, until it's set to Extra" {
   set_time_limit(120s)
-  tab = hall_with([hood(2000.0, 900.0, 280.0, 100.0)] + smiley)
+  tab = hall_with([hood(2000.0, 900.0, 280.0, 100.0)] + grown_up)
   expect people(tab) == ["head extra eye eye mouth"]
   set_role(tab, 1, "Extra")
   expect people(tab) == ["extra head eye eye mouth"]
@@ -80,7 +80,7 @@ test "hair that's nearly closed is taken for the head, until it's set to Extra" 
 test "hair that curves in may be drawn last, over ears" {
   set_time_limit(120s)
   ears = [arc(1800.0, 900.0, 90.0, 110.0, 0.25, 0.75), arc(2200.0, 900.0, 90.0, 110.0, -0.25, 0.25)]
-  expect people(hall_with(smiley + ears + [hood(2000.0, 900.0, 280.0, 330.0)]))
+  expect people(hall_with(grown_up + ears + [hood(2000.0, 900.0, 280.0, 330.0)]))
     == ["head eye eye mouth extra extra extra"]
 }
 

@@ -23,7 +23,7 @@ pub fn heart(x: F64, y: F64, width: F64, height: F64) -> Figure {
 }
 
 // A circle, two taps and a smile, in that order.
-pub fn plain_face(x: F64, y: F64, radius: F64) -> List<Figure> {
+pub fn smiley(x: F64, y: F64, radius: F64) -> List<Figure> {
   [
     circle(x, y, radius),
     dot(x - 0.35 * radius, y - 0.2 * radius),
@@ -32,9 +32,11 @@ pub fn plain_face(x: F64, y: F64, radius: F64) -> List<Figure> {
   ]
 }
 
+pub const smiley_roles = "head eye eye mouth"
+
 // A circle, one large eye and a smile.
 pub fn cyclops(x: F64) -> List<Figure> {
-  [circle(x, 900.0, 200.0), circle(x, 850.0, 50.0), plain_face(x, 900.0, 200.0)[3]]
+  [circle(x, 900.0, 200.0), circle(x, 850.0, 50.0), smiley(x, 900.0, 200.0)[3]]
 }
 
 // Part of a circle that goes over the top, and whose ends are `gap` apart at the bottom.
@@ -78,7 +80,7 @@ pub fn faces(drawn: [Figure]) -> List<Int> {
 // Two smileys, "the left" and "the right", which are faces 1 and 2.
 pub fn couple() -> Drawing {
   var picture = Drawing()
-  draw(edit picture, plain_face(1500.0, 900.0, 200.0) + plain_face(3000.0, 900.0, 200.0))
+  draw(edit picture, smiley(1500.0, 900.0, 200.0) + smiley(3000.0, 900.0, 200.0))
   picture
 }
 
@@ -104,7 +106,7 @@ pub data Sketch { subject: Subject, across: i8, down: i8, size: u8 }
 pub fn figures_of(sketch: Sketch) -> List<Figure> {
   (x, y) = (2000.0 + 4.0 * F64(sketch.across), 800.0 + 2.0 * F64(sketch.down))
   radius = 70.0 + 1.5 * F64(sketch.size)
-  face = plain_face(x, y, radius)
+  face = smiley(x, y, radius)
   match sketch.subject {
     :face => face
     :ring => face[..1]

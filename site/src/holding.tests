@@ -1,5 +1,5 @@
 import ./figures { Figure, arc, bow, dot, lines, oval }
-import ./helpers { Sketch, circle, couple, draw, figures_of, hold, placard, plain_face }
+import ./helpers { Sketch, circle, couple, draw, figures_of, hold, placard, smiley }
 
 fn loads(picture: Drawing) -> List<Load> { loads_of(picture, hall.crowd_of(picture)) }
 
@@ -71,7 +71,7 @@ test "the crowd comes out the same with and without what anyone holds" (sketches
 test "a held smiley doesn't keep a pair of eyes from being gathered, and goes with them" {
   var picture = Drawing()
   draw(edit picture, [oval(1800.0, 900.0, 240.0, 240.0), oval(2200.0, 900.0, 240.0, 240.0)])
-  hold(edit picture, 2, plain_face(3000.0, 500.0, 130.0))
+  hold(edit picture, 2, smiley(3000.0, 500.0, 130.0))
   draw(edit picture, [oval(2000.0, 1000.0, 900.0, 900.0)])
   expect picture.marks.all(mark => mark.face == 1)
 }
@@ -79,6 +79,6 @@ test "a held smiley doesn't keep a pair of eyes from being gathered, and goes wi
 test "a face that's completed round a Held mark doesn't take it" {
   var picture = couple()
   hold(edit picture, 2, [bow(1830.0, 810.0, 60.0, 0.0)])
-  draw(edit picture, plain_face(1830.0, 900.0, 120.0))
+  draw(edit picture, smiley(1830.0, 900.0, 120.0))
   expect picture.marks[8..].map(mark => mark.face) == [2, 3, 3, 3, 3]
 }

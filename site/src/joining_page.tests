@@ -1,15 +1,15 @@
 // A head that's drawn round unfinished people, as the page shows it.
 import test_tabs { css, role }
-import ./figures { dot, oval }
-import ./helpers { circle, cyclops, plain_face }
-import ./page_helpers { chips, draw_in_hall, hall_with, people, roles_of, set_role }
+import ./figures { oval }
+import ./helpers { circle, cyclops, smiley }
+import ./page_helpers { chips, draw_in_hall, greeters, hall_with, people, roles_of, set_role }
 
 with test_tabs
 
 test "faces with one eye aren't finished, so an oval makes one person of two, until that's undone" {
   set_time_limit(120s)
   tab = hall_with(cyclops(1700.0) + cyclops(2400.0) + [oval(2050.0, 900.0, 1400.0, 800.0)])
-  expect tab.count(css(".greeter")) == 1 and tab.count(css(".chip")) == 7
+  expect tab.count(greeters) == 1 and tab.count(css(".chip")) == 7
   expect tab.is_visible("Mark 7: Head") and tab.count(css(".chip[data-role=head]")) == 1
   tab.click("Undo")
   expect people(tab) == ["head eye mouth", "head eye mouth"]
@@ -29,7 +29,7 @@ test "a head joins those who haven't been moved, and leaves out the one who has"
 
 test "a head doesn't join someone who has a face in a loop that isn't read as their head" {
   set_time_limit(120s)
-  tab = hall_with(plain_face(1700.0, 900.0, 200.0) + [circle(1700.0, 610.0, 100.0)])
+  tab = hall_with(smiley(1700.0, 900.0, 200.0) + [circle(1700.0, 610.0, 100.0)])
   set_role(tab, 5, "Head")
   expect chips(tab) == "Extra Extra Extra Extra Head"
   draw_in_hall(tab, [circle(2400.0, 900.0, 200.0), oval(2050.0, 850.0, 1600.0, 1000.0)])

@@ -1,10 +1,8 @@
-import test_tabs { BrowserTab, css, wait }
+import test_tabs { BrowserTab, css }
 import ./figures { bow, dot }
-import ./page_helpers { lead_to, line, open_hall, roles_of, scribble, smile_of }
+import ./page_helpers { lead_to, line, open_hall, pad, roles_of, scribble, smile_of }
 
 with test_tabs
-
-const pad = css("#pad")
 
 // The close-up opens on face 2, whose ninth mark is its mouth and whose tenth is its hair.
 fn correct_mouth_to_extra(tab: BrowserTab) {

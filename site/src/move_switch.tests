@@ -1,19 +1,16 @@
 // Moving someone, on the page.
-import json
 import test_tabs { BrowserTab, css, role, wait }
 import ./drawing { Drawing, traveler }
 import ./figures { bow, dot, lines }
 import ./geometry { Area, Point }
-import ./helpers { circle, couple, draw, hold, placard, plain_face }
+import ./helpers { circle, couple, draw, hold, placard, smiley, smiley_roles }
 import ./page_helpers {
-  chips, draw_in_hall, hall_picture, hall_with, held_lines, lead_to, line, mark_at, open_link_from,
-  open_saved, people, progress, scribble, set_role, shown_in_pad,
+  chips, chosen_tab, draw_in_hall, hall_picture, hall_with, held_lines, lead_to, line, mark_at,
+  miss, open_link_from, open_saved, pad, people, progress, scribble, set_role, shown_in_pad,
 }
 import ./pen
 
 with test_tabs
-
-const plain = "head eye eye mouth"
 
 // The left is family, and so is in the close-up.
 fn family() -> Drawing {
@@ -86,21 +83,21 @@ test "the close-up follows each move, Undo and Redo, with or without something h
 test "with the switch on, a stroke in the close-up is drawn, where they now are" {
   tab = moving(family())
   for _ in 0..4 { tab.press_in("Move", "right") }
-  scribble(tab, css("#pad"), lines([(1700.0, 890.0), (1700.0, 940.0)]))
+  scribble(tab, pad, lines([(1700.0, 890.0), (1700.0, 940.0)]))
   expect chips(tab) == "Head Eye Eye Mouth Nose" and tab.is_checked("Move")
   expect place(tab, 1) == (1700, 900)
 }
 
-fn miss(tab: BrowserTab, change: drawing.Edit) {
-  var elsewhere = family()
-  elsewhere.apply(change)
-  tab.store(:local, "drawing", json.encode(elsewhere), is_heard: false)
+fn family_after(change: drawing.Edit) -> Drawing {
+  var picture = family()
+  picture.apply(change)
+  picture
 }
 
 test "a tab that missed a change to someone doesn't move them, but can move anyone else" {
   (face, x) = each((1, 1500), (2, 1550))
   tab = moving(family())
-  miss(tab, :shift(face, Point { y: 100 }))
+  miss(tab, family_after(:shift(face, Point { y: 100 })))
   tab.press_in("Move", "right")
   expect place(tab, 1).0 == x and place(tab, face).1 == 1000
   expect tab.is_visible("Another tab has changed this, so nothing was done.") == (face == 1)
@@ -108,9 +105,9 @@ test "a tab that missed a change to someone doesn't move them, but can move anyo
 
 test "a stroke for someone whom another tab has moved goes with them" {
   tab = moving(family())
-  miss(tab, :shift(1, Point { x: 600 }))
-  scribble(tab, css("#pad"), lines([(1500.0, 890.0), (1500.0, 940.0)]))
-  expect people(tab) == ["{plain} nose", plain] and tab.is_checked("Move")
+  miss(tab, family_after(:shift(1, Point { x: 600 })))
+  scribble(tab, pad, lines([(1500.0, 890.0), (1500.0, 940.0)]))
+  expect people(tab) == ["{smiley_roles} nose", smiley_roles] and tab.is_checked("Move")
 }
 
 fn drag(tab: BrowserTab, from: (F64, F64), to: (F64, F64)) {
@@ -140,7 +137,7 @@ test "a drag carries them with their heart, through Undo, Redo, a reload and a l
   drag(tab, (2200.0, 1200.0), (2700.0, 1000.0))
   there = place(tab, 1)
   expect is_about(there, (2000, 700)) and place(tab, 2) == (3000, 900)
-  expect people(tab) == [plain, plain] and tab.count(css(".greeter .mark")) == 8
+  expect people(tab) == [smiley_roles, smiley_roles] and tab.count(css(".greeter .mark")) == 8
   expect tab.is_checked("Face 1 is family")
   expect tab.attribute("Face 1 is family", "transform") == "translate({there.0} 1750)"
 
@@ -211,7 +208,7 @@ test "past a neighbor they have a new number and the same coat, and watch from t
   coat = css("[data-wearer='1'] [rx]")
   color = tab.attribute(coat, "fill")
   drag(tab, (1500.0, 900.0), (3500.0, 900.0))
-  expect tab.texts(css("[role=tab][aria-selected=true]")) == ["Face 2"]
+  expect tab.texts(chosen_tab) == ["Face 2"]
   expect tab.is_checked("Face 2 is family") and not tab.is_checked("Face 1 is family")
   expect tab.attribute(coat, "fill") == color
 
@@ -227,13 +224,13 @@ test "past a neighbor they have a new number and the same coat, and watch from t
 
 test "someone who's put over another stays themselves, and leaves with just their own marks" {
   var picture = family()
-  draw(edit picture, plain_face(2200.0, 1100.0, 110.0))
+  draw(edit picture, smiley(2200.0, 1100.0, 110.0))
   tab = open_saved(picture)
   tab.click(role(:tab, "Face 2"))
   tab.click("Move")
   for (from, to) in [((2200, 1100), (3000, 1050)), ((3000, 1050), (2200, 1100))] {
     drag(tab, (F64(from.0), F64(from.1)), (F64(to.0), F64(to.1)))
-    expect people(tab) == [plain, plain, plain]
+    expect people(tab) == [smiley_roles, smiley_roles, smiley_roles]
     expect is_about(place(tab, 3), to) and place(tab, 2) == (3000, 900)
   }
 }
@@ -252,7 +249,7 @@ test "a smile under two dots that were moved into a circle goes to one of them, 
 test "Undo keeps 200 steps, and none after a reload" {
   set_time_limit(240s)
   var picture = Drawing()
-  draw(edit picture, plain_face(1500.0, 900.0, 200.0))
+  draw(edit picture, smiley(1500.0, 900.0, 200.0))
   tab = open_saved(picture)
   tab.click(role(:tab, "Face 1"))
   tab.click("Move")
@@ -273,8 +270,8 @@ test "they take later strokes from their new place, and their old one is free" {
   tab = moving(family())
   drag(tab, (2200.0, 1200.0), (2700.0, 1000.0))
   tab.click("Move")
-  draw_in_hall(tab, [lines([(2000.0, 690.0), (2000.0, 740.0)])] + plain_face(1500.0, 900.0, 200.0))
-  expect people(tab) == ["{plain} nose", plain, plain]
+  draw_in_hall(tab, [lines([(2000.0, 690.0), (2000.0, 740.0)])] + smiley(1500.0, 900.0, 200.0))
+  expect people(tab) == ["{smiley_roles} nose", smiley_roles, smiley_roles]
   expect not tab.is_checked("Face 1 is family") and tab.is_checked("Face 2 is family")
 }
 
@@ -292,7 +289,7 @@ test "a tap does nothing, and nor does a drag that's dropped or comes back" {
 
   expect place(tab, 1) == (1500, 900)
   tab.pointer_up()
-  expect place(tab, 1) == (1500, 900) and people(tab) == [plain, plain]
+  expect place(tab, 1) == (1500, 900) and people(tab) == [smiley_roles, smiley_roles]
   expect tab.is_disabled("Undo") and tab.is_checked("Move")
 }
 
@@ -319,5 +316,5 @@ test "the traveler can't be moved, and a banner can" {
   drag(tab, (2250.0, 600.0), (2250.0, 800.0))
   box = held_box(tab, 3)
   expect is_about(box.0, (2100, 650)) and is_about(box.1, (2400, 950))
-  expect chips(tab) == "Held" and people(tab) == [plain, plain]
+  expect chips(tab) == "Held" and people(tab) == [smiley_roles, smiley_roles]
 }

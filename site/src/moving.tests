@@ -4,7 +4,7 @@ import ./doodles
 import ./drawing { Drawing, traveler }
 import ./figures { bow, dot, lines }
 import ./geometry { Vector }
-import ./helpers { Sketch, circle, couple, draw, figures_of, hold, placard, plain_face, wide_eyed }
+import ./helpers { Sketch, circle, couple, draw, figures_of, hold, placard, smiley, wide_eyed }
 import ./link { Gift }
 import ./pen
 import ./reading { read_face }
@@ -124,7 +124,7 @@ test "among strokes and gifts, moves change no role, and are saved and sent" (st
 type Kind = smiley | doodle | no_outline | bare_loop
 
 fn add(edit picture: Drawing, kind: Kind, x: F64, seed: Int) {
-  face = plain_face(x, 800.0, F64(110 + seed % 150))
+  face = smiley(x, 800.0, F64(110 + seed % 150))
   match kind {
     :smiley => draw(edit picture, face)
     :no_outline => draw(edit picture, face[1..])
@@ -153,12 +153,12 @@ test "once one person is over another, a stroke on them takes nothing from eithe
 }
 
 test "a child who's begun beside a parent is still parted from them after a move" {
-  child = plain_face(1790.0, 900.0, 90.0)
+  child = smiley(1790.0, 900.0, 90.0)
   var picture = couple()
   draw(edit picture, child[..3])
   expect picture.marks_of(1).size == 7
   picture.apply(:shift(1, Point { x: 300 }))
-  draw(edit picture, plain_face(2090.0, 900.0, 90.0)[3..])
+  draw(edit picture, smiley(2090.0, 900.0, 90.0)[3..])
   expect [1, 2, 3].all(face => roles(picture, face) == "head eye eye mouth")
 }
 

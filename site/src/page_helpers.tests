@@ -5,6 +5,9 @@ import ./figures { Figure, bow, dot, oval }
 import ./geometry { Area, Point }
 
 pub const hall_picture = css("#hall")
+pub const pad = css("#pad")
+pub const chosen_tab = css("[role=tab][aria-selected=true]")
+pub const greeters = css(".greeter")
 
 // Fewer frames make the waits quicker.
 pub fn open_hall(address: Str = "/") -> BrowserTab {
@@ -20,6 +23,20 @@ pub fn open_saved(picture: Drawing) -> BrowserTab {
   tab.visit("/")
   tab.set_frame_rate(10)
   tab
+}
+
+// Saves a drawing as another tab would, and lets this one hear of it.
+pub fn hear(tab: BrowserTab, picture: Drawing) {
+  tab.store(:local, "drawing", json.encode(picture))
+}
+
+// The same, but this tab isn't told, as if it had been asleep.
+pub fn miss(tab: BrowserTab, picture: Drawing) {
+  tab.store(:local, "drawing", json.encode(picture), is_heard: false)
+}
+
+pub fn has_saved(tab: BrowserTab, picture: Drawing) -> Bool {
+  tab.stored(:local, "drawing") == json.encode(picture)
 }
 
 // Copies the tab's link, and opens it in another.
@@ -117,7 +134,7 @@ pub fn roles_of(tab: BrowserTab, face: Int) -> Text {
 
 // Everyone's roles, in the order in which they became people.
 pub fn people(tab: BrowserTab) -> List<Text> {
-  List.filled_by(tab.count(css(".greeter")), i => roles_of(tab, i + 1))
+  List.filled_by(tab.count(greeters), i => roles_of(tab, i + 1))
 }
 
 // A selector for one of a face's marks in the hall, counting from 1.
@@ -142,8 +159,6 @@ pub fn chips(tab: BrowserTab) -> Text { tab.texts(css(".chip")).join(" ") }
 
 // The part of the hall that the close-up shows.
 pub fn shown_in_pad(tab: BrowserTab) -> Area {
-  box = (tab.attribute(css("#pad"), "viewBox") else "").words()
-    .list()
-    .filter_map(it => it.to_float())
+  box = (tab.attribute(pad, "viewBox") else "").words().list().filter_map(it => it.to_float())
   Area { left: box[0], top: box[1], right: box[0] + box[2], bottom: box[1] + box[3] }
 }

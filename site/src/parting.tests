@@ -3,14 +3,13 @@ import ./doodles { Looks, doodle }
 import ./drawing { Drawing, Role, traveler }
 import ./figures { Figure, arc, bow, dot, lines, oval }
 import ./geometry { Vector }
-import ./helpers { circle, draw, faces, place, plain_face }
+import ./helpers { circle, draw, faces, place, smiley, smiley_roles }
 import ./pen
 import ./sample
 
-const parent = plain_face(2000.0, 800.0, 240.0)
-const beside = plain_face(2390.0, 800.0, 90.0)
-const in_front = plain_face(2000.0, 1200.0, 180.0)
-const plain = "head eye eye mouth"
+const parent = smiley(2000.0, 800.0, 240.0)
+const beside = smiley(2390.0, 800.0, 90.0)
+const in_front = smiley(2000.0, 1200.0, 180.0)
 
 fn roles(picture: Drawing, face: Int) -> Text {
   person = hall.crowd_of(picture).first_where(it => it.face == face) else return ""
@@ -23,7 +22,7 @@ fn family_after(first: [Figure], then: [Figure]) -> List<Int> {
   draw(edit picture, first)
   picture.apply(:set_family(1, true))
   draw(edit picture, then)
-  expect [1, 2].all(face => roles(picture, face) == plain)
+  expect [1, 2].all(face => roles(picture, face) == smiley_roles)
   picture.marks.filter(mark => picture.family.has(mark.face)).map(mark => mark.id)
 }
 
@@ -37,10 +36,10 @@ test "the heart stays with whoever was there first" {
 }
 
 test "a small child who was begun first comes to life under a parent's bare circle" {
-  baby = plain_face(2000.0, 1130.0, 80.0)
+  baby = smiley(2000.0, 1130.0, 80.0)
   var picture = Drawing()
   draw(edit picture, baby[..1] + parent[..1] + baby[1..])
-  expect roles(picture, 1) == plain and roles(picture, 2) == "head"
+  expect roles(picture, 1) == smiley_roles and roles(picture, 2) == "head"
 }
 
 test "marks that are drawn in either face later go to that face" {
@@ -55,17 +54,17 @@ test "a loop needs both eyes and a mouth, and an eye with a lash is one eye" {
   one_eyed = in_front[..1] + eye + in_front[3..]
   var alone = Drawing()
   draw(edit alone, one_eyed)
-  expect roles(alone, 1) == plain
+  expect roles(alone, 1) == smiley_roles
   expect faces(parent + one_eyed).all(face => face == 1)
 }
 
 test "it's the outline that a loop's middle must be outside, and not the box round it" {
-  expect faces(parent + plain_face(2200.0, 1000.0, 90.0))[4..] == [2, 2, 2, 2]
-  expect faces(parent + plain_face(2150.0, 950.0, 90.0))[4..] == [1, 1, 1, 1]
+  expect faces(parent + smiley(2200.0, 1000.0, 90.0))[4..] == [2, 2, 2, 2]
+  expect faces(parent + smiley(2150.0, 950.0, 90.0))[4..] == [1, 1, 1, 1]
 }
 
 test "a child who overlaps the parent's mouth doesn't take it" {
-  expect faces(parent + plain_face(2000.0, 1060.0, 180.0)) == [1, 1, 1, 1, 2, 2, 2, 2]
+  expect faces(parent + smiley(2000.0, 1060.0, 180.0)) == [1, 1, 1, 1, 2, 2, 2, 2]
 }
 
 test "either head may be two halves, and the parent's may be only a jaw or missing" {
@@ -86,7 +85,7 @@ test "a loop that's been set to Head becomes a person, and gives the parent thei
   draw(edit picture, parent + beside[..1])
   picture.apply(:correct(5, :head))
   draw(edit picture, beside[1..])
-  expect roles(picture, 1) == plain and roles(picture, 2) == plain
+  expect roles(picture, 1) == smiley_roles and roles(picture, 2) == smiley_roles
   expect picture.marks_of(2)[0].correction == Role.head
 }
 
@@ -117,7 +116,7 @@ test "a dot that's been set to Mouth isn't one of a loop's two eyes" {
 
 test "a face whose middle is inside a head stays, though that head has a bun as large" {
   bun = circle(2000.0, 470.0, 110.0)
-  expect faces(parent + [bun] + plain_face(2150.0, 950.0, 90.0)).all(face => face == 1)
+  expect faces(parent + [bun] + smiley(2150.0, 950.0, 90.0)).all(face => face == 1)
 }
 
 test "a bun, a hat, ears and large eyes stay, even if they're drawn before the face" (seed: u16) {
@@ -127,7 +126,7 @@ test "a bun, a hat, ears and large eyes stay, even if they're drawn before the f
     ].list(),
     [oval(2000.0, 480.0, 600.0, 300.0), dot(1900.0, 450.0), dot(2100.0, 450.0)].list(),
     [1720.0, 2280.0].flat_map(x => [circle(x, 800.0, 55.0), dot(x, 800.0)]),
-    [1890.0, 2110.0].flat_map(x => plain_face(x, 750.0, 100.0)),
+    [1890.0, 2110.0].flat_map(x => smiley(x, 750.0, 100.0)),
   )
 
   var rng = random.new(seed), rest = parent[1..] + trimmings[1..]
@@ -146,8 +145,10 @@ test "a child takes none of the marks of a parent with any looks" (looks: Looks,
   }
 
   (marks, before) = (picture.marks_of(1), roles(picture, 1))
-  draw(edit picture, each(beside, in_front, plain_face(1720.0, 1080.0, 120.0)))
-  expect picture.marks_of(1) == marks and roles(picture, 1) == before and roles(picture, 2) == plain
+  draw(edit picture, each(beside, in_front, smiley(1720.0, 1080.0, 120.0)))
+  expect picture.marks_of(1) == marks
+    and roles(picture, 1) == before
+    and roles(picture, 2) == smiley_roles
 }
 
 test "a loop round two of the first crowd leaves them their faces" {
@@ -196,7 +197,7 @@ test "a loop that goes round one person, off center, leaves them their face" {
 
 test "the traveler's marks are left alone, though they're kept at the same place" {
   var picture = Drawing()
-  drawn = plain_face(2000.0, 1000.0, 240.0)
+  drawn = smiley(2000.0, 1000.0, 240.0)
   for figure in drawn {
     picture.apply(:draw(traveler, pen.stroke_through(figure), :black))
   }
@@ -225,7 +226,7 @@ type Scribbles = List<(i8, i8, u8, u8)> where it.size <= 12
 test "no scribbles lose, repeat or change a stroke" (scribbles: Scribbles) {
   var picture = Drawing(), strokes = List<drawing.Stroke>()
   for (x, y, radius, count) in scribbles {
-    for figure in plain_face(F64(x) * 3.0, F64(y) * 3.0, F64(radius))[..1 + count % 4] {
+    for figure in smiley(F64(x) * 3.0, F64(y) * 3.0, F64(radius))[..1 + count % 4] {
       strokes.push(pen.stroke_through(figure))
       place(edit picture, pen.stroke_through(figure))
     }

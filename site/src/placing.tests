@@ -2,7 +2,7 @@ import math { tau }
 import random
 import ./figures { Figure, arc, bow, dot, lines, oval }
 import ./geometry { Vector }
-import ./helpers { circle, draw, faces, hood, plain_face, wide_eyed }
+import ./helpers { circle, draw, faces, hood, smiley, wide_eyed }
 import ./pen
 
 const head = oval(1000.0, 1000.0, 440.0, 500.0)
@@ -59,11 +59,11 @@ test "a mark in the corner of a square head is that head's, though a neighbor's 
 
 test "marks in a loop between two people stay with the loop" {
   couple = [circle(1000.0, 1000.0, 240.0), circle(1700.0, 1000.0, 240.0)]
-  expect faces(couple + plain_face(1340.0, 1000.0, 90.0)[..3]) == [1, 2, 1, 1, 1]
+  expect faces(couple + smiley(1340.0, 1000.0, 90.0)[..3]) == [1, 2, 1, 1, 1]
 }
 
 test "a loop round two people doesn't claim what's then drawn on them" {
-  couple = plain_face(1000.0, 1000.0, 240.0) + plain_face(1600.0, 1000.0, 240.0)
+  couple = smiley(1000.0, 1000.0, 240.0) + smiley(1600.0, 1000.0, 240.0)
   hair = lines([(1600.0, 750.0), (1620.0, 680.0)])
   expect faces(couple + [oval(1150.0, 1000.0, 1500.0, 900.0), hair])[8..] == [1, 2]
 }
@@ -72,7 +72,7 @@ test "a loop round two people doesn't claim what's then drawn on them" {
 test "a stroke is placed in good time on a face that's covered in small marks of any kind" {
   small = each(dot(0.0, 0.0), bow(0.0, 0.0, 40.0, 5.0), circle(0.0, 0.0, 20.0))
   var picture = Drawing()
-  draw(edit picture, plain_face(2000.0, 800.0, 500.0))
+  draw(edit picture, smiley(2000.0, 800.0, 500.0))
   for i in 0..2500 {
     spot = Vector { x: F64(1700 + i * 37 % 601), y: F64(500 + i * 11 % 599) }
     picture.apply(:draw(1, pen.stroke_through(small.map(place => place + spot)), :black))
@@ -111,7 +111,7 @@ fn expect_one_person_each(seed: u32) {
   var rng = random.new(seed), strokes = List<(Int, Text, Figure)>()
   spots = huddle(edit rng)
   for who, spot in spots {
-    for i, figure in plain_face(spot.center.x, spot.center.y, spot.radius) {
+    for i, figure in smiley(spot.center.x, spot.center.y, spot.radius) {
       strokes.push((who, ["head", "eye", "eye", "mouth"][i], figure))
     }
   }
@@ -136,7 +136,7 @@ test "a face keeps its marks while a neighbor is finished over it" {
 }
 
 test "a baby's smile that ends where a neighbor's outline does is still the baby's" {
-  drawn = plain_face(1828.0, 1043.0, 76.0) + plain_face(1808.0, 1300.0, 223.0)
+  drawn = smiley(1828.0, 1043.0, 76.0) + smiley(1808.0, 1300.0, 223.0)
   expect faces(drawn) == [1, 1, 1, 1, 2, 2, 2, 2]
 }
 
@@ -147,7 +147,7 @@ test "faces that are added to a huddle one by one come to life at once, as stran
   for count, spot in spots {
     before = people_in(picture)
     first = picture.next_id
-    draw(edit picture, plain_face(spot.center.x, spot.center.y, spot.radius))
+    draw(edit picture, smiley(spot.center.x, spot.center.y, spot.radius))
     added = List.filled_by(4, i => (first + i, "{["head", "eye", "eye", "mouth"][i]}"))
     expect people_in(picture).sorted() == (before + [added]).sorted()
     expect picture.marks.filter(it => picture.family.has(it.face)).map(it => it.id) == family
@@ -162,7 +162,7 @@ test "faces that are added to a huddle one by one come to life at once, as stran
 test "hair that curves under the chin stays hair, in whatever order the strokes come" (seed: u32) {
   var rng = random.new(seed), picture = Drawing()
   hair = hood(2000.0, 900.0, 280.0, 190.0 + 300.0 * rng.float())
-  figures = [hair] + plain_face(2000.0, 900.0, 200.0)
+  figures = [hair] + smiley(2000.0, 900.0, 200.0)
   var order = List.filled_by(figures.size, i => i)
   rng.shuffle(edit order)
   draw(edit picture, order.map(i => figures[i]))
@@ -197,7 +197,7 @@ test "a head round several unfinished people makes one, who has their hearts" (s
       // These are whole heads with anything but a mouth.
       [1780.0, 2220.0].flat_map(x => {
         extras = [dot(x, 905.0), bow(x - 60.0, 810.0, 60.0, 0.0), bow(x + 60.0, 810.0, 60.0, 0.0)]
-        (plain_face(x, 900.0, 150.0 + 50.0 * rng.float())[..3] + extras)[..rng.between(1, 6)].list()
+        (smiley(x, 900.0, 150.0 + 50.0 * rng.float())[..3] + extras)[..rng.between(1, 6)].list()
       })
     },
   )

@@ -1,7 +1,7 @@
 import ./doodles { Looks, doodle }
 import ./figures { Figure, arc, bow, dot, lines, oval }
 import ./geometry { Vector }
-import ./helpers { circle, hood, marks_from }
+import ./helpers { circle, hood, marks_from, smiley }
 
 // The faces here are drawn in and round a head that's 400 wide and 480 tall, with its middle at 0.
 const outline = oval(0.0, 0.0, 400.0, 480.0)
@@ -13,15 +13,15 @@ const smile = bow(0.0, 115.0, 170.0, 35.0)
 fn names(face: [ReadMark]) -> Text { face.map(it => it.role.name).join(" ") }
 fn roles(drawn: [Figure]) -> Text { names(read_face(marks_from(drawn))) }
 
-fn plain_face() -> List<Figure> { [outline, dots[0], dots[1], brows[0], brows[1], nose, smile] }
+const full_face: List<Figure> = [outline, dots[0], dots[1], brows[0], brows[1], nose, smile]
 
-test "a plain face is read" {
-  expect roles(plain_face()) == "head eye eye brow brow nose mouth"
+test "a face with brows and a nose is read" {
+  expect roles(full_face) == "head eye eye brow brow nose mouth"
 }
 
 test "the order, the size and the place of a face don't matter" (turn: u8, size: u8, shift: i8) {
   scale = 0.6 + F64(size) / 128.0
-  moved = plain_face().map(figure => figure.map(at => at * scale + Vector { x: F64(shift) * 20.0 }))
+  moved = full_face.map(figure => figure.map(at => at * scale + Vector { x: F64(shift) * 20.0 }))
   expected = ["head", "eye", "eye", "brow", "brow", "nose", "mouth"]
   cut = turn % 7
   expect roles(moved[cut..] + moved[..cut]) == (expected[cut..] + expected[..cut]).join(" ")
@@ -71,7 +71,7 @@ test "hair, ears, cheeks and a hat are extras" {
   ear = arc(205.0, 0.0, 70.0, 100.0, -0.25, 0.25)
   cheeks = [oval(-130.0, 55.0, 50.0, 50.0), oval(130.0, 55.0, 50.0, 50.0)]
   hat = lines([(-150.0, -230.0), (0.0, -520.0), (150.0, -230.0), (-150.0, -230.0)])
-  expect roles([hat, fringe, ear] + cheeks + plain_face())
+  expect roles([hat, fringe, ear] + cheeks + full_face)
     == "extra extra extra extra extra head eye eye brow brow nose mouth"
 }
 
@@ -95,7 +95,7 @@ test "a tiny face is a face, and not an eye" {
 }
 
 test "a cloud of hair round the head isn't the head" {
-  expect roles(plain_face() + [oval(0.0, -60.0, 640.0, 660.0)])
+  expect roles(full_face + [oval(0.0, -60.0, 640.0, 660.0)])
     == "head eye eye brow brow nose mouth extra"
 }
 
@@ -221,7 +221,7 @@ test "however closed the hair is, a loop round both guessed eyes isn't guessed t
 }
 
 // A ring with two dots and a curve in it, which would pass for a face.
-fn glinting_eye(x: F64) -> List<Figure> { helpers.plain_face(x, -40.0, 80.0) }
+fn glinting_eye(x: F64) -> List<Figure> { smiley(x, -40.0, 80.0) }
 
 test "a large eye with glints is an eye, wherever the head's outline has a gap" (
   turn: u8,
@@ -237,7 +237,7 @@ test "a large eye with glints is an eye, wherever the head's outline has a gap" 
     .starts_with("head{eye}{eye}")
 }
 
-const child = helpers.plain_face(0.0, 0.0, 90.0)
+const child = smiley(0.0, 0.0, 90.0)
 const brim = lines([(-200.0, -90.0), (200.0, -90.0)])
 
 const wide_hat =
@@ -279,12 +279,12 @@ test "a head with a face keeps its role from a second face, whatever its outline
     [arc(0.0, 0.0, 400.0, 480.0, -0.12, 0.62)].list(),
     [outline, oval(0.0, -60.0, 640.0, 660.0)].list(),
   )
-  expect roles(helpers.plain_face(500.0, 0.0, 90.0) + dots + [smile] + head)
+  expect roles(smiley(500.0, 0.0, 90.0) + dots + [smile] + head)
     == "extra extra extra extra eye eye mouth head" + " extra".repeat(head.size - 1)
 }
 
 test "of two small faces, the head is the one with more in it, or else the first" {
-  both = child + helpers.plain_face(300.0, 0.0, 90.0)
+  both = child + smiley(300.0, 0.0, 90.0)
   expect roles(both) == "head eye eye mouth extra extra extra extra"
   expect roles(both + [dot(300.0, 5.0)]) == "extra extra extra extra head eye eye mouth nose"
 }
@@ -405,7 +405,7 @@ test "no marks that are set to Eye or Mouth take a role from another, in any fac
 // Work that grows with the cube of the marks would run past the limit on a test.
 test "a face with thousands of freckles is read in good time" {
   freckles = List.filled_by(4000, i => dot(F64(i * 37 % 240 - 120), F64(i * 11 % 199 - 130)))
-  expect read_face(marks_from(plain_face() + freckles))[0].role == :head
+  expect read_face(marks_from(full_face + freckles))[0].role == :head
 }
 
 test "any scribbles at all can be read" (scribbles: List<(i8, i8, List<(i8, i8)>)>) {

@@ -1,12 +1,10 @@
 import json
 import test_tabs { BrowserTab, css, open_tab, role }
 import ./figures { oval }
-import ./page_helpers { hall_picture, open_hall, roles_of, scribble }
+import ./page_helpers { greeters, hall_picture, open_hall, roles_of, scribble }
 import ./sample
 
 with test_tabs
-
-const greeters = css(".greeter")
 
 // A welcome for Jo with three faces, one of which has had its mouth corrected.
 fn sent_link() -> Text {

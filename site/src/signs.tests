@@ -1,7 +1,7 @@
 import test_tabs { BrowserTab, css, role, wait }
 import ./drawing { Drawing }
 import ./figures { oval }
-import ./helpers { draw, plain_face }
+import ./helpers { draw, smiley }
 import ./page_helpers { hall_picture, lead_to, open_hall, open_saved, progress, scribble, smile_of }
 
 with test_tabs
@@ -27,7 +27,7 @@ fn open_crowd(size: Size, rows: [(F64, F64)]) -> BrowserTab {
   var picture = Drawing()
   for i in 0..size {
     (x, y) = rows[i / 10]
-    draw(edit picture, plain_face(x + 320.0 * F64(i % 10), y, 110.0))
+    draw(edit picture, smiley(x + 320.0 * F64(i % 10), y, 110.0))
   }
 
   tab = open_saved(picture)

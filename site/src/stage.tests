@@ -2,8 +2,10 @@ import test_tabs { becomes_true, css, wait }
 import ./drawing { Drawing }
 import ./figures { oval }
 import ./geometry { Area }
-import ./helpers { circle, couple, draw, plain_face }
-import ./page_helpers { hall_picture, lead_to, line, open_hall, open_saved, progress, smile_of }
+import ./helpers { circle, couple, draw, smiley }
+import ./page_helpers {
+  greeters, hall_picture, lead_to, line, open_hall, open_saved, progress, smile_of,
+}
 import ./pen
 import ./sample
 
@@ -112,7 +114,7 @@ test "the arrow keys walk the traveler, who can't leave the hall" {
 
 test "a child's raised arm doesn't hide the parent's smile" {
   var picture = Drawing()
-  draw(edit picture, plain_face(2000.0, 800.0, 240.0) + plain_face(2250.0, 860.0, 90.0))
+  draw(edit picture, smiley(2000.0, 800.0, 240.0) + smiley(2250.0, 860.0, 90.0))
   picture.apply(:set_family(2, true))
   tab = open_saved(picture)
   lead_to(tab, 3600.0)
@@ -126,15 +128,15 @@ test "a child's raised arm doesn't hide the parent's smile" {
 
 test "wherever people stand, no coat, arm or hand is painted over a face in the crowd" {
   var picture = sample.first_drawing()
-  draw(edit picture, plain_face(2000.0, each(500.0, 950.0, 1400.0), 90.0))
+  draw(edit picture, smiley(2000.0, each(500.0, 950.0, 1400.0), 90.0))
   tab = open_saved(picture)
-  expect tab.count(css(".greeter")) == 5 and tab.count(css(".arm")) == 10
+  expect tab.count(greeters) == 5 and tab.count(css(".arm")) == 10
   expect tab.count(css(".greeter ~ :not(.traveler) :is(.collar, .arm, .hand)")) == 0
 }
 
 test "a loop round a couple doesn't hide them behind its paper" {
   var picture = Drawing()
-  draw(edit picture, plain_face(1700.0, 800.0, 240.0) + plain_face(2300.0, 800.0, 240.0))
+  draw(edit picture, smiley(1700.0, 800.0, 240.0) + smiley(2300.0, 800.0, 240.0))
   draw(edit picture, [oval(2000.0, 850.0, 1900.0, 1400.0)])
   tab = open_saved(picture)
   expect tab.count(css("[data-face='3'] polygon.paper")) == 1
@@ -164,7 +166,7 @@ test "no head is wholly behind another" (heads: Heads) {
 fn five_in_the_family() -> Drawing {
   var picture = couple()
   for (x, y, radius) in [(2300.0, 1100.0, 90.0), (1600.0, 1300.0, 110.0), (3720.0, 900.0, 220.0)] {
-    draw(edit picture, plain_face(x, y, radius))
+    draw(edit picture, smiley(x, y, radius))
   }
 
   for face in 1..=5 { picture.apply(:set_family(face, true)) }

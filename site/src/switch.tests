@@ -1,12 +1,12 @@
 // Drawing something to hold, and what that switch shares with "Move".
-import json
 import test_tabs { BrowserTab, css, role, wait }
 import ./drawing { Drawing }
 import ./figures { dot, lines }
-import ./helpers { couple, draw, hold, placard, plain_face }
+import ./helpers { couple, draw, hold, placard, smiley, smiley_roles }
 import ./link { Gift }
 import ./page_helpers {
-  chips, draw_in_hall, held_lines, line, open_link_from, open_saved, people, scribble, shown_in_pad,
+  chips, draw_in_hall, hear, held_lines, line, miss, open_link_from, open_saved, pad, people,
+  scribble, shown_in_pad,
 }
 import ./sample
 
@@ -14,7 +14,6 @@ with test_tabs
 
 const switch = "Draw something to hold"
 const notice = css("#hall .notice text")
-const plain = "head eye eye mouth"
 const holder = "Head Eye Eye Mouth Held Held Held Held Held"
 
 fn heart_places(tab: BrowserTab) -> List<Text?> {
@@ -37,7 +36,9 @@ test "a placard that's drawn with the switch on is held, through a reload, a lin
   hearts = heart_places(tab)
   expect tab.texts(notice) == ["Drawing something for Face 1 to hold"]
   draw_in_hall(tab, placard)
-  expect people(tab) == [plain, plain] and heart_places(tab) == hearts and chips(tab) == holder
+  expect people(tab) == [smiley_roles, smiley_roles]
+    and heart_places(tab) == hearts
+    and chips(tab) == holder
 
   drawn = held_lines(tab, 1)
   for expression in ["Blink", "Glance", "Worry", "Delight"] {
@@ -50,7 +51,9 @@ test "a placard that's drawn with the switch on is held, through a reload, a lin
   tab.reload()
   tab.click(role(:tab, "Face 1"))
   expect not tab.is_checked(switch) and tab.count(notice) == 0
-  expect people(tab) == [plain, plain] and heart_places(tab) == hearts and chips(tab) == holder
+  expect people(tab) == [smiley_roles, smiley_roles]
+    and heart_places(tab) == hearts
+    and chips(tab) == holder
 
   tab.click("Erase this face")
   expect tab.count(css(":is(.greeter, #hall .held) .mark")) == 4
@@ -58,7 +61,7 @@ test "a placard that's drawn with the switch on is held, through a reload, a lin
   expect chips(tab) == holder
 
   gift = open_link_from(tab)
-  expect people(gift) == [plain, plain] and heart_places(gift) == hearts
+  expect people(gift) == [smiley_roles, smiley_roles] and heart_places(gift) == hearts
   expect held_lines(gift, 1) == drawn
 }
 
@@ -67,8 +70,9 @@ test "with the switch on, strokes and taps on another face, and in the close-up,
   tab = switched_on()
   draw_in_hall(tab, [dot(3000.0, 930.0), lines([(2900.0, 780.0), (3100.0, 780.0)])])
   shown = shown_in_pad(tab)
-  scribble(tab, css("#pad"), dot(shown.right - 2.0, 900.0))
-  expect chips(tab) == "Head Eye Eye Mouth Held Held Held" and people(tab) == [plain, plain]
+  scribble(tab, pad, dot(shown.right - 2.0, 900.0))
+  expect chips(tab) == "Head Eye Eye Mouth Held Held Held"
+    and people(tab) == [smiley_roles, smiley_roles]
   expect shown_in_pad(tab) == shown and tab.is_checked(switch)
   tab.click("Undo")
   expect chips(tab) == "Head Eye Eye Mouth Held Held" and tab.is_checked(switch)
@@ -79,8 +83,8 @@ test "a face that's drawn over a placard is a third person, in front of it" {
   tab = switched_on()
   draw_in_hall(tab, placard)
   tab.click(switch)
-  draw_in_hall(tab, plain_face(2100.0, 700.0, 130.0))
-  expect people(tab) == [plain, plain, plain] and held_lines(tab, 1).size == 5
+  draw_in_hall(tab, smiley(2100.0, 700.0, 130.0))
+  expect people(tab) == [smiley_roles, smiley_roles, smiley_roles] and held_lines(tab, 1).size == 5
   expect tab.count(css("[data-holder='1'] ~ [data-face='3']")) == 1
 }
 
@@ -92,8 +96,8 @@ test "a banner can be added to" {
   tab.click("Pick")
   tab.click(switch)
   expect tab.texts(notice) == ["Adding to Banner 1"]
-  scribble(tab, css("#pad"), placard[1])
-  expect held_lines(tab, 3).size == 2 and people(tab) == [plain, plain]
+  scribble(tab, pad, placard[1])
+  expect held_lines(tab, 3).size == 2 and people(tab) == [smiley_roles, smiley_roles]
 }
 
 type WayOut =
@@ -107,7 +111,7 @@ type WayOut =
 fn with_someone_else() -> Drawing {
   var picture = couple()
   picture.apply(:erase_face(1))
-  draw(edit picture, plain_face(1100.0, 600.0, 200.0))
+  draw(edit picture, smiley(1100.0, 600.0, 200.0))
   picture.apply(:merge(3, 1))
   picture
 }
@@ -126,7 +130,7 @@ test "a switch goes off when its person leaves the close-up, and stays off when 
       expect tab.count(notice) == 0
       tab.click("Go to my own")
     }
-    :replace_them_elsewhere => tab.store(:local, "drawing", json.encode(with_someone_else()))
+    :replace_them_elsewhere => hear(tab, with_someone_else())
   }
 
   expect tab.count(notice) == 0
@@ -155,9 +159,9 @@ test "a switch stays on through the Undo of a move" {
 
 test "a stroke for someone whom another tab has replaced is kept, as a banner" {
   tab = switched_on()
-  tab.store(:local, "drawing", json.encode(with_someone_else()), is_heard: false)
+  miss(tab, with_someone_else())
   draw_in_hall(tab, placard[..1])
-  expect people(tab) == [plain, plain] and held_lines(tab, 3).size == 1
+  expect people(tab) == [smiley_roles, smiley_roles] and held_lines(tab, 3).size == 1
   expect not tab.is_checked(switch)
 }
 

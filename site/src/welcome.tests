@@ -2,8 +2,8 @@
 import json
 import test_tabs { BrowserTab, css }
 import ./figures { dot }
-import ./helpers { draw, plain_face }
-import ./page_helpers { open_hall, open_saved, roles_of, scribble }
+import ./helpers { draw, smiley, smiley_roles }
+import ./page_helpers { greeters, has_saved, miss, open_hall, open_saved, pad, roles_of, scribble }
 import ./pen
 
 with test_tabs
@@ -18,10 +18,10 @@ fn with_spot(face: Int, x: F64) -> Drawing {
 test "a tab that missed an Undo and the next stroke doesn't erase that stroke" {
   tab = open_saved(with_spot(2, 1540.0))
   tab.click("Mark 11: Extra")
-  elsewhere = json.encode(with_spot(4, 3120.0))
-  tab.store(:local, "drawing", elsewhere, is_heard: false)
+  elsewhere = with_spot(4, 3120.0)
+  miss(tab, elsewhere)
   tab.click("Erase mark")
-  expect tab.stored(:local, "drawing") == elsewhere
+  expect has_saved(tab, elsewhere)
   expect tab.is_visible("Another tab has changed this, so nothing was done.")
 }
 
@@ -29,10 +29,10 @@ test "a blank that was begun before another tab's new face doesn't become part o
   tab = open_hall()
   tab.click("Add a face")
   var elsewhere = sample.first_drawing()
-  draw(edit elsewhere, plain_face(2600.0, 500.0, 160.0))
-  tab.store(:local, "drawing", json.encode(elsewhere), is_heard: false)
+  draw(edit elsewhere, smiley(2600.0, 500.0, 160.0))
+  miss(tab, elsewhere)
   tab.click("Doodle one for me")
-  expect roles_of(tab, 5) == "head eye eye mouth" and tab.count(css(".greeter")) == 6
+  expect roles_of(tab, 5) == smiley_roles and tab.count(greeters) == 6
 }
 
 type Deed =
@@ -53,14 +53,14 @@ fn perform(tab: BrowserTab, deed: Deed) {
     :clear_crowd => tab.click("Clear the crowd")
     :tick_family => tab.click("Family")
     :tap_heart => tab.click("Face 2 is family")
-    :draw_in_closeup => scribble(tab, css("#pad"), dot(1820.0, 1020.0))
+    :draw_in_closeup => scribble(tab, pad, dot(1820.0, 1020.0))
   }
 }
 
 fn saved_after(deed: Deed, missed: Drawing) -> Drawing {
   tab = open_saved(with_spot(2, 1540.0))
   tab.click("Mark 11: Extra")
-  tab.store(:local, "drawing", json.encode(missed), is_heard: false)
+  miss(tab, missed)
   perform(tab, deed)
   json.try_decode<Drawing>(tab.stored(:local, "drawing") else "") else panic("It was saved.")
 }
@@ -71,7 +71,7 @@ test "nothing that's done in a tab reaches someone whom it has never shown" {
   // The newcomer has face 2's number, and a mark with the spot's id.
   var missed = sample.first_drawing()
   missed.apply(:erase_face(2))
-  for figure in plain_face(2600.0, 500.0, 160.0) {
+  for figure in smiley(2600.0, 500.0, 160.0) {
     missed.apply(:draw(2, pen.stroke_through(figure), :black))
   }
 
