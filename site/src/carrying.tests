@@ -1,33 +1,26 @@
 import test_tabs { BrowserTab, css, role, wait }
-import ./figures { Figure, lines }
-import ./helpers { circle, couple, hold, marks_from, placard, smiley }
-import ./holding
+import ./figures { lines }
+import ./helpers { circle, couple, hold, load_from, marks_from, placard, smiley }
 import ./page_helpers { chips, draw_in_hall, held_lines, open_saved, people }
 
 const left = Area.centered(Vector { x: 1500.0, y: 900.0 }, 400.0, 400.0)
 
-fn grip_for(held: [Figure]) -> Grip? {
-  var picture = couple()
-  hold(edit picture, 1, held)
-  holding.loads_of(picture, hall.crowd_of(picture))[0].grip
-}
-
 test "the nearer hand grips what an arm can reach, and nothing else" {
-  expect grip_for(placard) == Grip { side: 1, place: Vector { x: 1800.0, y: 900.0 } }
-  expect grip_for([lines([(1150.0, 500.0), (1150.0, 1300.0)])])?.side == -1
-  expect grip_for([circle(2300.0, 600.0, 200.0)]) is none
+  expect load_from(placard).grip == Grip { side: 1, place: Vector { x: 1800.0, y: 900.0 } }
+  expect load_from([lines([(1150.0, 500.0), (1150.0, 1300.0)])]).grip?.side == -1
+  expect load_from([circle(2300.0, 600.0, 200.0)]).grip is none
 }
 
 test "a sign on the chest is gripped by its edge, and not behind its lettering" {
   sign = [circle(1500.0, 1350.0, 215.0), lines([(1440.0, 1400.0), (1440.0, 1500.0)])]
-  place = grip_for(sign)?.place else panic("It's in reach.")
+  place = load_from(sign).grip?.place else panic("It's in reach.")
   expect place.distance_to(Vector { x: 1500.0, y: 1350.0 }).is_near(215.0, 2.0)
 }
 
 test "a sign of four strokes is gripped by its edge too" {
   corners = [(1800.0, 1000.0), (2400.0, 1000.0), (2400.0, 1500.0), (1800.0, 1500.0)]
   sides = List.filled_by(4, i => lines([corners[i], corners[(i + 1) % 4]]))
-  expect grip_for(sides + [lines([(1890.0, 1100.0), (1890.0, 1400.0)])])?.place.x == 1800.0
+  expect load_from(sides + [lines([(1890.0, 1100.0), (1890.0, 1400.0)])]).grip?.place.x == 1800.0
 }
 
 test "a load of any size stays in view, in one piece and in hand, however it's waved" (

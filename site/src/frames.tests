@@ -1,33 +1,27 @@
 // That a loop round people makes no difference to them, on generated crowds.
 import math { tau }
 import random
-import ./doodles
 import ./drawing { Drawing }
 import ./figures { Figure, arc, bow, dot, lines, oval }
 import ./geometry { Area, Point, Vector }
 import ./hall
-import ./helpers { circle, draw, faces, heart, smiley }
+import ./helpers { Kind, add_person, circle, draw, faces, heart, people_in, skip_ids, smiley }
 import ./outlines { Outline }
 import ./pen
-import ./sample
-
-type Kind = smiley | doodle | no_outline
 
 fn between(edit rng: random.Rng, low: F64, high: F64) -> F64 { low + (high - low) * rng.float() }
 
+type FaceKind = Kind where it != :bare_loop
+
 // A row of finished faces, which are numbered from 1. Gives the area that their heads cover.
-fn add_row(edit picture: Drawing, kinds: [Kind], edit rng: random.Rng) -> Area {
+fn add_row(edit picture: Drawing, kinds: [FaceKind], edit rng: random.Rng) -> Area {
   var x = 1200.0
-  for i, kind in kinds {
+  for kind in kinds {
     center = Vector { x, y: between(edit rng, 750.0, 950.0) }
     if kind == :doodle {
-      seed = rng.below(10_000)
-      sample.add_doodle(edit picture, i + 1, doodles.random_looks(seed), center, seed)
+      add_person(edit picture, kind, center, seed: rng.below(10_000))
     } else {
-      face = smiley(center.x, center.y, between(edit rng, 90.0, 230.0))
-      for figure in face[if kind == :smiley { 0 } else { 1 }..] {
-        picture.apply(:draw(i + 1, pen.stroke_through(figure), :black))
-      }
+      add_person(edit picture, kind, center, radius: between(edit rng, 90.0, 230.0))
     }
 
     x += between(edit rng, 520.0, 800.0)
@@ -81,15 +75,6 @@ fn is_on_someone(figure: Figure, picture: Drawing) -> Bool {
   hall.crowd_of(picture).any(it => it.puppet.head.overlaps(area))
 }
 
-// Each person's marks, as their ids and roles, leaving out one mark.
-fn people_without(id: Int, picture: Drawing) -> List<List<(Int, Text)>> {
-  hall.crowd_of(picture)
-    .map(it => it.puppet.parts.filter(part => part.id != id))
-    .filter(parts => not parts.is_empty())
-    .map(parts => parts.map(part => (part.id, "{part.role.name}")))
-    .sorted()
-}
-
 // Draws on the people in a drawing whose last mark is a loop, and on those in `bare`, which has had
 // it erased.
 fn expect_the_same(edit framed: Drawing, edit bare: Drawing, edit rng: random.Rng) {
@@ -100,11 +85,11 @@ fn expect_the_same(edit framed: Drawing, edit bare: Drawing, edit rng: random.Rn
     if not is_on_someone(figure, bare) { continue }
     draw(edit framed, [figure])
     draw(edit bare, [figure])
-    expect people_without(id, framed) == people_without(id, bare)
+    expect people_in(framed, without: [id]) == people_in(bare, without: [id])
   }
 }
 
-type Row = List<Kind> where 1 <= it.size <= 3
+type Row = List<FaceKind> where 1 <= it.size <= 3
 
 test "strokes on a face do what they would without another person's loop round it" (
   row: Row,
@@ -119,9 +104,9 @@ test "strokes on a face do what they would without another person's loop round i
   expect_the_same(edit framed, edit bare, edit rng)
 }
 
-type Couple = List<Kind> where 2 <= it.size <= 3
+type Couple = List<FaceKind> where 2 <= it.size <= 3
 
-fn expect_loop_to_change_nothing(row: [Kind], seed: u32) {
+fn expect_loop_to_change_nothing(row: [FaceKind], seed: u32) {
   var rng = random.new(seed), framed = Drawing()
   heads = add_row(edit framed, row, edit rng)
 
@@ -131,14 +116,13 @@ fn expect_loop_to_change_nothing(row: [Kind], seed: u32) {
   framed.apply(:set_family(1 + rng.below(row.size), true))
   frame = loop_round(framed, heads, edit rng)
 
-  // It's drawn and erased, so that later marks have the same ids in both.
   var bare = copy framed
   id = bare.next_id
-  bare.apply_all([:draw(1, pen.stroke_through(frame), :black), :erase(id)])
+  skip_ids(edit bare, 1)
 
   draw(edit framed, [frame])
   expect framed.marks[..bare.marks.size] == bare.marks and framed.family == bare.family
-  expect people_without(id, framed) == people_without(id, bare)
+  expect people_in(framed, without: [id]) == people_in(bare, without: [id])
   expect_the_same(edit framed, edit bare, edit rng)
 
   // By now they may not be read as finished. Taps all over the loop still take nothing from them.
@@ -198,13 +182,11 @@ test "a loop that's an Extra of one of a couple is someone new once it would be 
 test "a loop in two halves takes nothing from a couple, and leaves them their roles" {
   var picture = Drawing()
   draw(edit picture, each(pair, pair[1..4] + pair[5..], pair[..4] + pair[5..]))
-  before = people_without(0, picture)
+  before = people_in(picture)
   turn = each(0.0, 0.25, 0.5, 0.75)
   for from in [turn, turn + 0.5] {
     draw(edit picture, [arc(2050.0, 900.0, 1500.0, 900.0, from, from + 0.5)])
   }
 
-  after =
-    people_without(0, picture).map(marks => marks.filter(((id, _)) => id < picture.next_id - 2))
-  expect after.filter(marks => not marks.is_empty()) == before
+  expect people_in(picture, without: [picture.next_id - 2, picture.next_id - 1]) == before
 }

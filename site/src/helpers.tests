@@ -1,10 +1,16 @@
+// Figures, drawings and ways to read them back, for the tests of any subject.
 import math { tau }
+import ./doodles
 import ./drawing { Drawing, Mark, Stroke }
 import ./figures { Figure, arc, bow, dot, lines, oval, traced }
 import ./geometry { Point, Vector }
 import ./hall
+import ./holding { Load }
+import ./outlines { Outline }
 import ./pen
 import ./placing { place_stroke }
+import ./reading { read_face }
+import ./sample
 
 // The marks of one face, with ids that count from 0.
 pub fn marks_from(drawn: [Figure]) -> List<Mark> {
@@ -77,6 +83,53 @@ pub fn faces(drawn: [Figure]) -> List<Int> {
   picture.marks.map(mark => mark.face)
 }
 
+// Puts the figures straight into one face, as the close-up does.
+pub fn draw_on(edit picture: Drawing, face: Int, drawn: [Figure]) {
+  for figure in drawn {
+    picture.apply(:draw(face, pen.stroke_through(figure), :black))
+  }
+}
+
+// Uses up ids, so that later marks have the same ones as in a drawing with that many more marks.
+pub fn skip_ids(edit picture: Drawing, count: Size) {
+  for _ in 0..count {
+    picture.apply_all([:draw(picture.unused_face(), [Point {}], :black), :erase(picture.next_id)])
+  }
+}
+
+pub type Kind = smiley | doodle | no_outline | bare_loop
+
+// Adds someone new. A doodle is made from the seed, and any other kind from the radius.
+pub fn add_person(
+  edit picture: Drawing,
+  kind: Kind,
+  center: Vector,
+  radius: F64 = 200.0,
+  seed: Int = 0,
+) {
+  (face, drawn) = (picture.unused_face(), smiley(center.x, center.y, radius))
+  match kind {
+    :smiley => draw_on(edit picture, face, drawn)
+    :no_outline => draw_on(edit picture, face, drawn[1..])
+    :bare_loop => draw_on(edit picture, face, drawn[..1])
+    :doodle => sample.add_doodle(edit picture, face, doodles.random_looks(seed), center, seed)
+  }
+}
+
+// The roles of one face's marks, in the order in which they were drawn.
+pub fn roles(picture: Drawing, face: Int) -> Text {
+  read_face(picture.marks_of(face)).map(it => it.role.name).join(" ")
+}
+
+// Each person's marks, as their ids and roles, in the order of their first marks.
+pub fn people_in(picture: Drawing, without: [Int] = []) -> List<List<(Int, Text)>> {
+  hall.crowd_of(picture)
+    .map(it => it.puppet.parts.filter(part => not without.has(part.id)))
+    .filter(parts => not parts.is_empty())
+    .map(parts => parts.map(part => (part.id, "{part.role.name}")))
+    .sorted()
+}
+
 // Two smileys, "the left" and "the right", which are faces 1 and 2.
 pub fn couple() -> Drawing {
   var picture = Drawing()
@@ -98,6 +151,17 @@ pub fn hold(edit picture: Drawing, face: Int, drawn: [Figure]) {
     picture.apply(:draw_held(face, pen.stroke_through(figure), :black))
   }
 }
+
+pub fn loads(picture: Drawing) -> List<Load> { holding.loads_of(picture, hall.crowd_of(picture)) }
+
+// The load that these figures make, if the left of the couple holds them.
+pub fn load_from(held: [Figure]) -> Load {
+  var picture = couple()
+  hold(edit picture, 1, held)
+  loads(picture)[0]
+}
+
+pub fn papers(held: [Figure]) -> List<Outline> { load_from(held).papers }
 
 pub type Subject = face | ring | eyes | smile | streak
 pub data Sketch { subject: Subject, across: i8, down: i8, size: u8 }

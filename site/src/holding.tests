@@ -1,27 +1,22 @@
-import ./figures { Figure, arc, bow, dot, lines, oval }
-import ./helpers { Sketch, circle, couple, draw, figures_of, hold, placard, smiley }
-
-fn loads(picture: Drawing) -> List<Load> { loads_of(picture, hall.crowd_of(picture)) }
-
-fn papers(held: [Figure]) -> Size {
-  var picture = couple()
-  hold(edit picture, 1, held)
-  loads(picture)[0].papers.size
+import ./figures { arc, bow, dot, lines, oval }
+import ./helpers {
+  Sketch, circle, couple, draw, figures_of, hold, loads, papers, placard, skip_ids, smiley,
 }
 
 test "a loop is paper, even one of two strokes, and lines and dots aren't" {
-  expect papers(placard) == 1
-  expect papers([0.0, 0.5].map(from => arc(2200.0, 500.0, 400.0, 300.0, from, from + 0.5))) == 1
-  expect papers([dot(2000.0, 500.0), bow(2200.0, 500.0, 300.0, 40.0)]) == 0
+  expect papers(placard).size == 1
+  expect papers([0.0, 0.5].map(from => arc(2200.0, 500.0, 400.0, 300.0, from, from + 0.5))).size
+    == 1
+  expect papers([dot(2000.0, 500.0), bow(2200.0, 500.0, 300.0, 40.0)]).size == 0
 }
 
 test "a loop that goes round a head isn't paper, but one that's on it or beside it is" {
-  expect papers([circle(each(1500.0, 3000.0), 900.0, 300.0)]) == 0
-  expect papers([circle(1500.0, 900.0, 100.0)]) == 1
+  expect papers([circle(each(1500.0, 3000.0), 900.0, 300.0)]).size == 0
+  expect papers([circle(1500.0, 900.0, 100.0)]).size == 1
 
   // The head is in this one's box, but not in its line.
   corners = [(1300.0, 200.0), (2400.0, 200.0), (2400.0, 1300.0), (1300.0, 200.0)]
-  expect papers([lines(corners)]) == 1
+  expect papers([lines(corners)]).size == 1
 }
 
 test "a large load is behind a small one" {
@@ -41,14 +36,6 @@ test "someone whose marks are all Held is a banner, and has lost their heart for
   expect hall.crowd_of(picture).map(it => (it.face, it.is_family)) == [(1, false), (2, false)]
 }
 
-// Each person's head, heart, and strokes with their roles. Ids and face numbers are left out, as a
-// Held mark uses some up.
-fn looks_of(picture: Drawing) -> List<(Area, Bool, List<(Text, List<geometry.Point>)>)> {
-  hall.crowd_of(picture).map(it => {
-    (it.puppet.head, it.is_family, it.puppet.parts.map(part => ("{part.role.name}", part.home)))
-  })
-}
-
 type Sketches = List<(Sketch, u8?)> where it.size <= 10
 
 test "the crowd comes out the same with and without what anyone holds" (sketches: Sketches) {
@@ -58,13 +45,17 @@ test "the crowd comes out the same with and without what anyone holds" (sketches
     if holder is some(number) {
       face = 1 + Int(number) % 4
       hold(edit full, face, drawn)
+      skip_ids(edit bare, drawn.size)
       if number / 4 % 2 == 1 { full.apply(:give(:mark(full.next_id - 1), face, :hold)) }
     } else {
       draw(edit full, drawn)
       draw(edit bare, drawn)
     }
 
-    expect looks_of(full) == looks_of(bare)
+    // Faces' numbers are left out, as a banner uses one up.
+    crowds =
+      [full, bare].map(picture => hall.crowd_of(picture).map(it => (it.puppet, it.is_family)))
+    expect crowds[0] == crowds[1]
   }
 }
 

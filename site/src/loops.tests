@@ -2,9 +2,7 @@ import random
 import test_tabs { css, role }
 import ./figures { Figure, bow, lines }
 import ./geometry { Vector }
-import ./hall
-import ./helpers { circle, couple, hold, marks_from }
-import ./holding
+import ./helpers { circle, couple, hold, marks_from, papers }
 import ./page_helpers { draw_in_hall, open_saved }
 
 const box: List<Figure> = [
@@ -13,12 +11,6 @@ const box: List<Figure> = [
   lines([(1900.0, 700.0), (2380.0, 700.0)]),
   lines([(1900.0, 420.0), (1900.0, 690.0)]),
 ]
-
-fn papers(held: [Figure]) -> List<Outline> {
-  var picture = couple()
-  hold(edit picture, 1, held)
-  holding.loads_of(picture, hall.crowd_of(picture))[0].papers
-}
 
 fn is_filled(held: [Figure], x: F64, y: F64) -> Bool {
   papers(held).any(paper => paper.holds(Vector { x, y }))

@@ -1,13 +1,14 @@
 import json
 import random
-import ./doodles
 import ./drawing { Drawing, traveler }
 import ./figures { bow, dot, lines }
 import ./geometry { Vector }
-import ./helpers { Sketch, circle, couple, draw, figures_of, hold, placard, smiley, wide_eyed }
+import ./helpers {
+  Kind, Sketch, add_person, circle, couple, draw, figures_of, hold, placard, roles, smiley,
+  wide_eyed,
+}
 import ./link { Gift }
 import ./pen
-import ./reading { read_face }
 import ./sample
 
 fn offset_of(picture: Drawing, x: Int, y: Int) -> (Int, Int) {
@@ -72,10 +73,6 @@ test "the traveler can't be moved, and a banner can" {
     == [false, true, true]
 }
 
-fn roles(picture: Drawing, face: Int) -> Text {
-  read_face(picture.marks_of(face)).map(it => it.role.name).join(" ")
-}
-
 // A search found this face, whose upper dots are on the very line between a pair of eyes and one.
 fn close_call(x: F64, y: F64) -> Drawing {
   var picture = Drawing()
@@ -121,29 +118,23 @@ test "among strokes and gifts, moves change no role, and are saved and sent" (st
   expect json.try_decode<Drawing>(json.encode(picture)) == picture
 }
 
-type Kind = smiley | doodle | no_outline | bare_loop
-
-fn add(edit picture: Drawing, kind: Kind, x: F64, seed: Int) {
-  face = smiley(x, 800.0, F64(110 + seed % 150))
-  match kind {
-    :smiley => draw(edit picture, face)
-    :no_outline => draw(edit picture, face[1..])
-    :bare_loop => draw(edit picture, face[..1])
-    :doodle => {
-      (number, looks) = (picture.unused_face(), doodles.random_looks(seed))
-      sample.add_doodle(edit picture, number, looks, Vector { x, y: 800.0 }, seed)
-    }
-  }
-}
-
 test "once one person is over another, a stroke on them takes nothing from either" {
   set_time_limit(120s)
   kinds = (each(Kind.all), each(Kind.all))
   var rng = random.new(1)
   for _ in 0..60 {
     var picture = Drawing()
-    add(edit picture, kinds.0, 1500.0, rng.below(10_000))
-    add(edit picture, kinds.1, 3000.0, rng.below(10_000))
+    for (kind, x) in [(kinds.0, 1500.0), (kinds.1, 3000.0)] {
+      seed = rng.below(10_000)
+      add_person(
+        edit picture,
+        kind,
+        Vector { x, y: 800.0 },
+        radius: F64(110 + seed % 150),
+        seed: seed,
+      )
+    }
+
     (x, y) = (rng.below(500) - 250, rng.below(500) - 250)
     picture.apply(:shift(1, Point { x: 1500 + x, y }))
     before = copy picture.marks

@@ -1,3 +1,4 @@
+// Ways to work the page and read it back, for the tests of any subject.
 import json
 import test_tabs { BrowserTab, css, open_blank_tab, open_tab, wait }
 import ./drawing { Drawing, Mark }

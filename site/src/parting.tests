@@ -3,18 +3,13 @@ import ./doodles { Looks, doodle }
 import ./drawing { Drawing, Role, traveler }
 import ./figures { Figure, arc, bow, dot, lines, oval }
 import ./geometry { Vector }
-import ./helpers { circle, draw, faces, place, smiley, smiley_roles }
+import ./helpers { circle, draw, draw_on, faces, place, roles, smiley, smiley_roles }
 import ./pen
 import ./sample
 
 const parent = smiley(2000.0, 800.0, 240.0)
 const beside = smiley(2390.0, 800.0, 90.0)
 const in_front = smiley(2000.0, 1200.0, 180.0)
-
-fn roles(picture: Drawing, face: Int) -> Text {
-  person = hall.crowd_of(picture).first_where(it => it.face == face) else return ""
-  person.puppet.parts.map(part => part.role.name).join(" ")
-}
 
 // Draws `first`, makes face 1 family, draws `then`, and gives the ids of the family's marks.
 fn family_after(first: [Figure], then: [Figure]) -> List<Int> {
@@ -198,9 +193,7 @@ test "a loop that goes round one person, off center, leaves them their face" {
 test "the traveler's marks are left alone, though they're kept at the same place" {
   var picture = Drawing()
   drawn = smiley(2000.0, 1000.0, 240.0)
-  for figure in drawn {
-    picture.apply(:draw(traveler, pen.stroke_through(figure), :black))
-  }
+  draw_on(edit picture, traveler, drawn)
 
   draw(edit picture, drawn)
   expect picture.marks.map(mark => mark.face) == [0, 0, 0, 0, 1, 1, 1, 1]
@@ -208,7 +201,7 @@ test "the traveler's marks are left alone, though they're kept at the same place
 
 test "a child who was saved as extras stays so, until their face is completed again" {
   var picture = Drawing()
-  for figure in parent + beside { picture.apply(:draw(1, pen.stroke_through(figure), :black)) }
+  draw_on(edit picture, 1, parent + beside)
   picture.apply(:set_family(1, true))
   picture.apply(:erase(4))
   draw(edit picture, [parent[3], dot(2390.0, 805.0)])

@@ -2,7 +2,7 @@ import math { tau }
 import random
 import ./figures { Figure, arc, bow, dot, lines, oval }
 import ./geometry { Vector }
-import ./helpers { circle, draw, faces, hood, smiley, wide_eyed }
+import ./helpers { circle, draw, faces, hood, people_in, smiley, wide_eyed }
 import ./pen
 
 const head = oval(1000.0, 1000.0, 440.0, 500.0)
@@ -102,11 +102,6 @@ fn huddle(edit rng: random.Rng) -> List<Spot> {
   spots
 }
 
-// Each person's marks, as their ids and roles.
-fn people_in(picture: Drawing) -> List<List<(Int, Text)>> {
-  hall.crowd_of(picture).map(it => it.puppet.parts.map(part => (part.id, "{part.role.name}")))
-}
-
 fn expect_one_person_each(seed: u32) {
   var rng = random.new(seed), strokes = List<(Int, Text, Figure)>()
   spots = huddle(edit rng)
@@ -123,7 +118,7 @@ fn expect_one_person_each(seed: u32) {
     draw(edit picture, [figure])
   }
 
-  expect people_in(picture).sorted() == meant.sorted()
+  expect people_in(picture) == meant.sorted()
 }
 
 test "faces in a huddle are one person each, in whatever order their strokes come" (seed: u32) {
@@ -149,7 +144,7 @@ test "faces that are added to a huddle one by one come to life at once, as stran
     first = picture.next_id
     draw(edit picture, smiley(spot.center.x, spot.center.y, spot.radius))
     added = List.filled_by(4, i => (first + i, "{["head", "eye", "eye", "mouth"][i]}"))
-    expect people_in(picture).sorted() == (before + [added]).sorted()
+    expect people_in(picture) == (before + [added]).sorted()
     expect picture.marks.filter(it => picture.family.has(it.face)).map(it => it.id) == family
 
     if rng.chance(0.5) {

@@ -2,7 +2,7 @@
 import json
 import test_tabs { BrowserTab, css }
 import ./figures { dot }
-import ./helpers { draw, smiley, smiley_roles }
+import ./helpers { draw, draw_on, smiley, smiley_roles }
 import ./page_helpers { greeters, has_saved, miss, open_hall, open_saved, pad, roles_of, scribble }
 import ./pen
 
@@ -71,9 +71,7 @@ test "nothing that's done in a tab reaches someone whom it has never shown" {
   // The newcomer has face 2's number, and a mark with the spot's id.
   var missed = sample.first_drawing()
   missed.apply(:erase_face(2))
-  for figure in smiley(2600.0, 500.0, 160.0) {
-    missed.apply(:draw(2, pen.stroke_through(figure), :black))
-  }
+  draw_on(edit missed, 2, smiley(2600.0, 500.0, 160.0))
 
   missed.apply(:set_family(2, true))
   deed = each(Deed.all)
