@@ -22,7 +22,7 @@ pub fn Anatomy.of(face: [ReadMark], head: Area) -> Anatomy {
   Anatomy { head, eyes: eyes_of(face, head), mouth }
 }
 
-pub fn Anatomy.is_whole(self) -> Bool { @eyes.size >= 2 and @mouth is not none }
+pub fn Anatomy.is_finished(self) -> Bool { @eyes.size >= 2 and @mouth is not none }
 
 // The bend of each point of one of the face's marks.
 pub fn Anatomy.bends_of(self, part: ReadMark) -> List<Bend> {

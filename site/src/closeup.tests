@@ -51,7 +51,7 @@ test "the keyboard can find out that the row is full" {
   expect tab.count(role(:tab)) == 9
 }
 
-test "a tap on a finished face chooses it, and a second tap draws on it" {
+test "a tap on a face chooses it, and a second tap draws on it" {
   tab = open_hall()
   marks = css("[data-face='1'] .mark")
   scribble(tab, hall_picture, dot(900.0, 1130.0))

@@ -16,7 +16,7 @@ const smallest_frame = 700.0
 pub fn is_round_couple(ring: Outline, ids: [Int], crowd: [Person], is_new: Bool = false) -> Bool {
   counts_any = not is_new and ring.area.span() >= smallest_frame
   inside = crowd.count(it => {
-    (counts_any or it.puppet.is_whole)
+    (counts_any or it.puppet.is_finished)
       and holds(ring, it.puppet)
       and not it.puppet.has_as(:head, ids)
   })
@@ -74,7 +74,7 @@ fn is_by(face: Puppet, stroke: Shape, frame: Outline) -> Bool {
 fn goes_round(ring: Outline, face: Puppet) -> Bool {
   if face.outline() is some(head) { return ring.encloses(head) }
   if ring.area.span() >= smallest_frame { return holds(ring, face) }
-  face.is_whole and ring.encloses(face.paper())
+  face.is_finished and ring.encloses(face.paper())
 }
 
 // Each of someone's loops, with the ids of its marks. Their head counts, even if it's open.

@@ -112,7 +112,7 @@ fn expect_loop_to_change_nothing(row: [FaceKind], seed: u32) {
 
   // A small face with no outline is read as having a nose and no mouth, and the rule isn't for
   // those.
-  if hall.crowd_of(framed).count(it => it.puppet.is_whole) < row.size { return }
+  if hall.crowd_of(framed).count(it => it.puppet.is_finished) < row.size { return }
   framed.apply(:set_family(1 + rng.below(row.size), true))
   frame = loop_round(framed, heads, edit rng)
 

@@ -159,7 +159,7 @@ test "a long scribble of hair is kept whole, just as it looked under the pen" {
   expect roles_of(tab, 2) == "head eye pupil eye pupil brow brow nose mouth extra extra"
 }
 
-test "only a tap on a finished face is taken for choosing it, and any other stroke is drawn" {
+test "only a tap on a face with an eye and a mouth chooses it, and any other stroke is drawn" {
   set_time_limit(120s)
   tab = open_hall()
   scribble(tab, hall_picture, bow(900.0, 1130.0, 60.0, 0.0))

@@ -40,10 +40,12 @@ pub fn roles_of(shapes: [Shape]) -> List<Role> {
 // A mark that's set to Eye or Mouth may be a part that was missed, so it adds to the guess.
 pub fn only_adds(correction: Role?) -> Bool { correction is some(:eye | :mouth) }
 
-pub type Progress = bare | two_eyes | whole
+// What some shapes would make if they were read in a given head. A loop "has a face in it" if
+// they'd make two eyes and a mouth. Its owner may not be finished for all that, since another mark
+// may be read as their head.
+pub type Makings = bare | two_eyes | face
 
-// How much of a face these shapes would make in this head. A whole one has two eyes and a mouth.
-pub fn progress_in(head: Area, inside: [Shape]) -> Progress {
+pub fn makings_in(head: Area, inside: [Shape]) -> Makings {
   var has_eyes = false, has_mouth = false
   for shapes in with_and_without_steering(inside) {
     var roles = List.filled(shapes.size, Role.extra)
@@ -53,7 +55,7 @@ pub fn progress_in(head: Area, inside: [Shape]) -> Progress {
     if mouth.any(it => inside[it.at].may_be(:mouth)) { has_mouth = true }
   }
 
-  if not has_eyes { :bare } else if has_mouth { :whole } else { :two_eyes }
+  if not has_eyes { :bare } else if has_mouth { :face } else { :two_eyes }
 }
 
 // The shapes as they are, and as they'd be if none were set to Eye or Mouth, if that's different.
@@ -142,7 +144,7 @@ fn find_heads(shapes: [Shape], everything: Area) -> List<Size> {
 
   // Two such loops over a mouth are the large eyes of a face that has no outline.
   faces = filled.filter(at => not is_hair(shapes[at], rings))
-  if faces.size >= 2 and progress_in(imagined_head(everything), shapes) == :whole { return by_size }
+  if faces.size >= 2 and makings_in(imagined_head(everything), shapes) == :face { return by_size }
   if faces.min_by(at => -count_inside(shapes[at], shapes)) is some(at) { [at] } else { by_size }
 }
 
@@ -175,7 +177,7 @@ fn are_twins(one: Shape, other: Shape) -> Bool {
 // A face that was found isn't lost when one of its marks is set to Eye or Mouth.
 fn holds_face(ring: Shape, shapes: [Shape]) -> Bool {
   inside = shapes.filter(it => ring.outline.encloses(it.outline))
-  with_and_without_steering(inside).any(it => progress_in(ring.area, it) == :whole)
+  with_and_without_steering(inside).any(it => makings_in(ring.area, it) == :face)
 }
 
 fn count_inside(ring: Shape, shapes: [Shape]) -> Size {
@@ -195,7 +197,7 @@ pub fn heads_by_size(shapes: [Shape]) -> List<Size> {
     is_widest = shape.area.span() > 0.55 * everything.width()
     is_loop = is_head_like(shape) and (inside >= 2 or is_widest)
 
-    // With a whole face inside, a small loop or an open jaw will do.
+    // With a face inside, a small loop or an open jaw will do.
     is_rough =
       inside >= 3 and shape.is_curled() and (is_widest or shape.area.span() >= smallest_head)
     if (is_loop or is_rough) and inside > most {

@@ -3,7 +3,7 @@
 import ./drawing { Mark }
 import ./frames
 import ./geometry { Area, Point }
-import ./guess { Progress }
+import ./guess { Makings }
 import ./hall { Person }
 import ./outlines { Outline }
 import ./puppet { Puppet }
@@ -18,7 +18,7 @@ pub data Parting { face: Int, kept: List<Int> = [], leaving: List<Int> = [] }
 data Piece { id: Int, face: Int, shape: Shape, outline: Outline, is_given: Bool, offset: Point }
 
 // Another head by the ring that's being tried.
-data Rival { head: Piece, is_whole: Bool }
+data Rival { head: Piece, has_face: Bool }
 
 // It's none unless the last of the marks completes a face, or has a frame take one over. `marks`
 // are all those behind the barrier, and `crowd` is who stood there before it was drawn. A face is
@@ -97,10 +97,10 @@ pub spec fn is_among(parting: Parting, marks: [Mark]) -> Bool {
     }
 }
 
-// Whether a loop among these marks has a whole face in it, even one that isn't read as the head.
+// Whether a loop among these marks has a face in it, even one that isn't read as the head.
 pub fn has_face_in_loop(marks: [Mark]) -> Bool {
   pieces = pieces_of(marks)
-  pieces.any(it => it.may_be_face() and progress(it, held_by(it, pieces, [])) == :whole)
+  pieces.any(it => it.may_be_face() and makings(it, held_by(it, pieces, [])) == :face)
 }
 
 fn Piece.may_be_face(self) -> Bool { @shape.is_closed and @shape.may_be(:head) }
@@ -131,11 +131,11 @@ fn parting_at(ring: Piece, newest: Piece, pieces: [Piece], crowd: [Person]) -> P
     not it.is_given and (it.id == newest.id or not are_moved_together(it, ring))
   })
 
-  if progress(ring, inside) != :whole { return none }
+  if makings(ring, inside) != :face { return none }
 
-  // A face that was whole already was drawn in the close-up, or saved that way, and stays.
+  // A face that was there already was drawn in the close-up, or saved that way, and stays.
   was_inside = inside.filter(it => it.face == ring.face and it.id != newest.id)
-  if not is_new and progress(ring, was_inside) == :whole { return none }
+  if not is_new and makings(ring, was_inside) == :face { return none }
 
   own = near.filter(it => it.face == ring.face)
   rivals = all_rivals.filter(it => it.head.face == ring.face)
@@ -175,22 +175,23 @@ fn as_rival(head: Piece, ring: Piece, pieces: [Piece]) -> Rival? {
   if head.id == ring.id or head.outline.holds(ring.outline.middle()) { return none }
   if not head.shape.may_be(:head) or not head.shape.is_curled() { return none }
 
-  found = progress(head, held_by(head, pieces, [ring.outline]))
+  found = makings(head, held_by(head, pieces, [ring.outline]))
   is_rival = if ring.outline.holds(head.outline.middle()) {
     // It's a large eye, unless it was someone before the ring went round it.
-    found == :whole and head.id < ring.id
+    found == :face and head.id < ring.id
   } else {
     found != :bare
       or head.shape.correction == :head
       or (head.shape.is_closed and is_as_large(head, ring))
   }
 
-  if is_rival { Rival { head, is_whole: found == :whole } } else { none }
+  if is_rival { Rival { head, has_face: found == :face } } else { none }
 }
 
-// A ring that was drawn earlier but is smaller has only been a bun or an ear of a whole face.
+// A ring that was drawn earlier but is smaller has only been a bun or an ear of a head with a face
+// in it.
 fn Rival.was_there_before(self, ring: Piece) -> Bool {
-  @head.id < ring.id or (@is_whole and not is_as_large(ring, @head))
+  @head.id < ring.id or (@has_face and not is_as_large(ring, @head))
 }
 
 // Whether the person had a face with no outline, to one side, before the ring was drawn.
@@ -199,7 +200,7 @@ fn has_face_without_outline(own: [Piece], ring: Piece) -> Bool {
   features = Area.covering(earlier.map(it => it.shape.area)) else return false
   head = guess.imagined_head(features)
   head.relative(ring.outline.middle()).length() > 1.0
-    and guess.progress_in(head, earlier.map(it => it.shape)) == :whole
+    and guess.makings_in(head, earlier.map(it => it.shape)) == :face
 }
 
 // The pieces in a ring, apart from those that another head has more right to.
@@ -222,8 +223,8 @@ fn keeps(head: Outline, piece: Piece, ring: Piece) -> Bool {
   head.remoteness(piece.outline) < ring.outline.remoteness(piece.outline)
 }
 
-fn progress(ring: Piece, inside: [Piece]) -> Progress {
-  guess.progress_in(ring.shape.area, inside.map(it => it.shape))
+fn makings(ring: Piece, inside: [Piece]) -> Makings {
+  guess.makings_in(ring.shape.area, inside.map(it => it.shape))
 }
 
 // Two heads that are meant to be the same size never quite are.

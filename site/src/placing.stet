@@ -210,7 +210,7 @@ fn gathered_by(head: Shape, crowd: [Person]) -> Set<Int> {
   })
 
   finished = crowd.count(it => {
-    it.puppet.is_whole and (is_fragment(it, head) or frames.holds(head.outline, it.puppet))
+    it.puppet.is_finished and (is_fragment(it, head) or frames.holds(head.outline, it.puppet))
   })
 
   if inside.size >= 2 and finished == 0 { return Set.of(inside.map(it => it.face)) }
@@ -218,7 +218,7 @@ fn gathered_by(head: Shape, crowd: [Person]) -> Set<Int> {
   // If it's in two halves, the first may have made someone look unfinished.
   if head.mark_ids.size == 2 { return Set() }
   fragments =
-    inside.filter(it => is_fragment(it, head) and (finished < 2 or not it.puppet.is_whole))
+    inside.filter(it => is_fragment(it, head) and (finished < 2 or not it.puppet.is_finished))
   Set.of(fragments.map(it => it.face))
 }
 

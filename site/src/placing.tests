@@ -203,7 +203,7 @@ test "a head round several unfinished people makes one, who has their hearts" (s
   if is_in_halves { draw(edit picture, halves[..1]) }
 
   crowd = hall.crowd_of(picture)
-  if crowd.any(it => it.puppet.is_whole) { return }
+  if crowd.any(it => it.puppet.is_finished) { return }
   picture.apply(:set_family(crowd[rng.below(crowd.size)].face, true))
   draw(edit picture, [if is_in_halves { halves[1] } else { oval(2000.0, 900.0, width, width) }])
   expect hall.crowd_of(picture).map(it => it.is_family) == [true]

@@ -17,8 +17,8 @@ pub data Part {
   bends: List<Bend>,
 } where bends.size == home.size
 
-// `is_whole` is whether it has two eyes and a mouth.
-pub data Puppet { head: Area, parts: List<Part>, is_whole: Bool }
+// A face is finished if it's read as having two eyes and a mouth, with or without an outline.
+pub data Puppet { head: Area, parts: List<Part>, is_finished: Bool }
 
 // It's none if there are no marks.
 pub fn Puppet.of(marks: [Mark]) -> Puppet? {
@@ -33,11 +33,11 @@ pub fn Puppet.of(marks: [Mark]) -> Puppet? {
   face = read_face(marks)
   head = try head_of(face)
   anatomy = Anatomy.of(face, head)
-  Puppet { head, parts: face.map(it => Part.of(it, anatomy)), is_whole: anatomy.is_whole() }
+  Puppet { head, parts: face.map(it => Part.of(it, anatomy)), is_finished: anatomy.is_finished() }
 }
 
 pub fn Puppet.has(self, role: Role) -> Bool { @parts.any(part => part.role == role) }
-pub fn Puppet.is_finished(self) -> Bool { @has(:eye) and @has(:mouth) }
+pub fn Puppet.has_eye_and_mouth(self) -> Bool { @has(:eye) and @has(:mouth) }
 
 // Whether any of the marks with these ids has this role.
 pub fn Puppet.has_as(self, role: Role, ids: [Int]) -> Bool {

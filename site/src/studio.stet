@@ -157,9 +157,9 @@ pub fn draw_in_hall(stroke: Stroke) {
   welcome.catch_up()
   placing = place_stroke(welcome.picture, welcome.crowd, stroke, @ink)
 
-  // People tap a finished face to look at it, and wouldn't want to have given it a spot.
-  is_finished = welcome.crowd.any(it => it.face == placing.face and it.puppet.is_finished())
-  is_only_choosing = pen.is_dot(stroke) and is_finished and placing.face != @chosen
+  // People tap a face to look at it, even one with a single eye, and wouldn't want to leave a spot.
+  is_on_face = welcome.crowd.any(it => it.face == placing.face and it.puppet.has_eye_and_mouth())
+  is_only_choosing = pen.is_dot(stroke) and is_on_face and placing.face != @chosen
   if not is_only_choosing { welcome.change(placing.edits) }
   choose(placing.face)
 }
