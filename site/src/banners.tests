@@ -75,7 +75,9 @@ test "the close-up takes in what someone holds, so that it can be picked" {
   tab = open_saved(with_placard())
   tab.click(role(:tab, "Face 1"))
   shown = shown_in_pad(tab)
-  expect with_placard().marks_of(1).all(it => it.stroke.all(point => shown.holds(point.vector())))
+  expect with_placard()
+    .marks_of(1)
+    .all(it => it.stroke.all(point => shown.contains(point.vector())))
 
   tab.click("Pick")
   scribble(tab, pad, dot(2240.0, 700.0))

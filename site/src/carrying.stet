@@ -39,7 +39,7 @@ pub fn grip_on(marks: [Mark], papers: [Outline], head: Area) -> Grip? {
       side = if place.x < body.neck.x { -1 } else { 1 }
       stretch = body.stretch_to(side, place)
       if stretch > 1.35 { continue }
-      is_hidden = is_lettering or head.holds(place) or place.y > hall.rail
+      is_hidden = is_lettering or head.contains(place) or place.y > hall.rail
       grips.push(
         (is_hidden, (100.0 * (stretch - 0.8).abs()).to_int_clamped(), Grip { side, place })
       )

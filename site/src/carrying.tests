@@ -32,7 +32,7 @@ test "a load of any size stays in view, in one piece and in hand, however it's w
   (area, grip) = (Area.around(marks[0].stroke), grip_on(marks, [], left))
   carry = carry_of(area, grip, left, pose)
   seen = Area { left: 0.0, top: 0.0, right: 4000.0, bottom: 1580.0 }.joined(area).grown(0.01)
-  expect area.corners().all(corner => seen.holds(carry.moved(corner)))
+  expect area.corners().all(corner => seen.contains(carry.moved(corner)))
 
   for one in area.corners() {
     for other in area.corners() {

@@ -17,19 +17,11 @@ pub fn is_round_couple(ring: Outline, ids: [Int], crowd: [Person], is_new: Bool 
   counts_any = not is_new and ring.area.span() >= smallest_frame
   inside = crowd.count(it => {
     (counts_any or it.puppet.is_finished)
-      and holds(ring, it.puppet)
+      and it.puppet.stands_in(ring)
       and not it.puppet.has_as(:head, ids)
   })
 
   inside >= 2
-}
-
-// Hair may draw the middle of a head that has no outline well away from its features.
-pub fn holds(ring: Outline, face: Puppet) -> Bool {
-  if ring.holds(face.head.center()) { return true }
-  if face.has(:head) { return false }
-  features = face.parts.filter(part => part.role != :extra)
-  2 * features.count(part => ring.holds(Area.around(part.home).center())) > features.size
 }
 
 // The ids of the marks that a stroke is placed without. They're the frames round whoever it's drawn
@@ -47,9 +39,9 @@ pub fn overlooked_by(stroke: Shape, picture: Drawing, crowd: [Person]) -> Set<In
       is_frame = near.any(it => if it.face == owner.face or not ring.area.overlaps(it.puppet.head) {
         false
       } else if is_couple {
-        holds(ring, it.puppet) and is_by(it.puppet, stroke, ring)
+        it.puppet.stands_in(ring) and is_by(it.puppet, stroke, ring)
       } else if not owner.puppet.has(:eye) {
-        goes_round(ring, it.puppet) and is_by(it.puppet, stroke, ring)
+        is_round_but_not_head_of(ring, it.puppet) and is_by(it.puppet, stroke, ring)
       } else {
         // It may be a face that's behind theirs, which keeps what's drawn on the rest of it.
         ring.encloses(it.puppet.paper()) and is_on(it.puppet, stroke)
@@ -71,9 +63,10 @@ fn is_by(face: Puppet, stroke: Shape, frame: Outline) -> Bool {
   is_on(face, stroke) or not is_large(stroke, frame.area)
 }
 
-fn goes_round(ring: Outline, face: Puppet) -> Bool {
+// A small loop round an unfinished face with no outline may be its head, in the making.
+fn is_round_but_not_head_of(ring: Outline, face: Puppet) -> Bool {
   if face.outline() is some(head) { return ring.encloses(head) }
-  if ring.area.span() >= smallest_frame { return holds(ring, face) }
+  if ring.area.span() >= smallest_frame { return face.stands_in(ring) }
   face.is_finished and ring.encloses(face.paper())
 }
 

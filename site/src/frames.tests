@@ -47,7 +47,7 @@ fn loop_round(picture: Drawing, heads: Area, edit rng: random.Rng) -> Figure {
     ring = Outline.of([pen.stroke_through(figure)])
     is_round_all = hall.crowd_of(picture).all(it => {
       head = it.puppet.head
-      ring.holds(head.center()) and head.corners().count(corner => ring.holds(corner)) >= 3
+      ring.contains(head.center()) and head.corners().count(corner => ring.contains(corner)) >= 3
     })
 
     if is_round_all { return figure }

@@ -36,7 +36,7 @@ pub fn Area.centered(center: Vector, width: F64, height: F64) -> Area {
   }
 }
 
-// The smallest area that holds all the points.
+// The smallest area that contains all the points.
 pub fn Area.around(points: [Point]) -> Area {
   require not points.is_empty()
 
@@ -45,7 +45,7 @@ pub fn Area.around(points: [Point]) -> Area {
   area
 }
 
-// The smallest area that holds all the others, or none if there aren't any.
+// The smallest area that contains all the others, or none if there aren't any.
 pub fn Area.covering(areas: [Area]) -> Area? {
   claim (result is none) == areas.is_empty()
 
@@ -63,11 +63,15 @@ pub fn Area.corners(self) -> List<Vector> {
   [@top, @bottom].flat_map(y => [@left, @right].map(x => Vector { x, y }))
 }
 
-pub fn Area.holds(self, place: Vector) -> Bool {
+pub fn Area.contains(self, place: Vector) -> Bool {
   @left <= place.x <= @right and @top <= place.y <= @bottom
 }
 
 pub fn Area.covers(self, other: Area) -> Bool { @joined(other) == self }
+
+pub fn Area.is_larger_than(self, other: Area) -> Bool {
+  @width() * @height() > other.width() * other.height()
+}
 
 pub fn Area.overlaps(self, other: Area) -> Bool {
   @left <= other.right and other.left <= @right and @top <= other.bottom and other.top <= @bottom

@@ -52,12 +52,12 @@ pub fn press_in_hall(event: PointerEvent) {
 
   place = place_of(event, hall.whole)
   x = place.rounded().x
-  if hall.traveler_area(motion.place).holds(place) {
+  if hall.traveler_area(motion.place).contains(place) {
     begin(event, :leading(x - motion.place))
     motion.lead_to(motion.place)
-  } else if hall.behind_barrier.holds(place) and studio.is_moving {
+  } else if hall.behind_barrier.contains(place) and studio.is_moving {
     begin(event, :moving(place))
-  } else if hall.behind_barrier.holds(place) and not welcome.is_gift {
+  } else if hall.behind_barrier.contains(place) and not welcome.is_gift {
     begin(event, :drawing(:hall, Trail(place, pixel: pixel_in(event, hall.whole))))
   } else if place.y > hall.rail {
     begin(event, :leading(0))

@@ -133,14 +133,14 @@ fn find_heads(shapes: [Shape], everything: Area) -> List<Size> {
   if shapes.any(it => it.correction == :head) { return by_size }
 
   others = List.filled_by(shapes.size, at => at).filter(at => not by_size.has(at))
-  loops = others.filter(at => may_hold_face(shapes[at], shapes))
+  loops = others.filter(at => may_have_face_in_it(shapes[at], shapes))
   if loops.is_empty() { return by_size }
 
   // Hair has a face in it too, if it's round such a loop.
-  filled = loops.filter(at => holds_face(shapes[at], shapes))
+  filled = loops.filter(at => has_face_in_it(shapes[at], shapes))
   rings = filled.map(at => shapes[at])
   outlines = by_size.filter(at => not shapes[at].is_arch() and not is_hair(shapes[at], rings))
-  if outlines.any(at => holds_face(shapes[at], shapes)) { return by_size }
+  if outlines.any(at => has_face_in_it(shapes[at], shapes)) { return by_size }
 
   // Two such loops over a mouth are the large eyes of a face that has no outline.
   faces = filled.filter(at => not is_hair(shapes[at], rings))
@@ -153,16 +153,16 @@ fn is_hair(line: Shape, faces: [Shape]) -> Bool {
 }
 
 // Whether it's a loop with at least three other shapes in its box, and no outline round it.
-fn may_hold_face(ring: Shape, shapes: [Shape]) -> Bool {
+fn may_have_face_in_it(ring: Shape, shapes: [Shape]) -> Bool {
   ring.is_closed
     and not ring.is_arch()
     and ring.correction is none
-    and not shapes.any(other => goes_round(other, ring, shapes))
-    and shapes.count(other => ring.area.holds(other.area.center())) > 3
+    and not shapes.any(other => could_be_head_round(other, ring, shapes))
+    and shapes.count(other => ring.area.contains(other.area.center())) > 3
 }
 
 // A line that's open under a loop is its hair, unless the loop is one of a pair, as eyes are.
-fn goes_round(head: Shape, ring: Shape, shapes: [Shape]) -> Bool {
+fn could_be_head_round(head: Shape, ring: Shape, shapes: [Shape]) -> Bool {
   if not head.outline.encloses(ring.outline) or not head.may_be(:head) { return false }
   not head.may_be_hair()
     or shapes.any(it => are_twins(ring, it) and head.outline.encloses(it.outline))
@@ -175,13 +175,13 @@ fn are_twins(one: Shape, other: Shape) -> Bool {
 }
 
 // A face that was found isn't lost when one of its marks is set to Eye or Mouth.
-fn holds_face(ring: Shape, shapes: [Shape]) -> Bool {
+fn has_face_in_it(ring: Shape, shapes: [Shape]) -> Bool {
   inside = shapes.filter(it => ring.outline.encloses(it.outline))
   with_and_without_steering(inside).any(it => makings_in(ring.area, it) == :face)
 }
 
 fn count_inside(ring: Shape, shapes: [Shape]) -> Size {
-  shapes.count(other => ring.surrounds(other) and other.area.span() < smallest_head)
+  shapes.count(other => ring.box_encloses(other) and other.area.span() < smallest_head)
 }
 
 // The shapes that are set to Head. Without any, it's the large outline with the most inside it, or
@@ -240,7 +240,7 @@ fn could_be_eye(feature: Feature, free: [Feature]) -> Bool {
     and feature.is_inside()
     and -0.7 < feature.place.y < 0.4
     and feature.size() < 0.5
-    and not free.any(other => is_socket(other) and other.shape.surrounds(feature.shape))
+    and not free.any(other => is_socket(other) and other.shape.box_encloses(feature.shape))
 }
 
 fn is_socket(feature: Feature) -> Bool {
@@ -276,7 +276,7 @@ fn flaws_as_pair(one: Feature, other: Feature) -> F64? {
 
 fn is_pupil(feature: Feature, eyes: [Feature]) -> Bool {
   feature.shape.may_be(:pupil)
-    and eyes.any(eye => eye.shape.is_closed and eye.shape.surrounds(feature.shape))
+    and eyes.any(eye => eye.shape.is_closed and eye.shape.box_encloses(feature.shape))
 }
 
 // Lashes, lids and second tries at the same line all touch the eye. So may the top of a nose, but
@@ -286,7 +286,7 @@ fn is_part_of_eye(feature: Feature, eyes: [Feature]) -> Bool {
   feature.shape.may_be(:eye) and eyes.any(eye => {
     area = eye.shape.area
     is_lash = feature.size() < 0.6 * eye.size() and area.overlaps(feature.shape.area)
-    is_second_try = feature.size() < 1.3 * eye.size() and area.holds(middle)
+    is_second_try = feature.size() < 1.3 * eye.size() and area.contains(middle)
     is_by_nose = middle.y > area.center().y and feature.place.x.abs() < eye.place.x.abs()
     (is_lash and not is_by_nose) or is_second_try
   })
@@ -311,7 +311,7 @@ fn find_brow(free: [Feature], eye: Feature) -> Feature? {
 fn is_round_both(feature: Feature, eyes: [Feature]) -> Bool {
   feature.shape.is_closed
     and feature.shape.correction is none
-    and eyes.count(eye => feature.shape.outline.holds(eye.shape.area.center())) >= 2
+    and eyes.count(eye => feature.shape.outline.contains(eye.shape.area.center())) >= 2
 }
 
 // The widest and lowest shape under the eyes, with any teeth, tongue or dimples that touch it.
@@ -330,7 +330,7 @@ fn find_mouth(free: [Feature], eyes: [Feature]) -> List<Feature> {
   likeliest = if named.is_empty() { candidates } else { named }
   lips = likeliest.max_by(it => 1.5 * it.width + it.place.y - it.place.x.abs()) else return []
   reach = lips.shape.area.grown(0.06 * lips.shape.area.width())
-  named + candidates.filter(it => reach.holds(it.shape.area.center()))
+  named + candidates.filter(it => reach.contains(it.shape.area.center()))
 }
 
 fn is_nose(feature: Feature, eyes: [Feature], mouth: [Feature]) -> Bool {

@@ -130,12 +130,12 @@ pub fn Person.x(self) -> Int { @puppet.head.center().rounded().x }
 pub fn back_to_front(crowd: [Person]) -> List<Person> {
   crowd.sorted_by(person => {
     head = person.puppet.head
-    (-crowd.count(other => goes_round(head, other.puppet.head)), head.center().rounded().y)
+    (-crowd.count(other => would_hide(head, other.puppet.head)), head.center().rounded().y)
   })
 }
 
-pub fn goes_round(head: Area, other: Area) -> Bool {
-  head.holds(other.center()) and head.width() * head.height() > other.width() * other.height()
+fn would_hide(head: Area, other: Area) -> Bool {
+  head.contains(other.center()) and head.is_larger_than(other)
 }
 
 pub fn free_spot(crowd: [Person]) -> Vector? { first_gap(front_row + back_row, crowd) }

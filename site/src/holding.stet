@@ -82,7 +82,7 @@ fn papers_among(marks: [Mark], crowd: [Person]) -> List<Outline> {
     if not rings.has(it.mark_ids) { rings[it.mark_ids] = it.outline }
   }
 
-  rings.values().filter(ring => not crowd.any(it => goes_round(ring, it.puppet.head)))
+  rings.values().filter(ring => not crowd.any(it => is_round_head(ring, it.puppet.head)))
 }
 
 // A pennant or a crescent doesn't go round its own middle, but its ends meet.
@@ -90,6 +90,6 @@ fn is_loop(shape: Shape) -> Bool {
   shape.is_closed or shape.outline.gap().span() < 0.2 * shape.area.span()
 }
 
-fn goes_round(ring: Outline, head: Area) -> Bool {
-  hall.goes_round(ring.area, head) and ring.holds(head.center())
+fn is_round_head(ring: Outline, head: Area) -> Bool {
+  ring.area.is_larger_than(head) and ring.contains(head.center())
 }

@@ -13,7 +13,7 @@ const box: List<Figure> = [
 ]
 
 fn is_filled(held: [Figure], x: F64, y: F64) -> Bool {
-  papers(held).any(paper => paper.holds(Vector { x, y }))
+  papers(held).any(paper => paper.contains(Vector { x, y }))
 }
 
 // One stroke from each corner to the next.
@@ -111,9 +111,9 @@ test "among strokes between six pegs, what's in a loop is filled but for slivers
   (found, wanted) = (loops_among(marks), all_loops([], marks.map(mark => mark.stroke)))
   for _ in 0..40 {
     place = Vector { x: 640.0 * rng.float(), y: 340.0 * rng.float() }
-    is_found = found.any(it => it.outline.holds(place))
+    is_found = found.any(it => it.outline.contains(place))
     is_sliver = marks.any(mark => mark.stroke.any(it => it.vector().distance_to(place) < 25.0))
-    if is_found or not is_sliver { expect is_found == wanted.any(it => it.holds(place)) }
+    if is_found or not is_sliver { expect is_found == wanted.any(it => it.contains(place)) }
   }
 }
 
@@ -134,5 +134,5 @@ test "a box with a thousand tangled strokes in it is filled in good time" {
   set_time_limit(120s)
   tangle = each(Tangle.all)
   found = papers(List.filled_by(996, i => strand(tangle, i)) + box)
-  expect found.size <= 3000 and found.any(paper => paper.holds(Vector { x: 1925.0, y: 680.0 }))
+  expect found.size <= 3000 and found.any(paper => paper.contains(Vector { x: 1925.0, y: 680.0 }))
 }

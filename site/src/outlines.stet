@@ -26,8 +26,8 @@ pub fn Outline.shifted(self, offset: Point) -> Outline {
 }
 
 // Crossings are counted with their direction, since a pen may go round more than once.
-pub fn Outline.holds(self, place: Vector) -> Bool {
-  if not @area.holds(place) { return false }
+pub fn Outline.contains(self, place: Vector) -> Bool {
+  if not @area.contains(place) { return false }
 
   var windings = 0, from = @points[@points.size - 1].vector()
   for point in @points {
@@ -50,16 +50,16 @@ pub fn Outline.middle(self) -> Vector { @area.center() }
 // The area between its two ends.
 pub fn Outline.gap(self) -> Area { Area.around([@points[0], @points[@points.size - 1]]) }
 
-// They may overlap, so long as neither holds the other's middle.
+// They may overlap, so long as neither contains the other's middle.
 pub fn Outline.is_apart_from(self, other: Outline) -> Bool {
-  not @holds(other.middle()) and not other.holds(@middle())
+  not @contains(other.middle()) and not other.contains(@middle())
 }
 
 // A mark is in a loop if it's smaller, and its middle and most of its line are inside.
 pub fn Outline.encloses(self, mark: Outline) -> Bool {
   mark.area.span() < @area.span()
-    and @holds(mark.middle())
-    and 2 * mark.points.count(point => @holds(point.vector())) > mark.points.size
+    and @contains(mark.middle())
+    and 2 * mark.points.count(point => @contains(point.vector())) > mark.points.size
 }
 
 // How far out a mark is, from 0 at the middle to about 1 on the line. Where loops overlap, a mark

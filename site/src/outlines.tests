@@ -4,7 +4,7 @@ import ./pen
 
 fn outline(drawn: [Figure]) -> Outline { Outline.of(drawn.map(pen.stroke_through)) }
 
-test "a circle holds what's within its radius, however it was drawn" (x: i8, y: i8) {
+test "a circle contains what's within its radius, however it was drawn" (x: i8, y: i8) {
   drawn = each(
     [circle(0.0, 0.0, 100.0)].list(),
     [arc(0.0, 0.0, 200.0, 200.0, 0.0, -2.0)].list(),
@@ -14,7 +14,7 @@ test "a circle holds what's within its radius, however it was drawn" (x: i8, y: 
 
   place = Vector { x: F64(x), y: F64(y) }
   if not place.length().is_near(100.0, 4.0) {
-    expect outline(drawn).holds(place) == (place.length() < 100.0)
+    expect outline(drawn).contains(place) == (place.length() < 100.0)
   }
 }
 

@@ -56,17 +56,17 @@ pub fn line(tab: BrowserTab, selector: Str) -> List<Point> {
 }
 
 // Expects the face that a selector finds to be just these marks, at rest and in their own inks.
-pub fn expect_as_drawn(tab: BrowserTab, holder: Str, marks: [Mark]) {
-  expect tab.count(css("{holder} .mark")) == marks.size
+pub fn expect_as_drawn(tab: BrowserTab, selector: Str, marks: [Mark]) {
+  expect tab.count(css("{selector} .mark")) == marks.size
   if marks.is_empty() { return }
 
   // The head is turned by nothing about its chin, and nothing else is done to it.
   (motion, chin) =
-    (tab.attribute(css("{holder} .face"), "transform") else "").cut_text(" rotate(0 ")
+    (tab.attribute(css("{selector} .face"), "transform") else "").cut_text(" rotate(0 ")
   expect motion == "translate(0 0)" and not (chin else "(").has('(')
-  expect tab.attribute(css("{holder} .cheeks"), "opacity") == "0"
+  expect tab.attribute(css("{selector} .cheeks"), "opacity") == "0"
   for i, mark in marks {
-    shown = "{holder} .face > :nth-child({i + 1} of .mark)"
+    shown = "{selector} .face > :nth-child({i + 1} of .mark)"
     expect line(tab, shown) == mark.stroke
     expect tab.attribute(css(shown), "stroke") == "{mark.ink.color}"
     if mark.correction is some(role) { expect tab.attribute(css(shown), "data-role") == role.name }

@@ -83,7 +83,7 @@ fn Piece.may_be_frame(self, crowd: [Person]) -> Bool {
   @shape.is_closed
     and @shape.correction is none
     and not @is_given
-    and crowd.any(it => it.face != @face and frames.holds(@outline, it.puppet))
+    and crowd.any(it => it.face != @face and it.puppet.stands_in(@outline))
 }
 
 // Whether it names only these marks, and the face of one of them.
@@ -100,7 +100,7 @@ pub spec fn is_among(parting: Parting, marks: [Mark]) -> Bool {
 // Whether a loop among these marks has a face in it, even one that isn't read as the head.
 pub fn has_face_in_loop(marks: [Mark]) -> Bool {
   pieces = pieces_of(marks)
-  pieces.any(it => it.may_be_face() and makings(it, held_by(it, pieces, [])) == :face)
+  pieces.any(it => it.may_be_face() and makings(it, pieces_in(it, pieces, [])) == :face)
 }
 
 fn Piece.may_be_face(self) -> Bool { @shape.is_closed and @shape.may_be(:head) }
@@ -114,7 +114,7 @@ fn parting_at(ring: Piece, newest: Piece, pieces: [Piece], crowd: [Person]) -> P
   }
 
   heads = crowd.filter_map(it => it.puppet.outline(without: ring.shape.mark_ids))
-  if heads.any(head => head.holds(ring.outline.middle())) { return none }
+  if heads.any(head => head.contains(ring.outline.middle())) { return none }
   is_new = ring.id == newest.id
   if frames.is_round_couple(ring.outline, ring.shape.mark_ids, crowd, is_new: is_new) {
     return none
@@ -125,9 +125,9 @@ fn parting_at(ring: Piece, newest: Piece, pieces: [Piece], crowd: [Person]) -> P
   all_rivals = near.filter_map(it => as_rival(it, ring, pieces))
 
   // A loop round a couple is a frame or a heart, whatever their hair may look like from there.
-  if all_rivals.count(it => ring.outline.holds(it.head.outline.middle())) >= 2 { return none }
+  if all_rivals.count(it => ring.outline.contains(it.head.outline.middle())) >= 2 { return none }
 
-  inside = held_by(ring, near, heads + all_rivals.map(it => it.head.outline)).filter(it => {
+  inside = pieces_in(ring, near, heads + all_rivals.map(it => it.head.outline)).filter(it => {
     not it.is_given and (it.id == newest.id or not are_moved_together(it, ring))
   })
 
@@ -156,7 +156,7 @@ fn parting_at(ring: Piece, newest: Piece, pieces: [Piece], crowd: [Person]) -> P
   for at in guess.heads_by_size(own.map(it => it.shape)) {
     head = own[at]
     if not head.is_given and rivals.any(it => it.head.id == head.id) {
-      leaving = ids_of([head] + held_by(head, own, [ring.outline]))
+      leaving = ids_of([head] + pieces_in(head, own, [ring.outline]))
       prove every id in leaving { has_id(own, id) }
       return Parting { face: ring.face, kept: ids, leaving }
     }
@@ -172,11 +172,11 @@ fn are_moved_together(one: Piece, other: Piece) -> Bool {
 
 // A bun, a hat or an ear is no rival, as it's smaller than the ring and has no pair of eyes.
 fn as_rival(head: Piece, ring: Piece, pieces: [Piece]) -> Rival? {
-  if head.id == ring.id or head.outline.holds(ring.outline.middle()) { return none }
+  if head.id == ring.id or head.outline.contains(ring.outline.middle()) { return none }
   if not head.shape.may_be(:head) or not head.shape.is_curled() { return none }
 
-  found = makings(head, held_by(head, pieces, [ring.outline]))
-  is_rival = if ring.outline.holds(head.outline.middle()) {
+  found = makings(head, pieces_in(head, pieces, [ring.outline]))
+  is_rival = if ring.outline.contains(head.outline.middle()) {
     // It's a large eye, unless it was someone before the ring went round it.
     found == :face and head.id < ring.id
   } else {
@@ -204,7 +204,7 @@ fn has_face_without_outline(own: [Piece], ring: Piece) -> Bool {
 }
 
 // The pieces in a ring, apart from those that another head has more right to.
-fn held_by(ring: Piece, pieces: [Piece], heads: [Outline]) -> List<Piece> {
+fn pieces_in(ring: Piece, pieces: [Piece], heads: [Outline]) -> List<Piece> {
   claim every piece in result {
     every id in piece.shape.mark_ids { has_id(pieces, id) }
   }
@@ -217,9 +217,9 @@ fn held_by(ring: Piece, pieces: [Piece], heads: [Outline]) -> List<Piece> {
 // A head keeps all that's in it from a ring that goes round it, or that's too thin to be a head.
 // Where two heads only overlap, a piece belongs to the one that it's further into.
 fn keeps(head: Outline, piece: Piece, ring: Piece) -> Bool {
-  if not head.holds(piece.outline.middle()) { return false }
-  if ring.outline.holds(head.middle()) or not ring.shape.is_stout() { return true }
-  if head.holds(ring.outline.middle()) { return false }
+  if not head.contains(piece.outline.middle()) { return false }
+  if ring.outline.contains(head.middle()) or not ring.shape.is_stout() { return true }
+  if head.contains(ring.outline.middle()) { return false }
   head.remoteness(piece.outline) < ring.outline.remoteness(piece.outline)
 }
 

@@ -168,7 +168,7 @@ fn expect_loops_to_spare_faces(seed: u32) {
     draw(edit after, [loop_drawn])
 
     ring = Outline.of([pen.stroke_through(loop_drawn)])
-    is_round_couple = crowd.count(person => ring.holds(person.puppet.head.center())) >= 2
+    is_round_couple = crowd.count(person => ring.contains(person.puppet.head.center())) >= 2
     for person in crowd {
       kept = after.marks_of(person.face).map(mark => mark.id)
       lost = person.puppet.parts.filter(part => not kept.has(part.id)).map(part => part.role)

@@ -55,7 +55,7 @@ pub fn place_stroke(picture: Drawing, crowd: [Person], stroke: Stroke, ink: Ink)
     else receivers.first()
     else gathered.first_where(other => offset_of(picture, other) == Point {})
     else gathered.first()
-    else holder_of(people, stroke, shape)
+    else owner_of_loop_round(people, stroke, shape)
     else nearest
     else picture.unused_face()
 
@@ -158,28 +158,28 @@ pub fn placing_takes_no_gift(picture: Drawing, stroke: Stroke, ink: Ink) -> Proo
 
 // The face that a stroke is drawn in. A loop beside a head counts too, since a face may be under
 // way there, unless it goes round someone.
-fn holder_of(crowd: [Person], stroke: Stroke, shape: Shape) -> Int? {
+fn owner_of_loop_round(crowd: [Person], stroke: Stroke, shape: Shape) -> Int? {
   claim if has_no_traveler(crowd) { result != traveler }
 
   drawn = Outline.of([stroke])
   heads = crowd.filter_map(person => person.puppet.outline().map(head => (person.face, head)))
-  var holders = heads.filter(((_, head)) => head.encloses(drawn))
+  var loops = heads.filter(((_, head)) => head.encloses(drawn))
   for person in crowd {
     invariant if has_no_traveler(crowd) {
-      every holder in holders { holder.0 != traveler }
+      every it in loops { it.0 != traveler }
     }
 
     for part in person.puppet.parts {
       ring = Outline.of([part.home])
       if part.is_corrected or not ring.encloses(drawn) { continue }
       is_apart = heads.all(((_, head)) => ring.is_apart_from(head))
-      if is_apart and Shape.of(part.home).is_closed { holders.push((person.face, ring)) }
+      if is_apart and Shape.of(part.home).is_closed { loops.push((person.face, ring)) }
     }
   }
 
   // A large loop is more likely a neighbor's head than a feature.
-  holders.retain(((_, ring)) => not (is_head_like(shape) and is_large(shape, ring.area)))
-  (try holders.min_by(((_, ring)) => ring.remoteness(drawn))).0
+  loops.retain(((_, ring)) => not (is_head_like(shape) and is_large(shape, ring.area)))
+  (try loops.min_by(((_, ring)) => ring.remoteness(drawn))).0
 }
 
 pub fn is_large(shape: Shape, head: Area) -> Bool { shape.area.span() > 0.6 * head.span() }
@@ -210,7 +210,7 @@ fn gathered_by(head: Shape, crowd: [Person]) -> Set<Int> {
   })
 
   finished = crowd.count(it => {
-    it.puppet.is_finished and (is_fragment(it, head) or frames.holds(head.outline, it.puppet))
+    it.puppet.is_finished and (is_fragment(it, head) or it.puppet.stands_in(head.outline))
   })
 
   if inside.size >= 2 and finished == 0 { return Set.of(inside.map(it => it.face)) }
@@ -226,7 +226,7 @@ fn gathered_by(head: Shape, crowd: [Person]) -> Set<Int> {
 fn is_fragment(person: Person, shape: Shape) -> Bool {
   head = person.puppet.head
   is_small = person.puppet.parts.size <= 3 and head.span() < 0.6 * shape.area.span()
-  (is_small or not person.puppet.has(:head)) and shape.area.holds(head.center())
+  (is_small or not person.puppet.has(:head)) and shape.area.contains(head.center())
 }
 
 fn is_for(person: Person, shape: Shape) -> Bool {

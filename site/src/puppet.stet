@@ -59,6 +59,15 @@ pub fn Puppet.paper(self) -> Outline {
   }
 }
 
+// Whether the middle of the head is in a loop. Hair may draw the middle of a head that has no
+// outline well away from its features, so there most of the features will do too.
+pub fn Puppet.stands_in(self, ring: Outline) -> Bool {
+  if ring.contains(@head.center()) { return true }
+  if @has(:head) { return false }
+  features = @parts.filter(part => part.role != :extra)
+  2 * features.count(part => ring.contains(Area.around(part.home).center())) > features.size
+}
+
 // The part that comes nearest to a place, if any is within reach of it.
 pub fn Puppet.part_near(self, place: Vector, reach: F64) -> Part? {
   @parts.filter(part => part.distance_to(place) <= reach).min_by(part => part.distance_to(place))

@@ -215,7 +215,7 @@ test "however closed the hair is, a loop round both guessed eyes isn't guessed t
   guessed = read_face(marks).filter(it => it.mark.correction is none)
   eyes = guessed.filter(it => it.role == :eye).map(it => Area.around(it.mark.stroke).center())
   for mouth in guessed.filter(it => it.role == :mouth) {
-    inside = eyes.filter(eye => Outline.of([mouth.mark.stroke]).holds(eye))
+    inside = eyes.filter(eye => Outline.of([mouth.mark.stroke]).contains(eye))
     expect not (inside.any(eye => eye.x < 0.0) and inside.any(eye => eye.x > 0.0))
   }
 }
@@ -372,7 +372,7 @@ fn addition(kind: u8, x: F64, y: F64, size: F64) -> Figure {
 
 // Whether an eye's marks may make a loop round this one. Two lids do so between them.
 fn may_go_round(eye: Mark, mark: Mark) -> Bool {
-  Area.around(eye.stroke).squared().holds(Area.around(mark.stroke).center())
+  Area.around(eye.stroke).squared().contains(Area.around(mark.stroke).center())
 }
 
 test "no marks that are set to Eye or Mouth take a role from another, in any face" (

@@ -68,8 +68,9 @@ pub fn Shape.may_be_hair(self) -> Bool {
 
 pub fn Shape.is_flat(self) -> Bool { @area.width() > 1.1 * @area.height() }
 
-// Whether the other is a smaller shape that lies in this one, as a pupil does in an eye.
-pub fn Shape.surrounds(self, other: Shape) -> Bool {
+// Whether the other is a much smaller shape whose middle is in this one's box, corners aside, as a
+// pupil is in an eye. Unlike `Outline.encloses`, it pays no heed to where the lines go.
+pub fn Shape.box_encloses(self, other: Shape) -> Bool {
   middle = @area.relative(other.area.center())
   other.area.span() < 0.8 * @area.span() and middle.x.powi(4) + middle.y.powi(4) < 1.0
 }

@@ -73,7 +73,7 @@ live drift = welcome.picture.shift_since(@chosen, @framed_in)
 live frame = {
   head = @chosen_puppet?.head
   if @framed?.shifted(@drift) is some(area)
-      and (head is none or area.holds((head else area).center())) {
+      and (head is none or area.contains((head else area).center())) {
     area
   } else {
     frame_round(head else blank_head(hall.traveler_spot))

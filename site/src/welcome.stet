@@ -1,5 +1,5 @@
 // The welcome that's on show. That's the person's own, which is saved in the browser and has a
-// history, unless the address holds one that was sent to them. A gift can only be watched.
+// history, unless the address has one that was sent to them. A gift can only be watched.
 import router
 import storage
 import extra/undo
