@@ -52,20 +52,6 @@ pub fn Shape.is_stout(self) -> Bool { min(@area.width(), @area.height()) >= 0.4 
 // Whether it goes far enough round to be a head, if only as an open jaw.
 pub fn Shape.is_curled(self) -> Bool { @turns > 0.55 }
 
-// Whether it's open at the bottom, as long hair is and a jaw isn't. Hair may be so long that it
-// counts as closed.
-pub fn Shape.is_arch(self) -> Bool {
-  gap = @outline.gap()
-  gap.center().y > @area.center().y and (not @is_closed or gap.width() > 0.6 * @area.width())
-}
-
-// Round a loop with a face in it, a smaller opening will do. A line that overshoots has none.
-pub fn Shape.may_be_hair(self) -> Bool {
-  gap = @outline.gap()
-  is_open = @turns < 1.0 and 3.0 * gap.width().hypot(gap.height()) >= @area.width()
-  @is_arch() or (is_open and gap.top > @area.center().y)
-}
-
 pub fn Shape.is_flat(self) -> Bool { @area.width() > 1.1 * @area.height() }
 
 // Whether the other is a much smaller shape whose middle is in this one's box, corners aside, as a
