@@ -27,7 +27,7 @@ main.watching { grid-template-columns: minmax(0, 1fr); max-width: max(700px, (10
 
 .theater { display: grid; gap: 12px; align-content: start }
 
-.frame {
+.hall-box {
   overflow: hidden;
   border-radius: 16px;
   box-shadow: 0 2px 14px #27233a30;

@@ -61,7 +61,7 @@ view Page() {
           "Your saved drawing couldn't be read. This is the page's own crowd."
         </p>
       }
-      <div class="frame"><Stage/></div>
+      <div class="hall-box"><Stage/></div>
       <Controls/>
       if not welcome.is_gift { <Sending/> }
     </section>

@@ -1,4 +1,4 @@
-// Moves every face in the hall one frame nearer to the pose that it wants.
+// Brings every face in the hall one frame nearer to the pose that it wants.
 import ./drawing { traveler }
 import ./hall { Person, Place }
 import ./moods

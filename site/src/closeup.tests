@@ -15,9 +15,9 @@ test "a face that's drawn in the close-up takes the free place in the row" {
   tab = open_hall()
   tab.click("Add a face")
   expect tab.texts(chosen_tab) == ["New face"] and tab.count(css("#pad .invitation")) == 1
-  frame = tab.attribute(pad, "viewBox")
+  shown = tab.attribute(pad, "viewBox")
   scribble_face(tab, pad, 3640.0, 1080.0)
-  expect tab.attribute(pad, "viewBox") == frame
+  expect tab.attribute(pad, "viewBox") == shown
   expect tab.texts(chosen_tab) == ["Face 5"]
   expect roles_of(tab, 5) == "head eye eye mouth"
   expect Area.around(line(tab, "[data-face='5'] [data-role=head]")).center().x.is_near(3640.0, 6.0)

@@ -12,11 +12,11 @@ const ring = oval(2050.0, 900.0, 1400.0, 800.0)
 
 test "brows that are drawn on a couple in an oval or a heart are theirs" {
   set_time_limit(120s)
-  (places, frame) =
+  (places, garland) =
     each(([1700.0, 2400.0], ring), ([1800.0, 2300.0], heart(2050.0, 950.0, 1400.0, 1100.0)))
   faces = places.flat_map(x => smiley(x, 900.0, 200.0))
   brows = places.flat_map(x => [x - 70.0, x + 70.0].map(middle => bow(middle, 800.0, 70.0, 0.0)))
-  expect people(hall_with(faces + [frame] + brows))
+  expect people(hall_with(faces + [garland] + brows))
     == [smiley_roles + " brow brow", smiley_roles + " brow brow", "head"]
 }
 

@@ -363,7 +363,7 @@ pub fn giving_does_no_harm(before: Drawing, lot: Lot, to: Int, way: Way) -> Proo
 pub fn Drawing.is_safe_to_apply(self, change: Edit, seen: Drawing) -> Bool {
   claim if self == seen { result }
 
-  // A mark that hasn't been seen is never erased, corrected or moved.
+  // A mark that hasn't been seen is never erased, corrected, moved or taken from its owner.
   claim if result {
     every mark in @marks { seen.shows(mark) or not touches(change, mark) }
   }
@@ -410,20 +410,20 @@ fn Drawing.shows(self, mark: Mark) -> Bool {
 }
 
 // A merge or a hand-over, which says whose marks are and does nothing else to them.
-pub spec fn is_move(change: Edit) -> Bool { change is :merge(_, _) | :hand_over(_, _) }
+pub spec fn is_change_of_owner(change: Edit) -> Bool { change is :merge(_, _) | :hand_over(_, _) }
 
 // Makes the edits in order.
 pub fn Drawing.apply_all(edit self, edits: [Edit]) {
-  claim if only_draws_and_moves(edits) { has_grown(old self, self, edits) }
+  claim if only_draws_and_changes_owners(edits) { has_grown(old self, self, edits) }
 
   // Whatever the edits are, a mark that none of them is about stays just as it is, and nobody gets
   // a heart but by a tap or a merge.
   claim every mark in old @marks { is_touched(mark, edits) or @marks.has(mark) }
   claim every face in @family { (old @family).has(face) or may_give_heart(face, edits) }
 
-  // A mark that no edit moves stays with its face.
-  claim if only_draws_and_moves(edits) {
-    every i, mark in old @marks { is_moved(mark, edits) or @marks[i] == mark }
+  // A mark stays with its face, unless one of the edits changes its owner.
+  claim if only_draws_and_changes_owners(edits) {
+    every i, mark in old @marks { gets_another_owner(mark, edits) or @marks[i] == mark }
   }
 
   for change in edits { @apply(change) }
@@ -447,17 +447,17 @@ spec fn may_give_heart(face: Int, edits: [Edit]) -> Bool {
   }
 }
 
-pub spec fn is_moved(mark: Mark, edits: [Edit]) -> Bool {
+pub spec fn gets_another_owner(mark: Mark, edits: [Edit]) -> Bool {
   any change in edits { face_after(change, mark) != mark.face }
 }
 
-pub spec fn only_draws_and_moves(edits: [Edit]) -> Bool {
-  every change in edits { change is :draw(_, _, _) or is_move(change) }
+pub spec fn only_draws_and_changes_owners(edits: [Edit]) -> Bool {
+  every change in edits { change is :draw(_, _, _) or is_change_of_owner(change) }
 }
 
 // The earlier marks are as they were, whoever has them now, and each draw has added one.
 pub spec fn has_grown(before: Drawing, after: Drawing, edits: [Edit]) -> Bool {
-  after.marks.size == before.marks.size + edits.count(change => not is_move(change))
+  after.marks.size == before.marks.size + edits.count(change => not is_change_of_owner(change))
     and (every i, mark in before.marks {
       after.marks[i] == Mark { ..mark, face: after.marks[i].face }
     })

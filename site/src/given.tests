@@ -84,7 +84,7 @@ test "given marks make no face of a loop, and a given loop keeps the face that's
 }
 
 // Two large eyes that are taken for two people, and a dot for each that's far from both.
-fn eyes_with_gifts(receivers: [Int], way: Way) -> Drawing {
+fn eyes_with_given_dots(receivers: [Int], way: Way) -> Drawing {
   var picture = Drawing()
   draw(edit picture, [circle(1800.0, 900.0, 120.0), circle(2200.0, 900.0, 120.0)])
   for face in receivers {
@@ -96,13 +96,13 @@ fn eyes_with_gifts(receivers: [Int], way: Way) -> Drawing {
   picture
 }
 
-test "a head round two eyes goes to the one who has a gift, and moves no other's" {
-  expect owners(eyes_with_gifts([2], each(Way.all))) == [2, 2, 2, 2]
-  expect owners(eyes_with_gifts([1, 2], :wear)) == [1, 2, 1, 2, 1]
-  expect owners(eyes_with_gifts([1, 2], :hold)) == [1, 1, 1, 2, 1]
+test "a head round two eyes goes to the one who has a given mark, and takes no other's" {
+  expect owners(eyes_with_given_dots([2], each(Way.all))) == [2, 2, 2, 2]
+  expect owners(eyes_with_given_dots([1, 2], :wear)) == [1, 2, 1, 2, 1]
+  expect owners(eyes_with_given_dots([1, 2], :hold)) == [1, 1, 1, 2, 1]
 }
 
-test "a head round large eyes with a nose and a smile doesn't join two who wear gifts" {
+test "a head round large eyes with a nose and a smile doesn't join two who wear given marks" {
   var picture = Drawing()
   draw(edit picture, wide_eyed)
   picture.apply_all([:give(:mark(5), 2, :wear), :give(:mark(4), 1, :wear)])
@@ -111,8 +111,9 @@ test "a head round large eyes with a nose and a smile doesn't join two who wear 
   expect owners(picture)[..6] == before
 }
 
-// A long search found this. The ring was merged into the left, and parted again without its gift.
-test "a gift doesn't end up with someone whom its receiver was part of for a while" {
+// A long search found this. The ring was merged into the left, and parted again without its given
+// mark.
+test "a given mark doesn't end up with someone whom its receiver was part of for a while" {
   var picture = couple()
   draw(edit picture, [circle(2000.0, 800.0, 70.0)])
   picture.apply_all([
@@ -125,7 +126,7 @@ test "a gift doesn't end up with someone whom its receiver was part of for a whi
 type Step = sketch(Sketch) | give(mark: u8, to: u8, way: Way) | guess(mark: u8)
 type Steps = List<Step> where it.size <= 16
 
-test "whatever is drawn, a gift stays with its receiver, and is saved and sent as one" (
+test "whatever is drawn, a given mark stays with its receiver, and is saved and sent as one" (
   steps: Steps,
 ) {
   var picture = couple(), receivers = Map<Int, Int>()

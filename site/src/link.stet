@@ -5,6 +5,7 @@ import leb128
 import ./drawing { Drawing, Ink, Role, Stroke }
 import ./geometry { Point }
 
+// A gift is a welcome that's sent in a link. It has nothing to do with giving someone a mark.
 pub data Gift { name: Text, picture: Drawing }
 
 // Links come from anyone, and reading a face takes time that grows with the square of its marks.

@@ -65,9 +65,9 @@ test "a stick at a corner, a diagonal and second tries at each side leave it fil
   expect not is_filled(others + box, 1900.0, 800.0)
 }
 
-test "a frame round a head isn't filled, nor are two rings round one" {
-  frame = sides_of([(1200.0, 600.0), (1800.0, 600.0), (1800.0, 1200.0), (1200.0, 1200.0)])
-  expect papers(frame).is_empty()
+test "a box round a head isn't filled, nor are two rings round one" {
+  sides = sides_of([(1200.0, 600.0), (1800.0, 600.0), (1800.0, 1200.0), (1200.0, 1200.0)])
+  expect papers(sides).is_empty()
   expect papers([circle(1500.0, 900.0, 300.0), circle(1500.0, 900.0, 320.0).reversed()]).is_empty()
 }
 

@@ -97,7 +97,7 @@ test "a face that would be read otherwise in its new place keeps its roles, in a
 type Step = sketch(Sketch) | shift(face: u8, x: i16, y: i16) | give(mark: u8, to: u8)
 type Steps = List<Step> where it.size <= 10
 
-test "among strokes and gifts, moves change no role, and are saved and sent" (steps: Steps) {
+test "among strokes and giving, moves change no role, and are saved and sent" (steps: Steps) {
   var picture = couple()
   hold(edit picture, 1, [circle(600.0, 1600.0, 100.0)])
   for step in steps {

@@ -1,7 +1,7 @@
 // Parts a face from the head that it's drawn next to. A loop by a head may be a bun, an ear or a
 // child, so it stays with that head until a stroke completes a face in it.
 import ./drawing { Mark }
-import ./frames
+import ./garlands
 import ./geometry { Area, Point }
 import ./guess { Makings }
 import ./hall { Person }
@@ -20,7 +20,7 @@ data Piece { id: Int, face: Int, shape: Shape, outline: Outline, is_given: Bool,
 // Another head by the ring that's being tried.
 data Rival { head: Piece, has_face: Bool }
 
-// It's none unless the last of the marks completes a face, or has a frame take one over. `marks`
+// It's none unless the last of the marks completes a face, or has a garland take one over. `marks`
 // are all those behind the barrier, and `crowd` is who stood there before it was drawn. A face is
 // completed as if the `overlooked` marks weren't there.
 pub fn parting_after(marks: [Mark], crowd: [Person], overlooked: Set<Int>) -> Parting? {
@@ -32,7 +32,7 @@ pub fn parting_after(marks: [Mark], crowd: [Person], overlooked: Set<Int>) -> Pa
     pieces.first_where(it => it.shape.mark_ids.has(drawn.id)) else panic("Each mark is in a shape.")
 
   seen = pieces.filter(it => it.id == newest.id or not overlooked.has(it.id))
-  people = frames.without(overlooked, crowd)
+  people = garlands.without(overlooked, crowd)
   rings = seen.filter(it => {
     it.may_be_face()
       and not it.is_given
@@ -43,19 +43,19 @@ pub fn parting_after(marks: [Mark], crowd: [Person], overlooked: Set<Int>) -> Pa
     if parting_at(ring, newest, seen, people) is some(parting) { return parting }
   }
 
-  leaving = frames_leaving(newest, pieces, marks, crowd)
+  leaving = garlands_leaving(newest, pieces, marks, crowd)
   if leaving.is_empty() { none } else { Parting { face: drawn.face, leaving } }
 }
 
 // A loop round a couple may be an Extra of one of them. Once it would be more than that, or change
 // another mark's role, it becomes someone new. These are the ids of its marks.
-fn frames_leaving(newest: Piece, pieces: [Piece], marks: [Mark], crowd: [Person]) -> List<Int> {
+fn garlands_leaving(newest: Piece, pieces: [Piece], marks: [Mark], crowd: [Person]) -> List<Int> {
   claim every id in result { has_id(pieces, id) }
 
   owners = Set.of(marks.filter(mark => newest.shape.mark_ids.has(mark.id)).map(mark => mark.face))
   rings = pieces.filter(it => {
     owners.has(it.face)
-      and it.may_be_frame(crowd)
+      and it.may_be_garland(crowd)
       and (it.id == newest.id or crowd.any(person => person.puppet.has_as(:extra, [it.id])))
   })
 
@@ -63,11 +63,11 @@ fn frames_leaving(newest: Piece, pieces: [Piece], marks: [Mark], crowd: [Person]
 
   // The first half of a loop may have spoiled a face already, so they're read again without it.
   ids = Set.of(ids_of(rings))
-  var unframed = crowd.filter(it => not owners.has(it.face)), is_spoiled = false
+  var others = crowd.filter(it => not owners.has(it.face)), is_spoiled = false
   for face in owners {
     own = marks.filter(mark => mark.face == face)
     puppet = Puppet.of(own.filter(mark => not ids.has(mark.id))) else continue
-    unframed.push(Person { face, puppet, is_family: false })
+    others.push(Person { face, puppet, is_family: false })
     roles = Map.of(puppet.parts, part => (part.id, part.role))
     is_changed = read_face(own).any(it => it.role != (roles.get(it.mark.id) else :extra))
     if puppet.has(:eye) and is_changed { is_spoiled = true }
@@ -75,11 +75,11 @@ fn frames_leaving(newest: Piece, pieces: [Piece], marks: [Mark], crowd: [Person]
 
   if not is_spoiled { return [] }
   ids_of(
-    rings.filter(it => frames.is_round_couple(it.outline, [], unframed, is_new: it.id == newest.id))
+    rings.filter(it => garlands.is_round_couple(it.outline, [], others, is_new: it.id == newest.id))
   )
 }
 
-fn Piece.may_be_frame(self, crowd: [Person]) -> Bool {
+fn Piece.may_be_garland(self, crowd: [Person]) -> Bool {
   @shape.is_closed
     and @shape.correction is none
     and not @is_given
@@ -116,7 +116,7 @@ fn parting_at(ring: Piece, newest: Piece, pieces: [Piece], crowd: [Person]) -> P
   heads = crowd.filter_map(it => it.puppet.outline(without: ring.shape.mark_ids))
   if heads.any(head => head.contains(ring.outline.middle())) { return none }
   is_new = ring.id == newest.id
-  if frames.is_round_couple(ring.outline, ring.shape.mark_ids, crowd, is_new: is_new) {
+  if garlands.is_round_couple(ring.outline, ring.shape.mark_ids, crowd, is_new: is_new) {
     return none
   }
 
@@ -124,11 +124,11 @@ fn parting_at(ring: Piece, newest: Piece, pieces: [Piece], crowd: [Person]) -> P
   near = pieces.filter(it => it.face == ring.face or it.shape.area.overlaps(ring.shape.area))
   all_rivals = near.filter_map(it => as_rival(it, ring, pieces))
 
-  // A loop round a couple is a frame or a heart, whatever their hair may look like from there.
+  // A loop round a couple is a garland, whatever their hair may look like from there.
   if all_rivals.count(it => ring.outline.contains(it.head.outline.middle())) >= 2 { return none }
 
   inside = pieces_in(ring, near, heads + all_rivals.map(it => it.head.outline)).filter(it => {
-    not it.is_given and (it.id == newest.id or not are_moved_together(it, ring))
+    not it.is_given and (it.id == newest.id or not were_moved_apart(it, ring))
   })
 
   if makings(ring, inside) != :face { return none }
@@ -165,8 +165,9 @@ fn parting_at(ring: Piece, newest: Piece, pieces: [Piece], crowd: [Person]) -> P
   Parting { face: ring.face, kept: ids }
 }
 
-// Two people stay two if one is moved over the other, though the marks then look like one face.
-fn are_moved_together(one: Piece, other: Piece) -> Bool {
+// Whether they're two people's, and those haven't gone the same way since they were drawn. So two
+// stay two if one is moved over the other, though the marks then look like one face.
+fn were_moved_apart(one: Piece, other: Piece) -> Bool {
   one.face != other.face and one.offset != other.offset
 }
 

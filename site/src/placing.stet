@@ -1,6 +1,6 @@
 // Works out whose face a stroke belongs to, when it's drawn straight into the hall.
-import ./drawing { Drawing, Edit, Ink, Mark, Stroke, is_move, traveler }
-import ./frames
+import ./drawing { Drawing, Edit, Ink, Mark, Stroke, is_change_of_owner, traveler }
+import ./garlands
 import ./geometry { Area, Point }
 import ./guess { is_head_like }
 import ./hall { Person }
@@ -17,9 +17,9 @@ pub data Placing { face: Int, edits: List<Edit> }
 
 pub fn place_stroke(picture: Drawing, crowd: [Person], stroke: Stroke, ink: Ink) -> Placing {
   // It draws the stroke once, just as it is, and erases and corrects nothing.
-  claim result.edits.count(change => not is_move(change)) == 1
+  claim result.edits.count(change => not is_change_of_owner(change)) == 1
   claim every change in result.edits {
-    is_move(change) or change == :draw(result.face, stroke, ink)
+    is_change_of_owner(change) or change == :draw(result.face, stroke, ink)
   }
 
   // The traveler's face is kept at a place in the hall, but a stroke there never reaches it.
@@ -27,7 +27,7 @@ pub fn place_stroke(picture: Drawing, crowd: [Person], stroke: Stroke, ink: Ink)
     every change in result.edits { spares_traveler(change, picture) }
   }
 
-  // It makes nobody who wears a gift part of someone else.
+  // It makes nobody who wears a given mark part of someone else.
   claim every change in result.edits {
     if change is :merge(from, _) {
       every mark in picture.marks {
@@ -39,19 +39,19 @@ pub fn place_stroke(picture: Drawing, crowd: [Person], stroke: Stroke, ink: Ink)
   shape = Shape.of(stroke)
 
   // A stroke on someone's face goes where it would if nobody else's loop were round them.
-  overlooked = frames.overlooked_by(shape, picture, crowd)
-  people = frames.without(overlooked, crowd)
+  overlooked = garlands.overlooked_by(shape, picture, crowd)
+  people = garlands.without(overlooked, crowd)
   prove if has_no_traveler(crowd) { has_no_traveler(people) }
 
   // Eyes that were drawn first may have been taken for two people, until a head goes round both.
-  // Gifts don't move, so whoever has one gathers the others. What's only held can't stop a merge.
+  // Whoever has a given mark keeps it, and so gathers the others. A Held one can't stop a merge.
   fragments = fragments_in(picture, people, stroke, shape)
   receivers = fragments.filter(face => picture.marks_of(face).any(mark => mark.is_given))
-  gathered = fragments.filter(face => not wears_gift(picture, face))
+  gathered = fragments.filter(face => not wears_given_mark(picture, face))
   near = people.filter(person => is_for(person, shape))
   distances = near.map(it => (it.face, it.puppet.head.relative(shape.area.center()).length()))
   nearest = distances.min_by(((_, distance)) => distance).map(it => it.0)
-  face = receivers.first_where(other => wears_gift(picture, other))
+  face = receivers.first_where(other => wears_given_mark(picture, other))
     else receivers.first()
     else gathered.first_where(other => offset_of(picture, other) == Point {})
     else gathered.first()
@@ -70,7 +70,7 @@ pub fn place_stroke(picture: Drawing, crowd: [Person], stroke: Stroke, ink: Ink)
   merges = gathered
     .filter(other => other != face and offset_of(picture, other) == offset_of(picture, face))
     .map(other => Edit.merge(other, face))
-  prove merges.count(change => not is_move(change)) == 0
+  prove merges.count(change => not is_change_of_owner(change)) == 0
   edits = merges + [Edit.draw(face, stroke, ink)]
 
   var after = copy picture
@@ -87,20 +87,20 @@ pub fn place_stroke(picture: Drawing, crowd: [Person], stroke: Stroke, ink: Ink)
   }
 
   newcomer = after.unused_face()
-  moves = parting.kept.map(id => (id, parting.face)) + parting.leaving.map(id => (id, newcomer))
+  owners = parting.kept.map(id => (id, parting.face)) + parting.leaving.map(id => (id, newcomer))
   prove if has_no_traveler(crowd) {
-    every move in moves { is_not_travelers(move.0, picture) }
+    every it in owners { is_not_travelers(it.0, picture) }
   }
 
   // The stroke is drawn straight into its face, as another tab may have taken the id it has here.
-  owner = moves.first_where(((id, _)) => id == picture.next_id).map(it => it.1) else face
-  earlier = moves.filter(((id, _)) => id != picture.next_id)
+  owner = owners.first_where(((id, _)) => id == picture.next_id).map(it => it.1) else face
+  earlier = owners.filter(((id, _)) => id != picture.next_id)
   handovers = earlier.map(((id, to)) => Edit.hand_over(id, to))
-  prove handovers.count(change => not is_move(change)) == 0
+  prove handovers.count(change => not is_change_of_owner(change)) == 0
   Placing { face: owner, edits: merges + [Edit.draw(owner, stroke, ink)] + handovers }
 }
 
-fn wears_gift(picture: Drawing, face: Int) -> Bool {
+fn wears_given_mark(picture: Drawing, face: Int) -> Bool {
   picture.marks.any(mark => mark.face == face and mark.is_given and not mark.is_held())
 }
 
@@ -147,7 +147,7 @@ pub fn placing_adds_one_mark(picture: Drawing, stroke: Stroke, ink: Ink) -> Proo
 }
 
 // A stroke in the hall leaves every given mark just as it is, with whoever it was given to.
-pub fn placing_takes_no_gift(picture: Drawing, stroke: Stroke, ink: Ink) -> ProofOnly<Bool> {
+pub fn placing_takes_no_given_mark(picture: Drawing, stroke: Stroke, ink: Ink) -> ProofOnly<Bool> {
   claim result
 
   var after = copy picture

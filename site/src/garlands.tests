@@ -77,15 +77,15 @@ fn is_on_someone(figure: Figure, picture: Drawing) -> Bool {
 
 // Draws on the people in a drawing whose last mark is a loop, and on those in `bare`, which has had
 // it erased.
-fn expect_the_same(edit framed: Drawing, edit bare: Drawing, edit rng: random.Rng) {
-  id = framed.next_id - 1
+fn expect_the_same(edit ringed: Drawing, edit bare: Drawing, edit rng: random.Rng) {
+  id = ringed.next_id - 1
   heads = hall.crowd_of(bare).map(it => it.puppet.head)
   for _ in 0..5 {
     figure = stroke_on(heads[rng.below(heads.size)], edit rng)
     if not is_on_someone(figure, bare) { continue }
-    draw(edit framed, [figure])
+    draw(edit ringed, [figure])
     draw(edit bare, [figure])
-    expect people_in(framed, without: [id]) == people_in(bare, without: [id])
+    expect people_in(ringed, without: [id]) == people_in(bare, without: [id])
   }
 }
 
@@ -95,45 +95,45 @@ test "strokes on a face do what they would without another person's loop round i
   row: Row,
   seed: u32,
 ) {
-  var rng = random.new(seed), framed = Drawing()
-  heads = add_row(edit framed, row, edit rng)
-  frame = loop_round(framed, heads, edit rng)
-  framed.apply(:draw(framed.unused_face(), pen.stroke_through(frame), :black))
-  var bare = copy framed
-  bare.apply(:erase(framed.next_id - 1))
-  expect_the_same(edit framed, edit bare, edit rng)
+  var rng = random.new(seed), ringed = Drawing()
+  heads = add_row(edit ringed, row, edit rng)
+  garland = loop_round(ringed, heads, edit rng)
+  ringed.apply(:draw(ringed.unused_face(), pen.stroke_through(garland), :black))
+  var bare = copy ringed
+  bare.apply(:erase(ringed.next_id - 1))
+  expect_the_same(edit ringed, edit bare, edit rng)
 }
 
 type Couple = List<FaceKind> where 2 <= it.size <= 3
 
 fn expect_loop_to_change_nothing(row: [FaceKind], seed: u32) {
-  var rng = random.new(seed), framed = Drawing()
-  heads = add_row(edit framed, row, edit rng)
+  var rng = random.new(seed), ringed = Drawing()
+  heads = add_row(edit ringed, row, edit rng)
 
   // A small face with no outline is read as having a nose and no mouth, and the rule isn't for
   // those.
-  if hall.crowd_of(framed).count(it => it.puppet.is_finished) < row.size { return }
-  framed.apply(:set_family(1 + rng.below(row.size), true))
-  frame = loop_round(framed, heads, edit rng)
+  if hall.crowd_of(ringed).count(it => it.puppet.is_finished) < row.size { return }
+  ringed.apply(:set_family(1 + rng.below(row.size), true))
+  garland = loop_round(ringed, heads, edit rng)
 
-  var bare = copy framed
+  var bare = copy ringed
   id = bare.next_id
   skip_ids(edit bare, 1)
 
-  draw(edit framed, [frame])
-  expect framed.marks[..bare.marks.size] == bare.marks and framed.family == bare.family
-  expect people_in(framed, without: [id]) == people_in(bare, without: [id])
-  expect_the_same(edit framed, edit bare, edit rng)
+  draw(edit ringed, [garland])
+  expect ringed.marks[..bare.marks.size] == bare.marks and ringed.family == bare.family
+  expect people_in(ringed, without: [id]) == people_in(bare, without: [id])
+  expect_the_same(edit ringed, edit bare, edit rng)
 
   // By now they may not be read as finished. Taps all over the loop still take nothing from them.
-  theirs = framed.marks.filter(mark => mark.id < id)
-  area = Area.around(pen.stroke_through(frame))
+  theirs = ringed.marks.filter(mark => mark.id < id)
+  area = Area.around(pen.stroke_through(garland))
   for _ in 0..4 {
     x = between(edit rng, area.left, area.right)
-    draw(edit framed, [dot(x, between(edit rng, area.top, area.bottom))])
+    draw(edit ringed, [dot(x, between(edit rng, area.top, area.bottom))])
   }
 
-  expect framed.marks[..theirs.size] == theirs
+  expect ringed.marks[..theirs.size] == theirs
 }
 
 test "a loop round finished faces changes no mark, role or heart of theirs, then or later" (
@@ -150,12 +150,12 @@ test "a loop takes nothing from a couple whom later strokes have left unfinished
 
 const pair = smiley(1700.0, 900.0, 200.0) + smiley(2400.0, 900.0, 200.0)
 
-test "what's drawn in a frame and clear of the faces is the frame's, as is a second line round it" {
+test "what's drawn in a garland and clear of the faces is the garland's, as is a second line round it" {
   later = [dot(2050.0, 560.0), oval(2050.0, 900.0, 1500.0, 900.0)]
   expect faces(pair + [oval(2050.0, 900.0, 1400.0, 800.0)] + later)[8..] == [3, 3, 3]
 }
 
-test "a baby who's drawn at the shoulder, inside a frame, is a person" {
+test "a baby who's drawn at the shoulder, inside a garland, is a person" {
   baby = smiley(2050.0, 1100.0, each(90.0, 120.0))
   expect faces(pair + [oval(2050.0, 900.0, 1500.0, 1000.0)] + baby)[8..] == [3, 4, 4, 4, 4]
 }

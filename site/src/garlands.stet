@@ -1,4 +1,4 @@
-// A frame is a loop of one person's that goes round another, as a heart does round a couple.
+// A garland is a loop of one person's that goes round another, as a heart does round a couple.
 import ./drawing { Drawing }
 import ./geometry { Area }
 import ./hall { Person }
@@ -8,13 +8,13 @@ import ./puppet { Puppet }
 import ./shape { Shape, shapes_of }
 
 // A smaller loop round features that have no outline may be their head, in the making.
-const smallest_frame = 700.0
+const smallest_garland = 700.0
 
 // Whether a loop goes round two or more finished faces, other than one whose head it is. `ids` are
 // those of its marks. Hair can leave a face with no outline unfinished again, so a large loop
 // that's been drawn already counts any face.
 pub fn is_round_couple(ring: Outline, ids: [Int], crowd: [Person], is_new: Bool = false) -> Bool {
-  counts_any = not is_new and ring.area.span() >= smallest_frame
+  counts_any = not is_new and ring.area.span() >= smallest_garland
   inside = crowd.count(it => {
     (counts_any or it.puppet.is_finished)
       and it.puppet.stands_in(ring)
@@ -24,8 +24,8 @@ pub fn is_round_couple(ring: Outline, ids: [Int], crowd: [Person], is_new: Bool 
   inside >= 2
 }
 
-// The ids of the marks that a stroke is placed without. They're the frames round whoever it's drawn
-// on, and all that goes with a frame that stands as a person.
+// The ids of the marks that a stroke is placed without. They're the garlands round whoever it's
+// drawn on, and all that goes with a garland that stands as a person.
 pub fn overlooked_by(stroke: Shape, picture: Drawing, crowd: [Person]) -> Set<Int> {
   near = crowd.filter(it => is_within_reach(it, stroke) or is_on(it.puppet, stroke))
   Set.of(crowd.flat_map(owner => {
@@ -33,40 +33,42 @@ pub fn overlooked_by(stroke: Shape, picture: Drawing, crowd: [Person]) -> Set<In
     extent = Area.covering(parts.map(part => Area.around(part.home))) else owner.puppet.head
     if not near.any(it => it.face != owner.face and extent.overlaps(it.puppet.head)) { return [] }
 
-    var frames = List<Int>()
+    var found = List<Int>()
     for (ids, ring) in loops_of(owner, picture) {
       is_couple = is_round_couple(ring, ids, crowd)
-      is_frame = near.any(it => if it.face == owner.face or not ring.area.overlaps(it.puppet.head) {
-        false
-      } else if is_couple {
-        it.puppet.stands_in(ring) and is_by(it.puppet, stroke, ring)
-      } else if not owner.puppet.has(:eye) {
-        is_round_but_not_head_of(ring, it.puppet) and is_by(it.puppet, stroke, ring)
-      } else {
-        // It may be a face that's behind theirs, which keeps what's drawn on the rest of it.
-        ring.encloses(it.puppet.paper()) and is_on(it.puppet, stroke)
-      })
+      is_garland = near.any(
+        it => if it.face == owner.face or not ring.area.overlaps(it.puppet.head) {
+          false
+        } else if is_couple {
+          it.puppet.stands_in(ring) and is_by(it.puppet, stroke, ring)
+        } else if not owner.puppet.has(:eye) {
+          is_round_but_not_head_of(ring, it.puppet) and is_by(it.puppet, stroke, ring)
+        } else {
+          // It may be a face that's behind theirs, which keeps what's drawn on the rest of it.
+          ring.encloses(it.puppet.paper()) and is_on(it.puppet, stroke)
+        }
+      )
 
-      if is_frame { frames += ids }
+      if is_garland { found += ids }
     }
 
-    is_only_frame = not frames.is_empty() and owner.puppet.outline(without: frames) is none
-    if is_only_frame { parts.map(part => part.id) } else { frames }
+    is_only_garland = not found.is_empty() and owner.puppet.outline(without: found) is none
+    if is_only_garland { parts.map(part => part.id) } else { found }
   }))
 }
 
 fn is_on(face: Puppet, stroke: Shape) -> Bool { face.paper().encloses(stroke.outline) }
 
-// Hair and ears are only within reach of a face. So is a second line round the frame, which is far
-// larger.
-fn is_by(face: Puppet, stroke: Shape, frame: Outline) -> Bool {
-  is_on(face, stroke) or not is_large(stroke, frame.area)
+// Hair and ears are only within reach of a face. So is a second line round the garland, which is
+// far larger.
+fn is_by(face: Puppet, stroke: Shape, garland: Outline) -> Bool {
+  is_on(face, stroke) or not is_large(stroke, garland.area)
 }
 
 // A small loop round an unfinished face with no outline may be its head, in the making.
 fn is_round_but_not_head_of(ring: Outline, face: Puppet) -> Bool {
   if face.outline() is some(head) { return ring.encloses(head) }
-  if ring.area.span() >= smallest_frame { return face.stands_in(ring) }
+  if ring.area.span() >= smallest_garland { return face.stands_in(ring) }
   face.is_finished and ring.encloses(face.paper())
 }
 
