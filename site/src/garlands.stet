@@ -1,9 +1,9 @@
 // A garland is a loop of one person's that goes round another, as a heart does round a couple.
+import ./belonging { is_within_reach }
 import ./drawing { Drawing }
 import ./geometry { Area }
 import ./hall { Person }
 import ./outlines { Outline }
-import ./placing { is_large, is_within_reach }
 import ./puppet { Puppet }
 import ./shape { Shape, shapes_of }
 
@@ -62,7 +62,7 @@ fn is_on(face: Puppet, stroke: Shape) -> Bool { face.paper().encloses(stroke.out
 // Hair and ears are only within reach of a face. So is a second line round the garland, which is
 // far larger.
 fn is_by(face: Puppet, stroke: Shape, garland: Outline) -> Bool {
-  is_on(face, stroke) or not is_large(stroke, garland.area)
+  is_on(face, stroke) or not stroke.is_large_beside(garland.area)
 }
 
 // A small loop round an unfinished face with no outline may be its head, in the making.

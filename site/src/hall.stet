@@ -85,6 +85,10 @@ pub spec fn are_distinct(crowd: [Person]) -> Bool {
   }
 }
 
+pub spec fn is_in(crowd: [Person], face: Int) -> Bool {
+  any person in crowd { person.face == face }
+}
+
 // The traveler's face. It's none if they haven't been given one.
 pub fn traveler_of(drawing: Drawing) -> Puppet? {
   claim (result is none) == every mark in drawing.marks { mark.face != traveler }

@@ -1,17 +1,12 @@
 // Works out whose face a stroke belongs to, when it's drawn straight into the hall.
+import ./belonging
 import ./drawing { Drawing, Edit, Ink, Mark, Stroke, is_change_of_owner, traveler }
 import ./garlands
-import ./geometry { Area, Point }
+import ./geometry { Point }
 import ./guess { is_head_like }
 import ./hall { Person }
-import ./outlines { Outline }
 import ./parting { has_face_in_loop, parting_after }
 import ./shape { Shape, loop_closed_by }
-
-// A stroke joins a face if it comes this near to one of its marks. Features that have no outline
-// yet are further apart.
-const reach = 110.0
-const reach_without_outline = 300.0
 
 pub data Placing { face: Int, edits: List<Edit> }
 
@@ -48,22 +43,17 @@ pub fn place_stroke(picture: Drawing, crowd: [Person], stroke: Stroke, ink: Ink)
   fragments = fragments_in(picture, people, stroke, shape)
   receivers = fragments.filter(face => picture.marks_of(face).any(mark => mark.is_given))
   gathered = fragments.filter(face => not wears_given_mark(picture, face))
-  near = people.filter(person => is_for(person, shape))
-  distances = near.map(it => (it.face, it.puppet.head.relative(shape.area.center()).length()))
-  nearest = distances.min_by(((_, distance)) => distance).map(it => it.0)
   face = receivers.first_where(other => wears_given_mark(picture, other))
     else receivers.first()
     else gathered.first_where(other => offset_of(picture, other) == Point {})
     else gathered.first()
-    else owner_of_loop_round(people, stroke, shape)
-    else nearest
+    else belonging.owner_of(shape, people)
     else picture.unused_face()
 
   prove if has_no_traveler(crowd) {
     every other in gathered { other != traveler }
   }
 
-  prove if has_no_traveler(crowd) { nearest != traveler }
   prove if has_no_traveler(crowd) { face != traveler }
 
   // Two people stay two if one has been moved and the other hasn't gone the same way.
@@ -156,34 +146,6 @@ pub fn placing_takes_no_given_mark(picture: Drawing, stroke: Stroke, ink: Ink) -
   proof_only(is_kept)
 }
 
-// The face that a stroke is drawn in. A loop beside a head counts too, since a face may be under
-// way there, unless it goes round someone.
-fn owner_of_loop_round(crowd: [Person], stroke: Stroke, shape: Shape) -> Int? {
-  claim if has_no_traveler(crowd) { result != traveler }
-
-  drawn = Outline.of([stroke])
-  heads = crowd.filter_map(person => person.puppet.outline().map(head => (person.face, head)))
-  var loops = heads.filter(((_, head)) => head.encloses(drawn))
-  for person in crowd {
-    invariant if has_no_traveler(crowd) {
-      every it in loops { it.0 != traveler }
-    }
-
-    for part in person.puppet.parts {
-      ring = Outline.of([part.home])
-      if part.is_corrected or not ring.encloses(drawn) { continue }
-      is_apart = heads.all(((_, head)) => ring.is_apart_from(head))
-      if is_apart and Shape.of(part.home).is_closed { loops.push((person.face, ring)) }
-    }
-  }
-
-  // A large loop is more likely a neighbor's head than a feature.
-  loops.retain(((_, ring)) => not (is_head_like(shape) and is_large(shape, ring.area)))
-  (try loops.min_by(((_, ring)) => ring.remoteness(drawn))).0
-}
-
-pub fn is_large(shape: Shape, head: Area) -> Bool { shape.area.span() > 0.6 * head.span() }
-
 // The faces that a stroke takes in, if it's a head or closes one.
 fn fragments_in(picture: Drawing, crowd: [Person], stroke: Stroke, shape: Shape) -> List<Int> {
   claim if has_no_traveler(crowd) {
@@ -227,24 +189,4 @@ fn is_fragment(person: Person, shape: Shape) -> Bool {
   head = person.puppet.head
   is_small = person.puppet.parts.size <= 3 and head.span() < 0.6 * shape.area.span()
   (is_small or not person.puppet.has(:head)) and shape.area.contains(head.center())
-}
-
-fn is_for(person: Person, shape: Shape) -> Bool {
-  head = person.puppet.head
-  sideways = head.relative(shape.area.center()).x.abs()
-
-  // A loop that touches the head is a hat, a bun or an ear, unless it's a large one to the side.
-  if is_head_like(shape) {
-    return head.overlaps(shape.area) and (sideways < 0.7 or not is_large(shape, head))
-  }
-
-  if not person.puppet.has(:head) { return is_within_reach(person, shape) }
-
-  // A large curve that's well to one side is the start of a neighbor.
-  is_within_reach(person, shape) and (sideways < 1.7 or not is_large(shape, head))
-}
-
-pub fn is_within_reach(person: Person, shape: Shape) -> Bool {
-  distance = if person.puppet.has(:head) { reach } else { reach_without_outline }
-  person.puppet.parts.any(part => Area.around(part.home).grown(distance).overlaps(shape.area))
 }

@@ -52,6 +52,9 @@ pub fn Shape.is_stout(self) -> Bool { min(@area.width(), @area.height()) >= 0.4 
 // Whether it goes far enough round to be a head, if only as an open jaw.
 pub fn Shape.is_curled(self) -> Bool { @turns > 0.55 }
 
+// Whether it's too large to be a feature of a head of this size.
+pub fn Shape.is_large_beside(self, head: Area) -> Bool { @area.span() > 0.6 * head.span() }
+
 pub fn Shape.is_flat(self) -> Bool { @area.width() > 1.1 * @area.height() }
 
 // Whether the other is a much smaller shape whose middle is in this one's box, corners aside, as a
