@@ -2,7 +2,7 @@
 import test_tabs { BrowserTab, css, wait }
 import ./figures { dot }
 import ./geometry { Point }
-import ./helpers { circle, smiley, smiley_roles, wide_eyed }
+import ./helpers { circle, smiley, smiley_roles }
 import ./page_helpers {
   draw_in_hall, hall_with, lead_to, line, mark_at, open_link_from, pad, people, scribble, smile_of,
 }
@@ -111,17 +111,4 @@ test "a face that's drawn in the close-up stays there, whatever is then drawn in
   for figure in smiley(2290.0, 1050.0, 80.0) { scribble(tab, pad, figure) }
   draw_in_hall(tab, [dot(2290.0, 1055.0), circle(1720.0, 800.0, 55.0)])
   expect people(tab) == [smiley_roles + " extra".repeat(6)]
-}
-
-test "a face with large eyes is one person once its head is drawn, until that's undone" {
-  set_time_limit(120s)
-  tab = hall_with(wide_eyed)
-  before = people(tab)
-  expect before == ["head eye extra extra", "head eye"]
-
-  draw_in_hall(tab, [circle(2000.0, 900.0, 400.0)])
-  expect people(tab) == ["eye eye pupil pupil nose mouth head"]
-  expect tab.count(css(".body")) == 1 and tab.count(css(".badge-heart")) == 1
-  tab.click("Undo")
-  expect people(tab) == before
 }

@@ -1,7 +1,7 @@
 // A head that's drawn round unfinished people, as the page shows it.
 import test_tabs { css, role }
 import ./figures { oval }
-import ./helpers { circle, cyclops, smiley }
+import ./helpers { circle, cyclops, smiley, wide_eyed }
 import ./page_helpers { chips, draw_in_hall, greeters, hall_with, people, roles_of, set_role }
 
 with test_tabs
@@ -35,4 +35,17 @@ test "a head doesn't join someone who has a face in a loop that isn't read as th
   draw_in_hall(tab, [circle(2400.0, 900.0, 200.0), oval(2050.0, 850.0, 1600.0, 1000.0)])
   expect people(tab).size == 2 and roles_of(tab, 1) == "extra extra extra extra head"
   expect roles_of(tab, 2).words().list().size == 2
+}
+
+test "a face with large eyes is one person once its head is drawn, until that's undone" {
+  set_time_limit(120s)
+  tab = hall_with(wide_eyed)
+  before = people(tab)
+  expect before == ["head eye extra extra", "head eye"]
+
+  draw_in_hall(tab, [circle(2000.0, 900.0, 400.0)])
+  expect people(tab) == ["eye eye pupil pupil nose mouth head"]
+  expect tab.count(css(".body")) == 1 and tab.count(css(".badge-heart")) == 1
+  tab.click("Undo")
+  expect people(tab) == before
 }

@@ -2,11 +2,10 @@
 import ./belonging
 import ./drawing { Drawing, Edit, Ink, Mark, Stroke, is_change_of_owner, traveler }
 import ./garlands
-import ./geometry { Point }
-import ./guess { is_head_like }
 import ./hall { Person }
-import ./parting { has_face_in_loop, parting_after }
-import ./shape { Shape, loop_closed_by }
+import ./joining
+import ./parting { parting_after }
+import ./shape { Shape }
 
 pub data Placing { face: Int, edits: List<Edit> }
 
@@ -38,28 +37,9 @@ pub fn place_stroke(picture: Drawing, crowd: [Person], stroke: Stroke, ink: Ink)
   people = garlands.without(overlooked, crowd)
   prove if has_no_traveler(crowd) { has_no_traveler(people) }
 
-  // Eyes that were drawn first may have been taken for two people, until a head goes round both.
-  // Whoever has a given mark keeps it, and so gathers the others. A Held one can't stop a merge.
-  fragments = fragments_in(picture, people, stroke, shape)
-  receivers = fragments.filter(face => picture.marks_of(face).any(mark => mark.is_given))
-  gathered = fragments.filter(face => not wears_given_mark(picture, face))
-  face = receivers.first_where(other => wears_given_mark(picture, other))
-    else receivers.first()
-    else gathered.first_where(other => offset_of(picture, other) == Point {})
-    else gathered.first()
-    else belonging.owner_of(shape, people)
-    else picture.unused_face()
-
-  prove if has_no_traveler(crowd) {
-    every other in gathered { other != traveler }
-  }
-
-  prove if has_no_traveler(crowd) { face != traveler }
-
-  // Two people stay two if one has been moved and the other hasn't gone the same way.
-  merges = gathered
-    .filter(other => other != face and offset_of(picture, other) == offset_of(picture, face))
-    .map(other => Edit.merge(other, face))
+  joined = joining.joined_by(stroke, shape, picture, people)
+  face = joined?.face else belonging.owner_of(shape, people) else picture.unused_face()
+  merges = (joined?.others else []).map(other => Edit.merge(other, face))
   prove merges.count(change => not is_change_of_owner(change)) == 0
   edits = merges + [Edit.draw(face, stroke, ink)]
 
@@ -88,14 +68,6 @@ pub fn place_stroke(picture: Drawing, crowd: [Person], stroke: Stroke, ink: Ink)
   handovers = earlier.map(((id, to)) => Edit.hand_over(id, to))
   prove handovers.count(change => not is_change_of_owner(change)) == 0
   Placing { face: owner, edits: merges + [Edit.draw(owner, stroke, ink)] + handovers }
-}
-
-fn wears_given_mark(picture: Drawing, face: Int) -> Bool {
-  picture.marks.any(mark => mark.face == face and mark.is_given and not mark.is_held())
-}
-
-fn offset_of(picture: Drawing, face: Int) -> Point? {
-  picture.marks.first_where(mark => mark.face == face and not mark.is_held())?.offset
 }
 
 spec fn has_no_traveler(crowd: [Person]) -> Bool {
@@ -144,49 +116,4 @@ pub fn placing_takes_no_given_mark(picture: Drawing, stroke: Stroke, ink: Ink) -
   after.apply_all(place_stroke(picture, hall.crowd_of(picture), stroke, ink).edits)
   spec is_kept = every i, mark in picture.marks { not mark.is_given or after.marks[i] == mark }
   proof_only(is_kept)
-}
-
-// The faces that a stroke takes in, if it's a head or closes one.
-fn fragments_in(picture: Drawing, crowd: [Person], stroke: Stroke, shape: Shape) -> List<Int> {
-  claim if has_no_traveler(crowd) {
-    every face in result { face != traveler }
-  }
-
-  halves = picture.marks.filter(mark => mark.face != traveler and mark.correction is none)
-  closed = if shape.is_closed { none } else { loop_closed_by(stroke, halves) }
-  gathered = gathered_by(closed else shape, crowd)
-  crowd
-    .map(person => person.face)
-    .filter(face => gathered.has(face) and not has_face_in_loop(picture.features_of(face)))
-}
-
-// That's everyone in the head, if there are several and none is finished. A loop round two who are
-// finished is no head of theirs.
-fn gathered_by(head: Shape, crowd: [Person]) -> Set<Int> {
-  if not is_head_like(head) { return Set() }
-
-  inside = crowd.filter(it => {
-    is_fragment(it, head)
-      or head.outline.encloses(it.puppet.paper())
-      or it.puppet.has_as(:head, head.mark_ids)
-  })
-
-  finished = crowd.count(it => {
-    it.puppet.is_finished and (is_fragment(it, head) or it.puppet.stands_in(head.outline))
-  })
-
-  if inside.size >= 2 and finished == 0 { return Set.of(inside.map(it => it.face)) }
-
-  // If it's in two halves, the first may have made someone look unfinished.
-  if head.mark_ids.size == 2 { return Set() }
-  fragments =
-    inside.filter(it => is_fragment(it, head) and (finished < 2 or not it.puppet.is_finished))
-  Set.of(fragments.map(it => it.face))
-}
-
-// Whether they're in the loop's box, and have no outline or only the makings of an eye.
-fn is_fragment(person: Person, shape: Shape) -> Bool {
-  head = person.puppet.head
-  is_small = person.puppet.parts.size <= 3 and head.span() < 0.6 * shape.area.span()
-  (is_small or not person.puppet.has(:head)) and shape.area.contains(head.center())
 }
