@@ -4,7 +4,7 @@ import ./drawing { Drawing, Stroke, traveler }
 import ./geometry { Point }
 import ./guess { is_head_like }
 import ./hall { Person, is_in }
-import ./parting { has_face_in_loop }
+import ./pieces { has_face_in_loop }
 import ./shape { Shape, loop_closed_by }
 
 // The stroke is `face`'s, and the `others` become part of them.

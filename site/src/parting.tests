@@ -3,7 +3,9 @@ import ./doodles { Looks, doodle }
 import ./drawing { Drawing, Role, traveler }
 import ./figures { Figure, arc, bow, dot, lines, oval }
 import ./geometry { Vector }
+import ./hall
 import ./helpers { circle, draw, draw_on, faces, place, roles, smiley, smiley_roles }
+import ./outlines { Outline }
 import ./pen
 import ./sample
 

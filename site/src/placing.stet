@@ -4,7 +4,8 @@ import ./drawing { Drawing, Edit, Ink, Mark, Stroke, is_change_of_owner, travele
 import ./garlands
 import ./hall { Person }
 import ./joining
-import ./parting { parting_after }
+import ./parting { Parting, parting_in }
+import ./pieces { Scene }
 import ./shape { Shape }
 
 pub data Placing { face: Int, edits: List<Edit> }
@@ -45,8 +46,9 @@ pub fn place_stroke(picture: Drawing, crowd: [Person], stroke: Stroke, ink: Ink)
 
   var after = copy picture
   after.apply_all(edits)
-  features = after.marks.filter(mark => mark.face != traveler and not mark.is_held())
-  parting = parting_after(features, crowd, overlooked) else return Placing { face, edits }
+  scene = Scene.of(after)
+  parting = parting_in(scene, overlooked, people)
+    else Parting { face, leaving: garlands.leaving(scene, crowd) }
 
   prove if has_no_traveler(crowd) {
     every i, mark in picture.marks { mark.face != traveler or after.marks[i] == mark }
