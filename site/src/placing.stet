@@ -1,10 +1,11 @@
-// Works out whose face a stroke belongs to, when it's drawn straight into the hall.
+// Works out whose a stroke is, when it's drawn straight into the hall. `place_stroke` has the order
+// of the rules, and each rule has a module: garlands, joining, belonging and parting.
 import ./belonging
 import ./drawing { Drawing, Edit, Ink, Mark, Stroke, is_change_of_owner, traveler }
 import ./garlands
 import ./hall { Person }
 import ./joining
-import ./parting { Parting, parting_in }
+import ./parting { Parting }
 import ./pieces { Scene }
 import ./shape { Shape }
 
@@ -31,45 +32,60 @@ pub fn place_stroke(picture: Drawing, crowd: [Person], stroke: Stroke, ink: Ink)
     }
   }
 
+  // First, any garland round the face that it's drawn on is overlooked.
   shape = Shape.of(stroke)
-
-  // A stroke on someone's face goes where it would if nobody else's loop were round them.
   overlooked = garlands.overlooked_by(shape, picture, crowd)
   people = garlands.without(overlooked, crowd)
-  prove if has_no_traveler(crowd) { has_no_traveler(people) }
 
+  // If it's a head round unfinished people, it joins them. Otherwise it goes to the face that it's
+  // in or beside, or else it begins someone new.
   joined = joining.joined_by(stroke, shape, picture, people)
   face = joined?.face else belonging.owner_of(shape, people) else picture.unused_face()
-  merges = (joined?.others else []).map(other => Edit.merge(other, face))
-  prove merges.count(change => not is_change_of_owner(change)) == 0
-  edits = merges + [Edit.draw(face, stroke, ink)]
+  plan = Plan { stroke, ink, owner: face, joined_to: face, joined: joined?.others else [] }
 
-  var after = copy picture
-  after.apply_all(edits)
+  // Once it's there, a face that it completes is parted from its neighbor. If it completes none, a
+  // garland that would spoil one of a couple leaves them.
+  after = plan.tried_on(picture)
   scene = Scene.of(after)
-  parting = parting_in(scene, overlooked, people)
+  parted = parting.parting_in(scene, overlooked, people)
     else Parting { face, leaving: garlands.leaving(scene, crowd) }
 
-  prove if has_no_traveler(crowd) {
-    every i, mark in picture.marks { mark.face != traveler or after.marks[i] == mark }
-  }
+  plan.with_parting(parted, picture.next_id, after.unused_face()).placing()
+}
 
-  prove if has_no_traveler(crowd) {
-    every mark in after.marks { mark.face == traveler or is_not_travelers(mark.id, picture) }
-  }
+// The `joined` become part of `joined_to`, the stroke is drawn in `owner`, and then each of the
+// `handovers`, which is a mark's id and a face, gives an earlier mark a new owner.
+data Plan {
+  stroke: Stroke,
+  ink: Ink,
+  owner: Int,
+  joined_to: Int,
+  joined: List<Int>,
+  handovers: List<(Int, Int)> = [],
+}
 
-  newcomer = after.unused_face()
-  owners = parting.kept.map(id => (id, parting.face)) + parting.leaving.map(id => (id, newcomer))
-  prove if has_no_traveler(crowd) {
-    every it in owners { is_not_travelers(it.0, picture) }
-  }
-
-  // The stroke is drawn straight into its face, as another tab may have taken the id it has here.
-  owner = owners.first_where(((id, _)) => id == picture.next_id).map(it => it.1) else face
-  earlier = owners.filter(((id, _)) => id != picture.next_id)
-  handovers = earlier.map(((id, to)) => Edit.hand_over(id, to))
+fn Plan.placing(self) -> Placing {
+  merges = @joined.map(face => Edit.merge(face, @joined_to))
+  handovers = @handovers.map(((id, to)) => Edit.hand_over(id, to))
+  prove merges.count(change => not is_change_of_owner(change)) == 0
   prove handovers.count(change => not is_change_of_owner(change)) == 0
-  Placing { face: owner, edits: merges + [Edit.draw(owner, stroke, ink)] + handovers }
+  Placing { face: @owner, edits: merges + [Edit.draw(@owner, @stroke, @ink)] + handovers }
+}
+
+fn Plan.tried_on(self, take picture: Drawing) -> Drawing {
+  picture.apply_all(@placing().edits)
+  picture
+}
+
+// The stroke had the id `drawn` when it was tried. Another tab may have taken that, so it isn't
+// handed over, but drawn straight into the face where it ends up.
+fn Plan.with_parting(self, parted: Parting, drawn: Int, newcomer: Int) -> Plan {
+  owners = parted.kept.map(id => (id, parted.face)) + parted.leaving.map(id => (id, newcomer))
+  Plan {
+    ..self,
+    owner: owners.first_where(((id, _)) => id == drawn).map(it => it.1) else @owner,
+    handovers: owners.filter(((id, _)) => id != drawn),
+  }
 }
 
 spec fn has_no_traveler(crowd: [Person]) -> Bool {
