@@ -93,7 +93,7 @@ pub table Way | label: Str | role: Role {
   hold        | "to hold"  | :held
 }
 
-fn Lot.has(self, mark: Mark) -> Bool { self == :mark(mark.id) or self == :all_of(mark.face) }
+pub fn Lot.has(self, mark: Mark) -> Bool { self == :mark(mark.id) or self == :all_of(mark.face) }
 
 pub type Edit =
   | draw(face: Int, stroke: Stroke, ink: Ink)
@@ -329,86 +329,6 @@ pub fn Drawing.apply(edit self, change: Edit) {
   @family = @family.filter(face => @is_person(face))
 }
 
-// The traveler can't be shifted, or hold, give or be given anything. A banner can't be given
-// anything.
-pub fn Drawing.allows(self, change: Edit) -> Bool {
-  match change {
-    :draw_held(face, _, _) | :shift(face, _) => face != traveler
-    :correct(id, some(:held)) => @marks.all(mark => mark.id != id or mark.face != traveler)
-    :give(lot, to, _) => to != traveler
-      and @is_person(to)
-      and @marks.all(it => not lot.has(it) or (it.face != traveler and it.face != to))
-    else => true
-  }
-}
-
-// What giving can never do, if it's allowed: change the traveler's marks, change the receiver's
-// heart, or add to a banner.
-pub fn giving_does_no_harm(before: Drawing, lot: Lot, to: Int, way: Way) -> ProofOnly<Bool> {
-  require before.allows(:give(lot, to, way))
-  claim result
-
-  var after = copy before
-  after.apply(:give(lot, to, way))
-  spec spares_traveler = every i, mark in before.marks {
-    (mark.face != traveler and after.marks[i].face != traveler) or after.marks[i] == mark
-  }
-
-  spec goes_to_a_person = any mark in before.marks { mark.face == to and mark.correction != :held }
-  proof_only(spares_traveler and goes_to_a_person and after.family.has(to) == before.family.has(to))
-}
-
-// Undo and a kept gift give ids and face numbers new meanings. So an edit that was chosen while
-// `seen` was on show may only be made if it's still about the same marks or the same person.
-pub fn Drawing.is_safe_to_apply(self, change: Edit, seen: Drawing) -> Bool {
-  claim if self == seen { result }
-
-  // A mark that hasn't been seen is never erased, corrected, moved or taken from its owner.
-  claim if result {
-    every mark in @marks { seen.shows(mark) or not touches(change, mark) }
-  }
-
-  match change {
-    :correct(id, _) | :erase(id) | :hand_over(id, _) =>
-      @marks.all(mark => mark.id != id or seen.shows(mark))
-    :erase_face(face) | :merge(face, _) | :shift(face, _) =>
-      @marks.all(mark => mark.face != face or seen.shows(mark))
-    :draw(face, _, _) | :draw_held(face, _, _) | :set_family(face, _) =>
-      not @is_someone_else(face, seen)
-    :give(lot, to, _) =>
-      @marks.all(mark => not lot.has(mark) or seen.shows(mark)) and not @is_someone_else(to, seen)
-  }
-}
-
-// Whether the face's number has gone to someone who has none of the marks that were seen.
-pub fn Drawing.is_someone_else(self, face: Int, seen: Drawing) -> Bool {
-  face != traveler
-    and @marks.any(mark => mark.face == face)
-    and not @marks.any(mark => mark.face == face and seen.version_of(mark) is not none)
-}
-
-// How far a face has been shifted since it was seen. That's nowhere if it wasn't.
-pub fn Drawing.shift_since(self, face: Int, seen: Drawing) -> Point {
-  for mark in @marks {
-    if mark.face == face and seen.version_of(mark) is some(earlier) {
-      return mark.offset.minus(earlier.offset)
-    }
-  }
-
-  Point {}
-}
-
-// The same mark of the same face, wherever a shift has taken it.
-fn Drawing.version_of(self, mark: Mark) -> read Mark? {
-  @marks.first_where(it => {
-    it.id == mark.id and it.face == mark.face and it.as_drawn() == mark.as_drawn()
-  })
-}
-
-fn Drawing.shows(self, mark: Mark) -> Bool {
-  @marks.any(it => it.id == mark.id and it.face == mark.face and it.stroke == mark.stroke)
-}
-
 // A merge or a hand-over, which says whose marks are and does nothing else to them.
 pub spec fn is_change_of_owner(change: Edit) -> Bool { change is :merge(_, _) | :hand_over(_, _) }
 
@@ -429,7 +349,7 @@ pub fn Drawing.apply_all(edit self, edits: [Edit]) {
   for change in edits { @apply(change) }
 }
 
-spec fn touches(change: Edit, mark: Mark) -> Bool {
+pub spec fn touches(change: Edit, mark: Mark) -> Bool {
   erases(change, mark)
     or gives(change, mark)
     or shifts(change, mark)
@@ -471,4 +391,33 @@ pub spec fn is_drawn_by(mark: Mark, change: Edit) -> Bool {
     and mark.stroke == stroke
     and mark.ink == ink
     and mark.correction is none
+}
+
+// The traveler can't be shifted, or hold, give or be given anything. A banner can't be given
+// anything.
+pub fn Drawing.allows(self, change: Edit) -> Bool {
+  match change {
+    :draw_held(face, _, _) | :shift(face, _) => face != traveler
+    :correct(id, some(:held)) => @marks.all(mark => mark.id != id or mark.face != traveler)
+    :give(lot, to, _) => to != traveler
+      and @is_person(to)
+      and @marks.all(it => not lot.has(it) or (it.face != traveler and it.face != to))
+    else => true
+  }
+}
+
+// What giving can never do, if it's allowed: change the traveler's marks, change the receiver's
+// heart, or add to a banner.
+pub fn giving_does_no_harm(before: Drawing, lot: Lot, to: Int, way: Way) -> ProofOnly<Bool> {
+  require before.allows(:give(lot, to, way))
+  claim result
+
+  var after = copy before
+  after.apply(:give(lot, to, way))
+  spec spares_traveler = every i, mark in before.marks {
+    (mark.face != traveler and after.marks[i].face != traveler) or after.marks[i] == mark
+  }
+
+  spec goes_to_a_person = any mark in before.marks { mark.face == to and mark.correction != :held }
+  proof_only(spares_traveler and goes_to_a_person and after.family.has(to) == before.family.has(to))
 }

@@ -1,10 +1,10 @@
 import test_tabs { css, role, wait }
 import ./drawing { traveler }
 import ./figures { bow, dot, oval }
-import ./helpers { cyclops, draw, smiley, smiley_roles }
+import ./helpers { cyclops, smiley_roles }
 import ./page_helpers {
-  chosen_tab, expect_as_drawn, greeters, hall_picture, hall_with, line, miss, open_hall, pad,
-  people, progress, roles_of, scribble, scribble_face,
+  chosen_tab, expect_as_drawn, greeters, hall_picture, hall_with, line, open_hall, pad, people,
+  progress, roles_of, scribble, scribble_face,
 }
 import ./sample
 
@@ -97,44 +97,6 @@ test "two tabs draw in the same hall, and neither can undo the other's work" {
   scribble(second, hall_picture, oval(2230.0, 600.0, 400.0, 400.0))
   wait(500ms)
   expect first.count(greeters) == 6 and first.is_disabled("Undo")
-}
-
-test "a tab that missed a change doesn't save over it" {
-  tab = open_hall()
-  var elsewhere = sample.first_drawing()
-  elsewhere.apply(:erase_face(1))
-  miss(tab, elsewhere)
-  scribble(tab, hall_picture, oval(3640.0, 1080.0, 440.0, 480.0))
-  expect roles_of(tab, 1) == "" and roles_of(tab, 5) == "head"
-}
-
-test "a tab that missed a new face doesn't draw its own newcomer into that one" {
-  tab = open_hall()
-  var elsewhere = sample.first_drawing()
-  draw(edit elsewhere, smiley(2600.0, 500.0, 160.0))
-  miss(tab, elsewhere)
-  scribble(tab, hall_picture, oval(3640.0, 1080.0, 440.0, 480.0))
-  expect roles_of(tab, 5) == smiley_roles and roles_of(tab, 6) == "head"
-}
-
-test "a tab that missed a change can't undo it" {
-  tab = open_hall()
-  tab.click("Face 1 is family")
-  var elsewhere = sample.first_drawing()
-  elsewhere.apply(:correct(elsewhere.marks_of(2)[8].id, :extra))
-  miss(tab, elsewhere)
-  tab.click("Undo")
-  expect tab.is_visible("Mark 9: Extra, set by you") and tab.is_disabled("Undo")
-}
-
-test "a tab that missed a new face doesn't put one from the close-up into that one" {
-  tab = open_hall()
-  var elsewhere = sample.first_drawing()
-  draw(edit elsewhere, smiley(2600.0, 500.0, 160.0))
-  miss(tab, elsewhere)
-  tab.click("Add a face")
-  tab.click("Doodle one for me")
-  expect roles_of(tab, 5) == smiley_roles and tab.count(greeters) == 6
 }
 
 test "drawing goes on when the browser can't save it" {

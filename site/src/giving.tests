@@ -3,8 +3,8 @@ import ./drawing { Drawing }
 import ./figures { Figure, lines, oval }
 import ./helpers { couple, draw, hold, placard, smiley, smiley_roles }
 import ./page_helpers {
-  chips, chosen_tab, draw_in_hall, has_saved, held_lines, miss, open_link_from, open_saved, people,
-  roles_of, set_role,
+  chips, chosen_tab, draw_in_hall, give, held_lines, open_link_from, open_saved, people, roles_of,
+  set_role,
 }
 import ./sample
 
@@ -16,11 +16,6 @@ fn couple_with(drawn: [Figure]) -> Drawing {
   var picture = couple()
   draw(edit picture, drawn)
   picture
-}
-
-fn give(tab: BrowserTab, to_whom: Str) {
-  tab.click("Give to")
-  tab.click("Give to {to_whom}")
 }
 
 test "a placard that was taken for a person is given to hold, and one Undo takes that back" {
@@ -125,26 +120,4 @@ test "the traveler can't give, and nor can someone who's alone" {
   expect tab.is_disabled("Give to")
   for label in ["Clear the crowd", "Doodle one for me"] { tab.click(label) }
   expect tab.is_disabled("Give to")
-}
-
-type Missed = receiver_erased | receiver_replaced | receiver_made_a_banner | giver_added_to
-
-test "nothing is given if another tab has changed who gives or who gets" {
-  tab = open_saved(couple())
-  tab.click(role(:tab, "Face 1"))
-  var elsewhere = couple()
-  match each(Missed.all) {
-    :receiver_erased => elsewhere.apply(:erase_face(2))
-    :receiver_replaced => {
-      elsewhere.apply(:erase_face(2))
-      draw(edit elsewhere, smiley(2500.0, 600.0, 150.0))
-    }
-    :receiver_made_a_banner => for id in 5..=8 { elsewhere.apply(:correct(id, :held)) }
-    :giver_added_to => draw(edit elsewhere, [streak])
-  }
-
-  miss(tab, elsewhere)
-  give(tab, "Face 2, to wear")
-  expect has_saved(tab, elsewhere)
-  expect tab.is_visible("Another tab has changed this, so nothing was done.")
 }

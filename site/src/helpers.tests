@@ -137,6 +137,15 @@ pub fn couple() -> Drawing {
   picture
 }
 
+// The couple, but with the left's number gone to a stranger.
+pub fn couple_with_left_replaced() -> Drawing {
+  var picture = couple()
+  picture.apply(:erase_face(1))
+  draw(edit picture, smiley(1100.0, 600.0, 200.0))
+  picture.apply(:merge(3, 1))
+  picture
+}
+
 // A box that says HI, between the couple.
 pub const placard: List<Figure> = [
   lines([(1800.0, 500.0), (2400.0, 500.0), (2400.0, 900.0), (1800.0, 900.0), (1800.0, 500.0)]),

@@ -5,8 +5,8 @@ import ./figures { bow, dot, lines }
 import ./geometry { Area, Point }
 import ./helpers { circle, couple, draw, hold, placard, smiley, smiley_roles }
 import ./page_helpers {
-  chips, chosen_tab, draw_in_hall, hall_picture, hall_with, held_lines, lead_to, line, mark_at,
-  miss, open_link_from, open_saved, pad, people, progress, scribble, set_role, shown_in_pad,
+  chips, chosen_tab, draw_in_hall, hall_picture, hall_with, head_at, held_lines, lead_to, mark_at,
+  open_link_from, open_saved, pad, people, progress, scribble, set_role, shown_in_pad,
 }
 import ./pen
 
@@ -25,26 +25,20 @@ fn moving(picture: Drawing) -> BrowserTab {
   tab
 }
 
-// The middle of someone's head, in the hall.
-fn place(tab: BrowserTab, face: Int) -> (Int, Int) {
-  middle = Area.around(line(tab, mark_at(face, 1))).center().rounded()
-  (middle.x, middle.y)
-}
-
 test "by the keyboard alone, each arrow moves them 50, as one step" {
   tab = open_saved(family())
   tab.press_in("Move", "right")
-  expect place(tab, 1) == (1500, 900)
+  expect head_at(tab, 1) == (1500, 900)
 
   for key in ["space", "right", "right", "up"] { tab.press(key) }
-  expect place(tab, 1) == (1600, 850) and progress(tab) == "0" and tab.is_checked("Move")
+  expect head_at(tab, 1) == (1600, 850) and progress(tab) == "0" and tab.is_checked("Move")
   tab.press("ctrl+z")
-  expect place(tab, 1) == (1600, 900)
+  expect head_at(tab, 1) == (1600, 900)
   for key in ["left", "down"] { tab.press(key) }
-  expect place(tab, 1) == (1550, 950)
+  expect head_at(tab, 1) == (1550, 950)
 
   tab.press_in("Hold still", "right")
-  expect place(tab, 1) == (1550, 950) and place(tab, 2) == (3000, 900)
+  expect head_at(tab, 1) == (1550, 950) and head_at(tab, 2) == (3000, 900)
 }
 
 test "the switch keeps the focus as they pass a neighbor" {
@@ -53,7 +47,7 @@ test "the switch keeps the focus as they pass a neighbor" {
   tab = moving(picture)
   tab.focus("Move")
   for _ in 0..3 { tab.press("right") }
-  expect place(tab, 1) == (3130, 900) and tab.is_visible("for Face 2")
+  expect head_at(tab, 1) == (3130, 900) and tab.is_visible("for Face 2")
 }
 
 test "a key press is cut short at the edge, and is then no step for Undo" {
@@ -61,9 +55,9 @@ test "a key press is cut short at the edge, and is then no step for Undo" {
   picture.apply(:shift(1, Point { x: -580 }))
   tab = moving(picture)
   for _ in 0..3 { tab.press_in("Move", "left") }
-  expect place(tab, 1) == (900, 900)
+  expect head_at(tab, 1) == (900, 900)
   tab.click("Undo")
-  expect place(tab, 1) == (920, 900) and tab.is_disabled("Undo")
+  expect head_at(tab, 1) == (920, 900) and tab.is_disabled("Undo")
 }
 
 test "the close-up follows each move, Undo and Redo, with or without something held" {
@@ -85,29 +79,7 @@ test "with the switch on, a stroke in the close-up is drawn, where they now are"
   for _ in 0..4 { tab.press_in("Move", "right") }
   scribble(tab, pad, lines([(1700.0, 890.0), (1700.0, 940.0)]))
   expect chips(tab) == "Head Eye Eye Mouth Nose" and tab.is_checked("Move")
-  expect place(tab, 1) == (1700, 900)
-}
-
-fn family_after(change: drawing.Edit) -> Drawing {
-  var picture = family()
-  picture.apply(change)
-  picture
-}
-
-test "a tab that missed a change to someone doesn't move them, but can move anyone else" {
-  (face, x) = each((1, 1500), (2, 1550))
-  tab = moving(family())
-  miss(tab, family_after(:shift(face, Point { y: 100 })))
-  tab.press_in("Move", "right")
-  expect place(tab, 1).0 == x and place(tab, face).1 == 1000
-  expect tab.is_visible("Another tab has changed this, so nothing was done.") == (face == 1)
-}
-
-test "a stroke for someone whom another tab has moved goes with them" {
-  tab = moving(family())
-  miss(tab, family_after(:shift(1, Point { x: 600 })))
-  scribble(tab, pad, lines([(1500.0, 890.0), (1500.0, 940.0)]))
-  expect people(tab) == ["{smiley_roles} nose", smiley_roles] and tab.is_checked("Move")
+  expect head_at(tab, 1) == (1700, 900)
 }
 
 fn drag(tab: BrowserTab, from: (F64, F64), to: (F64, F64)) {
@@ -135,22 +107,22 @@ test "a drag carries them with their heart, through Undo, Redo, a reload and a l
   set_time_limit(120s)
   tab = moving(family())
   drag(tab, (2200.0, 1200.0), (2700.0, 1000.0))
-  there = place(tab, 1)
-  expect is_about(there, (2000, 700)) and place(tab, 2) == (3000, 900)
+  there = head_at(tab, 1)
+  expect is_about(there, (2000, 700)) and head_at(tab, 2) == (3000, 900)
   expect people(tab) == [smiley_roles, smiley_roles] and tab.count(css(".greeter .mark")) == 8
   expect tab.is_checked("Face 1 is family")
   expect tab.attribute("Face 1 is family", "transform") == "translate({there.0} 1750)"
 
   tab.click("Undo")
-  expect place(tab, 1) == (1500, 900) and tab.is_disabled("Undo")
+  expect head_at(tab, 1) == (1500, 900) and tab.is_disabled("Undo")
   tab.click("Redo")
-  expect place(tab, 1) == there
+  expect head_at(tab, 1) == there
   tab.reload()
-  expect place(tab, 1) == there and not tab.is_checked("Move")
+  expect head_at(tab, 1) == there and not tab.is_checked("Move")
 
   gift = open_link_from(tab)
   drag(gift, (2200.0, 1200.0), (2700.0, 1000.0))
-  expect place(gift, 1) == there and not gift.is_visible("Move")
+  expect head_at(gift, 1) == there and not gift.is_visible("Move")
 }
 
 // Where the left's face, body, arm, sign, heart and ring are drawn.
@@ -178,13 +150,13 @@ test "during a drag, all of them is shown just where it will land, even past a n
   under_way = whereabouts(tab)
   expect [0, 1, 3, 4, 5].all(i => under_way[i] != before[i]) and tab.is_disabled("Undo")
   tab.finger_up()
-  expect whereabouts(tab) == under_way and is_about(place(tab, 1), (3550, 500))
+  expect whereabouts(tab) == under_way and is_about(head_at(tab, 1), (3550, 500))
 }
 
 test "a drag goes as far as the pointer does, even off the hall" {
   tab = moving(family())
   drag(tab, (3900.0, 1500.0), (4300.0, 2300.0))
-  expect is_about(place(tab, 1), (1900, 1380)) and progress(tab) == "0"
+  expect is_about(head_at(tab, 1), (1900, 1380)) and progress(tab) == "0"
 }
 
 test "what they hold goes along, and a correction stays" {
@@ -197,7 +169,7 @@ test "what they hold goes along, and a correction stays" {
   for _ in 0..6 { tab.press("left") }
   drag(tab, (2200.0, 1200.0), (2200.0, 1400.0))
   box = held_box(tab, 1)
-  expect is_about(place(tab, 1), (1200, 1100))
+  expect is_about(head_at(tab, 1), (1200, 1100))
   expect is_about(box.0, (1500, 700)) and is_about(box.1, (2100, 1100))
   expect chips(tab) == "Head Eye Eye Nose Held" and tab.is_visible("Mark 4: Nose, set by you")
 }
@@ -231,7 +203,7 @@ test "someone who's put over another stays themselves, and leaves with just thei
   for (from, to) in [((2200, 1100), (3000, 1050)), ((3000, 1050), (2200, 1100))] {
     drag(tab, (F64(from.0), F64(from.1)), (F64(to.0), F64(to.1)))
     expect people(tab) == [smiley_roles, smiley_roles, smiley_roles]
-    expect is_about(place(tab, 3), to) and place(tab, 2) == (3000, 900)
+    expect is_about(head_at(tab, 3), to) and head_at(tab, 2) == (3000, 900)
   }
 }
 
@@ -259,10 +231,10 @@ test "Undo keeps 200 steps, and none after a reload" {
 
   for _ in 0..199 { tab.press("ctrl+z") }
   tab.click("Undo")
-  expect place(tab, 1) == (1550, 900) and tab.is_disabled("Undo")
+  expect head_at(tab, 1) == (1550, 900) and tab.is_disabled("Undo")
   tab.click("Redo")
   tab.reload()
-  expect place(tab, 1) == (1500, 900) and tab.is_disabled("Undo")
+  expect head_at(tab, 1) == (1500, 900) and tab.is_disabled("Undo")
 }
 
 test "they take later strokes from their new place, and their old one is free" {
@@ -280,16 +252,16 @@ test "a tap does nothing, and nor does a drag that's dropped or comes back" {
   tab = moving(family())
   draw_in_hall(tab, [dot(2200.0, 600.0), dot(3000.0, 930.0)])
   pull(tab, (2200.0, 600.0), (2500.0, 800.0))
-  expect is_about(place(tab, 1), (1800, 1100)) and tab.count(css(".wet")) == 0
+  expect is_about(head_at(tab, 1), (1800, 1100)) and tab.count(css(".wet")) == 0
   match each(0..3) {
     0 => tab.press("escape")
     1 => for _ in 0..2 { tab.press_in("Move", "space") }
     else => tab.point_at(hall_picture, 2200.0, 600.0)
   }
 
-  expect place(tab, 1) == (1500, 900)
+  expect head_at(tab, 1) == (1500, 900)
   tab.pointer_up()
-  expect place(tab, 1) == (1500, 900) and people(tab) == [smiley_roles, smiley_roles]
+  expect head_at(tab, 1) == (1500, 900) and people(tab) == [smiley_roles, smiley_roles]
   expect tab.is_disabled("Undo") and tab.is_checked("Move")
 }
 
@@ -298,7 +270,7 @@ test "a stroke that's under way when the switch goes on isn't drawn" {
   pull(tab, (2200.0, 600.0), (2500.0, 800.0))
   tab.press_in("Move", "space")
   tab.pointer_up()
-  expect place(tab, 1) == (1500, 900) and tab.is_disabled("Undo")
+  expect head_at(tab, 1) == (1500, 900) and tab.is_disabled("Undo")
 }
 
 test "the traveler can't be moved, and a banner can" {

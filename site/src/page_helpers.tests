@@ -1,14 +1,16 @@
 // Ways to work the page and read it back, for the tests of any subject.
 import json
-import test_tabs { BrowserTab, css, open_blank_tab, open_tab, wait }
+import test_tabs { BrowserTab, css, open_blank_tab, open_tab, role, wait }
 import ./drawing { Drawing, Mark }
 import ./figures { Figure, bow, dot, oval }
 import ./geometry { Area, Point }
+import ./helpers { couple }
 
 pub const hall_picture = css("#hall")
 pub const pad = css("#pad")
 pub const chosen_tab = css("[role=tab][aria-selected=true]")
 pub const greeters = css(".greeter")
+pub const hold_switch = "Draw something to hold"
 
 // Fewer frames make the waits quicker.
 pub fn open_hall(address: Str = "/") -> BrowserTab {
@@ -23,6 +25,14 @@ pub fn open_saved(picture: Drawing) -> BrowserTab {
   tab.store(:local, "drawing", json.encode(picture))
   tab.visit("/")
   tab.set_frame_rate(10)
+  tab
+}
+
+// Opens the couple, with the left in the close-up and this switch on.
+pub fn switched_on(switch: Str) -> BrowserTab {
+  tab = open_saved(couple())
+  tab.click(role(:tab, "Face 1"))
+  tab.click(switch)
   tab
 }
 
@@ -143,6 +153,12 @@ pub fn mark_at(face: Int, number: Int) -> Text {
   "[data-face='{face}'] .mark:nth-of-type({number})"
 }
 
+// The middle of someone's head, in the hall.
+pub fn head_at(tab: BrowserTab, face: Int) -> (Int, Int) {
+  middle = Area.around(line(tab, mark_at(face, 1))).center().rounded()
+  (middle.x, middle.y)
+}
+
 // Gives a role to one of the marks in the close-up, counting from 1.
 pub fn set_role(tab: BrowserTab, number: Int, label: Str) {
   tab.click(css(".chip:nth-of-type({number})"))
@@ -162,4 +178,10 @@ pub fn chips(tab: BrowserTab) -> Text { tab.texts(css(".chip")).join(" ") }
 pub fn shown_in_pad(tab: BrowserTab) -> Area {
   box = (tab.attribute(pad, "viewBox") else "").words().list().filter_map(it => it.to_float())
   Area { left: box[0], top: box[1], right: box[0] + box[2], bottom: box[1] + box[3] }
+}
+
+// `to_whom` is as in "Face 2, to wear".
+pub fn give(tab: BrowserTab, to_whom: Str) {
+  tab.click("Give to")
+  tab.click("Give to {to_whom}")
 }

@@ -3,6 +3,7 @@ import ./doodles { Line }
 import ./drawing { Drawing, Edit, Ink, Lot, Role, Stroke, Way, shifted, traveler }
 import ./geometry { Area, Point, Vector }
 import ./hall
+import ./missed { is_someone_else, shift_since }
 import ./moods { Rehearsal }
 import ./moving
 import ./pen
@@ -53,7 +54,7 @@ task switch_off {
   run while @switched_on is not none
   restart on welcome.picture, welcome.is_gift
 
-  is_replaced = welcome.picture.is_someone_else(@chosen, @last_seen)
+  is_replaced = is_someone_else(@chosen, welcome.picture, @last_seen)
   if @chosen_puppet is none or is_replaced or welcome.is_gift { set_switch(none) }
   @last_seen = welcome.picture
 }
@@ -68,7 +69,7 @@ var framed = @first_family.map(person => frame_round(person.puppet.head))
 
 // It goes along with a move, and with the Undo of one.
 var framed_in = welcome.own_picture
-live drift = welcome.picture.shift_since(@chosen, @framed_in)
+live drift = shift_since(@chosen, welcome.picture, @framed_in)
 
 live frame = {
   head = @chosen_puppet?.head
@@ -207,8 +208,8 @@ fn draw_on_chosen(lines: [Line]) {
   keep_frame()
   seen = welcome.picture
   welcome.catch_up()
-  if welcome.picture.is_someone_else(@chosen, seen) { @chosen = welcome.picture.unused_face() }
-  missed = welcome.picture.shift_since(@chosen, seen)
+  if is_someone_else(@chosen, welcome.picture, seen) { @chosen = welcome.picture.unused_face() }
+  missed = shift_since(@chosen, welcome.picture, seen)
   welcome.change(lines.map(line => if @is_holding {
     Edit.draw_held(@chosen, shifted(line.stroke, missed), line.ink)
   } else {

@@ -2,17 +2,16 @@
 import test_tabs { BrowserTab, css, role, wait }
 import ./drawing { Drawing }
 import ./figures { dot, lines }
-import ./helpers { couple, draw, hold, placard, smiley, smiley_roles }
+import ./helpers { couple, couple_with_left_replaced, hold, placard, smiley, smiley_roles }
 import ./link { Gift }
 import ./page_helpers {
-  chips, draw_in_hall, hear, held_lines, line, miss, open_link_from, open_saved, pad, people,
-  scribble, shown_in_pad,
+  chips, draw_in_hall, hear, held_lines, hold_switch, line, open_link_from, open_saved, pad, people,
+  scribble, shown_in_pad, switched_on,
 }
 import ./sample
 
 with test_tabs
 
-const switch = "Draw something to hold"
 const notice = css("#hall .notice text")
 const holder = "Head Eye Eye Mouth Held Held Held Held Held"
 
@@ -22,17 +21,9 @@ fn heart_places(tab: BrowserTab) -> List<Text?> {
   })
 }
 
-// The left is in the close-up, and the switch is on.
-fn switched_on(label: Str = switch) -> BrowserTab {
-  tab = open_saved(couple())
-  tab.click(role(:tab, "Face 1"))
-  tab.click(label)
-  tab
-}
-
 test "a placard that's drawn with the switch on is held, through a reload, a link and an Undo" {
   set_time_limit(120s)
-  tab = switched_on()
+  tab = switched_on(hold_switch)
   hearts = heart_places(tab)
   expect tab.texts(notice) == ["Drawing something for Face 1 to hold"]
   draw_in_hall(tab, placard)
@@ -50,7 +41,7 @@ test "a placard that's drawn with the switch on is held, through a reload, a lin
 
   tab.reload()
   tab.click(role(:tab, "Face 1"))
-  expect not tab.is_checked(switch) and tab.count(notice) == 0
+  expect not tab.is_checked(hold_switch) and tab.count(notice) == 0
   expect people(tab) == [smiley_roles, smiley_roles]
     and heart_places(tab) == hearts
     and chips(tab) == holder
@@ -67,22 +58,22 @@ test "a placard that's drawn with the switch on is held, through a reload, a lin
 
 test "with the switch on, strokes and taps on another face, and in the close-up, are held too" {
   set_time_limit(120s)
-  tab = switched_on()
+  tab = switched_on(hold_switch)
   draw_in_hall(tab, [dot(3000.0, 930.0), lines([(2900.0, 780.0), (3100.0, 780.0)])])
   shown = shown_in_pad(tab)
   scribble(tab, pad, dot(shown.right - 2.0, 900.0))
   expect chips(tab) == "Head Eye Eye Mouth Held Held Held"
     and people(tab) == [smiley_roles, smiley_roles]
-  expect shown_in_pad(tab) == shown and tab.is_checked(switch)
+  expect shown_in_pad(tab) == shown and tab.is_checked(hold_switch)
   tab.click("Undo")
-  expect chips(tab) == "Head Eye Eye Mouth Held Held" and tab.is_checked(switch)
+  expect chips(tab) == "Head Eye Eye Mouth Held Held" and tab.is_checked(hold_switch)
 }
 
 test "a face that's drawn over a placard is a third person, in front of it" {
   set_time_limit(120s)
-  tab = switched_on()
+  tab = switched_on(hold_switch)
   draw_in_hall(tab, placard)
-  tab.click(switch)
+  tab.click(hold_switch)
   draw_in_hall(tab, smiley(2100.0, 700.0, 130.0))
   expect people(tab) == [smiley_roles, smiley_roles, smiley_roles] and held_lines(tab, 1).size == 5
   expect tab.count(css("[data-holder='1'] ~ [data-face='3']")) == 1
@@ -94,7 +85,7 @@ test "a banner can be added to" {
   tab = open_saved(picture)
   tab.click(role(:tab, "Banner 1"))
   tab.click("Pick")
-  tab.click(switch)
+  tab.click(hold_switch)
   expect tab.texts(notice) == ["Adding to Banner 1"]
   scribble(tab, pad, placard[1])
   expect held_lines(tab, 3).size == 2 and people(tab) == [smiley_roles, smiley_roles]
@@ -108,16 +99,8 @@ type WayOut =
   | open_a_gift
   | replace_them_elsewhere
 
-fn with_someone_else() -> Drawing {
-  var picture = couple()
-  picture.apply(:erase_face(1))
-  draw(edit picture, smiley(1100.0, 600.0, 200.0))
-  picture.apply(:merge(3, 1))
-  picture
-}
-
 test "a switch goes off when its person leaves the close-up, and stays off when they're back" {
-  either = each(switch, "Move")
+  either = each(hold_switch, "Move")
   tab = switched_on(either)
   expect tab.count(notice) == 1
   match each(WayOut.all) {
@@ -130,7 +113,7 @@ test "a switch goes off when its person leaves the close-up, and stays off when 
       expect tab.count(notice) == 0
       tab.click("Go to my own")
     }
-    :replace_them_elsewhere => hear(tab, with_someone_else())
+    :replace_them_elsewhere => hear(tab, couple_with_left_replaced())
   }
 
   expect tab.count(notice) == 0
@@ -139,34 +122,26 @@ test "a switch goes off when its person leaves the close-up, and stays off when 
 }
 
 test "turning either switch on turns the other off" {
-  tab = switched_on()
+  tab = switched_on(hold_switch)
   tab.click("Move")
-  expect tab.is_checked("Move") and not tab.is_checked(switch)
+  expect tab.is_checked("Move") and not tab.is_checked(hold_switch)
   expect tab.texts(notice) == ["Moving Face 1: drag behind the barrier"]
     and tab.is_visible("for Face 1")
-  tab.click(switch)
-  expect tab.is_checked(switch) and not tab.is_checked("Move")
+  tab.click(hold_switch)
+  expect tab.is_checked(hold_switch) and not tab.is_checked("Move")
   expect tab.texts(notice) == ["Drawing something for Face 1 to hold"]
 }
 
 test "a switch stays on through the Undo of a move" {
   tab = switched_on("Move")
   tab.press_in("Move", "right")
-  tab.click(switch)
+  tab.click(hold_switch)
   tab.click("Undo")
-  expect tab.is_checked(switch)
-}
-
-test "a stroke for someone whom another tab has replaced is kept, as a banner" {
-  tab = switched_on()
-  miss(tab, with_someone_else())
-  draw_in_hall(tab, placard[..1])
-  expect people(tab) == [smiley_roles, smiley_roles] and held_lines(tab, 3).size == 1
-  expect not tab.is_checked(switch)
+  expect tab.is_checked(hold_switch)
 }
 
 test "the traveler has no switch to turn on" {
   tab = open_saved(sample.first_drawing())
   tab.click(role(:tab, "The traveler"))
-  expect tab.is_disabled(switch) and tab.is_disabled("Move")
+  expect tab.is_disabled(hold_switch) and tab.is_disabled("Move")
 }

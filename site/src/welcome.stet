@@ -8,6 +8,7 @@ import ./drawing { Drawing, Edit, traveler }
 import ./hall
 import ./holding { Load }
 import ./link
+import ./missed { is_safe_to_apply }
 import ./puppet { Puppet }
 import ./sample
 
@@ -70,7 +71,7 @@ pub fn change(edits: [Edit]) {
 
   // The page only offers what's allowed, but a receiver may since have gone or become a banner.
   if not edits.all(
-    it => changed.picture.is_safe_to_apply(it, seen) and changed.picture.allows(it)
+    it => is_safe_to_apply(it, changed.picture, seen) and changed.picture.allows(it)
   ) {
     toasts.show("Another tab has changed this, so nothing was done.")
     return
