@@ -88,11 +88,11 @@ view Pad() {
     <svg
       id="pad"
       class.picking={studio.is_picking}
-      viewBox={view_box(studio.closeup)}
+      viewBox={view_box(studio.closeup.shown)}
       role="img"
       aria-label="Paper for drawing: {welcome.name_of(studio.chosen)}"
       on.pointerdown={gesture.press_in_closeup(event)}
-      on.pointermove={gesture.move(event, studio.closeup)}
+      on.pointermove={gesture.move(event, studio.closeup.shown)}
       on.pointerup={gesture.lift(event)}
       on.pointercancel={gesture.cancel(event)}
     >
@@ -107,7 +107,7 @@ view Pad() {
           <Rehearser/>
         }
       } else {
-        <Invitation spot={studio.closeup_spot}/>
+        <Invitation spot={studio.closeup.head_spot()}/>
       }
       <WetInk points={gesture.wet_ink_on(:closeup)} ink={studio.ink}/>
     </svg>

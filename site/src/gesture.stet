@@ -69,11 +69,11 @@ pub fn press_in_closeup(event: PointerEvent) {
   if not is_fresh(event) { return }
 
   studio.rehearse(:rest)
-  place = place_of(event, studio.closeup)
+  place = place_of(event, studio.closeup.shown)
   if studio.is_picking {
     studio.pick_near(place)
   } else {
-    begin(event, :drawing(:closeup, Trail(place, pixel: pixel_in(event, studio.closeup))))
+    begin(event, :drawing(:closeup, Trail(place, pixel: pixel_in(event, studio.closeup.shown))))
   }
 }
 

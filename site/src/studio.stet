@@ -1,7 +1,8 @@
 // The person's tools, the face that they're working on, and what they do to the drawing.
+import ./crop { Pin }
 import ./doodles { Line }
 import ./drawing { Drawing, Edit, Ink, Lot, Role, Stroke, Way, shifted, traveler }
-import ./geometry { Area, Point, Vector }
+import ./geometry { Point, Vector }
 import ./hall
 import ./missed { is_someone_else, shift_since }
 import ./moods { Rehearsal }
@@ -10,9 +11,6 @@ import ./pen
 import ./placing { place_stroke }
 import ./puppet { Puppet }
 import ./welcome
-
-// The close-up shows this much more above a head than below it, for hair and hats.
-const headroom = 0.06
 
 // What a press in the close-up does.
 pub type Tool = pen | picker
@@ -63,56 +61,18 @@ task switch_off {
 var picked: Int? = none
 pub live picked_part = @chosen_puppet?.parts.first_where(part => part.id == @picked)
 
-// The part of the hall that's round the head. It stays put while it's drawn in, unless the face
-// turns out to be somewhere else, as it may after an Undo.
-var framed = @first_family.map(person => frame_round(person.puppet.head))
-
-// It goes along with a move, and with the Undo of one.
-var framed_in = welcome.own_picture
-live drift = shift_since(@chosen, welcome.picture, @framed_in)
-
-live frame = {
-  head = @chosen_puppet?.head
-  if @framed?.shifted(@drift) is some(area)
-      and (head is none or area.contains((head else area).center())) {
-    area
-  } else {
-    frame_round(head else blank_head(hall.traveler_spot))
-  }
+var pin = Pin {
+  picture: welcome.own_picture,
+  round_head: @first_family.map(person => crop.fitted_to(person.puppet.head)),
 }
 
-// The close-up shows that and whatever is held, and stays put in the same way.
-var widened: Area? = none
+pub live closeup =
+  @pin.crop(welcome.picture, @chosen, @chosen_puppet?.head, welcome.load_of(@chosen)?.area)
 
-pub live closeup = if welcome.load_of(@chosen) is some(load) {
-  needed = @frame.joined(load.area)
-
-  // A dot at the paper's edge reaches a little past it.
-  if @widened?.shifted(@drift) is some(area) and area.grown(20.0).covers(needed) {
-    area
-  } else {
-    @frame.joined(load.area.grown(0.08 * needed.span())).squared()
-  }
-} else {
-  @frame
-}
-
-fn keep_frame() {
-  (whole, round_head) = (@closeup, @frame)
-  @widened = whole
-  @framed = round_head
-  @framed_in = welcome.picture
-}
-
-// Where a head belongs in the close-up.
-pub live closeup_spot = @closeup.center() + Vector { y: headroom * @closeup.height() }
-
-fn blank_head(center: Vector) -> Area { Area.centered(center, 500.0, 500.0) }
-
-fn frame_round(head: Area) -> Area {
-  size = max(1.6 * head.span(), 600.0)
-  Area.centered(head.center() - Vector { y: headroom * size }, size, size)
-}
+// Call this before any edit to the chosen face's marks, as `change_chosen` and `draw_on_chosen` do.
+// The crop may have been fitted afresh since it was last pinned, and would then be fitted again to
+// whatever the edit leaves, and jump. A stroke in the hall is meant to refit it, by `choose`.
+fn pin_closeup() { @pin = @closeup.pinned(welcome.picture) }
 
 pub fn choose_ink(color: Ink) {
   @ink = color
@@ -133,9 +93,8 @@ pub fn choose(face: Int) {
   if face != @chosen { set_switch(none) }
   @chosen = face
   @picked = none
-  @framed = none
-  @widened = none
-  keep_frame()
+  @pin = Pin {}
+  pin_closeup()
 }
 
 pub fn begin_face() {
@@ -143,7 +102,7 @@ pub fn begin_face() {
   spot = @free_spot else return
   choose(welcome.picture.unused_face())
   @tool = :pen
-  @framed = frame_round(blank_head(spot))
+  @pin.round_head = crop.fitted_to_blank(spot)
 }
 
 pub fn draw_in_hall(stroke: Stroke) {
@@ -177,7 +136,7 @@ pub fn toggle_pick(id: Int) {
 
 pub fn pick_near(place: Vector) {
   puppet = @chosen_puppet else return
-  @picked = puppet.part_near(place, 0.07 * @closeup.width())?.id
+  @picked = puppet.part_near(place, 0.07 * @closeup.shown.width())?.id
 }
 
 // With no role, the mark goes back to being guessed.
@@ -198,14 +157,15 @@ pub fn give(to: Int, way: Way) {
 
 pub fn doodle_chosen() {
   seed = Random.below(1_000_000)
-  draw_on_chosen(doodles.doodle(doodles.random_looks(seed), @closeup_spot, seed))
+  draw_on_chosen(doodles.doodle(doodles.random_looks(seed), @closeup.head_spot(), seed))
   choose(@chosen)
 }
 
 // If another tab has given the face's number to someone else, the lines begin a face of their own.
 // If it has only moved them, the lines go along.
 fn draw_on_chosen(lines: [Line]) {
-  keep_frame()
+  // The lines were drawn on the crop that's on show, so that's pinned before catching up.
+  pin_closeup()
   seen = welcome.picture
   welcome.catch_up()
   if is_someone_else(@chosen, welcome.picture, seen) { @chosen = welcome.picture.unused_face() }
@@ -239,7 +199,7 @@ pub fn set_family(face: Int, is_family: Bool) { welcome.change([:set_family(face
 pub fn erase_chosen() { change_chosen([:erase_face(@chosen)]) }
 
 fn change_chosen(edits: [Edit]) {
-  keep_frame()
+  pin_closeup()
   welcome.change(edits)
 }
 
