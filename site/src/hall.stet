@@ -153,8 +153,12 @@ fn first_gap(spots: [Vector], crowd: [Person]) -> Vector? {
 }
 
 pub const widest_heart = 240
-const first_heart = 830
-const last_heart = 3870
+
+// The middle of a heart stays between these, so that even the widest is clear of the barrier's
+// ends.
+const heart_margin = 10
+const first_heart = barrier_start + heart_margin + widest_heart / 2
+const last_heart = barrier_end - heart_margin - widest_heart / 2
 
 // How much of the barrier each heart takes up, with its ring and all that can be tapped. They
 // shrink when there's no longer room for them all.

@@ -13,7 +13,7 @@ pub const most_marks = 1000
 
 type FaceNumber = Int where 0 <= it <= 1_000_000
 
-// Each mark is shifted while it's alone in this face, which no link can name.
+// No link can name this face.
 const unclaimed = -1
 
 // Each point is a step from the one before, since small numbers take one byte. They're where the
@@ -51,24 +51,35 @@ pub fn write(gift: Gift) -> Text? {
   codec.base64_url(bytes.encode(packed))
 }
 
-// It's none if the text isn't a whole link. The drawing is made again by ordinary edits.
+// It's none if the text isn't a whole link.
 pub fn read(text: Str) -> Gift? {
   packed = try bytes.try_decode<Packed>(try codec.from_base64(text))
   if packed.marks.size > most_marks or packed.family.size > most_marks { return none }
 
   var picture = Drawing()
   for mark in packed.marks {
-    id = picture.next_id
-    picture.apply(:draw(unclaimed, try stroke_of(mark.steps), try Ink.from_name(mark.ink)))
-    picture.apply(:shift(unclaimed, Point { x: mark.across, y: mark.down }))
-    picture.apply(:hand_over(id, mark.face))
-    role = Role.from_name(mark.correction)
-    if mark.is_given { picture.apply(:give(:mark(id), mark.face, :wear)) }
-    if mark.is_given or role is not none { picture.apply(:correct(id, role)) }
+    add_mark(edit picture, mark, try stroke_of(mark.steps), try Ink.from_name(mark.ink))
   }
 
   for face in packed.family { picture.apply(:set_family(face, true)) }
   Gift { name: packed.name, picture }
+}
+
+// A drawing only changes by edits, so the mark is made again by those.
+fn add_mark(edit picture: Drawing, mark: PackedMark, stroke: Stroke, ink: Ink) {
+  // A shift takes a whole face, and each mark may have gone its own way. So it's shifted alone.
+  id = picture.next_id
+  picture.apply(:draw(unclaimed, stroke, ink))
+  picture.apply(:shift(unclaimed, Point { x: mark.across, y: mark.down }))
+
+  role = Role.from_name(mark.correction)
+  if mark.is_given {
+    // Only giving sets `is_given`. It sets a role too, so the mark's own, or none, is put back.
+    picture.apply_all([:give(:mark(id), mark.face, :wear), :correct(id, role)])
+  } else {
+    picture.apply(:hand_over(id, mark.face))
+    if role is not none { picture.apply(:correct(id, role)) }
+  }
 }
 
 fn steps_of(points: [Point]) -> List<u8> {

@@ -31,7 +31,7 @@ pub var rehearsed = rest
 var time: Size = 0
 
 pub live is_out = moods.is_out(@place)
-pub live is_strolling = @speed == strolling and @goal != @place
+live is_strolling = @speed == strolling and @goal != @place
 pub live found_count = welcome.crowd.count(it => moods.has_found(it.x(), it.is_family, @place))
 
 pub fn pose_of(face: Int) -> Pose { cast.pose_in(@poses, face) }

@@ -100,7 +100,7 @@ fn Part.of(it: ReadMark, anatomy: Anatomy) -> Part {
   }
 }
 
-pub fn Part.is_rigid(self) -> Bool { @role is :head | :extra | :held }
+fn Part.is_rigid(self) -> Bool { @role is :head | :extra | :held }
 
 // The part's points in this pose, before the whole head is moved by `head_motion`.
 pub fn Part.posed(self, pose: Pose) -> List<Point> {
