@@ -5,7 +5,7 @@ import ./drawing { Drawing, Edit, Ink, Mark, Stroke, is_change_of_owner, travele
 import ./garlands
 import ./hall { Person }
 import ./joining
-import ./parting { Parting }
+import ./parting { Parting, parting_in }
 import ./pieces { Scene }
 import ./shape { Shape }
 
@@ -43,14 +43,28 @@ pub fn place_stroke(picture: Drawing, crowd: [Person], stroke: Stroke, ink: Ink)
   face = joined?.face else belonging.owner_of(shape, people) else picture.unused_face()
   plan = Plan { stroke, ink, owner: face, joined_to: face, joined: joined?.others else [] }
 
-  // Once it's there, a face that it completes is parted from its neighbor. If it completes none, a
-  // garland that would spoil one of a couple leaves them.
+  // Last, once it's there, it may part one person into two.
   after = plan.tried_on(picture)
-  scene = Scene.of(after)
-  parted = parting.parting_in(scene, overlooked, people)
-    else Parting { face, leaving: garlands.leaving(scene, crowd) }
-
+  parted = parting_after(after, face, overlooked, people, crowd)
   plan.with_parting(parted, picture.next_id, after.unused_face()).placing()
+}
+
+// A face that the stroke completes is parted from its neighbor. If it completes none, a garland
+// that would spoil one of a couple leaves them. `people` is the crowd without what's `overlooked`.
+fn parting_after(
+  after: Drawing,
+  face: Int,
+  overlooked: Set<Int>,
+  people: [Person],
+  crowd: [Person],
+) -> Parting {
+  claim result.face == face or result.face != traveler
+  claim every id in result.kept { is_in_crowd(id, after) }
+  claim every id in result.leaving { is_in_crowd(id, after) }
+
+  scene = Scene.of(after)
+  parting_in(scene, overlooked, people)
+    else Parting { face, leaving: garlands.leaving(scene, crowd) }
 }
 
 // The `joined` become part of `joined_to`, the stroke is drawn in `owner`, and then each of the
@@ -72,14 +86,29 @@ fn Plan.placing(self) -> Placing {
   Placing { face: @owner, edits: merges + [Edit.draw(@owner, @stroke, @ink)] + handovers }
 }
 
-fn Plan.tried_on(self, take picture: Drawing) -> Drawing {
-  picture.apply_all(@placing().edits)
-  picture
+fn Plan.tried_on(self, picture: Drawing) -> Drawing {
+  // The traveler keeps their marks, so no other has the id of one of those.
+  claim if @handovers.is_empty() and not @joined.has(traveler) {
+    every mark in result.marks { mark.face == traveler or is_not_travelers(mark.id, picture) }
+  }
+
+  var after = copy picture
+  after.apply_all(@placing().edits)
+  prove if @handovers.is_empty() and not @joined.has(traveler) {
+    every i, mark in picture.marks { mark.face != traveler or after.marks[i] == mark }
+  }
+
+  after
 }
 
 // The stroke had the id `drawn` when it was tried. Another tab may have taken that, so it isn't
 // handed over, but drawn straight into the face where it ends up.
 fn Plan.with_parting(self, parted: Parting, drawn: Int, newcomer: Int) -> Plan {
+  claim every it in result.handovers {
+    (parted.kept.has(it.0) and it.1 == parted.face)
+      or (parted.leaving.has(it.0) and it.1 == newcomer)
+  }
+
   owners = parted.kept.map(id => (id, parted.face)) + parted.leaving.map(id => (id, newcomer))
   Plan {
     ..self,
@@ -99,6 +128,10 @@ spec fn spares_traveler(change: Edit, picture: Drawing) -> Bool {
     :hand_over(id, to) => to != traveler and is_not_travelers(id, picture)
     else => false
   }
+}
+
+spec fn is_in_crowd(id: Int, picture: Drawing) -> Bool {
+  any mark in picture.marks { mark.id == id and mark.face != traveler }
 }
 
 spec fn is_not_travelers(id: Int, picture: Drawing) -> Bool {
