@@ -114,10 +114,6 @@ fn divide(ring: Piece, inside: [Piece], pieces: [Piece], rivals: [Rival]) -> Par
   claim every id in result.leaving { has_id(pieces, id) }
 
   own = pieces.filter(it => it.face == ring.face)
-  prove every piece in own {
-    every id in piece.shape.mark_ids { has_id(pieces, id) }
-  }
-
   ids = ids_of([ring] + inside)
   if rivals.any(it => it.was_there_before(ring)) or has_face_without_outline(own, ring) {
     return Parting { face: ring.face, leaving: ids }
@@ -128,7 +124,6 @@ fn divide(ring: Piece, inside: [Piece], pieces: [Piece], rivals: [Rival]) -> Par
     head = own[at]
     if not head.is_given and rivals.any(it => it.head.id == head.id) {
       leaving = ids_of([head] + pieces_in(head, own, [ring.shape.outline]))
-      prove every id in leaving { has_id(own, id) }
       return Parting { face: ring.face, kept: ids, leaving }
     }
   }

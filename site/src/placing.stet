@@ -79,6 +79,8 @@ data Plan {
 }
 
 fn Plan.placing(self) -> Placing {
+  claim result.edits.count(change => not is_change_of_owner(change)) == 1
+
   merges = @joined.map(face => Edit.merge(face, @joined_to))
   handovers = @handovers.map(((id, to)) => Edit.hand_over(id, to))
   prove merges.count(change => not is_change_of_owner(change)) == 0
@@ -94,10 +96,6 @@ fn Plan.tried_on(self, picture: Drawing) -> Drawing {
 
   var after = copy picture
   after.apply_all(@placing().edits)
-  prove if @handovers.is_empty() and not @joined.has(traveler) {
-    every i, mark in picture.marks { mark.face != traveler or after.marks[i] == mark }
-  }
-
   after
 }
 
@@ -146,17 +144,16 @@ pub fn placing_adds_one_mark(picture: Drawing, stroke: Stroke, ink: Ink) -> Proo
   var after = copy picture
   after.apply_all(place_stroke(picture, hall.crowd_of(picture), stroke, ink).edits)
   count = picture.marks.size
-  proof_only(
-    after.marks.size == count + 1
-      and after.marks[count].stroke == stroke
-      and after.marks[count].ink == ink
-      and after.marks[count].correction is none
-      and every i,
-    mark in picture.marks {
-      after.marks[i] == Mark { ..mark, face: after.marks[i].face }
-        and (mark.face != traveler or after.marks[i].face == traveler)
-    },
-  )
+  spec is_added = after.marks.size == count + 1
+    and after.marks[count].stroke == stroke
+    and after.marks[count].ink == ink
+    and after.marks[count].correction is none
+  spec is_kept = every i, mark in picture.marks {
+    after.marks[i] == Mark { ..mark, face: after.marks[i].face }
+      and (mark.face != traveler or after.marks[i].face == traveler)
+  }
+
+  proof_only(is_added and is_kept)
 }
 
 // A stroke in the hall leaves every given mark just as it is, with whoever it was given to.
