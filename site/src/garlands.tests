@@ -1,6 +1,7 @@
-// That a loop round people makes no difference to them, on generated crowds.
+// That a loop round people makes no difference to them.
 import math { tau }
 import random
+import ./doodles
 import ./drawing { Drawing }
 import ./figures { Figure, arc, bow, dot, lines, oval }
 import ./geometry { Area, Point, Vector }
@@ -8,6 +9,7 @@ import ./hall
 import ./helpers { Kind, add_person, circle, draw, faces, heart, people_in, skip_ids, smiley }
 import ./outlines { Outline }
 import ./pen
+import ./sample
 
 fn between(edit rng: random.Rng, low: F64, high: F64) -> F64 { low + (high - low) * rng.float() }
 
@@ -189,4 +191,68 @@ test "a loop in two halves takes nothing from a couple, and leaves them their ro
   }
 
   expect people_in(picture, without: [picture.next_id - 2, picture.next_id - 1]) == before
+}
+
+test "a loop round two finished faces doesn't make them one" {
+  couple = [1000.0, 1600.0].flat_map(x => {
+    [
+      oval(x, 1000.0, 440.0, 500.0),
+      dot(x - 80.0, 950.0),
+      dot(x + 80.0, 950.0),
+      bow(x, 1100.0, 150.0, 0.0),
+    ]
+  })
+
+  expect faces(couple + [oval(1300.0, 1000.0, 1400.0, 900.0)])[..8] == [1, 1, 1, 1, 2, 2, 2, 2]
+}
+
+test "a loop round two people doesn't claim what's then drawn on them" {
+  couple = smiley(1000.0, 1000.0, 240.0) + smiley(1600.0, 1000.0, 240.0)
+  hair = lines([(1600.0, 750.0), (1620.0, 680.0)])
+  expect faces(couple + [oval(1150.0, 1000.0, 1500.0, 900.0), hair])[8..] == [1, 2]
+}
+
+test "a loop round two of the first crowd leaves them their faces" {
+  var picture = sample.first_drawing()
+  before = picture.marks
+  draw(edit picture, [oval(2010.0, 950.0, 1700.0, 1200.0)])
+  expect picture.marks[..before.size].map(mark => mark.face) == before.map(mark => mark.face)
+}
+
+// A loop across the top of a head may still take hair or a brow, if they look like a face in it.
+fn expect_loops_to_spare_faces(seed: u32) {
+  var rng = random.new(seed), picture = Drawing()
+  for i, spot in hall.front_row[..3] {
+    sample.add_doodle(edit picture, i + 1, doodles.random_looks(Int(seed) + i), spot, seed)
+  }
+
+  crowd = hall.crowd_of(picture)
+  for _ in 0..5 {
+    (x, y) = (900.0 + 1600.0 * rng.float(), 500.0 + 900.0 * rng.float())
+    loop_drawn = oval(x, y, 100.0 + 2400.0 * rng.float(), 100.0 + 1500.0 * rng.float())
+    var after = copy picture
+    draw(edit after, [loop_drawn])
+
+    ring = Outline.of([pen.stroke_through(loop_drawn)])
+    is_round_couple = crowd.count(person => ring.contains(person.puppet.head.center())) >= 2
+    for person in crowd {
+      kept = after.marks_of(person.face).map(mark => mark.id)
+      lost = person.puppet.parts.filter(part => not kept.has(part.id)).map(part => part.role)
+      expect lost.filter(role => is_round_couple or role is not :extra | :brow) == []
+    }
+  }
+}
+
+test "no loop takes a finished person's face, and one round a couple takes nothing" (seed: u32) {
+  expect_loops_to_spare_faces(seed)
+}
+
+// A long search found these.
+test "a long thin loop across a row of faces takes no eye or mouth" {
+  expect_loops_to_spare_faces(each(1195025619, 7839, 11417, 49018))
+}
+
+test "a loop that goes round one person, off center, leaves them their face" {
+  expect faces(smiley(2000.0, 800.0, 240.0) + [oval(2180.0, 620.0, 1600.0, 1600.0)])[..4]
+    == [1, 1, 1, 1]
 }

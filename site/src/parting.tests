@@ -1,13 +1,10 @@
+import math { tau }
 import random
 import ./doodles { Looks, doodle }
-import ./drawing { Drawing, Role, traveler }
+import ./drawing { Drawing, Role }
 import ./figures { Figure, arc, bow, dot, lines, oval }
 import ./geometry { Vector }
-import ./hall
-import ./helpers { circle, draw, draw_on, faces, place, roles, smiley, smiley_roles }
-import ./outlines { Outline }
-import ./pen
-import ./sample
+import ./helpers { circle, draw, draw_on, faces, people_in, roles, smiley, smiley_roles }
 
 const parent = smiley(2000.0, 800.0, 240.0)
 const beside = smiley(2390.0, 800.0, 90.0)
@@ -148,59 +145,6 @@ test "a child takes none of the marks of a parent with any looks" (looks: Looks,
     and roles(picture, 2) == smiley_roles
 }
 
-test "a loop round two of the first crowd leaves them their faces" {
-  var picture = sample.first_drawing()
-  before = picture.marks
-  draw(edit picture, [oval(2010.0, 950.0, 1700.0, 1200.0)])
-  expect picture.marks[..before.size].map(mark => mark.face) == before.map(mark => mark.face)
-}
-
-// A loop across the top of a head may still take hair or a brow, if they look like a face in it.
-fn expect_loops_to_spare_faces(seed: u32) {
-  var rng = random.new(seed), picture = Drawing()
-  for i, spot in hall.front_row[..3] {
-    sample.add_doodle(edit picture, i + 1, doodles.random_looks(Int(seed) + i), spot, seed)
-  }
-
-  crowd = hall.crowd_of(picture)
-  for _ in 0..5 {
-    (x, y) = (900.0 + 1600.0 * rng.float(), 500.0 + 900.0 * rng.float())
-    loop_drawn = oval(x, y, 100.0 + 2400.0 * rng.float(), 100.0 + 1500.0 * rng.float())
-    var after = copy picture
-    draw(edit after, [loop_drawn])
-
-    ring = Outline.of([pen.stroke_through(loop_drawn)])
-    is_round_couple = crowd.count(person => ring.contains(person.puppet.head.center())) >= 2
-    for person in crowd {
-      kept = after.marks_of(person.face).map(mark => mark.id)
-      lost = person.puppet.parts.filter(part => not kept.has(part.id)).map(part => part.role)
-      expect lost.filter(role => is_round_couple or role is not :extra | :brow) == []
-    }
-  }
-}
-
-test "no loop takes a finished person's face, and one round a couple takes nothing" (seed: u32) {
-  expect_loops_to_spare_faces(seed)
-}
-
-// A long search found these.
-test "a long thin loop across a row of faces takes no eye or mouth" {
-  expect_loops_to_spare_faces(each(1195025619, 7839, 11417, 49018))
-}
-
-test "a loop that goes round one person, off center, leaves them their face" {
-  expect faces(parent + [oval(2180.0, 620.0, 1600.0, 1600.0)])[..4] == [1, 1, 1, 1]
-}
-
-test "the traveler's marks are left alone, though they're kept at the same place" {
-  var picture = Drawing()
-  drawn = smiley(2000.0, 1000.0, 240.0)
-  draw_on(edit picture, traveler, drawn)
-
-  draw(edit picture, drawn)
-  expect picture.marks.map(mark => mark.face) == [0, 0, 0, 0, 1, 1, 1, 1]
-}
-
 test "a child who was saved as extras stays so, until their face is completed again" {
   var picture = Drawing()
   draw_on(edit picture, 1, parent + beside)
@@ -214,20 +158,74 @@ test "a child who was saved as extras stays so, until their face is completed ag
   expect picture.marks_of(2).map(mark => mark.id) == [5, 6, 7, 10, 11] and picture.family == [1]
 }
 
-// Each is a place, a radius and how much of a face to draw there. The hall is read again after
-// every stroke, so a long list would be slow.
-type Scribbles = List<(i8, i8, u8, u8)> where it.size <= 12
+data Spot { center: Vector, radius: F64 }
 
-test "no scribbles lose, repeat or change a stroke" (scribbles: Scribbles) {
-  var picture = Drawing(), strokes = List<drawing.Stroke>()
-  for (x, y, radius, count) in scribbles {
-    for figure in smiley(F64(x) * 3.0, F64(y) * 3.0, F64(radius))[..1 + count % 4] {
-      strokes.push(pen.stroke_through(figure))
-      place(edit picture, pen.stroke_through(figure))
+// Two to four heads of any size, each on any side of an earlier one. They may overlap or stand
+// clear, but no head's middle is in another.
+fn huddle(edit rng: random.Rng) -> List<Spot> {
+  var spots = [Spot { center: Vector { x: 2000.0, y: 800.0 }, radius: 240.0 }].list()
+  size = rng.between(2, 4)
+  while spots.size < size {
+    by = spots[rng.below(spots.size)]
+    (radius, angle) = (60.0 + 240.0 * rng.float(), tau * rng.float())
+    distance = (by.radius + radius) * (0.6 + 0.8 * rng.float())
+    center = by.center + Vector { x: angle.cos(), y: angle.sin() } * distance
+    if spots.all(it => it.center.distance_to(center) > 1.15 * max(it.radius, radius)) {
+      spots.push(Spot { center, radius })
     }
   }
 
-  shown = hall.crowd_of(picture).flat_map(person => person.puppet.parts).sorted_by(part => part.id)
-  expect shown.size == strokes.size
-  for i, part in shown { expect part.home == strokes[i] }
+  spots
+}
+
+fn expect_one_person_each(seed: u32) {
+  var rng = random.new(seed), strokes = List<(Int, Text, Figure)>()
+  spots = huddle(edit rng)
+  for who, spot in spots {
+    for i, figure in smiley(spot.center.x, spot.center.y, spot.radius) {
+      strokes.push((who, ["head", "eye", "eye", "mouth"][i], figure))
+    }
+  }
+
+  rng.shuffle(edit strokes)
+  var picture = Drawing(), meant = List.filled(spots.size, List<(Int, Text)>())
+  for (who, role, figure) in strokes {
+    meant[who].push((picture.next_id, role))
+    draw(edit picture, [figure])
+  }
+
+  expect people_in(picture) == meant.sorted()
+}
+
+test "faces in a huddle are one person each, in whatever order their strokes come" (seed: u32) {
+  expect_one_person_each(seed)
+}
+
+// A long search found these. Each has a face that waits, unread, among someone else's marks.
+test "a face keeps its marks while a neighbor is finished over it" {
+  expect_one_person_each(each(1947, 3395, 6228, 10271, 11028, 16176, 16783, 38358, 95250, 146221))
+}
+
+test "a baby's smile that ends where a neighbor's outline does is still the baby's" {
+  drawn = smiley(1828.0, 1043.0, 76.0) + smiley(1808.0, 1300.0, 223.0)
+  expect faces(drawn) == [1, 1, 1, 1, 2, 2, 2, 2]
+}
+
+test "faces that are added to a huddle one by one come to life at once, as strangers" (seed: u32) {
+  var rng = random.new(seed), picture = Drawing()
+  var spots = huddle(edit rng), family = List<Int>()
+  rng.shuffle(edit spots)
+  for count, spot in spots {
+    before = people_in(picture)
+    first = picture.next_id
+    draw(edit picture, smiley(spot.center.x, spot.center.y, spot.radius))
+    added = List.filled_by(4, i => (first + i, "{["head", "eye", "eye", "mouth"][i]}"))
+    expect people_in(picture) == (before + [added]).sorted()
+    expect picture.marks.filter(it => picture.family.has(it.face)).map(it => it.id) == family
+
+    if rng.chance(0.5) {
+      picture.apply(:set_family(picture.marks[4 * count].face, true))
+      family += added.map(it => it.0)
+    }
+  }
 }

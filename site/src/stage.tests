@@ -1,6 +1,5 @@
 import test_tabs { becomes_true, css, wait }
 import ./drawing { Drawing }
-import ./figures { oval }
 import ./geometry { Area }
 import ./helpers { circle, couple, draw, smiley }
 import ./page_helpers {
@@ -132,15 +131,6 @@ test "wherever people stand, no coat, arm or hand is painted over a face in the 
   tab = open_saved(picture)
   expect tab.count(greeters) == 5 and tab.count(css(".arm")) == 10
   expect tab.count(css(".greeter ~ :not(.traveler) :is(.collar, .arm, .hand)")) == 0
-}
-
-test "a loop round a couple doesn't hide them behind its paper" {
-  var picture = Drawing()
-  draw(edit picture, smiley(1700.0, 800.0, 240.0) + smiley(2300.0, 800.0, 240.0))
-  draw(edit picture, [oval(2000.0, 850.0, 1900.0, 1400.0)])
-  tab = open_saved(picture)
-  expect tab.count(css("[data-face='3'] polygon.paper")) == 1
-  expect tab.count(css("[data-face='3'] ~ .greeter")) == 2
 }
 
 type Heads = List<(i8, i8, u8)> where it.size <= 5

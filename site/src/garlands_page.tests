@@ -1,8 +1,9 @@
-// A loop round a couple, as the page shows it.
-import test_tabs
+// Loops round people, as the page shows them.
+import test_tabs { css }
+import ./drawing { Drawing }
 import ./figures { bow, dot, lines, oval }
-import ./helpers { heart, smiley, smiley_roles }
-import ./page_helpers { chips, chosen_tab, draw_in_hall, hall_with, people }
+import ./helpers { draw, heart, smiley, smiley_roles }
+import ./page_helpers { chips, chosen_tab, draw_in_hall, hall_with, open_saved, people }
 
 with test_tabs
 
@@ -45,4 +46,13 @@ test "an oval round a couple isn't the head of the one who has no outline" {
   set_time_limit(120s)
   tab = hall_with(left + right[1..] + [oval(2050.0, 900.0, 1600.0, 1000.0)])
   expect people(tab) == [smiley_roles, "eye eye mouth", "head"]
+}
+
+test "a loop round a couple doesn't hide them behind its paper" {
+  var picture = Drawing()
+  draw(edit picture, smiley(1700.0, 800.0, 240.0) + smiley(2300.0, 800.0, 240.0))
+  draw(edit picture, [oval(2000.0, 850.0, 1900.0, 1400.0)])
+  tab = open_saved(picture)
+  expect tab.count(css("[data-face='3'] polygon.paper")) == 1
+  expect tab.count(css("[data-face='3'] ~ .greeter")) == 2
 }
