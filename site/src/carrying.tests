@@ -1,7 +1,7 @@
 import test_tabs { BrowserTab, css, role, wait }
 import ./figures { lines }
 import ./helpers { circle, couple, hold, load_from, marks_from, placard, smiley }
-import ./page_helpers { chips, draw_in_hall, held_lines, open_saved, people }
+import ./page_helpers { chips, draw_in_hall, held_lines, hold_switch, open_saved, people }
 
 const left = Area.centered(Vector { x: 1500.0, y: 900.0 }, 400.0, 400.0)
 
@@ -77,10 +77,10 @@ test "family raise and wave a placard, and a stranger's balloon stays as it was 
   hold(edit picture, 1, placard)
   tab = open_saved(picture)
   tab.click(role(:tab, "Face 1"))
-  tab.click("Draw something to hold")
+  tab.click(hold_switch)
   tab.click(role(:tab, "Face 2"))
-  expect not tab.is_checked("Draw something to hold")
-  tab.click("Draw something to hold")
+  expect not tab.is_checked(hold_switch)
+  tab.click(hold_switch)
   draw_in_hall(tab, balloon)
   expect people(tab).size == 2 and chips(tab) == "Head Eye Eye Mouth Held Held Held Held Held"
 

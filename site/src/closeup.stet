@@ -5,7 +5,7 @@ import ./drawing { traveler }
 import ./face { Face, Held, WetInk, view_box }
 import ./geometry { Point }
 import ./gesture
-import ./giving { GiveTo }
+import ./give_to { GiveTo }
 import ./marks { Highlights, Marks }
 import ./moods { Rehearsal }
 import ./motion

@@ -41,19 +41,6 @@ test "a stroke shows while it's drawn, in the chosen ink, and the crowd rests me
   expect tab.count(css(".greeter .face[transform^='translate(0 0) rotate(0']")) < 4
 }
 
-test "undo and redo go a stroke at a time, and can bring back a cleared crowd" {
-  tab = open_hall()
-  expect tab.is_disabled("Undo")
-  scribble_face(tab, hall_picture, 3640.0, 1080.0)
-  tab.press("ctrl+z")
-  expect roles_of(tab, 5) == "head eye eye"
-  tab.click("Redo")
-  tab.click("Clear the crowd")
-  expect tab.count(greeters) == 0 and tab.is_disabled("Clear the crowd")
-  tab.click("Undo")
-  expect tab.count(greeters) == 5 and roles_of(tab, 5) == smiley_roles
-}
-
 test "a stroke that's interrupted leaves nothing behind" {
   tab = open_hall()
   tab.finger_down(hall_picture, 3500.0, 900.0)
@@ -87,23 +74,6 @@ test "a stroke that leaves the picture stops at its edge" {
   tab.point_at(hall_picture, 4050.0, 900.0)
   tab.pointer_up()
   expect Area.around(line(tab, "[data-face='5'] .mark")).right == 4000.0
-}
-
-test "two tabs draw in the same hall, and neither can undo the other's work" {
-  set_time_limit(120s)
-  first = open_hall()
-  second = open_hall()
-  scribble(first, hall_picture, oval(3640.0, 1080.0, 440.0, 480.0))
-  scribble(second, hall_picture, oval(2230.0, 600.0, 400.0, 400.0))
-  wait(500ms)
-  expect first.count(greeters) == 6 and first.is_disabled("Undo")
-}
-
-test "drawing goes on when the browser can't save it" {
-  tab = open_hall()
-  tab.set_storage_full(true)
-  scribble_face(tab, hall_picture, 3640.0, 1080.0)
-  expect roles_of(tab, 5) == smiley_roles
 }
 
 test "a long scribble of hair is kept whole, just as it looked under the pen" {

@@ -1,123 +1,160 @@
-import test_tabs { BrowserTab, css, role }
-import ./drawing { Drawing }
-import ./figures { Figure, lines, oval }
-import ./helpers { couple, draw, hold, placard, smiley, smiley_roles }
-import ./page_helpers {
-  chips, chosen_tab, draw_in_hall, give, held_lines, open_link_from, open_saved, people, roles_of,
-  set_role,
-}
+// What giving does to a drawing, and that no stroke undoes it.
+import json
+import ./drawing { Drawing, Edit, Mark, Way, traveler }
+import ./figures { bow, dot, oval }
+import ./hall
+import ./helpers { Sketch, circle, couple, draw, figures_of, hold, placard, smiley, wide_eyed }
+import ./link { Gift }
 import ./sample
 
-with test_tabs
+fn owners(picture: Drawing) -> List<Int> { picture.marks.map(mark => mark.face) }
 
-const family = css(".badge-heart[aria-checked=true]")
-
-fn couple_with(drawn: [Figure]) -> Drawing {
+test "giving changes whose a mark is and its correction, and no point, ink or receiver's heart" {
   var picture = couple()
-  draw(edit picture, drawn)
+  picture.apply(:correct(2, :brow))
+  picture.apply(:set_family(1, true))
+  (way, role) = each((Way.wear, drawing.Role.extra), (:hold, :held))
+  before = copy picture.marks
+
+  picture.apply(:give(:mark(2), 2, way))
+  expect picture.marks[1] == Mark { ..before[1], face: 2, correction: role, is_given: true }
+  expect owners(picture) == [1, 2, 1, 1, 2, 2, 2, 2] and picture.family == [1]
+
+  picture.apply(:give(:all_of(1), 2, way))
+  expect picture.marks[..4]
+    == before[..4].map(it => Mark { ..it, face: 2, correction: role, is_given: true })
+  expect picture.marks[4..] == before[4..] and picture.family.is_empty()
+}
+
+test "the traveler can't hold, give or be given anything, and a banner can't be given anything" {
+  var picture = sample.first_drawing()
+  hold(edit picture, 5, placard)
+  stroke = picture.marks[0].stroke
+  refused: List<Edit> = [
+    :correct(1, :held),
+    :draw_held(traveler, stroke, :black),
+    :give(:mark(1), 1, :wear),
+    :give(:all_of(traveler), 1, :hold),
+    :give(:all_of(1), traveler, :wear),
+    :give(:all_of(1), 5, :hold),
+    :give(:all_of(1), 6, :wear),
+    :give(:all_of(1), 1, :hold),
+  ]
+
+  allowed: List<Edit> = [
+    :correct(1, :extra),
+    :correct(20, :held),
+    :draw_held(5, stroke, :black),
+    :give(:all_of(5), 1, :wear),
+  ]
+
+  expect not refused.any(it => picture.allows(it)) and allowed.all(it => picture.allows(it))
+}
+
+const streak = bow(1830.0, 810.0, 60.0, 0.0)
+
+test "a face that's completed round a given mark doesn't take it, whatever its role is by then" {
+  var picture = couple()
+  draw(edit picture, [streak])
+  picture.apply(:give(:mark(9), 2, :wear))
+  picture.apply(:correct(9, each(none, some(drawing.Role.extra), :brow, :eye, :head)))
+  draw(edit picture, smiley(1830.0, 900.0, each(120.0, 98.0)))
+  expect owners(picture)[8..] == [2, 3, 3, 3, 3]
+}
+
+test "a child is parted from the very person who was given a mark in its loop, without that mark" {
+  var picture = couple()
+  draw(edit picture, [bow(3260.0, 840.0, 30.0, 0.0)])
+  picture.apply(:give(:mark(9), 2, :wear))
+  draw(edit picture, smiley(3260.0, 900.0, 90.0))
+  expect owners(picture)[8..] == [2, 3, 3, 3, 3]
+}
+
+test "given marks make no face of a loop, and a given loop keeps the face that's drawn in it" {
+  child = smiley(3290.0, 900.0, 90.0)
+  var picture = couple()
+  draw(edit picture, child[..3])
+  for id in each([9].list(), [10, 11].list()) {
+    picture.apply(:give(:mark(id), 2, :wear))
+    picture.apply(:correct(id, none))
+  }
+
+  draw(edit picture, child[3..])
+  expect owners(picture)[8..] == [2, 2, 2, 2]
+}
+
+// Two large eyes that are taken for two people, and a dot for each that's far from both.
+fn eyes_with_given_dots(receivers: [Int], way: Way) -> Drawing {
+  var picture = Drawing()
+  draw(edit picture, [circle(1800.0, 900.0, 120.0), circle(2200.0, 900.0, 120.0)])
+  for face in receivers {
+    draw(edit picture, [dot(1400.0 + 400.0 * F64(face), 400.0)])
+    picture.apply(:give(:mark(picture.next_id - 1), face, way))
+  }
+
+  draw(edit picture, [oval(2000.0, 1000.0, 900.0, 900.0)])
   picture
 }
 
-test "a placard that was taken for a person is given to hold, and one Undo takes that back" {
-  tab = open_saved(couple_with(placard))
-  tab.click("Face 2 is family")
-  before = people(tab)
-  expect before.size == 3
-
-  tab.click(role(:tab, "Face 2"))
-  give(tab, "Face 1, to hold")
-  for _ in 0..2 {
-    expect people(tab) == [smiley_roles, smiley_roles] and tab.count(family) == 0
-    expect tab.count(css(".badge-heart")) == 2 and tab.texts(chosen_tab) == ["Face 1"]
-    expect chips(tab) == "Head Eye Eye Mouth Held Held Held Held Held"
-    expect held_lines(tab, 1) == couple_with(placard).marks[8..].map(it => it.stroke)
-    tab.click("Undo")
-    expect people(tab) == before and tab.is_checked("Face 2 is family")
-    tab.click("Redo")
-  }
+test "a head round two eyes goes to the one who has a given mark, and takes no other's" {
+  expect owners(eyes_with_given_dots([2], each(Way.all))) == [2, 2, 2, 2]
+  expect owners(eyes_with_given_dots([1, 2], :wear)) == [1, 2, 1, 2, 1]
+  expect owners(eyes_with_given_dots([1, 2], :hold)) == [1, 1, 1, 2, 1]
 }
 
-// Presses Tab until the control has the focus, and then Enter.
-fn reach(tab: BrowserTab, label: Str) {
-  for _ in 0..40 {
-    if tab.count(label) == 1 and tab.is_focused(label) { break }
-    tab.press("tab")
-  }
-
-  expect tab.is_focused(label)
-  tab.press("enter")
+test "a head round large eyes with a nose and a smile doesn't join two who wear given marks" {
+  var picture = Drawing()
+  draw(edit picture, wide_eyed)
+  picture.apply_all([:give(:mark(5), 2, :wear), :give(:mark(4), 1, :wear)])
+  before = owners(picture)
+  draw(edit picture, [circle(2000.0, 900.0, 400.0)])
+  expect owners(picture)[..6] == before
 }
 
-const hat =
-  lines([(1250.0, 680.0), (1370.0, 400.0), (1630.0, 400.0), (1750.0, 680.0), (1250.0, 680.0)])
-
-test "a hat is given to wear by the keyboard alone, and is then picked and given to hold" {
-  set_time_limit(120s)
-  tab = open_saved(couple())
-  draw_in_hall(tab, [hat])
-  expect people(tab).size == 3
-
-  reach(tab, "Give to")
-  reach(tab, "Give to Face 1, to wear")
-  expect people(tab) == [smiley_roles + " extra", smiley_roles] and tab.is_focused("Give to")
-  expect tab.count(css("[data-face='1'] .face > [data-role=extra]")) == 1
-
-  reach(tab, "Mark 5: Extra, set by you")
-  reach(tab, "Give to")
-  expect tab.is_visible("Give the picked mark to:")
-  reach(tab, "Give to Face 2, to hold")
-  expect chips(tab) == "Head Eye Eye Mouth" and tab.texts(chosen_tab) == ["Face 1"]
-  tab.click(role(:tab, "Face 2"))
-  expect chips(tab) == "Head Eye Eye Mouth Held"
-  set_role(tab, 5, "Extra")
-  expect people(tab) == [smiley_roles, smiley_roles + " extra"]
-}
-
-const streak = lines([(1800.0, 810.0), (1860.0, 810.0)])
-
-test "a streak that's been given stays through a reload or a link, and a face round it" {
-  set_time_limit(120s)
-  var tab = open_saved(couple_with([streak]))
-  expect roles_of(tab, 1) == smiley_roles + " extra"
-  tab.click(role(:tab, "Face 1"))
-  tab.click("Mark 5: Extra")
-  give(tab, "Face 2, to wear")
-  if each(false, true) {
-    tab = open_link_from(tab)
-    tab.click("Draw on this one")
-    tab.click("Replace")
-  }
-
-  tab.reload()
-  draw_in_hall(tab, smiley(1830.0, 900.0, 120.0))
-  expect people(tab) == [smiley_roles, smiley_roles + " extra", smiley_roles]
-}
-
-test "a streak that hasn't been given goes to the face that's drawn round it" {
-  picture = couple_with([streak] + smiley(1830.0, 900.0, 120.0))
-  expect picture.marks[8..].all(mark => mark.face == 3)
-}
-
-test "only the rest of the crowd is offered, and a banner can be given but gets nothing" {
+// A long search found this. The ring was merged into the left, and parted again without its given
+// mark.
+test "a given mark doesn't end up with someone whom its receiver was part of for a while" {
   var picture = couple()
-  hold(edit picture, 3, [oval(2250.0, 900.0, 2400.0, 900.0)])
-  tab = open_saved(picture)
-  tab.click(role(:tab, "Face 1"))
-  tab.click("Give to")
-  expect tab.texts(css(".receiver .name")) == ["Face 2"]
-  expect tab.count(css(".receiver .portrait .mark")) == 4
-  tab.press("escape")
-
-  tab.click(role(:tab, "Banner 1"))
-  give(tab, "Face 2, to hold")
-  expect chips(tab) == "Head Eye Eye Mouth Held" and tab.count(role(:tab)) == 3
+  draw(edit picture, [circle(2000.0, 800.0, 70.0)])
+  picture.apply_all([
+    :give(:mark(6), 1, :wear), :give(:mark(3), 1, :hold), :give(:mark(2), 3, :hold),
+  ])
+  draw(edit picture, smiley(2008.0, 800.0, 112.0))
+  expect picture.marks[1].face == 3
 }
 
-test "the traveler can't give, and nor can someone who's alone" {
-  tab = open_saved(sample.first_drawing())
-  expect tab.is_enabled("Give to")
-  tab.click(role(:tab, "The traveler"))
-  expect tab.is_disabled("Give to")
-  for label in ["Clear the crowd", "Doodle one for me"] { tab.click(label) }
-  expect tab.is_disabled("Give to")
+type Step = sketch(Sketch) | give(mark: u8, to: u8, way: Way) | guess(mark: u8)
+type Steps = List<Step> where it.size <= 16
+
+test "whatever is drawn, a given mark stays with its receiver, and is saved and sent as one" (
+  steps: Steps,
+) {
+  var picture = couple(), receivers = Map<Int, Int>()
+  for step in steps {
+    match step {
+      :sketch(sketch) => draw(edit picture, figures_of(sketch))
+      :guess(mark) => picture.apply(:correct(1 + Int(mark) % picture.marks.size, none))
+      :give(mark, to, way) => {
+        crowd = hall.crowd_of(picture)
+        if crowd.is_empty() { continue }
+        (id, face) = (1 + Int(mark) % picture.marks.size, crowd[Int(to) % crowd.size].face)
+        picture.apply(:give(:mark(id), face, way))
+        receivers[id] = face
+      }
+    }
+
+    expect receivers.all((id, face) => picture.marks[id - 1].face == face)
+  }
+
+  gift = Gift { name: "", picture }
+  expect link.read(link.write(gift) else "") == gift
+  expect json.try_decode<Drawing>(json.encode(picture)) == picture
+}
+
+test "a drawing that was saved before giving opens with nothing given" {
+  saved = `{"marks":[{"id":1,"face":1,"stroke":[{"x":1,"y":2}],"ink":"red","correction":"extra"}],`
+    + `"family":[1],"next_id":2}`
+  picture = json.try_decode<Drawing>(saved) else panic("It's whole.")
+  expect picture.marks.map(it => (it.correction, it.is_given))
+    == [(some(drawing.Role.extra), false)]
 }

@@ -3,7 +3,7 @@ import test_tabs { css, role }
 import ./figures { Figure, bow, lines }
 import ./geometry { Vector }
 import ./helpers { circle, couple, hold, marks_from, papers }
-import ./page_helpers { draw_in_hall, open_saved }
+import ./page_helpers { draw_in_hall, hold_switch, open_saved }
 
 const box: List<Figure> = [
   lines([(1900.0, 400.0), (2400.0, 400.0)]),
@@ -25,7 +25,7 @@ test "a box of four Held strokes is paper, until one is erased" with test_tabs {
   set_time_limit(120s)
   tab = open_saved(couple())
   tab.click(role(:tab, "Face 1"))
-  tab.click("Draw something to hold")
+  tab.click(hold_switch)
   draw_in_hall(tab, box)
   expect tab.count(css("#hall .held .paper")) == 1 and tab.count(css("#pad .held > .paper")) == 1
   tab.click("Mark 8: Held, set by you")

@@ -10,6 +10,7 @@ pub const hall_picture = css("#hall")
 pub const pad = css("#pad")
 pub const chosen_tab = css("[role=tab][aria-selected=true]")
 pub const greeters = css(".greeter")
+pub const switch_notice = css("#hall .notice text")
 pub const hold_switch = "Draw something to hold"
 
 // Fewer frames make the waits quicker.

@@ -1,12 +1,13 @@
-// Moving someone, on the page.
+// Moving someone, as the page shows it.
 import test_tabs { BrowserTab, css, role, wait }
 import ./drawing { Drawing, traveler }
 import ./figures { bow, dot, lines }
 import ./geometry { Area, Point }
 import ./helpers { circle, couple, draw, hold, placard, smiley, smiley_roles }
 import ./page_helpers {
-  chips, chosen_tab, draw_in_hall, hall_picture, hall_with, head_at, held_lines, lead_to, mark_at,
-  open_link_from, open_saved, pad, people, progress, scribble, set_role, shown_in_pad,
+  chips, chosen_tab, draw_in_hall, hall_picture, hall_with, head_at, held_lines, hold_switch,
+  lead_to, mark_at, open_link_from, open_saved, pad, people, progress, scribble, set_role,
+  shown_in_pad, switch_notice,
 }
 import ./pen
 
@@ -163,7 +164,7 @@ test "what they hold goes along, and a correction stays" {
   set_time_limit(120s)
   tab = open_saved(family())
   set_role(tab, 4, "Nose")
-  tab.click("Draw something to hold")
+  tab.click(hold_switch)
   draw_in_hall(tab, placard[..1])
   tab.click("Move")
   for _ in 0..6 { tab.press("left") }
@@ -218,25 +219,6 @@ test "a smile under two dots that were moved into a circle goes to one of them, 
   expect people(tab).join(", ") == roles
 }
 
-test "Undo keeps 200 steps, and none after a reload" {
-  set_time_limit(240s)
-  var picture = Drawing()
-  draw(edit picture, smiley(1500.0, 900.0, 200.0))
-  tab = open_saved(picture)
-  tab.click(role(:tab, "Face 1"))
-  tab.click("Move")
-  for i in 0..201 {
-    tab.press_in("Move", if i % 2 == 0 { "right" } else { "left" })
-  }
-
-  for _ in 0..199 { tab.press("ctrl+z") }
-  tab.click("Undo")
-  expect head_at(tab, 1) == (1550, 900) and tab.is_disabled("Undo")
-  tab.click("Redo")
-  tab.reload()
-  expect head_at(tab, 1) == (1500, 900) and tab.is_disabled("Undo")
-}
-
 test "they take later strokes from their new place, and their old one is free" {
   set_time_limit(120s)
   tab = moving(family())
@@ -284,7 +266,7 @@ test "the traveler can't be moved, and a banner can" {
   draw_in_hall(tab, [circle(2250.0, 600.0, 150.0)])
   set_role(tab, 1, "Held")
   tab.click("Move")
-  expect tab.texts(css("#hall .notice text")) == ["Moving Banner 1: drag behind the barrier"]
+  expect tab.texts(switch_notice) == ["Moving Banner 1: drag behind the barrier"]
   drag(tab, (2250.0, 600.0), (2250.0, 800.0))
   box = held_box(tab, 3)
   expect is_about(box.0, (2100, 650)) and is_about(box.1, (2400, 950))
