@@ -1,7 +1,6 @@
-// A garland is a loop of one person's that goes round another, as a heart does round a couple. It
-// has three rules, which are in the order in which placing.stet applies them: a stroke on the
-// people in it overlooks it, it takes no mark from a couple, and it leaves one of them whom it
-// would spoil.
+// A garland is a loop of one person's that goes round another, as a heart does round a couple. A
+// stroke on the people in it overlooks it (`overlooked_by`), it takes no mark from a couple
+// (`who_is_within`), and it leaves one of them whom it would spoil (`leaving`).
 import ./belonging { is_within_reach }
 import ./drawing { Drawing, Mark }
 import ./geometry { Area }
@@ -15,8 +14,8 @@ import ./shape { Shape, shapes_of }
 // A smaller loop round features that have no outline may be their head, in the making.
 const smallest_garland = 700.0
 
-// The first rule. These are the ids of the marks that a stroke is placed without: the garlands
-// round whoever it's drawn on, and all that goes with a garland that stands as a person.
+// The ids of the marks that a stroke is placed without: the garlands round whoever it's drawn on,
+// and all that goes with a garland that stands as a person.
 pub fn overlooked_by(stroke: Shape, picture: Drawing, crowd: [Person]) -> Set<Int> {
   near = crowd.filter(it => is_within_reach(it, stroke) or is_on(it.puppet, stroke))
   Set.of(crowd.flat_map(owner => {
@@ -104,7 +103,7 @@ pub fn without(ids: Set<Int>, take crowd: List<Person>) -> List<Person> {
 
 pub type Within = nobody | one(head: Piece) | couple
 
-// The second rule. A loop with a couple within it has no face of its own, whatever their hair may
+// A loop with a couple within it has no face of its own, whatever their hair may
 // look like from there. They may be two people, or two earlier heads that each have a face in them
 // but are only someone's Extras so far. A later one is a large eye.
 pub fn who_is_within(ring: Piece, newest: Piece, pieces: [Piece], crowd: [Person]) -> Within {
@@ -124,7 +123,7 @@ pub fn who_is_within(ring: Piece, newest: Piece, pieces: [Piece], crowd: [Person
   }
 }
 
-// The third rule. A loop round a couple may be an Extra of one of them. Once it would be more than
+// A loop round a couple may be an Extra of one of them. Once it would be more than
 // that, or change another mark's role, it becomes someone new. These are the ids of its marks.
 pub fn leaving(scene: Scene, crowd: [Person]) -> List<Int> {
   claim every id in result { has_id(scene.pieces, id) }

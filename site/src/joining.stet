@@ -59,7 +59,7 @@ fn unfinished_group_in(head: Shape, crowd: [Person]) -> List<Int>? {
 }
 
 // The fragments in the head, which may be a finished face that has lacked only an outline. But a
-// loop round two who are finished is no head of theirs.
+// loop round two who are finished is a garland, and no head of theirs.
 fn fragments_in(head: Shape, crowd: [Person]) -> List<Int> {
   claim every face in result { is_in(crowd, face) }
 

@@ -1,5 +1,5 @@
 // Works out whose a stroke is, when it's drawn straight into the hall. `place_stroke` has the order
-// of the rules, and each rule has a module: garlands, joining, belonging and parting.
+// of the rules, which are numbered as in README.md, and each rule is in the module that it calls.
 import ./belonging
 import ./drawing { Drawing, Edit, Ink, Mark, Stroke, is_change_of_owner, traveler }
 import ./garlands
@@ -32,18 +32,19 @@ pub fn place_stroke(picture: Drawing, crowd: [Person], stroke: Stroke, ink: Ink)
     }
   }
 
-  // First, any garland round the face that it's drawn on is overlooked.
+  // 1. Any garland round the face that it's drawn on is overlooked.
   shape = Shape.of(stroke)
   overlooked = garlands.overlooked_by(shape, picture, crowd)
   people = garlands.without(overlooked, crowd)
 
-  // If it's a head round unfinished people, it joins them. Otherwise it goes to the face that it's
-  // in or beside, or else it begins someone new.
+  // 2. If it's a head round unfinished people, it joins them.
   joined = joining.joined_by(stroke, shape, picture, people)
+
+  // 3. Otherwise it goes to the face that it's in or beside, or else it begins someone new.
   face = joined?.face else belonging.owner_of(shape, people) else picture.unused_face()
   plan = Plan { stroke, ink, owner: face, joined_to: face, joined: joined?.others else [] }
 
-  // Last, once it's there, it may part one person into two.
+  // 4 and 5. Once it's there, it may part one person into two.
   after = plan.tried_on(picture)
   parted = parting_after(after, face, overlooked, people, crowd)
   plan.with_parting(parted, picture.next_id, after.unused_face()).placing()
