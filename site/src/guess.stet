@@ -139,31 +139,29 @@ fn find_heads(shapes: [Shape], everything: Area) -> List<Size> {
   // Hair has a face in it too, if it's round such a loop.
   filled = loops.filter(at => has_face_in_it(shapes[at], shapes))
   rings = filled.map(at => shapes[at])
-  outlines = by_size.filter(at => not is_hair(shapes[at], faces: rings))
+  outlines = by_size.filter(at => not is_hair(shapes[at], rings))
   if outlines.any(at => has_face_in_it(shapes[at], shapes)) { return by_size }
 
   // Two such loops over a mouth are the large eyes of a face that has no outline.
-  faces = filled.filter(at => not is_hair(shapes[at], faces: rings))
+  faces = filled.filter(at => not is_hair(shapes[at], rings))
   if faces.size >= 2 and makings_in(imagined_head(everything), shapes) == :face { return by_size }
   if faces.min_by(at => -count_inside(shapes[at], shapes)) is some(at) { [at] } else { by_size }
 }
 
-// Hair is open at the bottom, as a jaw isn't, though it may be so long that it counts as closed.
-// Round one of `faces`, which are loops with a face in them, a smaller opening will do. A line that
-// overshoots has none.
-fn is_hair(line: Shape, faces: [Shape] = []) -> Bool {
-  (gap, box) = (line.outline.gap(), line.area)
-  is_wide_open = not line.is_closed or gap.width() > 0.6 * box.width()
-  if is_wide_open and gap.center().y > box.center().y { return true }
-
-  is_ajar = line.turns < 1.0 and 3.0 * gap.width().hypot(gap.height()) >= box.width()
-  is_ajar and gap.top > box.center().y and faces.any(face => line.outline.encloses(face.outline))
+// A line that's wide open below is hair. Round one of `faces`, which are loops with a face in them,
+// a narrow opening will do.
+fn is_hair(line: Shape, faces: [Shape]) -> Bool {
+  match line.opening_below() {
+    :wide => true
+    :narrow => faces.any(face => line.outline.encloses(face.outline))
+    :shut => false
+  }
 }
 
 // Whether it's a loop with at least three other shapes in its box, and no outline round it.
 fn may_have_face_in_it(ring: Shape, shapes: [Shape]) -> Bool {
   ring.is_closed
-    and not is_hair(ring)
+    and not is_hair(ring, [])
     and ring.correction is none
     and not shapes.any(other => could_be_head_round(other, ring, shapes))
     and shapes.count(other => ring.area.contains(other.area.center())) > 3
@@ -172,7 +170,7 @@ fn may_have_face_in_it(ring: Shape, shapes: [Shape]) -> Bool {
 // A line that's open under a loop is its hair, unless the loop is one of a pair, as eyes are.
 fn could_be_head_round(head: Shape, ring: Shape, shapes: [Shape]) -> Bool {
   if not head.outline.encloses(ring.outline) or not head.may_be(:head) { return false }
-  not is_hair(head, faces: [ring])
+  head.opening_below() == :shut
     or shapes.any(it => are_twins(ring, it) and head.outline.encloses(it.outline))
 }
 

@@ -22,7 +22,9 @@ pub fn parting_in(scene: Scene, overlooked: Set<Int>, crowd: [Person]) -> Partin
   newest = scene.newest
   seen = scene.pieces.filter(it => it.id == newest.id or not overlooked.has(it.id))
   rings = seen.filter(it => {
-    it.may_be_face() and not it.is_given and (it.id == newest.id or it.encloses(newest))
+    it.may_be_face()
+      and not it.is_given
+      and (it.id == newest.id or it.shape.outline.encloses(newest.shape.outline))
   })
 
   for ring in rings.sorted_by(it => it.shape.area.span().to_int_clamped()) {
@@ -138,7 +140,7 @@ fn Rival.was_there_before(self, ring: Piece) -> Bool {
 
 // Whether the person had a face with no outline, to one side, before the ring was drawn.
 fn has_face_without_outline(own: [Piece], ring: Piece) -> Bool {
-  earlier = own.filter(it => it.id < ring.id and not ring.encloses(it))
+  earlier = own.filter(it => it.id < ring.id and not ring.shape.outline.encloses(it.shape.outline))
   features = Area.covering(earlier.map(it => it.shape.area)) else return false
   head = guess.imagined_head(features)
   head.relative(ring.shape.outline.middle()).length() > 1.0

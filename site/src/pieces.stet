@@ -63,8 +63,6 @@ pub spec fn has_id(pieces: [Piece], id: Int) -> Bool {
   any piece in pieces { piece.shape.mark_ids.has(id) }
 }
 
-pub fn Piece.encloses(self, other: Piece) -> Bool { @shape.outline.encloses(other.shape.outline) }
-
 pub fn Piece.contains_middle_of(self, other: Piece) -> Bool {
   @shape.outline.contains(other.shape.outline.middle())
 }
@@ -99,7 +97,8 @@ pub fn pieces_in(ring: Piece, pieces: [Piece], heads: [Outline]) -> List<Piece> 
   }
 
   pieces.filter(it => {
-    ring.encloses(it) and not heads.any(head => keeps(head, it.shape.outline, ring.shape))
+    line = it.shape.outline
+    ring.shape.outline.encloses(line) and not heads.any(head => keeps(head, line, ring.shape))
   })
 }
 

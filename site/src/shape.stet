@@ -52,6 +52,20 @@ pub fn Shape.is_stout(self) -> Bool { min(@area.width(), @area.height()) >= 0.4 
 // Whether it goes far enough round to be a head, if only as an open jaw.
 pub fn Shape.is_curled(self) -> Bool { @turns > 0.55 }
 
+pub type Opening = shut | narrow | wide
+
+// How far it's open at the bottom, as long hair is and a jaw isn't. Hair may be so long that it
+// counts as closed, but a line that overshoots has no narrow opening.
+pub fn Shape.opening_below(self) -> Opening {
+  (gap, middle) = (@outline.gap(), @area.center())
+  if gap.center().y > middle.y and (not @is_closed or gap.width() > 0.6 * @area.width()) {
+    return :wide
+  }
+
+  is_ajar = @turns < 1.0 and 3.0 * gap.width().hypot(gap.height()) >= @area.width()
+  if is_ajar and gap.top > middle.y { :narrow } else { :shut }
+}
+
 // Whether it's too large to be a feature of a head of this size.
 pub fn Shape.is_large_beside(self, head: Area) -> Bool { @area.span() > 0.6 * head.span() }
 
